@@ -1,0 +1,23 @@
+// The bus companies that the city pays.
+import error
+import json { Json }
+import sql { Row }
+import server/db { Tx }
+import server/http { Created, Staff }
+import server/verbs { Verbs }
+import ./access
+
+pub fn add_routes(edit router: http.Router<Text>) { router.change("POST /companies", add_company) }
+
+pub type Name = Text where 1 <= it.char_count() <= 200
+
+data NewCompany is Json { name: Name }
+data Company is Json, Row { id: Int, name: Text }
+
+fn add_company(admin: Staff<Text>, edit tx: Tx, new: NewCompany) -> Created<Company> {
+  added = tx.execute_one<Company>("""
+    insert into {access.companies_to_add(admin)} (name) values ({new.name})
+    on conflict (name) do nothing returning *
+    """)
+  Created(added else fail error.conflict("A company has that name.", code: "name_taken"))
+}
