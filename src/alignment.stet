@@ -1,0 +1,150 @@
+// Decides which bus satisfied which scheduled trip.
+import ./route_day { RouteDay, Run, Trip }
+
+// For each of the day's trips, the position of the run that satisfied it.
+pub type Alignment = List<Size?>
+
+// Returns the alignment that covers the most distance, where an on-time bus counts double. Among
+// equals, it's the one that is nearest to the timetable.
+pub fn align(day: RouteDay) -> Alignment {
+  claim result.size == day.trips.size
+  claim every trip, served in result {
+    if served is some(run) { is_allowed(day, trip, run) }
+  }
+
+  claim is_in_order(result)
+
+  best = BestScores.of(day)
+  var alignment = Alignment(), next_run = 0
+  for trip in 0..day.trips.size {
+    invariant alignment.size == trip and 0 <= next_run <= day.runs.size
+    invariant is_in_order(alignment)
+    invariant every earlier, served in alignment {
+      if served is some(run) { run < next_run and is_allowed(day, earlier, run) }
+    }
+
+    served = best.run_for(day, trip, next_run)
+    if served is some(run) { next_run = run + 1 }
+    alignment.push(served)
+  }
+
+  alignment
+}
+
+// A later trip has a later run. So no run is used twice, and no two matches cross.
+pub spec fn is_in_order(alignment: [Size?]) -> Bool {
+  every later in 0..alignment.size {
+    every earlier in 0..later {
+      if alignment[earlier] is some(first) and alignment[later] is some(second) { first < second }
+    }
+  }
+}
+
+// ## Which bus may satisfy which trip
+
+pub spec fn is_allowed(day: RouteDay, trip: Int, run: Int) -> Bool {
+  if not (0 <= trip < day.trips.size and 0 <= run < day.runs.size) { return false }
+  (scheduled, bus) = (day.trips[trip], day.runs[run])
+  not scheduled.is_struck
+    and not bus.is_struck
+    and scheduled.at - day.terms.max_early_seconds <= bus.at
+    and bus.at <= scheduled.at + day.terms.max_late_seconds
+    and bus.meters * 100 >= day.route_meters * day.terms.min_distance_percent
+    and (day.is_rush(bus.at) or not day.is_rush(scheduled.at) or is_own_bus(day, trip, run))
+}
+
+// The bus is on time for the trip, and each is nearer to the other than anything else is.
+pub spec fn is_own_bus(day: RouteDay, trip: Int, run: Int) -> Bool {
+  if not (0 <= trip < day.trips.size and 0 <= run < day.runs.size) { return false }
+  (due, left) = (day.trips[trip].at, day.runs[run].at)
+  due - day.terms.on_time_early_seconds <= left <= due + day.terms.on_time_late_seconds
+    and (every other in 0..day.trips.size {
+      other == trip or (day.trips[other].at - left).abs() > (due - left).abs()
+    })
+    and (every other in 0..day.runs.size {
+      other == run or (day.runs[other].at - due).abs() > (due - left).abs()
+    })
+}
+
+fn may_satisfy(day: RouteDay, trip: Size, run: Size) -> Bool {
+  require trip < day.trips.size, run < day.runs.size
+  claim result == is_allowed(day, trip, run)
+
+  (scheduled, bus) = (day.trips[trip], day.runs[run])
+  delay = bus.at - scheduled.at
+  if delay < -day.terms.max_early_seconds or delay > day.terms.max_late_seconds { return false }
+  if scheduled.is_struck or bus.is_struck { return false }
+  if bus.meters * 100 < day.route_meters * day.terms.min_distance_percent { return false }
+
+  // Being on time isn't enough here. Where trips are close together, every rush bus could then be
+  // moved along by one, until an extra bus at the edge filled a gap in the middle.
+  if day.is_rush(scheduled.at) and not day.is_rush(bus.at) {
+    return belong_together(day, trip, run)
+  }
+
+  true
+}
+
+// Trips and runs are in order, so only their neighbors could be nearer.
+fn belong_together(day: RouteDay, trip: Size, run: Size) -> Bool {
+  require trip < day.trips.size, run < day.runs.size
+  claim result == is_own_bus(day, trip, run)
+
+  (scheduled, bus) = (day.trips[trip], day.runs[run])
+  gap = deviation(scheduled, bus)
+  if day.trips.get(trip - 1) is some(other) and deviation(other, bus) <= gap { return false }
+  if day.trips.get(trip + 1) is some(other) and deviation(other, bus) <= gap { return false }
+  if day.runs.get(run - 1) is some(other) and deviation(scheduled, other) <= gap { return false }
+  if day.runs.get(run + 1) is some(other) and deviation(scheduled, other) <= gap { return false }
+  day.is_on_time(scheduled, bus)
+}
+
+fn deviation(trip: Trip, run: Run) -> Int { (run.at - trip.at).abs() }
+
+// ## Choosing among the alignments
+
+// One meter outweighs the deviations of a whole day: a trip each minute, and each an hour off.
+const score_per_meter = 1440 * 3600 + 1
+
+// Counting an on-time bus double keeps a row of punctual buses from being called late, just to
+// make room for one more match.
+fn score(day: RouteDay, trip: Trip, run: Run) -> Int {
+  weight = if day.is_on_time(trip, run) { 2 } else { 1 }
+  day.covered_meters(run) * weight * score_per_meter - deviation(trip, run)
+}
+
+// For each trip and run, the best total score of the trips and runs from those on.
+type BestScores { width: Size, cells: List<Int> }
+
+fn BestScores.of(day: RouteDay) -> BestScores {
+  width = day.runs.size + 1
+  var best = BestScores { width, cells: List.filled((day.trips.size + 1) * width, 0) }
+  for trip in reverse 0..day.trips.size {
+    for run in reverse 0..day.runs.size {
+      var most = max(best.from(trip + 1, run), best.from(trip, run + 1))
+      if may_satisfy(day, trip, run) { most = max(most, best.if_matched(day, trip, run)) }
+      best.cells[trip * width + run] = most
+    }
+  }
+
+  best
+}
+
+fn BestScores.from(self, trip: Int, run: Int) -> Int { @cells[trip * @width + run] }
+
+fn BestScores.if_matched(self, day: RouteDay, trip: Size, run: Size) -> Int {
+  score(day, day.trips[trip], day.runs[run]) + @from(trip + 1, run + 1)
+}
+
+// Returns the first run from `first_free` on that this trip has in a best alignment.
+fn BestScores.run_for(self, day: RouteDay, trip: Size, first_free: Size) -> Size? {
+  require trip < day.trips.size
+  claim if result is some(run) { run >= first_free and is_allowed(day, trip, run) }
+
+  target = @from(trip, first_free)
+  for run in first_free..day.runs.size {
+    if may_satisfy(day, trip, run) and @if_matched(day, trip, run) == target { return run }
+  }
+
+  none
+}

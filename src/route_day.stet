@@ -1,0 +1,39 @@
+// All that decides what one route earns on one service day.
+import json { Json }
+import ./service_day { ClockTime, Second }
+import ./terms { Meters, Terms }
+
+// It includes `from`, and doesn't include `until`.
+pub data RushPeriod { from: ClockTime, until: ClockTime }
+  where from.second < until.second, "must end after it begins, and before 03:00"
+
+pub RushPeriod is Json
+
+// A scheduled trip. It's struck if a challenge to it was upheld.
+pub data Trip { at: Second, is_struck: Bool = false }
+
+// A trip that an operator says that it ran. It's struck if an upheld challenge named its record.
+pub data Run { at: Second, meters: Meters, is_struck: Bool = false }
+
+pub data RouteDay {
+  terms: Terms,
+  route_meters: Meters,
+  rush_hours: List<RushPeriod>,
+  trips: List<Trip>,
+  runs: List<Run>,
+}
+  where (every i in 1..trips.size { trips[i - 1].at < trips[i].at })
+    and (every i in 1..runs.size { runs[i - 1].at <= runs[i].at })
+
+pub fn RouteDay.is_rush(self, at: Second) -> Bool {
+  claim result == any period in @rush_hours { period.from.second <= at < period.until.second }
+
+  @rush_hours.any(period => at >= period.from.second and at < period.until.second)
+}
+
+pub fn RouteDay.is_on_time(self, trip: Trip, run: Run) -> Bool {
+  -@terms.on_time_early_seconds <= run.at - trip.at <= @terms.on_time_late_seconds
+}
+
+// A detour or a longer route earns nothing more than what was ordered.
+pub fn RouteDay.covered_meters(self, run: Run) -> Meters { min(run.meters, @route_meters) }
