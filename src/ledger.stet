@@ -1,0 +1,128 @@
+// Adds up a month's route days, into each company's payment and the service at each route and hour.
+import json { Json }
+import sql { Row }
+import ./pricing { Outcome }
+import ./route_day { RouteDay }
+import ./service_day
+
+// How some scheduled trips were served. A trip can have more than one fault.
+pub data Service is Json, Row {
+  trips: Int = 0,
+  missing: Int = 0,
+  shortened: Int = 0,
+  off_schedule: Int = 0,
+  bunched: Int = 0,
+  scheduled_meters: Int = 0,
+  covered_meters: Int = 0,
+}
+
+fn Service.add(edit self, outcome: Outcome, route_meters: Int) {
+  @trips += 1
+  if outcome.run is none { @missing += 1 }
+  if outcome.faults.is_shortened { @shortened += 1 }
+  if outcome.faults.is_off_schedule { @off_schedule += 1 }
+  if outcome.faults.is_bunched { @bunched += 1 }
+  @scheduled_meters += route_meters
+  @covered_meters += outcome.covered_meters
+}
+
+// ## Payments
+
+data Account { service: Service = Service {}, earned: Int = 0, deductions: Int = 0, fines: Int = 0 }
+
+fn Account.add(edit self, outcomes: [Outcome], route_meters: Int) {
+  claim @earned == old @earned + outcomes.sum(outcome => outcome.earned)
+  claim @deductions == old @deductions + outcomes.sum(outcome => outcome.deduction)
+  claim @fines == old @fines + outcomes.sum(outcome => outcome.fine)
+
+  for outcome in outcomes { @service.add(outcome, route_meters) }
+  @earned += outcomes.sum(outcome => outcome.earned)
+  @deductions += outcomes.sum(outcome => outcome.deduction)
+  @fines += outcomes.sum(outcome => outcome.fine)
+}
+
+pub data Payment is Json, Row {
+  company_id: Int,
+  service: Service,
+  earned_centavos: Int,
+  deductions_centavos: Int,
+  fines_centavos: Int,
+  payable_centavos: Int,
+  uncollected_centavos: Int,  // The fines that there was no payment left to take from.
+}
+
+fn Account.payment(self, company_id: Int) -> Payment {
+  claim result.earned_centavos == @earned
+    and result.deductions_centavos == @deductions
+    and result.fines_centavos == @fines
+  claim result.payable_centavos - result.uncollected_centavos == @earned - @deductions - @fines
+  claim min(result.payable_centavos, result.uncollected_centavos) == 0
+
+  balance = @earned - @deductions - @fines
+  Payment {
+    company_id,
+    service: @service,
+    earned_centavos: @earned,
+    deductions_centavos: @deductions,
+    fines_centavos: @fines,
+    payable_centavos: max(balance, 0),
+    uncollected_centavos: max(-balance, 0),
+  }
+}
+
+// ## Routes and hours
+
+// The trips that were scheduled to leave in one hour of the clock, on any day of the month.
+pub data RouteHour is Json, Row { route: Text, hour: Int, company_id: Int, service: Service }
+
+fn Service.lost_meters(self) -> Int { @scheduled_meters - @covered_meters }
+
+fn Service.irregular(self) -> Int { @off_schedule + @bunched }
+
+// The larger share of distance lost comes first, then the larger share of irregular buses, and then
+// the busier hour. Shares are compared by cross-multiplying, so that nothing is rounded.
+fn Service.is_worse_than(self, other: Service) -> Bool {
+  (@lost_meters() * other.scheduled_meters, @irregular() * other.trips, @trips)
+    > (other.lost_meters() * @scheduled_meters, other.irregular() * @trips, other.trips)
+}
+
+// ## The month
+
+pub type Ledger {
+  accounts: Map<Int, Account> = Map(),
+  hours: Map<(Text, Int, Int), Service> = Map(),  // By route, hour and company.
+}
+
+pub fn Ledger.new() -> Ledger { Ledger {} }
+
+pub fn Ledger.add_day(edit self, company_id: Int, route: Str, day: RouteDay) {
+  // One company's day never changes another's payment.
+  claim every other: Int {
+    if other != company_id { @accounts.get(other) == (old @accounts).get(other) }
+  }
+
+  outcomes = pricing.assess(day)
+  @accounts.get_or_insert(company_id, Account {}).add(outcomes, day.route_meters)
+  for index, outcome in outcomes {
+    hour: Int = service_day.clock_hour(day.trips[index].at)
+    @hours.get_or_insert((copy route, hour, company_id), Service {}).add(outcome, day.route_meters)
+  }
+}
+
+pub fn Ledger.payments(self) -> List<Payment> {
+  @accounts.map((id, account) => account.payment(id)).sorted_by(payment => payment.company_id)
+}
+
+// Returns each route and hour that had any fault, worst first.
+pub fn Ledger.worst_served(self) -> List<RouteHour> {
+  var rows = List<RouteHour>()
+  for (route, hour, company_id), service in @hours {
+    if service.lost_meters() > 0 or service.irregular() > 0 {
+      rows.push(RouteHour { route, hour, company_id, service })
+    }
+  }
+
+  rows.sort_by(row => (row.route[..], row.hour, row.company_id))
+  rows.sort_with((a, b) => a.service.is_worse_than(b.service))
+  rows
+}

@@ -1,0 +1,53 @@
+import ./sample_days { bus, buses, day_of }
+
+test "a payment adds up a company's routes and days, and nobody else's" {
+  var ledger = Ledger()
+  ledger.add_day(2, "B", day_of("12:00", buses("12:00")))
+  ledger.add_day(1, "A", day_of("08:00 12:00 12:12", buses("12:10 12:12")))
+  ledger.add_day(1, "C", day_of("12:00", [bus("12:00", 4000)]))
+  expect ledger.payments().map(payment => payment.payable_centavos) == [8000, 5000]
+  expect ledger.payments()[0] == Payment {
+    company_id: 1,
+    service: Service {
+      trips: 4,
+      missing: 1,
+      shortened: 1,
+      off_schedule: 1,
+      bunched: 1,
+      scheduled_meters: 40_000,
+      covered_meters: 24_000,
+    },
+    earned_centavos: 12_000,
+    deductions_centavos: 2000,
+    fines_centavos: 2000,
+    payable_centavos: 8000,
+    uncollected_centavos: 0,
+  }
+}
+
+test "a payment stops at zero" {
+  var ledger = Ledger()
+  ledger.add_day(1, "A", day_of("07:00 07:30 08:00 12:00", buses("12:00")))
+  payment = ledger.payments()[0]
+  expect payment.payable_centavos == 0 and payment.uncollected_centavos == 1000
+}
+
+test "hours rank by distance lost, then irregular buses, then size, and good ones are left out" {
+  var ledger = Ledger()
+  ledger.add_day(1, "B", day_of("08:00 10:00 12:00 13:00", buses("10:00 12:10")))
+  ledger.add_day(1, "A", day_of("08:00 14:00 15:00 15:30 01:00 01:30", [
+    bus("14:00", 5000),
+    bus("15:10"),
+  ]))
+  expect ledger.worst_served().map(row => "{row.route}{row.hour}").join(" ")
+    == "A1 A8 B8 B13 A15 A14 B12"
+}
+
+test "an hour's days are added together" {
+  var ledger = Ledger()
+  for departures in ["08:00", "", "08:00"] {
+    ledger.add_day(1, "A", day_of("08:00", buses(departures)))
+  }
+
+  expect ledger.worst_served().map(row => (row.service.trips, row.service.missing)) == [(3, 1)]
+}
