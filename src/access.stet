@@ -1,31 +1,75 @@
 // Who is calling, and which rows they may reach. A statement can only take a table from one of
 // these functions.
 
+import json { Json }
 import keys
-import sql
+import sql { Row }
 import server/auth
-import server/http { Staff }
+import server/db { Tx }
+import server/http { SignedIn, Staff }
+import server/row
 import server/tables
+import server/verbs
 
 // ## Callers
 
-// The library knows a role by its number, and takes the last one as its `Staff`.
+// The library knows a role by its number, and takes the last one as its `Staff`. No role includes
+// another's work, so an admin can't settle a challenge.
 pub type Role = representative | operator | auditor | admin
+pub Role is Json
+pub Role is Row
 
-// The admin's token is a setting.
+// The migration that creates the accounts adds this one.
+const admin_id: Str = "1"
+
+data Identity is Row { id: Int, role: Role, company_id: Int? }
+
+// The first admin's token is a setting. Every other is stored, as its hash.
 pub fn sign_in(request: http.SignInRequest, admin_token: keys.Key) -> auth.SignIn<Text> {
   proof = auth.verify_key("ADMIN_TOKEN", request.bearer(), admin_token) catch e {
     return auth.key_unavailable(e)
   }
 
-  auth.by_proof_lookup(proof, _ => :found("admin", Int(Role.admin)))
+  if proof is not none {
+    return auth.by_proof_lookup(proof, _ => :found(copy admin_id, Int(Role.admin)))
+  }
+
+  auth.by_hash(request.bearer(), hash => {
+    owner = Accounts.whole().find_by_token<Identity>("token_hash", hash) else return :unknown
+    :found("{owner.id}", Int(owner.role))
+  })
+}
+
+fn identify(edit tx: Tx, by: SignedIn<Text>) -> Identity {
+  id = by.id.to_int() else panic("sign_in gives an account's id")
+  row.required(tx.find<Identity>(Accounts.rows(), id))
+}
+
+// Anyone who's signed in. An operator sees only their own company, and the others see the city.
+pub check Viewer { identity: Identity }
+
+pub Viewer is verbs.Caller<Text> {
+  checks = []
+  fn admit(take by: SignedIn<Text>, _: (), edit tx: Tx) -> Viewer {
+    Viewer { identity: identify(edit tx, by) }
+  }
 }
 
 // ## Tables
+
+pub type Accounts {}
+Accounts is tables.Shared { name = "account" }
+
+pub fn accounts(_: Staff<Text>) -> sql.Writable<Accounts, sql.Everyone> { Accounts.rows() }
 
 pub type Companies {}
 Companies is tables.Shared { name = "company" }
 
 pub fn companies_to_add(_: Staff<Text>) -> sql.Writable<Companies, sql.Everyone> {
   Companies.rows()
+}
+
+pub fn companies(viewer: Viewer) -> sql.Rows<Companies> {
+  own = viewer.identity.company_id else return Companies.rows().read_only()
+  Companies.rows().where("id = {own}").read_only()
 }

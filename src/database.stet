@@ -12,5 +12,18 @@ pub Migrations is db.Schema {
       "create_company",
       "create table company (id bigserial primary key, name text not null unique)",
     ),
+    db.step(
+      "create_account",
+      """
+        create table account (
+          id bigserial primary key,
+          name text not null unique,
+          role text not null,
+          company_id bigint references company,
+          token_hash bytea unique,
+          check ((role = 'operator') = (company_id is not null)));
+        insert into account (name, role) values ('admin', 'admin')
+        """,
+    ),
   ]
 }

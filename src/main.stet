@@ -9,6 +9,7 @@ import server/config
 import server/db { Db }
 import server/http
 import ./access { Role }
+import ./accounts
 import ./companies
 import ./database
 
@@ -16,6 +17,7 @@ fn add_routes(edit router: http.Router<Text>) {
   // Everything that can be added has a natural key, so a repeated request adds nothing.
   router.ignore_idempotency_keys()
   companies.add_routes(edit router)
+  accounts.add_routes(edit router)
   router.health("/healthz", () => true)
 }
 

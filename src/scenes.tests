@@ -19,3 +19,17 @@ pub fn admin() -> TestClient { with_token("admin", admin_token) }
 pub fn new_company(name: Str) -> Int {
   admin().post("/companies", json.object().put("name", name).finish()).int_at("id")
 }
+
+fn signed_in(name: Str, account: Str) -> TestClient {
+  id = admin().post("/accounts", account).int_at("id")
+  with_token(name, admin().post("/accounts/{id}/token", "").text_at("token"))
+}
+
+pub fn new_account(name: Str, role: Str) -> TestClient {
+  signed_in(name, json.object().put("name", name).put("role", role).finish())
+}
+
+pub fn new_operator(name: Str, company_id: Int) -> TestClient {
+  account = json.object().put("name", name).put("role", "operator").put("company_id", company_id)
+  signed_in(name, account.finish())
+}
