@@ -73,3 +73,17 @@ pub fn companies(viewer: Viewer) -> sql.Rows<Companies> {
   own = viewer.identity.company_id else return Companies.rows().read_only()
   Companies.rows().where("id = {own}").read_only()
 }
+
+fn seen_by<T: sql.Named>(viewer: Viewer, take rows: sql.Writable<T, sql.Everyone>) -> sql.Rows<T> {
+  own = viewer.identity.company_id else return rows.read_only()
+  rows.where("company_id = {own}").read_only()
+}
+
+pub type Contracts {}
+Contracts is tables.Shared { name = "contract" }
+
+pub fn contracts(viewer: Viewer) -> sql.Rows<Contracts> { seen_by(viewer, Contracts.rows()) }
+
+pub fn contracts_to_add(_: Staff<Text>) -> sql.Writable<Contracts, sql.Everyone> {
+  Contracts.rows()
+}

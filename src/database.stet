@@ -1,5 +1,6 @@
 // The tables, and the rules that the database keeps whichever route writes to them.
 import server/db
+import server/db_rules
 
 pub type Migrations {}
 
@@ -25,5 +26,27 @@ pub Migrations is db.Schema {
         insert into account (name, role) values ('admin', 'admin')
         """,
     ),
+    db.step(
+      "create_contract",
+      """
+        create table contract (
+          id bigserial primary key,
+          number text not null unique,
+          company_id bigint not null references company,
+          centavos_per_km integer not null,
+          on_time_early_seconds integer not null,
+          on_time_late_seconds integer not null,
+          max_early_seconds integer not null,
+          max_late_seconds integer not null,
+          min_distance_percent integer not null,
+          bunching_gap_percent integer not null,
+          off_schedule_deduction_percent integer not null,
+          bunched_deduction_percent integer not null,
+          rush_fine_centavos integer not null,
+          quiet_fine_centavos integer not null,
+          unique (company_id, id))
+        """,
+    ),
+    db_rules.on_update("contract_is_final", "contract", "false"),
   ]
 }

@@ -11,6 +11,7 @@ import server/http
 import ./access { Role }
 import ./accounts
 import ./companies
+import ./contracts
 import ./database
 
 fn add_routes(edit router: http.Router<Text>) {
@@ -18,6 +19,7 @@ fn add_routes(edit router: http.Router<Text>) {
   router.ignore_idempotency_keys()
   companies.add_routes(edit router)
   accounts.add_routes(edit router)
+  contracts.add_routes(edit router)
   router.health("/healthz", () => true)
 }
 

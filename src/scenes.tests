@@ -2,6 +2,7 @@
 import json
 import keys { FakeKeys }
 import server/scenarios { TestClient, as_user }
+import ./sample_days { usual_terms }
 
 const admin_token: Str = "the admin's token for tests"
 
@@ -32,4 +33,16 @@ pub fn new_account(name: Str, role: Str) -> TestClient {
 pub fn new_operator(name: Str, company_id: Int) -> TestClient {
   account = json.object().put("name", name).put("role", "operator").put("company_id", company_id)
   signed_in(name, account.finish())
+}
+
+pub fn contract_json(number: Str, company_id: Int) -> Text {
+  json.object()
+    .put("number", number)
+    .put("company_id", company_id)
+    .put("terms", usual_terms)
+    .finish()
+}
+
+pub fn new_contract(number: Str, company_id: Int) -> Int {
+  admin().post("/contracts", contract_json(number, company_id)).int_at("id")
 }

@@ -1,5 +1,6 @@
 // What a contract pays for, and what it takes off.
 import json { Json }
+import sql { Row }
 
 // These limits are far beyond any real contract, and keep a month's totals within an Int.
 pub type Centavos = Int where 0 <= it <= 10_000_000
@@ -33,3 +34,4 @@ pub data Terms {
     "an on-time limit can't be wider than its max"
 
 pub Terms is Json
+pub Terms is Row
