@@ -87,3 +87,10 @@ pub fn contracts(viewer: Viewer) -> sql.Rows<Contracts> { seen_by(viewer, Contra
 pub fn contracts_to_add(_: Staff<Text>) -> sql.Writable<Contracts, sql.Everyone> {
   Contracts.rows()
 }
+
+pub type Orders {}
+Orders is tables.Shared { name = "service_order" }
+
+pub fn orders(viewer: Viewer) -> sql.Rows<Orders> { seen_by(viewer, Orders.rows()) }
+
+pub fn orders_to_change(_: Staff<Text>) -> sql.Writable<Orders, sql.Everyone> { Orders.rows() }

@@ -48,5 +48,24 @@ pub Migrations is db.Schema {
         """,
     ),
     db_rules.on_update("contract_is_final", "contract", "false"),
+    db.step(
+      "create_service_order",
+      """
+        create extension if not exists btree_gist;
+        create table service_order (
+          id bigserial primary key,
+          company_id bigint not null,
+          contract_id bigint not null,
+          route text not null,
+          route_meters integer not null,
+          first_day date not null,
+          last_day date not null check (last_day >= first_day),
+          timetables jsonb not null,
+          unique (company_id, id),
+          foreign key (company_id, contract_id) references contract (company_id, id),
+          constraint one_order_at_a_time exclude using gist (
+            route with =, daterange(first_day, last_day, '[]') with &&))
+        """,
+    ),
   ]
 }

@@ -13,6 +13,7 @@ import ./accounts
 import ./companies
 import ./contracts
 import ./database
+import ./orders
 
 fn add_routes(edit router: http.Router<Text>) {
   // Everything that can be added has a natural key, so a repeated request adds nothing.
@@ -20,6 +21,7 @@ fn add_routes(edit router: http.Router<Text>) {
   companies.add_routes(edit router)
   accounts.add_routes(edit router)
   contracts.add_routes(edit router)
+  orders.add_routes(edit router)
   router.health("/healthz", () => true)
 }
 

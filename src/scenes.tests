@@ -46,3 +46,32 @@ pub fn contract_json(number: Str, company_id: Int) -> Text {
 pub fn new_contract(number: Str, company_id: Int) -> Int {
   admin().post("/contracts", contract_json(number, company_id)).int_at("id")
 }
+
+const timetables: Str = """
+  \{"weekday": \{
+    "departures": ["07:30", "08:00", "12:00", "00:30"],
+    "rush_hours": [\{"from": "07:00", "until": "09:00"}]}}
+  """
+
+// A scene begins on 2027-03-01. By default this orders 8 trips, on a Monday and a Tuesday in the
+// month before, and each is worth 5,000 centavos.
+pub fn order_json(
+  contract_id: Int,
+  route: Str,
+  first_day: Str = "2027-02-01",
+  last_day: Str = "2027-02-02",
+) -> Text {
+  """
+    \{"contract_id": {contract_id}, "route": "{route}", "route_meters": 10000,
+    "first_day": "{first_day}", "last_day": "{last_day}", "timetables": {timetables}}
+    """
+}
+
+pub fn new_order(
+  contract_id: Int,
+  route: Str,
+  first_day: Str = "2027-02-01",
+  last_day: Str = "2027-02-02",
+) -> Int {
+  admin().post("/orders", order_json(contract_id, route, first_day, last_day)).int_at("id")
+}

@@ -1,0 +1,35 @@
+// Which trips a service order asks for on each kind of day.
+import json { Json }
+import time { Date }
+import ./route_day { RushPeriod }
+import ./service_day { ClockTime }
+
+type Departures = List<ClockTime>
+  where Set.of(it.map(at => at.second)).size == it.size, "has a time twice"
+
+type RushHours = List<RushPeriod> where it.size <= 24, "has over 24 periods"
+
+// The departures may be in any order.
+pub data Timetable { departures: Departures, rush_hours: RushHours }
+
+// A kind of day that's left out has no trips.
+pub data Timetables {
+  weekday: Timetable?,
+  saturday: Timetable?,
+  sunday: Timetable?,
+  holidays: List<Date> = [],  // These have Sunday's timetable.
+}
+
+pub Timetables is Json { is_saved = true }
+
+pub fn Timetables.on(self, day: Date) -> Timetable {
+  chosen = if day.weekday() == 7 or @holidays.has(day) {
+    @sunday
+  } else if day.weekday() == 6 {
+    @saturday
+  } else {
+    @weekday
+  }
+
+  chosen else Timetable { departures: [], rush_hours: [] }
+}
