@@ -1,6 +1,7 @@
 // Who is calling, and which rows they may reach. A statement can only take a table from one of
 // these functions.
 
+import error
 import json { Json }
 import keys
 import sql { Row }
@@ -55,6 +56,36 @@ pub Viewer is verbs.Caller<Text> {
   }
 }
 
+pub check Operator { pub company_id: Int }
+
+pub Operator is verbs.Caller<Text> {
+  checks = ["operator"]
+  fn admit(take by: SignedIn<Text>, _: (), edit tx: Tx) -> Operator {
+    identity = identify_as(edit tx, by, :operator)
+    Operator { company_id: identity.company_id else panic("an operator has a company") }
+  }
+}
+
+fn identify_as(edit tx: Tx, by: SignedIn<Text>, role: Role) -> Identity {
+  identity = identify(edit tx, by)
+  if identity.role != role { fail error.forbidden("That's only for the {role} role.") }
+  identity
+}
+
+// ## Turns
+
+// Shows that nobody else can change this company's trips until the transaction ends.
+pub check Turn { pub company_id: Int }
+
+pub fn take_turn(edit tx: Tx, company_id: Int) -> Turn {
+  _ = row.required(
+    tx.execute_one<Int>(
+      "select id from {Companies.rows()} where id = {company_id} for no key update"
+    )
+  )
+  Turn { company_id }
+}
+
 // ## Tables
 
 pub type Accounts {}
@@ -94,3 +125,16 @@ Orders is tables.Shared { name = "service_order" }
 pub fn orders(viewer: Viewer) -> sql.Rows<Orders> { seen_by(viewer, Orders.rows()) }
 
 pub fn orders_to_change(_: Staff<Text>) -> sql.Writable<Orders, sql.Everyone> { Orders.rows() }
+
+pub fn orders_in(turn: Turn) -> sql.Writable<Orders, sql.Everyone> {
+  Orders.rows().where("company_id = {turn.company_id}")
+}
+
+pub type Records {}
+Records is tables.Shared { name = "record" }
+
+pub fn records(viewer: Viewer) -> sql.Rows<Records> { seen_by(viewer, Records.rows()) }
+
+pub fn records_in(turn: Turn) -> sql.Writable<Records, sql.Everyone> {
+  Records.rows().where("company_id = {turn.company_id}")
+}

@@ -67,5 +67,26 @@ pub Migrations is db.Schema {
             route with =, daterange(first_day, last_day, '[]') with &&))
         """,
     ),
+    db.step(
+      "create_record",
+      """
+        create table record (
+          id bigserial primary key,
+          company_id bigint not null,
+          reference text not null,
+          order_id bigint not null,
+          day date not null,
+          second integer not null,
+          vehicle text not null,
+          departed_at timestamptz not null,
+          arrived_at timestamptz not null check (arrived_at > departed_at),
+          meters integer not null,
+          unique (reference, company_id),
+          foreign key (company_id, order_id) references service_order (company_id, id),
+          constraint one_trip_at_a_time exclude using gist (
+            tstzrange(departed_at, arrived_at) with &&, vehicle with =, company_id with =));
+        create index record_by_day on record (order_id, day)
+        """,
+    ),
   ]
 }

@@ -14,6 +14,8 @@ import ./companies
 import ./contracts
 import ./database
 import ./orders
+import ./records
+import ./service_day { CityClock }
 
 fn add_routes(edit router: http.Router<Text>) {
   // Everything that can be added has a natural key, so a repeated request adds nothing.
@@ -22,6 +24,7 @@ fn add_routes(edit router: http.Router<Text>) {
   accounts.add_routes(edit router)
   contracts.add_routes(edit router)
   orders.add_routes(edit router)
+  records.add_routes(edit router)
   router.health("/healthz", () => true)
 }
 
@@ -35,16 +38,19 @@ fn main() {
     fail config.invalid("ADMIN_TOKEN", "it's under 16 bytes, so it could be guessed")
   }
 
+  clock = CityClock { utc_offset: 1h * (settings.int("UTC_OFFSET_HOURS", -12, 14) else -3) }
   http_config = http.Config { max_body: 65_536, staff_role: Int(Role.admin) }
 
   // Check the settings first, since a migration can't be undone.
   http_config.validate(host)
 
-  var opened = db.open_from_settings(db.all_serializable())
+  // Writers take turns by `access.take_turn`. If they were serializable instead, a long read of a
+  // month's records would keep conflicting with uploads.
+  var opened = db.open_from_settings(db.all_read_committed())
   opened.migrate<database.Migrations>()
 
   cores.each(config.core_count(port), _ => {
-    with Db = opened {
+    with Db = opened, settings.Given = settings.give(clock) {
       http.serve(
         host,
         port,

@@ -1,7 +1,8 @@
 // Steps for the tests that run the real server beside an empty database.
 import json
 import keys { FakeKeys }
-import server/scenarios { TestClient, as_user }
+import time
+import server/scenarios { Reply, TestClient, as_user }
 import ./sample_days { usual_terms }
 
 const admin_token: Str = "the admin's token for tests"
@@ -74,4 +75,34 @@ pub fn new_order(
   last_day: Str = "2027-02-02",
 ) -> Int {
   admin().post("/orders", order_json(contract_id, route, first_day, last_day)).int_at("id")
+}
+
+// Company 1 has order 1, for route 474.
+pub data City { operator: TestClient, representative: TestClient, auditor: TestClient }
+
+pub fn new_city() -> City {
+  company_id = new_company("Real")
+  _ = new_order(new_contract("1/2027", company_id), "474")
+  City {
+    operator: new_operator("olga", company_id),
+    representative: new_account("rui", "representative"),
+    auditor: new_account("ana", "auditor"),
+  }
+}
+
+// A trip of 30 minutes that leaves at a local time in 2027, by a bus that's named after it.
+pub fn record(reference: Str, departure: Str, meters: Int = 10_000, route: Str = "474") -> Text {
+  departed_at = time.parse("2027-{departure}:00-03:00") else panic("that's a time")
+  json.object()
+    .put("reference", reference)
+    .put("route", route)
+    .put("vehicle", reference.upper_ascii())
+    .put("departed_at", departed_at)
+    .put("arrived_at", departed_at + 30m)
+    .put("meters", meters)
+    .finish()
+}
+
+pub fn send(operator: TestClient, records: [Text]) -> Reply {
+  operator.post("/records", "\{\"records\": [{records.join(",")}]}")
 }

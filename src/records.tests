@@ -1,0 +1,85 @@
+import keys
+import tasks
+import server/scenarios
+import ./main { with_server }
+import ./scenes { admin, new_city, new_company, new_operator, record, send, test_keys }
+
+with scenarios
+with Keys, keys.KeyChecks = test_keys()
+
+test "a record is kept under its service day, and sending it again adds nothing" {
+  with_server(() => {
+    olga = new_city().operator
+    night = record("a", "02-02T00:30")
+    expect send(olga, [night, night]).body == `{"added":1,"repeated":1}`
+    expect send(olga, [night, record("b", "02-02T08:00")]).body == `{"added":1,"repeated":1}`
+    expect send(olga, []).body == `{"added":0,"repeated":0}`
+
+    listed = olga.get("/records?order_id=1&day=2027-02-01")
+    expect listed.int_at("items.size") == 1 and listed.text_at("items.0.reference") == "a"
+    expect olga.get("/records?reference=b").text_at("items.0.day") == "2027-02-02"
+  })
+}
+
+test "one bad record refuses the whole upload, and is named" {
+  with_server(() => {
+    olga = new_city().operator
+    _ = send(olga, [record("a", "02-01T08:00")])
+    for (bad, code) in [
+      (record("a", "02-01T08:01"), "reference_taken"),
+      (record("copy", "02-01T08:01").replace("COPY", "A"), "vehicle_busy"),
+      (record("copy", "02-01T12:01").replace("COPY", "B"), "vehicle_busy"),
+      (record("c", "02-01T02:59"), "no_order"),
+      (record("c", "02-03T03:00"), "no_order"),
+      (record("c", "02-01T08:00", route: "475"), "no_order"),
+      (record("c", "03-01T05:50"), "in_future"),
+    ] {
+      reply = send(olga, [record("b", "02-01T12:00"), bad])
+      expect reply.text_at("code") == code and reply.text_at("field") == "records[1]"
+    }
+
+    expect send(olga, [record("c", "02-01T12:00").replace(`"C"`, `"c-1"`)]).status() == 400
+    expect olga.get("/records").int_at("items.size") == 1
+  })
+}
+
+test "a bus may leave again as it arrives" {
+  with_server(() => {
+    next = record("b", "02-01T08:30").replace(`"B"`, `"A"`)
+    expect send(new_city().operator, [record("a", "02-01T08:00"), next]).int_at("added") == 2
+  })
+}
+
+test "only the ordered company uploads, and no other sees its records" {
+  with_server(() => {
+    (city, otto) = (new_city(), new_operator("otto", new_company("Pégaso")))
+    trip = record("a", "02-01T08:00")
+    for other in [admin(), city.auditor, city.representative] {
+      expect send(other, [trip]).status() == 403
+    }
+
+    expect send(otto, [trip]).text_at("code") == "no_order"
+    expect send(city.operator, [trip]).status() == 200
+    expect otto.get("/records").int_at("items.size") == 0
+    expect city.representative.get("/records").int_at("items.size") == 1
+  })
+}
+
+test "a trip that's sent several times at once is kept once" {
+  with_server(() => {
+    olga = new_city().operator
+    _ = tasks.map_index(4, i => send(olga, [
+      record("r{i / 2}", "02-01T08:00").replace(`"R1"`, `"R0"`),
+    ]))
+    expect olga.get("/records").int_at("items.size") == 1
+  })
+}
+
+test "an upload whose reply was lost can be sent again" {
+  with_server(() => {
+    (olga, batch) = (new_city().operator, [record("a", "02-01T08:00"), record("b", "02-01T12:00")])
+    _ = simulate(only: [:lost_reply], () => send(olga, batch))
+    expect send(olga, batch).status() == 200
+    expect olga.get("/records").int_at("items.size") == 2
+  })
+}
