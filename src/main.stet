@@ -13,6 +13,7 @@ import ./accounts
 import ./companies
 import ./contracts
 import ./database
+import ./days
 import ./orders
 import ./records
 import ./service_day { CityClock }
@@ -25,6 +26,7 @@ fn add_routes(edit router: http.Router<Text>) {
   contracts.add_routes(edit router)
   orders.add_routes(edit router)
   records.add_routes(edit router)
+  days.add_routes(edit router)
   router.health("/healthz", () => true)
 }
 

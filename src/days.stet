@@ -1,0 +1,127 @@
+// Loads an order's days, and shows how each trip was matched. Nothing of that is stored, so it
+// always follows the records as they are.
+import error
+import format
+import json { Json }
+import settings
+import sql { Row }
+import time { Date }
+import server/db { Tx }
+import server/http
+import server/verbs { Verbs }
+import ./access { Viewer }
+import ./contracts { Contract }
+import ./orders { Order }
+import ./pricing { Faults, Outcome }
+import ./route_day { RouteDay, Run, Trip }
+import ./service_day { CityClock, ClockTime, Second }
+import ./terms { Meters }
+
+pub fn add_routes(edit router: http.Router<Text>) {
+  router.query("GET /orders/:id/days/:day", show_day)
+}
+
+// `record_ids` has the id of each of the route day's runs.
+pub data LoadedDay { date: Date, route_day: RouteDay, record_ids: List<Int> }
+
+data Departure is Row { id: Int, day: Date, second: Second, meters: Meters }
+
+// Returns the order's days from `first` to `last`, which have to be within its span.
+pub fn load(edit tx: Tx, viewer: Viewer, order: Order, first: Date, last: Date) -> List<LoadedDay> {
+  contract = tx.find<Contract>(access.contracts(viewer), order.contract_id)
+    else panic("an order has a contract")
+  departures = tx.all<Departure>("""
+    select id, day, second, meters from {access.records(viewer)}
+    where order_id = {order.id} and day between {first} and {last}
+    order by second, id
+    """)
+    .group_by(departure => departure.day)
+
+  var days = List<LoadedDay>()
+  for date in first.through(last) {
+    timetable = order.timetables.value.on(date)
+    times = timetable.departures.map(at => at.second).sorted()
+    records = departures.get(date) else []
+    route_day = RouteDay {
+      terms: contract.terms,
+      route_meters: order.route_meters,
+      rush_hours: timetable.rush_hours,
+      trips: times.map(at => Trip { at }),
+      runs: records.map(record => Run { at: record.second, meters: record.meters }),
+    }
+
+    days.push(LoadedDay { date, route_day, record_ids: records.map(record => record.id) })
+  }
+
+  days
+}
+
+pub fn load_one(edit tx: Tx, viewer: Viewer, order: Order, date: Date) -> LoadedDay {
+  if not order.first_day <= date <= order.last_day {
+    fail error.not_found("The order doesn't cover that day.")
+  }
+
+  var days = load(edit tx, viewer, order, date, date)
+  days.pop() else panic("one day was loaded")
+}
+
+// Until then, a bus could still come for the trip.
+pub fn LoadedDay.is_due(self, trip: Trip) -> Bool {
+  start = settings.Given<CityClock>.get().start_of(@date)
+  Clock.now() > start + 1s * (trip.at + @route_day.terms.max_late_seconds)
+}
+
+// ## Showing a day
+
+type Status = served | missing
+
+data TripView {
+  scheduled: ClockTime,
+  is_rush: Bool,
+  status: Status,
+  record_id: Int?,
+  delay_seconds: Int?,
+  faults: format.Flat<Faults>,
+  covered_meters: Int,
+  earned_centavos: Int,
+  deduction_centavos: Int,
+  fine_centavos: Int,
+}
+
+data DayView is Json {
+  route: Text,
+  day: Date,
+  trips: List<TripView>,
+  unmatched_record_ids: List<Int>,
+}
+
+fn show_day(viewer: Viewer, edit tx: Tx, id: Int, day: Date) -> DayView {
+  order = error.found(tx.find<Order>(access.orders(viewer), id))
+  loaded = load_one(edit tx, viewer, order, day)
+  outcomes = pricing.assess(loaded.route_day)
+
+  var trips = List<TripView>()
+  for index, trip in loaded.route_day.trips {
+    outcome = outcomes[index]
+    if outcome.run is not none or loaded.is_due(trip) { trips.push(loaded.view_of(trip, outcome)) }
+  }
+
+  matched = Set.of(trips.filter_map(trip => trip.record_id))
+  unmatched_record_ids = loaded.record_ids.filter(record_id => not matched.has(record_id))
+  DayView { route: order.route, day, trips, unmatched_record_ids }
+}
+
+fn LoadedDay.view_of(self, trip: Trip, outcome: Outcome) -> TripView {
+  TripView {
+    scheduled: ClockTime { second: trip.at },
+    is_rush: @route_day.is_rush(trip.at),
+    status: if outcome.run is none { :missing } else { :served },
+    record_id: outcome.run.map(run => @record_ids[run]),
+    delay_seconds: outcome.run.map(run => @route_day.runs[run].at - trip.at),
+    faults: format.Flat(outcome.faults),
+    covered_meters: outcome.covered_meters,
+    earned_centavos: outcome.earned,
+    deduction_centavos: outcome.deduction,
+    fine_centavos: outcome.fine,
+  }
+}

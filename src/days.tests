@@ -1,0 +1,51 @@
+import keys
+import server/scenarios { wait }
+import ./main { with_server }
+import ./scenes { new_city, new_company, new_operator, new_order, record, send, test_keys }
+
+with scenarios
+with Keys, keys.KeyChecks = test_keys()
+
+test "a day shows each trip's bus and amounts, and the buses that were left over" {
+  with_server(() => {
+    city = new_city()
+    _ = send(city.operator, [
+      record("night", "02-02T00:31"),
+      record("late", "02-01T08:10", 6000),
+      record("extra", "02-01T14:00"),
+      record("tuesday", "02-02T07:30"),
+    ])
+
+    day = city.representative.get("/orders/1/days/2027-02-01")
+    expect [0, 1, 2, 3].map(i => day.text_at("trips.{i}.status")).join(" ")
+      == "missing served missing served"
+    expect day.int_at("trips.0.fine_centavos") == 2000
+      and day.int_at("trips.2.fine_centavos") == 500
+    expect day.json_at("trips.1")
+      == `{"scheduled":"08:00","is_rush":true,"status":"served",`
+        + `"record_id":2,"delay_seconds":600,"is_shortened":true,"is_off_schedule":true,`
+        + `"is_bunched":false,"covered_meters":6000,"earned_centavos":3000,`
+        + `"deduction_centavos":300,"fine_centavos":0}`
+    expect day.int_at("trips.3.record_id") == 1
+    expect day.json_at("unmatched_record_ids") == "[3]"
+  })
+}
+
+test "a day outside the order, or another company's, isn't found" {
+  with_server(() => {
+    expect new_city().operator.get("/orders/1/days/2027-02-03").status() == 404
+    otto = new_operator("otto", new_company("Pégaso"))
+    expect otto.get("/orders/1/days/2027-02-01").status() == 404
+  })
+}
+
+test "a trip isn't called missing while its bus could still come" {
+  with_server(() => {
+    city = new_city()
+    today = "/orders/{new_order(1, "475", "2027-03-01", "2027-03-01")}/days/2027-03-01"
+    wait(100m)  // It's now 07:40 in the city.
+    expect city.auditor.get(today).int_at("trips.size") == 0
+    wait(10m)
+    expect city.auditor.get(today).int_at("trips.size") == 1
+  })
+}
