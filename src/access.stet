@@ -66,6 +66,26 @@ pub Operator is verbs.Caller<Text> {
   }
 }
 
+pub check Representative { pub id: Int, pub viewer: Viewer }
+
+pub Representative is verbs.Caller<Text> {
+  checks = ["representative"]
+  fn admit(take by: SignedIn<Text>, _: (), edit tx: Tx) -> Representative {
+    identity = identify_as(edit tx, by, :representative)
+    Representative { id: identity.id, viewer: Viewer { identity } }
+  }
+}
+
+pub check Auditor { pub id: Int, pub viewer: Viewer }
+
+pub Auditor is verbs.Caller<Text> {
+  checks = ["auditor"]
+  fn admit(take by: SignedIn<Text>, _: (), edit tx: Tx) -> Auditor {
+    identity = identify_as(edit tx, by, :auditor)
+    Auditor { id: identity.id, viewer: Viewer { identity } }
+  }
+}
+
 fn identify_as(edit tx: Tx, by: SignedIn<Text>, role: Role) -> Identity {
   identity = identify(edit tx, by)
   if identity.role != role { fail error.forbidden("That's only for the {role} role.") }
@@ -137,4 +157,17 @@ pub fn records(viewer: Viewer) -> sql.Rows<Records> { seen_by(viewer, Records.ro
 
 pub fn records_in(turn: Turn) -> sql.Writable<Records, sql.Everyone> {
   Records.rows().where("company_id = {turn.company_id}")
+}
+
+pub type Challenges {}
+Challenges is tables.Shared { name = "challenge" }
+
+pub fn challenges(viewer: Viewer) -> sql.Rows<Challenges> { seen_by(viewer, Challenges.rows()) }
+
+pub fn challenges_in(turn: Turn) -> sql.Writable<Challenges, sql.Everyone> {
+  Challenges.rows().where("company_id = {turn.company_id}")
+}
+
+pub fn challenges_to_settle(_: Auditor) -> sql.Writable<Challenges, sql.Everyone> {
+  Challenges.rows()
 }

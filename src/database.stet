@@ -88,5 +88,30 @@ pub Migrations is db.Schema {
         create index record_by_day on record (order_id, day)
         """,
     ),
+    db.step(
+      "create_challenge",
+      """
+        create table challenge (
+          id bigserial primary key,
+          company_id bigint not null,
+          order_id bigint not null,
+          day date not null,
+          scheduled text not null,
+          record_id bigint references record,
+          reason text not null,
+          filed_by bigint not null references account,
+          filed_at timestamptz not null default now(),
+          status text not null default 'open',
+          ruling text,
+          settled_by bigint references account,
+          settled_at timestamptz,
+          unique (order_id, day, scheduled, filed_by),
+          foreign key (company_id, order_id) references service_order (company_id, id),
+          check ((status = 'open') = (settled_by is null)));
+        create index challenge_by_record on challenge (record_id);
+        create index open_challenge_by_day on challenge (day) where status = 'open'
+        """,
+    ),
+    db_rules.on_update("ruling_is_final", "challenge", "old.status = 'open'"),
   ]
 }

@@ -25,6 +25,7 @@ pub fn add_routes(edit router: http.Router<Text>) {
 pub data LoadedDay { date: Date, route_day: RouteDay, record_ids: List<Int> }
 
 data Departure is Row { id: Int, day: Date, second: Second, meters: Meters }
+data Strike is Row { day: Date, scheduled: ClockTime, record_id: Int? }
 
 // Returns the order's days from `first` to `last`, which have to be within its span.
 pub fn load(edit tx: Tx, viewer: Viewer, order: Order, first: Date, last: Date) -> List<LoadedDay> {
@@ -36,6 +37,12 @@ pub fn load(edit tx: Tx, viewer: Viewer, order: Order, first: Date, last: Date) 
     order by second, id
     """)
     .group_by(departure => departure.day)
+  strikes = tx.all<Strike>("""
+    select day, scheduled, record_id from {access.challenges(viewer)}
+    where order_id = {order.id} and day between {first} and {last} and status = 'upheld'
+    """)
+  struck_trips = Set.of(strikes.map(strike => (strike.day, strike.scheduled.second)))
+  struck_records = Set.of(strikes.filter_map(strike => strike.record_id))
 
   var days = List<LoadedDay>()
   for date in first.through(last) {
@@ -46,8 +53,12 @@ pub fn load(edit tx: Tx, viewer: Viewer, order: Order, first: Date, last: Date) 
       terms: contract.terms,
       route_meters: order.route_meters,
       rush_hours: timetable.rush_hours,
-      trips: times.map(at => Trip { at }),
-      runs: records.map(record => Run { at: record.second, meters: record.meters }),
+      trips: times.map(at => Trip { at, is_struck: struck_trips.has((date, at)) }),
+      runs: records.map(record => Run {
+        at: record.second,
+        meters: record.meters,
+        is_struck: struck_records.has(record.id),
+      }),
     }
 
     days.push(LoadedDay { date, route_day, record_ids: records.map(record => record.id) })
@@ -73,7 +84,8 @@ pub fn LoadedDay.is_due(self, trip: Trip) -> Bool {
 
 // ## Showing a day
 
-type Status = served | missing
+// A struck trip is one that an upheld challenge made missing.
+type Status = served | missing | struck
 
 data TripView {
   scheduled: ClockTime,
@@ -96,7 +108,7 @@ data DayView is Json {
 }
 
 fn show_day(viewer: Viewer, edit tx: Tx, id: Int, day: Date) -> DayView {
-  order = error.found(tx.find<Order>(access.orders(viewer), id))
+  order = orders.find(edit tx, viewer, id)
   loaded = load_one(edit tx, viewer, order, day)
   outcomes = pricing.assess(loaded.route_day)
 
@@ -115,7 +127,7 @@ fn LoadedDay.view_of(self, trip: Trip, outcome: Outcome) -> TripView {
   TripView {
     scheduled: ClockTime { second: trip.at },
     is_rush: @route_day.is_rush(trip.at),
-    status: if outcome.run is none { :missing } else { :served },
+    status: if trip.is_struck { :struck } else if outcome.run is none { :missing } else { :served },
     record_id: outcome.run.map(run => @record_ids[run]),
     delay_seconds: outcome.run.map(run => @route_day.runs[run].at - trip.at),
     faults: format.Flat(outcome.faults),

@@ -10,6 +10,7 @@ import server/db { Db }
 import server/http
 import ./access { Role }
 import ./accounts
+import ./challenges
 import ./companies
 import ./contracts
 import ./database
@@ -27,6 +28,7 @@ fn add_routes(edit router: http.Router<Text>) {
   orders.add_routes(edit router)
   records.add_routes(edit router)
   days.add_routes(edit router)
+  challenges.add_routes(edit router)
   router.health("/healthz", () => true)
 }
 

@@ -47,8 +47,10 @@ fn list_orders(
   tx.page<Order>(rows, "id", paging.page())
 }
 
-fn show_order(viewer: Viewer, edit tx: Tx, id: Int) -> Order {
-  error.found(tx.find<Order>(access.orders(viewer), id))
+fn show_order(viewer: Viewer, edit tx: Tx, id: Int) -> Order { find(edit tx, viewer, id) }
+
+pub fn find(edit tx: Tx, viewer: Viewer, id: Int) -> Order {
+  tx.find<Order>(access.orders(viewer), id) else fail error.not_found("There's no such order.")
 }
 
 data NewOrder {

@@ -106,3 +106,18 @@ pub fn record(reference: Str, departure: Str, meters: Int = 10_000, route: Str =
 pub fn send(operator: TestClient, records: [Text]) -> Reply {
   operator.post("/records", "\{\"records\": [{records.join(",")}]}")
 }
+
+pub fn challenge(
+  client: TestClient,
+  scheduled: Str,
+  day: Str = "2027-02-01",
+  order_id: Int = 1,
+) -> Reply {
+  trip = json.object().put("order_id", order_id).put("day", day).put("scheduled", scheduled)
+  client.post("/challenges", trip.put("reason", "It never came.").finish())
+}
+
+pub fn rule(client: TestClient, id: Int, status: Str) -> Reply {
+  body = json.object().put("status", status).put("ruling", "Checked the cameras.").finish()
+  client.post("/challenges/{id}/ruling", body)
+}

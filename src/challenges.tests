@@ -1,0 +1,109 @@
+import keys
+import tasks
+import server/scenarios
+import ./main { with_server }
+import ./scenes {
+  admin, order_json, challenge, new_account, new_city, new_company, new_operator, new_order, record,
+  rule, send, test_keys,
+}
+
+with scenarios
+with Keys, keys.KeyChecks = test_keys()
+
+const monday: Str = "/orders/1/days/2027-02-01"
+
+test "a trip is paid while it's challenged, and missing once that's upheld" {
+  with_server(() => {
+    city = new_city()
+    _ = send(city.operator, [
+      record("a", "02-01T07:30"),
+      record("b", "02-01T08:00"),
+      record("c", "02-02T08:00"),
+    ])
+    expect challenge(city.representative, "07:30").int_at("record_id") == 1
+    expect challenge(city.representative, "08:00").int_at("record_id") == 2
+    expect city.operator.get(monday).int_at("trips.1.earned_centavos") == 5000
+
+    expect rule(city.auditor, 1, "dismissed").text_at("status") == "dismissed"
+    expect rule(city.auditor, 2, "upheld").text_at("status") == "upheld"
+    day = city.operator.get(monday)
+    expect day.text_at("trips.0.status") == "served" and day.text_at("trips.1.status") == "struck"
+    expect day.int_at("trips.1.earned_centavos") == 0
+      and day.int_at("trips.1.fine_centavos") == 2000
+    expect city.operator.get("/orders/1/days/2027-02-02").text_at("trips.1.status") == "served"
+
+    expect city.operator.get("/challenges?status=upheld&month=2027-02&order_id=1")
+        .int_at("items.size")
+      == 1
+    expect city.operator.get("/challenges?month=2027-01").int_at("items.size") == 0
+  })
+}
+
+test "no later upload revives a struck trip" {
+  with_server(() => {
+    city = new_city()
+    _ = rule(city.auditor, challenge(city.representative, "08:00").int_at("id"), "upheld")
+    _ = send(city.operator, [record("a", "02-01T08:00")])
+    expect city.operator.get(monday).text_at("trips.1.status") == "struck"
+  })
+}
+
+test "a struck record doesn't move to the next trip" {
+  with_server(() => {
+    city = new_city()
+    _ = admin().post("/orders", order_json(1, "475").replace("07:30", "07:58"))
+    _ = send(city.operator, [record("a", "02-01T08:00", route: "475")])
+    _ = rule(
+      city.auditor,
+      challenge(city.representative, "08:00", order_id: 2).int_at("id"),
+      "upheld",
+    )
+    expect city.operator.get("/orders/2/days/2027-02-01").text_at("trips.0.status") == "missing"
+  })
+}
+
+test "a challenge is to a trip that was due, and each representative has one" {
+  with_server(() => {
+    rui = new_city().representative
+    expect challenge(rui, "08:01").status() == 404
+    expect challenge(rui, "08:00", "2027-02-03").status() == 404
+    expect challenge(rui, "08:00", order_id: 9).status() == 404
+    order_id = new_order(1, "475", "2027-03-01", "2027-03-01")
+    expect challenge(rui, "08:00", "2027-03-01", order_id).text_at("code") == "not_due"
+
+    expect challenge(rui, "08:00").status() == 201
+    expect challenge(rui, "08:00").text_at("code") == "already_challenged"
+    expect challenge(new_account("rosa", "representative"), "08:00").status() == 201
+  })
+}
+
+test "only representatives challenge, only auditors settle, and other companies see nothing" {
+  with_server(() => {
+    city = new_city()
+    for other in [admin(), city.operator, city.auditor] {
+      expect challenge(other, "08:00").status() == 403
+    }
+
+    id = challenge(city.representative, "08:00").int_at("id")
+    for other in [admin(), city.operator, city.representative] {
+      expect rule(other, id, "dismissed").status() == 403
+    }
+
+    expect rule(city.auditor, id, "open").status() == 400
+    expect rule(city.auditor, 9, "upheld").status() == 404
+    expect new_operator("otto", new_company("Pégaso")).get("/challenges/{id}").status() == 404
+  })
+}
+
+test "when two auditors rule at once, one ruling stands" {
+  with_server(() => {
+    city = new_city()
+    (auditors, verdicts) =
+      ([copy city.auditor, new_account("alba", "auditor")], ["upheld", "dismissed"])
+    id = challenge(city.representative, "08:00").int_at("id")
+    statuses = tasks.map_index(2, i => rule(auditors[i], id, verdicts[i]).status())
+    expect statuses.sorted() == [200, 409]
+    winner = if statuses[0] == 200 { 0 } else { 1 }
+    expect city.operator.get("/challenges/{id}").text_at("status") == verdicts[winner]
+  })
+}
