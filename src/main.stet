@@ -15,6 +15,7 @@ import ./companies
 import ./contracts
 import ./database
 import ./days
+import ./months
 import ./orders
 import ./records
 import ./service_day { CityClock }
@@ -29,6 +30,7 @@ fn add_routes(edit router: http.Router<Text>) {
   records.add_routes(edit router)
   days.add_routes(edit router)
   challenges.add_routes(edit router)
+  months.add_routes(edit router)
   router.health("/healthz", () => true)
 }
 
