@@ -5,6 +5,7 @@ import error
 import json { Json }
 import keys
 import sql { Row }
+import time { YearMonth }
 import server/auth
 import server/db { Tx }
 import server/http { SignedIn, Staff }
@@ -93,17 +94,44 @@ fn identify_as(edit tx: Tx, by: SignedIn<Text>, role: Role) -> Identity {
 }
 
 // ## Turns
+// Whatever could change a payment takes a turn first, and closing a month waits for those. Months
+// are locked before the company, so that a write which waits for a closing holds up no other.
 
-// Shows that nobody else can change this company's trips until the transaction ends.
+// Shows that, until the transaction ends, the months that were named stay open and nobody else can
+// change this company's trips.
 pub check Turn { pub company_id: Int }
 
-pub fn take_turn(edit tx: Tx, company_id: Int) -> Turn {
+pub fn take_turn(edit tx: Tx, company_id: Int, months: [YearMonth]) -> Turn {
+  for lock in Set.of(months.map(month_lock)).keys().sorted() {
+    tx.execute("select pg_advisory_xact_lock_shared(hashtext(current_schema()), {lock}::int)")
+  }
+
+  refuse_closed(edit tx, months)
   _ = row.required(
     tx.execute_one<Int>(
       "select id from {Companies.rows()} where id = {company_id} for no key update"
     )
   )
   Turn { company_id }
+}
+
+// Shows that the month is open, that every turn in it has ended, and that no other can begin.
+pub check Closing { pub month: YearMonth }
+
+pub fn begin_closing(edit tx: Tx, _: Auditor, month: YearMonth) -> Closing {
+  tx.execute("select pg_advisory_xact_lock(hashtext(current_schema()), {month_lock(month)}::int)")
+  refuse_closed(edit tx, [month])
+  Closing { month }
+}
+
+// Every January shares a lock, so an order of any length needs twelve at most.
+fn month_lock(month: YearMonth) -> Int { month.month }
+
+fn refuse_closed(edit tx: Tx, months: [YearMonth]) {
+  if tx.one<Int>("select 1 from {closed_months()} where month = any({months}) limit 1")
+      is not none {
+    fail error.conflict("That month is closed.", code: "month_closed")
+  }
 }
 
 // ## Tables
@@ -144,8 +172,6 @@ Orders is tables.Shared { name = "service_order" }
 
 pub fn orders(viewer: Viewer) -> sql.Rows<Orders> { seen_by(viewer, Orders.rows()) }
 
-pub fn orders_to_change(_: Staff<Text>) -> sql.Writable<Orders, sql.Everyone> { Orders.rows() }
-
 pub fn orders_in(turn: Turn) -> sql.Writable<Orders, sql.Everyone> {
   Orders.rows().where("company_id = {turn.company_id}")
 }
@@ -168,6 +194,32 @@ pub fn challenges_in(turn: Turn) -> sql.Writable<Challenges, sql.Everyone> {
   Challenges.rows().where("company_id = {turn.company_id}")
 }
 
+// This needs no turn, since a month can't be closed while it has an open challenge.
 pub fn challenges_to_settle(_: Auditor) -> sql.Writable<Challenges, sql.Everyone> {
   Challenges.rows()
+}
+
+pub type ClosedMonths {}
+ClosedMonths is tables.Shared { name = "closed_month" }
+
+pub fn closed_months() -> sql.Rows<ClosedMonths> { ClosedMonths.rows().read_only() }
+
+pub fn closed_months_to_add(_: Closing) -> sql.Writable<ClosedMonths, sql.Everyone> {
+  ClosedMonths.rows()
+}
+
+pub type Payments {}
+Payments is tables.Shared { name = "payment" }
+
+pub fn payments(viewer: Viewer) -> sql.Rows<Payments> { seen_by(viewer, Payments.rows()) }
+
+pub fn payments_to_add(_: Closing) -> sql.Writable<Payments, sql.Everyone> { Payments.rows() }
+
+pub type RouteHours {}
+RouteHours is tables.Shared { name = "route_hour" }
+
+pub fn route_hours(viewer: Viewer) -> sql.Rows<RouteHours> { seen_by(viewer, RouteHours.rows()) }
+
+pub fn route_hours_to_add(_: Closing) -> sql.Writable<RouteHours, sql.Everyone> {
+  RouteHours.rows()
 }

@@ -72,7 +72,7 @@ data NewChallenge is Json { order_id: Int, day: Date, scheduled: ClockTime, reas
 // A trip that has no record can be challenged too, since the operator may still upload one.
 fn file_challenge(filer: Representative, edit tx: Tx, new: NewChallenge) -> Created<Challenge> {
   company_id = orders.find(edit tx, filer.viewer, new.order_id).company_id
-  turn = access.take_turn(edit tx, company_id)
+  turn = access.take_turn(edit tx, company_id, [new.day.year_month()])
 
   // The order may have changed during the wait for the turn.
   order = orders.find(edit tx, filer.viewer, new.order_id)

@@ -113,5 +113,50 @@ pub Migrations is db.Schema {
         """,
     ),
     db_rules.on_update("ruling_is_final", "challenge", "old.status = 'open'"),
+    db.step(
+      "create_closed_month",
+      """
+        create table closed_month (
+          month text primary key,
+          closed_by bigint not null references account,
+          closed_at timestamptz not null default now());
+        create table payment (
+          month text not null references closed_month,
+          company_id bigint not null references company,
+          trips integer not null,
+          missing integer not null,
+          shortened integer not null,
+          off_schedule integer not null,
+          bunched integer not null,
+          scheduled_meters bigint not null,
+          covered_meters bigint not null,
+          earned_centavos bigint not null,
+          deductions_centavos bigint not null,
+          fines_centavos bigint not null,
+          payable_centavos bigint not null check (payable_centavos >= 0),
+          uncollected_centavos bigint not null,
+          primary key (month, company_id));
+        create table route_hour (
+          month text not null references closed_month,
+          rank integer not null,
+          route text not null,
+          hour integer not null,
+          company_id bigint not null references company,
+          trips integer not null,
+          missing integer not null,
+          shortened integer not null,
+          off_schedule integer not null,
+          bunched integer not null,
+          scheduled_meters bigint not null,
+          covered_meters bigint not null,
+          primary key (month, rank))
+        """,
+    ),
+    db_rules.on_update("closing_is_final", "closed_month", "false"),
+    db_rules.on_delete("closing_is_kept", "closed_month", "false"),
+    db_rules.on_update("payment_is_final", "payment", "false"),
+    db_rules.on_delete("payment_is_kept", "payment", "false"),
+    db_rules.on_update("route_hour_is_final", "route_hour", "false"),
+    db_rules.on_delete("route_hour_is_kept", "route_hour", "false"),
   ]
 }

@@ -1,11 +1,13 @@
 // A month's statement: each company's payment, and the routes and hours that were served worst.
+import error
 import json { Json }
 import settings
+import sql { Row }
 import time { YearMonth }
 import server/db { Tx }
 import server/http
 import server/verbs { Verbs }
-import ./access { Viewer }
+import ./access { Auditor, Viewer }
 import ./days
 import ./ledger { Ledger, Payment, RouteHour }
 import ./orders { Order }
@@ -14,24 +16,97 @@ import ./service_day { CityClock }
 pub fn add_routes(edit router: http.Router<Text>) {
   // These align a whole city's month. They wait for the database at each order, so other requests
   // still get their turns.
-  router.with(http.Options { cpu: 60s, time_limit: 10m }, group => {
+  router.with(http.Options { cpu: 10s, time_limit: 10m }, group => {
     group.query("GET /months/:month", show_month)
+    group.change("POST /months/:month/close", close_month)
   })
 }
 
-data Statement is Json { month: YearMonth, payments: List<Payment>, worst_served: List<RouteHour> }
+type Status = open | closed
+
+data Statement is Json {
+  month: YearMonth,
+  status: Status,
+  closed_by: Int? = none,
+  closed_at: Moment? = none,
+  payments: List<Payment>,
+  worst_served: List<RouteHour>,
+}
 
 type RowCount = Int where 0 <= it <= 100_000
 
 // How many rows of the table of routes and hours to show.
 data Wanted is http.Query { limit: RowCount = 50 }
 
+data ClosedMonth is Row { closed_by: Int, closed_at: Moment }
+data SavedPayment is Row { month: YearMonth, payment: Payment }
+data SavedHour is Row { month: YearMonth, rank: Int, row: RouteHour }
+
+// An open month is worked out afresh. A closed one is shown as it was saved.
 fn show_month(viewer: Viewer, edit tx: Tx, month: YearMonth, wanted: Wanted) -> Statement {
+  if saved_statement(edit tx, viewer, month, wanted) is some(saved) { return saved }
   totals = add_up(edit tx, viewer, month)
   Statement {
     month,
+    status: :open,
     payments: totals.payments(),
     worst_served: copy totals.worst_served().first_items(wanted.limit),
+  }
+}
+
+fn saved_statement(edit tx: Tx, viewer: Viewer, month: YearMonth, wanted: Wanted) -> Statement? {
+  closed = try tx.one<ClosedMonth>(
+    "select closed_by, closed_at from {access.closed_months()} where month = {month}"
+  )
+  payments = tx.all<SavedPayment>(
+    "select * from {access.payments(viewer)} where month = {month} order by company_id"
+  )
+  hours = tx.all<SavedHour>(
+    "select * from {access.route_hours(viewer)} where month = {month} order by rank limit {wanted.limit}"
+  )
+  Statement {
+    month,
+    status: :closed,
+    closed_by: closed.closed_by,
+    closed_at: closed.closed_at,
+    payments: payments.map(saved => saved.payment),
+    worst_served: hours.map(saved => copy saved.row),
+  }
+}
+
+fn close_month(auditor: Auditor, edit tx: Tx, month: YearMonth, wanted: Wanted) -> Statement {
+  if not settings.Given<CityClock>.get().has_ended(month, Clock.now()) {
+    fail error.conflict("That month isn't over.", code: "month_not_over")
+  }
+
+  closing = access.begin_closing(edit tx, auditor, month)
+  refuse_open_challenges(edit tx, auditor.viewer, month)
+  totals = add_up(edit tx, auditor.viewer, month)
+  payments = totals.payments().map(payment => SavedPayment { month, payment })
+
+  // Closing can't be undone, so this stops a mistyped month from barring its orders for good.
+  if payments.is_empty() {
+    fail error.conflict("That month has no orders.", code: "no_orders")
+  }
+
+  var hours = List<SavedHour>()
+  for index, row in totals.worst_served() { hours.push(SavedHour { month, rank: index + 1, row }) }
+
+  tx.execute(
+    "insert into {access.closed_months_to_add(closing)} (month, closed_by) values ({month}, {auditor.id})"
+  )
+  _ = tx.insert_all(access.payments_to_add(closing), payments)
+  _ = tx.insert_all(access.route_hours_to_add(closing), hours)
+  saved_statement(edit tx, auditor.viewer, month, wanted) else panic("the month was just closed")
+}
+
+fn refuse_open_challenges(edit tx: Tx, viewer: Viewer, month: YearMonth) {
+  unsettled = tx.one<Int>("""
+    select id from {access.challenges(viewer)}
+    where status = 'open' and day between {month.first_day()} and {month.last_day()} order by id limit 1
+    """)
+  if unsettled is some(id) {
+    fail error.conflict("Challenge {id} hasn't been settled.", code: "open_challenges")
   }
 }
 

@@ -1,8 +1,10 @@
 import keys
-import server/scenarios { wait }
+import tasks
+import server/scenarios { Reply, kill, start, wait }
 import ./main { with_server }
 import ./scenes {
-  City, new_city, new_company, new_contract, new_operator, new_order, record, send, test_keys,
+  City, admin, challenge, order_json, rule, new_city, new_company, new_contract, new_operator,
+  new_order, record, send, test_keys,
 }
 
 with scenarios
@@ -62,5 +64,113 @@ test "an order that spans months counts in each, up to the last day that has end
     expect ana.get("/months/2027-03").int_at("payments.size") == 0
     wait(21h)
     expect ana.get("/months/2027-03").int_at("payments.0.service.trips") == 4
+  })
+}
+
+// ## Closing
+
+fn close(city: City, month: Str = "2027-02") -> Reply {
+  city.auditor.post("/months/{month}/close", "")
+}
+
+test "closing saves the statement as it stood, with upheld challenges taken off" {
+  with_server(() => {
+    city = city_with_records()
+    id = challenge(city.representative, "08:00").int_at("id")
+    expect close(city).text_at("code") == "open_challenges"
+    _ = rule(city.auditor, id, "upheld")
+
+    (draft, closed) = (city.auditor.get(february), close(city))
+    expect draft.text_at("status") == "open" and closed.text_at("status") == "closed"
+    expect closed.int_at("payments.0.payable_centavos") == 23_000 - 5000 - 2000
+    for part in ["payments", "worst_served"] { expect closed.json_at(part) == draft.json_at(part) }
+
+    kill()
+    start([])
+    expect city.operator.get(february).body == closed.body
+    seen = new_operator("otto", new_company("Pégaso")).get(february)
+    expect seen.int_at("payments.size") == 0 and seen.int_at("worst_served.size") == 0
+  })
+}
+
+test "only an auditor closes a month, and only one that's over and has orders" {
+  with_server(() => {
+    city = new_city()
+    for other in [admin(), city.operator, city.representative] {
+      expect other.post("{february}/close", "").status() == 403
+    }
+
+    expect close(city, "2027-03").text_at("code") == "month_not_over"
+    expect close(city, "2027-01").text_at("code") == "no_orders"
+  })
+}
+
+test "a closed month takes nothing more, and the months around it still do" {
+  with_server(() => {
+    city = city_with_records()
+    _ = new_order(1, "475", "2027-01-01", "2027-03-31")
+    expect close(city).status() == 200
+    for refused in [
+      close(city),
+      send(city.operator, [record("late", "02-01T07:30")]),
+      send(city.operator, [record("night", "03-01T00:30", route: "475")]),
+      challenge(city.representative, "08:00"),
+      admin().post("/orders", order_json(1, "476", "2027-01-01", "2029-12-31")),
+    ] {
+      expect refused.text_at("code") == "month_closed"
+    }
+
+    around = [record("x", "02-01T00:30", route: "475"), record("y", "03-01T04:00", route: "475")]
+    expect send(city.operator, around).int_at("added") == 2
+    expect admin().post("/orders", order_json(1, "476", "2028-02-01", "2028-02-29")).status() == 201
+  })
+}
+
+test "a write that races a closing is either counted or refused" {
+  set_time_limit(120s)
+  with_server(() => {
+    city = city_with_records()
+    replies = simulate(only: [], () => tasks.map_index(4, i => match i {
+      0 | 1 => close(city)
+      2 => send(city.operator, [record("late", "02-01T07:30")])
+      else => admin().post("/orders", order_json(1, "475"))
+    }))
+
+    expect [replies[0].status(), replies[1].status()].sorted() == [200, 409]
+    for refused in replies.filter(reply => reply.status() >= 300) {
+      expect refused.text_at("code") == "month_closed"
+    }
+
+    saved = city.auditor.get(february)
+    expect saved.int_at("payments.0.earned_centavos")
+      == if replies[2].status() == 200 { 32_000 } else { 27_000 }
+    expect saved.int_at("payments.0.service.trips")
+      == if replies[3].status() == 201 { 16 } else { 8 }
+  })
+}
+
+test "a challenge that races a closing either stops it or is refused" {
+  set_time_limit(120s)
+  with_server(() => {
+    city = new_city()
+    statuses = simulate(only: [], () => tasks.map_index(2, i => {
+      (if i == 0 { close(city) } else { challenge(city.representative, "08:00") }).status()
+    }))
+
+    expect statuses == [200, 409] or statuses == [409, 201]
+  })
+}
+
+test "a closing that's cut short by any fault is all or nothing" {
+  set_time_limit(120s)
+  with_server(() => {
+    city = city_with_records()
+    draft = city.auditor.get(february)
+    _ = simulate(() => close(city))
+    _ = close(city)
+
+    saved = city.auditor.get(february)
+    expect saved.text_at("status") == "closed"
+    for part in ["payments", "worst_served"] { expect saved.json_at(part) == draft.json_at(part) }
   })
 }

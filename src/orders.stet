@@ -67,8 +67,10 @@ NewOrder is Json
 fn add_order(admin: Staff<Text>, edit tx: Tx, new: NewOrder) -> Created<Order> {
   contract = tx.find<Contract>(access.contracts_to_add(admin), new.contract_id)
     else fail error.not_found("There's no such contract.")
+  months = new.first_day.year_month().through(new.last_day.year_month())
+  turn = access.take_turn(edit tx, contract.company_id, months)
   added = tx.execute_one<Order>("""
-    insert into {access.orders_to_change(admin)}
+    insert into {access.orders_in(turn)}
       (company_id, contract_id, route, route_meters, first_day, last_day, timetables)
     values ({contract.company_id}, {contract.id}, {new.route}, {new.route_meters},
       {new.first_day}, {new.last_day}, {AsText(copy new.timetables)})

@@ -82,8 +82,10 @@ data NewRecord is Row { company_id: Int, report: Report, second: Second }
 // An upload is saved whole or not at all. Records that were sent before are skipped, so it's safe
 // to send one again.
 fn upload(operator: Operator, edit tx: Tx, sent: Upload) -> Receipt {
-  turn = access.take_turn(edit tx, operator.company_id)
-  placed = place_in_orders(edit tx, turn, sent.records)
+  times = service_times(sent.records)
+  months = Set.of(times.map(((day, _)) => day.year_month())).keys()
+  turn = access.take_turn(edit tx, operator.company_id, months)
+  placed = place_in_orders(edit tx, turn, sent.records, times)
   fresh = without_repeats(edit tx, turn, placed)
   save(edit tx, turn, fresh.map(index => copy placed[index]), fresh)
   check_quota(edit tx, turn, placed)
@@ -94,24 +96,39 @@ fn refusal(index: Int, take e: error.Error) -> error.Error {
   error.with_field(e, "records[{index}]")
 }
 
-data Span is Row { id: Int, route: Text, first_day: Date, last_day: Date }
-
-// Finds the service day and the order that each record belongs to.
-fn place_in_orders(edit tx: Tx, turn: Turn, batch: [Sent]) -> List<NewRecord> {
-  routes = Set.of(batch.map(sent => copy sent.route)).keys()
-  spans = tx.all<Span>("""
-    select id, route, first_day, last_day from {access.orders_in(turn)} where route = any({routes})
-    """)
-    .group_by(span => copy span.route)
+// Returns each record's service day, and its departure in that day.
+fn service_times(batch: [Sent]) -> List<(Date, Second)> {
   (clock, now) = (settings.Given<CityClock>.get(), Clock.now())
-
-  var placed = List<NewRecord>()
+  var times = List<(Date, Second)>()
   for index, sent in batch {
     if sent.arrived_at > now {
       fail refusal(index, error.bad_request("That trip hasn't arrived yet.", code: "in_future"))
     }
 
-    (day, second) = clock.locate(sent.departed_at) else fail no_order(index)
+    times.push(clock.locate(sent.departed_at) else fail no_order(index))
+  }
+
+  times
+}
+
+data Span is Row { id: Int, route: Text, first_day: Date, last_day: Date }
+
+// Finds the order that each record belongs to.
+fn place_in_orders(
+  edit tx: Tx,
+  turn: Turn,
+  batch: [Sent],
+  times: [(Date, Second)],
+) -> List<NewRecord> {
+  routes = Set.of(batch.map(sent => copy sent.route)).keys()
+  spans = tx.all<Span>("""
+    select id, route, first_day, last_day from {access.orders_in(turn)} where route = any({routes})
+    """)
+    .group_by(span => copy span.route)
+
+  var placed = List<NewRecord>()
+  for index, sent in batch {
+    (day, second) = times[index]
     route_spans = spans.get(sent.route) else fail no_order(index)
     span = route_spans.first_where(each => each.first_day <= day <= each.last_day)
       else fail no_order(index)
