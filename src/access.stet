@@ -172,6 +172,8 @@ Orders is tables.Shared { name = "service_order" }
 
 pub fn orders(viewer: Viewer) -> sql.Rows<Orders> { seen_by(viewer, Orders.rows()) }
 
+pub fn orders_for_admin(_: Staff<Text>) -> sql.Rows<Orders> { Orders.rows().read_only() }
+
 pub fn orders_in(turn: Turn) -> sql.Writable<Orders, sql.Everyone> {
   Orders.rows().where("company_id = {turn.company_id}")
 }
@@ -180,6 +182,10 @@ pub type Records {}
 Records is tables.Shared { name = "record" }
 
 pub fn records(viewer: Viewer) -> sql.Rows<Records> { seen_by(viewer, Records.rows()) }
+
+pub fn own_records(operator: Operator) -> sql.Rows<Records> {
+  Records.rows().where("company_id = {operator.company_id}").read_only()
+}
 
 pub fn records_in(turn: Turn) -> sql.Writable<Records, sql.Everyone> {
   Records.rows().where("company_id = {turn.company_id}")

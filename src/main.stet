@@ -13,6 +13,7 @@ import ./accounts
 import ./challenges
 import ./companies
 import ./contracts
+import ./corrections
 import ./database
 import ./days
 import ./months
@@ -31,6 +32,7 @@ fn add_routes(edit router: http.Router<Text>) {
   days.add_routes(edit router)
   challenges.add_routes(edit router)
   months.add_routes(edit router)
+  corrections.add_routes(edit router)
   router.health("/healthz", () => true)
 }
 
