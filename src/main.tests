@@ -1,4 +1,76 @@
-import server/db { Schema }
+import keys
+import server/access_test { Customer }
+import server/db { Db, Schema }
+import server/request_search
+import server/scenarios
 import server/test_db
+import ./scenes {
+  admin, challenge, new_account, new_city, new_company, new_contract, new_operator, new_order,
+  record, rule, send, test_keys,
+}
+
+with scenarios
+with Keys, keys.KeyChecks = test_keys()
 
 pub fn with_server(scene: fn()) { test_db.run(main, database.Migrations.steps, scene) }
+
+fn set_up_company(name: Str) -> Customer {
+  (company_id, route) = (new_company(name), name.upper_ascii())
+  contract_id = new_contract(name, company_id)
+  order_id = new_order(contract_id, route)
+  _ = admin().delete("/orders/{new_order(contract_id, "{route}-X")}")
+  operator = new_operator(name, company_id)
+  representative = new_account("{name} rider", "representative")
+  auditor = new_account("{name} auditor", "auditor")
+  _ = send(operator, [
+    record("{name}1", "02-01T08:00", route: route),
+    record("{name}2", "02-01T12:00", route: route),
+  ])
+  _ = send(operator, [record("{name}3", "02-02T08:00", route: route)])
+  _ = operator.delete("/records/{operator.get("/records?reference={name}3").int_at("items.0.id")}")
+  _ = challenge(representative, "08:00", order_id: order_id)
+  _ = operator.get("/orders/{order_id}/days/2027-02-01")
+  _ = operator.get("/months/2027-02")
+  Customer {
+    people: [operator],
+    staff: [admin(), auditor, representative],
+    staff_only: [
+      "/accounts/*",
+      "POST /companies",
+      "POST /contracts",
+      "POST /orders/*",
+      "DELETE /orders/:id",
+      "POST /challenges/*",
+      "POST /months/:month/close",
+    ],
+  }
+}
+
+// This finds each route by itself, including any that are added later.
+test "each route keeps companies apart" {
+  set_time_limit(5m)
+  access_test.run(with_server, set_up_company)
+}
+
+test "the database refuses to rewrite what's final" {
+  with_server(() => {
+    city = new_city()
+    _ = rule(city.auditor, challenge(city.representative, "08:00").int_at("id"), "upheld")
+    expect city.auditor.post("/months/2027-02/close", "").status() == 200
+    with db.Pool = db.new_pool(), Db = test_db.of_scene() {
+      expect db.execute("update contract set centavos_per_km = 1") fails _
+      expect db.execute("update challenge set status = 'dismissed'") fails _
+      expect db.execute("update closed_month set closed_by = 1") fails _
+      expect db.execute("update payment set payable_centavos = 1") fails _
+      expect db.execute("delete from payment") fails _
+      expect db.execute("update route_hour set missing = 0") fails _
+      expect db.execute("delete from route_hour") fails _
+      expect db.execute("update company set name = 'Nova Real'") == 1
+    }
+  })
+}
+
+test "no generated request panics or gets a 500" (seed: request_search.Seed) {
+  set_time_limit(5m)
+  request_search.run(with_server, seed, set_up_company, requests: 300)
+}
