@@ -18,7 +18,6 @@ fn set_up_company(name: Str) -> Customer {
   (company_id, route) = (new_company(name), name.upper_ascii())
   contract_id = new_contract(name, company_id)
   order_id = new_order(contract_id, route)
-  _ = admin().delete("/orders/{new_order(contract_id, "{route}-X")}")
   operator = new_operator(name, company_id)
   representative = new_account("{name} rider", "representative")
   auditor = new_account("{name} auditor", "auditor")
@@ -31,6 +30,7 @@ fn set_up_company(name: Str) -> Customer {
   _ = challenge(representative, "08:00", order_id: order_id)
   _ = operator.get("/orders/{order_id}/days/2027-02-01")
   _ = operator.get("/months/2027-02")
+  _ = admin().delete("/orders/{new_order(contract_id, "{route}-X")}")
   Customer {
     people: [operator],
     staff: [admin(), auditor, representative],

@@ -1,0 +1,146 @@
+#!/usr/bin/env python3
+"""Runs the built server on the largest upload and the fullest route that its limits allow.
+
+With ROUTES set, it runs a city of that many ordinary routes instead (see slow/city.sh).
+"""
+import json
+import os
+import subprocess
+import time
+import urllib.error
+import urllib.request
+from concurrent.futures import ThreadPoolExecutor
+from datetime import datetime, timedelta, timezone
+
+ADMIN = "an admin's token for this script"
+CITY = timezone(timedelta(hours=-3))
+DAYS = 31
+TERMS = {
+    "centavos_per_km": 500,
+    "on_time_early_seconds": 60, "on_time_late_seconds": 300,
+    "max_early_seconds": 3600, "max_late_seconds": 3600,
+    "min_distance_percent": 20, "bunching_gap_percent": 25,
+    "off_schedule_deduction_percent": 10, "bunched_deduction_percent": 30,
+    "rush_fine_centavos": 2000, "quiet_fine_centavos": 500,
+}
+
+
+def call(token, path, body=None, expected=(200, 201)):
+    request = urllib.request.Request(
+        os.environ["URL"] + path,
+        data=None if body is None else json.dumps(body).encode(),
+        headers={"authorization": f"Bearer {token}", "content-type": "application/json"},
+    )
+    try:
+        reply = urllib.request.urlopen(request, timeout=600)
+    except urllib.error.HTTPError as refusal:
+        reply = refusal
+    text = reply.read()
+    assert reply.status in expected, (path, reply.status, text[:300])
+    return json.loads(text)
+
+
+def timed(what, action):
+    began = time.time()
+    result = action()
+    print(f"{what}: {time.time() - began:.2f} s", flush=True)
+    return result
+
+
+def account(name, role, **rest):
+    added = call(ADMIN, "/accounts", {"name": name, "role": role, **rest})
+    return call(ADMIN, f"/accounts/{added['id']}/token", {})["token"]
+
+
+def company(name, routes, minutes):
+    """Orders a trip at each of these minutes of every service day, and returns an operator."""
+    company_id = call(ADMIN, "/companies", {"name": name})["id"]
+    contract = call(ADMIN, "/contracts", {"number": name, "company_id": company_id, "terms": TERMS})
+    timetable = {
+        "departures": [f"{(3 + m // 60) % 24:02}:{m % 60:02}" for m in minutes],
+        "rush_hours": [{"from": "07:00", "until": "09:00"}, {"from": "17:00", "until": "19:00"}],
+    }
+    for route in routes:
+        call(ADMIN, "/orders", {
+            "contract_id": contract["id"], "route": route, "route_meters": 10_000,
+            "first_day": "2024-01-01", "last_day": "2024-01-31",
+            "timetables": {"weekday": timetable, "saturday": timetable, "sunday": timetable},
+        })
+    return account(name, "operator", company_id=company_id)
+
+
+def record(route, day, number, second):
+    departure = datetime(2024, 1, day, 3, tzinfo=CITY) + timedelta(seconds=second)
+    return {
+        "reference": f"{route}/{day}/{number}", "route": route, "vehicle": f"{route}V{number}",
+        "departed_at": departure.isoformat(),
+        "arrived_at": (departure + timedelta(minutes=40)).isoformat(), "meters": 10_000,
+    }
+
+
+def upload(operator, records):
+    for start in range(0, len(records), 10_000):
+        batch = records[start:start + 10_000]
+        assert call(operator, "/records", {"records": batch})["added"] == len(batch)
+
+
+def close(auditor):
+    draft = timed("draft", lambda: call(auditor, "/months/2024-01?limit=100000"))
+    closed = timed("close", lambda: call(auditor, "/months/2024-01/close?limit=100000", {}))
+    assert (closed["payments"], closed["worst_served"]) == (draft["payments"], draft["worst_served"])
+    return closed
+
+
+def fullest_route(auditor):
+    """A trip each minute, each with its bus, and extra buses up to the day's quota."""
+    operator = company("Real", ["R"], range(1440))
+    seconds = [m * 60 for m in range(1440)] + [n * 55 for n in range(1560)]
+    records = [record("R", day, n, s) for day in range(1, DAYS + 1) for n, s in enumerate(seconds)]
+    call(operator, "/records", {"records": records[:10_001]}, expected=[400])
+    timed(f"upload of {len(records)}", lambda: upload(operator, records))
+
+    refusal = call(operator, "/records", {"records": [record("R", 1, 3000, 0)]}, expected=[409])
+    assert refusal["code"] == "too_many_records"
+    day = timed("one day", lambda: call(operator, "/orders/1/days/2024-01-01"))
+    assert (len(day["trips"]), len(day["unmatched_record_ids"])) == (1440, 1560)
+    assert close(auditor)["payments"][0]["payable_centavos"] == DAYS * 1440 * 5000
+
+
+def city(auditor, route_count):
+    """Four companies upload at once. Each route has 72 trips a day, and misses the one at 08:00."""
+    minutes = range(120, 1200, 15)
+
+    def run_company(index):
+        routes = [f"R{n}" for n in range(index, route_count, 4)]
+        operator = company(f"Company {index}", routes, minutes)
+        for day in range(1, DAYS + 1):
+            upload(operator, [record(r, day, m, m * 60 + 90) for r in routes for m in minutes if m != 300])
+
+    with ThreadPoolExecutor(4) as pool:
+        timed(f"upload of {route_count * DAYS * 71}", lambda: list(pool.map(run_company, range(4))))
+    closed = close(auditor)
+    total = sum(payment["payable_centavos"] for payment in closed["payments"])
+    assert total == route_count * DAYS * (71 * 5000 - 2000)
+    assert [row["hour"] for row in closed["worst_served"]] == [8] * route_count
+
+
+def wait_until_ready():
+    for _ in range(600):
+        try:
+            return urllib.request.urlopen(os.environ["URL"] + "/healthz")
+        except OSError:
+            time.sleep(0.1)
+    raise SystemExit("the server didn't start")
+
+
+server = subprocess.Popen([os.environ["PROGRAM"]], env={**os.environ, "ADMIN_TOKEN": ADMIN})
+try:
+    wait_until_ready()
+    ana = account("Ana", "auditor")
+    if "ROUTES" in os.environ:
+        city(ana, int(os.environ["ROUTES"]))
+    else:
+        fullest_route(ana)
+finally:
+    server.terminate()
+    server.wait()
