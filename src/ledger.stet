@@ -96,6 +96,14 @@ pub type Ledger {
 pub fn Ledger.new() -> Ledger { Ledger {} }
 
 pub fn Ledger.add_day(edit self, company_id: Int, route: Str, day: RouteDay) {
+  // The company's totals grow by just what the day's trips come to.
+  spec before = (old @accounts).get(company_id) else Account {}
+  claim @accounts.get(company_id) is some(after)
+    and after.earned == before.earned + pricing.assess(day).sum(outcome => outcome.earned)
+    and after.deductions
+      == before.deductions + pricing.assess(day).sum(outcome => outcome.deduction)
+    and after.fines == before.fines + pricing.assess(day).sum(outcome => outcome.fine)
+
   // One company's day never changes another's payment.
   claim every other: Int {
     if other != company_id { @accounts.get(other) == (old @accounts).get(other) }

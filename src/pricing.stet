@@ -92,9 +92,16 @@ spec fn is_priced_by_contract(day: RouteDay, trip: Int, outcome: Outcome) -> Boo
   }
 
   bus = day.runs.get(run) else return false
+  off_schedule = if outcome.faults.is_off_schedule {
+    contract.off_schedule_deduction_percent
+  } else {
+    0
+  }
+
+  bunched = if outcome.faults.is_bunched { contract.bunched_deduction_percent } else { 0 }
   alignment.is_allowed(day, trip, run)
     and outcome.earned == min(bus.meters, day.route_meters) * contract.centavos_per_km / 1000
-    and outcome.deduction == outcome.earned * deduction_percent(contract, outcome.faults) / 100
+    and outcome.deduction == outcome.earned * max(off_schedule, bunched) / 100
     and outcome.fine == 0
 }
 
