@@ -23,3 +23,26 @@ SPEC.md is a brief, so these were decided here. Each one moves money.
 5. A trip whose challenge was upheld is never paid, and no month closes over an unsettled challenge.
 6. A closed month never changes, and leaves out nothing that was accepted for it.
 7. A company neither sees nor changes another's records or money, and only auditors settle and close.
+
+## Other rules
+- A service day runs from 03:00 to 03:00 local time, and a month is made of its service days. A bus
+  is only matched within the service day that it left in, even if a trip is just across 03:00.
+- Matching goes by departures. An arrival shows that the trip is over, and when its bus was busy.
+- A route is one direction of a line. Its code has capitals, digits and dashes, and a vehicle's has
+  only capitals and digits, so that each has one spelling.
+- Rush hours belong to an order's timetable. A period includes its `from`, but not its `until`.
+- A bus at rush hour may satisfy a trip at a quiet hour.
+- A record that's sent again unchanged is skipped. One is refused if its reference has other
+  contents, its bus was on another of the company's trips, it arrives in the future, or its company
+  has no order for that route and day. An order takes 3,000 records a day at most.
+- Fractions of a centavo are dropped on each trip, from both its earnings and its deduction.
+- A trip can be challenged, and is shown as missing, once `max_late_seconds` have passed. Each
+  representative may challenge it once, even if it has no record yet.
+- A challenge names the record that satisfied its trip when it was filed. That record can't then be
+  withdrawn. Upholding it strikes both the trip and that record. Until then the trip is paid.
+- A ruling is final. One upheld challenge strikes a trip, whatever is ruled on others.
+- Days can't be taken out of an order once they have a record or a challenge.
+- A draft statement counts only the service days that have ended. A month with no orders can't be closed.
+- In the table of worst served hours, ties go to the larger share of off-schedule and bunched buses,
+  and then to the hour with more trips. Hours with no fault are left out.
+- While a month is being closed, writes to it wait, and are then refused.

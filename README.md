@@ -1,4 +1,117 @@
 # Bus Trips Owed
 
 An HTTP service on Postgres that matches the trips that bus companies ran to the ones that a city
-ordered, and works out what each company is paid.
+ordered. Riders' representatives challenge trips that never came. Auditors settle those and close
+the month, which fixes each company's payment and a table of the worst served routes and hours.
+
+## Running it
+
+Build it with `stet release`, and run the program in out/. It needs Postgres 14 or later, with the
+standard `btree_gist` extension available, and creates its own tables.
+
+| Setting | Meaning |
+|-|-|
+| `DATABASE_URL` | The Postgres database. Several copies of the server may share it |
+| `ADMIN_TOKEN` | The first admin's bearer token, of at least 16 bytes |
+| `UTC_OFFSET_HOURS` | The city's time zone, which is -3 by default. Set it before the first upload |
+| `HOST`, `PORT`, `HOSTS` | Where it listens (127.0.0.1:8080), and the names that it answers to |
+
+## A month, from order to payment
+
+This needs `curl`, `jq` and a server with an empty database.
+
+```sh
+api() { token=$1 path=$2; shift 2; curl -sS "127.0.0.1:8080$path" -H "Authorization: Bearer $token" "$@"; echo; }
+join() { api "$ADMIN_TOKEN" "/accounts/$(api "$ADMIN_TOKEN" /accounts --json "$1" | jq .id)/token" -X POST | jq -r .token; }
+
+api "$ADMIN_TOKEN" /companies --json '{"name": "Viação Real"}'
+operator=$(join '{"name": "Olga", "role": "operator", "company_id": 1}')
+rider=$(join '{"name": "Rui", "role": "representative"}')
+auditor=$(join '{"name": "Ana", "role": "auditor"}')
+
+api "$ADMIN_TOKEN" /contracts --json '{"number": "1/2026", "company_id": 1, "terms": {
+  "centavos_per_km": 500,
+  "on_time_early_seconds": 60, "on_time_late_seconds": 300,
+  "max_early_seconds": 300, "max_late_seconds": 900,
+  "min_distance_percent": 20, "bunching_gap_percent": 25,
+  "off_schedule_deduction_percent": 10, "bunched_deduction_percent": 30,
+  "rush_fine_centavos": 2000, "quiet_fine_centavos": 500}}'
+api "$ADMIN_TOKEN" /orders --json '{"contract_id": 1, "route": "474-IDA", "route_meters": 10000,
+  "first_day": "2026-12-01", "last_day": "2026-12-01", "timetables": {"weekday": {
+    "departures": ["08:00", "12:00"], "rush_hours": [{"from": "07:00", "until": "09:00"}]}}}'
+
+api "$operator" /records --json '{"records": [
+  {"reference": "t1", "route": "474-IDA", "vehicle": "RIO2A18", "meters": 10000,
+   "departed_at": "2026-12-01T08:02:00-03:00", "arrived_at": "2026-12-01T08:50:00-03:00"},
+  {"reference": "t2", "route": "474-IDA", "vehicle": "RIO2A18", "meters": 6000,
+   "departed_at": "2026-12-01T12:00:00-03:00", "arrived_at": "2026-12-01T12:25:00-03:00"}]}'
+
+api "$rider" /challenges --json '{"order_id": 1, "day": "2026-12-01", "scheduled": "08:00", "reason": "It never came."}'
+api "$auditor" /challenges/1/ruling --json '{"status": "upheld", "ruling": "No bus on the cameras."}'
+api "$rider" /orders/1/days/2026-12-01
+api "$auditor" /months/2026-12/close -X POST
+```
+
+The company is paid 1,000 centavos: 3,000 for 6 km at noon, less a fine of 2,000 for the 08:00.
+
+## Routes
+
+Anyone who's signed in may read, but an operator sees only their own company. A list returns `items`
+and `next`, which you pass as `after`. An error has `error`, and a `code` or a `field` where that helps.
+
+| Route | Who | What for |
+|-|-|-|
+| `GET`, `POST /accounts` | admin | The roles are `admin`, `operator`, `representative` and `auditor` |
+| `POST`, `DELETE /accounts/:id/token` | admin | Replaces or revokes a token |
+| `POST /companies`, `/contracts`, `/orders` | admin | An order's `timetables` may have `weekday`, `saturday`, `sunday`, and `holidays`, a list of dates that run Sunday's |
+| `POST /orders/:id/end`, `DELETE /orders/:id` | admin | Ends an order on an earlier `last_day`, or cancels it |
+| `POST /records`, `DELETE /records/:id` | operator | Uploads up to 10,000 records, all or none, or withdraws one |
+| `POST /challenges` | representative | Challenges a scheduled trip |
+| `POST /challenges/:id/ruling` | auditor | Settles it as `upheld` or `dismissed` |
+| `POST /months/:month/close` | auditor | Closes a month that's over and has no open challenge |
+| `GET /companies`, `/contracts`, `/contracts/:id` | anyone | |
+| `GET /orders`, `/orders/:id` | anyone | Filter by `route` |
+| `GET /orders/:id/days/:day` | anyone | Each trip's record, faults and amounts |
+| `GET /records` | anyone | Filter by `order_id`, `day` or `reference` |
+| `GET /challenges`, `/challenges/:id` | anyone | Filter by `status`, `month` or `order_id` |
+| `GET /months/:month` | anyone | The payments, and the worst `limit` (50) routes and hours. It's a draft until the month is closed |
+| `GET /healthz` | no sign-in | |
+
+## How a trip is paid
+
+A bus can satisfy a trip if it left within the contract's `max_` limits, and covered at least
+`min_distance_percent` of the route. Of the alignments that keep time order, the service picks the
+one that covers the most distance, counting on-time buses double, and then the one nearest to the
+timetable. Extra buses earn nothing.
+
+| The trip was | It comes to |
+|-|-|
+| Served | The distance covered, up to the route's, at `centavos_per_km` |
+| Outside the `on_time_` limits | That, less `off_schedule_deduction_percent` |
+| Bunched: behind the last matched bus by under `bunching_gap_percent` of the scheduled gap | That, less `bunched_deduction_percent`. If it's off schedule too, only the larger share is taken |
+| Missing, or struck by an upheld challenge | The rush fine or the quiet fine, by its scheduled time |
+
+NOTES.md has the open questions and the smaller rules.
+
+## What's proved, and what's only tested
+
+**Proved,** for any route's day once it's loaded:
+- A record satisfies at most one trip, and matches never cross.
+- A bus that left at a quiet hour satisfies no rush trip, unless it's that trip's own bus, as NOTES.md defines it.
+- A matched trip earns exactly the distance that was both covered and ordered, rounded down to a
+  centavo. Its deduction is the contract's for the faults that were found, and never exceeds that.
+  A missing trip earns nothing, and has the fine for its hour.
+- A struck trip is never paid, and a struck record satisfies no trip.
+- Adding a day adds exactly its amounts to that company's totals, and to no other's. A payment made
+  from those totals is earnings less deductions and fines, or zero if that's negative.
+
+**Kept by the database, and tested:** a company's bus is never on two trips at once, a route has one
+order for each day, and contracts, rulings and saved statements aren't rewritten.
+
+**Only tested:** that the best alignment is found, or any match at all (against a model that tries
+every alignment); which buses are called shortened, off schedule or bunched; the ranking of hours;
+loading a day's timetable, records and upheld challenges; saving and showing the results; who may
+see and do what; and that a closed month takes no more writes and omits none, under races and crashes.
+
+**Size:** on four cores, slow/city.sh uploads a month of 1.8 million trips in under four minutes,
+and closes it in about five seconds.
