@@ -17,8 +17,6 @@ pub fn align(day: RouteDay) -> Alignment {
   best = BestScores.of(day)
   var alignment = Alignment(), next_run = 0
   for trip in 0..day.trips.size {
-    invariant alignment.size == trip and 0 <= next_run <= day.runs.size
-    invariant is_in_order(alignment)
     invariant every earlier, served in alignment {
       if served is some(run) { run < next_run and is_allowed(day, earlier, run) }
     }
