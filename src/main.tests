@@ -70,7 +70,10 @@ test "the database refuses to rewrite what's final" {
   })
 }
 
-test "no generated request panics or gets a 500" (seed: request_search.Seed) {
+// A search takes half a minute on Postgres, so this has 12 of the library's 128 seeds.
+type SearchSeed = u8 where it < 12
+
+test "no generated request panics or gets a 500" (seed: SearchSeed) {
   set_time_limit(5m)
   request_search.run(with_server, seed, set_up_company, requests: 300)
 }
