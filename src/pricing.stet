@@ -23,6 +23,24 @@ pub data Outcome {
 pub fn assess(day: RouteDay) -> List<Outcome> {
   claim result.size == day.trips.size
   claim every trip, outcome in result { is_priced_by_contract(day, trip, outcome) }
+  claim every trip, outcome in result { has_true_faults(day, trip, outcome) }
+  claim every trip, outcome in result {
+    outcome.faults.is_bunched
+      == any earlier in 0..trip { is_close_behind(day, trip, outcome.run, result[earlier].run) }
+  }
+
+  // A whole trip that left to the second is paid in full, unless a late bus was ahead of it.
+  claim every trip, outcome in result {
+    if outcome.run is some(run)
+        and day.runs[run].at == day.trips[trip].at
+        and day.runs[run].meters >= day.route_meters
+        and (every earlier in 0..trip {
+          if result[earlier].run is some(ahead) { day.runs[ahead].at <= day.trips[earlier].at }
+        }) {
+      outcome.earned == day.route_meters * day.terms.centavos_per_km / 1000
+        and outcome.deduction == 0
+    }
+  }
 
   // No bus is paid for twice, and no two matches cross in time.
   claim every later in 0..result.size {
@@ -63,7 +81,23 @@ pub fn assess(day: RouteDay) -> List<Outcome> {
   for trip, served in aligned {
     invariant outcomes.size == trip
     invariant every done, outcome in outcomes {
-      outcome.run == aligned[done] and is_priced_by_contract(day, done, outcome)
+      outcome.run == aligned[done]
+        and is_priced_by_contract(day, done, outcome)
+        and has_true_faults(day, done, outcome)
+    }
+
+    invariant every done, outcome in outcomes {
+      outcome.faults.is_bunched
+        == any earlier in 0..done { is_close_behind(day, done, aligned[done], aligned[earlier]) }
+    }
+
+    // `last_departure` is the latest of the buses that have been matched.
+    invariant every done in 0..trip {
+      if aligned[done] is some(run) { last_departure is some(last) and day.runs[run].at <= last }
+    }
+
+    invariant if last_departure is some(last) {
+      any done in 0..trip { aligned[done] is some(run) and day.runs[run].at == last }
     }
 
     if served is some(run) {
@@ -103,6 +137,29 @@ spec fn is_priced_by_contract(day: RouteDay, trip: Int, outcome: Outcome) -> Boo
     and outcome.earned == min(bus.meters, day.route_meters) * contract.centavos_per_km / 1000
     and outcome.deduction == outcome.earned * max(off_schedule, bunched) / 100
     and outcome.fine == 0
+}
+
+// A missing trip covers nothing, and has no other fault.
+spec fn has_true_faults(day: RouteDay, trip: Int, outcome: Outcome) -> Bool {
+  scheduled = day.trips.get(trip) else return false
+  run = outcome.run else return outcome.covered_meters == 0 and outcome.faults == Faults {}
+  bus = day.runs.get(run) else return false
+  is_early = bus.at < scheduled.at - day.terms.on_time_early_seconds
+  is_late = bus.at > scheduled.at + day.terms.on_time_late_seconds
+  outcome.covered_meters == min(bus.meters, day.route_meters)
+    and outcome.faults.is_shortened == (outcome.covered_meters != day.route_meters)
+    and outcome.faults.is_off_schedule == (is_early or is_late)
+}
+
+// The trip's bus left after the one ahead by less than the contract's share of the scheduled gap.
+spec fn is_close_behind(day: RouteDay, trip: Int, run: Size?, run_ahead: Size?) -> Bool {
+  if not 1 <= trip < day.trips.size { return false }
+  scheduled_gap = day.trips[trip].at - day.trips[trip - 1].at
+  run is some(own)
+    and day.runs.get(own) is some(bus)
+    and run_ahead is some(other)
+    and day.runs.get(other) is some(ahead)
+    and 100 * (bus.at - ahead.at) < scheduled_gap * day.terms.bunching_gap_percent
 }
 
 fn fine_for(day: RouteDay, trip: Trip) -> Int {

@@ -37,6 +37,18 @@ test "an extra bus doesn't make the one behind it bunched" {
   expect amounts(day_of("12:00 12:30", buses("12:00 12:29 12:30"))) == [5000, 5000]
 }
 
+test "after a missing trip, the gap that counts is still the one to the trip before" {
+  day = RouteDay {
+    ..day_of("", buses("12:10 12:12")),
+    trips: ["12:00", "12:08", "12:12"].map(clock => Trip {
+      at: at(clock),
+      is_struck: clock == "12:08",
+    }),
+  }
+
+  expect amounts(day) == [4500, -500, 5000]
+}
+
 test "a struck trip is missing, whatever bus is near it" {
   day = RouteDay {
     ..day_of("", buses("08:00 08:01")),
