@@ -1,5 +1,7 @@
 // Decides which bus satisfied which scheduled trip.
-import ./route_day { RouteDay, Run, Trip }
+part proofs/alignment
+
+import ./route_day { RouteDay, Run, Trip, max_trips }
 
 // For each of the day's trips, the position of the run that satisfied it.
 pub type Alignment = List<Size?>
@@ -13,6 +15,12 @@ pub fn align(day: RouteDay) -> Alignment {
   }
 
   claim is_in_order(result)
+  claim is_best(day, result) by { top_score_is_best(day, result) }
+  claim every trip in 0..day.trips.size {
+    every run in 0..day.runs.size { not is_passed_over(day, result, trip, run) }
+  } by {
+    best_passes_over_no_bus(day, result)
+  }
 
   best = BestScores.of(day)
   var alignment = Alignment(), next_run = 0
@@ -20,6 +28,9 @@ pub fn align(day: RouteDay) -> Alignment {
     invariant every earlier, served in alignment {
       if served is some(run) { run < next_run and is_allowed(day, earlier, run) }
     }
+
+    invariant alignment.size == trip and next_run <= day.runs.size
+    invariant total_score(day, alignment) + top_score(day, trip, next_run) == top_score(day, 0, 0)
 
     served = best.run_for(day, trip, next_run)
     if served is some(run) { next_run = run + 1 }
@@ -36,6 +47,57 @@ pub spec fn is_in_order(alignment: [Size?]) -> Bool {
       if alignment[earlier] is some(first) and alignment[later] is some(second) { first < second }
     }
   }
+}
+
+// ## What makes one alignment better than another
+
+pub spec fn is_valid(day: RouteDay, alignment: [Size?]) -> Bool {
+  is_in_order(alignment) and every trip, served in alignment {
+    if served is some(run) { is_allowed(day, trip, run) }
+  }
+}
+
+pub spec fn is_best(day: RouteDay, chosen: [Size?]) -> Bool {
+  opaque
+  every other: Alignment {
+    if is_valid(day, other) { not is_better(worth_of(day, other), worth_of(day, chosen)) }
+  }
+}
+
+// The trip is called missing, though this bus could satisfy it and disturb no other match.
+pub spec fn is_passed_over(day: RouteDay, alignment: [Size?], trip: Int, run: Int) -> Bool {
+  is_allowed(day, trip, run) and every other, served in alignment {
+    if served is some(taken) {
+      (other < trip and taken < run) or (other > trip and taken > run)
+    }
+  }
+}
+
+// An on-time bus's meters count double.
+spec data Worth { meters: Int, seconds_off: Int }
+
+spec fn is_better(first: Worth, second: Worth) -> Bool {
+  first.meters > second.meters
+    or (first.meters == second.meters and first.seconds_off < second.seconds_off)
+}
+
+spec fn worth_of(day: RouteDay, alignment: [Size?]) -> Worth {
+  if alignment.size == 0 { return Worth { meters: 0, seconds_off: 0 } }
+  trip = alignment.size - 1
+  (rest, last) =
+    (worth_of(day, alignment[..trip]), worth_of_match(day, trip, alignment[trip] else -1))
+  Worth { meters: rest.meters + last.meters, seconds_off: rest.seconds_off + last.seconds_off }
+}
+
+spec fn worth_of_match(day: RouteDay, trip: Int, run: Int) -> Worth {
+  if not (0 <= trip < day.trips.size and 0 <= run < day.runs.size) {
+    return Worth { meters: 0, seconds_off: 0 }
+  }
+
+  meters = min(day.runs[run].meters, day.route_meters)
+  delay = day.runs[run].at - day.trips[trip].at
+  is_on_time = -day.terms.on_time_early_seconds <= delay <= day.terms.on_time_late_seconds
+  Worth { meters: if is_on_time { 2 * meters } else { meters }, seconds_off: delay.abs() }
 }
 
 // ## Which bus may satisfy which trip
@@ -102,7 +164,7 @@ fn deviation(trip: Trip, run: Run) -> Int { (run.at - trip.at).abs() }
 // ## Choosing among the alignments
 
 // One meter outweighs the deviations of a whole day: a trip each minute, and each an hour off.
-const score_per_meter = 1440 * 3600 + 1
+const score_per_meter = max_trips * 3600 + 1
 
 // Counting an on-time bus double keeps a row of punctual buses from being called late, just to
 // make room for one more match.
@@ -115,10 +177,16 @@ fn score(day: RouteDay, trip: Trip, run: Run) -> Int {
 type BestScores { width: Size, cells: List<Int> }
 
 fn BestScores.of(day: RouteDay) -> BestScores {
+  claim is_filled_from(day, result, 0, 0)
+
   width = day.runs.size + 1
   var best = BestScores { width, cells: List.filled((day.trips.size + 1) * width, 0) }
   for trip in reverse 0..day.trips.size {
+    invariant is_filled_from(day, best, trip, 0)
+
     for run in reverse 0..day.runs.size {
+      invariant is_filled_from(day, best, trip, run)
+
       var most = max(best.from(trip + 1, run), best.from(trip, run + 1))
       if may_satisfy(day, trip, run) { most = max(most, best.if_matched(day, trip, run)) }
       best.cells[trip * width + run] = most
@@ -137,10 +205,20 @@ fn BestScores.if_matched(self, day: RouteDay, trip: Size, run: Size) -> Int {
 // Returns the first run from `first_free` on that this trip has in a best alignment.
 fn BestScores.run_for(self, day: RouteDay, trip: Size, first_free: Size) -> Size? {
   require trip < day.trips.size
+  proved require first_free <= day.runs.size and is_filled_from(day, self, 0, 0)
   claim if result is some(run) { run >= first_free and is_allowed(day, trip, run) }
+  claim top_score(day, trip, first_free)
+    == if result is some(run) {
+      match_score(day, trip, run) + top_score(day, trip + 1, run + 1)
+    } else {
+      top_score(day, trip + 1, first_free)
+    }
 
   target = @from(trip, first_free)
   for run in first_free..day.runs.size {
+    invariant target == max(top_score(day, trip + 1, first_free), top_score(day, trip, run))
+
+    proof fewer_runs_score_no_more(day, trip + 1, first_free, run)
     if may_satisfy(day, trip, run) and @if_matched(day, trip, run) == target { return run }
   }
 

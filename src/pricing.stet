@@ -42,6 +42,14 @@ pub fn assess(day: RouteDay) -> List<Outcome> {
     }
   }
 
+  // No alignment is better, so no company is fined for a trip that a spare bus could have
+  // satisfied.
+  spec matches = result.map(outcome => outcome.run)
+  claim alignment.is_best(day, matches)
+  claim every trip in 0..day.trips.size {
+    every run in 0..day.runs.size { not alignment.is_passed_over(day, matches, trip, run) }
+  }
+
   // No bus is paid for twice, and no two matches cross in time.
   claim every later in 0..result.size {
     every earlier in 0..later {
@@ -108,6 +116,7 @@ pub fn assess(day: RouteDay) -> List<Outcome> {
     }
   }
 
+  prove outcomes.map(outcome => outcome.run) == aligned
   outcomes
 }
 

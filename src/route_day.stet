@@ -15,6 +15,9 @@ pub data Trip { at: Second, is_struck: Bool = false }
 // A trip that an operator says that it ran. It's struck if an upheld challenge named its record.
 pub data Run { at: Second, meters: Meters, is_struck: Bool = false }
 
+// A timetable has one trip a minute at most.
+pub const max_trips = 1440
+
 pub data RouteDay {
   terms: Terms,
   route_meters: Meters,
@@ -22,7 +25,8 @@ pub data RouteDay {
   trips: List<Trip>,
   runs: List<Run>,
 }
-  where (every i in 1..trips.size { trips[i - 1].at < trips[i].at })
+  where trips.size <= max_trips
+    and (every i in 1..trips.size { trips[i - 1].at < trips[i].at })
     and (every i in 1..runs.size { runs[i - 1].at <= runs[i].at })
 
 pub fn RouteDay.is_rush(self, at: Second) -> Bool {
