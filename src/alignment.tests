@@ -1,4 +1,4 @@
-import ./sample_days { at, bus, buses, day_of }
+import ./sample_days { RushHours, SmallDay, at, bus, buses, day_of, usual_terms }
 
 // Shows each trip's run by its position, or a dash.
 fn shown(day: RouteDay) -> Text {
@@ -49,47 +49,26 @@ test "a rush trip's own bus counts from just outside rush hour" {
 }
 
 // ## Against a model that tries every alignment
-// The times are a few minutes on each side of the end of rush hour, so that they often tie.
 
-type Step = Int where 0 <= it <= 11
-type Length = tiny | half | whole | detour
-
-data SmallDay { trips: List<(Step, Step)>, runs: List<(Step, Length, Step)> }
-
-fn SmallDay.built(self) -> RouteDay {
-  var trips = @trips.first_items(5)
-    .map(((step, luck)) => Trip { at: at("08:48") + step * 120, is_struck: luck == 7 })
-    .sorted_by(trip => trip.at)
-  trips.dedup_by(trip => trip.at)
-  runs = @runs.first_items(6).map(((step, length, luck)) => Run {
-    at: at("08:49") + step * 120 + luck % 2 * 60,
-    meters: match length {
-      :tiny => 1999
-      :half => 5000
-      :whole => 10_000
-      :detour => 12_000
-    },
-    is_struck: luck == 7,
-  })
-
-  RouteDay { ..day_of("", []), trips, runs: runs.sorted_by(run => run.at) }
+fn model_is_quiet(day: RouteDay, second: Int) -> Bool {
+  day.rush_hours.all(period => second < period.from.second or second >= period.until.second)
 }
 
 // Returns the weighted meters and the negated deviation, or none if the match isn't allowed.
 fn model_worth(day: RouteDay, trip: Trip, run: Run) -> (Int, Int)? {
-  delay = run.at - trip.at
-  on_time = -60 <= delay <= 300
-  if trip.is_struck or run.is_struck or run.meters < 2000 or not -300 <= delay <= 900 {
-    return none
-  }
+  (contract, delay) = (day.terms, run.at - trip.at)
+  on_time = -contract.on_time_early_seconds <= delay <= contract.on_time_late_seconds
+  if trip.is_struck or run.is_struck { return none }
+  if run.meters * 100 / day.route_meters < contract.min_distance_percent { return none }
+  if not -contract.max_early_seconds <= delay <= contract.max_late_seconds { return none }
 
-  if trip.at < at("09:00") and run.at >= at("09:00") {
+  if not model_is_quiet(day, trip.at) and model_is_quiet(day, run.at) {
     trips_as_near = day.trips.count(other => (other.at - run.at).abs() <= delay.abs())
     runs_as_near = day.runs.count(other => (other.at - trip.at).abs() <= delay.abs())
     if not on_time or trips_as_near > 1 or runs_as_near > 1 { return none }
   }
 
-  (min(run.meters, 10_000) * (if on_time { 2 } else { 1 }), -delay.abs())
+  (min(run.meters, day.route_meters) * (if on_time { 2 } else { 1 }), -delay.abs())
 }
 
 fn model_best(day: RouteDay, trips: [Trip], runs: [Run]) -> (Int, Int) {
@@ -106,7 +85,7 @@ fn model_best(day: RouteDay, trips: [Trip], runs: [Run]) -> (Int, Int) {
 }
 
 test "no alignment is better than the one chosen" (small: SmallDay) {
-  day = small.built()
+  day = small.built(each(RushHours.all), each(usual_terms, small.terms()))
   var total = (0, 0)
   for trip, served in align(day) {
     worth = model_worth(day, day.trips[trip], day.runs[served else continue])
