@@ -1,6 +1,7 @@
 // Works out what each scheduled trip earns or costs, under the contract.
 import ./alignment
 import ./route_day { RouteDay, Run, Trip }
+import ./rush_limit
 import ./terms { Terms }
 
 pub data Faults {
@@ -82,6 +83,11 @@ pub fn assess(day: RouteDay) -> List<Outcome> {
     if outcome.run is some(run) and day.is_rush(day.trips[trip].at) {
       day.is_rush(day.runs[run].at) or alignment.is_own_bus(day, trip, run)
     }
+  }
+
+  // However many quiet buses ran, they fill at most one gap at each edge of rush hour.
+  claim every stretch: rush_limit.Stretch { rush_limit.is_kept(day, matches, stretch) } by {
+    rush_limit.valid_alignments_keep_it(day, matches, stretch)
   }
 
   aligned = alignment.align(day)
