@@ -26,6 +26,24 @@ fn Service.add(edit self, outcome: Outcome, route_meters: Int) {
   @covered_meters += outcome.covered_meters
 }
 
+// `after` is `before` with just these trips added.
+spec fn adds_trips(
+  before: Service,
+  after: Service,
+  outcomes: [Outcome],
+  route_meters: Int,
+) -> Bool {
+  after.trips == before.trips + outcomes.size
+    and after.missing == before.missing + outcomes.count(outcome => outcome.run is none)
+    and after.shortened == before.shortened + outcomes.count(outcome => outcome.faults.is_shortened)
+    and after.off_schedule
+      == before.off_schedule + outcomes.count(outcome => outcome.faults.is_off_schedule)
+    and after.bunched == before.bunched + outcomes.count(outcome => outcome.faults.is_bunched)
+    and after.scheduled_meters == before.scheduled_meters + outcomes.size * route_meters
+    and after.covered_meters
+      == before.covered_meters + outcomes.sum(outcome => outcome.covered_meters)
+}
+
 // ## Payments
 
 data Account { service: Service = Service {}, earned: Int = 0, deductions: Int = 0, fines: Int = 0 }
@@ -34,8 +52,14 @@ fn Account.add(edit self, outcomes: [Outcome], route_meters: Int) {
   claim @earned == old @earned + outcomes.sum(outcome => outcome.earned)
   claim @deductions == old @deductions + outcomes.sum(outcome => outcome.deduction)
   claim @fines == old @fines + outcomes.sum(outcome => outcome.fine)
+  claim adds_trips(old @service, @service, outcomes, route_meters)
 
-  for outcome in outcomes { @service.add(outcome, route_meters) }
+  for done, outcome in outcomes {
+    invariant adds_trips(old @service, @service, outcomes[..done], route_meters)
+
+    @service.add(outcome, route_meters)
+  }
+
   @earned += outcomes.sum(outcome => outcome.earned)
   @deductions += outcomes.sum(outcome => outcome.deduction)
   @fines += outcomes.sum(outcome => outcome.fine)
@@ -51,12 +75,18 @@ pub data Payment is Json, Row {
   uncollected_centavos: Int,  // The fines that there was no payment left to take from.
 }
 
+spec fn settles(payment: Payment, account: Account) -> Bool {
+  payment.service == account.service
+    and payment.earned_centavos == account.earned
+    and payment.deductions_centavos == account.deductions
+    and payment.fines_centavos == account.fines
+    and payment.payable_centavos - payment.uncollected_centavos
+      == account.earned - account.deductions - account.fines
+    and min(payment.payable_centavos, payment.uncollected_centavos) == 0
+}
+
 fn Account.payment(self, company_id: Int) -> Payment {
-  claim result.earned_centavos == @earned
-    and result.deductions_centavos == @deductions
-    and result.fines_centavos == @fines
-  claim result.payable_centavos - result.uncollected_centavos == @earned - @deductions - @fines
-  claim min(result.payable_centavos, result.uncollected_centavos) == 0
+  claim result.company_id == company_id and settles(result, self)
 
   balance = @earned - @deductions - @fines
   Payment {
@@ -103,6 +133,7 @@ pub fn Ledger.add_day(edit self, company_id: Int, route: Str, day: RouteDay) {
     and after.deductions
       == before.deductions + pricing.assess(day).sum(outcome => outcome.deduction)
     and after.fines == before.fines + pricing.assess(day).sum(outcome => outcome.fine)
+    and adds_trips(before.service, after.service, pricing.assess(day), day.route_meters)
 
   // One company's day never changes another's payment.
   claim every other: Int {
@@ -118,6 +149,16 @@ pub fn Ledger.add_day(edit self, company_id: Int, route: Str, day: RouteDay) {
 }
 
 pub fn Ledger.payments(self) -> List<Payment> {
+  // Each company is listed once, in order, with its own totals.
+  claim every id, _ in @accounts {
+    any payment in result { payment.company_id == id }
+  }
+
+  claim every i in 1..result.size { result[i - 1].company_id < result[i].company_id }
+  claim every payment in result {
+    @accounts.get(payment.company_id) is some(account) and settles(payment, account)
+  }
+
   @accounts.map((id, account) => account.payment(id)).sorted_by(payment => payment.company_id)
 }
 
