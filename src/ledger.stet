@@ -1,4 +1,6 @@
 // Adds up a month's route days, into each company's payment and the service at each route and hour.
+part proofs/ledger
+
 import json { Json }
 import sql { Row }
 import ./pricing { Outcome }
@@ -105,23 +107,30 @@ fn Account.payment(self, company_id: Int) -> Payment {
 // The trips that were scheduled to leave in one hour of the clock, on any day of the month.
 pub data RouteHour is Json, Row { route: Text, hour: Int, company_id: Int, service: Service }
 
-fn Service.lost_meters(self) -> Int { @scheduled_meters - @covered_meters }
+fn Service.lost_meters(self) -> i128 { i128(@scheduled_meters) - @covered_meters }
 
-fn Service.irregular(self) -> Int { @off_schedule + @bunched }
+fn Service.irregular(self) -> i128 { i128(@off_schedule) + @bunched }
 
 // The larger share of distance lost comes first, then the larger share of irregular buses, and then
-// the busier hour. Shares are compared by cross-multiplying, so that nothing is rounded.
+// the busier hour. Shares are compared by cross-multiplying in 128 bits, so that nothing is rounded
+// or overflows.
 fn Service.is_worse_than(self, other: Service) -> Bool {
+  claim result == ranks_above(self, other)
+
   (@lost_meters() * other.scheduled_meters, @irregular() * other.trips, @trips)
     > (other.lost_meters() * @scheduled_meters, other.irregular() * @trips, other.trips)
 }
 
 // ## The month
 
-pub type Ledger {
-  accounts: Map<Int, Account> = Map(),
-  hours: Map<(Text, Int, Int), Service> = Map(),  // By route, hour and company.
-}
+// A route, an hour of the clock and a company.
+type HourKey = (Text, Int, Int)
+
+pub type Ledger { accounts: Map<Int, Account> = Map(), hours: Map<HourKey, Service> = Map() }
+  // So an hour's shares are never of nothing, and can be put in order.
+  claim every _, service in @hours { has_trips(service) }
+
+spec fn has_trips(service: Service) -> Bool { service.trips > 0 and service.scheduled_meters > 0 }
 
 pub fn Ledger.new() -> Ledger { Ledger {} }
 
@@ -140,11 +149,49 @@ pub fn Ledger.add_day(edit self, company_id: Int, route: Str, day: RouteDay) {
     if other != company_id { @accounts.get(other) == (old @accounts).get(other) }
   }
 
+  // Each trip is counted under its route, its scheduled hour and its company, and nowhere else.
+  claim every key: HourKey {
+    adds_trips(
+      (old @hours).get(key) else Service {},
+      @hours.get(key) else Service {},
+      trips_under(key, company_id, route, day, pricing.assess(day)),
+      day.route_meters,
+    )
+  }
+
   outcomes = pricing.assess(day)
   @accounts.get_or_insert(company_id, Account {}).add(outcomes, day.route_meters)
   for index, outcome in outcomes {
+    invariant every _, service in @hours { has_trips(service) }
+    invariant every key: HourKey {
+      adds_trips(
+        (old @hours).get(key) else Service {},
+        @hours.get(key) else Service {},
+        trips_under(key, company_id, route, day, outcomes[..index]),
+        day.route_meters,
+      )
+    }
+
     hour: Int = service_day.clock_hour(day.trips[index].at)
     @hours.get_or_insert((copy route, hour, company_id), Service {}).add(outcome, day.route_meters)
+  }
+}
+
+spec fn trips_under(
+  key: HourKey,
+  company_id: Int,
+  route: Str,
+  day: RouteDay,
+  outcomes: [Outcome],
+) -> [Outcome] {
+  last = outcomes.last() else return []
+  earlier = trips_under(key, company_id, route, day, outcomes[..outcomes.size - 1])
+  trip = day.trips.get(outcomes.size - 1) else return earlier
+  since_midnight = (trip.at + 3 * 3600) % 86_400
+  if key.0 == route and key.1 == since_midnight / 3600 and key.2 == company_id {
+    earlier + [last]
+  } else {
+    earlier
   }
 }
 
@@ -164,6 +211,19 @@ pub fn Ledger.payments(self) -> List<Payment> {
 
 // Returns each route and hour that had any fault, worst first.
 pub fn Ledger.worst_served(self) -> List<RouteHour> {
+  claim every key, service in @hours {
+    if has_fault(service) {
+      any row in result { key_of(row) == key }
+    }
+  }
+
+  claim every row in result {
+    @hours.get(key_of(row)) == row.service and has_fault(row.service)
+  }
+
+  claim result.all_distinct(row => key_of(row))
+  claim is_worst_first(result)
+
   var rows = List<RouteHour>()
   for (route, hour, company_id), service in @hours {
     if service.lost_meters() > 0 or service.irregular() > 0 {
@@ -172,6 +232,41 @@ pub fn Ledger.worst_served(self) -> List<RouteHour> {
   }
 
   rows.sort_by(row => (row.route[..], row.hour, row.company_id))
-  rows.sort_with((a, b) => a.service.is_worse_than(b.service))
+  sort_worst_first(edit rows)
   rows
+}
+
+fn sort_worst_first(edit rows: [RouteHour]) {
+  proved require every row in rows { has_trips(row.service) }
+  claim is_permutation(rows, old rows) and is_worst_first(rows)
+
+  proof ranking_is_an_order(rows)
+  prove every a in rows {
+    every b in rows { a.service.is_worse_than(b.service) returns _ }
+  }
+
+  prove is_strict_weak_order(rows, (a, b) => a.service.is_worse_than(b.service))
+  rows.sort_with((a, b) => a.service.is_worse_than(b.service))
+  prove every row in rows { has_trips(row.service) }
+  prove rows.sorted((a, b) => a.service.is_worse_than(b.service))
+}
+
+spec fn is_worst_first(rows: [RouteHour]) -> Bool {
+  every later in 0..rows.size {
+    every earlier in 0..later { not ranks_above(rows[later].service, rows[earlier].service) }
+  }
+}
+
+spec fn key_of(row: RouteHour) -> HourKey { (row.route, row.hour, row.company_id) }
+
+spec fn has_fault(service: Service) -> Bool {
+  service.covered_meters < service.scheduled_meters or service.off_schedule + service.bunched > 0
+}
+
+spec fn ranks_above(a: Service, b: Service) -> Bool {
+  more_covered = a.covered_meters * b.scheduled_meters - b.covered_meters * a.scheduled_meters
+  if more_covered != 0 { return more_covered < 0 }
+  more_irregular = (a.off_schedule + a.bunched) * b.trips - (b.off_schedule + b.bunched) * a.trips
+  if more_irregular != 0 { return more_irregular > 0 }
+  a.trips > b.trips
 }

@@ -1,4 +1,6 @@
-import ./sample_days { bus, buses, day_of }
+import ./route_day { Run, Trip }
+import ./sample_days { bus, buses, day_of, usual_terms }
+import ./terms { Terms }
 
 test "a payment adds up a company's routes and days, and nobody else's" {
   var ledger = Ledger()
@@ -50,4 +52,20 @@ test "an hour's days are added together" {
   }
 
   expect ledger.worst_served().map(row => (row.service.trips, row.service.missing)) == [(3, 1)]
+}
+
+test "the longest route at the highest rate, with a trip each minute, overflows nothing" {
+  set_time_limit(120s)
+  day = RouteDay {
+    terms: Terms { ..usual_terms, centavos_per_km: 10_000_000 },
+    route_meters: 1_000_000,
+    rush_hours: [],
+    trips: List.filled_by(1440, minute => Trip { at: minute * 60 }),
+    runs: List.filled_by(1440, minute => Run { at: minute * 60, meters: 999_999 }),
+  }
+
+  var ledger = Ledger()
+  ledger.add_day(1, "A", day)
+  expect ledger.payments()[0].payable_centavos == 1440 * 999_999 * 10_000
+  expect ledger.worst_served().map(row => row.hour) == List.filled_by(24, hour => Int(hour))
 }
