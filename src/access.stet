@@ -124,7 +124,8 @@ pub fn begin_closing(edit tx: Tx, _: Auditor, month: YearMonth) -> Closing {
   Closing { month }
 }
 
-// Every January shares a lock, so an order of any length needs twelve at most.
+// Every January shares a lock, so an order of any length needs twelve at most. The triggers in
+// database.stet take the same locks.
 fn month_lock(month: YearMonth) -> Int { month.month }
 
 fn refuse_closed(edit tx: Tx, months: [YearMonth]) {

@@ -1,4 +1,5 @@
 // The tables, and the rules that the database keeps whichever route writes to them.
+import sql
 import server/db
 import server/db_rules
 
@@ -158,5 +159,98 @@ pub Migrations is db.Schema {
     db_rules.on_delete("payment_is_kept", "payment", "false"),
     db_rules.on_update("route_hour_is_final", "route_hour", "false"),
     db_rules.on_delete("route_hour_is_kept", "route_hour", "false"),
+    db.step("guard_closed_months", closed_month_triggers).ignorable(),
   ]
 }
+
+// These keep a write out of a closed month even if its route didn't name that month to
+// `access.take_turn`, and they take the same locks. A db_rule would let in a write that commits
+// while a closing is adding up, which the statement would then leave out.
+const closed_month_triggers: Sql = """
+  create function days_of(month text) returns daterange language sql stable as $$
+    select daterange(first, (first + interval '1 month')::date) from to_date(month, 'YYYY-MM') first
+  $$;
+
+  -- At a higher level, a transaction wouldn't see what was committed before it got its lock.
+  create function require_read_committed() returns void language plpgsql as $$
+  begin
+    if current_setting('transaction_isolation') <> 'read committed' then
+      raise 'this write has to be made at read committed' using errcode = 'BT003';
+    end if;
+  end $$;
+
+  create function hold_open(days datemultirange) returns void language plpgsql as $$
+  begin
+    perform require_read_committed();
+    perform pg_advisory_xact_lock_shared(hashtext(current_schema()), number)
+    from (
+      select distinct extract(month from first)::int as number
+      from unnest(days) span, generate_series(
+        date_trunc('month', lower(span)::timestamp),
+        least(upper(span) - 1, lower(span) + 366)::timestamp,
+        interval '1 month') first
+      order by number) numbers;
+    if exists (select 1 from closed_month where days_of(month) && days) then
+      raise 'that month is closed' using errcode = 'BT001';
+    end if;
+  end $$;
+
+  create function guard_days() returns trigger language plpgsql as $$
+  begin
+    perform hold_open(range_agg(daterange(day, day, '[]')))
+    from (select distinct day from changed) days;
+    return null;
+  end $$;
+
+  create trigger adds_to_open_month after insert on record
+    referencing new table as changed execute function guard_days();
+  create trigger deletes_from_open_month after delete on record
+    referencing old table as changed execute function guard_days();
+  create trigger updates_from_open_month after update on record
+    referencing old table as changed execute function guard_days();
+  create trigger updates_to_open_month after update on record
+    referencing new table as changed execute function guard_days();
+
+  create trigger adds_to_open_month after insert on challenge
+    referencing new table as changed execute function guard_days();
+  create trigger deletes_from_open_month after delete on challenge
+    referencing old table as changed execute function guard_days();
+  create trigger updates_from_open_month after update on challenge
+    referencing old table as changed execute function guard_days();
+  create trigger updates_to_open_month after update on challenge
+    referencing new table as changed execute function guard_days();
+
+  -- If only an order's span changes, the days that it keeps may be closed.
+  create function guard_order() returns trigger language plpgsql as $$
+  declare
+    was datemultirange := datemultirange();
+    is_now datemultirange := datemultirange();
+  begin
+    if tg_op <> 'INSERT' then was := multirange(daterange(old.first_day, old.last_day, '[]')); end if;
+    if tg_op <> 'DELETE' then is_now := multirange(daterange(new.first_day, new.last_day, '[]')); end if;
+    if to_jsonb(old) - 'first_day' - 'last_day' = to_jsonb(new) - 'first_day' - 'last_day' then
+      perform hold_open((was - is_now) + (is_now - was));
+    else
+      perform hold_open(was + is_now);
+    end if;
+    return null;
+  end $$;
+
+  create trigger changes_open_months after insert or update or delete on service_order
+    for each row execute function guard_order();
+
+  create function guard_closing() returns trigger language plpgsql as $$
+  declare
+    days daterange := days_of(new.month);
+  begin
+    perform require_read_committed();
+    perform pg_advisory_xact_lock(hashtext(current_schema()), extract(month from lower(days))::int);
+    if exists (select 1 from challenge where status = 'open' and day <@ days) then
+      raise 'that month has an open challenge' using errcode = 'BT002';
+    end if;
+    return new;
+  end $$;
+
+  create trigger closes_settled_month before insert on closed_month
+    for each row execute function guard_closing();
+  """

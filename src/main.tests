@@ -1,6 +1,6 @@
 import keys
 import server/access_test { Customer }
-import server/db { Db, Schema }
+import server/db { Schema }
 import server/request_search
 import server/scenarios
 import server/test_db
@@ -50,24 +50,6 @@ fn set_up_company(name: Str) -> Customer {
 test "each route keeps companies apart" {
   set_time_limit(5m)
   access_test.run(with_server, set_up_company)
-}
-
-test "the database refuses to rewrite what's final" {
-  with_server(() => {
-    city = new_city()
-    _ = rule(city.auditor, challenge(city.representative, "08:00").int_at("id"), "upheld")
-    expect city.auditor.post("/months/2027-02/close", "").status() == 200
-    with db.Pool = db.new_pool(), Db = test_db.of_scene() {
-      expect db.execute("update contract set centavos_per_km = 1") fails _
-      expect db.execute("update challenge set status = 'dismissed'") fails _
-      expect db.execute("update closed_month set closed_by = 1") fails _
-      expect db.execute("update payment set payable_centavos = 1") fails _
-      expect db.execute("delete from payment") fails _
-      expect db.execute("update route_hour set missing = 0") fails _
-      expect db.execute("delete from route_hour") fails _
-      expect db.execute("update company set name = 'Nova Real'") == 1
-    }
-  })
 }
 
 // A search takes half a minute on Postgres, so this has 12 of the library's 128 seeds.

@@ -1,0 +1,206 @@
+// These send plain statements, as a new route would if it forgot a check or a turn.
+import error
+import keys
+import sql
+import tasks
+import server/db { Db }
+import server/scenarios
+import server/test_db
+import ./main { with_server }
+import ./scenes { City, challenge, new_city, new_order, record, rule, send, test_keys }
+
+with scenarios
+with Keys, keys.KeyChecks = test_keys()
+
+const month_closed: Str = "BT001"
+const open_challenge: Str = "BT002"
+const not_read_committed: Str = "BT003"
+const rule_broken: Str = "23R01"  // Any of the db_rules.
+
+// Returns the number of rows that it changed, or the database's code for its refusal.
+fn attempt(statement: sql.Statement) -> Text {
+  with db.Pool = db.new_pool(), Db = test_db.of_scene() {
+    count = db.read_committed(tx => tx.execute_and_count(statement)) catch e { return "{e.code}" }
+    "{count}"
+  }
+}
+
+// Order 2's bus at 08:00.
+fn add_record(day: Str) -> Text {
+  attempt("""
+    insert into record (company_id, reference, order_id, day, second, vehicle, departed_at, arrived_at, meters)
+    select 1, day, 2, day, 18000, 'X', day + timetz '08:00-03', day + timetz '08:30-03', 10000
+    from to_date({day}, 'YYYY-MM-DD') day
+    """)
+}
+
+fn add_challenge(day: Str) -> Text {
+  attempt("""
+    insert into challenge (company_id, order_id, day, scheduled, reason, filed_by)
+    values (1, 2, {day}::text::date, '12:00', 'It never came.', 3)
+    """)
+}
+
+fn add_order(first_day: Str, last_day: Str) -> Text {
+  attempt("""
+    insert into service_order (company_id, contract_id, route, route_meters, first_day, last_day, timetables)
+    values (1, 1, '476', 10000, {first_day}::text::date, {last_day}::text::date, '\{}')
+    """)
+}
+
+fn close(city: City) -> Text { "{city.auditor.post("/months/2027-02/close", "").status()}" }
+
+// Order 2 runs from January to March, and has record 1 and the upheld challenge 1 in February.
+// Order 1 is within February, and has neither.
+fn city_in_february() -> City {
+  city = new_city()
+  order_id = new_order(1, "475", "2027-01-10", "2027-03-20")
+  _ = send(city.operator, [record("a", "02-01T12:00", route: "475")])
+  _ = rule(
+    city.auditor,
+    challenge(city.representative, "08:00", order_id: order_id).int_at("id"),
+    "upheld",
+  )
+  city
+}
+
+test "the database refuses to rewrite what's final" {
+  with_server(() => {
+    city = city_in_february()
+    expect attempt("update contract set centavos_per_km = 1") == rule_broken
+    expect attempt("update challenge set status = 'dismissed'") == rule_broken
+    expect close(city) == "200"
+    expect attempt("update challenge set status = 'dismissed'") == month_closed
+    expect attempt("update closed_month set closed_by = 1") == rule_broken
+    expect attempt("update payment set payable_centavos = 1") == rule_broken
+    expect attempt("delete from payment") == rule_broken
+    expect attempt("update route_hour set missing = 0") == rule_broken
+    expect attempt("delete from route_hour") == rule_broken
+    expect attempt("update company set name = 'Nova Real'") == "1"
+  })
+}
+
+test "no statement changes a closed month" {
+  with_server(() => {
+    expect close(city_in_february()) == "200"
+    expect add_record("2027-01-31") == "1" and add_challenge("2027-01-31") == "1"
+    for refusal in [
+      add_record("2027-02-01"),
+      add_record("2027-02-28"),
+      attempt("update record set meters = 1 where id = 1"),
+      attempt("update record set day = '2027-03-01' where id = 1"),
+      attempt("update record set day = '2027-02-01' where day = '2027-01-31'"),
+      attempt("delete from record"),
+      add_challenge("2027-02-28"),
+      attempt("update challenge set day = '2027-02-01' where day = '2027-01-31'"),
+      attempt("delete from challenge"),
+      add_order("2027-02-28", "2027-03-01"),
+      add_order("2020-01-01", "2027-02-01"),
+      add_order("0001-01-01", "9999-12-31"),
+      attempt("update service_order set route_meters = 1 where id = 2"),
+      attempt("update service_order set timetables = '\{}' where id = 2"),
+      attempt("update service_order set last_day = '2027-02-27' where id = 2"),
+      attempt("update service_order set last_day = '2027-02-03' where id = 1"),
+      attempt("update service_order set first_day = '2027-02-02' where id = 1"),
+      attempt("delete from service_order where id = 1"),
+    ] {
+      expect refusal == month_closed
+    }
+  })
+}
+
+test "the days on each side of a closed month can still be changed" {
+  with_server(() => {
+    expect close(city_in_february()) == "200"
+    for changed in [
+      add_record("2027-03-01"),
+      attempt("update record set day = '2027-01-31' where day = '2027-03-01'"),
+      attempt("delete from record where day = '2027-01-31'"),
+      add_challenge("2027-01-31"),
+      add_order("2027-03-01", "9999-12-31"),
+      add_order("0001-01-01", "2027-01-31"),
+      attempt("update service_order set last_day = '2027-02-28' where id = 2"),
+      attempt("update service_order set first_day = '2027-01-01' where id = 1"),
+    ] {
+      expect changed == "1"
+    }
+  })
+}
+
+test "no statement closes a month over an open challenge" {
+  with_server(() => {
+    _ = city_in_february()
+    expect add_challenge(each("2027-02-01", "2027-02-28")) == "1"
+    results = ["2027-01", "2027-02", "2027-03"].map(month => {
+      attempt("insert into closed_month (month, closed_by) values ({month}, 4)")
+    })
+
+    expect results.join(" ") == "1 {open_challenge} 1"
+  })
+}
+
+test "a write that takes no turn, and races a closing, is either counted or refused" {
+  set_time_limit(120s)
+  with_server(() => {
+    city = city_in_february()
+    trips = city.auditor.get("/months/2027-02").int_at("payments.0.service.trips")
+    results = simulate(only: [], () => tasks.map_index(3, i => match i {
+      0 => close(city)
+      1 => add_record("2027-02-02")
+      else => attempt("update service_order set last_day = '2027-02-03' where id = 1")
+    }))
+
+    expect results[0] == "200"
+      and results[1..].all(result => result == "1" or result == month_closed)
+    saved = city.auditor.get("/months/2027-02")
+    expect saved.int_at("payments.0.earned_centavos")
+      == if results[1] == "1" { 10_000 } else { 5000 }
+    expect saved.int_at("payments.0.service.trips")
+      == if results[2] == "1" { trips + 4 } else { trips }
+  })
+}
+
+test "a closing waits for a slow write that took no turn" {
+  with_server(() => {
+    city = city_in_february()
+    with db.Pool = db.new_pool(), Db = test_db.of_scene() {
+      _ = tasks.map_index(2, i => if i == 0 {
+        db.read_committed(tx => {
+          _ = tx.execute_and_count("update record set meters = 4000")
+
+          // A transaction can't sleep, but each round trip takes some of the scene's time.
+          until = Clock.now() + 600ms
+          while Clock.now() < until { _ = tx.one<Int>("select 1") }
+        })
+      } else {
+        _ = tasks.sleep(300ms)
+        expect close(city) == "200"
+      })
+    }
+
+    expect city.auditor.get("/months/2027-02").int_at("payments.0.earned_centavos") == 2000
+  })
+}
+
+test "a challenge and a closing that take no turns aren't both saved" {
+  set_time_limit(120s)
+  with_server(() => {
+    _ = city_in_february()
+    results = simulate(only: [], () => tasks.map_index(2, i => match i {
+      0 => attempt("insert into closed_month (month, closed_by) values ('2027-02', 4)")
+      else => add_challenge("2027-02-02")
+    })).join(" ")
+
+    expect results == "1 {month_closed}" or results == "{open_challenge} 1"
+  })
+}
+
+test "a write is refused if its snapshot could hide a closing from it" {
+  with_server(() => {
+    _ = city_in_february()
+    with db.Pool = db.new_pool(), Db = test_db.of_scene() {
+      expect db.transaction(tx => tx.execute("delete from record")) fails error.Error { code, .. }
+        and code == not_read_committed
+    }
+  })
+}
