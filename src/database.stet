@@ -160,6 +160,37 @@ pub Migrations is db.Schema {
     db_rules.on_update("route_hour_is_final", "route_hour", "false"),
     db_rules.on_delete("route_hour_is_kept", "route_hour", "false"),
     db.step("guard_closed_months", closed_month_triggers).ignorable(),
+    db_rules.always(
+      "record_is_within_order",
+      "record",
+      """
+        exists (select 1 from service_order
+          where id = record.order_id and record.day between first_day and last_day)
+        """,
+    ).ignorable(),
+    db_rules.always(
+      "challenge_is_within_order",
+      "challenge",
+      """
+        exists (select 1 from service_order
+          where id = challenge.order_id and challenge.day between first_day and last_day)
+        """,
+    ).ignorable(),
+
+    // Deleting one would undo its ruling, or let its month close without one.
+    db_rules.on_delete("challenge_is_kept", "challenge", "false").ignorable(),
+
+    // `now()` is when the transaction began, so only the closing itself adds to its statement.
+    db_rules.on_insert(
+      "payment_is_from_closing",
+      "payment",
+      "exists (select 1 from closed_month where month = new.month and closed_at = now())",
+    ).ignorable(),
+    db_rules.on_insert(
+      "route_hour_is_from_closing",
+      "route_hour",
+      "exists (select 1 from closed_month where month = new.month and closed_at = now())",
+    ).ignorable(),
   ]
 }
 

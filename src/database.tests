@@ -7,7 +7,7 @@ import server/db { Db }
 import server/scenarios
 import server/test_db
 import ./main { with_server }
-import ./scenes { City, challenge, new_city, new_order, record, rule, send, test_keys }
+import ./scenes { City, challenge, new_city, new_company, new_order, record, rule, send, test_keys }
 
 with scenarios
 with Keys, keys.KeyChecks = test_keys()
@@ -69,6 +69,7 @@ test "the database refuses to rewrite what's final" {
     city = city_in_february()
     expect attempt("update contract set centavos_per_km = 1") == rule_broken
     expect attempt("update challenge set status = 'dismissed'") == rule_broken
+    expect attempt("delete from challenge") == rule_broken
     expect close(city) == "200"
     expect attempt("update challenge set status = 'dismissed'") == month_closed
     expect attempt("update closed_month set closed_by = 1") == rule_broken
@@ -77,6 +78,32 @@ test "the database refuses to rewrite what's final" {
     expect attempt("update route_hour set missing = 0") == rule_broken
     expect attempt("delete from route_hour") == rule_broken
     expect attempt("update company set name = 'Nova Real'") == "1"
+  })
+}
+
+test "nothing is added to a closed month's statement" {
+  with_server(() => {
+    expect close(city_in_february()) == "200" and new_company("Pégaso") == 2
+    expect attempt("insert into payment values ('2027-02', 2, 1, 0, 0, 0, 0, 9, 9, 5, 0, 0, 5, 0)")
+      == rule_broken
+    expect attempt(
+      "insert into route_hour values ('2027-02', 99, '474', 9, 1, 1, 1, 0, 0, 0, 9, 0)"
+    ) == rule_broken
+  })
+}
+
+test "no statement leaves a record or a challenge outside its order's days" {
+  with_server(() => {
+    _ = city_in_february()
+    is_record = each(true, false)
+    results = ["2027-01-09", "2027-01-10", "2027-03-20", "2027-03-21"].map(day => {
+      if is_record { add_record(day) } else { add_challenge(day) }
+    })
+
+    expect results.join(" ") == "{rule_broken} 1 1 {rule_broken}"
+    expect attempt("update service_order set first_day = '2027-01-11' where id = 2") == rule_broken
+    expect attempt("update service_order set last_day = '2027-03-19' where id = 2") == rule_broken
+    expect attempt("update service_order set last_day = '2027-03-21' where id = 2") == "1"
   })
 }
 
