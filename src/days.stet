@@ -15,7 +15,7 @@ import ./orders { Order }
 import ./pricing { Faults, Outcome }
 import ./route_day { RouteDay, Run, Trip }
 import ./service_day { CityClock, ClockTime, Second }
-import ./terms { Meters }
+import ./terms { Meters, Terms }
 
 pub fn add_routes(edit router: http.Router<Text>) {
   router.query("GET /orders/:id/days/:day", show_day)
@@ -36,35 +36,61 @@ pub fn load(edit tx: Tx, viewer: Viewer, order: Order, first: Date, last: Date) 
     where order_id = {order.id} and day between {first} and {last}
     order by second, id
     """)
-    .group_by(departure => departure.day)
   strikes = tx.all<Strike>("""
     select day, scheduled, record_id from {access.challenges(viewer)}
     where order_id = {order.id} and day between {first} and {last} and status = 'upheld'
     """)
-  struck_trips = Set.of(strikes.map(strike => (strike.day, strike.scheduled.second)))
-  struck_records = Set.of(strikes.filter_map(strike => strike.record_id))
+  by_day = departures.group_by(departure => departure.day)
+  first.through(last)
+    .map(date => lay_out(order, contract.terms, date, by_day.get(date) else [], strikes))
+}
 
-  var days = List<LoadedDay>()
-  for date in first.through(last) {
-    timetable = order.timetables.value.on(date)
-    times = timetable.departures.map(at => at.second).sorted()
-    records = departures.get(date) else []
-    route_day = RouteDay {
-      terms: contract.terms,
-      route_meters: order.route_meters,
-      rush_hours: timetable.rush_hours,
-      trips: times.map(at => Trip { at, is_struck: struck_trips.has((date, at)) }),
-      runs: records.map(record => Run {
-        at: record.second,
-        meters: record.meters,
-        is_struck: struck_records.has(record.id),
-      }),
-    }
-
-    days.push(LoadedDay { date, route_day, record_ids: records.map(record => record.id) })
+// `records` are the day's own, in order of departure. `strikes` may be of any of the order's days.
+fn lay_out(
+  order: Order,
+  contract: Terms,
+  date: Date,
+  records: [Departure],
+  strikes: [Strike],
+) -> LoadedDay {
+  spec day = result.route_day
+  spec ordered = order.timetables.value.on(date)
+  claim result.date == date
+    and day.terms == contract
+    and day.route_meters == order.route_meters
+    and day.rush_hours == ordered.rush_hours
+  claim is_permutation(day.trips.map(trip => trip.at), ordered.departures.map(at => at.second))
+  claim every trip in day.trips {
+    trip.is_struck
+      == any strike in strikes { strike.day == date and strike.scheduled.second == trip.at }
   }
 
-  days
+  claim day.runs.size == records.size and result.record_ids.size == records.size
+  claim every i, record in records {
+    result.record_ids[i] == record.id
+      and day.runs[i].at == record.second
+      and day.runs[i].meters == record.meters
+      and day.runs[i].is_struck == any strike in strikes { strike.record_id == record.id }
+  }
+
+  struck_trips = Set.of(strikes.map(strike => (strike.day, strike.scheduled.second)))
+  struck_records = Set.of(strikes.filter_map(strike => strike.record_id))
+  timetable = order.timetables.value.on(date)
+  times = timetable.departures.map(at => at.second).sorted()
+  route_day = RouteDay {
+    terms: contract,
+    route_meters: order.route_meters,
+    rush_hours: timetable.rush_hours,
+    trips: times.map(at => Trip { at, is_struck: struck_trips.has((date, at)) }),
+    runs: records.map(record => Run {
+      at: record.second,
+      meters: record.meters,
+      is_struck: struck_records.has(record.id),
+    }),
+  }
+
+  prove route_day.trips.map(trip => trip.at) == times
+  LoadedDay { date, route_day, record_ids: records.map(record => record.id) }
 }
 
 pub fn load_one(edit tx: Tx, viewer: Viewer, order: Order, date: Date) -> LoadedDay {

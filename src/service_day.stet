@@ -32,7 +32,7 @@ pub ClockTime is FromText {
 pub fn clock_hour(second: Second) -> time.Hour { (second / 3600 + starts_at_hour) % 24 }
 
 // Brazil has had no daylight saving time since 2019, so an offset is all that a city needs.
-pub data CityClock { utc_offset: Duration }
+pub data CityClock { utc_offset: Duration } where 1h * -12 <= utc_offset <= 14h
 
 pub fn CityClock.start_of(self, day: Date) -> Moment {
   day.start_of_day() + 1h * starts_at_hour - @utc_offset
@@ -41,11 +41,18 @@ pub fn CityClock.start_of(self, day: Date) -> Moment {
 // Returns the service day that a moment is in, and how far into it. That's none beyond the
 // calendar's years, 0 to 9999.
 pub fn CityClock.locate(self, moment: Moment) -> (Date, Second)? {
+  claim if result is some((day, second)) {
+    @start_of(day) + 1s * second <= moment < @start_of(day) + 1s * (second + 1)
+  }
+
   seconds = (moment + @utc_offset - 1h * starts_at_hour).seconds()
   day = Date.from_day_number(try time.DayNumber.of(seconds.floor_div(86_400)))
   (day, seconds.floor_mod(86_400))
 }
 
 pub fn CityClock.has_ended(self, month: YearMonth, now: Moment) -> Bool {
+  // No month is over while a bus could still leave in it.
+  claim if @locate(now) is some((today, _)) { result == (today > month.last_day()) }
+
   now >= @start_of(month.last_day()) + 24h
 }
