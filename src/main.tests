@@ -4,8 +4,9 @@ import server/db { Schema }
 import server/request_search
 import server/scenarios
 import server/test_db
+import server/two_worlds
 import ./scenes {
-  admin, challenge, new_account, new_city, new_company, new_contract, new_operator, new_order,
+  City, admin, challenge, new_account, new_city, new_company, new_contract, new_operator, new_order,
   record, rule, send, test_keys,
 }
 
@@ -50,6 +51,48 @@ fn set_up_company(name: Str) -> Customer {
 test "each route keeps companies apart" {
   set_time_limit(5m)
   access_test.run(with_server, set_up_company)
+}
+
+// Ids are counted across the city (NOTES.md), so both worlds have as many rows.
+test "no reply to a company depends on another's trips, challenges or money" {
+  set_time_limit(5m)
+  is_closed = each(false, true)
+  two_worlds.run(with_server, worlds => {
+    (city, rival_id) = (new_city(), new_company("Pégaso"))
+    _ = new_order(new_contract("2/2027", rival_id), "853")
+    rival = new_operator("otto", rival_id)
+    _ = worlds.secretly_either(
+      owner: city.operator,
+      outsiders: [rival],
+      () => run_and_challenge(city, record("a", "02-01T08:00"), "08:00", "dismissed"),
+      () => run_and_challenge(city, record("b", "02-01T12:00", 4000), "12:00", "upheld"),
+    )
+
+    // In one world, the first has the reference, the bus and the time of the other company's
+    // record.
+    _ = send(rival, [
+      record("a", "02-01T08:00", route: "853"),
+      record("c", "02-02T08:00", route: "853"),
+    ])
+    expect rival.delete("/records/1").status() == 404 and rival.delete("/records/3").status() == 204
+    if is_closed {
+      expect city.auditor.post("/months/2027-02/close", "").status() == 200
+    }
+
+    worlds.also_get([
+      "/months/2027-02",
+      "/months/2027-02?limit=1",
+      "/orders/1/days/2027-02-01",
+      "/orders/2/days/2027-02-01",
+      "/records?reference=a",
+      "/challenges?status=upheld",
+    ])
+  })
+}
+
+fn run_and_challenge(city: City, trip: Text, scheduled: Str, verdict: Str) -> scenarios.Reply {
+  _ = send(city.operator, [trip])
+  rule(city.auditor, challenge(city.representative, scheduled).int_at("id"), verdict)
 }
 
 // A search takes half a minute on Postgres, so this has 12 of the library's 128 seeds.
