@@ -1,0 +1,119 @@
+// Runs generated requests on the server and on a plain model, across the end of a month.
+import keys
+import server/scenarios { Reply }
+import ./main { with_server }
+import ./scenes {
+  admin, challenge, new_account, new_company, new_contract, new_operator, order_json, record, rule,
+  send, test_keys,
+}
+
+with scenarios
+with Keys, keys.KeyChecks = test_keys()
+
+// Each company is ordered these trips, and three more on 1 February that it never runs.
+table Trip   | month: Size | day: Str     | scheduled: Str | departure: Str | fine: Int {
+  last_night | 0           | "2027-01-31" | "02:50"        | "02-01T02:50"  | 500
+  first_rush | 1           | "2027-02-01" | "08:00"        | "02-01T08:00"  | 2000
+}
+
+const other_fines = [0, 3000]
+const with_sunday: Str = `{"sunday": {"departures": ["02:50"], "rush_hours": []}, "weekday"`
+
+type Company = Int where 0 <= it <= 1
+type Verb = run_whole | run_short | withdraw | challenge | uphold | dismiss | close
+type Steps = [(Verb, Company, Trip); 24]
+
+data Known {
+  record: (Int, Int)? = none,  // Its id and meters.
+  challenge_id: Int? = none,
+  is_evidence: Bool = false,
+  verdict: Verb? = none,
+}
+
+// Returns the status that the server owes for a step in an open month.
+fn Known.status_of(self, verb: Verb) -> Int {
+  match verb {
+    :run_whole | :run_short => if @record is some((_, meters)) and meters != meters_of(verb) {
+      409
+    } else {
+      200
+    }
+    :withdraw => if @is_evidence { 409 } else { 204 }
+    :challenge => if @challenge_id is none { 201 } else { 409 }
+    :uphold | :dismiss => if @verdict is none { 200 } else { 409 }
+    :close => if @challenge_id is not none and @verdict is none { 409 } else { 200 }
+  }
+}
+
+fn meters_of(verb: Verb) -> Int {
+  if verb == :run_whole { 10_000 } else { 4000 }
+}
+
+fn Known.balance(self, trip: Trip) -> Int {
+  if @record is some((_, meters)) and @verdict != some(:uphold) { meters / 2 } else { -trip.fine }
+}
+
+fn balance_in(statement: Reply, company: Int) -> Int {
+  statement.int_at("payments.{company}.payable_centavos")
+    - statement.int_at("payments.{company}.uncollected_centavos")
+}
+
+test "the server agrees with a plain model of two companies' trips" (steps: Steps) {
+  set_time_limit(120s)
+  with_server(() => {
+    operators = ["0", "1"].map(route => {
+      company_id = new_company(route)
+      order = order_json(new_contract(route, company_id), route, "2027-01-31", "2027-02-01")
+      _ = admin().post("/orders", order.replace(`{"weekday"`, with_sunday))
+      new_operator(route, company_id)
+    })
+
+    (rider, auditor) = (new_account("rui", "representative"), new_account("ana", "auditor"))
+
+    var model = [[Known {}; 2]; 2], is_closed = [false; 2]
+    for number, (verb, company, trip) in steps {
+      // An early closing would leave the other steps nothing to change.
+      if verb == :close and number < 14 { continue }
+
+      (operator, month) = (copy operators[company], "/months/2027-0{trip.month + 1}")
+      expected = if is_closed[trip.month] {
+        409
+      } else if verb == :close {
+        max(model[trip.month][0].status_of(verb), model[trip.month][1].status_of(verb))
+      } else {
+        model[trip.month][company].status_of(verb)
+      }
+
+      edit known = model[trip.month][company]
+      reply = match verb {
+        :run_whole | :run_short =>
+          send(operator, [record("t{trip.month}", trip.departure, meters_of(verb), "{company}")])
+        :withdraw => operator.delete("/records/{(known.record else continue).0}")
+        :challenge => challenge(rider, trip.scheduled, trip.day, company + 1)
+        :uphold => rule(auditor, known.challenge_id else continue, "upheld")
+        :dismiss => rule(auditor, known.challenge_id else continue, "dismissed")
+        :close => auditor.post("{month}/close", "")
+      }
+
+      expect reply.status() == expected
+      if expected != 409 {
+        match verb {
+          :run_whole | :run_short => known.record =
+            (operator.get("/records?day={trip.day}").int_at("items.0.id"), meters_of(verb))
+          :withdraw => known.record = none
+          :challenge => {
+            known.challenge_id = reply.int_at("id")
+            known.is_evidence = known.record is not none
+          }
+          :uphold | :dismiss => known.verdict = verb
+          :close => is_closed[trip.month] = true
+        }
+      }
+
+      statement = auditor.get(month)
+      for each_company, owed in model[trip.month] {
+        expect balance_in(statement, each_company) == owed.balance(trip) - other_fines[trip.month]
+      }
+    }
+  })
+}
