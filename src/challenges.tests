@@ -39,6 +39,16 @@ test "a trip is paid while it's challenged, and missing once that's upheld" {
   })
 }
 
+test "an upheld challenge strikes nothing on another route" {
+  with_server(() => {
+    (city, other) = (new_city(), new_order(1, "475"))
+    _ = send(city.operator, [record("a", "02-01T08:00"), record("b", "02-01T08:00", route: "475")])
+    expect challenge(city.representative, "08:00", order_id: other).int_at("record_id") == 2
+    expect rule(city.auditor, 1, "upheld").status() == 200
+    expect city.operator.get(monday).text_at("trips.1.status") == "served"
+  })
+}
+
 test "no later upload revives a struck trip" {
   with_server(() => {
     city = new_city()

@@ -58,6 +58,15 @@ test "days that have a record or a challenge aren't taken back" {
   })
 }
 
+test "an order can end on a day that has a record and a challenge" {
+  with_server(() => {
+    city = new_city()
+    expect send(city.operator, [record("a", "02-01T08:00")]).status() == 200
+    expect challenge(city.representative, "08:00").status() == 201
+    expect end_on(1, "2027-02-01").status() == 200
+  })
+}
+
 test "nothing is taken back from a closed month" {
   with_server(() => {
     city = new_city()

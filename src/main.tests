@@ -13,7 +13,11 @@ import ./scenes {
 with scenarios
 with Keys, keys.KeyChecks = test_keys()
 
-pub fn with_server(scene: fn()) { test_db.run(main, database.Migrations.steps, scene) }
+pub fn with_server(scene: fn()) { with_settings([], scene) }
+
+pub fn with_settings(given: [Str], scene: fn()) {
+  test_db.run(main, database.Migrations.steps, settings: given, scene)
+}
 
 fn set_up_company(name: Str) -> Customer {
   (company_id, route) = (new_company(name), name.upper_ascii())
@@ -32,6 +36,7 @@ fn set_up_company(name: Str) -> Customer {
   _ = operator.get("/orders/{order_id}/days/2027-02-01")
   _ = operator.get("/months/2027-02")
   _ = admin().delete("/orders/{new_order(contract_id, "{route}-X")}")
+  _ = admin().post("/orders/{new_order(contract_id, "{route}-Y")}/end", `{"last_day":"2027-02-01"}`)
   Customer {
     people: [operator],
     staff: [admin(), auditor, representative],

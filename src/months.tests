@@ -3,8 +3,8 @@ import tasks
 import server/scenarios { Reply, kill, start, wait }
 import ./main { with_server }
 import ./scenes {
-  City, admin, challenge, order_json, rule, new_city, new_company, new_contract, new_operator,
-  new_order, record, send, test_keys,
+  City, admin, challenge, contract_json, order_json, rule, new_city, new_company, new_contract,
+  new_operator, new_order, record, send, test_keys,
 }
 
 with scenarios
@@ -67,6 +67,18 @@ test "an order that spans months counts in each, up to the last day that has end
   })
 }
 
+test "each order is paid by its own contract and length, to its own company" {
+  with_server(() => {
+    city = city_with_records()
+    dearer = admin().post("/contracts", contract_json("2/2027", 1).replace(`km":500`, `km":700`))
+    _ = admin().post("/orders", order_json(dearer.int_at("id"), "475").replace("10000", "8000"))
+    _ = send(city.operator, [record("g", "02-01T08:00", route: "475")])
+    statement = city.auditor.get(february)
+    expect statement.int_at("payments.size") == 1
+    expect statement.int_at("payments.0.earned_centavos") == 27_000 + 8 * 700
+  })
+}
+
 // ## Closing
 
 fn close(city: City, month: Str = "2027-02") -> Reply {
@@ -90,6 +102,16 @@ test "closing saves the statement as it stood, with upheld challenges taken off"
     expect city.operator.get(february).body == closed.body
     seen = new_operator("otto", new_company("Pégaso")).get(february)
     expect seen.int_at("payments.size") == 0 and seen.int_at("worst_served.size") == 0
+  })
+}
+
+test "closing saves the whole table of hours in order, however little of it is shown" {
+  with_server(() => {
+    city = new_city()
+    _ = send(city.operator, [record("a", "02-01T07:30"), record("b", "02-02T00:30", 4000)])
+    expect city.auditor.post("{february}/close?limit=1", "").int_at("worst_served.size") == 1
+    saved = city.auditor.get(february)
+    expect [0, 1, 2, 3].map(i => saved.int_at("worst_served.{i}.hour")) == [8, 12, 0, 7]
   })
 }
 

@@ -1,7 +1,7 @@
 import keys
 import tasks
 import server/scenarios
-import ./main { with_server }
+import ./main { with_server, with_settings }
 import ./scenes { admin, new_city, new_company, new_operator, record, send, test_keys }
 
 with scenarios
@@ -18,6 +18,15 @@ test "a record is kept under its service day, and sending it again adds nothing"
     listed = olga.get("/records?order_id=1&day=2027-02-01")
     expect listed.int_at("items.size") == 1 and listed.text_at("items.0.reference") == "a"
     expect olga.get("/records?reference=b").text_at("items.0.day") == "2027-02-02"
+  })
+}
+
+test "a city in another time zone has its own service days" {
+  with_settings(["UTC_OFFSET_HOURS=-5"], () => {
+    olga = new_city().operator
+    _ = send(olga, [record("a", "02-02T04:59"), record("b", "02-02T05:00")])
+    expect [0, 1].map(i => olga.get("/records").text_at("items.{i}.day")).join(" ")
+      == "2027-02-01 2027-02-02"
   })
 }
 
