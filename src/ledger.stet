@@ -56,11 +56,7 @@ fn Account.add(edit self, outcomes: [Outcome], route_meters: Int) {
   claim @fines == old @fines + outcomes.sum(outcome => outcome.fine)
   claim adds_trips(old @service, @service, outcomes, route_meters)
 
-  for done, outcome in outcomes {
-    invariant adds_trips(old @service, @service, outcomes[..done], route_meters)
-
-    @service.add(outcome, route_meters)
-  }
+  for outcome in outcomes { @service.add(outcome, route_meters) }
 
   @earned += outcomes.sum(outcome => outcome.earned)
   @deductions += outcomes.sum(outcome => outcome.deduction)
@@ -245,7 +241,6 @@ fn sort_worst_first(edit rows: [RouteHour]) {
     every b in rows { a.service.is_worse_than(b.service) returns _ }
   }
 
-  prove is_strict_weak_order(rows, (a, b) => a.service.is_worse_than(b.service))
   rows.sort_with((a, b) => a.service.is_worse_than(b.service))
   prove every row in rows { has_trips(row.service) }
   prove rows.sorted((a, b) => a.service.is_worse_than(b.service))

@@ -85,7 +85,6 @@ proof fn top_score_is_best(day: RouteDay, chosen: [Size?]) {
     if is_valid(day, other) { not is_better(worth_of(day, other), worth_of(day, chosen)) }
   } by {
     none_beats_top_score(day, other, day.runs.size)
-    each_trip_is_within_an_hour(day, other)
   }
 }
 
@@ -97,9 +96,6 @@ proof fn one_more_match_adds_meters(day: RouteDay, alignment: [Size?], trip: Int
   last = alignment.size - 1
   if trip < last {
     one_more_match_adds_meters(day, alignment[..last], trip, run)
-    prove alignment.with_item_at(trip, run)[..last] == alignment[..last].with_item_at(trip, run)
-  } else {
-    prove alignment.with_item_at(trip, run)[..last] == alignment[..last]
   }
 }
 
@@ -112,9 +108,6 @@ proof fn best_passes_over_no_bus(day: RouteDay, chosen: [Size?]) {
   prove every trip in 0..day.trips.size {
     every run in 0..day.runs.size { not is_passed_over(day, chosen, trip, run) }
   } by {
-    if is_passed_over(day, chosen, trip, run) {
-      one_more_match_adds_meters(day, chosen, trip, run)
-      prove is_valid(day, chosen.with_item_at(trip, run))
-    }
+    if is_passed_over(day, chosen, trip, run) { one_more_match_adds_meters(day, chosen, trip, run) }
   }
 }

@@ -7,12 +7,6 @@ proof fn ranking_is_an_order(rows: [RouteHour]) {
 
   prove every a in rows {
     every b in rows {
-      a.service.is_worse_than(b.service) == ranks_above(a.service, b.service)
-    }
-  }
-
-  prove every a in rows {
-    every b in rows {
       every c in rows {
         not ranks_above(a.service, c.service)
           or ranks_above(a.service, b.service)
@@ -33,6 +27,8 @@ proof fn ranking_is_transitive(a: Service, b: Service, c: Service) {
     Share { part: b.covered_meters, whole: b.scheduled_meters },
     Share { part: c.covered_meters, whole: c.scheduled_meters },
   )
+
+  // Ties go by a second share, where more is worse.
   shares_are_ordered(
     Share { part: c.off_schedule + c.bunched, whole: c.trips },
     Share { part: b.off_schedule + b.bunched, whole: b.trips },

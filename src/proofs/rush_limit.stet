@@ -11,9 +11,6 @@ pub proof fn valid_alignments_keep_it(day: RouteDay, matches: [Size?], stretch: 
   sources = rush_buses(day, stretch).map(run => Source.rush_bus(run))
     + beginnings(day, stretch).map(period => Source.beginning(period))
     + endings(day, stretch).map(period => Source.ending(period))
-  prove every trip in served {
-    is_served_rush_trip(day, matches, trip) and stretch.first <= day.trips[trip].at <= stretch.last
-  }
 
   prove every trip in served { sources.has(source_of(day, matches, trip)) } by {
     source_is_in_reach(day, matches, stretch, trip)
@@ -24,7 +21,6 @@ pub proof fn valid_alignments_keep_it(day: RouteDay, matches: [Size?], stretch: 
       source_of(day, matches, served[earlier]) != source_of(day, matches, served[later])
     }
   } by {
-    prove served[earlier] < served[later]
     sources_differ(day, matches, served[earlier], served[later])
   }
 
@@ -55,17 +51,11 @@ proof fn source_is_in_reach(day: RouteDay, matches: [Size?], stretch: Stretch, t
     :unserved => false
   }
 
-  if matches[trip] is some(run) {
-    prove alignment.is_allowed(day, trip, run)
-    prove range_list(0, day.runs.size)[run] == run
-    prove is_in_reach(day, stretch, day.runs[run].at)
-  }
+  if matches[trip] is some(run) { prove range_list(0, day.runs.size)[run] == run }
 }
 
 proof fn sources_differ(day: RouteDay, matches: [Size?], earlier: Int, later: Int) {
   require is_valid(day, matches), earlier < later
   require is_served_rush_trip(day, matches, earlier), is_served_rush_trip(day, matches, later)
   claim source_of(day, matches, earlier) != source_of(day, matches, later)
-
-  prove day.trips[earlier].at < day.trips[later].at
 }
