@@ -128,7 +128,11 @@ pub type Ledger { accounts: Map<Int, Account> = Map(), hours: Map<HourKey, Servi
 
 spec fn has_trips(service: Service) -> Bool { service.trips > 0 and service.scheduled_meters > 0 }
 
-pub fn Ledger.new() -> Ledger { Ledger {} }
+pub fn Ledger.new() -> Ledger {
+  claim result.accounts.is_empty() and result.hours.is_empty()
+
+  Ledger {}
+}
 
 pub fn Ledger.add_day(edit self, company_id: Int, route: Str, day: RouteDay) {
   // The company's totals grow by just what the day's trips come to.
