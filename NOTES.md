@@ -7,6 +7,14 @@ SPEC.md is a brief, so these were decided here. Each one moves money.
   plainly isn't. So a bus that left at a quiet hour counts for a rush trip only if it's that trip's
   *own* bus: it's on time for it, nearer to it than any other bus, and nearer to it than to any
   other trip.
+- **Should an extra quiet bus be able to cost another its place as a trip's own?** Here it does, if
+  it's as near to the trip, even when it's struck or too short to count. That usually adds a fine. But
+  it can remove some, by moving late rush buses along. With README.md's terms, take trips at 07:00,
+  07:03, 07:04, 07:07 and 07:09, and buses at 06:59, 07:11, 07:14, 07:15, 07:15 and 07:18. Two trips
+  are fined. With a second bus at 06:59 none is, since the five rush buses then serve all five.
+  Asking only that an own bus be nearer than any *rush* bus would end this, but would loosen rule 3.
+- **May a company tell how many rows the others have?** Here it can, from the gaps in its own ids,
+  which are counted across the city. It can't tell what's in them.
 - **Can a company end a month owing the city?** Here it can't. Its payment stops at zero, and the
   fines that were left over are shown, but aren't carried to the next month.
 - **How long do operators and representatives have?** Until an auditor closes the month, which may
@@ -18,7 +26,9 @@ SPEC.md is a brief, so these were decided here. Each one moves money.
 1. One bus trip is never paid twice: it satisfies at most one scheduled trip, however often and
    under whatever reference it's uploaded.
 2. Matches never cross: a later scheduled trip is never satisfied by an earlier bus.
-3. Extra buses at quiet hours never make up for missing ones at rush hour.
+3. Extra buses at quiet hours never make up for missing ones at rush hour. However many run, no stretch
+   of a day has more rush trips served than it has rush buses in reach, plus one own bus for each start
+   or end of a rush period.
 4. A shortened trip earns only the distance it covered, and no trip earns more than was ordered.
 5. A trip whose challenge was upheld is never paid, and no month closes over an unsettled challenge.
 6. A closed month never changes, and leaves out nothing that was accepted for it.
@@ -31,7 +41,9 @@ SPEC.md is a brief, so these were decided here. Each one moves money.
 - A route is one direction of a line. Its code has capitals, digits and dashes, and a vehicle's has
   only capitals and digits, so that each has one spelling.
 - Rush hours belong to an order's timetable. A period includes its `from`, but not its `until`.
-- A bus at rush hour may satisfy a trip at a quiet hour.
+- A bus at rush hour may satisfy a trip at a quiet hour. A quiet bus that takes over that trip frees
+  it for a rush trip, which can change several matches and fines.
+- The scheduled gap that bunching goes by is the one to the trip before, even if that trip is missing.
 - A record that's sent again unchanged is skipped. One is refused if its reference has other
   contents, its bus was on another of the company's trips, it arrives in the future, or its company
   has no order for that route and day. An order takes 3,000 records a day at most.

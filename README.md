@@ -95,23 +95,50 @@ NOTES.md has the open questions and the smaller rules.
 
 ## What's proved, and what's only tested
 
-**Proved,** for any route's day once it's loaded:
+The proofs start at the rows that the queries return, and stop at the values that are saved or shown.
+They cover the calls that return, so they don't rule out a panic, which fails its request.
+
+**Proved,** for any route's day:
+- It has just its timetable's trips and the records that were read for it. Those that the upheld
+  challenges name are struck, and no others. A struck trip is never paid, and a struck record
+  satisfies no trip.
 - A record satisfies at most one trip, and matches never cross.
+- No alignment is better, by the order above, than the one that's picked. So no trip is called
+  missing if a spare bus may satisfy it without crossing another match.
 - A bus that left at a quiet hour satisfies no rush trip, unless it's that trip's own bus, as NOTES.md defines it.
-- A matched trip earns exactly the distance that was both covered and ordered, rounded down to a
-  centavo. Its deduction is the contract's for the faults that were found, and never exceeds that.
-  A missing trip earns nothing, and has the fine for its hour.
-- A struck trip is never paid, and a struck record satisfies no trip.
-- Adding a day adds exactly its amounts to that company's totals, and to no other's. A payment made
-  from those totals is earnings less deductions and fines, or zero if that's negative.
+- In any stretch of the day, the rush trips served are at most the rush buses within the `max_` limits
+  of it, plus one for each start or end of a rush period there. Below that ceiling, quiet buses can
+  move the count either way, and one bus can move it by more than one (NOTES.md).
+- A matched trip covers exactly the distance that was both driven and ordered, and earns that, rounded
+  down to a centavo. It's called shortened, off schedule or bunched exactly when it was. Its deduction
+  is the contract's for those faults, and never exceeds what it earned.
+- A missing trip covers and earns nothing, and has the fine for its hour.
 
-**Kept by the database, and tested:** a company's bus is never on two trips at once, a route has one
-order for each day, and contracts, rulings and saved statements aren't rewritten.
+**Proved,** for the days that are added to a month:
+- Each adds exactly its amounts, trips, faults and meters to its company's totals, and to no other's.
+- The payments list each of those companies once, with its own totals. A payment is earnings less
+  deductions and fines, or zero if that's negative.
+- Each trip counts under its own route, scheduled hour and company, and nowhere else. The table lists
+  each of those that had a fault once, and no other, with the worst first.
+- A moment is placed in the service day that it falls in, and a month is over exactly when its last
+  service day is.
 
-**Only tested:** that the best alignment is found, or any match at all (against a model that tries
-every alignment); which buses are called shortened, off schedule or bunched; the ranking of hours;
-loading a day's timetable, records and upheld challenges; saving and showing the results; who may
-see and do what; and that a closed month takes no more writes and omits none, under races and crashes.
+**Checked by the database on every write, whichever route makes it, and tested:**
+- A company's bus is never on two trips at once, and a route has at most one order for each day.
+- A record or a challenge is within its order's days.
+- No record, challenge or day of an order is added to a closed month, changed in it or taken from it.
+  A write that races a closing is either counted or refused.
+- No month closes over an open challenge.
+- Contracts and rulings aren't rewritten, challenges aren't deleted, and a saved statement never changes.
+
+Another program that writes records, challenges, orders or closings has to do so at read committed,
+which is Postgres's default.
+
+**Only tested:** which rows the queries return, and which timetable a date has; which orders and days
+make up a month; saving and showing the results; the order of hours that tie in every way; that a
+quiet bus which is left over changes nothing, unless it's near enough to a rush trip to rival its own
+bus; who may see and do what; that no reply to a company depends on what's in another's records or
+challenges; and that a closing is all or nothing under crashes.
 
 **Size:** on four cores, slow/city.sh uploads a month of 1.8 million trips in under four minutes,
 and closes it in about five seconds.
