@@ -95,7 +95,7 @@ NOTES.md has the open questions and the smaller rules.
 
 ## What's proved, and what's only tested
 
-The proofs start at the rows that the queries return, and stop at the values that are saved or shown.
+The proofs start at a day's rows, once they're read, and stop at the values that are saved or shown.
 They cover the calls that return, so they don't rule out a panic, which fails its request.
 
 **Proved,** for any route's day:
@@ -132,13 +132,13 @@ They cover the calls that return, so they don't rule out a panic, which fails it
 - Contracts and rulings aren't rewritten, challenges aren't deleted, and a saved statement never changes.
 
 Another program that writes records, challenges, orders or closings has to do so at read committed,
-which is Postgres's default.
+which is Postgres's default. Nothing stops one from truncating the records, which no route does.
 
-**Only tested:** which rows the queries return, and which timetable a date has; which orders and days
-make up a month; saving and showing the results; the order of hours that tie in every way; that a
-quiet bus which is left over changes nothing, unless it's near enough to a rush trip to rival its own
-bus; who may see and do what; that no reply to a company depends on what's in another's records or
-challenges; and that a closing is all or nothing under crashes.
+**Only tested:** finding a day's rows and its timetable; which orders and days make up a month; saving
+and showing the results; the order of hours that tie in every way; that a quiet bus which is left over
+changes nothing, unless it's near enough to a rush trip to rival its own bus; who may see and do what;
+that no reply to a company depends on what's in another's records or challenges; and that a closing
+is all or nothing under crashes. The tests of races try 11 to 16 orders each.
 
 **Size:** on four cores, slow/city.sh uploads a month of 1.8 million trips in under four minutes,
 and closes it in about five seconds.
