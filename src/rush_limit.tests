@@ -29,16 +29,15 @@ test "a quiet trip's own bus frees the rush bus that stood in for it" {
   expect fined_at_rush_hour(timetable, "06:47 06:52 06:57 06:58 06:59 07:08 07:12") == "07:02"
 }
 
-// NOTES.md has an open question about this.
-test "a quiet bus that's left over can cost another its place as a rush trip's own" {
-  expect fined_at_rush_hour("07:00", "06:59") == ""
-  expect fined_at_rush_hour("07:00", "06:59 06:59") == "07:00"
+test "a second quiet bus doesn't cost the first its place as a rush trip's own" {
+  expect fined_at_rush_hour("07:00", each("06:59", "06:59 06:59")) == ""
+}
 
-  // That can move a whole row of late rush buses along, and so change more than one fine.
+test "a second quiet bus removes no fine from a row of late rush buses" {
   timetable = "07:00 07:03 07:04 07:07 07:09"
   departures = "06:59 07:11 07:14 07:15 07:15 07:18"
   expect fined_at_rush_hour(timetable, departures) == "07:03 07:04"
-  expect fined_at_rush_hour(timetable, "{departures} 06:59") == ""
+  expect fined_at_rush_hour(timetable, "{departures} 06:59") == "07:03 07:04"
 }
 
 // A run's position changes when another is taken out, so this gives its time instead.
