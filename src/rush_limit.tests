@@ -48,14 +48,11 @@ fn results(day: RouteDay) -> List<(Int, Int, Int, Int)> {
   })
 }
 
-test "any other quiet bus that's left over changes nothing" (small: SmallDay) {
+test "a quiet bus that's left over changes nothing" (small: SmallDay) {
   day = small.built(each(RushHours.all), each(usual_terms, small.terms()))
   matched = alignment.align(day)
-  own_bus_reach = max(day.terms.on_time_early_seconds, day.terms.on_time_late_seconds)
   for index, extra in day.runs {
-    is_rival =
-      day.trips.any(trip => day.is_rush(trip.at) and (trip.at - extra.at).abs() <= own_bus_reach)
-    if day.is_rush(extra.at) or matched.has(index) or is_rival { continue }
+    if day.is_rush(extra.at) or matched.has(index) { continue }
     var runs = copy day.runs
     runs.remove(index)
     expect results(RouteDay { ..day, runs }) == results(day)
