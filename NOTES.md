@@ -5,14 +5,8 @@ SPEC.md is a brief, so these were decided here. Each one moves money.
 
 - **Is a bus just outside rush hour "extra"?** One that leaves at 06:59:50 for a 07:00 rush trip
   plainly isn't. So a bus that left at a quiet hour counts for a rush trip only if it's that trip's
-  *own* bus: it's on time for it, nearer to it than any other bus, and nearer to it than to any
-  other trip.
-- **Should an extra quiet bus be able to cost another its place as a trip's own?** Here it does, if
-  it's as near to the trip, even when it's struck or too short to count. That usually adds a fine. But
-  it can remove some, by moving late rush buses along. With README.md's terms, take trips at 07:00,
-  07:03, 07:04, 07:07 and 07:09, and buses at 06:59, 07:11, 07:14, 07:15, 07:15 and 07:18. Two trips
-  are fined. With a second bus at 06:59 none is, since the five rush buses then serve all five.
-  Asking only that an own bus be nearer than any *rush* bus would end this, but would loosen rule 3.
+  *own* bus: it's on time for it, nearer to it than any rush bus (even one that's struck or too
+  short), and nearer to it than to any other trip.
 - **May a company tell how many rows the others have?** Here it can, from the gaps in its own ids,
   which are counted across the city. It can't tell what's in them.
 - **Can a company end a month owing the city?** Here it can't. Its payment stops at zero, and the
@@ -28,7 +22,7 @@ SPEC.md is a brief, so these were decided here. Each one moves money.
 2. Matches never cross: a later scheduled trip is never satisfied by an earlier bus.
 3. Extra buses at quiet hours never make up for missing ones at rush hour. However many run, no stretch
    of a day has more rush trips served than it has rush buses in reach, plus one own bus for each start
-   or end of a rush period.
+   or end of a rush period. A quiet bus that satisfies no trip changes nothing.
 4. A shortened trip earns only the distance it covered, and no trip earns more than was ordered.
 5. A trip whose challenge was upheld is never paid, and no month closes over an unsettled challenge.
 6. A closed month never changes, and leaves out nothing that was accepted for it.

@@ -107,8 +107,8 @@ They cover the calls that return, so they don't rule out a panic, which fails it
   missing if a spare bus may satisfy it without crossing another match.
 - A bus that left at a quiet hour satisfies no rush trip, unless it's that trip's own bus, as NOTES.md defines it.
 - In any stretch of the day, the rush trips served are at most the rush buses within the `max_` limits
-  of it, plus one for each start or end of a rush period there. Below that ceiling, quiet buses can
-  move the count either way, and one bus can move it by more than one (NOTES.md).
+  of it, plus one for each start or end of a rush period there. Below that ceiling, a quiet bus that
+  satisfies a trip can move the count either way, and by more than one (NOTES.md).
 - A matched trip covers exactly the distance that was both driven and ordered, and earns that, rounded
   down to a centavo. It's called shortened, off schedule or bunched exactly when it was. Its deduction
   is the contract's for those faults, and never exceeds what it earned.
@@ -136,7 +136,7 @@ which is Postgres's default. Nothing stops one from truncating the records, whic
 
 **Only tested:** finding a day's rows and its timetable; which orders and days make up a month; saving
 and showing the results; the order of hours that tie in every way; that a quiet bus which is left over
-changes nothing, unless it's near enough to a rush trip to rival its own bus; who may see and do what;
+changes nothing; who may see and do what;
 that no reply to a company depends on what's in another's records or challenges; and that a closing
 is all or nothing under crashes. The tests of races try 11 to 16 orders each.
 

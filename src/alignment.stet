@@ -113,7 +113,8 @@ pub spec fn is_allowed(day: RouteDay, trip: Int, run: Int) -> Bool {
     and (day.is_rush(bus.at) or not day.is_rush(scheduled.at) or is_own_bus(day, trip, run))
 }
 
-// The bus is on time for the trip, and each is nearer to the other than anything else is.
+// A quiet bus is on time for the trip, nearer to it than to any other trip, and nearer to it than
+// any rush bus is. Other quiet buses have no say, or an extra one could move rush hour's fines.
 pub spec fn is_own_bus(day: RouteDay, trip: Int, run: Int) -> Bool {
   if not (0 <= trip < day.trips.size and 0 <= run < day.runs.size) { return false }
   (due, left) = (day.trips[trip].at, day.runs[run].at)
@@ -121,8 +122,8 @@ pub spec fn is_own_bus(day: RouteDay, trip: Int, run: Int) -> Bool {
     and (every other in 0..day.trips.size {
       other == trip or (day.trips[other].at - left).abs() > (due - left).abs()
     })
-    and (every other in 0..day.runs.size {
-      other == run or (day.runs[other].at - due).abs() > (due - left).abs()
+    and (every other in day.runs {
+      not day.is_rush(other.at) or (other.at - due).abs() > (due - left).abs()
     })
 }
 
@@ -145,7 +146,7 @@ fn may_satisfy(day: RouteDay, trip: Size, run: Size) -> Bool {
   true
 }
 
-// Trips and runs are in order, so only their neighbors could be nearer.
+// Trips are in order, so only this one's neighbors could be nearer.
 fn belong_together(day: RouteDay, trip: Size, run: Size) -> Bool {
   require trip < day.trips.size, run < day.runs.size
   claim result == is_own_bus(day, trip, run)
@@ -154,9 +155,20 @@ fn belong_together(day: RouteDay, trip: Size, run: Size) -> Bool {
   gap = deviation(scheduled, bus)
   if day.trips.get(trip - 1) is some(other) and deviation(other, bus) <= gap { return false }
   if day.trips.get(trip + 1) is some(other) and deviation(other, bus) <= gap { return false }
-  if day.runs.get(run - 1) is some(other) and deviation(scheduled, other) <= gap { return false }
-  if day.runs.get(run + 1) is some(other) and deviation(scheduled, other) <= gap { return false }
-  day.is_on_time(scheduled, bus)
+  day.is_on_time(scheduled, bus) and not has_rush_bus(day, scheduled.at - gap, scheduled.at + gap)
+}
+
+// This searches by halves, since each of a crowd of quiet buses may ask.
+fn has_rush_bus(day: RouteDay, first: Int, last: Int) -> Bool {
+  claim result == any run in day.runs { day.is_rush(run.at) and first <= run.at <= last }
+
+  for period in day.rush_hours {
+    from = max(first, period.from.second)
+    next = day.runs.get(day.runs.partition_point(run => run.at < from)) else continue
+    if next.at <= last and next.at < period.until.second { return true }
+  }
+
+  false
 }
 
 fn deviation(trip: Trip, run: Run) -> Int { (run.at - trip.at).abs() }
