@@ -26,6 +26,14 @@ test "a revoked token stops working" {
   })
 }
 
+test "the first admin's token is a setting, so no route pretends to end it" {
+  with_server(() => {
+    for reply in [admin().delete("/accounts/1/token"), admin().post("/accounts/1/token", "")] {
+      expect reply.status() == 409 and reply.text_at("code") == "token_is_setting"
+    }
+  })
+}
+
 test "an operator belongs to one company, and sees only that" {
   with_server(() => {
     (_, second) = (new_company("Real"), new_company("Pégaso"))
