@@ -26,6 +26,33 @@ test "a revoked token stops working" {
   })
 }
 
+test "any account's token ends exactly when the admin is told that it has" {
+  with_server(() => {
+    holders = [
+      admin(),
+      new_account("adão", "admin"),
+      new_account("ana", "auditor"),
+      new_account("rui", "representative"),
+      new_operator("olga", new_company("Real")),
+    ]
+    (asker, ended) = (each(0, 1), each(0..5))
+    path = "/accounts/{ended + 1}/token"
+    reply = if each(true, false) {
+      holders[asker].delete(path)
+    } else {
+      holders[asker].post(path, "")
+    }
+
+    for index, holder in holders {
+      has_ended = index == ended and reply.status() < 300
+      expect holder.get("/companies").status() == if has_ended { 401 } else { 200 }
+    }
+
+    // Only the first admin's may be refused.
+    expect ended == 0 or reply.status() < 300
+  })
+}
+
 test "the first admin's token is a setting, so no route pretends to end it" {
   with_server(() => {
     for reply in [admin().delete("/accounts/1/token"), admin().post("/accounts/1/token", "")] {
