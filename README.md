@@ -12,7 +12,7 @@ standard `btree_gist` extension available, and creates its own tables.
 | Setting | Meaning |
 |-|-|
 | `DATABASE_URL` | The Postgres database. Several copies of the server may share it |
-| `ADMIN_TOKEN` | The first admin's bearer token, of at least 16 bytes |
+| `ADMIN_TOKEN` | The first admin's bearer token, of at least 16 bytes. To end it, change it and restart every copy |
 | `UTC_OFFSET_HOURS` | The city's time zone, which is -3 by default. Set it before the first upload |
 | `HOST`, `PORT`, `HOSTS` | Where it listens (127.0.0.1:8080), and the names that it answers to |
 
@@ -62,7 +62,7 @@ and `next`, which you pass as `after`. An error has `error`, and a `code` or a `
 | Route | Who | What for |
 |-|-|-|
 | `GET`, `POST /accounts` | admin | The roles are `admin`, `operator`, `representative` and `auditor` |
-| `POST`, `DELETE /accounts/:id/token` | admin | Replaces or revokes a token |
+| `POST`, `DELETE /accounts/:id/token` | admin | Replaces or revokes a token, except the first admin's |
 | `POST /companies`, `/contracts`, `/orders` | admin | An order's `timetables` may have `weekday`, `saturday`, `sunday`, and `holidays`, a list of dates that run Sunday's |
 | `POST /orders/:id/end`, `DELETE /orders/:id` | admin | Ends an order on an earlier `last_day`, or cancels it |
 | `POST /records`, `DELETE /records/:id` | operator | Uploads up to 10,000 records, all or none, or withdraws one |

@@ -41,11 +41,22 @@ fn add_account(admin: Staff<Text>, edit tx: Tx, new: NewAccount) -> Created<Acco
 
 // The account's last token stops working.
 fn replace_token(admin: Staff<Text>, edit tx: Tx, id: Int) -> http.Response {
+  refuse_first_admin(id)
   token = auth.new_token()
   tx.must_change("update {access.accounts(admin)} set token_hash = {token.hash} where id = {id}")
   http.json_with_token(201, "token", token)
 }
 
 fn revoke_token(admin: Staff<Text>, edit tx: Tx, id: Int) {
+  refuse_first_admin(id)
   tx.must_change("update {access.accounts(admin)} set token_hash = null where id = {id}")
+}
+
+fn refuse_first_admin(id: Int) {
+  if id == access.first_admin_id {
+    fail error.conflict(
+      "That token is the setting ADMIN_TOKEN. To end it, change that and restart the server.",
+      code: "token_is_setting",
+    )
+  }
 }

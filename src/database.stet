@@ -191,6 +191,15 @@ pub Migrations is db.Schema {
       "route_hour",
       "exists (select 1 from closed_month where month = new.month and closed_at = now())",
     ).ignorable(),
+
+    // Its only token is ADMIN_TOKEN, and no route could revoke a stored one.
+    db.step(
+      "first_admin_has_no_stored_token",
+      """
+        update account set token_hash = null where id = 1;
+        alter table account add check (id <> 1 or token_hash is null)
+        """,
+    ).ignorable(),
   ]
 }
 
