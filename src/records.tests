@@ -2,7 +2,7 @@ import keys
 import tasks
 import server/scenarios
 import ./main { with_server, with_settings }
-import ./scenes { admin, new_city, new_company, new_operator, record, send, test_keys }
+import ./scenes { admin, new_city, new_company, new_operator, new_order, record, send, test_keys }
 
 with scenarios
 with Keys, keys.KeyChecks = test_keys()
@@ -90,5 +90,19 @@ test "an upload whose reply was lost can be sent again" {
     _ = simulate(only: [:lost_reply], () => send(olga, batch))
     expect send(olga, batch).status() == 200
     expect olga.get("/records").int_at("items.size") == 2
+  })
+}
+
+test "a record that's sent again is skipped, even once its month is closed" {
+  with_server(() => {
+    city = new_city()
+    _ = new_order(1, "475", "2027-01-29", "2027-02-01")
+    (january, february) =
+      (record("a", "01-29T08:00", route: "475"), record("b", "02-01T08:00", route: "475"))
+    expect send(city.operator, [january]).status() == 200
+    expect city.auditor.post("/months/2027-01/close", "").status() == 200
+
+    expect send(city.operator, [january]).body == `{"added":0,"repeated":1}`
+    expect send(city.operator, [january, february]).body == `{"added":1,"repeated":1}`
   })
 }
