@@ -106,3 +106,35 @@ test "a record that's sent again is skipped, even once its month is closed" {
     expect send(city.operator, [january, february]).body == `{"added":1,"repeated":1}`
   })
 }
+
+// Two trips in January, and two in February.
+const trips_of_two_months = ["01-29T08:00", "01-30T00:30", "02-01T08:00", "02-01T12:00"]
+
+type Pick = Int where 0 <= it <= 3
+
+test "an upload is refused only for a new record in a closed month, which it names" (
+  earlier: [Pick; 3],
+  later: [Pick; 3],
+) {
+  set_time_limit(120s)
+  with_server(() => {
+    city = new_city()
+    _ = new_order(1, "475", "2027-01-29", "2027-02-01")
+    trips = [0, 1, 2, 3].map(pick => record("t{pick}", trips_of_two_months[pick], route: "475"))
+    expect send(city.operator, earlier.map(pick => copy trips[pick])).status() == 200
+    expect city.auditor.post("/months/2027-01/close", "").status() == 200
+
+    reply = send(city.operator, later.map(pick => copy trips[pick]))
+    var kept = Set.of(earlier)
+    if later.find_where(pick => pick < 2 and not kept.has(pick)) is some(index) {
+      expect reply.text_at("code") == "month_closed"
+        and reply.text_at("field") == "records[{index}]"
+    } else {
+      added = Set.of(later).difference(kept).size
+      expect reply.int_at("added") == added and reply.int_at("repeated") == later.size - added
+      kept.extend(later)
+    }
+
+    expect city.operator.get("/records").int_at("items.size") == kept.size
+  })
+}

@@ -45,6 +45,10 @@ fn Known.status_of(self, verb: Verb) -> Int {
   }
 }
 
+fn Known.is_repeat(self, verb: Verb) -> Bool {
+  verb is :run_whole | :run_short and @record is some((_, meters)) and meters == meters_of(verb)
+}
+
 fn meters_of(verb: Verb) -> Int {
   if verb == :run_whole { 10_000 } else { 4000 }
 }
@@ -76,7 +80,7 @@ test "the server agrees with a plain model of two companies' trips" (steps: Step
       if verb == :close and number < 14 { continue }
 
       (operator, month) = (copy operators[company], "/months/2027-0{trip.month + 1}")
-      expected = if is_closed[trip.month] {
+      expected = if is_closed[trip.month] and not model[trip.month][company].is_repeat(verb) {
         409
       } else if verb == :close {
         max(model[trip.month][0].status_of(verb), model[trip.month][1].status_of(verb))
