@@ -38,9 +38,10 @@ SPEC.md is a brief, so these were decided here. Each one moves money.
 - A bus at rush hour may satisfy a trip at a quiet hour. A quiet bus that takes over that trip frees
   it for a rush trip, which can change several matches and fines.
 - The scheduled gap that bunching goes by is the one to the trip before, even if that trip is missing.
-- A record that's sent again unchanged is skipped. One is refused if its reference has other
-  contents, its bus was on another of the company's trips, it arrives in the future, or its company
-  has no order for that route and day. An order takes 3,000 records a day at most.
+- A record that's sent again unchanged is skipped, even in a closed month. Any other is refused if its
+  month is closed, its reference has other contents, its bus was on another of the company's trips, it
+  arrives in the future, or its company has no order for that route and day. An order takes 3,000
+  records a day at most.
 - Fractions of a centavo are dropped on each trip, from both its earnings and its deduction.
 - A trip can be challenged, and is shown as missing, once `max_late_seconds` have passed. Each
   representative may challenge it once, even if it has no record yet.

@@ -97,16 +97,23 @@ fn identify_as(edit tx: Tx, by: SignedIn<Text>, role: Role) -> Identity {
 // Whatever could change a payment takes a turn first, and closing a month waits for those. Months
 // are locked before the company, so that a write which waits for a closing holds up no other.
 
-// Shows that, until the transaction ends, the months that were named stay open and nobody else can
-// change this company's trips.
+// Shows that, until the transaction ends, no month that was named can be closed, and nobody else
+// can change this company's trips.
 pub check Turn { pub company_id: Int }
 
 pub fn take_turn(edit tx: Tx, company_id: Int, months: [YearMonth]) -> Turn {
+  turn = take_turn_even_if_closed(edit tx, company_id, months)
+  refuse_closed(edit tx, months)
+  turn
+}
+
+// For a write that may turn out to change nothing in some of its months. It has to ask
+// `closed_among` about the others.
+pub fn take_turn_even_if_closed(edit tx: Tx, company_id: Int, months: [YearMonth]) -> Turn {
   for lock in Set.of(months.map(month_lock)).keys().sorted() {
     tx.execute("select pg_advisory_xact_lock_shared(hashtext(current_schema()), {lock}::int)")
   }
 
-  refuse_closed(edit tx, months)
   _ = row.required(
     tx.execute_one<Int>(
       "select id from {Companies.rows()} where id = {company_id} for no key update"
@@ -129,10 +136,15 @@ pub fn begin_closing(edit tx: Tx, _: Auditor, month: YearMonth) -> Closing {
 fn month_lock(month: YearMonth) -> Int { month.month }
 
 fn refuse_closed(edit tx: Tx, months: [YearMonth]) {
-  if tx.one<Int>("select 1 from {closed_months()} where month = any({months}) limit 1")
-      is not none {
-    fail error.conflict("That month is closed.", code: "month_closed")
-  }
+  if not closed_among(edit tx, months).is_empty() { fail month_closed() }
+}
+
+pub fn closed_among(edit tx: Tx, months: [YearMonth]) -> List<YearMonth> {
+  tx.all<YearMonth>("select month from {closed_months()} where month = any({months})")
+}
+
+pub fn month_closed() -> error.Error {
+  error.conflict("That month is closed.", code: "month_closed")
 }
 
 // ## Tables

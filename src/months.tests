@@ -171,6 +171,22 @@ test "a write that races a closing is either counted or refused" {
   })
 }
 
+test "a repeat that races a closing is skipped, whichever comes first" {
+  set_time_limit(120s)
+  with_server(() => {
+    city = city_with_records()
+    statuses = simulate(only: [], () => tasks.map_index(2, i => {
+      (if i == 0 {
+        close(city)
+      } else {
+        send(city.operator, [record("a", "02-01T08:00")])
+      }).status()
+    }))
+
+    expect statuses == [200, 200]
+  })
+}
+
 test "a challenge that races a closing either stops it or is refused" {
   set_time_limit(120s)
   with_server(() => {

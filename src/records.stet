@@ -80,13 +80,18 @@ data Receipt is Json { added: Int, repeated: Int }
 data NewRecord is Row { company_id: Int, report: Report, second: Second }
 
 // An upload is saved whole or not at all. Records that were sent before are skipped, so it's safe
-// to send one again.
+// to send one again, even after its month is closed.
 fn upload(operator: Operator, edit tx: Tx, sent: Upload) -> Receipt {
   times = service_times(sent.records)
   months = Set.of(times.map(((day, _)) => day.year_month())).keys()
-  turn = access.take_turn(edit tx, operator.company_id, months)
+  turn = access.take_turn_even_if_closed(edit tx, operator.company_id, months)
   placed = place_in_orders(edit tx, turn, sent.records, times)
   fresh = without_repeats(edit tx, turn, placed)
+  closed = access.closed_among(edit tx, months)
+  if fresh.first_where(index => closed.has(placed[index].report.day.year_month())) is some(index) {
+    fail refusal(index, access.month_closed())
+  }
+
   save(edit tx, turn, fresh.map(index => copy placed[index]), fresh)
   check_quota(edit tx, turn, placed)
   Receipt { added: fresh.size, repeated: placed.size - fresh.size }
