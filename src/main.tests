@@ -1,3 +1,4 @@
+import json
 import keys
 import server/access_test { Customer }
 import server/db { Schema }
@@ -7,7 +8,7 @@ import server/test_db
 import server/two_worlds
 import ./scenes {
   City, admin, challenge, new_account, new_city, new_company, new_contract, new_operator, new_order,
-  record, rule, send, test_keys,
+  order_json, record, rule, send, test_keys,
 }
 
 with scenarios
@@ -52,10 +53,31 @@ fn set_up_company(name: Str) -> Customer {
   }
 }
 
+const weekends: Str = """
+  \{"saturday": \{"departures": ["09:00"], "rush_hours": []},
+  "sunday": \{"departures": ["10:00"], "rush_hours": []},
+  "holidays": ["2027-02-02", "2027-02-09"], "weekday"
+  """
+
+// With these steps, the request search below would no longer get as far as closing a month.
+fn set_up_with_every_option(name: Str) -> Customer {
+  customer = set_up_company(name)
+
+  // Without a token of its own to revoke, the test finds the operator signed out.
+  spare = admin()
+    .post("/accounts", json.object().put("name", "{name} admin").put("role", "admin").finish())
+  _ = admin().post("/accounts/{spare.int_at("id")}/token", "")
+  _ = admin().delete("/accounts/{spare.int_at("id")}/token")
+  contract_id = customer.people[0].get("/contracts").int_at("items.0.id")
+  order = order_json(contract_id, "{name.upper_ascii()}-W").replace(`{"weekday"`, weekends)
+  _ = admin().post("/orders", order)
+  customer
+}
+
 // This finds each route by itself, including any that are added later.
 test "each route keeps companies apart" {
   set_time_limit(5m)
-  access_test.run(with_server, set_up_company)
+  access_test.run(with_server, set_up_with_every_option)
 }
 
 // Ids are counted across the city (NOTES.md), so both worlds have as many rows.
