@@ -1,24 +1,43 @@
 # Notes
 
 ## Open questions
-SPEC.md is a brief, so these were decided here. Each one moves money.
+SPEC.md is a brief, so these were decided here. Most of them move money. The amounts are in centavos,
+for a route of 10 km on README.md's terms.
 
+- **Which record does an upheld challenge strike?** Here it's the one that satisfied the trip when the
+  challenge was *filed*, so a company that uploads late escapes it. Take rush trips at 08:00 and 08:05,
+  one false record at 08:05, and an upheld challenge to 08:05. If the record came first, the day comes
+  to -4,000. If the challenge did, the record moves to 08:00 and the day stays at 3,000, until someone
+  challenges that too. The reverse can happen as well: a real late bus is struck because it was nearest
+  to the missing trip. The ruling could name the false record instead, or none.
+- **Should running a bus ever lower a company's pay?** Here it can, since the alignment goes by
+  distance and punctuality, and not by money. For trips at 12:00, 12:03, 12:04, 12:07 and 12:09, buses
+  at 12:11, 12:14, 12:15, 12:15 and 12:18 come to 21,500. With one more at 12:00 sharp, two trips are
+  called missing, and they come to 14,000. So it can pay to hide a true record. Picking the alignment
+  that pays most would end that, but would call punctual buses late to hide a gap.
+- **Should a record have to be plausible?** Here it needn't be. One of 10 km in under a second is paid
+  in full, and two companies can each be paid for the same vehicle at the same time. Only a challenge
+  stops those. A top speed in the contract, or a register of vehicles, would refuse them.
 - **Is a bus just outside rush hour "extra"?** One that leaves at 06:59:50 for a 07:00 rush trip
   plainly isn't. So a bus that left at a quiet hour counts for a rush trip only if it's that trip's
   *own* bus: it's on time for it, nearer to it than any rush bus (even one that's struck or too
-  short), and nearer to it than to any other trip.
+  short), and nearer to it than to any other trip. A late rush bus is then free for the next trip.
+- **Should a bus count across 03:00?** Here it doesn't. One that leaves at 02:59:50 for a 03:00 trip
+  earns nothing, and the trip is fined. That only hurts routes that run all night.
 - **May a company tell how many rows the others have?** Here it can, from the gaps in its own ids,
   which are counted across the city. It can't tell what's in them.
 - **Can a company end a month owing the city?** Here it can't. Its payment stops at zero, and the
   fines that were left over are shown, but aren't carried to the next month.
 - **How long do operators and representatives have?** Until an auditor closes the month, which may
-  be as soon as it's over. There's no other deadline, and no way to reopen it.
+  be as soon as it's over. There's no other deadline, and no way to reopen it. So a closing just after
+  03:00 fines the last night's buses that are still on the road, which can't be uploaded until they
+  arrive. Some days of grace would end that.
 - **What does "most poorly served" mean?** Here it's the largest share of scheduled distance that
   wasn't run. There are no passenger counts to weigh it by.
 
 ## Rules that must always hold
 1. One bus trip is never paid twice: it satisfies at most one scheduled trip, however often and
-   under whatever reference it's uploaded.
+   under whatever reference its company uploads it for that vehicle.
 2. Matches never cross: a later scheduled trip is never satisfied by an earlier bus.
 3. Extra buses at quiet hours never make up for missing ones at rush hour. However many run, no stretch
    of a day has more rush trips served than it has rush buses in reach, plus one own bus for each start

@@ -13,7 +13,7 @@ standard `btree_gist` extension available, and creates its own tables.
 |-|-|
 | `DATABASE_URL` | The Postgres database. Several copies of the server may share it |
 | `ADMIN_TOKEN` | The first admin's bearer token, of at least 16 bytes. To end it, change it and restart every copy |
-| `UTC_OFFSET_HOURS` | The city's time zone, which is -3 by default. Set it before the first upload |
+| `UTC_OFFSET_HOURS` | The city's time zone, which is -3 by default. Set it before the first upload, and the same on every copy. Nothing checks that, and a wrong one misplaces records without warning |
 | `HOST`, `PORT`, `HOSTS` | Where it listens (127.0.0.1:8080), and the names that it answers to |
 
 ## A month, from order to payment
@@ -82,7 +82,7 @@ and `next`, which you pass as `after`. An error has `error`, and a `code` or a `
 A bus can satisfy a trip if it left within the contract's `max_` limits, and covered at least
 `min_distance_percent` of the route. Of the alignments that keep time order, the service picks the
 one that covers the most distance, counting on-time buses double, and then the one nearest to the
-timetable. Extra buses earn nothing.
+timetable. That isn't always the one that pays most. Extra buses earn nothing.
 
 | The trip was | It comes to |
 |-|-|
@@ -136,9 +136,9 @@ which is Postgres's default. Nothing stops one from truncating the records, whic
 
 **Only tested:** finding a day's rows and its timetable; which orders and days make up a month; saving
 and showing the results; the order of hours that tie in every way; that a quiet bus which is left over
-changes nothing; who may see and do what;
-that no reply to a company depends on what's in another's records or challenges; and that a closing
-is all or nothing under crashes. The tests of races try 11 to 16 orders each.
+changes nothing; which record a challenge names; skipping records that are sent again; who may see and
+do what; that no reply to a company depends on what's in another's records or challenges; and that a
+closing is all or nothing under crashes. The tests of races try only a dozen or so orders each.
 
 **Size:** on four cores, slow/city.sh uploads a month of 1.8 million trips in under four minutes,
 and closes it in about five seconds.

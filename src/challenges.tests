@@ -72,6 +72,19 @@ test "a struck record doesn't move to the next trip" {
   })
 }
 
+// NOTES.md has an open question about this.
+test "a record that's uploaded after its trip was challenged isn't struck, and can move" {
+  with_server(() => {
+    city = new_city()
+    _ = admin().post("/orders", order_json(1, "475").replace("07:30", "07:58"))
+    id = challenge(city.representative, "08:00", order_id: 2).int_at("id")
+    _ = send(city.operator, [record("a", "02-01T08:00", route: "475")])
+    _ = rule(city.auditor, id, "upheld")
+    day = city.operator.get("/orders/2/days/2027-02-01")
+    expect day.text_at("trips.0.status") == "served" and day.text_at("trips.1.status") == "struck"
+  })
+}
+
 test "a challenge is to a trip that was due, and each representative has one" {
   with_server(() => {
     rui = new_city().representative

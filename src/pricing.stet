@@ -66,7 +66,8 @@ pub fn assess(day: RouteDay) -> List<Outcome> {
     outcome.earned * 1000 <= min(driven, day.route_meters) * day.terms.centavos_per_km
   }
 
-  // A company never loses money by running a trip.
+  // A trip that's served never comes to less than nothing. Its bus can still lower what the other
+  // trips come to (NOTES.md).
   claim every outcome in result {
     0 <= outcome.deduction <= outcome.earned and (outcome.fine == 0 or outcome.run is none)
   }
