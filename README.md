@@ -132,7 +132,7 @@ They cover the calls that return, so they don't rule out a panic, which fails it
 - Contracts and rulings aren't rewritten, challenges aren't deleted, and a saved statement never changes.
 
 Another program that writes records, challenges, orders or closings has to do so at read committed,
-which is Postgres's default. Nothing stops one from truncating the records, which no route does.
+which is Postgres's default.
 
 **Only tested:** finding a day's rows and its timetable; which orders and days make up a month; saving
 and showing the results; the order of hours that tie in every way; that a quiet bus which is left over

@@ -133,6 +133,10 @@ test "no statement changes a closed month" {
     ] {
       expect refusal == month_closed
     }
+
+    // It has to take the challenges too, and the rules on those refuse that.
+    _ = attempt("truncate record cascade")
+    expect attempt("select id from record where day = '2027-02-01'") == "1"
   })
 }
 
