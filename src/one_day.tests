@@ -1,0 +1,57 @@
+// Steps for scenes whose routes are 10 km long, and are ordered for 2026-12-01 alone.
+import json
+import time
+import server/scenarios { Reply, TestClient }
+import ./scenes { admin }
+
+pub fn order(contract_id: Int, route: Str, departures: Str) -> Int {
+  body = """
+    \{"contract_id": {contract_id}, "route": "{route}", "route_meters": 10000,
+    "first_day": "2026-12-01", "last_day": "2026-12-01", "timetables": \{"weekday": \{
+      "departures": [{departures.words().map(clock => json.quote(clock)).join(",")}],
+      "rush_hours": [\{"from": "07:00", "until": "09:00"}]}}}
+    """
+  admin().post("/orders", body).int_at("id")
+}
+
+// `clock` is a local time, with its seconds.
+pub fn at(clock: Str) -> Moment {
+  time.parse("2026-12-01T{clock}-03:00") else panic("that's a time")
+}
+
+pub fn record(
+  route: Str,
+  vehicle: Str,
+  departed_at: Moment,
+  takes: Duration = 40m,
+  meters: Int = 10_000,
+) -> Text {
+  json.object()
+    .put("reference", "{vehicle} {departed_at}")
+    .put("route", route)
+    .put("vehicle", vehicle)
+    .put("departed_at", departed_at)
+    .put("arrived_at", departed_at + takes)
+    .put("meters", meters)
+    .finish()
+}
+
+pub fn challenge(client: TestClient, order_id: Int, scheduled: Str) -> Reply {
+  scenes.challenge(client, scheduled, "2026-12-01", order_id)
+}
+
+pub fn view(order_id: Int) -> Reply { admin().get("/orders/{order_id}/days/2026-12-01") }
+
+// Returns each trip's status, and then the day's earnings less its deductions and fines.
+pub fn summary(order_id: Int) -> Text {
+  day = view(order_id)
+  var statuses = List<Text>(), balance = 0
+  for i in 0..day.int_at("trips.size") {
+    statuses.push(day.text_at("trips.{i}.status"))
+    balance += day.int_at("trips.{i}.earned_centavos")
+      - day.int_at("trips.{i}.deduction_centavos")
+      - day.int_at("trips.{i}.fine_centavos")
+  }
+
+  "{statuses.join(" ")} {balance}"
+}
