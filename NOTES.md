@@ -4,12 +4,6 @@
 SPEC.md is a brief, so these were decided here. Most of them move money. The amounts are in centavos,
 for a route of 10 km on README.md's terms.
 
-- **Which record does an upheld challenge strike?** Here it's the one that satisfied the trip when the
-  challenge was *filed*, so a company that uploads late escapes it. Take rush trips at 08:00 and 08:05,
-  one false record at 08:05, and an upheld challenge to 08:05. If the record came first, the day comes
-  to -4,000. If the challenge did, the record moves to 08:00 and the day stays at 3,000, until someone
-  challenges that too. The reverse can happen as well: a real late bus is struck because it was nearest
-  to the missing trip. The ruling could name the false record instead, or none.
 - **Should running a bus ever lower a company's pay?** Here it can, since the alignment goes by
   distance and punctuality, and not by money. For trips at 12:00, 12:03, 12:04, 12:07 and 12:09, buses
   at 12:11, 12:14, 12:15, 12:15 and 12:18 come to 21,500. With one more at 12:00 sharp, two trips are
@@ -44,6 +38,8 @@ for a route of 10 km on README.md's terms.
    or end of a rush period. A quiet bus that satisfies no trip changes nothing.
 4. A shortened trip earns only the distance it covered, and no trip earns more than was ordered.
 5. A trip whose challenge was upheld is never paid, and no month closes over an unsettled challenge.
+   A record is struck exactly when an upheld challenge lists it, whether it was uploaded before or
+   after the filing, and it can never then be withdrawn.
 6. A closed month never changes, and leaves out nothing that was accepted for it.
 7. A company neither sees nor changes another's records or money, and only auditors settle and close.
 
@@ -64,8 +60,10 @@ for a route of 10 km on README.md's terms.
 - Fractions of a centavo are dropped on each trip, from both its earnings and its deduction.
 - A trip can be challenged, and is shown as missing, once `max_late_seconds` have passed. Each
   representative may challenge it once, even if it has no record yet.
-- A challenge names the record that satisfied its trip when it was filed. That record can't then be
-  withdrawn. Upholding it strikes both the trip and that record. Until then the trip is paid.
+- A challenge's `record_id` is the record that satisfied its trip when it was filed. That record can't
+  then be withdrawn, but is only struck if it's listed. The trip is paid until a challenge is upheld.
+- A ruling may list a record twice, or one that's already struck. A challenge shows its list ascending
+  and without repeats. One that was upheld before rulings had lists has its `record_id` there, if any.
 - A ruling is final. One upheld challenge strikes a trip, whatever is ruled on others.
 - Days can't be taken out of an order once they have a record or a challenge.
 - A draft statement counts only the service days that have ended. A month with no orders can't be closed.

@@ -47,7 +47,8 @@ api "$operator" /records --json '{"records": [
    "departed_at": "2026-12-01T12:00:00-03:00", "arrived_at": "2026-12-01T12:25:00-03:00"}]}'
 
 api "$rider" /challenges --json '{"order_id": 1, "day": "2026-12-01", "scheduled": "08:00", "reason": "It never came."}'
-api "$auditor" /challenges/1/ruling --json '{"status": "upheld", "ruling": "No bus on the cameras."}'
+api "$auditor" /challenges/1/ruling --json '{"status": "upheld", "ruling": "No bus on the cameras.",
+  "false_record_ids": [1]}'
 api "$rider" /orders/1/days/2026-12-01
 api "$auditor" /months/2026-12/close -X POST
 ```
@@ -67,7 +68,7 @@ and `next`, which you pass as `after`. An error has `error`, and a `code` or a `
 | `POST /orders/:id/end`, `DELETE /orders/:id` | admin | Ends an order on an earlier `last_day`, or cancels it |
 | `POST /records`, `DELETE /records/:id` | operator | Uploads up to 10,000 records, all or none, or withdraws one |
 | `POST /challenges` | representative | Challenges a scheduled trip |
-| `POST /challenges/:id/ruling` | auditor | Settles it as `upheld` or `dismissed` |
+| `POST /challenges/:id/ruling` | auditor | Settles it as `upheld`, with a list of `false_record_ids` that may be empty, or as `dismissed`, with none |
 | `POST /months/:month/close` | auditor | Closes a month that's over and has no open challenge |
 | `GET /companies`, `/contracts`, `/contracts/:id` | anyone | |
 | `GET /orders`, `/orders/:id` | anyone | Filter by `route` |
@@ -90,6 +91,11 @@ timetable. That isn't always the one that pays most. Extra buses earn nothing.
 | Outside the `on_time_` limits | That, less `off_schedule_deduction_percent` |
 | Bunched: behind the last matched bus by under `bunching_gap_percent` of the scheduled gap | That, less `bunched_deduction_percent`. If it's off schedule too, only the larger share is taken |
 | Missing, or struck by an upheld challenge | The rush fine or the quiet fine, by its scheduled time |
+
+Upholding a challenge strikes its trip, and exactly the records that the ruling lists. A struck record
+satisfies no trip, and can't be withdrawn. Each has to be of the challenge's order and day, and to have
+left within the trip's `max_` limits, or the ruling gets 409 `record_out_of_reach` and changes nothing.
+A record that's uploaded after a ruling can satisfy a neighboring trip, so it needs a challenge of its own.
 
 NOTES.md has the open questions and the smaller rules.
 

@@ -213,9 +213,24 @@ pub fn challenges_in(turn: Turn) -> sql.Writable<Challenges, sql.Everyone> {
   Challenges.rows().where("company_id = {turn.company_id}")
 }
 
-// This needs no turn, since a month can't be closed while it has an open challenge.
-pub fn challenges_to_settle(_: Auditor) -> sql.Writable<Challenges, sql.Everyone> {
-  Challenges.rows()
+pub fn challenges_to_settle(_: Auditor, turn: Turn) -> sql.Writable<Challenges, sql.Everyone> {
+  challenges_in(turn)
+}
+
+// The records that each upheld challenge lists.
+pub type FalseRecords {}
+FalseRecords is tables.Shared { name = "false_record" }
+
+pub fn false_records(viewer: Viewer) -> sql.Rows<FalseRecords> {
+  seen_by(viewer, FalseRecords.rows())
+}
+
+pub fn false_records_in(turn: Turn) -> sql.Rows<FalseRecords> {
+  FalseRecords.rows().where("company_id = {turn.company_id}").read_only()
+}
+
+pub fn false_records_to_add(_: Auditor, _: Turn) -> sql.Writable<FalseRecords, sql.Everyone> {
+  FalseRecords.rows()
 }
 
 pub type ClosedMonths {}

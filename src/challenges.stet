@@ -37,6 +37,16 @@ data Challenge is Json, Row {
   ruling: Text?,
   settled_by: Int?,
   settled_at: Moment?,
+  false_record_ids: List<Int>,  // The records that its ruling struck.
+}
+
+fn seen_by(viewer: Viewer) -> sql.Rows<Challenge> {
+  """
+    select *, array(
+      select record_id from {access.false_records(viewer)}
+      where challenge_id = challenge.id order by record_id) as false_record_ids
+    from {access.challenges(viewer)}
+    """
 }
 
 data Filter is http.Query {
@@ -51,7 +61,7 @@ fn list_challenges(
   filter: Filter,
   paging: owned.Wanted<200>,
 ) -> Page<Challenge> {
-  var rows = access.challenges(viewer)
+  var rows = seen_by(viewer)
   if filter.status is some(status) { rows = rows.where("status = {status}") }
   if filter.order_id is some(order_id) { rows = rows.where("order_id = {order_id}") }
   if filter.month is some(month) {
@@ -62,7 +72,7 @@ fn list_challenges(
 }
 
 fn show_challenge(viewer: Viewer, edit tx: Tx, id: Int) -> Challenge {
-  error.found(tx.find<Challenge>(access.challenges(viewer), id))
+  error.found(tx.find<Challenge>(seen_by(viewer), id))
 }
 
 type Reason = Text where 1 <= it.char_count() <= 5000
@@ -84,30 +94,60 @@ fn file_challenge(filer: Representative, edit tx: Tx, new: NewChallenge) -> Crea
   }
 
   record_id = pricing.assess(loaded.route_day)[index].run.map(run => loaded.record_ids[run])
-  added = tx.execute_one<Challenge>("""
+  id = tx.execute_one<Int>("""
     insert into {access.challenges_in(turn)}
       (company_id, order_id, day, scheduled, record_id, reason, filed_by)
     values ({company_id}, {order.id}, {new.day}, {new.scheduled}, {record_id}, {new.reason}, {filer.id})
-    on conflict (order_id, day, scheduled, filed_by) do nothing returning *
+    on conflict (order_id, day, scheduled, filed_by) do nothing returning id
     """)
-  Created(
-    added
-      else fail error.conflict("You've already challenged that trip.", code: "already_challenged")
-  )
+    else fail error.conflict("You've already challenged that trip.", code: "already_challenged")
+  Created(show_challenge(filer.viewer, edit tx, id))
 }
 
 type Verdict = upheld | dismissed
 Verdict is Row
 
-data Ruling is Json { status: Verdict, ruling: Reason }
+data Ruling { status: Verdict, ruling: Reason, false_record_ids: List<Int>? }
+  where status == :dismissed or false_record_ids is not none,
+    "upholding needs false_record_ids, which may be empty",
+    status == :upheld or (false_record_ids else []).is_empty(),
+    "a dismissal can't have any false_record_ids"
+
+Ruling is Json
+
+data FalseRecord is Row { challenge_id: Int, record_id: Int, company_id: Int }
 
 fn settle(auditor: Auditor, edit tx: Tx, id: Int, given: Ruling) -> Challenge {
-  challenges = access.challenges_to_settle(auditor)
-  _ = error.found(tx.find<Challenge>(challenges, id))
-  tx.execute_one<Challenge>("""
-    update {challenges}
+  challenge = show_challenge(auditor.viewer, edit tx, id)
+  company_id = challenge.company_id
+
+  // The turn keeps the listed records from being withdrawn meanwhile. A closed month has only
+  // settled challenges, which are refused as such.
+  turn = access.take_turn_even_if_closed(edit tx, company_id, [challenge.day.year_month()])
+  _ = tx.execute_one<Int>("""
+    update {access.challenges_to_settle(auditor, turn)}
     set status = {given.status}, ruling = {given.ruling}, settled_by = {auditor.id}, settled_at = now()
-    where id = {id} and status = 'open' returning *
+    where id = {id} and status = 'open' returning id
     """)
     else fail error.conflict("That challenge has been settled.", code: "already_settled")
+
+  listed = Set.of(given.false_record_ids else []).keys()
+  refuse_out_of_reach(edit tx, auditor.viewer, challenge, listed)
+  _ = tx.insert_all(
+    access.false_records_to_add(auditor, turn),
+    listed.map(record_id => FalseRecord { challenge_id: id, record_id, company_id }),
+  )
+  show_challenge(auditor.viewer, edit tx, id)
+}
+
+fn refuse_out_of_reach(edit tx: Tx, viewer: Viewer, challenge: Challenge, record_ids: [Int]) {
+  order = orders.find(edit tx, viewer, challenge.order_id)
+  loaded = days.load_one(edit tx, viewer, order, challenge.day)
+  in_reach = loaded.records_in_reach(challenge.scheduled.second)
+  if record_ids.first_where(id => not in_reach.has(id)) is some(id) {
+    fail error.conflict(
+      "Record {id} isn't one of that order and day that left within the trip's max_ limits.",
+      code: "record_out_of_reach",
+    )
+  }
 }

@@ -25,7 +25,7 @@ test "a trip is paid while it's challenged, and missing once that's upheld" {
     expect city.operator.get(monday).int_at("trips.1.earned_centavos") == 5000
 
     expect rule(city.auditor, 1, "dismissed").text_at("status") == "dismissed"
-    expect rule(city.auditor, 2, "upheld").text_at("status") == "upheld"
+    expect rule(city.auditor, 2, "upheld", [2]).text_at("status") == "upheld"
     day = city.operator.get(monday)
     expect day.text_at("trips.0.status") == "served" and day.text_at("trips.1.status") == "struck"
     expect day.int_at("trips.1.earned_centavos") == 0
@@ -44,7 +44,7 @@ test "an upheld challenge strikes nothing on another route" {
     (city, other) = (new_city(), new_order(1, "475"))
     _ = send(city.operator, [record("a", "02-01T08:00"), record("b", "02-01T08:00", route: "475")])
     expect challenge(city.representative, "08:00", order_id: other).int_at("record_id") == 2
-    expect rule(city.auditor, 1, "upheld").status() == 200
+    expect rule(city.auditor, 1, "upheld", [2]).status() == 200
     expect city.operator.get(monday).text_at("trips.1.status") == "served"
   })
 }
@@ -67,13 +67,13 @@ test "a struck record doesn't move to the next trip" {
       city.auditor,
       challenge(city.representative, "08:00", order_id: 2).int_at("id"),
       "upheld",
+      [1],
     )
     expect city.operator.get("/orders/2/days/2027-02-01").text_at("trips.0.status") == "missing"
   })
 }
 
-// NOTES.md has an open question about this.
-test "a record that's uploaded after its trip was challenged isn't struck, and can move" {
+test "a record that the ruling doesn't list isn't struck, and can move" {
   with_server(() => {
     city = new_city()
     _ = admin().post("/orders", order_json(1, "475").replace("07:30", "07:58"))

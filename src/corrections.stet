@@ -18,12 +18,16 @@ pub fn add_routes(edit router: http.Router<Text>) {
 
 data RecordDay is Row { id: Int, day: Date }
 
-// A record that has been challenged stays, as evidence.
+// A record that has been challenged or struck stays, as evidence.
 fn withdraw_record(operator: Operator, edit tx: Tx, id: Int) {
   record = error.found(tx.find<RecordDay>(access.own_records(operator), id))
   turn = access.take_turn(edit tx, operator.company_id, [record.day.year_month()])
-  if tx.one<Int>("select id from {access.challenges_in(turn)} where record_id = {id} limit 1")
-      is some(challenge) {
+  named_by = tx.one<Int>("""
+    select id from {access.challenges_in(turn)} where record_id = {id}
+    union all select challenge_id from {access.false_records_in(turn)} where record_id = {id}
+    limit 1
+    """)
+  if named_by is some(challenge) {
     fail error.conflict("Challenge {challenge} names that record.", code: "challenged")
   }
 

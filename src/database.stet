@@ -200,6 +200,23 @@ pub Migrations is db.Schema {
         alter table account add check (id <> 1 or token_hash is null)
         """,
     ).ignorable(),
+
+    // Until this step, upholding a challenge struck its record_id. An older build would still
+    // strike that one, and pay for these.
+    db.step(
+      "create_false_record",
+      """
+        create table false_record (
+          challenge_id bigint not null references challenge,
+          record_id bigint not null references record,
+          company_id bigint not null references company,
+          primary key (challenge_id, record_id));
+        create index false_record_by_record on false_record (record_id);
+        insert into false_record (challenge_id, record_id, company_id)
+        select id, record_id, company_id from challenge
+        where status = 'upheld' and record_id is not null
+        """,
+    ).block_rollback(),
   ]
 }
 

@@ -10,6 +10,7 @@ import server/db { Tx }
 import server/http
 import server/verbs { Verbs }
 import ./access { Viewer }
+import ./alignment
 import ./contracts { Contract }
 import ./orders { Order }
 import ./pricing { Faults, Outcome }
@@ -25,6 +26,8 @@ pub fn add_routes(edit router: http.Router<Text>) {
 pub data LoadedDay { date: Date, route_day: RouteDay, record_ids: List<Int> }
 
 data Departure is Row { id: Int, day: Date, second: Second, meters: Meters }
+
+// An upheld challenge has one of these for each record that it lists, or else one with no record.
 data Strike is Row { day: Date, scheduled: ClockTime, record_id: Int? }
 
 // Returns the order's days from `first` to `last`, which have to be within its span.
@@ -37,7 +40,8 @@ pub fn load(edit tx: Tx, viewer: Viewer, order: Order, first: Date, last: Date) 
     order by second, id
     """)
   strikes = tx.all<Strike>("""
-    select day, scheduled, record_id from {access.challenges(viewer)}
+    select day, scheduled, false_record.record_id from {access.challenges(viewer)}
+    left join {access.false_records(viewer)} on challenge_id = challenge.id
     where order_id = {order.id} and day between {first} and {last} and status = 'upheld'
     """)
   by_day = departures.group_by(departure => departure.day)
@@ -106,6 +110,35 @@ pub fn load_one(edit tx: Tx, viewer: Viewer, order: Order, date: Date) -> Loaded
 pub fn LoadedDay.is_due(self, trip: Trip) -> Bool {
   start = settings.Given<CityClock>.get().start_of(@date)
   Clock.now() > start + 1s * (trip.at + @route_day.terms.max_late_seconds)
+}
+
+// Returns the ids of the records that a ruling on this trip may call false.
+pub fn LoadedDay.records_in_reach(self, scheduled: Second) -> Set<Int> {
+  require @record_ids.size == @route_day.runs.size
+  claim every id: Int {
+    result.has(id) == any i, run in @route_day.runs {
+      @record_ids[i] == id
+        and run.at >= scheduled - @route_day.terms.max_early_seconds
+        and run.at <= scheduled + @route_day.terms.max_late_seconds
+    }
+  }
+
+  // No record that could be paid for the trip is beyond the auditor's reach.
+  claim every index, trip in @route_day.trips {
+    every run, id in @record_ids {
+      if trip.at == scheduled and alignment.is_allowed(@route_day, index, run) { result.has(id) }
+    }
+  }
+
+  contract = @route_day.terms
+  var ids = Set<Int>()
+  for index, run in @route_day.runs {
+    if -contract.max_early_seconds <= run.at - scheduled <= contract.max_late_seconds {
+      ids.add(@record_ids[index])
+    }
+  }
+
+  ids
 }
 
 // ## Showing a day

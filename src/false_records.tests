@@ -1,16 +1,19 @@
 // Which records an upheld challenge strikes.
 import json
 import keys
+import sql
+import tasks
 import server/scenarios { Reply }
-import ./main { with_server }
+import ./main { with_server, with_upgrade }
 import ./one_day { at, challenge, record, summary }
-import ./scenes { City, new_city, rule, send, test_keys }
+import ./scenes { City, admin, new_account, new_city, rule, send, test_keys }
 
 with scenarios
 with Keys, keys.KeyChecks = test_keys()
 
-// A ruling has no way yet to say which records the auditor found to be false.
-fn uphold(city: City, id: Int, _false_ids: [Int]) -> Reply { rule(city.auditor, id, "upheld") }
+fn uphold(city: City, id: Int, false_ids: [Int]) -> Reply {
+  rule(city.auditor, id, "upheld", false_ids)
+}
 
 test "a false record is struck, whether it was uploaded before or after the filing" {
   with_server(() => {
@@ -36,6 +39,92 @@ test "a real late bus isn't struck for being nearest to the skipped trip" {
     expect uphold(city, 1, []).int_at("record_id") == 1
     expect summary(order) == "served struck 2500"
     expect city.operator.delete("/records/1").text_at("code") == "challenged"
+  })
+}
+
+test "a ruling strikes just the records that it lists, and shows each once, in order" {
+  with_server(() => {
+    (city, order) = (new_city(), one_day.order(1, "A", "08:00 08:05"))
+    _ = send(city.operator, [record("A", "V1", at("08:05:00")), record("A", "V2", at("08:06:00"))])
+    expect challenge(city.representative, order, "08:05").json_at("false_record_ids") == "[]"
+    if each(true, false) {
+      expect uphold(city, 1, [2, 1, 2]).json_at("false_record_ids") == "[1,2]"
+      expect city.operator.get("/challenges/1").json_at("false_record_ids") == "[1,2]"
+      expect city.operator.get("/challenges").json_at("items.0.false_record_ids") == "[1,2]"
+    } else {
+      expect uphold(city, 1, [1]).json_at("false_record_ids") == "[1]"
+      expect summary(order) == "served struck 2500"
+
+      // Another challenge may list a record that's struck already.
+      _ = challenge(new_account("rosa", "representative"), order, "08:05")
+      expect uphold(city, 2, [1, 2]).json_at("false_record_ids") == "[1,2]"
+      expect city.operator.get("/challenges/1").json_at("false_record_ids") == "[1]"
+    }
+
+    expect summary(order) == "missing struck -4000"
+  })
+}
+
+test "a ruling is refused without its list, or for a record out of reach, and changes nothing" {
+  with_server(() => {
+    (city, order, _) = (new_city(), one_day.order(1, "A", "08:00"), one_day.order(1, "B", "08:00"))
+    _ = send(city.operator, [
+      record("A", "V1", at("08:15:00")),
+      record("A", "V2", at("08:15:01")),
+      record("B", "V3", at("08:00:00")),
+    ])
+    filed = challenge(city.representative, order, "08:00")
+    for body in [
+      `{"status":"upheld","ruling":"No bus."}`,
+      `{"status":"upheld","ruling":"No bus.","false_record_ids":null}`,
+      `{"status":"dismissed","ruling":"It came.","false_record_ids":[1]}`,
+    ] {
+      expect city.auditor.post("/challenges/1/ruling", body).status() == 400
+    }
+
+    for refused in [uphold(city, 1, [1, 2]), uphold(city, 1, [99]), uphold(city, 1, [3])] {
+      expect refused.status() == 409 and refused.text_at("code") == "record_out_of_reach"
+    }
+
+    expect city.auditor.get("/challenges/1").body == filed.body and summary(order) == "served 4500"
+    if each(true, false) {
+      expect uphold(city, 1, [1]).status() == 200 and summary(order) == "struck -2000"
+    } else {
+      dismissed =
+        city.auditor.post("/challenges/1/ruling", `{"status":"dismissed","ruling":"It came."}`)
+      expect dismissed.json_at("false_record_ids") == "[]" and summary(order) == "served 4500"
+    }
+  })
+}
+
+test "a ruling reaches a record that's too short to be paid, but not an earlier one or another day's" {
+  with_server(() => {
+    city = new_city()
+    _ = send(city.operator, [
+      scenes.record("short", "02-01T07:55", 1),
+      scenes.record("early", "02-01T07:54"),
+      scenes.record("tuesday", "02-02T08:00"),
+    ])
+    _ = scenes.challenge(city.representative, "08:00")
+    expect [3, 2, 1].map(id => uphold(city, 1, [id]).status()) == [409, 409, 200]
+  })
+}
+
+test "a record that's withdrawn as it's ruled on is either struck or gone" {
+  set_time_limit(120s)
+  with_server(() => {
+    (city, order) = (new_city(), one_day.order(1, "A", "08:00"))
+    _ = challenge(city.representative, order, "08:00")
+    _ = send(city.operator, [record("A", "V1", at("08:00:00"))])
+    replies = simulate(only: [], () => tasks.map_index(2, i => {
+      if i == 0 { uphold(city, 1, [1]) } else { city.operator.delete("/records/1") }
+    }))
+
+    if replies[0].status() == 200 {
+      expect replies[1].text_at("code") == "challenged"
+    } else {
+      expect replies[0].text_at("code") == "record_out_of_reach" and replies[1].status() == 204
+    }
   })
 }
 
@@ -90,4 +179,36 @@ fn send_buses(
   }
 
   sent
+}
+
+// On each of three days, trips at 08:00 and 08:05 have one record, which left at 08:05. The month
+// was closed after a challenge to each 08:05, and the last of those was filed before its record
+// came.
+const before_lists: Sql = """
+  insert into company (name) values ('Real');
+  insert into contract values (1, '1/2026', 1, 500, 60, 300, 300, 900, 20, 25, 10, 30, 2000, 500);
+  insert into service_order values (1, 1, 1, 'A', 10000, '2026-12-01', '2026-12-03',
+    '\{"weekday": \{"departures": ["08:00", "08:05"], "rush_hours": []}}');
+  insert into record
+  select n, 1, n, 1, day, 18300, 'V', day + timetz '08:05-03', day + timetz '08:45-03', 10000
+  from generate_series(1, 3) n, make_date(2026, 12, n) day;
+  insert into challenge (company_id, order_id, day, scheduled, record_id, reason, filed_by, status, settled_by)
+  values (1, 1, '2026-12-01', '08:05', 1, 'No bus.', 1, 'upheld', 1),
+    (1, 1, '2026-12-02', '08:05', 2, 'No bus.', 1, 'dismissed', 1),
+    (1, 1, '2026-12-03', '08:05', null, 'No bus.', 1, 'upheld', 1);
+  insert into closed_month (month, closed_by) values ('2026-12', 1)
+  """
+
+test "a challenge that was upheld before rulings had lists keeps its effect, and lists what it struck" {
+  with_upgrade(before_lists, () => {
+    expect [1, 2, 3]
+        .map(id => admin().get("/challenges/{id}").json_at("false_record_ids"))
+        .join(" ")
+      == "[1] [] []"
+    expect [1, 2, 3]
+        .map(day => admin().get("/orders/1/days/2026-12-0{day}").text_at("trips.0.status"))
+        .join(" ")
+      == "missing missing served"
+    expect admin().get("/orders/1/days/2026-12-02").text_at("trips.1.status") == "served"
+  })
 }

@@ -1,9 +1,10 @@
 import json
 import keys
+import sql
 import server/access_test { Customer }
 import server/db { Schema }
 import server/request_search
-import server/scenarios
+import server/scenarios { TestClient }
 import server/test_db
 import server/two_worlds
 import ./scenes {
@@ -18,6 +19,12 @@ pub fn with_server(scene: fn()) { with_settings([], scene) }
 
 pub fn with_settings(given: [Str], scene: fn()) {
   test_db.run(main, database.Migrations.steps, settings: given, scene)
+}
+
+// Starts the server on an older build's database, which has these rows. Its last step was
+// first_admin_has_no_stored_token.
+pub fn with_upgrade(rows: Sql, scene: fn()) {
+  test_db.run(main, database.Migrations.steps[..23], inserts: [rows], scene)
 }
 
 fn set_up_company(name: Str) -> Customer {
@@ -38,6 +45,7 @@ fn set_up_company(name: Str) -> Customer {
   _ = operator.get("/months/2027-02")
   _ = admin().delete("/orders/{new_order(contract_id, "{route}-X")}")
   _ = admin().post("/orders/{new_order(contract_id, "{route}-Y")}/end", `{"last_day":"2027-02-01"}`)
+  settle_a_month(contract_id, operator, representative, auditor)
   Customer {
     people: [operator],
     staff: [admin(), auditor, representative],
@@ -53,13 +61,29 @@ fn set_up_company(name: Str) -> Customer {
   }
 }
 
+// Each company has a December of its own, so that its closing leaves the others' open.
+fn settle_a_month(
+  contract_id: Int,
+  operator: TestClient,
+  representative: TestClient,
+  auditor: TestClient,
+) {
+  year = 2020 + contract_id
+  (route, day) = ("R{year}", "{year}-12-01")
+  order_id = new_order(contract_id, route, day, day)
+  _ = send(operator, [record("old", "12-01T08:00", route: route).replace("2027-", "{year}-")])
+  filed = challenge(representative, "08:00", day, order_id)
+  _ = rule(auditor, filed.int_at("id"), "upheld", [filed.int_at("record_id")])
+  _ = auditor.post("/months/{year}-12/close", "")
+}
+
 const weekends: Str = """
   \{"saturday": \{"departures": ["09:00"], "rush_hours": []},
   "sunday": \{"departures": ["10:00"], "rush_hours": []},
   "holidays": ["2027-02-02", "2027-02-09"], "weekday"
   """
 
-// With these steps, the request search below would no longer get as far as closing a month.
+// The request search below has few requests, so it spends none of them on these steps.
 fn set_up_with_every_option(name: Str) -> Customer {
   customer = set_up_company(name)
 
@@ -119,7 +143,8 @@ test "no reply to a company depends on another's trips, challenges or money" {
 
 fn run_and_challenge(city: City, trip: Text, scheduled: Str, verdict: Str) -> scenarios.Reply {
   _ = send(city.operator, [trip])
-  rule(city.auditor, challenge(city.representative, scheduled).int_at("id"), verdict)
+  false_ids: List<Int> = if verdict == "upheld" { [1] } else { [] }
+  rule(city.auditor, challenge(city.representative, scheduled).int_at("id"), verdict, false_ids)
 }
 
 // A search takes half a minute on Postgres, so this has 12 of the library's 128 seeds.

@@ -90,7 +90,7 @@ test "closing saves the statement as it stood, with upheld challenges taken off"
     city = city_with_records()
     id = challenge(city.representative, "08:00").int_at("id")
     expect close(city).text_at("code") == "open_challenges"
-    _ = rule(city.auditor, id, "upheld")
+    _ = rule(city.auditor, id, "upheld", [1])
 
     (draft, closed) = (city.auditor.get(february), close(city))
     expect draft.text_at("status") == "open" and closed.text_at("status") == "closed"

@@ -117,7 +117,7 @@ pub fn challenge(
   client.post("/challenges", trip.put("reason", "It never came.").finish())
 }
 
-pub fn rule(client: TestClient, id: Int, status: Str) -> Reply {
-  body = json.object().put("status", status).put("ruling", "Checked the cameras.").finish()
-  client.post("/challenges/{id}/ruling", body)
+pub fn rule(client: TestClient, id: Int, status: Str, false_ids: [Int] = []) -> Reply {
+  body = json.object().put("status", status).put("ruling", "Checked the cameras.")
+  client.post("/challenges/{id}/ruling", body.put("false_record_ids", false_ids).finish())
 }

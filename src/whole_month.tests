@@ -94,7 +94,10 @@ test "the server agrees with a plain model of two companies' trips" (steps: Step
           send(operator, [record("t{trip.month}", trip.departure, meters_of(verb), "{company}")])
         :withdraw => operator.delete("/records/{(known.record else continue).0}")
         :challenge => challenge(rider, trip.scheduled, trip.day, company + 1)
-        :uphold => rule(auditor, known.challenge_id else continue, "upheld")
+        :uphold => {
+          false_ids: List<Int> = if known.record is some((id, _)) { [id] } else { [] }
+          rule(auditor, known.challenge_id else continue, "upheld", false_ids)
+        }
         :dismiss => rule(auditor, known.challenge_id else continue, "dismissed")
         :close => auditor.post("{month}/close", "")
       }
@@ -109,7 +112,11 @@ test "the server agrees with a plain model of two companies' trips" (steps: Step
             known.challenge_id = reply.int_at("id")
             known.is_evidence = known.record is not none
           }
-          :uphold | :dismiss => known.verdict = verb
+          :uphold => {
+            known.verdict = verb
+            known.is_evidence = known.record is not none
+          }
+          :dismiss => known.verdict = verb
           :close => is_closed[trip.month] = true
         }
       }
