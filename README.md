@@ -105,9 +105,11 @@ The proofs start at a day's rows, once they're read, and stop at the values that
 They cover the calls that return, so they don't rule out a panic, which fails its request.
 
 **Proved,** for any route's day:
-- It has just its timetable's trips and the records that were read for it. Those that the upheld
-  challenges name are struck, and no others. A struck trip is never paid, and a struck record
-  satisfies no trip.
+- It has just its timetable's trips and the records that were read for it. The trips of the upheld
+  challenges are struck, as are the records that they list, and no others. A struck trip is never paid,
+  and a struck record satisfies no trip.
+- The records in a ruling's reach are exactly those that left within the trip's `max_` limits. That
+  includes every record that could be paid for the trip.
 - A record satisfies at most one trip, and matches never cross.
 - No alignment is better, by the order above, than the one that's picked. So no trip is called
   missing if a spare bus may satisfy it without crossing another match.
@@ -135,6 +137,8 @@ They cover the calls that return, so they don't rule out a panic, which fails it
 - No record, challenge or day of an order is added to a closed month, changed in it or taken from it.
   A write that races a closing is either counted or refused.
 - No month closes over an open challenge.
+- Only a ruling that upholds lists records, and they're of its order and day. Its list never changes, and
+  no record on it is deleted.
 - Contracts and rulings aren't rewritten, challenges aren't deleted, and a saved statement never changes.
 
 Another program that writes records, challenges, orders or closings has to do so at read committed,
@@ -142,7 +146,7 @@ which is Postgres's default.
 
 **Only tested:** finding a day's rows and its timetable; which orders and days make up a month; saving
 and showing the results; the order of hours that tie in every way; that a quiet bus which is left over
-changes nothing; which record a challenge names; skipping records that are sent again; who may see and
+changes nothing; a challenge's `record_id`; that a ruling is refused for a record out of reach, and otherwise saves its list; skipping records that are sent again; who may see and
 do what; that no reply to a company depends on what's in another's records or challenges; and that a
 closing is all or nothing under crashes. The tests of races try only a dozen or so orders each.
 

@@ -217,6 +217,21 @@ pub Migrations is db.Schema {
         where status = 'upheld' and record_id is not null
         """,
     ).block_rollback(),
+
+    // The list is part of its ruling, so only the transaction that rules adds to it.
+    db_rules.on_insert(
+      "false_record_is_from_ruling",
+      "false_record",
+      """
+        exists (select 1 from challenge
+          join record on record.order_id = challenge.order_id and record.day = challenge.day
+          where challenge.id = new.challenge_id
+            and challenge.status = 'upheld' and challenge.settled_at = now()
+            and record.id = new.record_id and record.company_id = new.company_id)
+        """,
+    ).ignorable(),
+    db_rules.on_update("false_record_is_final", "false_record", "false").ignorable(),
+    db_rules.on_delete("false_record_is_kept", "false_record", "false").ignorable(),
   ]
 }
 

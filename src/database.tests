@@ -15,6 +15,7 @@ with Keys, keys.KeyChecks = test_keys()
 const month_closed: Str = "BT001"
 const open_challenge: Str = "BT002"
 const not_read_committed: Str = "BT003"
+const still_referred_to: Str = "23503"
 const rule_broken: Str = "23R01"  // Any of the db_rules.
 
 // Returns the number of rows that it changed, or the database's code for its refusal.
@@ -78,6 +79,33 @@ test "the database refuses to rewrite what's final" {
     expect attempt("update route_hour set missing = 0") == rule_broken
     expect attempt("delete from route_hour") == rule_broken
     expect attempt("update company set name = 'Nova Real'") == "1"
+  })
+}
+
+test "no statement changes a ruling's list, or deletes a record that's on it" {
+  with_server(() => {
+    city = city_in_february()
+    _ = challenge(city.representative, "08:00", "2027-02-02", 2)
+    expect add_record("2027-02-02") == "1" and rule(city.auditor, 2, "upheld", [2]).status() == 200
+    expect attempt("insert into false_record values (1, 1, 1)") == rule_broken
+    expect attempt("update false_record set record_id = 1") == rule_broken
+    expect attempt("delete from false_record") == rule_broken
+    expect attempt("delete from record where id = 2") == still_referred_to
+  })
+}
+
+test "a statement that rules can only list a record of that day, and only by upholding" {
+  with_server(() => {
+    _ = city_in_february()
+    expect add_record("2027-02-02") == "1" and add_challenge("2027-02-02") == "1"
+    results = [("dismissed", 2), ("upheld", 1), ("upheld", 2)].map(
+      ((status, record_id)) => attempt("""
+        with ruled as (
+          update challenge set status = {status}, settled_by = 4, settled_at = now() where id = 2)
+        insert into false_record values (2, {record_id}, 1)
+        """)
+    )
+    expect results.join(" ") == "{rule_broken} {rule_broken} 1"
   })
 }
 
