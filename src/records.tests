@@ -2,6 +2,7 @@ import keys
 import tasks
 import server/scenarios
 import ./main { with_server, with_settings }
+import ./one_day
 import ./scenes { admin, new_city, new_company, new_operator, new_order, record, send, test_keys }
 
 with scenarios
@@ -136,5 +137,19 @@ test "an upload is refused only for a new record in a closed month, which it nam
     }
 
     expect city.operator.get("/records").int_at("items.size") == kept.size
+  })
+}
+
+// ## Speed
+
+test "a record that averages over 100 km/h refuses its upload" {
+  with_server(() => {
+    (olga, _) = (new_city().operator, one_day.order(1, "A", "08:00"))
+    fast = one_day.record("A", "V1", one_day.at("08:00:00"), 360s)
+    refused = send(olga, [fast, one_day.record("A", "V2", one_day.at("08:00:00"), 359s)])
+    expect refused.status() == 400
+    expect refused.text_at("code") == "too_fast" and refused.text_at("field") == "records[1]"
+    expect olga.get("/records").int_at("items.size") == 0
+    expect send(olga, [fast]).int_at("added") == 1
   })
 }
