@@ -4,6 +4,7 @@ import server/scenarios
 import ./main { with_server, with_settings }
 import ./one_day
 import ./scenes { admin, new_city, new_company, new_operator, new_order, record, send, test_keys }
+import ./terms { Meters }
 
 with scenarios
 with Keys, keys.KeyChecks = test_keys()
@@ -151,5 +152,27 @@ test "a record that averages over 100 km/h refuses its upload" {
     expect refused.text_at("code") == "too_fast" and refused.text_at("field") == "records[1]"
     expect olga.get("/records").int_at("items.size") == 0
     expect send(olga, [fast]).int_at("added") == 1
+  })
+}
+
+type KmPerHour = Int where 1 <= it <= 40_000
+
+test "a record of any length is kept exactly when it averages 100 km/h or less" (
+  meters: Meters,
+  speed: KmPerHour,
+) {
+  set_time_limit(120s)
+  with_server(() => {
+    (olga, _) = (new_city().operator, one_day.order(1, "A", "08:00"))
+    at_limit = 1h * meters / 100_000
+    for number, takes in [1h * meters / (speed * 1000), at_limit, at_limit - 1us, 1us] {
+      reply = send(olga, [one_day.record("A", "V{number}", one_day.at("08:00:00"), takes, meters)])
+      expect olga.get("/records").contains("V{number}") == (takes >= at_limit)
+      expect if takes >= at_limit {
+        reply.status() == 200
+      } else {
+        reply.text_at("code") == "too_fast"
+      }
+    }
   })
 }
