@@ -9,9 +9,8 @@ for a route of 10 km on README.md's terms.
   at 12:11, 12:14, 12:15, 12:15 and 12:18 come to 21,500. With one more at 12:00 sharp, two trips are
   called missing, and they come to 14,000. So it can pay to hide a true record. Picking the alignment
   that pays most would end that, but would call punctual buses late to hide a gap.
-- **Should a record have to be plausible?** Here it needn't be. One of 10 km in under a second is paid
-  in full, and two companies can each be paid for the same vehicle at the same time. Only a challenge
-  stops those. A top speed in the contract, or a register of vehicles, would refuse them.
+- **Should a record have to be plausible?** Two companies can each be paid for the same vehicle at the
+  same time. Only a challenge stops that.
 - **Is a bus just outside rush hour "extra"?** One that leaves at 06:59:50 for a 07:00 rush trip
   plainly isn't. So a bus that left at a quiet hour counts for a rush trip only if it's that trip's
   *own* bus: it's on time for it, nearer to it than any rush bus (even one that's struck or too
@@ -57,6 +56,8 @@ for a route of 10 km on README.md's terms.
   month is closed, its reference has other contents, its bus was on another of the company's trips, it
   arrives in the future, or its company has no order for that route and day. An order takes 3,000
   records a day at most.
+- The limit of 100 km/h goes by all of a record's meters, even beyond the route's. A faster record that
+  was saved before there was a limit still counts, and is skipped if it's sent again.
 - Fractions of a centavo are dropped on each trip, from both its earnings and its deduction.
 - A trip can be challenged, and is shown as missing, once `max_late_seconds` have passed. Each
   representative may challenge it once, even if it has no record yet.

@@ -25,6 +25,8 @@ pub fn add_routes(edit router: http.Router<Text>) {
 // Over two a minute. This bounds the work of aligning a day.
 const max_records_a_day = 3000
 
+const max_km_per_hour = 100
+
 // What the operator says happened. `reference` is their own id for it.
 pub data Report is Json, Row {
   reference: Text,
@@ -34,6 +36,13 @@ pub data Report is Json, Row {
   departed_at: Moment,
   arrived_at: Moment,
   meters: Meters,
+}
+
+fn Report.is_too_fast(self) -> Bool {
+  // At 100 km/h a meter takes 36 ms.
+  claim result == (@arrived_at.micros() - @departed_at.micros() < @meters * 36_000)
+
+  @arrived_at - @departed_at < 1h * @meters / (max_km_per_hour * 1000)
 }
 
 pub data Record is Row { id: Int, company_id: Int, report: Report, second: Second }
@@ -90,6 +99,13 @@ fn upload(operator: Operator, edit tx: Tx, sent: Upload) -> Receipt {
   closed = access.closed_among(edit tx, months)
   if fresh.first_where(index => closed.has(placed[index].report.day.year_month())) is some(index) {
     fail refusal(index, access.month_closed())
+  }
+
+  if fresh.first_where(index => placed[index].report.is_too_fast()) is some(index) {
+    fail refusal(
+      index,
+      error.bad_request("That trip averages over {max_km_per_hour} km/h.", code: "too_fast"),
+    )
   }
 
   save(edit tx, turn, fresh.map(index => copy placed[index]), fresh)

@@ -1,7 +1,7 @@
 import keys
 import tasks
 import server/scenarios
-import ./main { with_server, with_settings }
+import ./main { with_server, with_settings, with_upgrade }
 import ./one_day
 import ./scenes { admin, new_city, new_company, new_operator, new_order, record, send, test_keys }
 import ./terms { Meters }
@@ -174,5 +174,25 @@ test "a record of any length is kept exactly when it averages 100 km/h or less" 
         reply.text_at("code") == "too_fast"
       }
     }
+  })
+}
+
+const saved_in_one_second: Sql = """
+  insert into company (name) values ('Real');
+  insert into contract values (1, '1/2026', 1, 500, 60, 300, 300, 900, 20, 25, 10, 30, 2000, 500);
+  insert into service_order values (1, 1, 1, 'A', 10000, '2026-12-01', '2026-12-01',
+    '\{"weekday": \{"departures": ["08:00"], "rush_hours": []}}');
+  insert into record values (default, 1, 'V1 2026-12-01T11:00:00.000Z', 1, '2026-12-01', 18000, 'V1',
+    '2026-12-01 08:00:00-03', '2026-12-01 08:00:01-03', 10000)
+  """
+
+test "a record from before the speed limit is still paid, and skipped when it's sent again" {
+  with_upgrade(saved_in_one_second, () => {
+    batch = [
+      one_day.record("A", "V1", one_day.at("08:00:00"), 1s),
+      one_day.record("A", "V2", one_day.at("12:00:00")),
+    ]
+    expect send(new_operator("olga", 1), batch).body == `{"added":1,"repeated":1}`
+    expect one_day.summary(1) == "served 5000"
   })
 }
