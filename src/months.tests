@@ -2,9 +2,10 @@ import keys
 import tasks
 import server/scenarios { Reply, kill, start, wait }
 import ./main { with_server }
+import ./one_day
 import ./scenes {
   City, admin, challenge, contract_json, order_json, rule, new_city, new_company, new_contract,
-  new_operator, new_order, record, send, test_keys,
+  new_operator, new_order, record, send, set_clock, test_keys,
 }
 
 with scenarios
@@ -124,6 +125,29 @@ test "only an auditor closes a month, and only one that's over and has orders" {
 
     expect close(city, "2027-03").text_at("code") == "month_not_over"
     expect close(city, "2027-01").text_at("code") == "no_orders"
+  })
+}
+
+test "a month can't be closed until three more service days have ended" {
+  with_server(() => {
+    (city, order) = (new_city(), one_day.order(1, "A", "08:00"))
+    for (moment, code) in [
+      ("2027-01-01T02:59:59-03:00", "month_not_over"),
+      ("2027-01-01T03:00:00-03:00", "grace_period"),
+      ("2027-01-04T02:59:59-03:00", "grace_period"),
+    ] {
+      set_clock(moment)
+      refused = close(city, "2026-12")
+      expect refused.status() == 409 and refused.text_at("code") == code
+      expect code == "month_not_over" or refused.contains("2027-01-04T06:00:00.000Z")
+    }
+
+    // It's the closing that ends the time for records and challenges.
+    set_clock("2027-01-04T03:00:00-03:00")
+    expect send(city.operator, [one_day.record("A", "V1", one_day.at("08:00:00"))]).status() == 200
+    expect one_day.challenge(city.representative, order, "08:00").status() == 201
+    _ = rule(city.auditor, 1, "dismissed")
+    expect close(city, "2026-12").int_at("payments.0.payable_centavos") == 5000
   })
 }
 

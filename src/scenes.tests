@@ -2,7 +2,7 @@
 import json
 import keys { FakeKeys }
 import time
-import server/scenarios { Reply, TestClient, as_user }
+import server/scenarios { Reply, TestClient, as_user, checkpoint, move_clock }
 import ./sample_days { usual_terms }
 
 const admin_token: Str = "the admin's token for tests"
@@ -10,6 +10,10 @@ const admin_token: Str = "the admin's token for tests"
 // The test database accepts any client, so its password is empty.
 pub fn test_keys() -> FakeKeys {
   FakeKeys.with_keys([("DATABASE_URL", "".bytes), ("ADMIN_TOKEN", admin_token.bytes)])
+}
+
+pub fn set_clock(to: Str) {
+  move_clock((time.parse(to) else panic("that's a time")) - Moment.from_ms(checkpoint().at))
 }
 
 pub fn with_token(name: Str, token: Str) -> TestClient {
