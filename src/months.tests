@@ -1,7 +1,7 @@
 import keys
 import tasks
 import server/scenarios { Reply, kill, start, wait }
-import ./main { with_server }
+import ./main { with_server, with_settings }
 import ./one_day
 import ./scenes {
   City, admin, challenge, contract_json, order_json, rule, new_city, new_company, new_contract,
@@ -148,6 +148,39 @@ test "a month can't be closed until three more service days have ended" {
     expect one_day.challenge(city.representative, order, "08:00").status() == 201
     _ = rule(city.auditor, 1, "dismissed")
     expect close(city, "2026-12").int_at("payments.0.payable_centavos") == 5000
+  })
+}
+
+type OffsetHours = Int where -12 <= it <= 14
+type MonthNumber = Int where 1 <= it <= 12
+
+test "in any month and time zone, the last bus has three days to be uploaded and paid" (
+  offset: OffsetHours,
+  number: MonthNumber,
+) {
+  set_time_limit(120s)
+  with_settings(["UTC_OFFSET_HOURS={offset}"], () => {
+    month = YearMonth { year: 2028, month: number }
+    next = if number == 12 { "2029-01" } else { "2028-{(number + 1).zero_pad(2)}" }
+    zone = "{if offset < 0 { "-" } else { "+" }}{offset.abs().zero_pad(2)}:00"
+    (city, last_bus) = (new_city(), `{"departures": ["02:59"], "rush_hours": []}`)
+    _ = admin().post(
+      "/orders",
+      """
+        \{"contract_id": 1, "route": "A", "route_meters": 10000,
+        "first_day": "{month.last_day()}", "last_day": "{month.last_day()}",
+        "timetables": \{"weekday": {last_bus}, "saturday": {last_bus}, "sunday": {last_bus}}}
+        """,
+    )
+    for moment in ["01T03:00:00", "02T12:00:00", "04T02:59:59"] {
+      set_clock("{next}-{moment}{zone}")
+      expect close(city, "{month}").status() == 409
+    }
+
+    departed_at = time.parse("{next}-01T02:59:00{zone}") else panic("that's a time")
+    _ = send(city.operator, [one_day.record("A", "V1", departed_at)])
+    set_clock("{next}-04T03:00:00{zone}")
+    expect close(city, "{month}").int_at("payments.0.payable_centavos") == 5000
   })
 }
 
