@@ -21,10 +21,6 @@ for a route of 10 km on README.md's terms.
   which are counted across the city. It can't tell what's in them.
 - **Can a company end a month owing the city?** Here it can't. Its payment stops at zero, and the
   fines that were left over are shown, but aren't carried to the next month.
-- **How long do operators and representatives have?** Until an auditor closes the month, which may
-  be as soon as it's over. There's no other deadline, and no way to reopen it. So a closing just after
-  03:00 fines the last night's buses that are still on the road, which can't be uploaded until they
-  arrive. Some days of grace would end that.
 - **What does "most poorly served" mean?** Here it's the largest share of scheduled distance that
   wasn't run. There are no passenger counts to weigh it by.
 
@@ -67,6 +63,8 @@ for a route of 10 km on README.md's terms.
   and without repeats. One that was upheld before rulings had lists has its `record_id` there, if any.
 - A ruling is final. One upheld challenge strikes a trip, whatever is ruled on others.
 - Days can't be taken out of an order once they have a record or a challenge.
+- A month takes records and challenges until an auditor closes it, even after its three days of grace.
+  There's no way to reopen it.
 - A draft statement counts only the service days that have ended. A month with no orders can't be closed.
 - In the table of worst served hours, ties go to the larger share of off-schedule and bunched buses,
   and then to the hour with more trips. Hours with no fault are left out.

@@ -69,7 +69,7 @@ and `next`, which you pass as `after`. An error has `error`, and a `code` or a `
 | `POST /records`, `DELETE /records/:id` | operator | Uploads up to 10,000 records, all or none, or withdraws one. A new record that averages over 100 km/h gets 400 `too_fast` |
 | `POST /challenges` | representative | Challenges a scheduled trip |
 | `POST /challenges/:id/ruling` | auditor | Settles it as `upheld`, with a list of `false_record_ids` that may be empty, or as `dismissed`, with none |
-| `POST /months/:month/close` | auditor | Closes a month that's over and has no open challenge |
+| `POST /months/:month/close` | auditor | Closes a month, as described below |
 | `GET /companies`, `/contracts`, `/contracts/:id` | anyone | |
 | `GET /orders`, `/orders/:id` | anyone | Filter by `route` |
 | `GET /orders/:id/days/:day` | anyone | Each trip's record, faults and amounts |
@@ -96,6 +96,18 @@ Upholding a challenge strikes its trip, and exactly the records that the ruling 
 satisfies no trip, and can't be withdrawn. Each has to be of the challenge's order and day, and to have
 left within the trip's `max_` limits, or the ruling gets 409 `record_out_of_reach` and changes nothing.
 A record that's uploaded after a ruling can satisfy a neighboring trip, so it needs a challenge of its own.
+
+## Closing a month
+
+A closing gets 409 for the first of these that applies.
+
+| Code | Why |
+|-|-|
+| `month_not_over` | Its last service day hasn't ended |
+| `month_closed` | It's closed already |
+| `grace_period` | Operators and representatives have three more service days, until 03:00 local time on the 4th |
+| `open_challenges` | One of its challenges hasn't been settled |
+| `no_orders` | No order covers any of its days |
 
 NOTES.md has the open questions and the smaller rules.
 
@@ -129,7 +141,7 @@ They cover the calls that return, so they don't rule out a panic, which fails it
 - Each trip counts under its own route, scheduled hour and company, and nowhere else. The table lists
   each of those that had a fault once, and no other, with the worst first.
 - A moment is placed in the service day that it falls in, and a month is over exactly when its last
-  service day is.
+  service day is. Its grace period ends exactly when three more are.
 
 **Checked by the database on every write, whichever route makes it, and tested:**
 - A company's bus is never on two trips at once, and a route has at most one order for each day.

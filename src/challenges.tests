@@ -4,7 +4,7 @@ import server/scenarios
 import ./main { with_server }
 import ./scenes {
   admin, order_json, challenge, new_account, new_city, new_company, new_operator, new_order, record,
-  rule, send, test_keys,
+  rule, send, set_clock, test_keys,
 }
 
 with scenarios
@@ -87,6 +87,7 @@ test "a record that the ruling doesn't list isn't struck, and can move" {
 
 test "a challenge is to a trip that was due, and each representative has one" {
   with_server(() => {
+    set_clock("2027-03-01T06:00:00-03:00")
     rui = new_city().representative
     expect challenge(rui, "08:01").status() == 404
     expect challenge(rui, "08:00", "2027-02-03").status() == 404

@@ -1,7 +1,9 @@
 import keys
 import server/scenarios { wait }
 import ./main { with_server }
-import ./scenes { new_city, new_company, new_operator, new_order, record, send, test_keys }
+import ./scenes {
+  new_city, new_company, new_operator, new_order, record, send, set_clock, test_keys,
+}
 
 with scenarios
 with Keys, keys.KeyChecks = test_keys()
@@ -41,6 +43,7 @@ test "a day outside the order, or another company's, isn't found" {
 
 test "a trip isn't called missing while its bus could still come" {
   with_server(() => {
+    set_clock("2027-03-01T06:00:00-03:00")
     city = new_city()
     today = "/orders/{new_order(1, "475", "2027-03-01", "2027-03-01")}/days/2027-03-01"
     wait(100m)  // It's now 07:40 in the city.

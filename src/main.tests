@@ -9,13 +9,19 @@ import server/test_db
 import server/two_worlds
 import ./scenes {
   City, admin, challenge, new_account, new_city, new_company, new_contract, new_operator, new_order,
-  order_json, record, rule, send, test_keys,
+  order_json, record, rule, send, set_clock, test_keys,
 }
 
 with scenarios
 with Keys, keys.KeyChecks = test_keys()
 
-pub fn with_server(scene: fn()) { with_settings([], scene) }
+// The scene begins three days later than others do, so that February can be closed.
+pub fn with_server(scene: fn()) {
+  with_settings([], () => {
+    set_clock("2027-03-04T06:00:00-03:00")
+    scene()
+  })
+}
 
 pub fn with_settings(given: [Str], scene: fn()) {
   test_db.run(main, database.Migrations.steps, settings: given, scene)

@@ -75,11 +75,21 @@ fn saved_statement(edit tx: Tx, viewer: Viewer, month: YearMonth, wanted: Wanted
 }
 
 fn close_month(auditor: Auditor, edit tx: Tx, month: YearMonth, wanted: Wanted) -> Statement {
-  if not settings.Given<CityClock>.get().has_ended(month, Clock.now()) {
+  (clock, now) = (settings.Given<CityClock>.get(), Clock.now())
+  if not clock.has_ended(month, now) {
     fail error.conflict("That month isn't over.", code: "month_not_over")
   }
 
+  // This comes first, so that a month which an older build closed early is called closed.
   closing = access.begin_closing(edit tx, auditor, month)
+  earliest = clock.earliest_closing(month)
+  if now < earliest {
+    fail error.conflict(
+      "That month can be closed from {earliest}, which is 03:00 local time.",
+      code: "grace_period",
+    )
+  }
+
   refuse_open_challenges(edit tx, auditor.viewer, month)
   totals = add_up(edit tx, auditor.viewer, month)
   payments = totals.payments().map(payment => SavedPayment { month, payment })

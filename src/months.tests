@@ -1,7 +1,7 @@
 import keys
 import tasks
 import server/scenarios { Reply, kill, start, wait }
-import ./main { with_server, with_settings }
+import ./main { with_server, with_settings, with_upgrade }
 import ./one_day
 import ./scenes {
   City, admin, challenge, contract_json, order_json, rule, new_city, new_company, new_contract,
@@ -58,6 +58,7 @@ test "an operator's statement has only their own company" {
 
 test "an order that spans months counts in each, up to the last day that has ended" {
   with_server(() => {
+    set_clock("2027-03-01T06:00:00-03:00")
     ana = new_city().auditor
     _ = new_order(1, "475", "2027-01-29", "2027-03-31")
     expect ana.get("/months/2027-01").int_at("payments.0.service.trips") == 4
@@ -148,6 +149,15 @@ test "a month can't be closed until three more service days have ended" {
     expect one_day.challenge(city.representative, order, "08:00").status() == 201
     _ = rule(city.auditor, 1, "dismissed")
     expect close(city, "2026-12").int_at("payments.0.payable_centavos") == 5000
+  })
+}
+
+test "a month that was closed before there was a grace period stays closed during it" {
+  with_upgrade("insert into closed_month (month, closed_by) values ('2026-12', 1)", () => {
+    set_clock("2027-01-02T12:00:00-03:00")
+    city = new_city()
+    expect close(city, "2026-12").text_at("code") == "month_closed"
+    expect city.auditor.get("/months/2026-12").text_at("status") == "closed"
   })
 }
 

@@ -43,7 +43,7 @@ test "one bad record refuses the whole upload, and is named" {
       (record("c", "02-01T02:59"), "no_order"),
       (record("c", "02-03T03:00"), "no_order"),
       (record("c", "02-01T08:00", route: "475"), "no_order"),
-      (record("c", "03-01T05:50"), "in_future"),
+      (record("c", "03-04T05:50"), "in_future"),
     ] {
       reply = send(olga, [record("b", "02-01T12:00"), bad])
       expect reply.text_at("code") == code and reply.text_at("field") == "records[1]"

@@ -58,7 +58,7 @@ const timetables: Str = """
     "rush_hours": [\{"from": "07:00", "until": "09:00"}]}}
   """
 
-// A scene begins on 2027-03-01. By default this orders 8 trips, on a Monday and a Tuesday in the
+// A scene begins in March 2027. By default this orders 8 trips, on a Monday and a Tuesday in the
 // month before, and each is worth 5,000 centavos.
 pub fn order_json(
   contract_id: Int,

@@ -56,3 +56,16 @@ pub fn CityClock.has_ended(self, month: YearMonth, now: Moment) -> Bool {
 
   now >= @start_of(month.last_day()) + 24h
 }
+
+// After a month's end, operators and representatives have this many more service days.
+const grace_days = 3
+
+pub fn CityClock.earliest_closing(self, month: YearMonth) -> Moment {
+  claim every now: Moment {
+    if @locate(now) is some((today, _)) {
+      (now >= result) == (today.day_number() > month.last_day().day_number() + 3)
+    }
+  }
+
+  @start_of(month.last_day()) + 24h * (1 + grace_days)
+}
