@@ -1,4 +1,5 @@
 // No month is closed that pays for one vehicle on two trips at once.
+import json
 import keys
 import server/scenarios { Reply, TestClient }
 import ./main { with_server }
@@ -51,5 +52,69 @@ test "a record that satisfies no trip clashes with none" {
     _ = send(operator_of("A", "12:00"), [record("A", "RIO2A18", at("12:00:00"))])
     expect send(operator_of("B", "12:00"), [record("B", "RIO2A18", at("12:20:00"))]).status() == 200
     expect pays_only_the_first(close(new_account("ana", "auditor")))
+  })
+}
+
+// ## Drawn days
+
+type OneOfTwo = Int where 0 <= it <= 1
+
+// Times are in steps of ten minutes from noon, so that they often touch or tie.
+type Steps = Int where 0 <= it <= 6
+
+data Bus { company: OneOfTwo, vehicle: OneOfTwo, leaves: Steps, more_steps: Steps }
+
+fn Bus.is_out_during(self, step: Int) -> Bool { @leaves <= step <= @leaves + @more_steps }
+
+// Returns each pair of paid records, by their ids, whose vehicle is out for both during some step.
+fn clashes(buses: Map<Int, Bus>) -> List<(Int, Int)> {
+  unpaid = [1, 2].flat_map(
+    order => json.decode<List<Int>>(one_day.view(order).json_at("unmatched_record_ids"))
+  )
+  var pairs = List<(Int, Int)>()
+  for id, bus in buses {
+    for other_id, other in buses {
+      if id == other_id or bus.vehicle != other.vehicle or unpaid.has(id) or unpaid.has(other_id) {
+        continue
+      }
+
+      for step in 0..=12 {
+        if bus.is_out_during(step) and other.is_out_during(step) {
+          pairs.push_unique((id, other_id))
+        }
+      }
+    }
+  }
+
+  pairs
+}
+
+test "a month closes exactly when no vehicle is paid for twice at once" (drawn: [Bus; 10]) {
+  set_time_limit(120s)
+  with_server(() => {
+    operators = ["0", "1"].map(route => operator_of(route, "12:00 12:20 12:40"))
+    ana = new_account("ana", "auditor")
+    var buses = Map<Int, Bus>()
+    for bus in drawn {
+      departed_at = at("12:00:00") + 10m * bus.leaves
+      sent = record("{bus.company}", "V{bus.vehicle}", departed_at, 10m * (bus.more_steps + 1))
+
+      // One that overlaps another of its own company's isn't added.
+      if send(operators[bus.company], [sent]).contains(`"added":1`) {
+        buses[ana.get("/records").int_at("items.{buses.size}.id")] = bus
+      }
+    }
+
+    // A withdrawal may let a spare bus take the trip, and that can clash in its turn.
+    loop {
+      pairs = clashes(buses)
+      (id, _) = pairs.first() else break
+      refused = close(ana)
+      expect pairs.any(((first, second)) => is_clash(refused, first, second))
+      bus = buses.swap_remove(id) else panic("it was sent")
+      expect operators[bus.company].delete("/records/{id}").status() == 204
+    }
+
+    expect close(ana).status() == 200
   })
 }
