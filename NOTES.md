@@ -9,8 +9,6 @@ for a route of 10 km on README.md's terms.
   at 12:11, 12:14, 12:15, 12:15 and 12:18 come to 21,500. With one more at 12:00 sharp, two trips are
   called missing, and they come to 14,000. So it can pay to hide a true record. Picking the alignment
   that pays most would end that, but would call punctual buses late to hide a gap.
-- **Should a record have to be plausible?** Two companies can each be paid for the same vehicle at the
-  same time. Only a challenge stops that.
 - **Is a bus just outside rush hour "extra"?** One that leaves at 06:59:50 for a 07:00 rush trip
   plainly isn't. So a bus that left at a quiet hour counts for a rush trip only if it's that trip's
   *own* bus: it's on time for it, nearer to it than any rush bus (even one that's struck or too
@@ -26,7 +24,8 @@ for a route of 10 km on README.md's terms.
 
 ## Rules that must always hold
 1. One bus trip is never paid twice: it satisfies at most one scheduled trip, however often and
-   under whatever reference its company uploads it for that vehicle.
+   under whatever reference it's uploaded, by any company in the city. No month is closed that pays for
+   one vehicle on two trips at once. README.md says which clashes can't be seen.
 2. Matches never cross: a later scheduled trip is never satisfied by an earlier bus.
 3. Extra buses at quiet hours never make up for missing ones at rush hour. However many run, no stretch
    of a day has more rush trips served than it has rush buses in reach, plus one own bus for each start
@@ -65,7 +64,7 @@ for a route of 10 km on README.md's terms.
 - Days can't be taken out of an order once they have a record or a challenge.
 - A month takes records and challenges until an auditor closes it, even after its three days of grace.
   There's no way to reopen it.
-- A draft statement counts only the service days that have ended. A month with no orders can't be closed.
+- A draft statement counts only the service days that have ended, and counts both records of a clash.
 - In the table of worst served hours, ties go to the larger share of off-schedule and bunched buses,
   and then to the hour with more trips. Hours with no fault are left out.
 - While a month is being closed, writes to it wait, and are then refused.

@@ -108,6 +108,11 @@ A closing gets 409 for the first of these that applies.
 | `grace_period` | Operators and representatives have three more service days, until 03:00 local time on the 4th |
 | `open_challenges` | One of its challenges hasn't been settled |
 | `no_orders` | No order covers any of its days |
+| `vehicle_clash` | Two of its records satisfy trips, and have the same vehicle at overlapping times. The error names one such pair |
+
+Both uploads of a clash are accepted, since neither company may learn of the other's. Withdrawing or
+striking either record clears it. Leaving at the moment of the other's arrival is no overlap. A clash
+isn't seen across two months, or under different vehicle codes.
 
 NOTES.md has the open questions and the smaller rules.
 
@@ -143,6 +148,8 @@ They cover the calls that return, so they don't rule out a panic, which fails it
 - A moment is placed in the service day that it falls in, and a month is over exactly when its last
   service day is. Its grace period ends exactly when three more are.
 
+**Proved,** for any record: it's called too fast exactly when it averages over 100 km/h.
+
 **Checked by the database on every write, whichever route makes it, and tested:**
 - A company's bus is never on two trips at once, and a route has at most one order for each day.
 - A record or a challenge is within its order's days.
@@ -158,7 +165,7 @@ which is Postgres's default.
 
 **Only tested:** finding a day's rows and its timetable; which orders and days make up a month; saving
 and showing the results; the order of hours that tie in every way; that a quiet bus which is left over
-changes nothing; a challenge's `record_id`; that a ruling is refused for a record out of reach, and otherwise saves its list; skipping records that are sent again; who may see and
+changes nothing; a challenge's `record_id`; that a ruling is refused for a record out of reach, and otherwise saves its list; skipping records that are sent again; that uploads and closings apply the speed limit and the grace period; finding a vehicle clash; who may see and
 do what; that no reply to a company depends on what's in another's records or challenges; and that a
 closing is all or nothing under crashes. The tests of races try only a dozen or so orders each.
 

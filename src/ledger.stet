@@ -134,7 +134,10 @@ pub fn Ledger.new() -> Ledger {
   Ledger {}
 }
 
-pub fn Ledger.add_day(edit self, company_id: Int, route: Str, day: RouteDay) {
+// Returns the outcomes that it added.
+pub fn Ledger.add_day(edit self, company_id: Int, route: Str, day: RouteDay) -> List<Outcome> {
+  claim result == pricing.assess(day)
+
   // The company's totals grow by just what the day's trips come to.
   spec before = (old @accounts).get(company_id) else Account {}
   claim @accounts.get(company_id) is some(after)
@@ -175,6 +178,8 @@ pub fn Ledger.add_day(edit self, company_id: Int, route: Str, day: RouteDay) {
     hour: Int = service_day.clock_hour(day.trips[index].at)
     @hours.get_or_insert((copy route, hour, company_id), Service {}).add(outcome, day.route_meters)
   }
+
+  outcomes
 }
 
 spec fn trips_under(

@@ -4,9 +4,9 @@ import ./terms { Terms }
 
 test "a payment adds up a company's routes and days, and nobody else's" {
   var ledger = Ledger()
-  ledger.add_day(2, "B", day_of("12:00", buses("12:00")))
-  ledger.add_day(1, "A", day_of("08:00 12:00 12:12", buses("12:10 12:12")))
-  ledger.add_day(1, "C", day_of("12:00", [bus("12:00", 4000)]))
+  _ = ledger.add_day(2, "B", day_of("12:00", buses("12:00")))
+  _ = ledger.add_day(1, "A", day_of("08:00 12:00 12:12", buses("12:10 12:12")))
+  _ = ledger.add_day(1, "C", day_of("12:00", [bus("12:00", 4000)]))
   expect ledger.payments().map(payment => payment.payable_centavos) == [8000, 5000]
   expect ledger.payments()[0] == Payment {
     company_id: 1,
@@ -29,15 +29,15 @@ test "a payment adds up a company's routes and days, and nobody else's" {
 
 test "a payment stops at zero" {
   var ledger = Ledger()
-  ledger.add_day(1, "A", day_of("07:00 07:30 08:00 12:00", buses("12:00")))
+  _ = ledger.add_day(1, "A", day_of("07:00 07:30 08:00 12:00", buses("12:00")))
   payment = ledger.payments()[0]
   expect payment.payable_centavos == 0 and payment.uncollected_centavos == 1000
 }
 
 test "hours rank by distance lost, then irregular buses, then size, and good ones are left out" {
   var ledger = Ledger()
-  ledger.add_day(1, "B", day_of("08:00 10:00 12:00 13:00", buses("10:00 12:10")))
-  ledger.add_day(1, "A", day_of("08:00 14:00 15:00 15:30 01:00 01:30", [
+  _ = ledger.add_day(1, "B", day_of("08:00 10:00 12:00 13:00", buses("10:00 12:10")))
+  _ = ledger.add_day(1, "A", day_of("08:00 14:00 15:00 15:30 01:00 01:30", [
     bus("14:00", 5000),
     bus("15:10"),
   ]))
@@ -48,7 +48,7 @@ test "hours rank by distance lost, then irregular buses, then size, and good one
 test "an hour's days are added together" {
   var ledger = Ledger()
   for departures in ["08:00", "", "08:00"] {
-    ledger.add_day(1, "A", day_of("08:00", buses(departures)))
+    _ = ledger.add_day(1, "A", day_of("08:00", buses(departures)))
   }
 
   expect ledger.worst_served().map(row => (row.service.trips, row.service.missing)) == [(3, 1)]
@@ -65,7 +65,7 @@ test "the longest route at the highest rate, with a trip each minute, overflows 
   }
 
   var ledger = Ledger()
-  ledger.add_day(1, "A", day)
+  _ = ledger.add_day(1, "A", day)
   expect ledger.payments()[0].payable_centavos == 1440 * 999_999 * 10_000
   expect ledger.worst_served().map(row => row.hour) == List.filled_by(24, hour => Int(hour))
 }

@@ -133,6 +133,9 @@ test "no reply to a company depends on another's trips, challenges or money" {
     ])
     expect rival.delete("/records/1").status() == 404 and rival.delete("/records/3").status() == 204
     if is_closed {
+      // That clash would keep the month open, so the bus now runs the 08:00 a day later.
+      expect rival.delete("/records/2").status() == 204
+      expect send(rival, [record("a", "02-02T08:00", route: "853")]).status() == 200
       expect city.auditor.post("/months/2027-02/close", "").status() == 200
     }
 

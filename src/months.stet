@@ -45,7 +45,7 @@ data SavedHour is Row { month: YearMonth, rank: Int, row: RouteHour }
 // An open month is worked out afresh. A closed one is shown as it was saved.
 fn show_month(viewer: Viewer, edit tx: Tx, month: YearMonth, wanted: Wanted) -> Statement {
   if saved_statement(edit tx, viewer, month, wanted) is some(saved) { return saved }
-  totals = add_up(edit tx, viewer, month)
+  totals = add_up(edit tx, viewer, month, _ => {})
   Statement {
     month,
     status: :open,
@@ -91,13 +91,16 @@ fn close_month(auditor: Auditor, edit tx: Tx, month: YearMonth, wanted: Wanted) 
   }
 
   refuse_open_challenges(edit tx, auditor.viewer, month)
-  totals = add_up(edit tx, auditor.viewer, month)
+  var paid_ids = List<Int>()
+  totals = add_up(edit tx, auditor.viewer, month, id => paid_ids.push(id))
   payments = totals.payments().map(payment => SavedPayment { month, payment })
 
   // Closing can't be undone, so this stops a mistyped month from barring its orders for good.
   if payments.is_empty() {
     fail error.conflict("That month has no orders.", code: "no_orders")
   }
+
+  refuse_vehicle_clash(edit tx, auditor, paid_ids)
 
   var hours = List<SavedHour>()
   for index, row in totals.worst_served() { hours.push(SavedHour { month, rank: index + 1, row }) }
@@ -120,8 +123,31 @@ fn refuse_open_challenges(edit tx: Tx, viewer: Viewer, month: YearMonth) {
   }
 }
 
-// Counts the service days that have ended.
-fn add_up(edit tx: Tx, viewer: Viewer, month: YearMonth) -> Ledger {
+data Clash is Row { earlier_id: Int, later_id: Int }
+
+// An upload is only checked against its own company's records, or it would reveal the others'. If
+// any two of a vehicle's trips overlap, so do two that follow each other in order of departure.
+fn refuse_vehicle_clash(edit tx: Tx, auditor: Auditor, paid_ids: [Int]) {
+  // Without the last `order by`, Postgres bets on an early clash, and its plan takes hours for a
+  // city that has none.
+  clash = tx.one<Clash>("""
+    select earlier_id, later_id from (
+      select lag(id) over by_vehicle as earlier_id, id as later_id,
+        departed_at < lag(arrived_at) over by_vehicle as is_overlap
+      from {access.records(auditor.viewer)} join unnest({paid_ids}::bigint[]) paid_id on paid_id = id
+      window by_vehicle as (partition by vehicle collate "C" order by departed_at, id)) pairs
+    where is_overlap order by later_id limit 1
+    """)
+    else return
+  fail error.conflict(
+    "Records {clash.earlier_id} and {clash.later_id} have one vehicle on two trips at once.",
+    code: "vehicle_clash",
+  )
+}
+
+// Counts the service days that have ended, and gives `on_paid` the id of each record that satisfied
+// a trip.
+fn add_up(edit tx: Tx, viewer: Viewer, month: YearMonth, on_paid: fn(Int)) -> Ledger {
   clock = settings.Given<CityClock>.get()
   (yesterday, _) = clock.locate(Clock.now() - 24h) else panic("the clock is within the calendar")
   (first, last) = (month.first_day(), min(month.last_day(), yesterday))
@@ -139,7 +165,10 @@ fn add_up(edit tx: Tx, viewer: Viewer, month: YearMonth) -> Ledger {
       max(first, order.first_day),
       min(last, order.last_day),
     ) {
-      totals.add_day(order.company_id, order.route, day.route_day)
+      outcomes = totals.add_day(order.company_id, order.route, day.route_day)
+      for outcome in outcomes {
+        if outcome.run is some(run) { on_paid(day.record_ids[run]) }
+      }
     }
   }
 

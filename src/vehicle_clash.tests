@@ -1,10 +1,13 @@
 // No month is closed that pays for one vehicle on two trips at once.
 import json
 import keys
+import tasks
 import server/scenarios { Reply, TestClient }
 import ./main { with_server }
 import ./one_day { at, record }
-import ./scenes { new_account, new_company, new_contract, new_operator, send, test_keys }
+import ./scenes {
+  new_account, new_company, new_contract, new_operator, new_order, rule, send, set_clock, test_keys,
+}
 
 with scenarios
 with Keys, keys.KeyChecks = test_keys()
@@ -52,6 +55,53 @@ test "a record that satisfies no trip clashes with none" {
     _ = send(operator_of("A", "12:00"), [record("A", "RIO2A18", at("12:00:00"))])
     expect send(operator_of("B", "12:00"), [record("B", "RIO2A18", at("12:20:00"))]).status() == 200
     expect pays_only_the_first(close(new_account("ana", "auditor")))
+  })
+}
+
+test "a clash is the last reason to refuse a closing, and striking either record clears it" {
+  with_server(() => {
+    for route in ["A", "B"] {
+      _ = send(operator_of(route, "12:00"), [record(route, "RIO2A18", at("12:00:00"))])
+    }
+
+    (ana, id) = (new_account("ana", "auditor"), each(1, 2))
+    _ = one_day.challenge(new_account("rui", "representative"), id, "12:00")
+    set_clock("2027-01-04T02:59:59-03:00")
+    expect close(ana).text_at("code") == "grace_period"
+    set_clock("2027-01-04T03:00:00-03:00")
+    expect close(ana).text_at("code") == "open_challenges"
+    _ = rule(ana, 1, "upheld", [id])
+    expect close(ana).status() == 200
+  })
+}
+
+test "trips of two service days can clash, but not if one leaves as the other arrives" {
+  with_server(() => {
+    overlap = each(0s, 1us)
+    (first, second) = (operator_of("A", "02:50"), operator_of("B", "12:00"))
+    _ = new_order(2, "C", "2026-12-02", "2026-12-02")
+    (night, morning) = (at("02:50:00") + 24h, at("07:30:00") + 24h)
+    _ = send(second, [record("C", "RIO2A18", morning)])
+    _ = send(first, [record("A", "RIO2A18", night, morning - night + overlap)])
+    reply = close(new_account("ana", "auditor"))
+    expect if overlap == 0s { reply.status() == 200 } else { is_clash(reply, 2, 1) }
+  })
+}
+
+test "a clashing upload that races a closing either stops it or is refused" {
+  set_time_limit(120s)
+  with_server(() => {
+    _ = send(operator_of("A", "12:00"), [record("A", "RIO2A18", at("12:00:00"))])
+    (second, ana) = (operator_of("B", "12:00"), new_account("ana", "auditor"))
+    replies = simulate(only: [], () => tasks.map_index(2, i => {
+      if i == 0 { close(ana) } else { send(second, [record("B", "RIO2A18", at("12:00:00"))]) }
+    }))
+
+    if replies[1].status() == 200 {
+      expect is_clash(replies[0], 1, 2)
+    } else {
+      expect pays_only_the_first(replies[0]) and replies[1].text_at("code") == "month_closed"
+    }
   })
 }
 
