@@ -29,8 +29,8 @@ pub fn with_settings(given: [Str], scene: fn()) {
 
 // Starts the server on an older build's database, which has these rows. Its last step was
 // first_admin_has_no_stored_token.
-pub fn with_upgrade(rows: Sql, scene: fn()) {
-  test_db.run(main, database.Migrations.steps[..23], inserts: [rows], scene)
+pub fn with_upgrade(rows: Sql, given: [Str] = [], scene: fn()) {
+  test_db.run(main, database.Migrations.steps[..23], settings: given, inserts: [rows], scene)
 }
 
 fn set_up_company(name: Str) -> Customer {

@@ -1,6 +1,6 @@
 import keys
-import server/scenarios { checkpoint, kill, program_is_running, start }
-import ./main { with_server }
+import server/scenarios { Checkpoint, checkpoint, kill, program_is_running, start }
+import ./main { with_server, with_settings, with_upgrade }
 import ./scenes { admin, test_keys }
 
 with scenarios
@@ -17,5 +17,28 @@ test "a copy with another offset refuses to start, and names both" {
 
     start(["UTC_OFFSET_HOURS=-3"])
     expect admin().get("/companies").status() == 200
+  })
+}
+
+test "the default offset is refused too, if the database has another" {
+  with_settings(["UTC_OFFSET_HOURS=-4"], () => {
+    start(["UTC_OFFSET_HOURS="])
+    expect not program_is_running()
+      and Checkpoint {}.was_logged("it's -3, but this database's is -4")
+  })
+}
+
+type Hours = Int where -12 <= it <= 14
+
+test "an existing database is only ever served with the offset of its next start" (
+  first: Hours,
+  later: [Hours; 2],
+) {
+  set_time_limit(120s)
+  with_upgrade("insert into company (name) values ('Real')", ["UTC_OFFSET_HOURS={first}"], () => {
+    for hours in [later[0], later[0], first, later[1], first] {
+      start(["UTC_OFFSET_HOURS={hours}"])
+      expect program_is_running() == (hours == first)
+    }
   })
 }
