@@ -13,8 +13,12 @@ standard `btree_gist` extension available, and creates its own tables.
 |-|-|
 | `DATABASE_URL` | The Postgres database. Several copies of the server may share it |
 | `ADMIN_TOKEN` | The first admin's bearer token, of at least 16 bytes. To end it, change it and restart every copy |
-| `UTC_OFFSET_HOURS` | The city's time zone, which is -3 by default. Set it before the first upload, and the same on every copy. Nothing checks that, and a wrong one misplaces records without warning |
+| `UTC_OFFSET_HOURS` | The city's time zone, which is -3 by default. The first start fixes it for the database. A copy with any other, set or by default, refuses to start |
 | `HOST`, `PORT`, `HOSTS` | Where it listens (127.0.0.1:8080), and the names that it answers to |
+
+To upgrade from a build whose rulings had no `false_record_ids`, stop all of its copies first. They
+would strike the wrong records, and can't start again afterward. The next start fixes the database's
+offset, so give it the one that the records were uploaded with.
 
 ## A month, from order to payment
 

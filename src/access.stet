@@ -257,3 +257,9 @@ pub fn route_hours(viewer: Viewer) -> sql.Rows<RouteHours> { seen_by(viewer, Rou
 pub fn route_hours_to_add(_: Closing) -> sql.Writable<RouteHours, sql.Everyone> {
   RouteHours.rows()
 }
+
+// This has one row, which main adds or compares with its setting before there's any caller.
+pub type TimeZone {}
+TimeZone is tables.Shared { name = "time_zone" }
+
+pub fn time_zone() -> sql.Writable<TimeZone, sql.Everyone> { TimeZone.rows() }

@@ -232,6 +232,14 @@ pub Migrations is db.Schema {
     ).ignorable(),
     db_rules.on_update("false_record_is_final", "false_record", "false").ignorable(),
     db_rules.on_delete("false_record_is_kept", "false_record", "false").ignorable(),
+    db.step(
+      "create_time_zone",
+      """
+        create table time_zone (
+          id integer primary key default 1 check (id = 1),
+          utc_offset_hours integer not null)
+        """,
+    ),
   ]
 }
 

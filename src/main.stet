@@ -20,6 +20,7 @@ import ./months
 import ./orders
 import ./records
 import ./service_day { CityClock }
+import ./time_zone
 
 fn add_routes(edit router: http.Router<Text>) {
   // Everything that can be added has a natural key, so a repeated request adds nothing.
@@ -46,7 +47,8 @@ fn main() {
     fail config.invalid("ADMIN_TOKEN", "it's under 16 bytes, so it could be guessed")
   }
 
-  clock = CityClock { utc_offset: 1h * (settings.int("UTC_OFFSET_HOURS", -12, 14) else -3) }
+  offset_hours = settings.int("UTC_OFFSET_HOURS", -12, 14) else -3
+  clock = CityClock { utc_offset: 1h * offset_hours }
   http_config = http.Config { max_body: 65_536, staff_role: Int(Role.admin) }
 
   // Check the settings first, since a migration can't be undone.
@@ -56,6 +58,7 @@ fn main() {
   // month's records would keep conflicting with uploads.
   var opened = db.open_from_settings(db.all_read_committed())
   opened.migrate<database.Migrations>()
+  with Db = opened { time_zone.agree_with_database(offset_hours) }
 
   cores.each(config.core_count(port), _ => {
     with Db = opened, settings.Given = settings.give(clock) {

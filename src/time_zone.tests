@@ -1,5 +1,5 @@
 import keys
-import server/scenarios { Checkpoint, checkpoint, kill, program_is_running, start }
+import server/scenarios { checkpoint, kill, program_is_running, start }
 import ./main { with_server, with_settings, with_upgrade }
 import ./scenes { admin, test_keys }
 
@@ -22,9 +22,9 @@ test "a copy with another offset refuses to start, and names both" {
 
 test "the default offset is refused too, if the database has another" {
   with_settings(["UTC_OFFSET_HOURS=-4"], () => {
+    since = checkpoint()
     start(["UTC_OFFSET_HOURS="])
-    expect not program_is_running()
-      and Checkpoint {}.was_logged("it's -3, but this database's is -4")
+    expect since.exit_codes() == [0, 2] and since.was_logged("it's -3, but this database's is -4")
   })
 }
 
@@ -37,7 +37,9 @@ test "an existing database is only ever served with the offset of its next start
   set_time_limit(120s)
   with_upgrade("insert into company (name) values ('Real')", ["UTC_OFFSET_HOURS={first}"], () => {
     for hours in [later[0], later[0], first, later[1], first] {
+      since = checkpoint()
       start(["UTC_OFFSET_HOURS={hours}"])
+      expect since.exit_codes().has(2) == (hours != first)
       expect program_is_running() == (hours == first)
     }
   })
