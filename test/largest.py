@@ -1,5 +1,5 @@
 #!/usr/bin/env python3
-"""Runs the built server on the largest upload and the fullest route that its limits allow.
+"""Runs the built server on the largest upload, route and ruling that its limits allow.
 
 With ROUTES set, it runs a city of that many ordinary routes instead (see slow/city.sh).
 """
@@ -103,7 +103,23 @@ def fullest_route(auditor):
     assert refusal["code"] == "too_many_records"
     day = timed("one day", lambda: call(operator, "/orders/1/days/2024-01-01"))
     assert (len(day["trips"]), len(day["unmatched_record_ids"])) == (1440, 1560)
-    assert close(auditor)["payments"][0]["payable_centavos"] == DAYS * 1440 * 5000
+    longest_ruling(auditor)
+    assert [payment["payable_centavos"] for payment in close(auditor)["payments"]] == [DAYS * 1440 * 5000, 0]
+
+
+def longest_ruling(auditor):
+    """Another company claims one trip with a day's quota of route R's vehicles. All are struck."""
+    operator = company("Pégaso", ["S"], [540])
+    upload(operator, [{**record("R", 1, n, 540 * 60 + abs(n - 540)), "route": "S"} for n in range(3000)])
+    refusal = timed("clash", lambda: call(auditor, "/months/2024-01/close", {}, expected=[409]))
+    assert refusal["code"] == "vehicle_clash"
+
+    trip = {"order_id": 2, "day": "2024-01-01", "scheduled": "12:00", "reason": "It never came."}
+    call(account("Rui", "representative"), "/challenges", trip)
+    first_id = call(operator, "/records")["items"][0]["id"]
+    ids = list(range(first_id, first_id + 3000))
+    ruling = {"status": "upheld", "ruling": "ã" * 5000, "false_record_ids": ids[::-1]}
+    assert timed("ruling", lambda: call(auditor, "/challenges/1/ruling", ruling))["false_record_ids"] == ids
 
 
 def city(auditor, route_count):
