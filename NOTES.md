@@ -1,26 +1,10 @@
 # Notes
 
 ## Open questions
-SPEC.md is a brief, so these were decided here. Most of them move money. The amounts are in centavos,
-for a route of 10 km on README.md's terms.
-
-- **Should running a bus ever lower a company's pay?** Here it can, since the alignment goes by
-  distance and punctuality, and not by money. For trips at 12:00, 12:03, 12:04, 12:07 and 12:09, buses
-  at 12:11, 12:14, 12:15, 12:15 and 12:18 come to 21,500. With one more at 12:00 sharp, two trips are
-  called missing, and they come to 14,000. So it can pay to hide a true record. Picking the alignment
-  that pays most would end that, but would call punctual buses late to hide a gap.
-- **Is a bus just outside rush hour "extra"?** One that leaves at 06:59:50 for a 07:00 rush trip
-  plainly isn't. So a bus that left at a quiet hour counts for a rush trip only if it's that trip's
-  *own* bus: it's on time for it, nearer to it than any rush bus (even one that's struck or too
-  short), and nearer to it than to any other trip. A late rush bus is then free for the next trip.
-- **Should a bus count across 03:00?** Here it doesn't. One that leaves at 02:59:50 for a 03:00 trip
-  earns nothing, and the trip is fined. That only hurts routes that run all night.
-- **May a company tell how many rows the others have?** Here it can, from the gaps in its own ids,
-  which are counted across the city. It can't tell what's in them.
-- **Can a company end a month owing the city?** Here it can't. Its payment stops at zero, and the
-  fines that were left over are shown, but aren't carried to the next month.
-- **What does "most poorly served" mean?** Here it's the largest share of scheduled distance that
-  wasn't run. There are no passenger counts to weigh it by.
+- **Should an auditor be able to clear a vehicle clash alone?** Here it takes a withdrawal, or a
+  representative's challenge to rule on, so one company's record can hold up the whole city's closing.
+  If the trip's challenge was already dismissed, its record can't be withdrawn, and another
+  representative has to challenge it.
 
 ## Rules that must always hold
 1. One bus trip is never paid twice: it satisfies at most one scheduled trip, however often and
@@ -39,21 +23,28 @@ for a route of 10 km on README.md's terms.
 
 ## Other rules
 - A service day runs from 03:00 to 03:00 local time, and a month is made of its service days. A bus
-  is only matched within the service day that it left in, even if a trip is just across 03:00.
+  counts only within the service day that it left in. One that leaves at 02:59:50 for a 03:00 trip
+  earns nothing, and the trip is fined.
+- The alignment goes by distance and punctuality, even where another would pay more. So running an
+  on-time bus can lower a day's pay.
 - Matching goes by departures. An arrival shows that the trip is over, and when its bus was busy.
 - A route is one direction of a line. Its code has capitals, digits and dashes, and a vehicle's has
   only capitals and digits, so that each has one spelling.
 - Rush hours belong to an order's timetable. A period includes its `from`, but not its `until`.
+- A bus that left at a quiet hour counts for a rush trip only if it's that trip's *own* bus: it's on
+  time for it, nearer to it than any rush bus (even one that's struck or too short), and nearer to it
+  than to any other trip. A late rush bus is then free for the next trip.
 - A bus at rush hour may satisfy a trip at a quiet hour. A quiet bus that takes over that trip frees
   it for a rush trip, which can change several matches and fines.
 - The scheduled gap that bunching goes by is the one to the trip before, even if that trip is missing.
 - A record that's sent again unchanged is skipped, even in a closed month. Any other is refused if its
   month is closed, its reference has other contents, its bus was on another of the company's trips, it
-  arrives in the future, or its company has no order for that route and day. An order takes 3,000
-  records a day at most.
+  arrives in the future, it's too fast, or its company has no order for that route and day. An order
+  takes 3,000 records a day at most.
 - The limit of 100 km/h goes by all of a record's meters, even beyond the route's. A faster record that
   was saved before there was a limit still counts, and is skipped if it's sent again.
 - Fractions of a centavo are dropped on each trip, from both its earnings and its deduction.
+- A payment stops at zero. The fines that are left over are shown, but aren't carried to the next month.
 - A trip can be challenged, and is shown as missing, once `max_late_seconds` have passed. Each
   representative may challenge it once, even if it has no record yet.
 - A challenge's `record_id` is the record that satisfied its trip when it was filed. That record can't
@@ -65,6 +56,9 @@ for a route of 10 km on README.md's terms.
 - A month takes records and challenges until an auditor closes it, even after its three days of grace.
   There's no way to reopen it.
 - A draft statement counts only the service days that have ended, and counts both records of a clash.
-- In the table of worst served hours, ties go to the larger share of off-schedule and bunched buses,
-  and then to the hour with more trips. Hours with no fault are left out.
+- The worst served hours rank by the share of scheduled distance that wasn't run. Ties go to the larger
+  share of off-schedule and bunched buses, and then to the hour with more trips. Hours with no fault
+  are left out.
 - While a month is being closed, writes to it wait, and are then refused.
+- Ids are counted across the city. From the gaps in its own, a company can tell how many rows the others
+  have, but not what's in them.

@@ -167,11 +167,19 @@ They cover the calls that return, so they don't rule out a panic, which fails it
 Another program that writes records, challenges, orders or closings has to do so at read committed,
 which is Postgres's default.
 
-**Only tested:** finding a day's rows and its timetable; which orders and days make up a month; saving
-and showing the results; the order of hours that tie in every way; that a quiet bus which is left over
-changes nothing; a challenge's `record_id`; that a ruling is refused for a record out of reach, and otherwise saves its list; skipping records that are sent again; that uploads and closings apply the speed limit and the grace period; finding a vehicle clash; who may see and
-do what; that no reply to a company depends on what's in another's records or challenges; and that a
-closing is all or nothing under crashes. The tests of races try only a dozen or so orders each.
+**Only tested:**
+- Finding a day's rows and its timetable, which orders and days make up a month, and saving and showing
+  the results.
+- The order of hours that tie in every way, and that a quiet bus which is left over changes nothing.
+- A challenge's `record_id`, and that a ruling saves its list unless a record is out of reach.
+- That an upload skips records that are sent again, and refuses a new one that's too fast.
+- That a closing is refused during the grace period or over a vehicle clash, and is all or nothing
+  under crashes.
+- That a copy with another offset doesn't start.
+- Who may see and do what, and that no reply to a company depends on what's in another's records or
+  challenges, except that those can keep a month open.
+
+The tests of races try only a dozen or so orders each.
 
 **Size:** on four cores, slow/city.sh uploads a month of 1.8 million trips in under four minutes,
 and closes it in about five seconds.

@@ -49,7 +49,6 @@ test "after a missing trip, the gap that counts is still the one to the trip bef
   expect amounts(day) == [4500, -500, 5000]
 }
 
-// NOTES.md has an open question about this.
 test "an on-time bus can lower a day's pay, since the alignment doesn't go by money" {
   (timetable, late) = ("12:00 12:03 12:04 12:07 12:09", "12:11 12:14 12:15 12:15 12:18")
   expect amounts(day_of(timetable, buses(late))).sum() == 21_500

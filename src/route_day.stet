@@ -12,7 +12,7 @@ pub RushPeriod is Json
 // A scheduled trip. It's struck if a challenge to it was upheld.
 pub data Trip { at: Second, is_struck: Bool = false }
 
-// A trip that an operator says that it ran. It's struck if an upheld challenge named its record.
+// A trip that an operator says that it ran. It's struck if an upheld challenge lists its record.
 pub data Run { at: Second, meters: Meters, is_struck: Bool = false }
 
 // A timetable has one trip a minute at most.
