@@ -128,7 +128,7 @@ data Clash is Row { earlier_id: Int, later_id: Int }
 // An upload is only checked against its own company's records, or it would reveal the others'. If
 // any two of a vehicle's trips overlap, so do two that follow each other in order of departure.
 fn refuse_vehicle_clash(edit tx: Tx, auditor: Auditor, paid_ids: [Int]) {
-  // Without the last `order by`, Postgres bets on an early clash, and its plan takes hours for a
+  // Without the last `order by`, Postgres bets on an early clash, and its plan is quadratic for a
   // city that has none.
   clash = tx.one<Clash>("""
     select earlier_id, later_id from (

@@ -53,6 +53,8 @@ fn meters_of(verb: Verb) -> Int {
   if verb == :run_whole { 10_000 } else { 4000 }
 }
 
+fn Known.is_paid(self) -> Bool { @record is not none and @verdict != some(:uphold) }
+
 fn Known.balance(self, trip: Trip) -> Int {
   if @record is some((_, meters)) and @verdict != some(:uphold) { meters / 2 } else { -trip.fine }
 }
@@ -82,6 +84,10 @@ test "the server agrees with a plain model of two companies' trips" (steps: Step
       (operator, month) = (copy operators[company], "/months/2027-0{trip.month + 1}")
       expected = if is_closed[trip.month] and not model[trip.month][company].is_repeat(verb) {
         409
+      } else if verb == :close
+          and trip == :first_rush
+          and model[trip.month].all(each => each.is_paid()) {
+        409
       } else if verb == :close {
         max(model[trip.month][0].status_of(verb), model[trip.month][1].status_of(verb))
       } else {
@@ -90,8 +96,11 @@ test "the server agrees with a plain model of two companies' trips" (steps: Step
 
       edit known = model[trip.month][company]
       reply = match verb {
-        :run_whole | :run_short =>
-          send(operator, [record("t{trip.month}", trip.departure, meters_of(verb), "{company}")])
+        :run_whole | :run_short => {
+          // At night each company has its own vehicle, but at rush hour both report the same one.
+          sent = record("t{trip.month}", trip.departure, meters_of(verb), "{company}")
+          send(operator, [sent.replace(`"T0"`, "\"N{company}\"")])
+        }
         :withdraw => operator.delete("/records/{(known.record else continue).0}")
         :challenge => challenge(rider, trip.scheduled, trip.day, company + 1)
         :uphold => {
