@@ -51,7 +51,6 @@ fn set_up_company(name: Str) -> Customer {
   _ = operator.get("/months/2027-02")
   _ = admin().delete("/orders/{new_order(contract_id, "{route}-X")}")
   _ = admin().post("/orders/{new_order(contract_id, "{route}-Y")}/end", `{"last_day":"2027-02-01"}`)
-  settle_a_month(contract_id, operator, representative, auditor)
   Customer {
     people: [operator],
     staff: [admin(), auditor, representative],
@@ -89,7 +88,7 @@ const weekends: Str = """
   "holidays": ["2027-02-02", "2027-02-09"], "weekday"
   """
 
-// The request search below has few requests, so it spends none of them on these steps.
+// With these steps, the request search below would no longer get as far as closing a month.
 fn set_up_with_every_option(name: Str) -> Customer {
   customer = set_up_company(name)
 
@@ -101,6 +100,7 @@ fn set_up_with_every_option(name: Str) -> Customer {
   contract_id = customer.people[0].get("/contracts").int_at("items.0.id")
   order = order_json(contract_id, "{name.upper_ascii()}-W").replace(`{"weekday"`, weekends)
   _ = admin().post("/orders", order)
+  settle_a_month(contract_id, customer.people[0], customer.staff[2], customer.staff[1])
   customer
 }
 
