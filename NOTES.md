@@ -1,10 +1,9 @@
 # Notes
 
 ## Open questions
-- **Should an auditor be able to clear a vehicle clash alone?** Here it takes a withdrawal, or a
-  representative's challenge to rule on, so one company's record can hold up the whole city's closing.
-  If the trip's challenge was already dismissed, its record can't be withdrawn, and another
-  representative has to challenge it.
+- **Should an auditor be able to challenge a trip again, after their own challenge was dismissed?** Here
+  they can't, just as a representative can't. If that trip's record later turns out to be the false one
+  of a vehicle clash, another auditor or a representative has to file the challenge.
 
 ## Rules that must always hold
 1. One bus trip is never paid twice: it satisfies at most one scheduled trip, however often and
@@ -15,11 +14,14 @@
    of a day has more rush trips served than it has rush buses in reach, plus one own bus for each start
    or end of a rush period. A quiet bus that satisfies no trip changes nothing.
 4. A shortened trip earns only the distance it covered, and no trip earns more than was ordered.
-5. A trip whose challenge was upheld is never paid, and no month closes over an unsettled challenge.
+5. A trip whose challenge was upheld is never paid, and no month closes over an open challenge or excuse.
    A record is struck exactly when an upheld challenge lists it, whether it was uploaded before or
    after the filing, and it can never then be withdrawn.
 6. A closed month never changes, and leaves out nothing that was accepted for it.
-7. A company neither sees nor changes another's records or money, and only auditors settle and close.
+7. A company neither sees nor changes another's records, excuses or money, and only auditors settle and close.
+8. A grant only lifts fines and deductions, and only from the trips that it covers. It never changes a
+   match, pays for a meter that wasn't run, or lowers a payment.
+9. A trip whose upheld challenge lists a false record is always fined, whichever ruling came first.
 
 ## Other rules
 - A service day runs from 03:00 to 03:00 local time, and a month is made of its service days. A bus
@@ -46,15 +48,24 @@
 - Fractions of a centavo are dropped on each trip, from both its earnings and its deduction.
 - A payment stops at zero. The fines that are left over are shown, but aren't carried to the next month.
 - A trip can be challenged, and is shown as missing, once `max_late_seconds` have passed. Each
-  representative may challenge it once, even if it has no record yet.
+  representative and each auditor may challenge it once, even if it has no record yet. An auditor may
+  settle their own challenge.
 - A challenge's `record_id` is the record that satisfied its trip when it was filed. That record can't
   then be withdrawn, but is only struck if it's listed. The trip is paid until a challenge is upheld.
 - A ruling may list a record twice, or one that's already struck. A challenge shows its list ascending
   and without repeats. One that was upheld before rulings had lists has its `record_id` there, if any.
 - A ruling is final. One upheld challenge strikes a trip, whatever is ruled on others.
-- Days can't be taken out of an order once they have a record or a challenge.
-- A month takes records and challenges until an auditor closes it, even after its three days of grace.
-  There's no way to reopen it.
+- An excuse goes by scheduled trips. Its bounds may overlap another's, or reach into the future, where
+  no trip is scheduled.
+- A withdrawn excuse is deleted, and then gets 404. Any of the company's operators may withdraw it.
+- A settled excuse gets `already_settled` before a grant's bounds are compared with it, even in a closed
+  month. A grant may be so narrow that it covers no trip.
+- A false record only costs the excuse of the trip whose challenge lists it. Another trip that the record
+  had satisfied becomes missing, and stays excused.
+- Days can't be taken out of an order once they have a record or a challenge, or an excuse has asked for
+  them, even one that was refused or granted for other days.
+- A month takes records, challenges and excuses until an auditor closes it, even after its three days of
+  grace. There's no way to reopen it.
 - A draft statement counts only the service days that have ended, and counts both records of a clash.
 - The worst served hours rank by the share of scheduled distance that wasn't run. Ties go to the larger
   share of off-schedule and bunched buses, and then to the hour with more trips. Hours with no fault
