@@ -71,7 +71,7 @@ and `next`, which you pass as `after`. An error has `error`, and a `code` or a `
 | `POST /companies`, `/contracts`, `/orders` | admin | An order's `timetables` may have `weekday`, `saturday`, `sunday`, and `holidays`, a list of dates that run Sunday's |
 | `POST /orders/:id/end`, `DELETE /orders/:id` | admin | Ends an order on an earlier `last_day`, or cancels it |
 | `POST /records`, `DELETE /records/:id` | operator | Uploads up to 10,000 records, all or none, or withdraws one. A new record that averages over 100 km/h gets 400 `too_fast` |
-| `POST /challenges` | representative | Challenges a scheduled trip |
+| `POST /challenges` | representative, auditor | Challenges a scheduled trip |
 | `POST /challenges/:id/ruling` | auditor | Settles it as `upheld`, with a list of `false_record_ids` that may be empty, or as `dismissed`, with none |
 | `POST /months/:month/close` | auditor | Closes a month, as described below |
 | `GET /companies`, `/contracts`, `/contracts/:id` | anyone | |

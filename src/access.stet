@@ -67,13 +67,17 @@ pub Operator is verbs.Caller<Text> {
   }
 }
 
-pub check Representative { pub id: Int, pub viewer: Viewer }
+pub check Challenger { pub id: Int, pub viewer: Viewer }
 
-pub Representative is verbs.Caller<Text> {
-  checks = ["representative"]
-  fn admit(take by: SignedIn<Text>, _: (), edit tx: Tx) -> Representative {
-    identity = identify_as(edit tx, by, :representative)
-    Representative { id: identity.id, viewer: Viewer { identity } }
+pub Challenger is verbs.Caller<Text> {
+  checks = ["representative or auditor"]
+  fn admit(take by: SignedIn<Text>, _: (), edit tx: Tx) -> Challenger {
+    identity = identify(edit tx, by)
+    if identity.role is not :representative | :auditor {
+      fail error.forbidden("That's only for the representative and auditor roles.")
+    }
+
+    Challenger { id: identity.id, viewer: Viewer { identity } }
   }
 }
 

@@ -1,4 +1,4 @@
-// Riders' representatives challenge trips that never came, and auditors settle those challenges.
+// Riders' representatives and auditors challenge trips that never came, and auditors settle those.
 import error
 import json { Json }
 import sql { Row }
@@ -7,7 +7,7 @@ import server/db { Page, Tx }
 import server/http { Created }
 import server/owned
 import server/verbs { Verbs }
-import ./access { Auditor, Representative, Viewer }
+import ./access { Auditor, Challenger, Viewer }
 import ./days
 import ./orders { Order }
 import ./pricing
@@ -80,7 +80,7 @@ type Reason = Text where 1 <= it.char_count() <= 5000
 data NewChallenge is Json { order_id: Int, day: Date, scheduled: ClockTime, reason: Reason }
 
 // A trip that has no record can be challenged too, since the operator may still upload one.
-fn file_challenge(filer: Representative, edit tx: Tx, new: NewChallenge) -> Created<Challenge> {
+fn file_challenge(filer: Challenger, edit tx: Tx, new: NewChallenge) -> Created<Challenge> {
   company_id = orders.find(edit tx, filer.viewer, new.order_id).company_id
   turn = access.take_turn(edit tx, company_id, [new.day.year_month()])
 

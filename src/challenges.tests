@@ -101,12 +101,25 @@ test "a challenge is to a trip that was due, and each representative has one" {
   })
 }
 
-test "only representatives challenge, only auditors settle, and other companies see nothing" {
+test "an auditor challenges as a representative does, and any auditor settles that" {
+  with_server(() => {
+    (city, alba) = (new_city(), new_account("alba", "auditor"))
+    _ = send(city.operator, [record("a", "02-01T08:00")])
+    filed = challenge(city.auditor, "08:00")
+    expect filed.status() == 201
+      and filed.int_at("record_id") == 1
+      and filed.int_at("filed_by") == 4
+    expect challenge(city.auditor, "08:00").text_at("code") == "already_challenged"
+    expect rule(if each(true, false) { city.auditor } else { alba }, 1, "upheld", [1]).status()
+      == 200
+    expect city.operator.get(monday).text_at("trips.1.status") == "struck"
+  })
+}
+
+test "no operator or admin challenges, only auditors settle, and other companies see nothing" {
   with_server(() => {
     city = new_city()
-    for other in [admin(), city.operator, city.auditor] {
-      expect challenge(other, "08:00").status() == 403
-    }
+    for other in [admin(), city.operator] { expect challenge(other, "08:00").status() == 403 }
 
     id = challenge(city.representative, "08:00").int_at("id")
     for other in [admin(), city.operator, city.representative] {
