@@ -112,10 +112,11 @@ A closing gets 409 for the first of these that applies.
 | `grace_period` | Operators and representatives have three more service days, until 03:00 local time on the 4th |
 | `open_challenges` | One of its challenges hasn't been settled |
 | `no_orders` | No order covers any of its days |
-| `vehicle_clash` | Two of its records satisfy trips, and have the same vehicle at overlapping times. The error names one such pair |
+| `vehicle_clash` | Two of its records satisfy trips, and have the same vehicle at overlapping times. The error names one such pair, with each one's order, day and scheduled time |
 
 Both uploads of a clash are accepted, since neither company may learn of the other's. Withdrawing or
-striking either record clears it. Leaving at the moment of the other's arrival is no overlap. A clash
+striking either record clears it, so an auditor can do that alone, by challenging its trip and upholding
+that. Leaving at the moment of the other's arrival is no overlap. A clash
 isn't seen across two months, or under different vehicle codes.
 
 NOTES.md has the open questions and the smaller rules.

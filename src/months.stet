@@ -3,7 +3,7 @@ import error
 import json { Json }
 import settings
 import sql { Row }
-import time { YearMonth }
+import time { Date, YearMonth }
 import server/db { Tx }
 import server/http
 import server/verbs { Verbs }
@@ -11,6 +11,7 @@ import ./access { Auditor, Viewer }
 import ./days
 import ./ledger { Ledger, Payment, RouteHour }
 import ./orders { Order }
+import ./pricing
 import ./service_day { CityClock }
 
 pub fn add_routes(edit router: http.Router<Text>) {
@@ -139,10 +140,27 @@ fn refuse_vehicle_clash(edit tx: Tx, auditor: Auditor, paid_ids: [Int]) {
     where is_overlap order by later_id limit 1
     """)
     else return
+  Clash { earlier_id, later_id } = clash
+  earlier = describe_paid_trip(edit tx, auditor.viewer, earlier_id)
+  later = describe_paid_trip(edit tx, auditor.viewer, later_id)
   fail error.conflict(
-    "Records {clash.earlier_id} and {clash.later_id} have one vehicle on two trips at once.",
+    "Records {earlier_id} and {later_id} have one vehicle on two trips at once: {earlier}, and {later}.",
     code: "vehicle_clash",
   )
+}
+
+data RecordDay is Row { id: Int, order_id: Int, day: Date }
+
+// Names the trip that the record satisfies, with all that a challenge to it needs.
+fn describe_paid_trip(edit tx: Tx, viewer: Viewer, record_id: Int) -> error.Sentence {
+  RecordDay { order_id, day, .. } = tx.find<RecordDay>(access.records(viewer), record_id)
+    else panic("a closing keeps its month's records")
+  loaded = days.load_one(edit tx, viewer, orders.find(edit tx, viewer, order_id), day)
+  index = pricing.assess(loaded.route_day)
+      .find_where(outcome => outcome.run is some(run) and loaded.record_ids[run] == record_id)
+    else panic("the record was paid")
+  scheduled = service_day.describe(day, loaded.route_day.trips[index].at)
+  "record {record_id} on order {order_id}'s {scheduled}"
 }
 
 // Counts the service days that have ended, and gives `on_paid` the id of each record that satisfied

@@ -1,5 +1,6 @@
 // A service day runs from 03:00 local time to 03:00 the next morning, so that an evening's last
 // buses belong to it. Times of day are counted from that start.
+import error { Sentence }
 import time { Date, YearMonth }
 
 const starts_at_hour = 3
@@ -30,6 +31,15 @@ pub ClockTime is FromText {
 }
 
 pub fn clock_hour(second: Second) -> time.Hour { (second / 3600 + starts_at_hour) % 24 }
+
+// Writes "08:00 of 2026-12-01" for an error's message, which takes numbers but no text or dates.
+pub fn describe(day: Date, at: Second) -> Sentence {
+  year: Sentence = "{two_digits(day.year / 100)}{two_digits(day.year % 100)}"
+  date: Sentence = "{year}-{two_digits(day.month)}-{two_digits(day.day)}"
+  "{two_digits(clock_hour(at))}:{two_digits(at / 60 % 60)} of {date}"
+}
+
+fn two_digits(number: Int) -> Sentence { "{number / 10}{number % 10}" }
 
 // Brazil has had no daylight saving time since 2019, so an offset is all that a city needs.
 pub data CityClock { utc_offset: Duration } where 1h * -12 <= utc_offset <= 14h

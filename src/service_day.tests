@@ -29,3 +29,7 @@ test "a month ends with its last service day" {
   expect not rio.has_ended(january, moment("2027-02-01T02:59:59-03:00"))
   expect rio.has_ended(january, moment("2027-02-01T03:00:00-03:00"))
 }
+
+test "a message spells a day and a time as a request does" (day: Date, second: Second) {
+  expect error.conflict(describe(day, second)).public_message() == "{ClockTime { second }} of {day}"
+}

@@ -75,6 +75,19 @@ test "a clash is the last reason to refuse a closing, and striking either record
   })
 }
 
+test "a clash names the service day and scheduled time of each trip, and not when its bus left" {
+  with_server(() => {
+    (first, second) = (operator_of("A", "12:00 02:50"), operator_of("B", "12:00"))
+    _ = new_order(2, "C", "2026-12-02", "2026-12-02")
+    _ = send(second, [record("C", "RIO2A18", at("08:04:00") + 24h)])
+    _ = send(first, [record("A", "V1", at("12:00:00"))])
+    _ = send(first, [record("A", "RIO2A18", at("02:53:00") + 24h, 6h)])
+    expect close(new_account("ana", "auditor")).text_at("error")
+      == "Records 3 and 1 have one vehicle on two trips at once: "
+        + "record 3 on order 1's 02:50 of 2026-12-01, and record 1 on order 3's 08:00 of 2026-12-02."
+  })
+}
+
 test "trips of two service days can clash, but not if one leaves as the other arrives" {
   with_server(() => {
     overlap = each(0s, 1us)
