@@ -73,12 +73,13 @@ and `next`, which you pass as `after`. An error has `error`, and a `code` or a `
 | `POST /records`, `DELETE /records/:id` | operator | Uploads up to 10,000 records, all or none, or withdraws one. A new record that averages over 100 km/h gets 400 `too_fast` |
 | `POST /challenges` | representative, auditor | Challenges a scheduled trip |
 | `POST /challenges/:id/ruling` | auditor | Settles it as `upheld`, with a list of `false_record_ids` that may be empty, or as `dismissed`, with none |
+| `POST /excuses` | operator | Asks to be excused for some trips, as described below |
 | `POST /months/:month/close` | auditor | Closes a month, as described below |
 | `GET /companies`, `/contracts`, `/contracts/:id` | anyone | |
 | `GET /orders`, `/orders/:id` | anyone | Filter by `route` |
 | `GET /orders/:id/days/:day` | anyone | Each trip's record, faults and amounts |
 | `GET /records` | anyone | Filter by `order_id`, `day` or `reference` |
-| `GET /challenges`, `/challenges/:id` | anyone | Filter by `status`, `month` or `order_id` |
+| `GET /challenges`, `/challenges/:id`, `/excuses`, `/excuses/:id` | anyone | Filter by `status`, `month` or `order_id` |
 | `GET /months/:month` | anyone | The payments, and the worst `limit` (50) routes and hours. It's a draft until the month is closed |
 | `GET /healthz` | no sign-in | |
 
@@ -100,6 +101,20 @@ Upholding a challenge strikes its trip, and exactly the records that the ruling 
 satisfies no trip, and can't be withdrawn. Each has to be of the challenge's order and day, and to have
 left within the trip's `max_` limits, or the ruling gets 409 `record_out_of_reach` and changes nothing.
 A record that's uploaded after a ruling can satisfy a neighboring trip, so it needs a challenge of its own.
+
+## Excuses
+
+An operator sends an `order_id`, a `reason` and four bounds: `first_day`, `last_day`, `from` and `through`.
+The excuse covers the trips scheduled between those clock times, both included, on each of those service
+days. Times go in service-day order, from 03:00 to 02:59. It gets the first of these refusals that applies.
+
+| Refusal | Why |
+|-|-|
+| 400 | The days span two months, or either pair is reversed |
+| 404 | The order isn't the company's, a day is outside it, or no trip is covered |
+| 409 `month_closed` | Its month is closed |
+| 409 `not_due` | A covered trip is too recent to be challenged |
+| 409 `already_asked` | Another excuse asked for one of its trips, whatever was ruled |
 
 ## Closing a month
 

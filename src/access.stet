@@ -57,13 +57,14 @@ pub Viewer is verbs.Caller<Text> {
   }
 }
 
-pub check Operator { pub company_id: Int }
+pub check Operator { pub id: Int, pub company_id: Int, pub viewer: Viewer }
 
 pub Operator is verbs.Caller<Text> {
   checks = ["operator"]
   fn admit(take by: SignedIn<Text>, _: (), edit tx: Tx) -> Operator {
     identity = identify_as(edit tx, by, :operator)
-    Operator { company_id: identity.company_id else panic("an operator has a company") }
+    company_id = identity.company_id else panic("an operator has a company")
+    Operator { id: identity.id, company_id, viewer: Viewer { identity } }
   }
 }
 
@@ -139,7 +140,7 @@ pub fn begin_closing(edit tx: Tx, _: Auditor, month: YearMonth) -> Closing {
 // database.stet take the same locks.
 fn month_lock(month: YearMonth) -> Int { month.month }
 
-fn refuse_closed(edit tx: Tx, months: [YearMonth]) {
+pub fn refuse_closed(edit tx: Tx, months: [YearMonth]) {
   if not closed_among(edit tx, months).is_empty() { fail month_closed() }
 }
 
@@ -235,6 +236,15 @@ pub fn false_records_in(turn: Turn) -> sql.Rows<FalseRecords> {
 
 pub fn false_records_to_add(_: Auditor, _: Turn) -> sql.Writable<FalseRecords, sql.Everyone> {
   FalseRecords.rows()
+}
+
+pub type Excuses {}
+Excuses is tables.Shared { name = "excuse" }
+
+pub fn excuses(viewer: Viewer) -> sql.Rows<Excuses> { seen_by(viewer, Excuses.rows()) }
+
+pub fn excuses_in(turn: Turn) -> sql.Writable<Excuses, sql.Everyone> {
+  Excuses.rows().where("company_id = {turn.company_id}")
 }
 
 pub type ClosedMonths {}

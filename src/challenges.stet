@@ -75,7 +75,7 @@ fn show_challenge(viewer: Viewer, edit tx: Tx, id: Int) -> Challenge {
   error.found(tx.find<Challenge>(seen_by(viewer), id))
 }
 
-type Reason = Text where 1 <= it.char_count() <= 5000
+pub type Reason = Text where 1 <= it.char_count() <= 5000
 
 data NewChallenge is Json { order_id: Int, day: Date, scheduled: ClockTime, reason: Reason }
 

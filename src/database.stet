@@ -240,6 +240,28 @@ pub Migrations is db.Schema {
           utc_offset_hours integer not null)
         """,
     ),
+
+    // An older build would fine the trips that are excused.
+    db.step(
+      "create_excuse",
+      """
+        create table excuse (
+          id bigserial primary key,
+          company_id bigint not null,
+          order_id bigint not null,
+          first_day date not null,
+          last_day date not null check (last_day >= first_day),
+          from_time text not null,
+          through_time text not null,
+          reason text not null,
+          filed_by bigint not null references account,
+          filed_at timestamptz not null default now(),
+          status text not null default 'open',
+          foreign key (company_id, order_id) references service_order (company_id, id),
+          check (date_trunc('month', first_day::timestamp) = date_trunc('month', last_day::timestamp)));
+        create index excuse_by_day on excuse (order_id, last_day)
+        """,
+    ).block_rollback(),
   ]
 }
 

@@ -1,6 +1,8 @@
 import keys
 import server/scenarios { wait }
 import ./main { with_server }
+import ./one_day
+import ./sample_days
 import ./scenes {
   new_city, new_company, new_operator, new_order, record, send, set_clock, test_keys,
 }
@@ -51,4 +53,14 @@ test "a trip isn't called missing while its bus could still come" {
     wait(10m)
     expect city.auditor.get(today).int_at("trips.size") == 1
   })
+}
+
+test "an 08:00 trip isn't due at 08:15:00, and is a moment later" {
+  with settings.Given = settings.give(CityClock { utc_offset: 1h * -3 }) {
+    date = Date { year: 2026, month: 12, day: 2 }
+    loaded = LoadedDay { date, route_day: sample_days.day_of("08:00", []), record_ids: [] }
+    later = each(0s, 1us)
+    Clock.now.answer_next(one_day.at("08:15:00") + 24h + later)
+    expect loaded.is_due(loaded.route_day.trips[0]) == (later > 0s)
+  }
 }

@@ -16,6 +16,7 @@ import ./contracts
 import ./corrections
 import ./database
 import ./days
+import ./excuses
 import ./months
 import ./orders
 import ./records
@@ -32,6 +33,7 @@ fn add_routes(edit router: http.Router<Text>) {
   records.add_routes(edit router)
   days.add_routes(edit router)
   challenges.add_routes(edit router)
+  excuses.add_routes(edit router)
   months.add_routes(edit router)
   corrections.add_routes(edit router)
   router.health("/healthz", () => true)

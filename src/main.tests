@@ -8,8 +8,8 @@ import server/scenarios { TestClient }
 import server/test_db
 import server/two_worlds
 import ./scenes {
-  City, admin, challenge, new_account, new_city, new_company, new_contract, new_operator, new_order,
-  order_json, record, rule, send, set_clock, test_keys,
+  City, admin, ask, challenge, new_account, new_city, new_company, new_contract, new_operator,
+  new_order, order_json, record, rule, send, set_clock, test_keys,
 }
 
 with scenarios
@@ -47,6 +47,7 @@ fn set_up_company(name: Str) -> Customer {
   _ = send(operator, [record("{name}3", "02-02T08:00", route: route)])
   _ = operator.delete("/records/{operator.get("/records?reference={name}3").int_at("items.0.id")}")
   _ = challenge(representative, "08:00", order_id: order_id)
+  _ = ask(operator, "07:00 09:00", order_id: order_id)
   _ = operator.get("/orders/{order_id}/days/2027-02-01")
   _ = operator.get("/months/2027-02")
   _ = admin().delete("/orders/{new_order(contract_id, "{route}-X")}")
@@ -79,6 +80,7 @@ fn settle_a_month(
   _ = send(operator, [record("old", "12-01T08:00", route: route).replace("2027-", "{year}-")])
   filed = challenge(representative, "08:00", day, order_id)
   _ = rule(auditor, filed.int_at("id"), "upheld", [filed.int_at("record_id")])
+  _ = ask(operator, "12:00 12:00", day, order_id)
   _ = auditor.post("/months/{year}-12/close", "")
 }
 

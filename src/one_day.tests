@@ -1,13 +1,19 @@
-// Steps for scenes whose routes are 10 km long, and are ordered for 2026-12-01 alone.
+// Steps for scenes whose routes are 10 km long, and are by default ordered for 2026-12-01 alone.
 import json
 import time
 import server/scenarios { Reply, TestClient }
 import ./scenes { admin }
 
-pub fn order(contract_id: Int, route: Str, departures: Str) -> Int {
+pub fn order(
+  contract_id: Int,
+  route: Str,
+  departures: Str,
+  first_day: Str = "2026-12-01",
+  last_day: Str = "2026-12-01",
+) -> Int {
   body = """
     \{"contract_id": {contract_id}, "route": "{route}", "route_meters": 10000,
-    "first_day": "2026-12-01", "last_day": "2026-12-01", "timetables": \{"weekday": \{
+    "first_day": "{first_day}", "last_day": "{last_day}", "timetables": \{"weekday": \{
       "departures": [{departures.words().map(clock => json.quote(clock)).join(",")}],
       "rush_hours": [\{"from": "07:00", "until": "09:00"}]}}}
     """

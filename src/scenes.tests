@@ -121,6 +121,23 @@ pub fn challenge(
   client.post("/challenges", trip.put("reason", "It never came.").finish())
 }
 
+// `days` is a day, or the first and the last. `times` has from and through, as in "08:00 09:00".
+pub fn bounds(days: Str, times: Str) -> Text {
+  (first, last) = days.cut(' ')
+  (from, through) = times.cut(' ')
+  json.object()
+    .put("first_day", first)
+    .put("last_day", last else first)
+    .put("from", from)
+    .put("through", through else panic("there are two times"))
+    .finish()
+}
+
+pub fn ask(client: TestClient, times: Str, days: Str = "2027-02-01", order_id: Int = 1) -> Reply {
+  rest = bounds(days, times).trim_prefix("\{")
+  client.post("/excuses", "\{\"order_id\":{order_id},\"reason\":\"A flood.\",{rest}")
+}
+
 pub fn rule(client: TestClient, id: Int, status: Str, false_ids: [Int] = []) -> Reply {
   body = json.object().put("status", status).put("ruling", "Checked the cameras.")
   client.post("/challenges/{id}/ruling", body.put("false_record_ids", false_ids).finish())

@@ -1,0 +1,43 @@
+// Which trips an excuse asks for, or a grant covers.
+import json { Json }
+import sql { Row }
+import time { Date }
+import ./service_day { ClockTime, Second }
+import ./timetables { Timetables }
+
+// The same stretch of each of some service days. All four ends are included.
+pub data Bounds { first_day: Date, last_day: Date, from: ClockTime, through: ClockTime }
+  where first_day <= last_day, "last_day can't be before first_day",
+    from.second <= through.second,
+    "through can't be before from, in a service day that runs from 03:00 to 02:59"
+
+pub Bounds is Json
+
+pub Bounds is Row {
+  from as "from_time"
+  through as "through_time"
+}
+
+pub fn Bounds.covers(self, day: Date, at: Second) -> Bool {
+  @first_day <= day <= @last_day and @from.second <= at <= @through.second
+}
+
+pub fn Bounds.overlap(self, other: Bounds) -> Bounds? {
+  (first_day, last_day) = (max(@first_day, other.first_day), min(@last_day, other.last_day))
+  from = ClockTime { second: max(@from.second, other.from.second) }
+  through = ClockTime { second: min(@through.second, other.through.second) }
+  if first_day > last_day or from.second > through.second { return none }
+  Bounds { first_day, last_day, from, through }
+}
+
+// Returns the day and the time of each scheduled trip that's covered.
+pub fn Bounds.trips_in(self, ordered: Timetables) -> List<(Date, Second)> {
+  var trips = List<(Date, Second)>()
+  for day in @first_day.through(@last_day) {
+    for at in ordered.on(day).departures {
+      if @covers(day, at.second) { trips.push((day, at.second)) }
+    }
+  }
+
+  trips
+}

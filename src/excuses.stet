@@ -1,0 +1,117 @@
+// A company asks to be excused for some trips, as for a flood, and an auditor grants or refuses
+// that.
+import error
+import format { Flat }
+import json { Json }
+import sql { Row }
+import time { YearMonth }
+import server/db { Page, Tx }
+import server/http { Created }
+import server/owned
+import server/row
+import server/verbs { Verbs }
+import ./access { Operator, Turn, Viewer }
+import ./bounds { Bounds }
+import ./challenges { Reason }
+import ./days
+import ./orders { Order }
+import ./route_day { Trip }
+
+pub fn add_routes(edit router: http.Router<Text>) {
+  router.query("GET /excuses", list_excuses)
+  router.query("GET /excuses/:id", show_excuse)
+  router.change("POST /excuses", file_excuse)
+}
+
+type Status = open | granted | refused
+Status is Row
+
+data Excuse is Json, Row {
+  id: Int,
+  company_id: Int,
+  order_id: Int,
+  asked: Flat<Bounds>,
+  reason: Text,
+  filed_by: Int,
+  filed_at: Moment,
+  status: Status,
+}
+
+data Filter is http.Query {
+  status: Status? = none,
+  month: YearMonth? = none,
+  order_id: Int? = none,
+}
+
+fn list_excuses(
+  viewer: Viewer,
+  edit tx: Tx,
+  filter: Filter,
+  paging: owned.Wanted<200>,
+) -> Page<Excuse> {
+  var rows = access.excuses(viewer)
+  if filter.status is some(status) { rows = rows.where("status = {status}") }
+  if filter.order_id is some(order_id) { rows = rows.where("order_id = {order_id}") }
+  if filter.month is some(month) {
+    rows = rows.where("first_day between {month.first_day()} and {month.last_day()}")
+  }
+
+  tx.page<Excuse>(rows, "id", paging.page())
+}
+
+fn show_excuse(viewer: Viewer, edit tx: Tx, id: Int) -> Excuse {
+  error.found(tx.find<Excuse>(access.excuses(viewer), id))
+}
+
+// ## Asking
+
+data NewExcuse { order_id: Int, asked: Flat<Bounds>, reason: Reason }
+  where asked.value.first_day.year_month() == asked.value.last_day.year_month(),
+    "first_day and last_day must be in one month"
+
+NewExcuse is Json
+
+fn file_excuse(filer: Operator, edit tx: Tx, new: NewExcuse) -> Created<Excuse> {
+  asked = new.asked.value
+  month = asked.first_day.year_month()
+
+  // A 404 comes before month_closed.
+  turn = access.take_turn_even_if_closed(edit tx, filer.company_id, [month])
+  order = orders.find(edit tx, filer.viewer, new.order_id)
+  if asked.first_day < order.first_day or asked.last_day > order.last_day {
+    fail error.not_found("The order doesn't cover all of those days.")
+  }
+
+  (day, at) = asked.trips_in(order.timetables.value).max()
+    else fail error.not_found("No trip was scheduled at those times.")
+  access.refuse_closed(edit tx, [month])
+  if not days.load_one(edit tx, filer.viewer, order, day).is_due(Trip { at }) {
+    fail error.conflict("A bus could still come for the last of those trips.", code: "not_due")
+  }
+
+  refuse_already_asked(edit tx, turn, order, asked)
+  Created(row.required(tx.execute_one<Excuse>("""
+    insert into {access.excuses_in(turn)}
+      (company_id, order_id, first_day, last_day, from_time, through_time, reason, filed_by)
+    values ({turn.company_id}, {order.id}, {asked.first_day}, {asked.last_day},
+      {asked.from}, {asked.through}, {new.reason}, {filer.id})
+    returning *
+    """)))
+}
+
+data Request is Row { id: Int, asked: Bounds }
+
+// Two excuses may overlap where no trip is scheduled.
+fn refuse_already_asked(edit tx: Tx, turn: Turn, order: Order, asked: Bounds) {
+  others = tx.all<Request>("""
+    select id, first_day, last_day, from_time, through_time from {access.excuses_in(turn)}
+    where order_id = {order.id} and first_day <= {asked.last_day} and last_day >= {asked.first_day}
+    order by id
+    """)
+  for other in others {
+    if other.asked.overlap(asked) is some(both)
+        and not both.trips_in(order.timetables.value).is_empty() {
+      fail error.conflict("Excuse {other.id} asked for one of those trips.", code: "already_asked")
+    }
+  }
+}

@@ -1,0 +1,148 @@
+import keys
+import tasks
+import server/scenarios { Reply }
+import ./main { with_server }
+import ./one_day
+import ./scenes { admin, ask, new_city, new_company, new_operator, new_order, set_clock, test_keys }
+
+with scenarios
+with Keys, keys.KeyChecks = test_keys()
+
+// Returns the code of a 409, or else the status.
+fn answer(reply: Reply) -> Text {
+  if reply.status() == 409 { reply.text_at("code") } else { "{reply.status()}" }
+}
+
+// ## Asking
+
+test "an excuse shows what was asked, by whom and when" {
+  with_server(() => {
+    city = new_city()
+    filed = ask(city.operator, "23:00 00:30", "2027-02-01 2027-02-02")
+    expect filed.status() == 201 and filed.text_at("filed_at").starts_with("2027-03-04T09:00")
+    expect filed.body
+      == `{"id":1,"company_id":1,"order_id":1,"first_day":"2027-02-01","last_day":"2027-02-02",`
+        + `"from":"23:00","through":"00:30","reason":"A flood.","filed_by":2,`
+        + `"filed_at":`
+        + filed.json_at("filed_at")
+        + `,"status":"open"}`
+    for reader in [admin(), city.operator, city.representative, city.auditor] {
+      expect reader.get("/excuses/1").body == filed.body
+      expect reader.get("/excuses").json_at("items") == "[{filed.body}]"
+    }
+  })
+}
+
+test "an excuse is for trips of its order that were due, in one month" {
+  with_server(() => {
+    olga = new_city().operator
+    order = one_day.order(1, "A", "08:00", "2026-11-30", "2026-12-02")
+    expect answer(ask(olga, "08:00 08:00", "2026-11-30 2026-12-01", order)) == "400"
+    expect answer(ask(olga, "08:00 08:00", "2026-12-02 2026-12-01", order)) == "400"
+    expect answer(ask(olga, "08:00 08:00", "2025-12-01 2026-12-01", order)) == "400"
+    expect answer(ask(olga, "01:00 23:00", "2026-12-01", order)) == "400"
+    expect answer(ask(olga, "08:00 08:00", "2026-12-02 2026-12-03", order)) == "404"
+    expect answer(ask(olga, "08:00 08:00", "2026-11-29 2026-11-30", order)) == "404"
+    expect answer(ask(olga, "08:01 12:00", "2026-12-01", order)) == "404"
+
+    // A scene's clock runs on during a request, so days.tests tries 08:15:00 exactly.
+    set_clock("2026-12-02T08:14:59.800-03:00")
+    expect answer(ask(olga, "08:00 08:00", "2026-12-01 2026-12-02", order)) == "not_due"
+    set_clock("2026-12-02T08:15:01-03:00")
+    expect answer(ask(olga, "08:00 08:00", "2026-12-01 2026-12-02", order)) == "201"
+  })
+}
+
+test "an excuse needs each of its fields, and takes no other" {
+  with_server(() => {
+    olga = new_city().operator
+    body = `{"order_id":1,"first_day":"2027-02-01","last_day":"2027-02-01",`
+      + `"from":"08:00","through":"09:00","reason":"A flood."}`
+    for (part, other) in [
+      ("A flood.", ""),
+      ("A flood.", "ã".repeat(5001)),
+      (`"from":"08:00",`, ""),
+      ("09:00", "24:00"),
+      (`"reason"`, `"status":"granted","reason"`),
+    ] {
+      expect olga.post("/excuses", body.replace(part, other)).status() == 400
+    }
+
+    expect olga.post("/excuses", body.replace("A flood.", "ã".repeat(5000))).status() == 201
+  })
+}
+
+test "it's the trips that can't be asked for twice or too soon, and not the bounds around them" {
+  with_server(() => {
+    olga = new_city().operator
+
+    // It has no trips at the weekend, which is the 5th and the 6th.
+    order = one_day.order(1, "A", "12:00 08:00 01:00", "2026-12-04", "2026-12-13")
+    set_clock("2026-12-12T01:15:01-03:00")
+    expect [
+      ("03:00 11:59", "2026-12-04 2026-12-06"),
+      ("08:01 02:59", "2026-12-04"),
+      ("03:00 02:59", "2026-12-05 2026-12-13"),
+      ("03:00 02:59", "2026-12-05 2026-12-06"),
+      ("01:00 01:00", "2026-12-11"),
+      ("07:00 08:00", "2026-12-04 2026-12-05"),
+    ]
+        .map(((times, days)) => answer(ask(olga, times, days, order)))
+        .join(" ")
+      == "201 201 201 404 already_asked already_asked"
+    other = one_day.order(1, "B", "01:01 08:00", "2026-12-11", "2026-12-11")
+    expect answer(ask(olga, "08:00 08:00", "2026-12-11", other)) == "201"
+    expect answer(ask(olga, "03:00 02:59", "2026-12-11", other)) == "not_due"
+  })
+}
+
+test "a closed month is refused after a 400 or a 404, and before a trip that isn't due" {
+  with_server(() => {
+    city = new_city()
+    expect city.auditor.post("/months/2027-02/close", "").status() == 200
+    set_clock("2027-02-01T06:00:00-03:00")
+    expect ["09:00 08:00", "09:00 10:00", "08:00 09:00"]
+        .map(times => answer(ask(city.operator, times)))
+        .join(" ")
+      == "400 404 month_closed"
+  })
+}
+
+test "excuses are filtered and paged as challenges are" {
+  with_server(() => {
+    olga = new_city().operator
+    order = new_order(1, "475", "2027-01-29", "2027-02-01")
+    _ = ask(olga, "08:00 08:00")
+    _ = ask(olga, "08:00 08:00", "2027-01-29 2027-01-31", order)
+    _ = ask(olga, "08:00 08:00", "2027-02-01", order)
+    expect [
+      "status=open", "status=granted", "month=2027-01", "order_id=2", "order_id=2&month=2027-02",
+    ].map(query => olga.get("/excuses?{query}").int_at("items.size")) == [3, 0, 1, 2, 1]
+    next = olga.get("/excuses?limit=2").text_at("next")
+    expect olga.get("/excuses?after={next}").int_at("items.0.id") == 3
+  })
+}
+
+test "only its company's operators ask, and other companies see nothing" {
+  with_server(() => {
+    (city, otto) = (new_city(), new_operator("otto", new_company("Pégaso")))
+    expect ask(city.operator, "08:00 08:00").status() == 201
+    expect otto.get("/excuses").json_at("items") == "[]" and otto.get("/excuses/1").status() == 404
+    expect ask(otto, "08:00 08:00").status() == 404
+    for other in [admin(), city.representative, city.auditor] {
+      expect ask(other, "12:00 12:00").status() == 403
+    }
+  })
+}
+
+test "when two operators ask for one trip at once, one excuse is saved" {
+  set_time_limit(120s)
+  with_server(() => {
+    operators = [new_city().operator, new_operator("oscar", 1)]
+    answers = simulate(only: [], () => tasks.map_index(2, i => {
+      answer(ask(operators[i], ["07:30 08:00", "08:00 12:00"][i]))
+    }))
+
+    expect answers.sorted().join(" ") == "201 already_asked"
+  })
+}
