@@ -74,6 +74,7 @@ and `next`, which you pass as `after`. An error has `error`, and a `code` or a `
 | `POST /challenges` | representative, auditor | Challenges a scheduled trip |
 | `POST /challenges/:id/ruling` | auditor | Settles it as `upheld`, with a list of `false_record_ids` that may be empty, or as `dismissed`, with none |
 | `POST /excuses` | operator | Asks to be excused for some trips, as described below |
+| `POST /excuses/:id/ruling` | auditor | Settles it as `granted` or `refused`, with a `ruling` |
 | `POST /months/:month/close` | auditor | Closes a month, as described below |
 | `GET /companies`, `/contracts`, `/contracts/:id` | anyone | |
 | `GET /orders`, `/orders/:id` | anyone | Filter by `route` |
@@ -115,6 +116,10 @@ days. Times go in service-day order, from 03:00 to 02:59. It gets the first of t
 | 409 `month_closed` | Its month is closed |
 | 409 `not_due` | A covered trip is too recent to be challenged |
 | 409 `already_asked` | Another excuse asked for one of its trips, whatever was ruled |
+
+A grant may give `granted`, an object with all four bounds, to cover less. Every grant shows `granted`, which
+defaults to what was asked. A bound outside the request gets 409 `beyond_request`. Reversed bounds, or any
+on a refusal, get 400. Ruling on a settled excuse, or withdrawing it, gets 409 `already_settled`.
 
 ## Closing a month
 

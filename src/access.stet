@@ -247,6 +247,10 @@ pub fn excuses_in(turn: Turn) -> sql.Writable<Excuses, sql.Everyone> {
   Excuses.rows().where("company_id = {turn.company_id}")
 }
 
+pub fn excuses_to_settle(_: Auditor, turn: Turn) -> sql.Writable<Excuses, sql.Everyone> {
+  excuses_in(turn)
+}
+
 pub type ClosedMonths {}
 ClosedMonths is tables.Shared { name = "closed_month" }
 

@@ -11,7 +11,7 @@ pub data Bounds { first_day: Date, last_day: Date, from: ClockTime, through: Clo
     from.second <= through.second,
     "through can't be before from, in a service day that runs from 03:00 to 02:59"
 
-pub Bounds is Json
+pub Bounds is Json { is_saved = true }
 
 pub Bounds is Row {
   from as "from_time"
@@ -20,6 +20,10 @@ pub Bounds is Row {
 
 pub fn Bounds.covers(self, day: Date, at: Second) -> Bool {
   @first_day <= day <= @last_day and @from.second <= at <= @through.second
+}
+
+pub fn Bounds.includes(self, other: Bounds) -> Bool {
+  @covers(other.first_day, other.from.second) and @covers(other.last_day, other.through.second)
 }
 
 pub fn Bounds.overlap(self, other: Bounds) -> Bounds? {

@@ -262,6 +262,20 @@ pub Migrations is db.Schema {
         create index excuse_by_day on excuse (order_id, last_day)
         """,
     ).block_rollback(),
+    db.step(
+      "add_excuse_ruling",
+      """
+        alter table excuse
+          add column granted jsonb,
+          add column ruling text,
+          add column settled_by bigint references account,
+          add column settled_at timestamptz,
+          add check ((status = 'open') = (settled_by is null)),
+          add check ((status = 'granted') = (granted is not null))
+        """,
+    ),
+    db_rules.on_update("excuse_ruling_is_final", "excuse", "old.status = 'open'"),
+    db_rules.on_delete("settled_excuse_is_kept", "excuse", "old.status = 'open'"),
   ]
 }
 

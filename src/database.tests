@@ -7,7 +7,9 @@ import server/db { Db }
 import server/scenarios
 import server/test_db
 import ./main { with_server }
-import ./scenes { City, challenge, new_city, new_company, new_order, record, rule, send, test_keys }
+import ./scenes {
+  City, ask, challenge, decide, new_city, new_company, new_order, record, rule, send, test_keys,
+}
 
 with scenarios
 with Keys, keys.KeyChecks = test_keys()
@@ -79,6 +81,19 @@ test "the database refuses to rewrite what's final" {
     expect attempt("update route_hour set missing = 0") == rule_broken
     expect attempt("delete from route_hour") == rule_broken
     expect attempt("update company set name = 'Nova Real'") == "1"
+  })
+}
+
+test "no statement rewrites or deletes a settled excuse" {
+  with_server(() => {
+    city = city_in_february()
+    _ = decide(
+      city.auditor,
+      ask(city.operator, "08:00 08:00").int_at("id"),
+      each("granted", "refused"),
+    )
+    expect attempt("update excuse set through_time = '12:00'") == rule_broken
+    expect attempt("delete from excuse") == rule_broken
   })
 }
 

@@ -2,7 +2,7 @@
 // that.
 import error
 import format { Flat }
-import json { Json }
+import json { AsText, Json }
 import sql { Row }
 import time { YearMonth }
 import server/db { Page, Tx }
@@ -10,7 +10,7 @@ import server/http { Created }
 import server/owned
 import server/row
 import server/verbs { Verbs }
-import ./access { Operator, Turn, Viewer }
+import ./access { Auditor, Operator, Turn, Viewer }
 import ./bounds { Bounds }
 import ./challenges { Reason }
 import ./days
@@ -21,6 +21,7 @@ pub fn add_routes(edit router: http.Router<Text>) {
   router.query("GET /excuses", list_excuses)
   router.query("GET /excuses/:id", show_excuse)
   router.change("POST /excuses", file_excuse)
+  router.change("POST /excuses/:id/ruling", settle)
 }
 
 type Status = open | granted | refused
@@ -35,6 +36,10 @@ data Excuse is Json, Row {
   filed_by: Int,
   filed_at: Moment,
   status: Status,
+  granted: AsText<Bounds>?,
+  ruling: Text?,
+  settled_by: Int?,
+  settled_at: Moment?,
 }
 
 data Filter is http.Query {
@@ -114,4 +119,44 @@ fn refuse_already_asked(edit tx: Tx, turn: Turn, order: Order, asked: Bounds) {
       fail error.conflict("Excuse {other.id} asked for one of those trips.", code: "already_asked")
     }
   }
+}
+
+// ## Settling
+
+type Verdict = granted | refused
+Verdict is Row
+
+data Ruling { status: Verdict, ruling: Reason, granted: Bounds? }
+  where status == :granted or granted is none, "a refusal can't have any granted bounds"
+
+Ruling is Json
+
+fn settle(auditor: Auditor, edit tx: Tx, id: Int, given: Ruling) -> Excuse {
+  (turn, excuse) = take_turn_while_open(edit tx, auditor.viewer, id)
+  bounds = given.granted else excuse.asked.value
+  if not excuse.asked.value.includes(bounds) {
+    fail error.conflict("A grant can't go beyond what was asked.", code: "beyond_request")
+  }
+
+  granted: AsText<Bounds>? = if given.status == :granted { AsText(bounds) } else { none }
+  row.required(tx.execute_one<Excuse>("""
+    update {access.excuses_to_settle(auditor, turn)}
+    set status = {given.status}, granted = {granted}, ruling = {given.ruling},
+      settled_by = {auditor.id}, settled_at = now()
+    where id = {id} returning *
+    """))
+}
+
+// A closed month has only settled excuses, which are refused as such.
+fn take_turn_while_open(edit tx: Tx, viewer: Viewer, id: Int) -> (Turn, Excuse) {
+  Excuse { company_id, asked, .. } = show_excuse(viewer, edit tx, id)
+  turn = access.take_turn_even_if_closed(edit tx, company_id, [asked.value.first_day.year_month()])
+
+  // It may have been settled or withdrawn during the wait for the turn.
+  excuse = show_excuse(viewer, edit tx, id)
+  if excuse.status != :open {
+    fail error.conflict("That excuse has been settled.", code: "already_settled")
+  }
+
+  (turn, excuse)
 }

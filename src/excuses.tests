@@ -3,7 +3,10 @@ import tasks
 import server/scenarios { Reply }
 import ./main { with_server }
 import ./one_day
-import ./scenes { admin, ask, new_city, new_company, new_operator, new_order, set_clock, test_keys }
+import ./scenes {
+  admin, ask, bounds, decide, new_account, new_city, new_company, new_operator, new_order,
+  set_clock, test_keys,
+}
 
 with scenarios
 with Keys, keys.KeyChecks = test_keys()
@@ -144,5 +147,103 @@ test "when two operators ask for one trip at once, one excuse is saved" {
     }))
 
     expect answers.sorted().join(" ") == "201 already_asked"
+  })
+}
+
+// ## Settling
+
+test "a ruling shows who settled and when, and a grant shows its bounds" {
+  with_server(() => {
+    city = new_city()
+    for times in ["07:00 07:45", "08:00 09:00", "12:00 13:00"] { _ = ask(city.operator, times) }
+    narrow = bounds("2027-02-01", "08:30 08:45")
+    rulings = [
+      decide(city.auditor, 1, "granted"),
+      decide(city.auditor, 2, "granted", narrow),
+      decide(city.auditor, 3, "refused"),
+    ]
+    expect rulings.map(reply => reply.text_at("status")).join(" ") == "granted granted refused"
+    expect rulings[0].json_at("granted") == bounds("2027-02-01", "07:00 07:45")
+    expect rulings[1].json_at("granted") == narrow and rulings[1].text_at("from") == "08:00"
+    expect not rulings[2].contains("granted")
+    for index, reply in rulings {
+      expect reply.status() == 200 and reply.text_at("ruling") == "Checked the news."
+      expect reply.int_at("settled_by") == 4
+        and reply.text_at("settled_at").starts_with("2027-03-04")
+      expect city.operator.get("/excuses/{index + 1}").body == reply.body
+    }
+
+    expect city.operator.get("/excuses?status=refused").int_at("items.0.id") == 3
+  })
+}
+
+test "a grant stays within the request, and a refused ruling changes nothing" {
+  with_server(() => {
+    city = new_city()
+    order = one_day.order(1, "A", "08:00 23:30 01:00", "2026-11-30", "2026-12-04")
+    filed = ask(city.operator, "23:00 02:00", "2026-12-01 2026-12-03", order)
+    for (days, times, expected) in [
+      ("2026-12-01 2026-12-03", "22:59 02:00", "beyond_request"),
+      ("2026-12-01 2026-12-03", "23:00 02:01", "beyond_request"),
+      ("2026-11-30 2026-12-03", "23:00 02:00", "beyond_request"),
+      ("2026-12-01 2026-12-04", "23:00 02:00", "beyond_request"),
+      ("2026-12-03 2026-12-01", "23:00 02:00", "400"),
+      ("2026-12-01 2026-12-03", "01:00 23:30", "400"),
+    ] {
+      expect answer(decide(city.auditor, 1, "granted", bounds(days, times))) == expected
+    }
+
+    for refused in [
+      decide(city.auditor, 1, "refused", bounds("2026-12-01", "23:00 02:00")),
+      decide(city.auditor, 1, "granted", `{"from":"23:00","through":"02:00"}`),
+      decide(city.auditor, 1, "open"),
+      city.auditor.post("/excuses/1/ruling", `{"status":"granted"}`),
+    ] {
+      expect refused.status() == 400
+    }
+
+    expect city.auditor.get("/excuses/1").body == filed.body
+  })
+}
+
+test "only an auditor rules, once, and the trips stay asked for whatever was ruled" {
+  with_server(() => {
+    city = new_city()
+    _ = ask(city.operator, "08:00 12:00")
+    for other in [admin(), city.operator, city.representative] {
+      expect decide(other, 1, "granted").status() == 403
+    }
+
+    expect decide(city.auditor, 9, "granted").status() == 404
+    ruled = decide(city.auditor, 1, each("granted", "refused"))
+    expect answer(ask(city.operator, "12:00 12:00")) == "already_asked"
+    if each(true, false) {
+      expect city.auditor.post("/months/2027-02/close", "").status() == 200
+    }
+
+    for again in [
+      decide(city.auditor, 1, "refused"),
+      decide(city.auditor, 1, "granted", bounds("2027-02-01", "07:00 12:00")),
+    ] {
+      expect answer(again) == "already_settled"
+    }
+
+    expect city.operator.get("/excuses/1").body == ruled.body
+  })
+}
+
+test "when two auditors rule on an excuse at once, one ruling stands" {
+  set_time_limit(120s)
+  with_server(() => {
+    city = new_city()
+    auditors = [copy city.auditor, new_account("alba", "auditor")]
+    _ = ask(city.operator, "08:00 08:00")
+    replies = simulate(only: [], () => tasks.map_index(2, i => {
+      decide(auditors[i], 1, ["granted", "refused"][i])
+    }))
+
+    expect replies.map(reply => answer(reply)).sorted().join(" ") == "200 already_settled"
+    saved = city.operator.get("/excuses/1")
+    expect replies.any(reply => reply.body == saved.body)
   })
 }

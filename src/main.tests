@@ -8,8 +8,8 @@ import server/scenarios { TestClient }
 import server/test_db
 import server/two_worlds
 import ./scenes {
-  City, admin, ask, challenge, new_account, new_city, new_company, new_contract, new_operator,
-  new_order, order_json, record, rule, send, set_clock, test_keys,
+  City, admin, ask, bounds, challenge, decide, new_account, new_city, new_company, new_contract,
+  new_operator, new_order, order_json, record, rule, send, set_clock, test_keys,
 }
 
 with scenarios
@@ -62,6 +62,7 @@ fn set_up_company(name: Str) -> Customer {
       "POST /orders/*",
       "DELETE /orders/:id",
       "POST /challenges/*",
+      "POST /excuses/:id/ruling",
       "POST /months/:month/close",
     ],
   }
@@ -80,7 +81,8 @@ fn settle_a_month(
   _ = send(operator, [record("old", "12-01T08:00", route: route).replace("2027-", "{year}-")])
   filed = challenge(representative, "08:00", day, order_id)
   _ = rule(auditor, filed.int_at("id"), "upheld", [filed.int_at("record_id")])
-  _ = ask(operator, "12:00 12:00", day, order_id)
+  excuse_id = ask(operator, "08:00 12:00", day, order_id).int_at("id")
+  _ = decide(auditor, excuse_id, "granted", bounds(day, "12:00 12:00"))
   _ = auditor.post("/months/{year}-12/close", "")
 }
 

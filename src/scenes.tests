@@ -138,6 +138,15 @@ pub fn ask(client: TestClient, times: Str, days: Str = "2027-02-01", order_id: I
   client.post("/excuses", "\{\"order_id\":{order_id},\"reason\":\"A flood.\",{rest}")
 }
 
+// `granted` is from `bounds`.
+pub fn decide(client: TestClient, id: Int, status: Str, granted: Str? = none) -> Reply {
+  more = if granted is some(object) { ",\"granted\":{object}" } else { "" }
+  client.post(
+    "/excuses/{id}/ruling",
+    "\{\"status\":\"{status}\",\"ruling\":\"Checked the news.\"{more}}",
+  )
+}
+
 pub fn rule(client: TestClient, id: Int, status: Str, false_ids: [Int] = []) -> Reply {
   body = json.object().put("status", status).put("ruling", "Checked the cameras.")
   client.post("/challenges/{id}/ruling", body.put("false_record_ids", false_ids).finish())
