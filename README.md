@@ -73,7 +73,7 @@ and `next`, which you pass as `after`. An error has `error`, and a `code` or a `
 | `POST /records`, `DELETE /records/:id` | operator | Uploads up to 10,000 records, all or none, or withdraws one. A new record that averages over 100 km/h gets 400 `too_fast` |
 | `POST /challenges` | representative, auditor | Challenges a scheduled trip |
 | `POST /challenges/:id/ruling` | auditor | Settles it as `upheld`, with a list of `false_record_ids` that may be empty, or as `dismissed`, with none |
-| `POST /excuses` | operator | Asks to be excused for some trips, as described below |
+| `POST /excuses`, `DELETE /excuses/:id` | operator | Asks to be excused for some trips, as described below, or withdraws an open excuse, which frees them |
 | `POST /excuses/:id/ruling` | auditor | Settles it as `granted` or `refused`, with a `ruling` |
 | `POST /months/:month/close` | auditor | Closes a month, as described below |
 | `GET /companies`, `/contracts`, `/contracts/:id` | anyone | |
@@ -120,6 +120,7 @@ days. Times go in service-day order, from 03:00 to 02:59. It gets the first of t
 A grant may give `granted`, an object with all four bounds, to cover less. Every grant shows `granted`, which
 defaults to what was asked. A bound outside the request gets 409 `beyond_request`. Reversed bounds, or any
 on a refusal, get 400. Ruling on a settled excuse, or withdrawing it, gets 409 `already_settled`.
+An excuse's days can't be taken out of its order (409 `days_in_use`).
 
 ## Closing a month
 

@@ -63,16 +63,17 @@ fn cancel_order(admin: Staff<Text>, edit tx: Tx, id: Int) {
   tx.must_change("delete from {access.orders_in(turn)} where id = {id}")
 }
 
-// Fails unless the order's days from `first` on are in open months, with no records or challenges.
+// Fails unless the order's days from `first` on are in open months, and nothing depends on them.
 fn release_days(edit tx: Tx, order: Order, first: Date) -> Turn {
   months = first.year_month().through(order.last_day.year_month())
   turn = access.take_turn(edit tx, order.company_id, months)
   is_used = row.required(tx.one<Bool>("""
     select exists (select 1 from {access.records_in(turn)} where order_id = {order.id} and day >= {first})
       or exists (select 1 from {access.challenges_in(turn)} where order_id = {order.id} and day >= {first})
+      or exists (select 1 from {access.excuses_in(turn)} where order_id = {order.id} and last_day >= {first})
     """))
   if is_used {
-    fail error.conflict("Those days have records or challenges.", code: "days_in_use")
+    fail error.conflict("Those days have records, challenges or excuses.", code: "days_in_use")
   }
 
   turn

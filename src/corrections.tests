@@ -3,7 +3,8 @@ import tasks
 import server/scenarios { Reply }
 import ./main { with_server }
 import ./scenes {
-  admin, challenge, new_city, new_company, new_operator, new_order, record, send, test_keys,
+  admin, ask, bounds, challenge, decide, new_city, new_company, new_operator, new_order, record,
+  send, test_keys,
 }
 
 with scenarios
@@ -58,6 +59,23 @@ test "days that have a record or a challenge aren't taken back" {
   })
 }
 
+test "the days that an excuse asked for aren't taken back, whatever was ruled" {
+  with_server(() => {
+    (city, order) = (new_city(), new_order(1, "475", "2027-02-01", "2027-02-03"))
+    _ = ask(city.operator, "08:00 08:00", "2027-02-01 2027-02-02", order)
+    _ = if each(true, false) {
+      decide(city.auditor, 1, "granted", bounds("2027-02-01", "08:00 08:00"))
+    } else {
+      decide(city.auditor, 1, "refused")
+    }
+
+    expect end_on(order, "2027-02-01").text_at("code") == "days_in_use"
+    expect admin().delete("/orders/{order}").text_at("code") == "days_in_use"
+    expect end_on(order, "2027-02-02").status() == 200
+      and admin().delete("/orders/1").status() == 204
+  })
+}
+
 test "an order can end on a day that has a record and a challenge" {
   with_server(() => {
     city = new_city()
@@ -100,5 +118,23 @@ test "an upload that races the end of its order isn't left outside it" {
     }))
 
     expect statuses.sorted() == [200, 409]
+  })
+}
+
+test "an excuse that races the end of its order isn't left outside it" {
+  set_time_limit(120s)
+  with_server(() => {
+    city = new_city()
+    statuses = simulate(only: [], () => tasks.map_index(2, i => {
+      reply = if i == 0 {
+        end_on(1, "2027-02-01")
+      } else {
+        ask(city.operator, "08:00 08:00", "2027-02-02")
+      }
+
+      reply.status()
+    }))
+
+    expect statuses == [200, 404] or statuses == [409, 201]
   })
 }

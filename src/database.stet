@@ -276,6 +276,14 @@ pub Migrations is db.Schema {
     ),
     db_rules.on_update("excuse_ruling_is_final", "excuse", "old.status = 'open'"),
     db_rules.on_delete("settled_excuse_is_kept", "excuse", "old.status = 'open'"),
+    db_rules.always(
+      "excuse_is_within_order",
+      "excuse",
+      """
+        exists (select 1 from service_order
+          where id = excuse.order_id and first_day <= excuse.first_day and last_day >= excuse.last_day)
+        """,
+    ),
   ]
 }
 

@@ -44,6 +44,13 @@ fn add_challenge(day: Str) -> Text {
     """)
 }
 
+fn add_excuse(day: Str) -> Text {
+  attempt("""
+    insert into excuse (company_id, order_id, first_day, last_day, from_time, through_time, reason, filed_by)
+    values (1, 2, {day}::text::date, {day}::text::date, '12:00', '12:00', 'A flood.', 2)
+    """)
+}
+
 fn add_order(first_day: Str, last_day: Str) -> Text {
   attempt("""
     insert into service_order (company_id, contract_id, route, route_meters, first_day, last_day, timetables)
@@ -135,12 +142,14 @@ test "nothing is added to a closed month's statement" {
   })
 }
 
-test "no statement leaves a record or a challenge outside its order's days" {
+test "no statement leaves a record, a challenge or an excuse outside its order's days" {
   with_server(() => {
     _ = city_in_february()
-    is_record = each(true, false)
-    results = ["2027-01-09", "2027-01-10", "2027-03-20", "2027-03-21"].map(day => {
-      if is_record { add_record(day) } else { add_challenge(day) }
+    kind = each(0..3)
+    results = ["2027-01-09", "2027-01-10", "2027-03-20", "2027-03-21"].map(day => match kind {
+      0 => add_record(day)
+      1 => add_challenge(day)
+      else => add_excuse(day)
     })
 
     expect results.join(" ") == "{rule_broken} 1 1 {rule_broken}"

@@ -22,6 +22,7 @@ pub fn add_routes(edit router: http.Router<Text>) {
   router.query("GET /excuses/:id", show_excuse)
   router.change("POST /excuses", file_excuse)
   router.change("POST /excuses/:id/ruling", settle)
+  router.change("DELETE /excuses/:id", withdraw)
 }
 
 type Status = open | granted | refused
@@ -121,7 +122,7 @@ fn refuse_already_asked(edit tx: Tx, turn: Turn, order: Order, asked: Bounds) {
   }
 }
 
-// ## Settling
+// ## Settling and withdrawing
 
 type Verdict = granted | refused
 Verdict is Row
@@ -145,6 +146,11 @@ fn settle(auditor: Auditor, edit tx: Tx, id: Int, given: Ruling) -> Excuse {
       settled_by = {auditor.id}, settled_at = now()
     where id = {id} returning *
     """))
+}
+
+fn withdraw(operator: Operator, edit tx: Tx, id: Int) {
+  (turn, _) = take_turn_while_open(edit tx, operator.viewer, id)
+  tx.must_change("delete from {access.excuses_in(turn)} where id = {id}")
 }
 
 // A closed month has only settled excuses, which are refused as such.

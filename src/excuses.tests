@@ -36,7 +36,7 @@ test "an excuse shows what was asked, by whom and when" {
   })
 }
 
-test "an excuse is for trips of its order that were due, in one month" {
+test "an excuse is for trips of its order that were due, in one month, and keeps its days" {
   with_server(() => {
     olga = new_city().operator
     order = one_day.order(1, "A", "08:00", "2026-11-30", "2026-12-02")
@@ -53,6 +53,11 @@ test "an excuse is for trips of its order that were due, in one month" {
     expect answer(ask(olga, "08:00 08:00", "2026-12-01 2026-12-02", order)) == "not_due"
     set_clock("2026-12-02T08:15:01-03:00")
     expect answer(ask(olga, "08:00 08:00", "2026-12-01 2026-12-02", order)) == "201"
+
+    (end, last_day) = ("/orders/{order}/end", `{"last_day":"2026-12-01"}`)
+    expect answer(admin().post(end, last_day)) == "days_in_use"
+    expect olga.delete("/excuses/1").status() == 204
+    expect admin().post(end, last_day).status() == 200
   })
 }
 
@@ -126,15 +131,18 @@ test "excuses are filtered and paged as challenges are" {
   })
 }
 
-test "only its company's operators ask, and other companies see nothing" {
+test "only its company's operators ask or withdraw, and other companies see nothing" {
   with_server(() => {
     (city, otto) = (new_city(), new_operator("otto", new_company("Pégaso")))
     expect ask(city.operator, "08:00 08:00").status() == 201
     expect otto.get("/excuses").json_at("items") == "[]" and otto.get("/excuses/1").status() == 404
-    expect ask(otto, "08:00 08:00").status() == 404
+    expect ask(otto, "08:00 08:00").status() == 404 and otto.delete("/excuses/1").status() == 404
     for other in [admin(), city.representative, city.auditor] {
       expect ask(other, "12:00 12:00").status() == 403
+        and other.delete("/excuses/1").status() == 403
     }
+
+    expect new_operator("oscar", 1).delete("/excuses/1").status() == 204
   })
 }
 
@@ -222,6 +230,7 @@ test "only an auditor rules, once, and the trips stay asked for whatever was rul
     }
 
     for again in [
+      city.operator.delete("/excuses/1"),
       decide(city.auditor, 1, "refused"),
       decide(city.auditor, 1, "granted", bounds("2027-02-01", "07:00 12:00")),
     ] {
@@ -245,5 +254,40 @@ test "when two auditors rule on an excuse at once, one ruling stands" {
     expect replies.map(reply => answer(reply)).sorted().join(" ") == "200 already_settled"
     saved = city.operator.get("/excuses/1")
     expect replies.any(reply => reply.body == saved.body)
+  })
+}
+
+// ## Withdrawing
+
+test "a withdrawn excuse is gone, and its trips are free" {
+  with_server(() => {
+    city = new_city()
+    _ = ask(city.operator, "08:00 12:00")
+    expect city.operator.delete("/excuses/1").status() == 204
+    for gone in [
+      city.operator.get("/excuses/1"),
+      city.operator.delete("/excuses/1"),
+      decide(city.auditor, 1, "granted"),
+    ] {
+      expect gone.status() == 404
+    }
+
+    expect ask(city.operator, "08:00 12:00").status() == 201
+  })
+}
+
+test "an excuse that's withdrawn as it's ruled on is either settled or gone" {
+  set_time_limit(120s)
+  with_server(() => {
+    city = new_city()
+    _ = ask(city.operator, "08:00 08:00")
+    answers = simulate(only: [], () => tasks.map_index(2, i => {
+      answer(
+        if i == 0 { decide(city.auditor, 1, "granted") } else { city.operator.delete("/excuses/1") }
+      )
+    })).join(" ")
+
+    is_kept = city.operator.get("/excuses/1").status() == 200
+    expect answers == if is_kept { "200 already_settled" } else { "404 204" }
   })
 }

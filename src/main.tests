@@ -48,6 +48,7 @@ fn set_up_company(name: Str) -> Customer {
   _ = operator.delete("/records/{operator.get("/records?reference={name}3").int_at("items.0.id")}")
   _ = challenge(representative, "08:00", order_id: order_id)
   _ = ask(operator, "07:00 09:00", order_id: order_id)
+  _ = operator.delete("/excuses/{ask(operator, "12:00 12:00", order_id: order_id).int_at("id")}")
   _ = operator.get("/orders/{order_id}/days/2027-02-01")
   _ = operator.get("/months/2027-02")
   _ = admin().delete("/orders/{new_order(contract_id, "{route}-X")}")
