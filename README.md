@@ -132,6 +132,7 @@ A closing gets 409 for the first of these that applies.
 | `month_closed` | It's closed already |
 | `grace_period` | Operators and representatives have three more service days, until 03:00 local time on the 4th |
 | `open_challenges` | One of its challenges hasn't been settled |
+| `open_excuses` | One of its excuses hasn't been settled. The error names it |
 | `no_orders` | No order covers any of its days |
 | `vehicle_clash` | Two of its records satisfy trips, and have the same vehicle at overlapping times. The error names one such pair, with each one's order, day and scheduled time |
 

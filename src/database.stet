@@ -284,6 +284,7 @@ pub Migrations is db.Schema {
           where id = excuse.order_id and first_day <= excuse.first_day and last_day >= excuse.last_day)
         """,
     ),
+    db.step("guard_excuses", excuse_triggers),
   ]
 }
 
@@ -377,4 +378,31 @@ const closed_month_triggers: Sql = """
 
   create trigger closes_settled_month before insert on closed_month
     for each row execute function guard_closing();
+  """
+
+// The same for excuses. All of an excuse's days are in the month of its first.
+const excuse_triggers: Sql = """
+  create function guard_excuse() returns trigger language plpgsql as $$
+  begin
+    perform hold_open(range_agg(daterange(day, day, '[]')))
+    from unnest(array[old.first_day, new.first_day]) day where day is not null;
+    return null;
+  end $$;
+
+  create trigger changes_open_month after insert or update or delete on excuse
+    for each row execute function guard_excuse();
+
+  create index open_excuse_by_day on excuse (first_day) where status = 'open';
+
+  create function refuse_open_excuses() returns trigger language plpgsql as $$
+  begin
+    if exists (select 1 from excuse where status = 'open' and first_day <@ days_of(new.month)) then
+      raise 'that month has an open excuse' using errcode = 'BT004';
+    end if;
+    return null;
+  end $$;
+
+  -- This runs after closes_settled_month has taken the month's lock.
+  create trigger closes_over_no_open_excuse after insert on closed_month
+    for each row execute function refuse_open_excuses();
   """

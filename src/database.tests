@@ -17,6 +17,7 @@ with Keys, keys.KeyChecks = test_keys()
 const month_closed: Str = "BT001"
 const open_challenge: Str = "BT002"
 const not_read_committed: Str = "BT003"
+const open_excuse: Str = "BT004"
 const still_referred_to: Str = "23503"
 const rule_broken: Str = "23R01"  // Any of the db_rules.
 
@@ -49,6 +50,11 @@ fn add_excuse(day: Str) -> Text {
     insert into excuse (company_id, order_id, first_day, last_day, from_time, through_time, reason, filed_by)
     values (1, 2, {day}::text::date, {day}::text::date, '12:00', '12:00', 'A flood.', 2)
     """)
+}
+
+// Adds whichever of those a closing is refused for with this code.
+fn add_open(refusal: Str, day: Str) -> Text {
+  if refusal == open_challenge { add_challenge(day) } else { add_excuse(day) }
 }
 
 fn add_order(first_day: Str, last_day: Str) -> Text {
@@ -161,8 +167,11 @@ test "no statement leaves a record, a challenge or an excuse outside its order's
 
 test "no statement changes a closed month" {
   with_server(() => {
-    expect close(city_in_february()) == "200"
+    city = city_in_february()
+    expect add_excuse("2027-02-02") == "1" and decide(city.auditor, 1, "granted").status() == 200
+    expect close(city) == "200"
     expect add_record("2027-01-31") == "1" and add_challenge("2027-01-31") == "1"
+    expect add_excuse("2027-01-31") == "1"
     for refusal in [
       add_record("2027-02-01"),
       add_record("2027-02-28"),
@@ -173,6 +182,10 @@ test "no statement changes a closed month" {
       add_challenge("2027-02-28"),
       attempt("update challenge set day = '2027-02-01' where day = '2027-01-31'"),
       attempt("delete from challenge"),
+      add_excuse("2027-02-28"),
+      attempt("update excuse set first_day = '2027-02-01', last_day = '2027-02-01' where id = 2"),
+      attempt("update excuse set first_day = '2027-03-01', last_day = '2027-03-01' where id = 1"),
+      attempt("delete from excuse"),
       add_order("2027-02-28", "2027-03-01"),
       add_order("2020-01-01", "2027-02-01"),
       add_order("0001-01-01", "9999-12-31"),
@@ -200,6 +213,9 @@ test "the days on each side of a closed month can still be changed" {
       attempt("update record set day = '2027-01-31' where day = '2027-03-01'"),
       attempt("delete from record where day = '2027-01-31'"),
       add_challenge("2027-01-31"),
+      add_excuse("2027-03-01"),
+      attempt("update excuse set first_day = '2027-01-31', last_day = '2027-01-31'"),
+      attempt("delete from excuse"),
       add_order("2027-03-01", "9999-12-31"),
       add_order("0001-01-01", "2027-01-31"),
       attempt("update service_order set last_day = '2027-02-28' where id = 2"),
@@ -210,15 +226,16 @@ test "the days on each side of a closed month can still be changed" {
   })
 }
 
-test "no statement closes a month over an open challenge" {
+test "no statement closes a month over an open challenge or excuse" {
   with_server(() => {
     _ = city_in_february()
-    expect add_challenge(each("2027-02-01", "2027-02-28")) == "1"
+    (refusal, day) = (each(open_challenge, open_excuse), each("2027-02-01", "2027-02-28"))
+    expect add_open(refusal, day) == "1"
     results = ["2027-01", "2027-02", "2027-03"].map(month => {
       attempt("insert into closed_month (month, closed_by) values ({month}, 4)")
     })
 
-    expect results.join(" ") == "1 {open_challenge} 1"
+    expect results.join(" ") == "1 {refusal} 1"
   })
 }
 
@@ -265,16 +282,17 @@ test "a closing waits for a slow write that took no turn" {
   })
 }
 
-test "a challenge and a closing that take no turns aren't both saved" {
+test "a challenge or an excuse, and a closing, that take no turns aren't both saved" {
   set_time_limit(120s)
+  refusal = each(open_challenge, open_excuse)
   with_server(() => {
     _ = city_in_february()
     results = simulate(only: [], () => tasks.map_index(2, i => match i {
       0 => attempt("insert into closed_month (month, closed_by) values ('2027-02', 4)")
-      else => add_challenge("2027-02-02")
+      else => add_open(refusal, "2027-02-02")
     })).join(" ")
 
-    expect results == "1 {month_closed}" or results == "{open_challenge} 1"
+    expect results == "1 {month_closed}" or results == "{refusal} 1"
   })
 }
 

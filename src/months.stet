@@ -92,6 +92,7 @@ fn close_month(auditor: Auditor, edit tx: Tx, month: YearMonth, wanted: Wanted) 
   }
 
   refuse_open_challenges(edit tx, auditor.viewer, month)
+  refuse_open_excuses(edit tx, auditor.viewer, month)
   var paid_ids = List<Int>()
   totals = add_up(edit tx, auditor.viewer, month, id => paid_ids.push(id))
   payments = totals.payments().map(payment => SavedPayment { month, payment })
@@ -121,6 +122,16 @@ fn refuse_open_challenges(edit tx: Tx, viewer: Viewer, month: YearMonth) {
     """)
   if unsettled is some(id) {
     fail error.conflict("Challenge {id} hasn't been settled.", code: "open_challenges")
+  }
+}
+
+fn refuse_open_excuses(edit tx: Tx, viewer: Viewer, month: YearMonth) {
+  unsettled = tx.one<Int>("""
+    select id from {access.excuses(viewer)}
+    where status = 'open' and first_day between {month.first_day()} and {month.last_day()} order by id limit 1
+    """)
+  if unsettled is some(id) {
+    fail error.conflict("Excuse {id} hasn't been settled.", code: "open_excuses")
   }
 }
 

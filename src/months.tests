@@ -4,8 +4,8 @@ import server/scenarios { Reply, kill, start, wait }
 import ./main { with_server, with_settings, with_upgrade }
 import ./one_day
 import ./scenes {
-  City, admin, challenge, contract_json, order_json, rule, new_city, new_company, new_contract,
-  new_operator, new_order, record, send, set_clock, test_keys,
+  City, admin, ask, challenge, decide, contract_json, order_json, rule, new_city, new_company,
+  new_contract, new_operator, new_order, record, send, set_clock, test_keys,
 }
 
 with scenarios
@@ -104,6 +104,24 @@ test "closing saves the statement as it stood, with upheld challenges taken off"
     expect city.operator.get(february).body == closed.body
     seen = new_operator("otto", new_company("Pégaso")).get(february)
     expect seen.int_at("payments.size") == 0 and seen.int_at("worst_served.size") == 0
+  })
+}
+
+test "a month's open excuses are refused after its open challenges, and one is named" {
+  with_server(() => {
+    (city, order) = (new_city(), new_order(1, "475", "2027-01-29", "2027-03-01"))
+    for day in ["2027-01-29", "2027-03-01", "2027-02-01", "2027-02-26"] {
+      expect ask(city.operator, "08:00 08:00", day, order).status() == 201
+    }
+
+    _ = challenge(city.representative, "08:00")
+    expect close(city).text_at("code") == "open_challenges"
+    _ = rule(city.auditor, 1, "dismissed")
+    expect close(city).text_at("code") == "open_excuses" and close(city).contains("Excuse 3 ")
+    _ = decide(city.auditor, 3, "refused")
+    expect close(city).status() == 409 and close(city).contains("Excuse 4 ")
+    _ = city.operator.delete("/excuses/4")
+    expect close(city).status() == 200
   })
 }
 
@@ -254,12 +272,19 @@ test "a repeat that races a closing is skipped, whichever comes first" {
   })
 }
 
-test "a challenge that races a closing either stops it or is refused" {
+test "a challenge or an excuse that races a closing either stops it or is refused" {
   set_time_limit(120s)
+  is_excuse = each(false, true)
   with_server(() => {
     city = new_city()
     statuses = simulate(only: [], () => tasks.map_index(2, i => {
-      (if i == 0 { close(city) } else { challenge(city.representative, "08:00") }).status()
+      (if i == 0 {
+        close(city)
+      } else if is_excuse {
+        ask(city.operator, "08:00 08:00")
+      } else {
+        challenge(city.representative, "08:00")
+      }).status()
     }))
 
     expect statuses == [200, 409] or statuses == [409, 201]
