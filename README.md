@@ -122,6 +122,10 @@ defaults to what was asked. A bound outside the request gets 409 `beyond_request
 on a refusal, get 400. Ruling on a settled excuse, or withdrawing it, gets 409 `already_settled`.
 An excuse's days can't be taken out of its order (409 `days_in_use`).
 
+A trip is *excused* if a grant covers it, unless an upheld challenge to that trip lists a false record. It has
+no fine and no deduction. Its match, status, faults and earnings stay as they were, and it can still be
+challenged. In a day, it shows its `excuse_id`, and every trip shows the `waived_centavos` that were lifted.
+
 ## Closing a month
 
 A closing gets 409 for the first of these that applies.

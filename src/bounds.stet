@@ -18,8 +18,17 @@ pub Bounds is Row {
   through as "through_time"
 }
 
+pub spec fn is_within(bounds: Bounds, day: Date, at: Int) -> Bool {
+  not (day < bounds.first_day
+    or day > bounds.last_day
+    or at < bounds.from.second
+    or at > bounds.through.second)
+}
+
+pub fn Bounds.has_day(self, day: Date) -> Bool { @first_day <= day <= @last_day }
+
 pub fn Bounds.covers(self, day: Date, at: Second) -> Bool {
-  @first_day <= day <= @last_day and @from.second <= at <= @through.second
+  @has_day(day) and @from.second <= at <= @through.second
 }
 
 pub fn Bounds.includes(self, other: Bounds) -> Bool {

@@ -2,7 +2,7 @@
 // always follows the records as they are.
 import error
 import format
-import json { Json }
+import json { AsText, Json }
 import settings
 import sql { Row }
 import time { Date }
@@ -11,6 +11,7 @@ import server/http
 import server/verbs { Verbs }
 import ./access { Viewer }
 import ./alignment
+import ./bounds { Bounds }
 import ./contracts { Contract }
 import ./orders { Order }
 import ./pricing { Faults, Outcome }
@@ -30,6 +31,8 @@ data Departure is Row { id: Int, day: Date, second: Second, meters: Meters }
 // An upheld challenge has one of these for each record that it lists, or else one with no record.
 data Strike is Row { day: Date, scheduled: ClockTime, record_id: Int? }
 
+data Grant is Row { excuse_id: Int, granted: AsText<Bounds> }
+
 // Returns the order's days from `first` to `last`, which have to be within its span.
 pub fn load(edit tx: Tx, viewer: Viewer, order: Order, first: Date, last: Date) -> List<LoadedDay> {
   contract = tx.find<Contract>(access.contracts(viewer), order.contract_id)
@@ -44,18 +47,24 @@ pub fn load(edit tx: Tx, viewer: Viewer, order: Order, first: Date, last: Date) 
     left join {access.false_records(viewer)} on challenge_id = challenge.id
     where order_id = {order.id} and day between {first} and {last} and status = 'upheld'
     """)
+  grants = tx.all<Grant>("""
+    select id as excuse_id, granted from {access.excuses(viewer)}
+    where order_id = {order.id} and first_day <= {last} and last_day >= {first} and granted is not null
+    """)
   by_day = departures.group_by(departure => departure.day)
   first.through(last)
-    .map(date => lay_out(order, contract.terms, date, by_day.get(date) else [], strikes))
+    .map(date => lay_out(order, contract.terms, date, by_day.get(date) else [], strikes, grants))
 }
 
-// `records` are the day's own, in order of departure. `strikes` may be of any of the order's days.
+// `records` are the day's own, in order of departure. `strikes` and `grants` may be of any of the
+// order's days.
 fn lay_out(
   order: Order,
   contract: Terms,
   date: Date,
   records: [Departure],
   strikes: [Strike],
+  grants: [Grant],
 ) -> LoadedDay {
   spec day = result.route_day
   spec ordered = order.timetables.value.on(date)
@@ -69,6 +78,23 @@ fn lay_out(
       == any strike in strikes { strike.day == date and strike.scheduled.second == trip.at }
   }
 
+  // A trip is excused if a grant covers it, unless an upheld challenge to it lists a false record.
+  claim every trip in day.trips {
+    (trip.excuse_id is not none)
+      == ((any grant in grants { bounds.is_within(grant.granted.value, date, trip.at) })
+        and not any strike in strikes {
+          strike.day == date and strike.scheduled.second == trip.at and strike.record_id is not none
+        })
+  }
+
+  claim every trip in day.trips {
+    if trip.excuse_id is some(id) {
+      any grant in grants {
+        grant.excuse_id == id and bounds.is_within(grant.granted.value, date, trip.at)
+      }
+    }
+  }
+
   claim day.runs.size == records.size and result.record_ids.size == records.size
   claim every i, record in records {
     result.record_ids[i] == record.id
@@ -79,13 +105,27 @@ fn lay_out(
 
   struck_trips = Set.of(strikes.map(strike => (strike.day, strike.scheduled.second)))
   struck_records = Set.of(strikes.filter_map(strike => strike.record_id))
+  falsified_trips = Set.of(
+    strikes
+      .filter(strike => strike.record_id is not none)
+      .map(strike => (strike.day, strike.scheduled.second))
+  )
+  own_grants = grants.filter(grant => grant.granted.value.has_day(date))
   timetable = order.timetables.value.on(date)
   times = timetable.departures.map(at => at.second).sorted()
   route_day = RouteDay {
     terms: contract,
     route_meters: order.route_meters,
     rush_hours: timetable.rush_hours,
-    trips: times.map(at => Trip { at, is_struck: struck_trips.has((date, at)) }),
+    trips: times.map(at => Trip {
+      at,
+      is_struck: struck_trips.has((date, at)),
+      excuse_id: if falsified_trips.has((date, at)) {
+        none
+      } else {
+        own_grants.first_where(grant => grant.granted.value.covers(date, at))?.excuse_id
+      },
+    }),
     runs: records.map(record => Run {
       at: record.second,
       meters: record.meters,
@@ -157,6 +197,8 @@ data TripView {
   earned_centavos: Int,
   deduction_centavos: Int,
   fine_centavos: Int,
+  excuse_id: Int?,
+  waived_centavos: Int,
 }
 
 data DayView is Json {
@@ -194,5 +236,7 @@ fn LoadedDay.view_of(self, trip: Trip, outcome: Outcome) -> TripView {
     earned_centavos: outcome.earned,
     deduction_centavos: outcome.deduction,
     fine_centavos: outcome.fine,
+    excuse_id: trip.excuse_id,
+    waived_centavos: outcome.waived,
   }
 }

@@ -29,7 +29,7 @@ test "a day shows each trip's bus and amounts, and the buses that were left over
       == `{"scheduled":"08:00","is_rush":true,"status":"served",`
         + `"record_id":2,"delay_seconds":600,"is_shortened":true,"is_off_schedule":true,`
         + `"is_bunched":false,"covered_meters":6000,"earned_centavos":3000,`
-        + `"deduction_centavos":300,"fine_centavos":0}`
+        + `"deduction_centavos":300,"fine_centavos":0,"waived_centavos":0}`
     expect day.int_at("trips.3.record_id") == 1
     expect day.json_at("unmatched_record_ids") == "[3]"
   })

@@ -46,11 +46,17 @@ pub fn challenge(client: TestClient, order_id: Int, scheduled: Str) -> Reply {
   scenes.challenge(client, scheduled, "2026-12-01", order_id)
 }
 
-pub fn view(order_id: Int) -> Reply { admin().get("/orders/{order_id}/days/2026-12-01") }
+pub fn ask(client: TestClient, order_id: Int, times: Str) -> Reply {
+  scenes.ask(client, times, "2026-12-01", order_id)
+}
+
+pub fn view(order_id: Int, date: Str = "2026-12-01") -> Reply {
+  admin().get("/orders/{order_id}/days/{date}")
+}
 
 // Returns each trip's status, and then the day's earnings less its deductions and fines.
-pub fn summary(order_id: Int) -> Text {
-  day = view(order_id)
+pub fn summary(order_id: Int, date: Str = "2026-12-01") -> Text {
+  day = view(order_id, date)
   var statuses = List<Text>(), balance = 0
   for i in 0..day.int_at("trips.size") {
     statuses.push(day.text_at("trips.{i}.status"))

@@ -2,6 +2,7 @@
 import ./alignment
 import ./route_day { RouteDay, Run, Trip }
 import ./rush_limit
+import ./service_day { Second }
 import ./terms { Terms }
 
 pub data Faults {
@@ -18,6 +19,8 @@ pub data Outcome {
   earned: Int = 0,
   deduction: Int = 0,
   fine: Int = 0,
+  is_excused: Bool = false,
+  waived: Int = 0,  // The fine or the deduction that an excuse lifted.
 }
 
 // Returns the outcome of each of the day's trips.
@@ -79,6 +82,14 @@ pub fn assess(day: RouteDay) -> List<Outcome> {
     }
   }
 
+  // Only an excused trip is let off anything, so any other that's struck is fined.
+  claim every trip, outcome in result {
+    if day.trips[trip].excuse_id is none {
+      outcome.waived == 0
+        and if day.trips[trip].is_struck { outcome.fine == fine_at(day, day.trips[trip].at) }
+    }
+  }
+
   // A bus at a quiet hour satisfies no rush trip but its own.
   claim every trip, outcome in result {
     if outcome.run is some(run) and day.is_rush(day.trips[trip].at) {
@@ -115,12 +126,14 @@ pub fn assess(day: RouteDay) -> List<Outcome> {
       any done in 0..trip { aligned[done] is some(run) and day.runs[run].at == last }
     }
 
-    if served is some(run) {
-      outcomes.push(price_run(day, run, faults_of(day, trip, day.runs[run], last_departure)))
-      last_departure = day.runs[run].at
+    priced = if served is some(run) {
+      price_run(day, run, faults_of(day, trip, day.runs[run], last_departure))
     } else {
-      outcomes.push(Outcome { run: none, fine: fine_for(day, day.trips[trip]) })
+      Outcome { run: none, fine: fine_for(day, day.trips[trip]) }
     }
+
+    outcomes.push(if day.trips[trip].excuse_id is none { priced } else { priced.excused() })
+    if served is some(run) { last_departure = day.runs[run].at }
   }
 
   prove outcomes.map(outcome => outcome.run) == aligned
@@ -131,15 +144,8 @@ pub fn assess(day: RouteDay) -> List<Outcome> {
 spec fn is_priced_by_contract(day: RouteDay, trip: Int, outcome: Outcome) -> Bool {
   scheduled = day.trips.get(trip) else return false
   contract = day.terms
-  run = outcome.run else {
-    fine = if day.is_rush(scheduled.at) {
-      contract.rush_fine_centavos
-    } else {
-      contract.quiet_fine_centavos
-    }
-
-    return outcome.earned == 0 and outcome.deduction == 0 and outcome.fine == fine
-  }
+  run = outcome.run else return outcome.earned == 0
+    and is_charged(scheduled, outcome, 0, fine_at(day, scheduled.at))
 
   bus = day.runs.get(run) else return false
   off_schedule = if outcome.faults.is_off_schedule {
@@ -151,8 +157,27 @@ spec fn is_priced_by_contract(day: RouteDay, trip: Int, outcome: Outcome) -> Boo
   bunched = if outcome.faults.is_bunched { contract.bunched_deduction_percent } else { 0 }
   alignment.is_allowed(day, trip, run)
     and outcome.earned == min(bus.meters, day.route_meters) * contract.centavos_per_km / 1000
-    and outcome.deduction == outcome.earned * max(off_schedule, bunched) / 100
-    and outcome.fine == 0
+    and is_charged(scheduled, outcome, outcome.earned * max(off_schedule, bunched) / 100, 0)
+}
+
+spec fn fine_at(day: RouteDay, at: Second) -> Int {
+  if day.is_rush(at) { day.terms.rush_fine_centavos } else { day.terms.quiet_fine_centavos }
+}
+
+// The contract's deduction and fine are both waived if the trip is excused, and otherwise both
+// stand.
+spec fn is_charged(trip: Trip, outcome: Outcome, deduction: Int, fine: Int) -> Bool {
+  if trip.excuse_id is none {
+    not outcome.is_excused
+      and outcome.deduction == deduction
+      and outcome.fine == fine
+      and outcome.waived == 0
+  } else {
+    outcome.is_excused
+      and outcome.deduction == 0
+      and outcome.fine == 0
+      and outcome.waived == deduction + fine
+  }
 }
 
 // A missing trip covers nothing, and has no other fault.
@@ -210,4 +235,8 @@ fn price_run(day: RouteDay, run: Size, faults: Faults) -> Outcome {
   earned = covered_meters * day.terms.centavos_per_km / 1000
   deduction = earned * deduction_percent(day.terms, faults) / 100
   Outcome { run, faults, covered_meters, earned, deduction }
+}
+
+fn Outcome.excused(self) -> Outcome {
+  Outcome { ..self, deduction: 0, fine: 0, is_excused: true, waived: @deduction + @fine }
 }

@@ -9,8 +9,9 @@ pub data RushPeriod { from: ClockTime, until: ClockTime }
 
 pub RushPeriod is Json
 
-// A scheduled trip. It's struck if a challenge to it was upheld.
-pub data Trip { at: Second, is_struck: Bool = false }
+// A scheduled trip. It's struck if a challenge to it was upheld. It has an excuse_id if it's
+// excused.
+pub data Trip { at: Second, is_struck: Bool = false, excuse_id: Int? = none }
 
 // A trip that an operator says that it ran. It's struck if an upheld challenge lists its record.
 pub data Run { at: Second, meters: Meters, is_struck: Bool = false }

@@ -1,0 +1,118 @@
+// What a grant does to a company's pay.
+import json
+import keys
+import server/scenarios
+import ./main { with_server }
+import ./one_day { ask, at, challenge, record, summary, view }
+import ./scenes { bounds, decide, new_account, new_city, rule, send, test_keys }
+
+with scenarios
+with Keys, keys.KeyChecks = test_keys()
+
+// Returns what's waived for each trip, with its excuse if it has one, as in "0 2000#1".
+fn waivers(order: Int) -> Text {
+  json.parse(view(order).body)
+    .at("trips")
+    .items()
+    .map(trip => {
+      waived = trip.at("waived_centavos").int()
+      if trip.at("excuse_id").opt_int() is some(id) { "{waived}#{id}" } else { "{waived}" }
+    })
+    .join(" ")
+}
+
+test "a grant lifts the fines of the trips that it covers, and an open or refused excuse lifts none" {
+  with_server(() => {
+    (city, order) = (new_city(), one_day.order(1, "A", "08:00 08:30 09:00 12:00"))
+    other = one_day.order(1, "B", "08:30")
+    _ = ask(city.operator, order, "08:30 09:00")
+    if each(true, false) {
+      expect summary(order) == "missing missing missing missing -5000"
+      _ = decide(city.auditor, 1, "granted")
+      expect summary(order) == "missing missing missing missing -2500"
+      expect waivers(order) == "0 2000#1 500#1 0" and waivers(other) == "0"
+    } else {
+      _ = decide(city.auditor, 1, "refused")
+      expect summary(order) == "missing missing missing missing -5000"
+        and waivers(order) == "0 0 0 0"
+    }
+  })
+}
+
+test "a grant lifts deductions, and leaves matches, faults and earnings as they were" {
+  with_server(() => {
+    (city, order) = (new_city(), one_day.order(1, "A", "08:00 08:10 08:20"))
+    _ = send(city.operator, [
+      record("A", "V1", at("08:09:00"), meters: 6000),
+      record("A", "V2", at("08:10:00")),
+      record("A", "V3", at("08:26:00")),
+    ])
+    expect summary(order) == "served served served 10700"
+    _ = decide(city.auditor, ask(city.operator, order, "08:00 08:10").int_at("id"), "granted")
+    expect summary(order) == "served served served 12500" and waivers(order) == "300#1 1500#1 0"
+
+    day = view(order)
+    for fault in ["0.is_shortened", "0.is_off_schedule", "1.is_bunched"] {
+      expect day.json_at("trips.{fault}") == "true"
+    }
+
+    expect day.int_at("trips.0.earned_centavos") == 3000
+    expect day.int_at("trips.2.deduction_centavos") == 500
+  })
+}
+
+test "a trip with a false record is fined, whether the grant came first or last" {
+  with_server(() => {
+    (city, order) = (new_city(), one_day.order(1, "A", "08:00 08:30"))
+    _ = send(city.operator, [record("A", "V1", at("08:30:00"))])
+    _ = ask(city.operator, order, "08:00 08:30")
+    is_first = each(true, false)
+    if is_first { _ = decide(city.auditor, 1, "granted") }
+    _ = rule(city.auditor, challenge(city.representative, order, "08:00").int_at("id"), "upheld")
+    _ = rule(city.auditor, challenge(city.representative, order, "08:30").int_at("id"), "upheld", [
+      1,
+    ])
+    if not is_first { _ = decide(city.auditor, 1, "granted") }
+    expect summary(order) == "struck struck -2000" and waivers(order) == "2000#1 0"
+
+    // Another ruling on that trip, with an empty list, doesn't let it off.
+    _ = rule(city.auditor, challenge(city.auditor, order, "08:30").int_at("id"), "upheld")
+    expect waivers(order) == "2000#1 0"
+  })
+}
+
+test "a false record costs only the excuse of the trip whose challenge lists it" {
+  with_server(() => {
+    (city, order) = (new_city(), one_day.order(1, "A", "08:00 08:05", last_day: "2026-12-02"))
+    _ = send(city.operator, [record("A", "V1", at("08:00:00"))])
+    _ = scenes.ask(city.operator, "08:00 08:05", "2026-12-01 2026-12-02", order)
+    _ = decide(city.auditor, 1, "granted")
+    expect waivers(order) == "0#1 2000#1"
+    _ = rule(city.auditor, challenge(city.representative, order, "08:05").int_at("id"), "upheld", [
+      1,
+    ])
+    expect summary(order) == "missing struck -2000" and waivers(order) == "2000#1 0"
+    expect city.auditor.get("/months/2026-12").int_at("payments.0.fines_centavos") == 2000
+  })
+}
+
+test "a narrower grant covers just its own days and times, and the rest stay asked for" {
+  with_server(() => {
+    (city, days) = (new_city(), "2026-12-01 2026-12-03")
+    order = one_day.order(1, "A", "08:00 23:30 01:00", last_day: "2026-12-03")
+    _ = scenes.ask(city.operator, "23:00 02:59", days, order)
+    beyond = decide(city.auditor, 1, "granted", bounds(days, "22:59 02:59"))
+    expect beyond.status() == 409 and beyond.text_at("code") == "beyond_request"
+    expect city.operator.get("/excuses/1").text_at("status") == "open"
+
+    _ = decide(city.auditor, 1, "granted", bounds("2026-12-02 2026-12-03", "00:00 02:59"))
+    expect [1, 2, 3].map(day => summary(order, "2026-12-0{day}"))
+      == [-3000, -2500, -2500].map(balance => "missing missing missing {balance}")
+    for again in [decide(city.auditor, 1, "granted"), city.operator.delete("/excuses/1")] {
+      expect again.text_at("code") == "already_settled"
+    }
+
+    expect ask(city.operator, order, "23:30 23:30").text_at("code") == "already_asked"
+    expect ask(city.operator, order, "03:00 23:29").status() == 201
+  })
+}
