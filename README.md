@@ -126,6 +126,10 @@ A trip is *excused* if a grant covers it, unless an upheld challenge to that tri
 no fine and no deduction. Its match, status, faults and earnings stay as they were, and it can still be
 challenged. In a day, it shows its `excuse_id`, and every trip shows the `waived_centavos` that were lifted.
 
+A payment shows its total `waived_centavos`, and the fines and deductions that remain. Every `service` shows
+`missing_excused`, which is how many of its `missing` are excused. The other counts and the ranking of hours
+don't change, since riders still waited. A month that was closed before there were excuses shows 0 for both.
+
 ## Closing a month
 
 A closing gets 409 for the first of these that applies.

@@ -285,6 +285,25 @@ pub Migrations is db.Schema {
         """,
     ),
     db.step("guard_excuses", excuse_triggers),
+
+    // Months that are closed already get zeros. Without the defaults, an older copy that's still
+    // running can't close another, and so leave its grants out for good.
+    db.step(
+      "add_payment_waived",
+      """
+        alter table payment
+          add column missing_excused integer not null default 0,
+          add column waived_centavos bigint not null default 0;
+        alter table payment alter missing_excused drop default, alter waived_centavos drop default
+        """,
+    ),
+    db.step(
+      "add_route_hour_excused",
+      """
+        alter table route_hour add column missing_excused integer not null default 0;
+        alter table route_hour alter missing_excused drop default
+        """,
+    ),
   ]
 }
 

@@ -140,10 +140,11 @@ test "a statement that rules can only list a record of that day, and only by uph
 test "nothing is added to a closed month's statement" {
   with_server(() => {
     expect close(city_in_february()) == "200" and new_company("Pégaso") == 2
-    expect attempt("insert into payment values ('2027-02', 2, 1, 0, 0, 0, 0, 9, 9, 5, 0, 0, 5, 0)")
-      == rule_broken
     expect attempt(
-      "insert into route_hour values ('2027-02', 99, '474', 9, 1, 1, 1, 0, 0, 0, 9, 0)"
+      "insert into payment values ('2027-02', 2, 1, 0, 0, 0, 0, 9, 9, 5, 0, 0, 5, 0, 0, 0)"
+    ) == rule_broken
+    expect attempt(
+      "insert into route_hour values ('2027-02', 99, '474', 9, 1, 1, 1, 0, 0, 0, 9, 0, 0)"
     ) == rule_broken
   })
 }

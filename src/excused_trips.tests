@@ -1,10 +1,11 @@
 // What a grant does to a company's pay.
 import json
 import keys
+import sql
 import server/scenarios
-import ./main { with_server }
+import ./main { with_server, with_upgrade }
 import ./one_day { ask, at, challenge, record, summary, view }
-import ./scenes { bounds, decide, new_account, new_city, rule, send, test_keys }
+import ./scenes { admin, bounds, decide, new_city, rule, send, test_keys }
 
 with scenarios
 with Keys, keys.KeyChecks = test_keys()
@@ -114,5 +115,54 @@ test "a narrower grant covers just its own days and times, and the rest stay ask
 
     expect ask(city.operator, order, "23:30 23:30").text_at("code") == "already_asked"
     expect ask(city.operator, order, "03:00 23:29").status() == 201
+  })
+}
+
+// ## Statements
+
+test "a month closes once its excuse is granted, and shows what was waived" {
+  with_server(() => {
+    (city, order) = (new_city(), one_day.order(1, "A", "08:00 12:00"))
+    _ = send(city.operator, [record("A", "V1", at("12:00:00"))])
+    _ = ask(city.operator, order, "03:00 02:59")
+    expect city.auditor.post("/months/2026-12/close", "").text_at("code") == "open_excuses"
+
+    _ = decide(city.auditor, 1, "granted")
+    for statement in [
+      city.operator.get("/months/2026-12"),
+      city.auditor.post("/months/2026-12/close", ""),
+      city.operator.get("/months/2026-12"),
+    ] {
+      expect ["earned", "fines", "waived", "payable"].map(
+        name => statement.int_at("payments.0.{name}_centavos")
+      ) == [5000, 0, 2000, 5000]
+      expect statement.int_at("worst_served.size") == 1
+        and statement.int_at("worst_served.0.hour") == 8
+      for row in ["payments.0", "worst_served.0"] {
+        expect statement.int_at("{row}.service.missing") == 1
+          and statement.int_at("{row}.service.missing_excused") == 1
+      }
+    }
+
+    expect ask(city.operator, order, "08:00 08:00").text_at("code") == "month_closed"
+  })
+}
+
+const closed_before_excuses: Sql = """
+  insert into company (name) values ('Real');
+  insert into closed_month (month, closed_by) values ('2026-12', 1);
+  insert into payment values ('2026-12', 1, 2, 1, 0, 0, 0, 20000, 10000, 5000, 0, 2000, 3000, 0);
+  insert into route_hour values ('2026-12', 1, 'A', 8, 1, 1, 1, 0, 0, 0, 10000, 0)
+  """
+
+test "a month that was closed before there were excuses shows none" {
+  with_upgrade(closed_before_excuses, () => {
+    saved = admin().get("/months/2026-12")
+    expect [
+      "payments.0.payable_centavos",
+      "payments.0.waived_centavos",
+      "payments.0.service.missing_excused",
+      "worst_served.0.service.missing_excused",
+    ].map(path => saved.int_at(path)) == [3000, 0, 0, 0]
   })
 }

@@ -11,6 +11,7 @@ import ./service_day
 pub data Service is Json, Row {
   trips: Int = 0,
   missing: Int = 0,
+  missing_excused: Int = 0,  // These are among the missing, since riders still waited.
   shortened: Int = 0,
   off_schedule: Int = 0,
   bunched: Int = 0,
@@ -21,6 +22,7 @@ pub data Service is Json, Row {
 fn Service.add(edit self, outcome: Outcome, route_meters: Int) {
   @trips += 1
   if outcome.run is none { @missing += 1 }
+  if outcome.run is none and outcome.is_excused { @missing_excused += 1 }
   if outcome.faults.is_shortened { @shortened += 1 }
   if outcome.faults.is_off_schedule { @off_schedule += 1 }
   if outcome.faults.is_bunched { @bunched += 1 }
@@ -37,6 +39,9 @@ spec fn adds_trips(
 ) -> Bool {
   after.trips == before.trips + outcomes.size
     and after.missing == before.missing + outcomes.count(outcome => outcome.run is none)
+    and after.missing_excused
+      == before.missing_excused
+        + outcomes.count(outcome => outcome.run is none and outcome.is_excused)
     and after.shortened == before.shortened + outcomes.count(outcome => outcome.faults.is_shortened)
     and after.off_schedule
       == before.off_schedule + outcomes.count(outcome => outcome.faults.is_off_schedule)
@@ -48,12 +53,19 @@ spec fn adds_trips(
 
 // ## Payments
 
-data Account { service: Service = Service {}, earned: Int = 0, deductions: Int = 0, fines: Int = 0 }
+data Account {
+  service: Service = Service {},
+  earned: Int = 0,
+  deductions: Int = 0,
+  fines: Int = 0,
+  waived: Int = 0,
+}
 
 fn Account.add(edit self, outcomes: [Outcome], route_meters: Int) {
   claim @earned == old @earned + outcomes.sum(outcome => outcome.earned)
   claim @deductions == old @deductions + outcomes.sum(outcome => outcome.deduction)
   claim @fines == old @fines + outcomes.sum(outcome => outcome.fine)
+  claim @waived == old @waived + outcomes.sum(outcome => outcome.waived)
   claim adds_trips(old @service, @service, outcomes, route_meters)
 
   for outcome in outcomes { @service.add(outcome, route_meters) }
@@ -61,6 +73,7 @@ fn Account.add(edit self, outcomes: [Outcome], route_meters: Int) {
   @earned += outcomes.sum(outcome => outcome.earned)
   @deductions += outcomes.sum(outcome => outcome.deduction)
   @fines += outcomes.sum(outcome => outcome.fine)
+  @waived += outcomes.sum(outcome => outcome.waived)
 }
 
 pub data Payment is Json, Row {
@@ -69,6 +82,7 @@ pub data Payment is Json, Row {
   earned_centavos: Int,
   deductions_centavos: Int,
   fines_centavos: Int,
+  waived_centavos: Int,  // What grants lifted, which is in neither of those two.
   payable_centavos: Int,
   uncollected_centavos: Int,  // The fines that there was no payment left to take from.
 }
@@ -78,6 +92,7 @@ spec fn settles(payment: Payment, account: Account) -> Bool {
     and payment.earned_centavos == account.earned
     and payment.deductions_centavos == account.deductions
     and payment.fines_centavos == account.fines
+    and payment.waived_centavos == account.waived
     and payment.payable_centavos - payment.uncollected_centavos
       == account.earned - account.deductions - account.fines
     and min(payment.payable_centavos, payment.uncollected_centavos) == 0
@@ -93,6 +108,7 @@ fn Account.payment(self, company_id: Int) -> Payment {
     earned_centavos: @earned,
     deductions_centavos: @deductions,
     fines_centavos: @fines,
+    waived_centavos: @waived,
     payable_centavos: max(balance, 0),
     uncollected_centavos: max(-balance, 0),
   }
@@ -145,6 +161,7 @@ pub fn Ledger.add_day(edit self, company_id: Int, route: Str, day: RouteDay) -> 
     and after.deductions
       == before.deductions + pricing.assess(day).sum(outcome => outcome.deduction)
     and after.fines == before.fines + pricing.assess(day).sum(outcome => outcome.fine)
+    and after.waived == before.waived + pricing.assess(day).sum(outcome => outcome.waived)
     and adds_trips(before.service, after.service, pricing.assess(day), day.route_meters)
 
   // One company's day never changes another's payment.

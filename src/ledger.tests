@@ -22,9 +22,36 @@ test "a payment adds up a company's routes and days, and nobody else's" {
     earned_centavos: 12_000,
     deductions_centavos: 2000,
     fines_centavos: 2000,
+    waived_centavos: 0,
     payable_centavos: 8000,
     uncollected_centavos: 0,
   }
+}
+
+test "a payment shows what was waived, and excused trips count and rank as they did" {
+  day = day_of("08:00 08:30 12:00 13:00 14:00", buses("12:10 14:10"))
+  var trips = day.trips
+  for index in [0, 2, 3] { trips[index].excuse_id = 1 }
+  var plain = Ledger(), excused = Ledger()
+  _ = plain.add_day(1, "A", day)
+  _ = excused.add_day(1, "A", RouteDay { ..day, trips })
+
+  before = plain.payments()[0]
+  expect excused.payments()[0] == Payment {
+    ..before,
+    service: Service { ..before.service, missing_excused: 2 },
+    deductions_centavos: 500,
+    fines_centavos: 2000,
+    waived_centavos: 3000,
+    payable_centavos: 7500,
+  }
+
+  rows = excused.worst_served()
+  expect rows.map(row => row.service.missing_excused) == [1, 1, 0, 0]
+  expect rows.map(row => RouteHour {
+    ..row,
+    service: Service { ..row.service, missing_excused: 0 },
+  }) == plain.worst_served()
 }
 
 test "a payment stops at zero" {

@@ -6,7 +6,8 @@ import server/scenarios { Reply, TestClient }
 import ./main { with_server }
 import ./one_day { at, record }
 import ./scenes {
-  new_account, new_company, new_contract, new_operator, new_order, rule, send, set_clock, test_keys,
+  decide, new_account, new_company, new_contract, new_operator, new_order, rule, send, set_clock,
+  test_keys,
 }
 
 with scenarios
@@ -72,6 +73,27 @@ test "a clash is the last reason to refuse a closing, and striking either record
     expect close(ana).text_at("code") == "open_challenges"
     _ = rule(ana, 1, "upheld", [id])
     expect close(ana).status() == 200
+  })
+}
+
+test "an auditor clears a clash alone, and a grant doesn't spare the false record's trip" {
+  with_server(() => {
+    (first, second) = (operator_of("A", "12:00"), operator_of("B", "12:00"))
+    ana = new_account("ana", "auditor")
+    _ = send(first, [record("A", "RIO2A18", at("12:00:00"))])
+    _ = send(second, [record("B", "RIO2A18", at("12:00:00"))])
+    _ = one_day.ask(second, 2, "12:00 12:00")
+    expect close(ana).text_at("code") == "open_excuses"
+      and decide(ana, 1, "granted").status() == 200
+    refused = close(ana)
+    expect is_clash(refused, 1, 2)
+    for id in [1, 2] {
+      expect refused.contains("record {id} on order {id}'s 12:00 of 2026-12-01")
+    }
+
+    _ = rule(ana, one_day.challenge(ana, 2, "12:00").int_at("id"), "upheld", [2])
+    closed = close(ana)
+    expect pays_only_the_first(closed) and closed.int_at("payments.1.waived_centavos") == 0
   })
 }
 
