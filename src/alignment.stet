@@ -1,7 +1,7 @@
 // Decides which bus satisfied which scheduled trip.
-part proofs/alignment
+part proofs/alignment, proofs/ties
 
-import ./route_day { RouteDay, Run, Trip, max_trips }
+import ./route_day { RouteDay, Run, Trip, differ_only_in_excuses, max_trips }
 
 // For each of the day's trips, the position of the run that satisfied it.
 pub type Alignment = List<Size?>
@@ -22,6 +22,8 @@ pub fn align(day: RouteDay) -> Alignment {
     best_passes_over_no_bus(day, result)
   }
 
+  claim breaks_ties_early(day, result)
+
   best = BestScores.of(day)
   var alignment = Alignment(), next_run = 0
   for trip in 0..day.trips.size {
@@ -31,6 +33,7 @@ pub fn align(day: RouteDay) -> Alignment {
 
     invariant alignment.size == trip and next_run <= day.runs.size
     invariant total_score(day, alignment) + top_score(day, trip, next_run) == top_score(day, 0, 0)
+    invariant next_run == first_free_after(alignment) and breaks_ties_early(day, alignment)
 
     served = best.run_for(day, trip, next_run)
     if served is some(run) { next_run = run + 1 }
@@ -226,9 +229,13 @@ fn BestScores.run_for(self, day: RouteDay, trip: Size, first_free: Size) -> Size
       top_score(day, trip + 1, first_free)
     }
 
+  claim result == first_best_run(day, trip, first_free, first_free)
+
   target = @from(trip, first_free)
   for run in first_free..day.runs.size {
     invariant target == max(top_score(day, trip + 1, first_free), top_score(day, trip, run))
+    invariant first_best_run(day, trip, first_free, run)
+      == first_best_run(day, trip, first_free, first_free)
 
     proof fewer_runs_score_no_more(day, trip + 1, first_free, run)
     if may_satisfy(day, trip, run) and @if_matched(day, trip, run) == target { return run }

@@ -32,10 +32,26 @@ pub fn Bounds.covers(self, day: Date, at: Second) -> Bool {
 }
 
 pub fn Bounds.includes(self, other: Bounds) -> Bool {
+  claim result
+    == (@first_day <= other.first_day
+      and other.last_day <= @last_day
+      and @from.second <= other.from.second
+      and other.through.second <= @through.second)
+
+  // So a grant never covers a trip that wasn't asked for.
+  claim every day: Date, at: Second {
+    if result and is_within(other, day, at) { is_within(self, day, at) }
+  }
+
   @covers(other.first_day, other.from.second) and @covers(other.last_day, other.through.second)
 }
 
 pub fn Bounds.overlap(self, other: Bounds) -> Bounds? {
+  claim every day: Date, at: Second {
+    (result is some(both) and is_within(both, day, at))
+      == (is_within(self, day, at) and is_within(other, day, at))
+  }
+
   (first_day, last_day) = (max(@first_day, other.first_day), min(@last_day, other.last_day))
   from = ClockTime { second: max(@from.second, other.from.second) }
   through = ClockTime { second: min(@through.second, other.through.second) }
@@ -45,12 +61,25 @@ pub fn Bounds.overlap(self, other: Bounds) -> Bounds? {
 
 // Returns the day and the time of each scheduled trip that's covered.
 pub fn Bounds.trips_in(self, ordered: Timetables) -> List<(Date, Second)> {
+  claim every day: Date, at: Second {
+    result.has((day, at)) == (is_within(self, day, at) and is_scheduled(ordered, day, at))
+  }
+
   var trips = List<(Date, Second)>()
-  for day in @first_day.through(@last_day) {
-    for at in ordered.on(day).departures {
-      if @covers(day, at.second) { trips.push((day, at.second)) }
+  dates = @first_day.through(@last_day)
+  for index, date in dates {
+    invariant every day: Date, at: Second {
+      trips.has((day, at))
+        == (dates[..index].has(day) and is_within(self, day, at) and is_scheduled(ordered, day, at))
     }
+
+    covered = ordered.on(date).departures.filter(due => @covers(date, due.second))
+    trips += covered.map(due => (date, due.second))
   }
 
   trips
+}
+
+spec fn is_scheduled(ordered: Timetables, day: Date, at: Int) -> Bool {
+  any due in ordered.on(day).departures { due.second == at }
 }

@@ -299,10 +299,7 @@ pub Migrations is db.Schema {
     ),
     db.step(
       "add_route_hour_excused",
-      """
-        alter table route_hour add column missing_excused integer not null default 0;
-        alter table route_hour alter missing_excused drop default
-        """,
+      "alter table route_hour add column missing_excused integer not null default 0",
     ),
   ]
 }

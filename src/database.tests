@@ -144,7 +144,7 @@ test "nothing is added to a closed month's statement" {
       "insert into payment values ('2027-02', 2, 1, 0, 0, 0, 0, 9, 9, 5, 0, 0, 5, 0, 0, 0)"
     ) == rule_broken
     expect attempt(
-      "insert into route_hour values ('2027-02', 99, '474', 9, 1, 1, 1, 0, 0, 0, 9, 0, 0)"
+      "insert into route_hour values ('2027-02', 99, '474', 9, 1, 1, 1, 0, 0, 0, 9, 0)"
     ) == rule_broken
   })
 }

@@ -110,6 +110,12 @@ fn lay_out(
       .filter(strike => strike.record_id is not none)
       .map(strike => (strike.day, strike.scheduled.second))
   )
+  prove every at: Second {
+    falsified_trips.has((date, at)) == any strike in strikes {
+      strike.day == date and strike.scheduled.second == at and strike.record_id is not none
+    }
+  }
+
   own_grants = grants.filter(grant => grant.granted.value.has_day(date))
   timetable = order.timetables.value.on(date)
   times = timetable.departures.map(at => at.second).sorted()

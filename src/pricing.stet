@@ -1,6 +1,6 @@
 // Works out what each scheduled trip earns or costs, under the contract.
 import ./alignment
-import ./route_day { RouteDay, Run, Trip }
+import ./route_day { RouteDay, Run, Trip, differ_only_in_excuses }
 import ./rush_limit
 import ./service_day { Second }
 import ./terms { Terms }
@@ -49,7 +49,7 @@ pub fn assess(day: RouteDay) -> List<Outcome> {
   // No alignment is better, so no company is fined for a trip that a spare bus could have
   // satisfied.
   spec matches = result.map(outcome => outcome.run)
-  claim alignment.is_best(day, matches)
+  claim alignment.is_best(day, matches) and alignment.breaks_ties_early(day, matches)
   claim every trip in 0..day.trips.size {
     every run in 0..day.runs.size { not alignment.is_passed_over(day, matches, trip, run) }
   }
@@ -138,6 +138,40 @@ pub fn assess(day: RouteDay) -> List<Outcome> {
 
   prove outcomes.map(outcome => outcome.run) == aligned
   outcomes
+}
+
+// `granted` is the same day, with more of its trips excused.
+pub proof fn a_grant_only_lifts_charges(day: RouteDay, granted: RouteDay) {
+  require differ_only_in_excuses(day, granted)
+  require every i, trip in day.trips {
+    trip.excuse_id is none or granted.trips[i].excuse_id is not none
+  }
+
+  spec before = assess(day)
+  spec after = assess(granted)
+  claim every i, was in before {
+    after[i].run == was.run
+      and after[i].faults == was.faults
+      and after[i].covered_meters == was.covered_meters
+      and after[i].earned == was.earned
+      and after[i].deduction <= was.deduction
+      and after[i].fine <= was.fine
+  }
+
+  claim every i, trip in granted.trips {
+    if trip.excuse_id is none { after[i] == before[i] }
+  }
+
+  // The day never comes to less.
+  claim after.sum(outcome => outcome.earned - outcome.deduction - outcome.fine)
+    >= before.sum(outcome => outcome.earned - outcome.deduction - outcome.fine)
+
+  alignment.excuses_change_no_match(
+    day,
+    granted,
+    before.map(outcome => outcome.run),
+    after.map(outcome => outcome.run),
+  )
 }
 
 // Fractions of a centavo are dropped, from both what's earned and what's deducted.

@@ -30,6 +30,17 @@ pub data RouteDay {
     and (every i in 1..trips.size { trips[i - 1].at < trips[i].at })
     and (every i in 1..runs.size { runs[i - 1].at <= runs[i].at })
 
+pub spec fn differ_only_in_excuses(first: RouteDay, second: RouteDay) -> Bool {
+  first.terms == second.terms
+    and first.route_meters == second.route_meters
+    and first.rush_hours == second.rush_hours
+    and first.runs == second.runs
+    and first.trips.size == second.trips.size
+    and every i, trip in first.trips {
+      trip.at == second.trips[i].at and trip.is_struck == second.trips[i].is_struck
+    }
+}
+
 pub fn RouteDay.is_rush(self, at: Second) -> Bool {
   claim result == any period in @rush_hours { period.from.second <= at < period.until.second }
 
