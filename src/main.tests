@@ -116,7 +116,7 @@ test "each route keeps companies apart" {
 }
 
 // Ids are counted across the city (NOTES.md), so both worlds have as many rows.
-test "no reply to a company depends on another's trips, challenges or money" {
+test "no reply to a company depends on another's trips, challenges, excuses or money" {
   set_time_limit(5m)
   is_closed = each(false, true)
   two_worlds.run(with_server, worlds => {
@@ -126,8 +126,8 @@ test "no reply to a company depends on another's trips, challenges or money" {
     _ = worlds.secretly_either(
       owner: city.operator,
       outsiders: [rival],
-      () => run_and_challenge(city, record("a", "02-01T08:00"), "08:00", "dismissed"),
-      () => run_and_challenge(city, record("b", "02-01T12:00", 4000), "12:00", "upheld"),
+      () => run_and_challenge(city, record("a", "02-01T08:00"), "08:00", "dismissed", "refused"),
+      () => run_and_challenge(city, record("b", "02-01T12:00", 4000), "12:00", "upheld", "granted"),
     )
 
     // In one world, the first has the reference, the bus and the time of the other company's
@@ -137,6 +137,10 @@ test "no reply to a company depends on another's trips, challenges or money" {
       record("c", "02-02T08:00", route: "853"),
     ])
     expect rival.delete("/records/1").status() == 404 and rival.delete("/records/3").status() == 204
+    expect ask(rival, "12:00 12:00").status() == 404 and rival.delete("/excuses/1").status() == 404
+    expect decide(city.auditor, ask(rival, "12:00 12:00", order_id: 2).int_at("id"), "granted")
+        .status()
+      == 200
     if is_closed {
       // That clash would keep the month open, so the bus now runs the 08:00 a day later.
       expect rival.delete("/records/2").status() == 204
@@ -151,11 +155,20 @@ test "no reply to a company depends on another's trips, challenges or money" {
       "/orders/2/days/2027-02-01",
       "/records?reference=a",
       "/challenges?status=upheld",
+      "/excuses?status=granted",
+      "/excuses?order_id=1",
     ])
   })
 }
 
-fn run_and_challenge(city: City, trip: Text, scheduled: Str, verdict: Str) -> scenarios.Reply {
+fn run_and_challenge(
+  city: City,
+  trip: Text,
+  scheduled: Str,
+  verdict: Str,
+  decision: Str,
+) -> scenarios.Reply {
+  _ = decide(city.auditor, ask(city.operator, "07:30 {scheduled}").int_at("id"), decision)
   _ = send(city.operator, [trip])
   false_ids: List<Int> = if verdict == "upheld" { [1] } else { [] }
   rule(city.auditor, challenge(city.representative, scheduled).int_at("id"), verdict, false_ids)

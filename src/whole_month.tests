@@ -3,8 +3,8 @@ import keys
 import server/scenarios { Reply }
 import ./main { with_server }
 import ./scenes {
-  admin, challenge, new_account, new_company, new_contract, new_operator, order_json, record, rule,
-  send, test_keys,
+  admin, ask, challenge, decide, new_account, new_company, new_contract, new_operator, order_json,
+  record, rule, send, test_keys,
 }
 
 with scenarios
@@ -20,14 +20,30 @@ const other_fines = [0, 3000]
 const with_sunday: Str = `{"sunday": {"departures": ["02:50"], "rush_hours": []}, "weekday"`
 
 type Company = Int where 0 <= it <= 1
-type Verb = run_whole | run_short | withdraw | challenge | uphold | dismiss | close
-type Steps = [(Verb, Company, Trip); 24]
+
+type Verb =
+  | run_whole
+  | run_short
+  | withdraw
+  | challenge
+  | uphold
+  | dismiss
+  | ask
+  | retract
+  | grant
+  | refuse
+  | close
+
+type Steps = [(Verb, Company, Trip); 36]
 
 data Known {
   record: (Int, Int)? = none,  // Its id and meters.
   challenge_id: Int? = none,
   is_evidence: Bool = false,
   verdict: Verb? = none,
+  has_false_record: Bool = false,
+  excuse_id: Int? = none,
+  decision: Verb? = none,
 }
 
 // Returns the status that the server owes for a step in an open month.
@@ -41,8 +57,15 @@ fn Known.status_of(self, verb: Verb) -> Int {
     :withdraw => if @is_evidence { 409 } else { 204 }
     :challenge => if @challenge_id is none { 201 } else { 409 }
     :uphold | :dismiss => if @verdict is none { 200 } else { 409 }
-    :close => if @challenge_id is not none and @verdict is none { 409 } else { 200 }
+    :ask => if @excuse_id is none { 201 } else { 409 }
+    :retract => if @decision is none { 204 } else { 409 }
+    :grant | :refuse => if @decision is none { 200 } else { 409 }
+    :close => if @is_unsettled() { 409 } else { 200 }
   }
+}
+
+fn Known.is_unsettled(self) -> Bool {
+  (@challenge_id is not none and @verdict is none) or (@excuse_id is not none and @decision is none)
 }
 
 fn Known.is_repeat(self, verb: Verb) -> Bool {
@@ -56,7 +79,15 @@ fn meters_of(verb: Verb) -> Int {
 fn Known.is_paid(self) -> Bool { @record is not none and @verdict != some(:uphold) }
 
 fn Known.balance(self, trip: Trip) -> Int {
-  if @record is some((_, meters)) and @verdict != some(:uphold) { meters / 2 } else { -trip.fine }
+  if @record is some((_, meters)) and @verdict != some(:uphold) {
+    meters / 2
+  } else {
+    @waived(trip) - trip.fine
+  }
+}
+
+fn Known.waived(self, trip: Trip) -> Int {
+  if @decision == some(:grant) and not @has_false_record and not @is_paid() { trip.fine } else { 0 }
 }
 
 fn balance_in(statement: Reply, company: Int) -> Int {
@@ -79,7 +110,7 @@ test "the server agrees with a plain model of two companies' trips" (steps: Step
     var model = [[Known {}; 2]; 2], is_closed = [false; 2]
     for number, (verb, company, trip) in steps {
       // An early closing would leave the other steps nothing to change.
-      if verb == :close and number < 14 { continue }
+      if verb == :close and number < 21 { continue }
 
       (operator, month) = (copy operators[company], "/months/2027-0{trip.month + 1}")
       expected = if is_closed[trip.month] and not model[trip.month][company].is_repeat(verb) {
@@ -108,6 +139,10 @@ test "the server agrees with a plain model of two companies' trips" (steps: Step
           rule(auditor, known.challenge_id else continue, "upheld", false_ids)
         }
         :dismiss => rule(auditor, known.challenge_id else continue, "dismissed")
+        :ask => ask(operator, "{trip.scheduled} {trip.scheduled}", trip.day, company + 1)
+        :retract => operator.delete("/excuses/{known.excuse_id else continue}")
+        :grant => decide(auditor, known.excuse_id else continue, "granted")
+        :refuse => decide(auditor, known.excuse_id else continue, "refused")
         :close => auditor.post("{month}/close", "")
       }
 
@@ -123,9 +158,13 @@ test "the server agrees with a plain model of two companies' trips" (steps: Step
           }
           :uphold => {
             known.verdict = verb
+            known.has_false_record = known.record is not none
             known.is_evidence = known.record is not none
           }
           :dismiss => known.verdict = verb
+          :ask => known.excuse_id = reply.int_at("id")
+          :retract => known.excuse_id = none
+          :grant | :refuse => known.decision = verb
           :close => is_closed[trip.month] = true
         }
       }
@@ -133,6 +172,7 @@ test "the server agrees with a plain model of two companies' trips" (steps: Step
       statement = auditor.get(month)
       for each_company, owed in model[trip.month] {
         expect balance_in(statement, each_company) == owed.balance(trip) - other_fines[trip.month]
+        expect statement.int_at("payments.{each_company}.waived_centavos") == owed.waived(trip)
       }
     }
   })
