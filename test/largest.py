@@ -1,5 +1,5 @@
 #!/usr/bin/env python3
-"""Runs the built server on the largest upload, route and ruling that its limits allow.
+"""Runs the built server on the largest upload, route, ruling and excuse that its limits allow.
 
 With ROUTES set, it runs a city of that many ordinary routes instead (see slow/city.sh).
 """
@@ -52,12 +52,16 @@ def account(name, role, **rest):
     return call(ADMIN, f"/accounts/{added['id']}/token", {})["token"]
 
 
+def clock(minute):
+    return f"{(3 + minute // 60) % 24:02}:{minute % 60:02}"
+
+
 def company(name, routes, minutes):
     """Orders a trip at each of these minutes of every service day, and returns an operator."""
     company_id = call(ADMIN, "/companies", {"name": name})["id"]
     contract = call(ADMIN, "/contracts", {"number": name, "company_id": company_id, "terms": TERMS})
     timetable = {
-        "departures": [f"{(3 + m // 60) % 24:02}:{m % 60:02}" for m in minutes],
+        "departures": [clock(m) for m in minutes],
         "rush_hours": [{"from": "07:00", "until": "09:00"}, {"from": "17:00", "until": "19:00"}],
     }
     for route in routes:
@@ -104,7 +108,12 @@ def fullest_route(auditor):
     day = timed("one day", lambda: call(operator, "/orders/1/days/2024-01-01"))
     assert (len(day["trips"]), len(day["unmatched_record_ids"])) == (1440, 1560)
     longest_ruling(auditor)
-    assert [payment["payable_centavos"] for payment in close(auditor)["payments"]] == [DAYS * 1440 * 5000, 0]
+    widest_excuse(operator, auditor)
+    most_excuses(auditor)
+    payments = close(auditor)["payments"]
+    assert [payment["payable_centavos"] for payment in payments] == [DAYS * 1440 * 5000, 0, 0]
+    assert [payment["waived_centavos"] for payment in payments] == [0, 0, DAYS * (240 * 2000 + 1200 * 500)]
+    assert (payments[2]["fines_centavos"], payments[2]["service"]["missing_excused"]) == (0, DAYS * 1440)
 
 
 def longest_ruling(auditor):
@@ -112,7 +121,7 @@ def longest_ruling(auditor):
     operator = company("Pégaso", ["S"], [540])
     upload(operator, [{**record("R", 1, n, 540 * 60 + abs(n - 540)), "route": "S"} for n in range(3000)])
     refusal = timed("clash", lambda: call(auditor, "/months/2024-01/close", {}, expected=[409]))
-    assert refusal["code"] == "vehicle_clash"
+    assert refusal["code"] == "vehicle_clash" and "order 2's 12:00 of 2024-01-01" in refusal["error"]
 
     trip = {"order_id": 2, "day": "2024-01-01", "scheduled": "12:00", "reason": "It never came."}
     call(account("Rui", "representative"), "/challenges", trip)
@@ -120,6 +129,36 @@ def longest_ruling(auditor):
     ids = list(range(first_id, first_id + 3000))
     ruling = {"status": "upheld", "ruling": "ã" * 5000, "false_record_ids": ids[::-1]}
     assert timed("ruling", lambda: call(auditor, "/challenges/1/ruling", ruling))["false_record_ids"] == ids
+
+
+def excuse(order_id, start, through):
+    return {
+        "order_id": order_id, "first_day": "2024-01-01", "last_day": "2024-01-31",
+        "from": start, "through": through, "reason": "ã" * 5000,
+    }
+
+
+def widest_excuse(operator, auditor):
+    """One excuse covers every trip of route R's month."""
+    whole = excuse(1, "03:00", "02:59")
+    filed = timed("excuse", lambda: call(operator, "/excuses", whole))
+    assert call(operator, "/excuses", whole, expected=[409])["code"] == "already_asked"
+    call(auditor, f"/excuses/{filed['id']}/ruling", {"status": "granted", "ruling": "ã" * 5000})
+
+
+def most_excuses(auditor):
+    """A third company runs nothing, and each of a day's 1,440 trips has a grant of its own."""
+    operator = company("Chuva", ["T"], range(1440))
+
+    def ask_and_grant(minute):
+        filed = call(operator, "/excuses", excuse(3, clock(minute), clock(minute)))
+        call(auditor, f"/excuses/{filed['id']}/ruling", {"status": "granted", "ruling": "A flood."})
+        return filed["id"]
+
+    ids = timed("1440 grants", lambda: [ask_and_grant(minute) for minute in range(1440)])
+    day = timed("excused day", lambda: call(operator, "/orders/3/days/2024-01-31"))
+    assert [trip["excuse_id"] for trip in day["trips"]] == ids
+    assert len(call(operator, "/excuses?limit=200")["items"]) == 200
 
 
 def city(auditor, route_count):
