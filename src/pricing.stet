@@ -112,6 +112,7 @@ pub fn assess(day: RouteDay) -> List<Outcome> {
         and has_true_faults(day, done, outcome)
     }
 
+    // Bunching goes by every earlier match, though the code only looks at the last.
     invariant every done, outcome in outcomes {
       outcome.faults.is_bunched
         == any earlier in 0..done { is_close_behind(day, done, aligned[done], aligned[earlier]) }

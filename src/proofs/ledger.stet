@@ -22,6 +22,7 @@ proof fn ranking_is_transitive(a: Service, b: Service, c: Service) {
   require has_trips(a), has_trips(b), has_trips(c)
   claim not ranks_above(a, c) or ranks_above(a, b) or ranks_above(b, c)
 
+  // The share of distance that was covered comes first.
   shares_are_ordered(
     Share { part: a.covered_meters, whole: a.scheduled_meters },
     Share { part: b.covered_meters, whole: b.scheduled_meters },

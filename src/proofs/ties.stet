@@ -48,7 +48,6 @@ proof fn same_best_run(a: RouteDay, b: RouteDay, trip: Int, first_free: Int, run
   if 0 <= run < a.runs.size {
     same_match(a, b, trip, run)
     same_top_score(a, b, trip, first_free)
-    same_top_score(a, b, trip + 1, run + 1)
     same_best_run(a, b, trip, first_free, run + 1)
   }
 }
