@@ -1,8 +1,9 @@
 # Bus Trips Owed
 
 An HTTP service on Postgres that matches the trips that bus companies ran to the ones that a city
-ordered. Riders' representatives challenge trips that never came. Auditors settle those and close
-the month, which fixes each company's payment and a table of the worst served routes and hours.
+ordered. Riders' representatives challenge trips that never came, and companies ask to be excused for
+a flood or a closed road. Auditors settle both and close the month, which fixes each company's payment
+and a table of the worst served routes and hours.
 
 ## Running it
 
@@ -16,9 +17,10 @@ standard `btree_gist` extension available, and creates its own tables.
 | `UTC_OFFSET_HOURS` | The city's time zone, which is -3 by default. The first start fixes it for the database. A copy with any other, set or by default, refuses to start |
 | `HOST`, `PORT`, `HOSTS` | Where it listens (127.0.0.1:8080), and the names that it answers to |
 
-To upgrade from a build whose rulings had no `false_record_ids`, stop all of its copies first. They
-would strike the wrong records, and can't start again afterward. The next start fixes the database's
-offset, so give it the one that the records were uploaded with.
+To upgrade from a build that had no excuses, stop all of its copies first. They would show fines that
+were waived, would get 500 for a closing, and can't start again afterward. If its rulings had no
+`false_record_ids` either, they would also strike the wrong records. In that case the next start fixes
+the database's offset, so give it the one that the records were uploaded with.
 
 ## A month, from order to payment
 
@@ -97,6 +99,7 @@ timetable. That isn't always the one that pays most. Extra buses earn nothing.
 | Outside the `on_time_` limits | That, less `off_schedule_deduction_percent` |
 | Bunched: behind the last matched bus by under `bunching_gap_percent` of the scheduled gap | That, less `bunched_deduction_percent`. If it's off schedule too, only the larger share is taken |
 | Missing, or struck by an upheld challenge | The rush fine or the quiet fine, by its scheduled time |
+| Excused, as described below | What it earned, with no deduction and no fine |
 
 Upholding a challenge strikes its trip, and exactly the records that the ruling lists. A struck record
 satisfies no trip, and can't be withdrawn. Each has to be of the challenge's order and day, and to have
@@ -146,8 +149,8 @@ A closing gets 409 for the first of these that applies.
 
 Both uploads of a clash are accepted, since neither company may learn of the other's. Withdrawing or
 striking either record clears it, so an auditor can do that alone, by challenging its trip and upholding
-that. Leaving at the moment of the other's arrival is no overlap. A clash
-isn't seen across two months, or under different vehicle codes.
+that with the record listed. Leaving at the moment of the other's arrival is no overlap. A clash isn't seen
+across two months, or under different vehicle codes.
 
 NOTES.md has the open questions and the smaller rules.
 
@@ -171,11 +174,17 @@ They cover the calls that return, so they don't rule out a panic, which fails it
   satisfies a trip can move the count either way, and by more than one (NOTES.md).
 - A matched trip covers exactly the distance that was both driven and ordered, and earns that, rounded
   down to a centavo. It's called shortened, off schedule or bunched exactly when it was. Its deduction
-  is the contract's for those faults, and never exceeds what it earned.
-- A missing trip covers and earns nothing, and has the fine for its hour.
+  is the contract's for those faults, unless it's excused, and never exceeds what it earned.
+- A missing trip covers and earns nothing, and has the fine for its hour, unless it's excused.
+- A trip is excused exactly when a grant that was read covers it, and no upheld challenge to it lists a
+  record. So a trip whose challenge does list one has its fine. An excused trip's fine or deduction is
+  waived in full, and nothing is waived for any other.
+- Excusing more trips changes no match, fault, distance or earning, and nothing about a trip that isn't
+  excused. It raises no fine or deduction, so the day never comes to less.
 
 **Proved,** for the days that are added to a month:
 - Each adds exactly its amounts, trips, faults and meters to its company's totals, and to no other's.
+  That includes what was waived, and the missing trips that are excused.
 - The payments list each of those companies once, with its own totals. A payment is earnings less
   deductions and fines, or zero if that's negative.
 - Each trip counts under its own route, scheduled hour and company, and nowhere else. The table lists
@@ -185,17 +194,21 @@ They cover the calls that return, so they don't rule out a panic, which fails it
 
 **Proved,** for any record: it's called too fast exactly when it averages over 100 km/h.
 
+**Proved,** for any bounds: which of a timetable's trips they cover, where they overlap another's, and
+whether a grant's are within them. That the routes refuse by those answers is only tested.
+
 **Checked by the database on every write, whichever route makes it, and tested:**
 - A company's bus is never on two trips at once, and a route has at most one order for each day.
-- A record or a challenge is within its order's days.
-- No record, challenge or day of an order is added to a closed month, changed in it or taken from it.
+- A record, a challenge or an excuse is within its order's days.
+- No record, challenge, excuse or day of an order is added to a closed month, changed in it or taken from it.
   A write that races a closing is either counted or refused.
-- No month closes over an open challenge.
+- No month closes over an open challenge or excuse.
 - Only a ruling that upholds lists records, and they're of its order and day. Its list never changes, and
   no record on it is deleted.
-- Contracts and rulings aren't rewritten, challenges aren't deleted, and a saved statement never changes.
+- Contracts and rulings aren't rewritten, challenges and settled excuses aren't deleted, and a saved
+  statement never changes.
 
-Another program that writes records, challenges, orders or closings has to do so at read committed,
+Another program that writes records, challenges, excuses, orders or closings has to do so at read committed,
 which is Postgres's default.
 
 **Only tested:**
@@ -203,12 +216,13 @@ which is Postgres's default.
   the results.
 - The order of hours that tie in every way, and that a quiet bus which is left over changes nothing.
 - A challenge's `record_id`, and that a ruling saves its list unless a record is out of reach.
+- An excuse's refusals and their order, that no trip is asked for twice, and that a grant saves its bounds.
 - That an upload skips records that are sent again, and refuses a new one that's too fast.
 - That a closing is refused during the grace period or over a vehicle clash, and is all or nothing
-  under crashes.
+  under crashes. So are the trips that a clash's error names.
 - That a copy with another offset doesn't start.
-- Who may see and do what, and that no reply to a company depends on what's in another's records or
-  challenges, except that those can keep a month open.
+- Who may see and do what, and that no reply to a company depends on what's in another's records,
+  challenges or excuses, except that those can keep a month open.
 
 The tests of races try only a dozen or so orders each.
 

@@ -112,8 +112,8 @@ pub fn take_turn(edit tx: Tx, company_id: Int, months: [YearMonth]) -> Turn {
   turn
 }
 
-// For a write that may turn out to change nothing in some of its months. It has to ask
-// `closed_among` about the others.
+// For a write that may turn out to change nothing in some of its months, or has other refusals that
+// come first. It has to ask `closed_among` or `refuse_closed` itself.
 pub fn take_turn_even_if_closed(edit tx: Tx, company_id: Int, months: [YearMonth]) -> Turn {
   for lock in Set.of(months.map(month_lock)).keys().sorted() {
     tx.execute("select pg_advisory_xact_lock_shared(hashtext(current_schema()), {lock}::int)")
