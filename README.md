@@ -227,4 +227,4 @@ which is Postgres's default.
 The tests of races try only a dozen or so orders each.
 
 **Size:** on four cores, slow/city.sh uploads a month of 1.8 million trips in under four minutes,
-and closes it in about five seconds.
+and closes it in five to nine seconds.
