@@ -1,9 +1,11 @@
 # Notes
 
 ## Open questions
-- **Should an auditor be able to challenge a trip again, after their own challenge was dismissed?** Here
-  they can't, just as a representative can't. If that trip's record later turns out to be the false one
-  of a vehicle clash, another auditor or a representative has to file the challenge.
+- **Should a holiday lift the fine of a trip that has a false record?** The holidays ticket says that a
+  trip which the new timetable lacks isn't shown or fined, but rule 9 says that this one is always fined,
+  and the ticket doesn't name that rule. So here the rule wins, for just those trips. Such a trip stays
+  `struck`, is fined by the day's new rush hours, and counts as missing in the statement. It has no part
+  in matching or pricing the others, and can't be challenged again.
 
 ## Rules that must always hold
 1. One bus trip is never paid twice: it satisfies at most one scheduled trip, however often and
@@ -22,6 +24,8 @@
 8. A grant only lifts fines and deductions, and only from the trips that it covers. It never changes a
    match, pays for a meter that wasn't run, or lowers a payment.
 9. A trip whose upheld challenge lists a false record is always fined, whichever ruling came first.
+10. A holiday changes only its own day of its own order.
+11. Adding a new holiday and removing it straight away leaves every day and statement as it was.
 
 ## Other rules
 - A service day runs from 03:00 to 03:00 local time, and a month is made of its service days. A bus
@@ -48,15 +52,17 @@
 - Fractions of a centavo are dropped on each trip, from both its earnings and its deduction.
 - A payment stops at zero. The fines that are left over are shown, but aren't carried to the next month.
 - A trip can be challenged, and is shown as missing, once `max_late_seconds` have passed. Each
-  representative and each auditor may challenge it once, even if it has no record yet. An auditor may
-  settle their own challenge.
+  representative and each auditor may challenge it once, even if it has no record yet. A dismissal doesn't
+  give them another try. An auditor may settle their own challenge.
 - A challenge's `record_id` is the record that satisfied its trip when it was filed. That record can't
   then be withdrawn, but is only struck if it's listed. The trip is paid until a challenge is upheld.
 - A ruling may list a record twice, or one that's already struck. A challenge shows its list ascending
   and without repeats. One that was upheld before rulings had lists has its `record_id` there, if any.
 - A ruling is final. One upheld challenge strikes a trip, whatever is ruled on others.
 - An excuse goes by scheduled trips. Its bounds may overlap another's, or reach into the future, where
-  no trip is scheduled.
+  no trip is scheduled. If a change of holidays then puts a trip there, a grant covers it, even before it's due.
+- An open challenge or excuse still has to be settled before its month closes, even if a change of
+  holidays took its trips away. A record that a ruling lists stays struck under either timetable.
 - A withdrawn excuse is deleted, and then gets 404. Any of the company's operators may withdraw it.
 - A settled excuse gets `already_settled` before a grant's bounds are compared with it, even in a closed
   month. A grant may be so narrow that it covers no trip.
