@@ -301,6 +301,7 @@ pub Migrations is db.Schema {
       "add_route_hour_excused",
       "alter table route_hour add column missing_excused integer not null default 0",
     ),
+    db.step("guard_holidays", holiday_guard),
   ]
 }
 
@@ -421,4 +422,33 @@ const excuse_triggers: Sql = """
   -- This runs after closes_settled_month has taken the month's lock.
   create trigger closes_over_no_open_excuse after insert on closed_month
     for each row execute function refuse_open_excuses();
+  """
+
+// Replaces `guard_order`, so that an order with a closed month can still change its other holidays.
+const holiday_guard: Sql = """
+  -- The days that only one of the two lists as a holiday.
+  create function changed_holidays(was jsonb, is_now jsonb) returns datemultirange
+  language sql stable as $$
+    with before as (select jsonb_array_elements_text(was -> 'holidays') as day),
+      after as (select jsonb_array_elements_text(is_now -> 'holidays') as day)
+    select coalesce(range_agg(daterange(day::date, day::date, '[]')), datemultirange())
+    from ((table before except table after) union (table after except table before)) changed
+  $$;
+
+  create or replace function guard_order() returns trigger language plpgsql as $$
+  declare
+    was datemultirange := datemultirange();
+    is_now datemultirange := datemultirange();
+  begin
+    if tg_op <> 'INSERT' then was := multirange(daterange(old.first_day, old.last_day, '[]')); end if;
+    if tg_op <> 'DELETE' then is_now := multirange(daterange(new.first_day, new.last_day, '[]')); end if;
+    if (to_jsonb(old) - 'first_day' - 'last_day') #- array['timetables', 'holidays']
+        = (to_jsonb(new) - 'first_day' - 'last_day') #- array['timetables', 'holidays'] then
+      perform hold_open(
+        (was - is_now) + (is_now - was) + is_now * changed_holidays(old.timetables, new.timetables));
+    else
+      perform hold_open(was + is_now);
+    end if;
+    return null;
+  end $$;
   """

@@ -64,6 +64,15 @@ fn add_order(first_day: Str, last_day: Str) -> Text {
     """)
 }
 
+// Replaces order 2's list.
+fn set_holidays(days: Str) -> Text {
+  attempt("""
+    update service_order
+    set timetables = jsonb_set(timetables, array['holidays'], to_jsonb(string_to_array({days}, ' ')))
+    where id = 2
+    """)
+}
+
 fn close(city: City) -> Text { "{city.auditor.post("/months/2027-02/close", "").status()}" }
 
 // Order 2 runs from January to March, and has record 1 and the upheld challenge 1 in February.
@@ -223,6 +232,30 @@ test "the days on each side of a closed month can still be changed" {
       attempt("update service_order set first_day = '2027-01-01' where id = 1"),
     ] {
       expect changed == "1"
+    }
+  })
+}
+
+test "no statement changes a closed month's holidays, and the order's others can still change" {
+  with_server(() => {
+    city = city_in_february()
+    expect set_holidays("2027-02-09") == "1" and close(city) == "200"
+    for days in ["", "2027-02-09 2027-02-01", "2027-02-09 2027-03-01 2027-02-28", "2027-03-01"] {
+      expect set_holidays(days) == month_closed
+    }
+
+    for refusal in [
+      attempt("update service_order set timetables = timetables - 'holidays' where id = 2"),
+      attempt("""
+        update service_order
+        set timetables = '\{"holidays": ["2027-02-09", "2027-03-01"]}' where id = 2
+        """),
+    ] {
+      expect refusal == month_closed
+    }
+
+    for days in ["2027-01-31 2027-02-09 2027-03-01", "2027-02-09"] {
+      expect set_holidays(days) == "1"
     }
   })
 }
