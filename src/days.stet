@@ -1,6 +1,5 @@
 // Loads an order's days, and shows how each trip was matched. Nothing of that is stored, so it
 // always follows the records as they are.
-import error
 import format
 import json { AsText, Json }
 import settings
@@ -144,10 +143,7 @@ fn lay_out(
 }
 
 pub fn load_one(edit tx: Tx, viewer: Viewer, order: Order, date: Date) -> LoadedDay {
-  if not order.first_day <= date <= order.last_day {
-    fail error.not_found("The order doesn't cover that day.")
-  }
-
+  order.refuse_day_outside(date)
   var days = load(edit tx, viewer, order, date, date)
   days.pop() else panic("one day was loaded")
 }

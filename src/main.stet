@@ -17,6 +17,7 @@ import ./corrections
 import ./database
 import ./days
 import ./excuses
+import ./holidays
 import ./months
 import ./orders
 import ./records
@@ -30,6 +31,7 @@ fn add_routes(edit router: http.Router<Text>) {
   accounts.add_routes(edit router)
   contracts.add_routes(edit router)
   orders.add_routes(edit router)
+  holidays.add_routes(edit router)
   records.add_routes(edit router)
   days.add_routes(edit router)
   challenges.add_routes(edit router)

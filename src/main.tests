@@ -53,6 +53,8 @@ fn set_up_company(name: Str) -> Customer {
   _ = operator.get("/months/2027-02")
   _ = admin().delete("/orders/{new_order(contract_id, "{route}-X")}")
   _ = admin().post("/orders/{new_order(contract_id, "{route}-Y")}/end", `{"last_day":"2027-02-01"}`)
+  _ = scenes.add_holiday(admin(), order_id, "2027-02-02")
+  _ = scenes.remove_holiday(admin(), order_id, "2027-02-02")
   Customer {
     people: [operator],
     staff: [admin(), auditor, representative],
@@ -62,6 +64,7 @@ fn set_up_company(name: Str) -> Customer {
       "POST /contracts",
       "POST /orders/*",
       "DELETE /orders/:id",
+      "DELETE /orders/:id/holidays/:day",
       "POST /challenges/*",
       "POST /excuses/:id/ruling",
       "POST /months/:month/close",

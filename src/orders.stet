@@ -34,6 +34,12 @@ pub data Order is Json, Row {
   timetables: AsText<Timetables>,
 }
 
+pub fn Order.refuse_day_outside(self, day: Date) {
+  if not @first_day <= day <= @last_day {
+    fail error.not_found("The order doesn't cover that day.")
+  }
+}
+
 data Filter is http.Query { route: Route? = none }
 
 fn list_orders(

@@ -81,6 +81,14 @@ pub fn new_order(
   admin().post("/orders", order_json(contract_id, route, first_day, last_day)).int_at("id")
 }
 
+pub fn add_holiday(client: TestClient, order_id: Int, day: Str) -> Reply {
+  client.post("/orders/{order_id}/holidays", json.object().put("day", day).finish())
+}
+
+pub fn remove_holiday(client: TestClient, order_id: Int, day: Str) -> Reply {
+  client.delete("/orders/{order_id}/holidays/{day}")
+}
+
 // Company 1 has order 1, for route 474.
 pub data City { operator: TestClient, representative: TestClient, auditor: TestClient }
 

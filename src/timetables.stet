@@ -33,3 +33,12 @@ pub fn Timetables.on(self, day: Date) -> Timetable {
 
   chosen else Timetable { departures: [], rush_hours: [] }
 }
+
+pub fn Timetables.with_holiday(self, day: Date) -> Timetables {
+  if @holidays.has(day) { self } else { Timetables { ..self, holidays: @holidays + [day] } }
+}
+
+// An order may have come with the day listed more than once.
+pub fn Timetables.without_holiday(self, day: Date) -> Timetables {
+  Timetables { ..self, holidays: @holidays.filter(holiday => holiday != day) }
+}

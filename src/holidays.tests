@@ -1,0 +1,174 @@
+import keys
+import tasks
+import server/scenarios { Reply, TestClient }
+import ./main { with_server }
+import ./one_day { summary, view }
+import ./scenes { admin, challenge, new_city, rule, send, test_keys }
+
+with scenarios
+with Keys, keys.KeyChecks = test_keys()
+
+const tuesday: Str = "2026-12-08"
+const december: Str = "/months/2026-12"
+const sundays: Str = `"sunday": {"departures": ["08:00", "10:00"], "rush_hours": []}`
+
+// `more` is the rest of route A's timetables.
+fn new_order(more: Str = sundays, first_day: Str = "2026-12-07") -> Int {
+  body = """
+    \{"contract_id": 1, "route": "A", "route_meters": 10000,
+    "first_day": "{first_day}", "last_day": "2026-12-09", "timetables": \{{more}, "weekday": \{
+      "departures": ["08:00", "08:30", "12:00"],
+      "rush_hours": [\{"from": "07:00", "until": "09:00"}]}}}
+    """
+  admin().post("/orders", body).int_at("id")
+}
+
+fn add(order: Int, day: Str = tuesday) -> Reply { scenes.add_holiday(admin(), order, day) }
+
+fn remove(order: Int, day: Str = tuesday) -> Reply { scenes.remove_holiday(admin(), order, day) }
+
+fn listed(reply: Reply) -> Text {
+  expect reply.status() == 200
+  json.decode<List<Text>>(reply.json_at("timetables.holidays")).join(" ")
+}
+
+fn run_on_tuesday(operator: TestClient, clocks: Str) {
+  records = clocks.words()
+    .map(clock => one_day.record("A", clock.replace(":", ""), one_day.at("{clock}:00") + 24h * 7))
+  expect send(operator, records).status() == 200
+}
+
+fn trips_and_fines() -> (Int, Int) {
+  statement = admin().get(december)
+  (statement.int_at("payments.0.service.trips"), statement.int_at("payments.0.fines_centavos"))
+}
+
+test "a holiday has Sunday's trips until it's removed, and a repeat of either changes nothing" {
+  with_server(() => {
+    (_, order) = (new_city(), new_order())
+    for _ in 0..2 {
+      expect listed(add(order)) == tuesday and trips_and_fines() == (8, 10_000)
+      expect [7, 8, 9].map(day => summary(order, "2026-12-0{day}")).join(", ")
+        == "missing missing missing -4500, missing missing -1000, missing missing missing -4500"
+    }
+
+    for _ in 0..2 {
+      expect listed(remove(order)) == "" and trips_and_fines() == (9, 13_500)
+    }
+  })
+}
+
+test "a holiday's records are matched again, and its month closes that way" {
+  with_server(() => {
+    (city, order) = (new_city(), new_order())
+    run_on_tuesday(city.operator, "08:00 10:00 12:00")
+    expect summary(order, tuesday) == "served missing served 8000"
+    expect view(order, tuesday).json_at("unmatched_record_ids") == "[2]"
+    _ = add(order)
+    expect summary(order, tuesday) == "served served 10000"
+    expect view(order, tuesday).json_at("unmatched_record_ids") == "[3]"
+
+    closed = city.auditor.post("{december}/close", "")
+    expect ["earned", "fines", "payable"].map(name => closed.int_at("payments.0.{name}_centavos"))
+      == [10_000, 9000, 1000]
+  })
+}
+
+test "challenges stay on file, and apply to the holiday's trips at their times" {
+  with_server(() => {
+    (city, order) = (new_city(), new_order())
+    for scheduled in ["08:00", "08:30"] {
+      filed = challenge(city.representative, scheduled, tuesday, order)
+      _ = rule(city.auditor, filed.int_at("id"), "upheld")
+    }
+
+    expect add(order).status() == 200 and summary(order, tuesday) == "struck missing -1000"
+    expect view(order, tuesday).int_at("trips.0.fine_centavos") == 500
+    for id in [1, 2] {
+      expect city.operator.get("/challenges/{id}").text_at("status") == "upheld"
+    }
+
+    expect challenge(city.representative, "12:00", tuesday, order).status() == 404
+    expect challenge(city.representative, "10:00", tuesday, order).status() == 201
+  })
+}
+
+test "one removal takes off a day that the order came with twice" {
+  with_server(() => {
+    (_, order) = (new_city(), new_order(`"holidays": ["2026-12-08", "2026-12-08"]`))
+    expect view(order, tuesday).int_at("trips.size") == 0
+    expect listed(add(order)) == "{tuesday} {tuesday}"
+    expect listed(remove(order)) == ""
+      and summary(order, tuesday) == "missing missing missing -4500"
+  })
+}
+
+test "a day goes at the end of the list, even a future one, and the others keep their places" {
+  with_server(() => {
+    scenes.set_clock("2026-12-01T12:00:00-03:00")
+    (_, order) = (new_city(), new_order(`"holidays": ["2026-12-09", "0000-01-01", "2026-12-09"]`))
+    issued = admin().get("/orders/{order}")
+    expect listed(add(order)) == "2026-12-09 0000-01-01 2026-12-09 2026-12-08"
+    expect remove(order).body == issued.body
+  })
+}
+
+// ## Refusals
+
+test "only a holiday in a closed month is refused, whether or not it's listed" {
+  with_server(() => {
+    (city, order) = (new_city(), new_order(first_day: "2026-11-30"))
+    if each(false, true) { _ = add(order, "2026-11-30") }
+    expect city.auditor.post("/months/2026-11/close", "").status() == 200
+    expect add(order).status() == 200 and remove(order).status() == 200
+    for refused in [add(order, "2026-11-30"), remove(order, "2026-11-30")] {
+      expect refused.status() == 409 and refused.text_at("code") == "month_closed"
+    }
+
+    expect add(order, "2026-11-29").status() == 404 and remove(order, "2026-11-29").status() == 404
+  })
+}
+
+test "a holiday needs an admin, an order and one of its days" {
+  with_server(() => {
+    (city, order) = (new_city(), new_order())
+    for (id, day) in [(order, "2026-12-10"), (order, "0000-12-08"), (99, tuesday)] {
+      expect add(id, day).status() == 404 and remove(id, day).status() == 404
+    }
+
+    expect add(order, "2026-02-30").status() == 400 and remove(order, "2026-02-30").status() == 404
+    for other in [city.operator, city.representative, city.auditor] {
+      expect scenes.add_holiday(other, order, tuesday).status() == 403
+      expect scenes.remove_holiday(other, order, tuesday).status() == 403
+    }
+  })
+}
+
+// ## Races
+
+test "changes of holidays that are sent at once are all kept" {
+  set_time_limit(120s)
+  with_server(() => {
+    (_, order) = (new_city(), new_order(`"holidays": ["2026-12-08"]`))
+    statuses = simulate(only: [], () => tasks.map_index(3, i => {
+      (if i == 1 { remove(order) } else { add(order, "2026-12-0{7 + i}") }).status()
+    }))
+
+    expect statuses == [200, 200, 200]
+    expect listed(admin().get("/orders/{order}")) is "2026-12-07 2026-12-09"
+      | "2026-12-09 2026-12-07"
+  })
+}
+
+test "a holiday that races a closing is either counted or refused" {
+  set_time_limit(120s)
+  with_server(() => {
+    (city, order) = (new_city(), new_order())
+    statuses = simulate(only: [], () => tasks.map_index(2, i => {
+      (if i == 0 { city.auditor.post("{december}/close", "") } else { add(order) }).status()
+    }))
+
+    expect statuses == [200, 200] or statuses == [200, 409]
+    expect trips_and_fines() == if statuses[1] == 200 { (8, 10_000) } else { (9, 13_500) }
+  })
+}
