@@ -115,7 +115,9 @@ fn lay_out(
     }
   }
 
-  own_grants = grants.filter(grant => grant.granted.value.has_day(date))
+  // After a change of holidays two grants may cover one trip, which then shows the lower id.
+  own_grants =
+    grants.filter(grant => grant.granted.value.has_day(date)).sorted_by(grant => grant.excuse_id)
   timetable = order.timetables.value.on(date)
   times = timetable.departures.map(at => at.second).sorted()
   route_day = RouteDay {

@@ -3,7 +3,7 @@ import tasks
 import server/scenarios { Reply, TestClient }
 import ./main { with_server }
 import ./one_day { summary, view }
-import ./scenes { admin, challenge, new_city, rule, send, test_keys }
+import ./scenes { admin, ask, challenge, decide, new_city, rule, send, test_keys }
 
 with scenarios
 with Keys, keys.KeyChecks = test_keys()
@@ -110,6 +110,36 @@ test "a day goes at the end of the list, even a future one, and the others keep 
     issued = admin().get("/orders/{order}")
     expect listed(add(order)) == "2026-12-09 0000-01-01 2026-12-09 2026-12-08"
     expect remove(order).body == issued.body
+  })
+}
+
+// ## Excuses
+
+test "a trip that two grants now cover shows the lower id, whichever was granted first" {
+  with_server(() => {
+    (city, order) = (new_city(), new_order())
+    for times in ["08:30 11:00", "09:00 12:00"] { _ = ask(city.operator, times, tuesday, order) }
+    for id in each([1, 2], [2, 1]) { _ = decide(city.auditor, id, "granted") }
+    expect summary(order, tuesday) == "missing missing missing -2000"
+    _ = add(order)
+    expect summary(order, tuesday) == "missing missing -500"
+
+    day = view(order, tuesday)
+    expect day.int_at("trips.1.excuse_id") == 1 and day.int_at("trips.1.waived_centavos") == 500
+  })
+}
+
+test "a new excuse goes by the holiday's trips, and one that lost its trips is still settled" {
+  with_server(() => {
+    (city, order) = (new_city(), new_order())
+    for times in ["08:30 11:00", "12:00 12:00"] { _ = ask(city.operator, times, tuesday, order) }
+    _ = decide(city.auditor, 1, "refused")
+    _ = add(order)
+    expect ask(city.operator, "08:30 08:30", tuesday, order).status() == 404
+    expect ask(city.operator, "10:00 10:00", tuesday, order).text_at("code") == "already_asked"
+    expect city.auditor.post("{december}/close", "").text_at("code") == "open_excuses"
+    expect decide(city.auditor, 2, "granted").status() == 200
+    expect city.auditor.post("{december}/close", "").int_at("payments.0.waived_centavos") == 0
   })
 }
 
