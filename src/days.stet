@@ -22,8 +22,15 @@ pub fn add_routes(edit router: http.Router<Text>) {
   router.query("GET /orders/:id/days/:day", show_day)
 }
 
-// `record_ids` has the id of each of the route day's runs.
-pub data LoadedDay { date: Date, route_day: RouteDay, record_ids: List<Int> }
+pub data LoadedDay {
+  date: Date,
+  route_day: RouteDay,
+  record_ids: List<Int>,  // The id of each of the route day's runs.
+
+  // The trips that a change of holidays took out of the timetable, but that are still fined for a
+  // false record (NOTES.md). They're kept apart, so that they change no other trip's match or gap.
+  dropped: RouteDay,
+}
 
 data Departure is Row { id: Int, day: Date, second: Second, meters: Meters }
 
@@ -141,7 +148,17 @@ fn lay_out(
   }
 
   prove route_day.trips.map(trip => trip.at) == times
-  LoadedDay { date, route_day, record_ids: records.map(record => record.id) }
+  dropped_times = falsified_trips.keys()
+    .filter(trip => trip.0 == date and not times.has(trip.1))
+    .map(trip => trip.1)
+    .sorted()
+  dropped = RouteDay {
+    ..route_day,
+    trips: dropped_times.map(at => Trip { at, is_struck: true }),
+    runs: [],
+  }
+
+  LoadedDay { date, route_day, record_ids: records.map(record => record.id), dropped }
 }
 
 pub fn load_one(edit tx: Tx, viewer: Viewer, order: Order, date: Date) -> LoadedDay {
@@ -223,6 +240,11 @@ fn show_day(viewer: Viewer, edit tx: Tx, id: Int, day: Date) -> DayView {
     if outcome.run is not none or loaded.is_due(trip) { trips.push(loaded.view_of(trip, outcome)) }
   }
 
+  for index, outcome in pricing.assess(loaded.dropped) {
+    trips.push(loaded.view_of(loaded.dropped.trips[index], outcome))
+  }
+
+  trips.sort_by(trip => trip.scheduled.second)
   matched = Set.of(trips.filter_map(trip => trip.record_id))
   unmatched_record_ids = loaded.record_ids.filter(record_id => not matched.has(record_id))
   DayView { route: order.route, day, trips, unmatched_record_ids }

@@ -143,6 +143,57 @@ test "a new excuse goes by the holiday's trips, and one that lost its trips is s
   })
 }
 
+// ## False records
+
+test "a trip with a false record is still fined, whether the holiday came before its ruling or after" {
+  with_server(() => {
+    (city, order) = (new_city(), new_order())
+    run_on_tuesday(city.operator, "08:30")
+    _ = challenge(city.representative, "08:30", tuesday, order)
+    _ = challenge(city.auditor, "08:30", tuesday, order)
+    _ = ask(city.operator, "08:30 08:30", tuesday, order)
+    _ = decide(city.auditor, 1, "granted")
+    if each(true, false) {
+      expect add(order).status() == 200 and summary(order, tuesday) == "missing missing -1000"
+      expect city.auditor.post("{december}/close", "").text_at("code") == "open_challenges"
+    }
+
+    for id in [1, 2] { expect rule(city.auditor, id, "upheld", [1]).status() == 200 }
+    expect add(order).status() == 200 and summary(order, tuesday) == "missing struck missing -1500"
+    expect challenge(city.representative, "08:30", tuesday, order).status() == 404
+    expect trips_and_fines() == (9, 10_500)
+    expect city.auditor.post("{december}/close", "").status() == 200
+    expect trips_and_fines() == (9, 10_500)
+  })
+}
+
+test "removing a holiday doesn't let off a Sunday trip that has a false record" {
+  with_server(() => {
+    (city, order) = (new_city(), new_order())
+    _ = add(order)
+    run_on_tuesday(city.operator, "10:00")
+    _ = challenge(city.representative, "10:00", tuesday, order)
+    _ = rule(city.auditor, 1, "upheld", [1])
+    _ = remove(order)
+    expect summary(order, tuesday) == "missing missing struck missing -5000"
+  })
+}
+
+test "a dropped trip's false record stays struck, and the trip shortens no scheduled gap" {
+  with_server(() => {
+    (city, order) =
+      (new_city(), new_order(sundays.replace("08:00", "08:14").replace("10:00", "08:34")))
+    run_on_tuesday(city.operator, "08:28 08:32 08:34")
+    _ = challenge(city.representative, "08:30", tuesday, order)
+    _ = rule(city.auditor, 1, "upheld", [3])
+    _ = add(order)
+
+    // The 08:34's bus is bunched in a gap of 20 minutes, as it wouldn't be in one of 4.
+    expect summary(order, tuesday) == "served struck served {4500 - 500 + 3500}"
+    expect view(order, tuesday).json_at("unmatched_record_ids") == "[3]"
+  })
+}
+
 // ## Refusals
 
 test "only a holiday in a closed month is refused, whether or not it's listed" {

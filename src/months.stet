@@ -194,6 +194,7 @@ fn add_up(edit tx: Tx, viewer: Viewer, month: YearMonth, on_paid: fn(Int)) -> Le
       max(first, order.first_day),
       min(last, order.last_day),
     ) {
+      _ = totals.add_day(order.company_id, order.route, day.dropped)
       outcomes = totals.add_day(order.company_id, order.route, day.route_day)
       for outcome in outcomes {
         if outcome.run is some(run) { on_paid(day.record_ids[run]) }
