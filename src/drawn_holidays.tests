@@ -1,0 +1,187 @@
+// Runs drawn holidays, among records, rulings, grants and closings, on the server and on a plain
+// model.
+import json
+import keys
+import server/scenarios
+import ./main { with_server }
+import ./one_day { view }
+import ./scenes {
+  City, add_holiday, admin, ask, challenge, decide, new_city, record, remove_holiday, rule, send,
+  test_keys,
+}
+
+with scenarios
+with Keys, keys.KeyChecks = test_keys()
+
+// These are too far apart for one's bus to satisfy another.
+const clocks = ["08:00", "10:00", "12:00"]
+
+table Day  | date: Str    | month: Str | trips: Str    | rush_trip: Str {
+  saturday | "2027-01-30" | "2027-01"  | "10:00 12:00" | ""
+  sunday   | "2027-01-31" | "2027-01"  | "08:00 10:00" | "10:00"
+  monday   | "2027-02-01" | "2027-02"  | "08:00 12:00" | "08:00"
+}
+
+fn new_order(route: Str) -> Int {
+  body = """
+    \{"contract_id": 1, "route": "{route}", "route_meters": 10000,
+    "first_day": "2027-01-30", "last_day": "2027-02-01", "timetables": \{
+      "saturday": \{"departures": ["10:00", "12:00"], "rush_hours": []},
+      "sunday": \{"departures": ["08:00", "10:00"], "rush_hours": [\{"from": "09:00", "until": "11:00"}]},
+      "weekday": \{"departures": ["08:00", "12:00"], "rush_hours": [\{"from": "07:00", "until": "09:00"}]}}}
+    """
+  admin().post("/orders", body).int_at("id")
+}
+
+type Time = Int where 0 <= it <= 2
+type Verb = add | remove | add_and_remove | run | uphold | falsify | grant(Time) | close
+
+data Grant { id: Int, day: Day, from: Int, through: Int }
+
+data Model {
+  order: Int,
+  holidays: Set<Day> = Set(),
+  runs: Set<(Day, Int)> = Set(),
+  upheld: Map<(Day, Int), Bool> = Map(),  // It's true if the ruling listed a record.
+  grants: List<Grant> = [],
+  closed: Set<Text> = Set(),
+}
+
+fn Model.timetable(self, day: Day) -> Day {
+  if @holidays.has(day) { :sunday } else { day }
+}
+
+fn Model.is_owed(self, day: Day, at: Int) -> Bool { @timetable(day).trips.contains(clocks[at]) }
+
+fn Model.excuse_of(self, day: Day, at: Int) -> Int? {
+  @grants
+    .filter(each => each.day == day and each.from <= at <= each.through)
+    .map(each => each.id)
+    .min()
+}
+
+// Returns each trip's time, what it comes to, and its excuse.
+fn Model.trips(self, day: Day) -> List<(Text, Int, Int?)> {
+  var trips = List<(Text, Int, Int?)>()
+  for at, clock in clocks {
+    fine = if @timetable(day).rush_trip == clock { 2000 } else { 500 }
+    if @upheld.get((day, at)) is some(true) {
+      trips.push((clock, -fine, none))
+    } else if @is_owed(day, at) {
+      is_paid = @runs.has((day, at)) and not @upheld.has((day, at))
+      excuse = @excuse_of(day, at)
+      trips.push((clock, if is_paid { 5000 } else if excuse is none { -fine } else { 0 }, excuse))
+    }
+  }
+
+  trips
+}
+
+fn shown_trips(order: Int, day: Day) -> List<(Text, Int, Int?)> {
+  json.parse(view(order, day.date).body)
+    .at("trips")
+    .items()
+    .map(
+      trip => (
+        trip.at("scheduled").text(),
+        trip.at("earned_centavos").int() - trip.at("fine_centavos").int(),
+        trip.at("excuse_id").opt_int(),
+      )
+    )
+}
+
+fn every_day(order: Int) -> List<Text> { Day.all.map(day => view(order, day.date).body) }
+
+fn statements() -> List<Text> {
+  ["01", "02"].map(month => admin().get("/months/2027-{month}").body)
+}
+
+fn Model.step(edit self, city: City, verb: Verb, day: Day, at: Int) {
+  if @closed.has(day.month) {
+    expect add_holiday(admin(), @order, day.date).text_at("code") == "month_closed"
+    expect remove_holiday(admin(), @order, day.date).text_at("code") == "month_closed"
+    return
+  }
+
+  reference = "{day.name}{at}"
+  if verb is :run | :falsify {
+    sent = record(reference, "{day.date.trim_prefix("2027-")}T{clocks[at]}", route: "A")
+    expect send(city.operator, [sent]).status() == 200
+    @runs.add((day, at))
+  }
+
+  match verb {
+    :run => {}
+    :add => {
+      expect add_holiday(admin(), @order, day.date).status() == 200
+      @holidays.add(day)
+    }
+    :remove => {
+      expect remove_holiday(admin(), @order, day.date).status() == 200
+      _ = @holidays.swap_remove(day)
+    }
+    :add_and_remove => if not @holidays.has(day) {
+      before = every_day(@order) + statements()
+      expect add_holiday(admin(), @order, day.date).status() == 200
+      expect remove_holiday(admin(), @order, day.date).status() == 200
+      expect every_day(@order) + statements() == before
+    }
+    :uphold | :falsify => if @is_owed(day, at) and not @upheld.has((day, at)) {
+      filed = challenge(city.representative, clocks[at], day.date, @order)
+      false_ids: List<Int> = if verb is :falsify { [filed.int_at("record_id")] } else { [] }
+      expect rule(city.auditor, filed.int_at("id"), "upheld", false_ids).status() == 200
+      @upheld[(day, at)] = verb is :falsify
+    }
+    :grant(other) => {
+      (from, through) = (min(at, other), max(at, other))
+      filed = ask(city.operator, "{clocks[from]} {clocks[through]}", day.date, @order)
+      covered = [0, 1, 2].filter(each => from <= each <= through and @is_owed(day, each))
+      if covered.is_empty() {
+        expect filed.status() == 404
+      } else if covered.any(each => @excuse_of(day, each) is not none) {
+        expect filed.text_at("code") == "already_asked"
+      } else {
+        expect decide(city.auditor, filed.int_at("id"), "granted").status() == 200
+        @grants.push(Grant { id: filed.int_at("id"), day, from, through })
+      }
+    }
+    :close => {
+      expect city.auditor.post("/months/{day.month}/close", "").status() == 200
+      @closed.add(day.month)
+    }
+  }
+}
+
+test "holidays change just their own days of their own order, as in a plain model" (
+  steps: [(Verb, Day, Time); 24],
+) {
+  set_time_limit(120s)
+  with_server(() => {
+    city = new_city()
+    _ = admin().delete("/orders/1")
+    var model = Model { order: new_order("A") }
+    untouched = Model { order: new_order("B") }
+    as_issued = every_day(untouched.order)
+    for number, (verb, day, at) in steps {
+      // An early closing would leave the other steps nothing to change.
+      if verb is :close and number < 16 { continue }
+
+      model.step(city, verb, day, at)
+      for each_day in Day.all {
+        expect shown_trips(model.order, each_day) == model.trips(each_day)
+      }
+    }
+
+    expect every_day(untouched.order) == as_issued
+    for month in ["2027-01", "2027-02"] {
+      trips = Day.all
+        .filter(day => day.month == month)
+        .flat_map(day => model.trips(day) + untouched.trips(day))
+      statement = admin().get("/months/{month}")
+      expect statement.int_at("payments.0.service.trips") == trips.size
+      expect statement.int_at("payments.0.earned_centavos")
+          - statement.int_at("payments.0.fines_centavos")
+        == trips.sum(trip => trip.1)
+    }
+  })
+}
