@@ -1,5 +1,6 @@
 #!/usr/bin/env python3
-"""Runs the built server on the largest upload, route, ruling and excuse that its limits allow.
+"""Runs the built server on the largest upload, route, ruling, excuse and list of holidays
+that its limits allow.
 
 With ROUTES set, it runs a city of that many ordinary routes instead (see slow/city.sh).
 """
@@ -10,7 +11,7 @@ import time
 import urllib.error
 import urllib.request
 from concurrent.futures import ThreadPoolExecutor
-from datetime import datetime, timedelta, timezone
+from datetime import date, datetime, timedelta, timezone
 
 ADMIN = "an admin's token for this script"
 CITY = timezone(timedelta(hours=-3))
@@ -25,11 +26,12 @@ TERMS = {
 }
 
 
-def call(token, path, body=None, expected=(200, 201)):
+def call(token, path, body=None, expected=(200, 201), method=None):
     request = urllib.request.Request(
         os.environ["URL"] + path,
         data=None if body is None else json.dumps(body).encode(),
         headers={"authorization": f"Bearer {token}", "content-type": "application/json"},
+        method=method,
     )
     try:
         reply = urllib.request.urlopen(request, timeout=600)
@@ -110,10 +112,12 @@ def fullest_route(auditor):
     longest_ruling(auditor)
     widest_excuse(operator, auditor)
     most_excuses(auditor)
+    add_and_remove_holiday("fullest route", 1, "2024-01-02")
     payments = close(auditor)["payments"]
     assert [payment["payable_centavos"] for payment in payments] == [DAYS * 1440 * 5000, 0, 0]
     assert [payment["waived_centavos"] for payment in payments] == [0, 0, DAYS * (240 * 2000 + 1200 * 500)]
     assert (payments[2]["fines_centavos"], payments[2]["service"]["missing_excused"]) == (0, DAYS * 1440)
+    most_holidays()
 
 
 def longest_ruling(auditor):
@@ -159,6 +163,24 @@ def most_excuses(auditor):
     day = timed("excused day", lambda: call(operator, "/orders/3/days/2024-01-31"))
     assert [trip["excuse_id"] for trip in day["trips"]] == ids
     assert len(call(operator, "/excuses?limit=200")["items"]) == 200
+
+
+def add_and_remove_holiday(what, order_id, day):
+    path = f"/orders/{order_id}"
+    issued = call(ADMIN, path)
+    added = timed(f"holiday on the {what}", lambda: call(ADMIN, f"{path}/holidays", {"day": day}))
+    assert added["timetables"]["holidays"] == issued["timetables"]["holidays"] + [day]
+    assert timed("its removal", lambda: call(ADMIN, f"{path}/holidays/{day}", method="DELETE")) == issued
+
+
+def most_holidays():
+    """An order that runs to the end of the calendar comes with a body full of holidays."""
+    holidays = [str(date(2024, 2, 1) + timedelta(days=600 * n)) for n in range(4660)]
+    order = call(ADMIN, "/orders", {
+        "contract_id": 1, "route": "U", "route_meters": 10_000,
+        "first_day": "2024-02-01", "last_day": "9999-12-31", "timetables": {"holidays": holidays},
+    })
+    add_and_remove_holiday("longest list", order["id"], "9999-12-31")
 
 
 def city(auditor, route_count):
