@@ -88,9 +88,7 @@ fn lay_out(
   claim every trip in day.trips {
     (trip.excuse_id is not none)
       == ((any grant in grants { bounds.is_within(grant.granted.value, date, trip.at) })
-        and not any strike in strikes {
-          strike.day == date and strike.scheduled.second == trip.at and strike.record_id is not none
-        })
+        and not has_false_record(strikes, date, trip.at))
   }
 
   claim every trip in day.trips {
@@ -100,6 +98,27 @@ fn lay_out(
       }
     }
   }
+
+  // Of the grants that cover a trip, it shows the lowest id.
+  claim every trip in day.trips {
+    every grant in grants {
+      if trip.excuse_id is some(id) and bounds.is_within(grant.granted.value, date, trip.at) {
+        id <= grant.excuse_id
+      }
+    }
+  }
+
+  // No change of holidays lets off a false record, and no other trip outside the timetable is owed.
+  claim every at: Second {
+    (any trip in result.dropped.trips { trip.at == at })
+      == (has_false_record(strikes, date, at)
+        and not any due in ordered.departures { due.second == at })
+  }
+
+  claim every trip in result.dropped.trips { trip.is_struck and trip.excuse_id is none }
+  claim result.dropped.terms == contract
+    and result.dropped.route_meters == order.route_meters
+    and result.dropped.rush_hours == ordered.rush_hours
 
   claim day.runs.size == records.size and result.record_ids.size == records.size
   claim every i, record in records {
@@ -117,9 +136,7 @@ fn lay_out(
       .map(strike => (strike.day, strike.scheduled.second))
   )
   prove every at: Second {
-    falsified_trips.has((date, at)) == any strike in strikes {
-      strike.day == date and strike.scheduled.second == at and strike.record_id is not none
-    }
+    falsified_trips.has((date, at)) == has_false_record(strikes, date, at)
   }
 
   // After a change of holidays two grants may cover one trip, which then shows the lower id.
@@ -148,17 +165,27 @@ fn lay_out(
   }
 
   prove route_day.trips.map(trip => trip.at) == times
-  dropped_times = falsified_trips.keys()
-    .filter(trip => trip.0 == date and not times.has(trip.1))
-    .map(trip => trip.1)
-    .sorted()
-  dropped = RouteDay {
-    ..route_day,
-    trips: dropped_times.map(at => Trip { at, is_struck: true }),
-    runs: [],
+  dropped = RouteDay { ..route_day, trips: dropped_trips(falsified_trips, date, times), runs: [] }
+  LoadedDay { date, route_day, record_ids: records.map(record => record.id), dropped }
+}
+
+fn dropped_trips(falsified: Set<(Date, Second)>, date: Date, scheduled: [Second]) -> List<Trip> {
+  claim every at: Second {
+    (any trip in result { trip.at == at }) == (falsified.has((date, at)) and not scheduled.has(at))
   }
 
-  LoadedDay { date, route_day, record_ids: records.map(record => record.id), dropped }
+  claim every trip in result { trip.is_struck and trip.excuse_id is none }
+
+  falsified.keys()
+    .filter(((day, at)) => day == date and not scheduled.has(at))
+    .map(((_, at)) => Trip { at, is_struck: true })
+    .sorted_by(trip => trip.at)
+}
+
+spec fn has_false_record(strikes: [Strike], date: Date, at: Int) -> Bool {
+  any strike in strikes {
+    strike.day == date and strike.scheduled.second == at and strike.record_id is not none
+  }
 }
 
 pub fn load_one(edit tx: Tx, viewer: Viewer, order: Order, date: Date) -> LoadedDay {

@@ -35,10 +35,35 @@ pub fn Timetables.on(self, day: Date) -> Timetable {
 }
 
 pub fn Timetables.with_holiday(self, day: Date) -> Timetables {
+  claim result.holidays == if @holidays.has(day) { @holidays } else { @holidays + [day] }
+  claim if @sunday is some(sunday) {
+    result.on(day) == sunday
+  } else {
+    result.on(day).departures.is_empty()
+  }
+
+  claim every other: Date {
+    if other != day { result.on(other) == @on(other) }
+  }
+
   if @holidays.has(day) { self } else { Timetables { ..self, holidays: @holidays + [day] } }
 }
 
 // An order may have come with the day listed more than once.
 pub fn Timetables.without_holiday(self, day: Date) -> Timetables {
+  claim every other: Date {
+    result.holidays.has(other) == (other != day and @holidays.has(other))
+  }
+
+  claim result.on(day) == Timetables { ..self, holidays: [] }.on(day)
+  claim every other: Date {
+    if other != day { result.on(other) == @on(other) }
+  }
+
   Timetables { ..self, holidays: @holidays.filter(holiday => holiday != day) }
+}
+
+pub proof fn removing_a_new_holiday_undoes_it(issued: Timetables, day: Date) {
+  require not issued.holidays.has(day)
+  claim issued.with_holiday(day).without_holiday(day) == issued
 }
