@@ -22,6 +22,9 @@ were waived, would get 500 for a closing, and can't start again afterward. If it
 `false_record_ids` either, they would also strike the wrong records. In that case the next start fixes
 the database's offset, so give it the one that the records were uploaded with.
 
+Once an order's holidays have been changed, don't run a build from before that was possible. It could close
+a month without the fine for a false record (see Holidays).
+
 ## A month, from order to payment
 
 This needs `curl`, `jq` and a server with an empty database.
@@ -72,6 +75,7 @@ and `next`, which you pass as `after`. An error has `error`, and a `code` or a `
 | `POST`, `DELETE /accounts/:id/token` | admin | Replaces or revokes a token, except the first admin's |
 | `POST /companies`, `/contracts`, `/orders` | admin | An order's `timetables` may have `weekday`, `saturday`, `sunday`, and `holidays`, a list of dates that run Sunday's |
 | `POST /orders/:id/end`, `DELETE /orders/:id` | admin | Ends an order on an earlier `last_day`, or cancels it |
+| `POST /orders/:id/holidays`, `DELETE /orders/:id/holidays/:day` | admin | Adds a `day` to an order's `holidays`, or removes one, as described below |
 | `POST /records`, `DELETE /records/:id` | operator | Uploads up to 10,000 records, all or none, or withdraws one. A new record that averages over 100 km/h gets 400 `too_fast` |
 | `POST /challenges` | representative, auditor | Challenges a scheduled trip |
 | `POST /challenges/:id/ruling` | auditor | Settles it as `upheld`, with a list of `false_record_ids` that may be empty, or as `dismissed`, with none |
@@ -133,6 +137,20 @@ A payment shows its total `waived_centavos`, and the fines and deductions that r
 `missing_excused`, which is how many of its `missing` are excused. The other counts and the ranking of hours
 don't change, since riders still waited. A month that was closed before there were excuses shows 0 for both.
 
+## Holidays
+
+An admin can add any of an order's days, past or future, to the end of its `holidays`, or take one off, even
+if the order came with it. Both routes return the order. Adding a day that's listed, or removing one that
+isn't, changes nothing. Both get 404 for an unknown order or a day outside it, and then 409 `month_closed` if
+that day's month is closed, whether or not the day is listed.
+
+The day is then matched and priced by its new timetable and rush hours, with the records that it has.
+Challenges and excuses stay on file, and apply to the new timetable's trips at their times. If two grants
+cover one trip, it shows the lower `excuse_id`.
+
+A trip that the new timetable lacks isn't shown, paid or fined, with one exception: if an upheld challenge to
+it lists a false record, it stays `struck` and fined. NOTES.md has that as an open question.
+
 ## Closing a month
 
 A closing gets 409 for the first of these that applies.
@@ -160,9 +178,11 @@ The proofs start at a day's rows, once they're read, and stop at the values that
 They cover the calls that return, so they don't rule out a panic, which fails its request.
 
 **Proved,** for any route's day:
-- It has just its timetable's trips and the records that were read for it. The trips of the upheld
-  challenges are struck, as are the records that they list, and no others. A struck trip is never paid,
+- It matches just its timetable's trips and the records that were read for it. Of those, the trips of the
+  upheld challenges are struck, as are the records that they list, and no others. A struck trip is never paid,
   and a struck record satisfies no trip.
+- Outside its timetable, it has exactly the trips whose upheld challenges list a record. Those are struck
+  and never excused.
 - The records in a ruling's reach are exactly those that left within the trip's `max_` limits. That
   includes every record that could be paid for the trip.
 - A record satisfies at most one trip, and matches never cross.
@@ -178,7 +198,7 @@ They cover the calls that return, so they don't rule out a panic, which fails it
 - A missing trip covers and earns nothing, and has the fine for its hour, unless it's excused.
 - A trip is excused exactly when a grant that was read covers it, and no upheld challenge to it lists a
   record. So a trip whose challenge does list one has its fine. An excused trip's fine or deduction is
-  waived in full, and nothing is waived for any other.
+  waived in full, and nothing is waived for any other. Its `excuse_id` is the lowest of those grants'.
 - Excusing more trips changes no match, fault, distance or earning, and nothing about a trip that isn't
   excused. It raises no fine or deduction, so the day never comes to less.
 
@@ -192,6 +212,10 @@ They cover the calls that return, so they don't rule out a panic, which fails it
 - A moment is placed in the service day that it falls in, and a month is over exactly when its last
   service day is. Its grace period ends exactly when three more are.
 
+**Proved,** for any order's timetables: adding a holiday gives that day Sunday's timetable, and removing it
+gives the day its usual one. Neither changes another day's timetable. Adding a new holiday and removing it
+leaves the timetables as they were.
+
 **Proved,** for any record: it's called too fast exactly when it averages over 100 km/h.
 
 **Proved,** for any bounds: which of a timetable's trips they cover, where they overlap another's, and
@@ -201,6 +225,7 @@ whether a grant's are within them. That the routes refuse by those answers is on
 - A company's bus is never on two trips at once, and a route has at most one order for each day.
 - A record, a challenge or an excuse is within its order's days.
 - No record, challenge, excuse or day of an order is added to a closed month, changed in it or taken from it.
+  That includes making one of its days a holiday, or an ordinary day again.
   A write that races a closing is either counted or refused.
 - No month closes over an open challenge or excuse.
 - Only a ruling that upholds lists records, and they're of its order and day. Its list never changes, and
@@ -216,7 +241,10 @@ which is Postgres's default.
   the results.
 - The order of hours that tie in every way, and that a quiet bus which is left over changes nothing.
 - A challenge's `record_id`, and that a ruling saves its list unless a record is out of reach.
-- An excuse's refusals and their order, that no trip is asked for twice, and that a grant saves its bounds.
+- An excuse's refusals and their order, that a new one asks for no trip that another did, and that a grant
+  saves its bounds.
+- A holiday's refusals, and that saving one changes no other day or order. So is that adding a new one
+  and removing it leaves every day and statement as it was.
 - That an upload skips records that are sent again, and refuses a new one that's too fast.
 - That a closing is refused during the grace period or over a vehicle clash, and is all or nothing
   under crashes. So are the trips that a clash's error names.
