@@ -1,0 +1,73 @@
+# Reviews
+
+## 2027-01-08, of commit 1d2b730
+
+I read all of the code, and drove the release build over HTTP, on Postgres. I tried buses that leave
+together, odd text, dates and fractions of a second, strangers and other companies, repeats, and holidays
+that meet rulings and grants. I raced uploads, holidays and endings against 72 closings, and killed the
+server during one. I also ran a route with 1,440 trips and 3,000 records a day, and cities of 800 and
+2,500 routes. That found two bugs.
+
+The examples use README.md's terms, a route of 10 km, and rush hour from 07:00 until 09:00. Amounts are in centavos.
+
+### Bug 1: if two buses leave at the same time, pay and fines depend on which was uploaded first
+
+**Input.** An order for one weekday has trips at 08:00 and 08:10. One upload has two records with different
+vehicles, which both left at 08:05:00. The first covered 3,000 meters, and the second 10,000. Bunched
+buses will often tie like this if a company logs its times to the minute.
+
+**The right answer** is 6,050, with both trips served: the full bus for the 08:00 (5,000), and the short one
+for the 08:10 (1,500, less 450 for bunching). Neither bus left before the other, so that keeps time order.
+It covers the most distance, so it's the alignment that README.md's "How a trip is paid" calls for.
+
+**The program** calls the 08:10 `missing`, fines it 2,000, and leaves the short bus unmatched. The month closes
+with 3,000 payable, and no warning. With the same two records in the other order, it closes with 6,050.
+
+It's also wrong in these cases:
+- Both left at 08:10:00, and covered 10,000 and then 4,000 meters. The 08:00 is called missing and the day
+  comes to 3,000. It should come to 5,300, as it does in the other order.
+- The short bus of the first case left at 08:05:00.900, and the full one at 08:05:00.100. The day still
+  comes to 3,000, and not 6,050.
+- Two full buses left at 08:05:00.900 and 08:05:00.100, and are uploaded in that order. The later one
+  satisfies the 08:00, and the earlier one the 08:10. SPEC.md says that matches never cross.
+
+### Bug 2: a month of 5.5 million trips can't be closed
+
+**Input.** The city of slow/city.sh, with 2,500 routes in place of 800. That's 5,502,500 records, or 177,500 a
+day, which a city as large as São Paulo could have. Run test/largest.py as slow/city.sh does, but with
+`ROUTES=2500`, since that script sets its own. The upload takes twelve minutes.
+
+**The right answer** is 200 and the closed statement. Every upload was accepted, the draft is shown in nine
+seconds, none of README.md's refusals applies, and no document limits a city's size.
+
+**The program** answers `POST /months/2024-01/close` with 500, "this needs more than a request's memory limit of
+268435456 bytes", and the month stays open. It's the same after a restart, and with `limit=0`. The machine had
+over 19 GB free. Cut to 2,200 routes (4,842,200 records), the month closed in 17 seconds.
+
+### For the owner to decide
+
+README.md or NOTES.md allows each of these. I saw each one, and it could cost a company or the city money.
+
+1. **A struck record still keeps its bus busy.** BUS1 is reported on route E at 08:00, and a ruling strikes that
+   as false. Its true trip on route F at 08:00 then gets `vehicle_busy`, and the false record can't be
+   withdrawn. So F's trip is fined 2,000 too, though it ran.
+2. **A mistyped arrival can become permanent.** A record whose arrival is a day late is accepted and paid. Once
+   a challenge names it, even one that's dismissed, or its month closes, it can't be withdrawn. The bus's
+   real trips in that day then get `vehicle_busy`, even in the next month, and are fined.
+3. **One bus can be paid twice.** Two records at 08:04, for vehicles `123` and `0123`, were paid for the 08:00 and
+   the 08:05. So were two companies' overlapping records of one vehicle, at 02:50 and 03:00 on December 1,
+   and both months closed.
+4. **A record that's uploaded after a ruling escapes it.** The 08:00 has no record, and a challenge to it is
+   upheld. A record for 08:05 is then uploaded, and satisfies the 08:10. The day goes from -4,000 to 2,500,
+   and the month can close at once. Likewise, a record at 08:35 that earned nothing for a struck 08:30
+   earned 5,000 once a holiday moved the trip to 08:35.
+5. **An extra quiet bus can lift a rush fine.** Trips are at 08:50 and 09:00, and a bus left at 08:59:30. The
+   08:50 is fined, and the day comes to 3,000. With a second bus at 09:04, the 08:50 is served and the day
+   comes to 9,500. Is that within SPEC.md's "never make up for missing ones at rush hour"?
+6. **A holiday can put trips under a grant that no auditor saw.** A grant whose bounds ran into the future covered
+   one Sunday trip. A holiday then put a Thursday trip under it before that was due, and its fine was waived.
+7. **A false record on a holiday can cost two fines.** The weekday has an 08:30 and Sunday an 08:35. With the holiday,
+   striking the one record fines both trips, though only one was owed. This is NOTES.md's open question.
+8. **The build from before holidays still starts** on the new database. It closed a month with 2,500 in fines where
+   this build's draft had 3,000, and a closing can't be undone.
+9. **A bus that leaves at 02:59:50 for a 03:00 trip** earns nothing, and the trip is fined.
