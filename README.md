@@ -177,21 +177,26 @@ NOTES.md has the open questions and the smaller rules.
 The proofs start at a day's rows, once they're read, and stop at the values that are saved or shown.
 They cover the calls that return, so they don't rule out a panic, which fails its request.
 
+**One gap affects who's matched to what.** The proofs take a day's buses in the order that they were read:
+by the second that each left in, and then by order of upload. So for buses that left in the same second,
+they don't show that the best alignment is picked, or that matches never cross. Uploading those in another
+order can change the day's pay and fines (REVIEWS.md, bug 1).
+
 **Proved,** for any route's day:
-- It matches just its timetable's trips and the records that were read for it. Of those, the trips of the
-  upheld challenges are struck, as are the records that they list, and no others. A struck trip is never paid,
-  and a struck record satisfies no trip.
-- Outside its timetable, it has exactly the trips whose upheld challenges list a record. Those are struck
-  and never excused.
-- The records in a ruling's reach are exactly those that left within the trip's `max_` limits. That
+- Just the timetable's trips are matched, to just the records that were read for the day.
+- A trip is struck exactly when a challenge to it was upheld, and a record exactly when such a challenge
+  lists it. A struck trip is never paid, and a struck record satisfies no trip.
+- A trip that the timetable lacks, as after a holiday, is kept exactly when an upheld challenge to it
+  lists a record. It's then struck, and never excused.
+- The records that a ruling may list are exactly those that left within the trip's `max_` limits. That
   includes every record that could be paid for the trip.
 - A record satisfies at most one trip, and matches never cross.
-- No alignment is better, by the order above, than the one that's picked. So no trip is called
+- The alignment that's picked is the best, as "How a trip is paid" ranks them. So no trip is called
   missing if a spare bus may satisfy it without crossing another match.
 - A bus that left at a quiet hour satisfies no rush trip, unless it's that trip's own bus, as NOTES.md defines it.
-- In any stretch of the day, the rush trips served are at most the rush buses within the `max_` limits
-  of it, plus one for each start or end of a rush period there. Below that ceiling, a quiet bus that
-  satisfies a trip can move the count either way, and by more than one (NOTES.md).
+- No stretch of the day has more rush trips served than it has rush buses within the `max_` limits, plus
+  one for each start or end of a rush period there. That's only a ceiling. A quiet bus that satisfies a
+  trip can still add or lift rush fines, and more than one (NOTES.md).
 - A matched trip covers exactly the distance that was both driven and ordered, and earns that, rounded
   down to a centavo. It's called shortened, off schedule or bunched exactly when it was. Its deduction
   is the contract's for those faults, unless it's excused, and never exceeds what it earned.
@@ -207,8 +212,8 @@ They cover the calls that return, so they don't rule out a panic, which fails it
   That includes what was waived, and the missing trips that are excused.
 - The payments list each of those companies once, with its own totals. A payment is earnings less
   deductions and fines, or zero if that's negative.
-- Each trip counts under its own route, scheduled hour and company, and nowhere else. The table lists
-  each of those that had a fault once, and no other, with the worst first.
+- Each trip counts under its own route, scheduled hour and company, and nowhere else. The table of the worst
+  served has one row for each of those that had a fault, and no others, with the worst first.
 - A moment is placed in the service day that it falls in, and a month is over exactly when its last
   service day is. Its grace period ends exactly when three more are.
 
@@ -218,11 +223,11 @@ leaves the timetables as they were.
 
 **Proved,** for any record: it's called too fast exactly when it averages over 100 km/h.
 
-**Proved,** for any bounds: which of a timetable's trips they cover, where they overlap another's, and
-whether a grant's are within them. That the routes refuse by those answers is only tested.
+**Proved,** for any excuse's days and times: which scheduled trips they cover, where they overlap another
+excuse's, and whether a grant stays within them.
 
 **Checked by the database on every write, whichever route makes it, and tested:**
-- A company's bus is never on two trips at once, and a route has at most one order for each day.
+- No company has one vehicle code on two trips at once, and a route has at most one order for each day.
 - A record, a challenge or an excuse is within its order's days.
 - No record, challenge, excuse or day of an order is added to a closed month, changed in it or taken from it.
   That includes making one of its days a holiday, or an ordinary day again.
@@ -238,16 +243,17 @@ which is Postgres's default.
 
 **Only tested:**
 - Finding a day's rows and its timetable, which orders and days make up a month, and saving and showing
-  the results.
+  the results. That includes the fine of a trip that the timetable lacks reaching its day and its statement.
+- When a trip is due, so that it's shown as missing and can be challenged or excused.
 - The order of hours that tie in every way, and that a quiet bus which is left over changes nothing.
-- A challenge's `record_id`, and that a ruling saves its list unless a record is out of reach.
+- A challenge's `record_id`, and that a ruling saves its list, or is refused for a record that it may not list.
 - An excuse's refusals and their order, that a new one asks for no trip that another did, and that a grant
-  saves its bounds.
-- A holiday's refusals, and that saving one changes no other day or order. So is that adding a new one
+  saves its bounds, or is refused if they go beyond the request.
+- A holiday's refusals, that saving one changes no other day or order, and that adding a new one
   and removing it leaves every day and statement as it was.
 - That an upload skips records that are sent again, and refuses a new one that's too fast.
-- That a closing is refused during the grace period or over a vehicle clash, and is all or nothing
-  under crashes. So are the trips that a clash's error names.
+- That a closing is refused during the grace period or over a vehicle clash, that a clash's error names
+  the right trips, and that a closing is all or nothing under crashes.
 - That a copy with another offset doesn't start.
 - Who may see and do what, and that no reply to a company depends on what's in another's records,
   challenges or excuses, except that those can keep a month open.
@@ -255,4 +261,5 @@ which is Postgres's default.
 The tests of races try only a dozen or so orders each.
 
 **Size:** on four cores, slow/city.sh uploads a month of 1.8 million trips in under four minutes,
-and closes it in five to nine seconds.
+and closes it in five to nine seconds. A month of 4.8 million closes too, but one of 5.5 million
+doesn't (REVIEWS.md, bug 2).
