@@ -71,3 +71,77 @@ README.md or NOTES.md allows each of these. I saw each one, and it could cost a 
 8. **The build from before holidays still starts** on the new database. It closed a month with 2,500 in fines where
    this build's draft had 3,000, and a closing can't be undone.
 9. **A bus that leaves at 02:59:50 for a 03:00 trip** earns nothing, and the trip is fined.
+
+## 2027-01-08, a second review, of commit 1de0cd3
+
+I read the code again, and drove the release build where the first review hadn't. I ran a city with ten months
+of records, and upgraded a database from the build of commit 871eb46. I also tried misspelled fields, the years 0
+and 9999, the longest and most scattered uploads, a holiday on 800 orders, 40 drafts at once, revoked tokens on a
+second copy, and the edges of rush hour. That found two more bugs. The examples use the same terms as above.
+
+### Bug 3: after eight months of a large city's records, ordinary uploads fail
+
+**Input.** The city of slow/city.sh, run for longer: 800 routes with 71 records a day each, and orders from
+2024-01-01 to 2026-12-31. Four companies have 200 routes each, and each route has six vehicles. To save time I
+inserted the history by SQL, with every constraint and trigger on. Each company's went in day by day, in order of
+departure. After each month, the company with the last 200 orders sent its last day to `POST /records`. One
+of those uploads had 199 records, each for a different route.
+
+**The right answer** is 200, in about the same time each month. The records are valid and far within the limits,
+and README.md gives this city as a size that the service handles.
+
+**The program** takes longer each month, and then refuses the upload:
+
+| Months saved | Records saved | The upload of 199 records |
+|-|-|-|
+| 1 | 1.8 million | 200 in 1.6 s |
+| 4 | 6.9 million | 200 in 7.2 s |
+| 7 | 12.1 million | 200 in 11.6 s |
+| 8, 9 and 10 | 13.9 to 17.3 million | 503 after 30 s, "it can't be done now" |
+
+Uploads of 4,000 and 10,000 records failed in the same months. At ten months I ran `vacuum analyze` and restarted the
+server, with nothing else using the database. All four companies still got 503 for one record on each of their routes.
+So did just ten records on ten routes, while five on five took 0.01 s, and ten uploads of one record took 0.14 s in all.
+A challenge to that company's trip waited 29 s behind a failing upload.
+
+Nothing tells an operator to send a few routes at a time, and a trip that isn't uploaded is fined as missing. The
+month in which this begins will vary by machine. This was four cores, and the Postgres 15 that `stet run` starts.
+Drafts and closings stayed quick (5 s and 10 s).
+
+### Bug 4: an upgrade changes a closed month's days, which then don't add up to its payment
+
+**Input.** On the build of commit 871eb46, an order for 2026-11-03 has one trip, at 07:00. A full bus left at 06:59:20,
+and one that covered 3,000 meters left at 06:59:40. The day shows the short bus earning 1,500, and November is
+closed with that. Stop that build, start this one on its database, and get the day again.
+
+**The right answer** is the same day as before. NOTES.md's rule 6 says that a closed month never changes, and the day
+is the only account of which bus was paid. README.md's advice on upgrading gives no warning.
+
+**The program** now shows the full bus earning 5,000, and the short one unmatched. The statement still pays 1,500 for
+the trip, and lists it as shortened. The message of commit d45ac05 foresaw this, but no document mentions it.
+Today it takes a month that so early a build closed. But a fix for bug 1 also changes matches, so try it on closed months.
+
+### For the owner to decide
+
+The documents allow each of these, or say nothing. I saw each one.
+
+10. **A bus that breaks down can cost a punctual one its pay.** A full bus leaves at 06:59:30 for the 07:00, and earns
+    5,000. Add a true record of a bus that left at 07:00:20 and covered 100 meters, and the trip is missing: -2,000.
+11. **An on-time bus at the end of rush hour can earn nothing.** Trips are at 08:58 and 09:02, and buses left at 09:00
+    and 09:02. Both are on time, but the 08:58 is fined 2,000. So is a lone 08:55 whose bus left at 09:00:01.
+12. **A row of late buses is fined as if one never ran.** Trips are at 08:00, 08:10 and 08:20. If each bus is eight minutes
+    late, the day comes to 13,500. At nine minutes the 08:00 is missing and the last bus unpaid, and it comes to 8,000.
+13. **An upheld challenge can raise a company's pay.** Trips are at 06:57 and 07:03, and one bus left at 07:00. Upholding a
+    challenge to the 06:57, with an empty list, takes the day from 3,000 to 4,000.
+14. **A last-minute record gives riders no time to challenge it.** After the days of grace, the auditor's draft showed a trip
+    missing. A record for it was then uploaded, and the closing paid 5,000 with no warning. A challenge got `month_closed`.
+15. **The city can't correct a mistyped price once a day has a record.** A contract said 50,000 a kilometer in place of 500.
+    Canceling its order got `days_in_use`, and only the company may withdraw its record. The month closed with 500,000
+    for one trip.
+16. **Two honest companies that both have a bus `101` keep the month open for everyone.** Their overlapping trips get
+    `vehicle_clash`, which names one pair for each attempt to close. No document says that a vehicle's code has to be
+    unique in the city.
+17. **An admin can act under an auditor's name.** The admin replaced an auditor's token, and closed a month with the new
+    one. The statement's `closed_by` is the auditor.
+18. **One representative can stall the service.** With 16 of their drafts of the 800-route city running, an operator's
+    `GET /companies` took 15 s. With 40 it took 26 s.
