@@ -47,6 +47,7 @@
   month is closed, its reference has other contents, its bus was on another of the company's trips, it
   arrives in the future, it's too fast, or its company has no order for that route and day. An order
   takes 3,000 records a day at most.
+- An upload takes about as long however many months are saved.
 - The limit of 100 km/h goes by all of a record's meters, even beyond the route's. A faster record that
   was saved before there was a limit still counts, and is skipped if it's sent again.
 - Fractions of a centavo are dropped on each trip, from both its earnings and its deduction.

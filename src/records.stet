@@ -192,9 +192,13 @@ fn without_repeats(edit tx: Tx, turn: Turn, placed: [NewRecord]) -> List<Int> {
 
 fn saved_reports(edit tx: Tx, turn: Turn, records: [NewRecord]) -> List<Report> {
   references = records.map(record => copy record.report.reference)
+
+  // The `limit` makes Postgres look each one up by its index. Given a long list to join or to
+  // filter by, it may read every month's records.
   tx.all<Report>("""
     select reference, order_id, day, vehicle, departed_at, arrived_at, meters
-    from {access.records_in(turn)} where reference = any({references})
+    from unnest({references}::text[]) sent (wanted),
+      lateral (select * from {access.records_in(turn)} where reference = sent.wanted limit 1) saved
     """)
 }
 
@@ -215,10 +219,13 @@ fn save(edit tx: Tx, turn: Turn, records: [NewRecord], positions: [Int]) {
 fn check_quota(edit tx: Tx, turn: Turn, placed: [NewRecord]) {
   days = Set.of(placed.map(record => (record.report.order_id, record.report.day))).keys()
   (order_ids, dates) = (days.map(day => day.0), days.map(day => day.1))
+
+  // Each day is counted by itself, since a join may read every month's records.
   crowded = tx.one<Int>("""
-    select order_id from {access.records_in(turn)}
-    where (order_id, day) in (select * from unnest({order_ids}::bigint[], {dates}::date[]))
-    group by order_id, day having count(*) > {max_records_a_day} limit 1
+    select order_id from unnest({order_ids}::bigint[], {dates}::date[]) sent (order_id, day)
+    where {max_records_a_day} < (
+      select count(*) from {access.records_in(turn)} where order_id = sent.order_id and day = sent.day)
+    order by order_id limit 1
     """)
   if crowded is some(order_id) {
     fail error.conflict(
