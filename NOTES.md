@@ -1,11 +1,7 @@
 # Notes
 
 ## Open questions
-- **Should a holiday lift the fine of a trip that has a false record?** The holidays ticket says that a
-  trip which the new timetable lacks isn't shown or fined, but rule 9 says that this one is always fined,
-  and the ticket doesn't name that rule. So here the rule wins, for just those trips. Such a trip stays
-  `struck`, is fined by the day's new rush hours, and counts as missing in the statement. It has no part
-  in matching or pricing the others, and can't be challenged again.
+None.
 
 ## Rules that must always hold
 1. One bus trip is never paid twice: it satisfies at most one scheduled trip, however often and
@@ -64,6 +60,9 @@
   no trip is scheduled. If a change of holidays then puts a trip there, a grant covers it, even before it's due.
 - An open challenge or excuse still has to be settled before its month closes, even if a change of
   holidays took its trips away. A record that a ruling lists stays struck under either timetable.
+- A holiday doesn't lift the fine of a trip that has a false record, even if the new timetable lacks it.
+  It stays `struck`, is fined by the day's new rush hours, and counts as missing in the statement. It has
+  no part in matching or pricing the others, and can't be challenged again.
 - A withdrawn excuse is deleted, and then gets 404. Any of the company's operators may withdraw it.
 - A settled excuse gets `already_settled` before a grant's bounds are compared with it, even in a closed
   month. A grant may be so narrow that it covers no trip.

@@ -149,7 +149,7 @@ Challenges and excuses stay on file, and apply to the new timetable's trips at t
 cover one trip, it shows the lower `excuse_id`.
 
 A trip that the new timetable lacks isn't shown, paid or fined, with one exception: if an upheld challenge to
-it lists a false record, it stays `struck` and fined. NOTES.md has that as an open question.
+it lists a false record, it stays `struck` and fined.
 
 ## Closing a month
 
@@ -170,7 +170,7 @@ striking either record clears it, so an auditor can do that alone, by challengin
 that with the record listed. Leaving at the moment of the other's arrival is no overlap. A clash isn't seen
 across two months, or under different vehicle codes.
 
-NOTES.md has the open questions and the smaller rules.
+NOTES.md has the smaller rules.
 
 ## What's proved, and what's only tested
 
