@@ -15,7 +15,8 @@ None.
 5. A trip whose challenge was upheld is never paid, and no month closes over an open challenge or excuse.
    A record is struck exactly when an upheld challenge lists it, whether it was uploaded before or
    after the filing, and it can never then be withdrawn.
-6. A closed month never changes, and leaves out nothing that was accepted for it.
+6. A closed month's days and statement never change, even across an upgrade, and leave out nothing that
+   was accepted for it.
 7. A company neither sees nor changes another's records, excuses or money, and only auditors settle and close.
 8. A grant only lifts fines and deductions, and only from the trips that it covers. It never changes a
    match, pays for a meter that wasn't run, or lowers a payment.

@@ -260,6 +260,15 @@ pub fn closed_months_to_add(_: Closing) -> sql.Writable<ClosedMonths, sql.Everyo
   ClosedMonths.rows()
 }
 
+pub type ClosedDays {}
+ClosedDays is tables.Shared { name = "closed_day" }
+
+pub fn closed_days(viewer: Viewer) -> sql.Rows<ClosedDays> { seen_by(viewer, ClosedDays.rows()) }
+
+pub fn closed_days_to_add(_: Closing) -> sql.Writable<ClosedDays, sql.Everyone> {
+  ClosedDays.rows()
+}
+
 pub type Payments {}
 Payments is tables.Shared { name = "payment" }
 

@@ -302,6 +302,29 @@ pub Migrations is db.Schema {
       "alter table route_hour add column missing_excused integer not null default 0",
     ),
     db.step("guard_holidays", holiday_guard),
+
+    // An older build would work a closed day out again, by its own rules.
+    db.step(
+      "create_closed_day",
+      """
+        create table closed_day (
+          month text not null references closed_month deferrable initially deferred,
+          order_id bigint not null,
+          day date not null,
+          company_id bigint not null,
+          shown text not null,
+          primary key (month, order_id, day))
+        """,
+    ).block_rollback(),
+    db_rules.on_update("closed_day_is_final", "closed_day", "false"),
+    db_rules.on_delete("closed_day_is_kept", "closed_day", "false"),
+
+    // So an older copy that's still running can't close a month without saving its days.
+    db_rules.on_insert(
+      "payment_has_days",
+      "payment",
+      "exists (select 1 from closed_day where month = new.month)",
+    ),
   ]
 }
 

@@ -18,7 +18,7 @@ const month_closed: Str = "BT001"
 const open_challenge: Str = "BT002"
 const not_read_committed: Str = "BT003"
 const open_excuse: Str = "BT004"
-const still_referred_to: Str = "23503"
+const foreign_key_broken: Str = "23503"
 const rule_broken: Str = "23R01"  // Any of the db_rules.
 
 // Returns the number of rows that it changed, or the database's code for its refusal.
@@ -102,6 +102,8 @@ test "the database refuses to rewrite what's final" {
     expect attempt("delete from payment") == rule_broken
     expect attempt("update route_hour set missing = 0") == rule_broken
     expect attempt("delete from route_hour") == rule_broken
+    expect attempt("update closed_day set shown = ''") == rule_broken
+    expect attempt("delete from closed_day") == rule_broken
     expect attempt("update company set name = 'Nova Real'") == "1"
   })
 }
@@ -127,7 +129,7 @@ test "no statement changes a ruling's list, or deletes a record that's on it" {
     expect attempt("insert into false_record values (1, 1, 1)") == rule_broken
     expect attempt("update false_record set record_id = 1") == rule_broken
     expect attempt("delete from false_record") == rule_broken
-    expect attempt("delete from record where id = 2") == still_referred_to
+    expect attempt("delete from record where id = 2") == foreign_key_broken
   })
 }
 
@@ -155,6 +157,19 @@ test "nothing is added to a closed month's statement" {
     expect attempt(
       "insert into route_hour values ('2027-02', 99, '474', 9, 1, 1, 1, 0, 0, 0, 9, 0)"
     ) == rule_broken
+  })
+}
+
+test "no month is paid without its days, and no day is saved for an open month" {
+  with_server(() => {
+    _ = city_in_february()
+    expect attempt("""
+      with closed as (insert into closed_month (month, closed_by) values ('2027-02', 4))
+      insert into payment values ('2027-02', 1, 1, 0, 0, 0, 0, 9, 9, 5, 0, 0, 5, 0, 0, 0)
+      """)
+      == rule_broken
+    expect attempt("insert into closed_day values ('2027-02', 1, '2027-02-01', 1, '')")
+      == foreign_key_broken
   })
 }
 

@@ -1,5 +1,5 @@
-// Loads an order's days, and shows how each trip was matched. Nothing of that is stored, so it
-// always follows the records as they are.
+// Loads an order's days, and shows how each trip was matched. Nothing of that is stored until
+// its month is closed, so an open day always follows the records as they are.
 import format
 import json { AsText, Json }
 import settings
@@ -11,6 +11,7 @@ import server/verbs { Verbs }
 import ./access { Viewer }
 import ./alignment
 import ./bounds { Bounds }
+import ./closed_days
 import ./contracts { Contract }
 import ./orders { Order }
 import ./pricing { Faults, Outcome }
@@ -232,9 +233,9 @@ pub fn LoadedDay.records_in_reach(self, scheduled: Second) -> Set<Int> {
 // ## Showing a day
 
 // A struck trip is one that an upheld challenge made missing.
-type Status = served | missing | struck
+pub type Status = served | missing | struck
 
-data TripView {
+pub data TripView {
   scheduled: ClockTime,
   is_rush: Bool,
   status: Status,
@@ -249,32 +250,33 @@ data TripView {
   waived_centavos: Int,
 }
 
-data DayView is Json {
-  route: Text,
-  day: Date,
-  trips: List<TripView>,
-  unmatched_record_ids: List<Int>,
-}
+pub data DayView { route: Text, day: Date, trips: List<TripView>, unmatched_record_ids: List<Int> }
+
+pub DayView is Json { is_saved = true }
 
 fn show_day(viewer: Viewer, edit tx: Tx, id: Int, day: Date) -> DayView {
   order = orders.find(edit tx, viewer, id)
+  if closed_days.find(edit tx, viewer, order, day) is some(saved) { return saved }
   loaded = load_one(edit tx, viewer, order, day)
-  outcomes = pricing.assess(loaded.route_day)
+  loaded.view(order.route, pricing.assess(loaded.route_day), trip => loaded.is_due(trip))
+}
 
+// A trip that has no bus is left out until it's due.
+pub fn LoadedDay.view(self, route: Str, outcomes: [Outcome], is_due: fn(Trip) -> Bool) -> DayView {
   var trips = List<TripView>()
-  for index, trip in loaded.route_day.trips {
+  for index, trip in @route_day.trips {
     outcome = outcomes[index]
-    if outcome.run is not none or loaded.is_due(trip) { trips.push(loaded.view_of(trip, outcome)) }
+    if outcome.run is not none or is_due(trip) { trips.push(@view_of(trip, outcome)) }
   }
 
-  for index, outcome in pricing.assess(loaded.dropped) {
-    trips.push(loaded.view_of(loaded.dropped.trips[index], outcome))
+  for index, outcome in pricing.assess(@dropped) {
+    trips.push(@view_of(@dropped.trips[index], outcome))
   }
 
   trips.sort_by(trip => trip.scheduled.second)
   matched = Set.of(trips.filter_map(trip => trip.record_id))
-  unmatched_record_ids = loaded.record_ids.filter(record_id => not matched.has(record_id))
-  DayView { route: order.route, day, trips, unmatched_record_ids }
+  unmatched_record_ids = @record_ids.filter(record_id => not matched.has(record_id))
+  DayView { route, day: @date, trips, unmatched_record_ids }
 }
 
 fn LoadedDay.view_of(self, trip: Trip, outcome: Outcome) -> TripView {

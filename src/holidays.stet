@@ -1,5 +1,5 @@
-// The city declares a holiday after an order is issued, or takes one back. Matches and prices
-// aren't stored, so the day follows its new timetable from then on.
+// The city declares a holiday after an order is issued, or takes one back. An open month's matches
+// and prices aren't stored, so the day follows its new timetable from then on.
 import error
 import json { AsText, Json }
 import time { Date }

@@ -8,10 +8,11 @@ import server/db { Tx }
 import server/http
 import server/verbs { Verbs }
 import ./access { Auditor, Viewer }
-import ./days
+import ./closed_days
+import ./days { LoadedDay }
 import ./ledger { Ledger, Payment, RouteHour }
 import ./orders { Order }
-import ./pricing
+import ./pricing { Outcome }
 import ./service_day { CityClock }
 
 pub fn add_routes(edit router: http.Router<Text>) {
@@ -46,7 +47,7 @@ data SavedHour is Row { month: YearMonth, rank: Int, row: RouteHour }
 // An open month is worked out afresh. A closed one is shown as it was saved.
 fn show_month(viewer: Viewer, edit tx: Tx, month: YearMonth, wanted: Wanted) -> Statement {
   if saved_statement(edit tx, viewer, month, wanted) is some(saved) { return saved }
-  totals = add_up(edit tx, viewer, month, _ => {})
+  totals = add_up(edit tx, viewer, month, (_, _, _, _) => {})
   Statement {
     month,
     status: :open,
@@ -94,7 +95,13 @@ fn close_month(auditor: Auditor, edit tx: Tx, month: YearMonth, wanted: Wanted) 
   refuse_open_challenges(edit tx, auditor.viewer, month)
   refuse_open_excuses(edit tx, auditor.viewer, month)
   var paid_ids = List<Int>()
-  totals = add_up(edit tx, auditor.viewer, month, id => paid_ids.push(id))
+  totals = add_up(edit tx, auditor.viewer, month, (same, order, day, outcomes) => {
+    closed_days.save(edit same, closing, order, day, outcomes)
+    for outcome in outcomes {
+      if outcome.run is some(run) { paid_ids.push(day.record_ids[run]) }
+    }
+  })
+
   payments = totals.payments().map(payment => SavedPayment { month, payment })
 
   // Closing can't be undone, so this stops a mistyped month from barring its orders for good.
@@ -174,9 +181,13 @@ fn describe_paid_trip(edit tx: Tx, viewer: Viewer, record_id: Int) -> error.Sent
   "record {record_id} on order {order_id}'s {scheduled}"
 }
 
-// Counts the service days that have ended, and gives `on_paid` the id of each record that satisfied
-// a trip.
-fn add_up(edit tx: Tx, viewer: Viewer, month: YearMonth, on_paid: fn(Int)) -> Ledger {
+// Counts the service days that have ended, and gives each to `on_day` with its trips' outcomes.
+fn add_up(
+  edit tx: Tx,
+  viewer: Viewer,
+  month: YearMonth,
+  on_day: fn(edit Tx, Order, LoadedDay, [Outcome]),
+) -> Ledger {
   clock = settings.Given<CityClock>.get()
   (yesterday, _) = clock.locate(Clock.now() - 24h) else panic("the clock is within the calendar")
   (first, last) = (month.first_day(), min(month.last_day(), yesterday))
@@ -196,9 +207,7 @@ fn add_up(edit tx: Tx, viewer: Viewer, month: YearMonth, on_paid: fn(Int)) -> Le
     ) {
       _ = totals.add_day(order.company_id, order.route, day.dropped)
       outcomes = totals.add_day(order.company_id, order.route, day.route_day)
-      for outcome in outcomes {
-        if outcome.run is some(run) { on_paid(day.record_ids[run]) }
-      }
+      on_day(edit tx, order, day, outcomes)
     }
   }
 

@@ -1,0 +1,38 @@
+// A closed month's days are saved as they were shown, so that no later build's rules can change
+// them.
+import json { AsText }
+import sql { Row }
+import time { Date, YearMonth }
+import server/db { Tx }
+import ./access { Closing, Viewer }
+import ./days { DayView, LoadedDay }
+import ./orders { Order }
+import ./pricing { Outcome }
+
+data ClosedDay is Row {
+  month: YearMonth,
+  order_id: Int,
+  day: Date,
+  company_id: Int,
+  shown: AsText<DayView>,
+}
+
+// `outcomes` are those of the day's trips.
+pub fn save(edit tx: Tx, closing: Closing, order: Order, day: LoadedDay, outcomes: [Outcome]) {
+  tx.insert(access.closed_days_to_add(closing), ClosedDay {
+    month: closing.month,
+    order_id: order.id,
+    day: day.date,
+    company_id: order.company_id,
+    shown: AsText(day.view(order.route, outcomes, _ => true)),
+  })
+}
+
+// Returns none if the day's month is open.
+pub fn find(edit tx: Tx, viewer: Viewer, order: Order, day: Date) -> DayView? {
+  saved = try tx.one<ClosedDay>("""
+    select * from {access.closed_days(viewer)}
+    where month = {day.year_month()} and order_id = {order.id} and day = {day}
+    """)
+  saved.shown.value
+}
