@@ -57,6 +57,11 @@ pub Viewer is verbs.Caller<Text> {
   }
 }
 
+// For an upgrade, which has no caller.
+pub fn whole_city() -> Viewer {
+  Viewer { identity: Identity { id: first_admin_id, role: :admin, company_id: none } }
+}
+
 pub check Operator { pub id: Int, pub company_id: Int, pub viewer: Viewer }
 
 pub Operator is verbs.Caller<Text> {
@@ -127,12 +132,18 @@ pub fn take_turn_even_if_closed(edit tx: Tx, company_id: Int, months: [YearMonth
   Turn { company_id }
 }
 
-// Shows that the month is open, that every turn in it has ended, and that no other can begin.
+// Shows that every turn in the month has ended, and that no other can begin.
 pub check Closing { pub month: YearMonth }
 
 pub fn begin_closing(edit tx: Tx, _: Auditor, month: YearMonth) -> Closing {
-  tx.execute("select pg_advisory_xact_lock(hashtext(current_schema()), {month_lock(month)}::int)")
+  closing = begin_closing_even_if_closed(edit tx, month)
   refuse_closed(edit tx, [month])
+  closing
+}
+
+// For an upgrade, which saves the days of a month that's closed already.
+pub fn begin_closing_even_if_closed(edit tx: Tx, month: YearMonth) -> Closing {
+  tx.execute("select pg_advisory_xact_lock(hashtext(current_schema()), {month_lock(month)}::int)")
   Closing { month }
 }
 

@@ -195,6 +195,23 @@ pub fn load_one(edit tx: Tx, viewer: Viewer, order: Order, date: Date) -> Loaded
   days.pop() else panic("one day was loaded")
 }
 
+// Gives `on_day` each order's days from `first` to `last`, with one order's in memory at a time.
+pub fn load_each(
+  edit tx: Tx,
+  viewer: Viewer,
+  first: Date,
+  last: Date,
+  on_day: fn(edit Tx, Order, LoadedDay),
+) {
+  in_force = tx.all<Order>("""
+    select * from {access.orders(viewer)} where first_day <= {last} and last_day >= {first} order by id
+    """)
+  for order in in_force {
+    (from, through) = (max(first, order.first_day), min(last, order.last_day))
+    for day in load(edit tx, viewer, order, from, through) { on_day(edit tx, order, day) }
+  }
+}
+
 // Until then, a bus could still come for the trip.
 pub fn LoadedDay.is_due(self, trip: Trip) -> Bool {
   start = settings.Given<CityClock>.get().start_of(@date)

@@ -23,6 +23,7 @@ import ./orders
 import ./records
 import ./service_day { CityClock }
 import ./time_zone
+import ./upgrade
 
 fn add_routes(edit router: http.Router<Text>) {
   // Everything that can be added has a natural key, so a repeated request adds nothing.
@@ -62,7 +63,10 @@ fn main() {
   // month's records would keep conflicting with uploads.
   var opened = db.open_from_settings(db.all_read_committed())
   opened.migrate<database.Migrations>()
-  with Db = opened { time_zone.agree_with_database(offset_hours) }
+  with Db = opened {
+    time_zone.agree_with_database(offset_hours)
+    upgrade.save_closed_days()
+  }
 
   cores.each(config.core_count(port), _ => {
     with Db = opened, settings.Given = settings.give(clock) {

@@ -194,22 +194,11 @@ fn add_up(
 
   var totals = Ledger()
   if last < first { return totals }
-  in_force = tx.all<Order>("""
-    select * from {access.orders(viewer)} where first_day <= {last} and last_day >= {first} order by id
-    """)
-  for order in in_force {
-    for day in days.load(
-      edit tx,
-      viewer,
-      order,
-      max(first, order.first_day),
-      min(last, order.last_day),
-    ) {
-      _ = totals.add_day(order.company_id, order.route, day.dropped)
-      outcomes = totals.add_day(order.company_id, order.route, day.route_day)
-      on_day(edit tx, order, day, outcomes)
-    }
-  }
+  days.load_each(edit tx, viewer, first, last, (same, order, day) => {
+    _ = totals.add_day(order.company_id, order.route, day.dropped)
+    outcomes = totals.add_day(order.company_id, order.route, day.route_day)
+    on_day(edit same, order, day, outcomes)
+  })
 
   totals
 }

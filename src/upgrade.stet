@@ -1,0 +1,39 @@
+// Older builds closed a month without saving its days. This saves them, before the server serves.
+import time { YearMonth }
+import server/db { Tx }
+import ./access
+import ./closed_days
+import ./days
+import ./pricing
+
+// Each month has its own transaction, so a start that's cut short loses only that month's work.
+pub fn save_closed_days() {
+  for month in db.read_committed(tx => months_without_days(edit tx)) {
+    db.read_committed(tx => save_month(edit tx, month))
+  }
+}
+
+fn months_without_days(edit tx: Tx) -> List<YearMonth> {
+  tx.all<YearMonth>("""
+    select month from {access.closed_months()}
+    where not exists (select 1 from {access.closed_days(access.whole_city())} where month = closed_month.month)
+    order by month
+    """)
+}
+
+fn save_month(edit tx: Tx, month: YearMonth) {
+  closing = access.begin_closing_even_if_closed(edit tx, month)
+
+  // Another copy may have saved them during the wait for the lock.
+  if not months_without_days(edit tx).has(month) { return }
+  days.load_each(
+    edit tx,
+    access.whole_city(),
+    month.first_day(),
+    month.last_day(),
+    (same, order, day) => {
+      closed_days.save(edit same, closing, order, day, pricing.assess(day.route_day))
+    },
+  )
+  tx.log_after_commit("upgrade: saved the days of {month.year}-{month.month.zero_pad(2)}")
+}
