@@ -2,7 +2,7 @@
 import json
 import time
 import server/scenarios { Reply, TestClient }
-import ./scenes { admin }
+import ./scenes { admin, send }
 
 pub fn order(
   contract_id: Int,
@@ -42,6 +42,12 @@ pub fn record(
     .finish()
 }
 
+// The test runs with the two records in each order, both in one upload and in two.
+pub fn send_in_each_way(operator: TestClient, first: Text, second: Text) {
+  records: List<Text> = if each(true, false) { [first, second] } else { [second, first] }
+  for batch in records.chunks(each(1, 2)) { expect send(operator, batch).status() == 200 }
+}
+
 pub fn challenge(client: TestClient, order_id: Int, scheduled: Str) -> Reply {
   scenes.challenge(client, scheduled, "2026-12-01", order_id)
 }
@@ -52,6 +58,27 @@ pub fn ask(client: TestClient, order_id: Int, times: Str) -> Reply {
 
 pub fn view(order_id: Int, date: Str = "2026-12-01") -> Reply {
   admin().get("/orders/{order_id}/days/{date}")
+}
+
+// Returns the vehicle that served each trip, or a dash.
+pub fn vehicles(order_id: Int, date: Str = "2026-12-01") -> Text {
+  records = admin().get("/records?order_id={order_id}&day={date}")
+  var by_id = Map<Int, Text>()
+  for i in 0..records.int_at("items.size") {
+    by_id[records.int_at("items.{i}.id")] = records.text_at("items.{i}.vehicle")
+  }
+
+  day = view(order_id, date)
+  var served = List<Text>()
+  for i in 0..day.int_at("trips.size") {
+    served.push(if day.text_at("trips.{i}.status") == "served" {
+      by_id.get(day.int_at("trips.{i}.record_id")) else panic("it's one of the day's records")
+    } else {
+      "-"
+    })
+  }
+
+  served.join(" ")
 }
 
 // Returns each trip's status, and then the day's earnings less its deductions and fines.
