@@ -71,11 +71,13 @@ pub fn vehicles(order_id: Int, date: Str = "2026-12-01") -> Text {
   day = view(order_id, date)
   var served = List<Text>()
   for i in 0..day.int_at("trips.size") {
-    served.push(if day.text_at("trips.{i}.status") == "served" {
-      by_id.get(day.int_at("trips.{i}.record_id")) else panic("it's one of the day's records")
-    } else {
-      "-"
-    })
+    served.push(
+      if day.text_at("trips.{i}.status") == "served" {
+        by_id.get(day.int_at("trips.{i}.record_id")) else panic("it's one of the day's records")
+      } else {
+        "-"
+      }
+    )
   }
 
   served.join(" ")

@@ -1,9 +1,14 @@
 // Which bus serves which trip never depends on the order of upload.
 import keys
+import random
 import server/scenarios
+import ./alignment
 import ./main { with_server }
 import ./one_day { at, record, send_in_each_way, summary, vehicles }
-import ./scenes { new_city, test_keys }
+import ./route_day { Run }
+import ./sample_days
+import ./scenes { new_city, send, test_keys }
+import ./terms { Meters }
 
 with scenarios
 with Keys, keys.KeyChecks = test_keys()
@@ -53,5 +58,64 @@ test "a bus that left a fraction of a second earlier never serves a later trip" 
   with_server(() => {
     order = order_with(bus("A", "08:05:00.900"), bus("B", "08:05:00.100", 3000))
     expect vehicles(order) == "A -" and summary(order) == "served missing 3000"
+  })
+}
+
+// ## Drawn days
+
+// These are in README.md's order.
+const codes = ["09", "10", "9", "9A", "A", "A1", "AA", "B"]
+
+table Length | meters: Meters {
+  short      | 3000
+  whole      | 10_000
+  detour     | 12_000
+}
+
+// How long after 08:05 a bus left.
+table Delay    | micros: Int {
+  exact        | 0
+  one_micro    | 1
+  same_second  | 999_999
+  next_second  | 1_000_000
+  five_minutes | 300_000_000
+}
+
+data Bus { delay: Delay, length: Length, code: Size }
+
+// Returns the vehicle that's owed each trip, or a dash.
+fn model_vehicles(timetable: Str, buses: [Bus]) -> Text {
+  in_order = buses.sorted_by(each => (each.delay.micros, -each.length.meters, each.code))
+  runs = in_order.map(each => Run {
+    at: sample_days.at("08:05") + each.delay.micros / 1_000_000,
+    meters: each.length.meters,
+  })
+
+  alignment.align(sample_days.day_of(timetable, runs))
+    .map(served => if served is some(run) { codes[in_order[run].code] } else { "-" })
+    .join(" ")
+}
+
+test "however they're uploaded, buses go by exact departure, then meters, then vehicle" (
+  drawn: [(Delay, Length); 8],
+  seed: u8,
+) {
+  set_time_limit(120s)
+  var buses = List<Bus>(), rng = random.new(seed)
+  for code, (delay, length) in drawn { buses.push(Bus { delay, length, code }) }
+
+  with_server(() => {
+    timetable = "08:00 08:03 08:05 08:06 08:10"
+    (city, order) = (new_city(), one_day.order(1, "A", timetable, last_day: "2026-12-03"))
+    for day, batch_size in [8, 3, 1] {
+      rng.shuffle(edit buses)
+      records = buses.map(each => {
+        departed_at = at("08:05:00") + 24h * day + 1us * each.delay.micros
+        record("A", codes[each.code], departed_at, meters: each.length.meters)
+      })
+
+      for batch in records.chunks(batch_size) { expect send(city.operator, batch).status() == 200 }
+      expect vehicles(order, "2026-12-0{day + 1}") == model_vehicles(timetable, buses)
+    }
   })
 }
