@@ -7,7 +7,8 @@ None.
 1. One bus trip is never paid twice: it satisfies at most one scheduled trip, however often and
    under whatever reference it's uploaded, by any company in the city. No month is closed that pays for
    one vehicle on two trips at once. README.md says which clashes can't be seen.
-2. Matches never cross: a later scheduled trip is never satisfied by an earlier bus.
+2. Matches never cross: a later scheduled trip is never satisfied by an earlier bus. In an open month that
+   holds to a fraction of a second, and the order of upload never changes which bus serves which trip.
 3. Extra buses at quiet hours never make up for missing ones at rush hour. However many run, no stretch
    of a day has more rush trips served than it has rush buses in reach, plus one own bus for each start
    or end of a rush period. A quiet bus that satisfies no trip changes nothing.

@@ -97,6 +97,11 @@ A bus can satisfy a trip if it left within the contract's `max_` limits, and cov
 one that covers the most distance, counting on-time buses double, and then the one nearest to the
 timetable. That isn't always the one that pays most. Extra buses earn nothing.
 
+Time order goes by exact departures, which are kept to the microsecond. Of buses that left at the very same
+moment, the one with more recorded meters counts as earlier, and then the one whose vehicle code comes first,
+character by character, with digits before letters. So `10` comes before `9`. Another order might have paid
+more, but the order of upload never matters. Delays, limits and bunching go by whole seconds.
+
 | The trip was | It comes to |
 |-|-|
 | Served | The distance covered, up to the route's, at `centavos_per_km` |

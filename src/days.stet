@@ -44,10 +44,12 @@ data Grant is Row { excuse_id: Int, granted: AsText<Bounds> }
 pub fn load(edit tx: Tx, viewer: Viewer, order: Order, first: Date, last: Date) -> List<LoadedDay> {
   contract = tx.find<Contract>(access.contracts(viewer), order.contract_id)
     else panic("an order has a contract")
+
+  // No two records tie in all of these, since a company has a vehicle on one trip at a time.
   departures = tx.all<Departure>("""
     select id, day, second, meters from {access.records(viewer)}
     where order_id = {order.id} and day between {first} and {last}
-    order by second, id
+    order by second, departed_at, meters desc, vehicle collate "C"
     """)
   strikes = tx.all<Strike>("""
     select day, scheduled, false_record.record_id from {access.challenges(viewer)}

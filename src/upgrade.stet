@@ -3,8 +3,9 @@ import time { YearMonth }
 import server/db { Tx }
 import ./access
 import ./closed_days
-import ./days
+import ./days { LoadedDay }
 import ./pricing
+import ./route_day { RouteDay, Run }
 
 // Each month has its own transaction, so a start that's cut short loses only that month's work.
 pub fn save_closed_days() {
@@ -32,8 +33,24 @@ fn save_month(edit tx: Tx, month: YearMonth) {
     month.first_day(),
     month.last_day(),
     (same, order, day) => {
-      closed_days.save(edit same, closing, order, day, pricing.assess(day.route_day))
+      older = by_older_rules(day)
+      closed_days.save(edit same, closing, order, older, pricing.assess(older.route_day))
     },
   )
   tx.log_after_commit("upgrade: saved the days of {month.year}-{month.month.zero_pad(2)}")
+}
+
+// Returns a day that today's rules match as the last of those builds matched this one. A database
+// may skip builds, so any later change of the rules has to keep that true.
+fn by_older_rules(day: LoadedDay) -> LoadedDay {
+  var buses = List<(Run, Int)>()
+  for index, run in day.route_day.runs { buses.push((run, day.record_ids[index])) }
+
+  // Buses that left in the same second went in the order of their upload.
+  buses.sort_by(((run, id)) => (run.at, id))
+  LoadedDay {
+    ..day,
+    route_day: RouteDay { ..day.route_day, runs: buses.map(((run, _)) => run) },
+    record_ids: buses.map(((_, id)) => id),
+  }
 }

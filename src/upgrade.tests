@@ -6,8 +6,8 @@ import server/scenarios { start }
 import server/test_db
 import ./database
 import ./main
-import ./one_day { summary, view }
-import ./scenes { admin, new_company, new_operator, test_keys }
+import ./one_day { summary, vehicles, view }
+import ./scenes { admin, new_account, new_company, new_operator, test_keys }
 
 with scenarios
 with Keys, keys.KeyChecks = test_keys()
@@ -76,6 +76,21 @@ test "a month that an older build closed keeps its days and its payment" {
 
     otto = new_operator("otto", new_company("Pégaso"))
     expect [1, 2, 3].all(order => otto.get("/orders/{order}/days/2026-11-03").status() == 404)
+  })
+}
+
+test "a month that an older build left open follows today's rules, and closes by them" {
+  with_old_rows(() => {
+    for _ in 0..2 {
+      start_serving()
+      expect [4, 5, 6].map(order => "{vehicles(order)}: {summary(order)}").join(", ")
+        == "FULL SHORT: served served 6050, B A: served served 8500, -: missing -2000"
+    }
+
+    before = [4, 5, 6].map(order => view(order).body)
+    closed = new_account("ana", "auditor").post("/months/2026-12/close", "")
+    expect closed.int_at("payments.0.payable_centavos") == 12_550
+    expect [4, 5, 6].map(order => view(order).body) == before
   })
 }
 
