@@ -1,0 +1,42 @@
+// Which rush buses stop a quiet bus from being a rush trip's own.
+import keys
+import server/scenarios
+import ./main { with_server }
+import ./one_day { at, record, send_in_each_way, summary, vehicles }
+import ./scenes { new_city, rule, send, test_keys }
+
+with scenarios
+with Keys, keys.KeyChecks = test_keys()
+
+test "a bus that broke down doesn't get its punctual replacement fined" {
+  with_server(() => {
+    (city, order) = (new_city(), one_day.order(1, "A", "08:58"))
+    broken = record("A", "BROKEN", at("08:58:00"), meters: 100)
+    send_in_each_way(city.operator, broken, record("A", "SPARE", at("09:01:00")))
+    expect vehicles(order) == "SPARE" and summary(order) == "served 5000"
+    expect one_day.view(order).int_at("unmatched_record_ids.size") == 1
+  })
+}
+
+test "a nearer rush bus takes the trip only if it covered the minimum" {
+  with_server(() => {
+    (city, order) = (new_city(), one_day.order(1, "A", "07:00"))
+    (meters, owed) = each((1999, "QUIET served 5000"), (2000, "RUSH served 1000"))
+    rush = record("A", "RUSH", at("07:00:20"), meters: meters)
+    send_in_each_way(city.operator, record("A", "QUIET", at("06:59:30")), rush)
+    expect "{vehicles(order)} {summary(order)}" == owed
+  })
+}
+
+test "a nearer rush bus that's long enough still counts once it's struck" {
+  with_server(() => {
+    (city, order) = (new_city(), one_day.order(1, "A", "07:00 07:05"))
+    _ = send(city.operator, [
+      record("A", "QUIET", at("06:59:30")),
+      record("A", "RUSH", at("07:00:20")),
+    ])
+    _ = one_day.challenge(city.representative, order, "07:05")
+    _ = rule(city.auditor, 1, "upheld", [2])
+    expect summary(order) == "missing struck -4000"
+  })
+}
