@@ -1,7 +1,9 @@
 // Decides which bus satisfied which scheduled trip.
-part proofs/alignment, proofs/ties
+part proofs/alignment, proofs/short_bus, proofs/ties
 
-import ./route_day { RouteDay, Run, Trip, differ_only_in_excuses, max_trips }
+import ./route_day {
+  RouteDay, Run, Trip, differ_only_in_excuses, lacks_only_a_short_bus, max_trips, position_without,
+}
 
 // For each of the day's trips, the position of the run that satisfied it.
 pub type Alignment = List<Size?>

@@ -1,6 +1,6 @@
 // Works out what each scheduled trip earns or costs, under the contract.
 import ./alignment
-import ./route_day { RouteDay, Run, Trip, differ_only_in_excuses }
+import ./route_day { RouteDay, Run, Trip, differ_only_in_excuses, lacks_only_a_short_bus }
 import ./rush_limit
 import ./service_day { Second }
 import ./terms { Terms }
@@ -172,6 +172,26 @@ pub proof fn a_grant_only_lifts_charges(day: RouteDay, granted: RouteDay) {
     granted,
     before.map(outcome => outcome.run),
     after.map(outcome => outcome.run),
+  )
+}
+
+// A company gains nothing by hiding a breakdown, and loses nothing by reporting one.
+pub proof fn a_short_bus_changes_nothing(day: RouteDay, without: RouteDay, short: Int) {
+  require lacks_only_a_short_bus(without, day, short)
+
+  spec reported = assess(day)
+  spec hidden = assess(without)
+  claim every trip, outcome in reported {
+    alignment.is_same_bus(outcome.run, hidden[trip].run, short)
+      and outcome == Outcome { ..hidden[trip], run: outcome.run }
+  }
+
+  alignment.a_short_bus_changes_no_match(
+    day,
+    without,
+    short,
+    reported.map(outcome => outcome.run),
+    hidden.map(outcome => outcome.run),
   )
 }
 

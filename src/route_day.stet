@@ -41,6 +41,24 @@ pub spec fn differ_only_in_excuses(first: RouteDay, second: RouteDay) -> Bool {
     }
 }
 
+// `without` is `day` less its run at position `short`, which is under the contract's minimum.
+pub spec fn lacks_only_a_short_bus(without: RouteDay, day: RouteDay, short: Int) -> Bool {
+  day.runs.get(short) is some(bus)
+    and bus.meters * 100 < day.route_meters * day.terms.min_distance_percent
+    and without.terms == day.terms
+    and without.route_meters == day.route_meters
+    and without.rush_hours == day.rush_hours
+    and without.trips == day.trips
+    and without.runs.size == day.runs.size - 1
+    and every i, run in day.runs {
+      i == short or without.runs[position_without(short, i)] == run
+    }
+}
+
+pub spec fn position_without(removed: Int, position: Int) -> Int {
+  if position <= removed { position } else { position - 1 }
+}
+
 pub fn RouteDay.is_rush(self, at: Second) -> Bool {
   claim result == any period in @rush_hours { period.from.second <= at < period.until.second }
 
