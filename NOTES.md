@@ -24,6 +24,7 @@ None.
 9. A trip whose upheld challenge lists a false record is always fined, whichever ruling came first.
 10. A holiday changes only its own day of its own order.
 11. Adding a new holiday and removing it straight away leaves every day and statement as it was.
+12. In an open month, a bus that's too short to satisfy any trip changes no match, fine or payment.
 
 ## Other rules
 - A service day runs from 03:00 to 03:00 local time, and a month is made of its service days. A bus
@@ -36,8 +37,8 @@ None.
   only capitals and digits, so that each has one spelling.
 - Rush hours belong to an order's timetable. A period includes its `from`, but not its `until`.
 - A bus that left at a quiet hour counts for a rush trip only if it's that trip's *own* bus: it's on
-  time for it, nearer to it than any rush bus (even one that's struck or too short), and nearer to it
-  than to any other trip. A late rush bus is then free for the next trip.
+  time for it, nearer to it than any rush bus that covered `min_distance_percent` (even one that's struck),
+  and nearer to it than to any other trip. A late rush bus is then free for the next trip.
 - A bus at rush hour may satisfy a trip at a quiet hour. A quiet bus that takes over that trip frees
   it for a rush trip, which can change several matches and fines.
 - The scheduled gap that bunching goes by is the one to the trip before, even if that trip is missing.

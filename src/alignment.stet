@@ -26,7 +26,8 @@ pub fn align(day: RouteDay) -> Alignment {
 
   claim breaks_ties_early(day, result)
 
-  best = BestScores.of(day)
+  rivals = rivals_in(day)
+  best = BestScores.of(day, rivals)
   var alignment = Alignment(), next_run = 0
   for trip in 0..day.trips.size {
     invariant every earlier, served in alignment {
@@ -37,7 +38,7 @@ pub fn align(day: RouteDay) -> Alignment {
     invariant total_score(day, alignment) + top_score(day, trip, next_run) == top_score(day, 0, 0)
     invariant next_run == first_free_after(alignment) and breaks_ties_early(day, alignment)
 
-    served = best.run_for(day, trip, next_run)
+    served = best.run_for(day, rivals, trip, next_run)
     if served is some(run) { next_run = run + 1 }
     alignment.push(served)
   }
@@ -119,7 +120,7 @@ pub spec fn is_allowed(day: RouteDay, trip: Int, run: Int) -> Bool {
 }
 
 // A quiet bus is on time for the trip, nearer to it than to any other trip, and nearer to it than
-// any rush bus is. Other quiet buses have no say, or an extra one could move rush hour's fines.
+// any rival is. Other quiet buses have no say, or an extra one could move rush hour's fines.
 pub spec fn is_own_bus(day: RouteDay, trip: Int, run: Int) -> Bool {
   if not (0 <= trip < day.trips.size and 0 <= run < day.runs.size) { return false }
   (due, left) = (day.trips[trip].at, day.runs[run].at)
@@ -128,52 +129,70 @@ pub spec fn is_own_bus(day: RouteDay, trip: Int, run: Int) -> Bool {
       other == trip or (day.trips[other].at - left).abs() > (due - left).abs()
     })
     and (every other in day.runs {
-      not day.is_rush(other.at) or (other.at - due).abs() > (due - left).abs()
+      not is_rival(day, other) or (other.at - due).abs() > (due - left).abs()
     })
 }
 
-fn may_satisfy(day: RouteDay, trip: Size, run: Size) -> Bool {
+fn may_satisfy(day: RouteDay, rivals: [Run], trip: Size, run: Size) -> Bool {
   require trip < day.trips.size, run < day.runs.size
+  proved require lists_rivals(day, rivals)
   claim result == is_allowed(day, trip, run)
 
   (scheduled, bus) = (day.trips[trip], day.runs[run])
   delay = bus.at - scheduled.at
   if delay < -day.terms.max_early_seconds or delay > day.terms.max_late_seconds { return false }
   if scheduled.is_struck or bus.is_struck { return false }
-  if bus.meters * 100 < day.route_meters * day.terms.min_distance_percent { return false }
+  if not is_long_enough(day, bus) { return false }
 
   // Being on time isn't enough here. Where trips are close together, every rush bus could then be
   // moved along by one, until an extra bus at the edge filled a gap in the middle.
   if day.is_rush(scheduled.at) and not day.is_rush(bus.at) {
-    return belong_together(day, trip, run)
+    return belong_together(day, rivals, trip, run)
   }
 
   true
 }
 
 // Trips are in order, so only this one's neighbors could be nearer.
-fn belong_together(day: RouteDay, trip: Size, run: Size) -> Bool {
+fn belong_together(day: RouteDay, rivals: [Run], trip: Size, run: Size) -> Bool {
   require trip < day.trips.size, run < day.runs.size
+  proved require lists_rivals(day, rivals)
   claim result == is_own_bus(day, trip, run)
 
   (scheduled, bus) = (day.trips[trip], day.runs[run])
   gap = deviation(scheduled, bus)
   if day.trips.get(trip - 1) is some(other) and deviation(other, bus) <= gap { return false }
   if day.trips.get(trip + 1) is some(other) and deviation(other, bus) <= gap { return false }
-  day.is_on_time(scheduled, bus) and not has_rush_bus(day, scheduled.at - gap, scheduled.at + gap)
+  day.is_on_time(scheduled, bus) and not any_left_between(rivals, scheduled.at - gap, scheduled.at + gap)
+}
+
+pub fn is_long_enough(day: RouteDay, run: Run) -> Bool {
+  run.meters * 100 >= day.route_meters * day.terms.min_distance_percent
+}
+
+// A rival is a bus that can stop a quiet one from being a trip's own, even if it's struck.
+spec fn is_rival(day: RouteDay, run: Run) -> Bool {
+  day.is_rush(run.at) and run.meters * 100 >= day.route_meters * day.terms.min_distance_percent
+}
+
+spec fn lists_rivals(day: RouteDay, rivals: [Run]) -> Bool {
+  (every i in 1..rivals.size { rivals[i - 1].at <= rivals[i].at })
+    and (every run in rivals { day.runs.has(run) and is_rival(day, run) })
+    and (every run in day.runs { rivals.has(run) or not is_rival(day, run) })
+}
+
+fn rivals_in(day: RouteDay) -> List<Run> {
+  claim lists_rivals(day, result)
+
+  day.runs.filter(run => day.is_rush(run.at) and is_long_enough(day, run))
 }
 
 // This searches by halves, since each of a crowd of quiet buses may ask.
-fn has_rush_bus(day: RouteDay, first: Int, last: Int) -> Bool {
-  claim result == any run in day.runs { day.is_rush(run.at) and first <= run.at <= last }
+fn any_left_between(runs: [Run], first: Int, last: Int) -> Bool {
+  proved require every i in 1..runs.size { runs[i - 1].at <= runs[i].at }
+  claim result == any run in runs { first <= run.at <= last }
 
-  for period in day.rush_hours {
-    from = max(first, period.from.second)
-    next = day.runs.get(day.runs.partition_point(run => run.at < from)) else continue
-    if next.at <= last and next.at < period.until.second { return true }
-  }
-
-  false
+  runs.get(runs.partition_point(run => run.at < first)) is some(next) and next.at <= last
 }
 
 fn deviation(trip: Trip, run: Run) -> Int { (run.at - trip.at).abs() }
@@ -193,7 +212,8 @@ fn score(day: RouteDay, trip: Trip, run: Run) -> Int {
 // For each trip and run, the best total score of the trips and runs from those on.
 type BestScores { width: Size, cells: List<Int> }
 
-fn BestScores.of(day: RouteDay) -> BestScores {
+fn BestScores.of(day: RouteDay, rivals: [Run]) -> BestScores {
+  proved require lists_rivals(day, rivals)
   claim is_filled_from(day, result, 0, 0)
 
   width = day.runs.size + 1
@@ -205,7 +225,7 @@ fn BestScores.of(day: RouteDay) -> BestScores {
       invariant is_filled_from(day, best, trip, run)
 
       var most = max(best.from(trip + 1, run), best.from(trip, run + 1))
-      if may_satisfy(day, trip, run) { most = max(most, best.if_matched(day, trip, run)) }
+      if may_satisfy(day, rivals, trip, run) { most = max(most, best.if_matched(day, trip, run)) }
       best.cells[trip * width + run] = most
     }
   }
@@ -220,8 +240,9 @@ fn BestScores.if_matched(self, day: RouteDay, trip: Size, run: Size) -> Int {
 }
 
 // Returns the first run from `first_free` on that this trip has in a best alignment.
-fn BestScores.run_for(self, day: RouteDay, trip: Size, first_free: Size) -> Size? {
+fn BestScores.run_for(self, day: RouteDay, rivals: [Run], trip: Size, first_free: Size) -> Size? {
   require trip < day.trips.size
+  proved require lists_rivals(day, rivals)
   proved require first_free <= day.runs.size and is_filled_from(day, self, 0, 0)
   claim if result is some(run) { run >= first_free and is_allowed(day, trip, run) }
   claim top_score(day, trip, first_free)
@@ -240,7 +261,7 @@ fn BestScores.run_for(self, day: RouteDay, trip: Size, first_free: Size) -> Size
       == first_best_run(day, trip, first_free, first_free)
 
     proof fewer_runs_score_no_more(day, trip + 1, first_free, run)
-    if may_satisfy(day, trip, run) and @if_matched(day, trip, run) == target { return run }
+    if may_satisfy(day, rivals, trip, run) and @if_matched(day, trip, run) == target { return run }
   }
 
   none

@@ -48,9 +48,11 @@ test "a rush trip's own bus counts from just outside rush hour" {
   expect aligned("08:59 09:10", "09:01 09:10") == "0 1"
 }
 
-test "a quiet bus doesn't replace a rush bus that was as near, even one that broke down" {
-  expect shown(day_of("07:00", [bus("06:59"), bus(each("07:00", "07:01"), 100)])) == "-"
-  expect shown(day_of("07:00", [bus("06:59"), bus("07:02", 100)])) == "0"
+test "a quiet bus doesn't replace a rush bus that was as near, unless that one broke down" {
+  as_near = each("07:00", "07:01")
+  expect shown(day_of("07:00", [bus("06:59"), bus(as_near, 2000)])) == "1"
+  expect shown(day_of("07:00", [bus("06:59"), bus(as_near, 100)])) == "0"
+  expect shown(day_of("07:00", [bus("06:59"), bus("07:02", each(100, 2000))])) == "0"
 }
 
 // ## Against a model that tries every alignment
@@ -69,7 +71,9 @@ fn model_worth(day: RouteDay, trip: Trip, run: Run) -> (Int, Int)? {
 
   if not model_is_quiet(day, trip.at) and model_is_quiet(day, run.at) {
     trips_as_near = day.trips.count(other => (other.at - run.at).abs() <= delay.abs())
-    runs_as_near = day.runs.filter(other => (other.at - trip.at).abs() <= delay.abs())
+    runs_as_near = day.runs
+      .filter(other => (other.at - trip.at).abs() <= delay.abs())
+      .filter(other => other.meters * 100 / day.route_meters >= contract.min_distance_percent)
     if not on_time or trips_as_near > 1 { return none }
     if runs_as_near.any(other => not model_is_quiet(day, other.at)) { return none }
   }

@@ -2,6 +2,7 @@
 import time { YearMonth }
 import server/db { Tx }
 import ./access
+import ./alignment
 import ./closed_days
 import ./days { LoadedDay }
 import ./pricing
@@ -44,7 +45,12 @@ fn save_month(edit tx: Tx, month: YearMonth) {
 // may skip builds, so any later change of the rules has to keep that true.
 fn by_older_rules(day: LoadedDay) -> LoadedDay {
   var buses = List<(Run, Int)>()
-  for index, run in day.route_day.runs { buses.push((run, day.record_ids[index])) }
+  for index, run in day.route_day.runs {
+    // A bus that was too short satisfied no trip, but still barred a quiet one, as a struck bus does.
+    struck = Run { ..run, meters: day.route_day.route_meters, is_struck: true }
+    counted = if alignment.is_long_enough(day.route_day, run) { run } else { struck }
+    buses.push((counted, day.record_ids[index]))
+  }
 
   // Buses that left in the same second went in the order of their upload.
   buses.sort_by(((run, id)) => (run.at, id))

@@ -84,12 +84,12 @@ test "a month that an older build left open follows today's rules, and closes by
     for _ in 0..2 {
       start_serving()
       expect [4, 5, 6].map(order => "{vehicles(order)}: {summary(order)}").join(", ")
-        == "FULL SHORT: served served 6050, B A: served served 8500, -: missing -2000"
+        == "FULL SHORT: served served 6050, B A: served served 8500, SPARE: served 5000"
     }
 
     before = [4, 5, 6].map(order => view(order).body)
     closed = new_account("ana", "auditor").post("/months/2026-12/close", "")
-    expect closed.int_at("payments.0.payable_centavos") == 12_550
+    expect closed.int_at("payments.0.payable_centavos") == 19_550
     expect [4, 5, 6].map(order => view(order).body) == before
   })
 }
