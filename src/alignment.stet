@@ -163,7 +163,8 @@ fn belong_together(day: RouteDay, rivals: [Run], trip: Size, run: Size) -> Bool 
   gap = deviation(scheduled, bus)
   if day.trips.get(trip - 1) is some(other) and deviation(other, bus) <= gap { return false }
   if day.trips.get(trip + 1) is some(other) and deviation(other, bus) <= gap { return false }
-  day.is_on_time(scheduled, bus) and not any_left_between(rivals, scheduled.at - gap, scheduled.at + gap)
+  day.is_on_time(scheduled, bus)
+    and not any_left_between(rivals, scheduled.at - gap, scheduled.at + gap)
 }
 
 pub fn is_long_enough(day: RouteDay, run: Run) -> Bool {

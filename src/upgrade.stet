@@ -46,7 +46,8 @@ fn save_month(edit tx: Tx, month: YearMonth) {
 fn by_older_rules(day: LoadedDay) -> LoadedDay {
   var buses = List<(Run, Int)>()
   for index, run in day.route_day.runs {
-    // A bus that was too short satisfied no trip, but still barred a quiet one, as a struck bus does.
+    // A bus that was too short satisfied no trip, but still barred a quiet one, as a struck bus
+    // does.
     struck = Run { ..run, meters: day.route_day.route_meters, is_struck: true }
     counted = if alignment.is_long_enough(day.route_day, run) { run } else { struck }
     buses.push((counted, day.record_ids[index]))

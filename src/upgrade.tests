@@ -1,12 +1,18 @@
+import codec
 import keys
+import random
+import sha256
 import sql
 import tasks
+import time { Date }
 import server/db { Schema }
 import server/scenarios { start }
 import server/test_db
 import ./database
 import ./main
 import ./one_day { summary, vehicles, view }
+import ./route_day { Trip }
+import ./sample_days { at, day_of }
 import ./scenes { admin, new_account, new_company, new_operator, test_keys }
 
 with scenarios
@@ -116,4 +122,40 @@ test "copies that upgrade at once save each day once" {
 
     expect test_db.rows("select order_id from closed_day").size == 3
   })
+}
+
+// Its trips and buses are near the end of rush hour, and often tie.
+fn drawn_day(edit rng: random.Rng) -> LoadedDay {
+  var trips = List<Trip>(), runs = List<Run>(), record_ids = List<Int>()
+  for minute in 0..20 {
+    if rng.below(5) > 0 { continue }
+    excuse_id: Int? = if rng.below(8) == 0 { 1 } else { none }
+    trips.push(Trip { at: at("08:50") + minute * 60, is_struck: rng.below(8) == 0, excuse_id })
+  }
+
+  for id in 0..rng.below(9) {
+    meters = [100, 1999, 2000, 10_000, 12_000][rng.below(5)]
+    runs.push(Run { at: at("08:54") + rng.below(12) * 60, meters, is_struck: rng.below(8) == 0 })
+    record_ids.push(id)
+  }
+
+  rng.shuffle(edit record_ids)
+  route_day = RouteDay { ..day_of("", runs.sorted_by(run => run.at)), trips }
+  date = Date { year: 2026, month: 11, day: 3 }
+  LoadedDay { date, route_day, record_ids, dropped: day_of("", []) }
+}
+
+// The digest came from that build. If a new rule fails this, mend `by_older_rules`.
+test "5,000 days are matched and priced as the last build that saved none did" {
+  var rng = random.new(1), shown = ""
+  for _ in 0..5000 {
+    day = by_older_rules(drawn_day(edit rng))
+    for outcome in pricing.assess(day.route_day) {
+      id = if outcome.run is some(run) { day.record_ids[run] } else { -1 }
+      shown.add("{id} {outcome.earned} {outcome.deduction} {outcome.fine} {outcome.waived}\n")
+    }
+  }
+
+  expect codec.hex(sha256.sha256(shown))
+    == "caecb111a993c26ecc60279a4bcf62904ffddd70156d11cfd6f3862cdabc342d"
 }
