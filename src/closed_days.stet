@@ -15,6 +15,7 @@ data ClosedDay is Row {
   day: Date,
   company_id: Int,
   shown: AsText<DayView>,
+  paid_record_ids: List<Int>,  // A closing looks among these for a vehicle clash.
 }
 
 // `outcomes` are those of the day's trips.
@@ -25,6 +26,7 @@ pub fn save(edit tx: Tx, closing: Closing, order: Order, day: LoadedDay, outcome
     day: day.date,
     company_id: order.company_id,
     shown: AsText(day.view(order.route, outcomes, _ => true)),
+    paid_record_ids: outcomes.filter_map(outcome => outcome.run).map(run => day.record_ids[run]),
   })
 }
 

@@ -313,6 +313,7 @@ pub Migrations is db.Schema {
           day date not null,
           company_id bigint not null,
           shown text not null,
+          paid_record_ids bigint[] not null,
           primary key (month, order_id, day))
         """,
     ).block_rollback(),

@@ -168,7 +168,7 @@ test "no month is paid without its days, and no day is saved for an open month" 
       insert into payment values ('2027-02', 1, 1, 0, 0, 0, 0, 9, 9, 5, 0, 0, 5, 0, 0, 0)
       """)
       == rule_broken
-    expect attempt("insert into closed_day values ('2027-02', 1, '2027-02-01', 1, '')")
+    expect attempt("insert into closed_day values ('2027-02', 1, '2027-02-01', 1, '', '\{}')")
       == foreign_key_broken
   })
 }

@@ -94,12 +94,8 @@ fn close_month(auditor: Auditor, edit tx: Tx, month: YearMonth, wanted: Wanted) 
 
   refuse_open_challenges(edit tx, auditor.viewer, month)
   refuse_open_excuses(edit tx, auditor.viewer, month)
-  var paid_ids = List<Int>()
   totals = add_up(edit tx, auditor.viewer, month, (same, order, day, outcomes) => {
     closed_days.save(edit same, closing, order, day, outcomes)
-    for outcome in outcomes {
-      if outcome.run is some(run) { paid_ids.push(day.record_ids[run]) }
-    }
   })
 
   payments = totals.payments().map(payment => SavedPayment { month, payment })
@@ -109,7 +105,7 @@ fn close_month(auditor: Auditor, edit tx: Tx, month: YearMonth, wanted: Wanted) 
     fail error.conflict("That month has no orders.", code: "no_orders")
   }
 
-  refuse_vehicle_clash(edit tx, auditor, paid_ids)
+  refuse_vehicle_clash(edit tx, auditor, month)
 
   var hours = List<SavedHour>()
   for index, row in totals.worst_served() { hours.push(SavedHour { month, rank: index + 1, row }) }
@@ -146,14 +142,16 @@ data Clash is Row { earlier_id: Int, later_id: Int }
 
 // An upload is only checked against its own company's records, or it would reveal the others'. If
 // any two of a vehicle's trips overlap, so do two that follow each other in order of departure.
-fn refuse_vehicle_clash(edit tx: Tx, auditor: Auditor, paid_ids: [Int]) {
+// The paid records come from the days just saved, since a large month's wouldn't fit in memory.
+fn refuse_vehicle_clash(edit tx: Tx, auditor: Auditor, month: YearMonth) {
   // Without the last `order by`, Postgres bets on an early clash, and its plan is quadratic for a
-  // city that has none.
+  // city that has none. The first keeps it reading records that were uploaded together.
   clash = tx.one<Clash>("""
     select earlier_id, later_id from (
       select lag(id) over by_vehicle as earlier_id, id as later_id,
         departed_at < lag(arrived_at) over by_vehicle as is_overlap
-      from {access.records(auditor.viewer)} join unnest({paid_ids}::bigint[]) paid_id on paid_id = id
+      from (select paid_record_ids from {access.closed_days(auditor.viewer)} where month = {month} order by day) days
+      join {access.records(auditor.viewer)} on id = any(paid_record_ids)
       window by_vehicle as (partition by vehicle collate "C" order by departed_at, id)) pairs
     where is_overlap order by later_id limit 1
     """)
