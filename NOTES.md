@@ -25,6 +25,7 @@ None.
 10. A holiday changes only its own day of its own order.
 11. Adding a new holiday and removing it straight away leaves every day and statement as it was.
 12. In an open month, a bus that's too short to satisfy any trip changes no match, fine or payment.
+    A ruling may still list its record as false, and rule 9 then applies.
 
 ## Other rules
 - A service day runs from 03:00 to 03:00 local time, and a month is made of its service days. A bus

@@ -22,8 +22,14 @@ were waived, would get 500 for a closing, and can't start again afterward. If it
 `false_record_ids` either, they would also strike the wrong records. In that case the next start fixes
 the database's offset, so give it the one that the records were uploaded with.
 
-Once an order's holidays have been changed, don't run a build from before that was possible. It could close
-a month without the fine for a false record (see Holidays).
+Builds up to commit 3a60f4c didn't save a closed month's days. The first start after one of those saves them
+before it serves, which takes about 12 seconds for each closed month of 800 routes. If it's cut short, the next
+start goes on from that month. Older copies may serve meanwhile, but get 500 for a closing, and can't start
+again. Stop them once the new one serves, since they show every day by their own rules.
+
+Those months keep their statements, and the days that commit 3a60f4c shows. So tied buses stay in their order of
+upload there, and a breakdown's replacement stays fined. **If an earlier build closed a month by other rules, its
+days may not add up to its statement,** since the days that it showed were never saved.
 
 ## A month, from order to payment
 
@@ -84,7 +90,7 @@ and `next`, which you pass as `after`. An error has `error`, and a `code` or a `
 | `POST /months/:month/close` | auditor | Closes a month, as described below |
 | `GET /companies`, `/contracts`, `/contracts/:id` | anyone | |
 | `GET /orders`, `/orders/:id` | anyone | Filter by `route` |
-| `GET /orders/:id/days/:day` | anyone | Each trip's record, faults and amounts |
+| `GET /orders/:id/days/:day` | anyone | Each trip's record, faults and amounts. A closed month's are as they were at its closing |
 | `GET /records` | anyone | Filter by `order_id`, `day` or `reference` |
 | `GET /challenges`, `/challenges/:id`, `/excuses`, `/excuses/:id` | anyone | Filter by `status`, `month` or `order_id` |
 | `GET /months/:month` | anyone | The payments, and the worst `limit` (50) routes and hours. It's a draft until the month is closed |
@@ -158,7 +164,8 @@ it lists a false record, it stays `struck` and fined.
 
 ## Closing a month
 
-A closing gets 409 for the first of these that applies.
+A closing saves the month's statement and each of its days, so no later change of the rules affects them.
+It gets 409 for the first of these that applies.
 
 | Code | Why |
 |-|-|
@@ -182,10 +189,8 @@ NOTES.md has the smaller rules.
 The proofs start at a day's rows, once they're read, and stop at the values that are saved or shown.
 They cover the calls that return, so they don't rule out a panic, which fails its request.
 
-**One gap affects who's matched to what.** The proofs take a day's buses in the order that they were read:
-by the second that each left in, and then by order of upload. So for buses that left in the same second,
-they don't show that the best alignment is picked, or that matches never cross. Uploading those in another
-order can change the day's pay and fines (REVIEWS.md, bug 1).
+They take a day's buses in the order that they were read. The database sorts them into the time order above,
+and within one second that's only tested.
 
 **Proved,** for any route's day:
 - Just the timetable's trips are matched, to just the records that were read for the day.
@@ -199,6 +204,8 @@ order can change the day's pay and fines (REVIEWS.md, bug 1).
 - The alignment that's picked is the best, as "How a trip is paid" ranks them. So no trip is called
   missing if a spare bus may satisfy it without crossing another match.
 - A bus that left at a quiet hour satisfies no rush trip, unless it's that trip's own bus, as NOTES.md defines it.
+- Taking away a bus that's under `min_distance_percent` changes no trip's match, faults or amounts, given the
+  same rulings and grants.
 - No stretch of the day has more rush trips served than it has rush buses within the `max_` limits, plus
   one for each start or end of a rush period there. That's only a ceiling. A quiet bus that satisfies a
   trip can still add or lift rush fines, and more than one (NOTES.md).
@@ -241,7 +248,8 @@ excuse's, and whether a grant stays within them.
 - Only a ruling that upholds lists records, and they're of its order and day. Its list never changes, and
   no record on it is deleted.
 - Contracts and rulings aren't rewritten, challenges and settled excuses aren't deleted, and a saved
-  statement never changes.
+  statement or day never changes.
+- No payment is added for a month that has no saved days.
 
 Another program that writes records, challenges, excuses, orders or closings has to do so at read committed,
 which is Postgres's default.
@@ -249,6 +257,10 @@ which is Postgres's default.
 **Only tested:**
 - Finding a day's rows and its timetable, which orders and days make up a month, and saving and showing
   the results. That includes the fine of a trip that the timetable lacks reaching its day and its statement.
+- The order of buses that left in the same second, and so that the order of upload changes no match.
+- That a closed month's days are shown as they were just before its closing, and that an upgrade saves an
+  older build's as described above.
+- That an upload reads only about as many records as its own routes have on its own days.
 - When a trip is due, so that it's shown as missing and can be challenged or excused.
 - The order of hours that tie in every way, and that a quiet bus which is left over changes nothing.
 - A challenge's `record_id`, and that a ruling saves its list, or is refused for a record that it may not list.

@@ -1,5 +1,7 @@
 # Reviews
 
+Bugs 1 to 4 and point 10 have since been dealt with, by the rules that README.md and NOTES.md now give.
+
 ## 2027-01-08, of commit 1d2b730
 
 I read all of the code, and drove the release build over HTTP, on Postgres. I tried buses that leave
