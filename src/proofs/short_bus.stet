@@ -53,7 +53,6 @@ proof fn best_run_skips_it(
   if 0 <= run < day.runs.size {
     if run != short { match_ignores_it(day, without, short, trip, run) }
     top_score_ignores_it(day, without, short, trip, first_free)
-    top_score_ignores_it(day, without, short, trip + 1, run + 1)
     best_run_skips_it(day, without, short, trip, first_free, run + 1)
   }
 }
@@ -75,8 +74,4 @@ proof fn match_ignores_it(day: RouteDay, without: RouteDay, short: Int, trip: In
   require lacks_only_a_short_bus(without, day, short), run != short
   claim is_allowed(day, trip, run) == is_allowed(without, trip, position_without(short, run))
   claim match_score(day, trip, run) == match_score(without, trip, position_without(short, run))
-
-  prove every i, other in without.runs {
-    other == day.runs[if i < short { i } else { i + 1 }]
-  }
 }
