@@ -3,14 +3,14 @@ import keys
 import server/scenarios
 import ./main { with_server }
 import ./one_day { at, record, send_in_each_way, summary, vehicles }
-import ./scenes { new_city, rule, send, test_keys }
+import ./scenes { dec_1, new_city, new_order, rule, send, test_keys, weekdays }
 
 with scenarios
 with Keys, keys.KeyChecks = test_keys()
 
 test "a bus that broke down doesn't get its punctual replacement fined" {
   with_server(() => {
-    (city, order) = (new_city(), one_day.order(1, "A", "08:58"))
+    (city, order) = (new_city(), new_order(1, "A", dec_1, weekdays("08:58")))
     broken = record("A", "BROKEN", at("08:58:00"), meters: 100)
     send_in_each_way(city.operator, broken, record("A", "SPARE", at("09:01:00")))
     expect vehicles(order) == "SPARE" and summary(order) == "served 5000"
@@ -20,7 +20,7 @@ test "a bus that broke down doesn't get its punctual replacement fined" {
 
 test "a nearer rush bus takes the trip only if it covered the minimum" {
   with_server(() => {
-    (city, order) = (new_city(), one_day.order(1, "A", "07:00"))
+    (city, order) = (new_city(), new_order(1, "A", dec_1, weekdays("07:00")))
     (meters, owed) = each((1999, "QUIET served 5000"), (2000, "RUSH served 1000"))
     rush = record("A", "RUSH", at("07:00:20"), meters: meters)
     send_in_each_way(city.operator, record("A", "QUIET", at("06:59:30")), rush)
@@ -30,7 +30,7 @@ test "a nearer rush bus takes the trip only if it covered the minimum" {
 
 test "a nearer rush bus that's long enough still counts once it's struck" {
   with_server(() => {
-    (city, order) = (new_city(), one_day.order(1, "A", "07:00 07:05"))
+    (city, order) = (new_city(), new_order(1, "A", dec_1, weekdays("07:00 07:05")))
     _ = send(city.operator, [
       record("A", "QUIET", at("06:59:30")),
       record("A", "RUSH", at("07:00:20")),

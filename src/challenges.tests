@@ -3,8 +3,8 @@ import tasks
 import server/scenarios
 import ./main { with_server }
 import ./scenes {
-  admin, order_json, challenge, new_account, new_city, new_company, new_operator, new_order, record,
-  rule, send, set_clock, test_keys,
+  admin, challenge, new_account, new_city, new_company, new_operator, new_order, record, rule, send,
+  set_clock, test_keys, weekdays,
 }
 
 with scenarios
@@ -61,7 +61,7 @@ test "no later upload revives a struck trip" {
 test "a struck record doesn't move to the next trip" {
   with_server(() => {
     city = new_city()
-    _ = admin().post("/orders", order_json(1, "475").replace("07:30", "07:58"))
+    _ = new_order(1, "475", week: weekdays("07:58 08:00 12:00 00:30"))
     _ = send(city.operator, [record("a", "02-01T08:00", route: "475")])
     _ = rule(
       city.auditor,
@@ -76,7 +76,7 @@ test "a struck record doesn't move to the next trip" {
 test "a record that the ruling doesn't list isn't struck, and can move" {
   with_server(() => {
     city = new_city()
-    _ = admin().post("/orders", order_json(1, "475").replace("07:30", "07:58"))
+    _ = new_order(1, "475", week: weekdays("07:58 08:00 12:00 00:30"))
     id = challenge(city.representative, "08:00", order_id: 2).int_at("id")
     _ = send(city.operator, [record("a", "02-01T08:00", route: "475")])
     _ = rule(city.auditor, id, "upheld")
@@ -92,7 +92,7 @@ test "a challenge is to a trip that was due, and each representative has one" {
     expect challenge(rui, "08:01").status() == 404
     expect challenge(rui, "08:00", "2027-02-03").status() == 404
     expect challenge(rui, "08:00", order_id: 9).status() == 404
-    order_id = new_order(1, "475", "2027-03-01", "2027-03-01")
+    order_id = new_order(1, "475", "2027-03-01")
     expect challenge(rui, "08:00", "2027-03-01", order_id).text_at("code") == "not_due"
 
     expect challenge(rui, "08:00").status() == 201

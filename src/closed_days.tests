@@ -7,7 +7,7 @@ import server/scenarios { start }
 import server/test_db
 import ./main { with_server }
 import ./one_day { at, record, summary, view }
-import ./scenes { City, admin, decide, new_city, rule, send, test_keys }
+import ./scenes { City, admin, dec_1, decide, new_city, new_order, rule, send, test_keys, weekdays }
 
 with scenarios
 with Keys, keys.KeyChecks = test_keys()
@@ -25,7 +25,7 @@ fn restart_after(changes: [sql.Statement]) {
 
 test "a closed day still shows the bus that was paid, once another would be picked" {
   with_server(() => {
-    (city, order) = (new_city(), one_day.order(1, "A", "07:00"))
+    (city, order) = (new_city(), new_order(1, "A", dec_1, weekdays("07:00")))
     _ = send(city.operator, [
       record("A", "V1", at("06:59:20")),
       record("A", "V2", at("06:59:40"), meters: 3000),
@@ -78,7 +78,7 @@ test "any day stays as it was just before its closing, whatever it would now com
   set_time_limit(120s)
   with_server(() => {
     (city, order) =
-      (new_city(), one_day.order(1, "A", clocks.join(" "), "2026-11-30", "2027-01-01"))
+      (new_city(), new_order(1, "A", "2026-11-30 2027-01-01", weekdays(clocks.join(" "))))
     for number, (verb, trip) in steps { take_step(city, order, "V{number}", verb, clocks[trip]) }
     if is_holiday { _ = scenes.add_holiday(admin(), order, "2026-12-01") }
 

@@ -1,7 +1,7 @@
 import keys
 import server/scenarios { anonymous }
 import ./main { with_server }
-import ./scenes { new_company, admin, test_keys }
+import ./scenes { admin, new_company, test_keys }
 
 with scenarios
 with Keys, keys.KeyChecks = test_keys()

@@ -39,7 +39,7 @@ test "an order ends early to make room for another" {
       expect end_on(1, "2027-02-01").text_at("last_day") == "2027-02-01"
     }
 
-    next = new_order(1, "474", "2027-02-02", "2027-02-02")
+    next = new_order(1, "474", "2027-02-02")
     _ = send(city.operator, [record("a", "02-02T08:00")])
     expect city.operator.get("/records").int_at("items.0.order_id") == next
   })
@@ -61,7 +61,7 @@ test "days that have a record or a challenge aren't taken back" {
 
 test "the days that an excuse asked for aren't taken back, whatever was ruled" {
   with_server(() => {
-    (city, order) = (new_city(), new_order(1, "475", "2027-02-01", "2027-02-03"))
+    (city, order) = (new_city(), new_order(1, "475", "2027-02-01 2027-02-03"))
     _ = ask(city.operator, "08:00 08:00", "2027-02-01 2027-02-02", order)
     _ = if each(true, false) {
       decide(city.auditor, 1, "granted", bounds("2027-02-01", "08:00 08:00"))
@@ -88,7 +88,7 @@ test "an order can end on a day that has a record and a challenge" {
 test "nothing is taken back from a closed month" {
   with_server(() => {
     city = new_city()
-    id = new_order(1, "475", "2027-02-01", "2027-12-31")
+    id = new_order(1, "475", "2027-02-01 2027-12-31")
     _ = send(city.operator, [record("a", "02-01T08:00")])
     _ = city.auditor.post("/months/2027-02/close", "")
     for refused in [

@@ -79,7 +79,7 @@ fn close(city: City) -> Text { "{city.auditor.post("/months/2027-02/close", "").
 // Order 1 is within February, and has neither.
 fn city_in_february() -> City {
   city = new_city()
-  order_id = new_order(1, "475", "2027-01-10", "2027-03-20")
+  order_id = new_order(1, "475", "2027-01-10 2027-03-20")
   _ = send(city.operator, [record("a", "02-01T12:00", route: "475")])
   _ = rule(
     city.auditor,

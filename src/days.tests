@@ -47,7 +47,7 @@ test "a trip isn't called missing while its bus could still come" {
   with_server(() => {
     set_clock("2027-03-01T06:00:00-03:00")
     city = new_city()
-    today = "/orders/{new_order(1, "475", "2027-03-01", "2027-03-01")}/days/2027-03-01"
+    today = "/orders/{new_order(1, "475", "2027-03-01")}/days/2027-03-01"
     wait(100m)  // It's now 07:40 in the city.
     expect city.auditor.get(today).int_at("trips.size") == 0
     wait(10m)

@@ -4,7 +4,7 @@ import keys
 import server/scenarios
 import ./main { with_server }
 import ./one_day
-import ./scenes { admin, ask, bounds, decide, new_city, order_json, test_keys }
+import ./scenes { Week, ask, bounds, decide, new_city, new_order, test_keys, timetable, usual_week }
 
 with scenarios
 with Keys, keys.KeyChecks = test_keys()
@@ -14,10 +14,9 @@ const clocks = ["03:00", "07:30", "07:31", "08:00", "12:00", "23:59", "00:30", "
 
 // The order runs from Friday the 4th to Monday the 7th. Saturday has its own trips, and Sunday
 // none.
-const timetable = ["07:30 08:00 12:00 00:30", "03:00 08:00 02:59", "", "07:30 08:00 12:00 00:30"]
+const scheduled = ["07:30 08:00 12:00 00:30", "03:00 08:00 02:59", "", "07:30 08:00 12:00 00:30"]
 
-const with_saturday: Str =
-  `{"saturday": {"departures": ["02:59", "08:00", "03:00"], "rush_hours": []}, "weekday"`
+const week = Week { ..usual_week, saturday: timetable("02:59 08:00 03:00") }
 
 type Day = Int where 0 <= it <= 3
 type Time = Int where 0 <= it <= 7
@@ -45,7 +44,7 @@ fn Span.slots(self) -> List<(Int, Int)> {
 
 fn Span.trips(self) -> List<Text> {
   @slots()
-    .filter(((day, clock)) => timetable[day].contains(clocks[clock]))
+    .filter(((day, clock)) => scheduled[day].contains(clocks[clock]))
     .map(((day, clock)) => "{day} {clocks[clock]}")
 }
 
@@ -57,8 +56,7 @@ test "each trip is asked for once at most, and is excused by just the grant that
   set_time_limit(120s)
   with_server(() => {
     city = new_city()
-    body = order_json(1, "A", date(0), date(3)).replace(`{"weekday"`, with_saturday)
-    order = admin().post("/orders", body).int_at("id")
+    order = new_order(1, "A", "{date(0)} {date(3)}", week)
     var asked = Set<Text>(), excused = Map<Text, Int>()
     for (span, fate) in drawn {
       filed = ask(city.operator, span.stretch(), span.dates(), order)

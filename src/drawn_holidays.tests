@@ -6,8 +6,8 @@ import server/scenarios
 import ./main { with_server }
 import ./one_day { view }
 import ./scenes {
-  City, add_holiday, admin, ask, challenge, decide, new_city, record, remove_holiday, rule, send,
-  test_keys,
+  City, Week, add_holiday, admin, ask, challenge, decide, new_city, new_order, record,
+  remove_holiday, rule, send, test_keys, timetable,
 }
 
 with scenarios
@@ -22,15 +22,12 @@ table Day  | date: Str    | month: Str | trips: Str    | rush_trip: Str {
   monday   | "2027-02-01" | "2027-02"  | "08:00 12:00" | "08:00"
 }
 
-fn new_order(route: Str) -> Int {
-  body = """
-    \{"contract_id": 1, "route": "{route}", "route_meters": 10000,
-    "first_day": "2027-01-30", "last_day": "2027-02-01", "timetables": \{
-      "saturday": \{"departures": ["10:00", "12:00"], "rush_hours": []},
-      "sunday": \{"departures": ["08:00", "10:00"], "rush_hours": [\{"from": "09:00", "until": "11:00"}]},
-      "weekday": \{"departures": ["08:00", "12:00"], "rush_hours": [\{"from": "07:00", "until": "09:00"}]}}}
-    """
-  admin().post("/orders", body).int_at("id")
+fn order_each_day(route: Str) -> Int {
+  new_order(1, route, "2027-01-30 2027-02-01", Week {
+    saturday: timetable("10:00 12:00"),
+    sunday: timetable("08:00 10:00", rush_hour: "09:00 11:00"),
+    weekday: timetable("08:00 12:00", rush_hour: "07:00 09:00"),
+  })
 }
 
 type Time = Int where 0 <= it <= 2
@@ -159,8 +156,8 @@ test "holidays change just their own days of their own order, as in a plain mode
   with_server(() => {
     city = new_city()
     _ = admin().delete("/orders/1")
-    var model = Model { order: new_order("A") }
-    untouched = Model { order: new_order("B") }
+    var model = Model { order: order_each_day("A") }
+    untouched = Model { order: order_each_day("B") }
     as_issued = every_day(untouched.order)
     for number, (verb, day, at) in steps {
       // An early closing would leave the other steps nothing to change.

@@ -5,7 +5,9 @@ import sql
 import server/scenarios
 import ./main { with_server, with_upgrade }
 import ./one_day { ask, at, challenge, record, summary, view }
-import ./scenes { admin, bounds, decide, new_city, rule, send, test_keys }
+import ./scenes {
+  admin, bounds, dec_1, decide, new_city, new_order, rule, send, test_keys, weekdays,
+}
 
 with scenarios
 with Keys, keys.KeyChecks = test_keys()
@@ -24,8 +26,8 @@ fn waivers(order: Int) -> Text {
 
 test "a grant lifts the fines of the trips that it covers, and an open or refused excuse lifts none" {
   with_server(() => {
-    (city, order) = (new_city(), one_day.order(1, "A", "08:00 08:30 09:00 12:00"))
-    other = one_day.order(1, "B", "08:30")
+    (city, order) = (new_city(), new_order(1, "A", dec_1, weekdays("08:00 08:30 09:00 12:00")))
+    other = new_order(1, "B", dec_1, weekdays("08:30"))
     _ = ask(city.operator, order, "08:30 09:00")
     if each(true, false) {
       expect summary(order) == "missing missing missing missing -5000"
@@ -42,7 +44,7 @@ test "a grant lifts the fines of the trips that it covers, and an open or refuse
 
 test "a grant lifts deductions, and leaves matches, faults and earnings as they were" {
   with_server(() => {
-    (city, order) = (new_city(), one_day.order(1, "A", "08:00 08:10 08:20"))
+    (city, order) = (new_city(), new_order(1, "A", dec_1, weekdays("08:00 08:10 08:20")))
     _ = send(city.operator, [
       record("A", "V1", at("08:09:00"), meters: 6000),
       record("A", "V2", at("08:10:00")),
@@ -64,7 +66,7 @@ test "a grant lifts deductions, and leaves matches, faults and earnings as they 
 
 test "a trip with a false record is fined, whether the grant came first or last" {
   with_server(() => {
-    (city, order) = (new_city(), one_day.order(1, "A", "08:00 08:30"))
+    (city, order) = (new_city(), new_order(1, "A", dec_1, weekdays("08:00 08:30")))
     _ = send(city.operator, [record("A", "V1", at("08:30:00"))])
     _ = ask(city.operator, order, "08:00 08:30")
     is_first = each(true, false)
@@ -84,7 +86,8 @@ test "a trip with a false record is fined, whether the grant came first or last"
 
 test "a false record costs only the excuse of the trip whose challenge lists it" {
   with_server(() => {
-    (city, order) = (new_city(), one_day.order(1, "A", "08:00 08:05", last_day: "2026-12-02"))
+    (city, order) =
+      (new_city(), new_order(1, "A", "2026-12-01 2026-12-02", weekdays("08:00 08:05")))
     _ = send(city.operator, [record("A", "V1", at("08:00:00"))])
     _ = scenes.ask(city.operator, "08:00 08:05", "2026-12-01 2026-12-02", order)
     _ = decide(city.auditor, 1, "granted")
@@ -100,7 +103,7 @@ test "a false record costs only the excuse of the trip whose challenge lists it"
 test "a narrower grant covers just its own days and times, and the rest stay asked for" {
   with_server(() => {
     (city, days) = (new_city(), "2026-12-01 2026-12-03")
-    order = one_day.order(1, "A", "08:00 23:30 01:00", last_day: "2026-12-03")
+    order = new_order(1, "A", "2026-12-01 2026-12-03", weekdays("08:00 23:30 01:00"))
     _ = scenes.ask(city.operator, "23:00 02:59", days, order)
     beyond = decide(city.auditor, 1, "granted", bounds(days, "22:59 02:59"))
     expect beyond.status() == 409 and beyond.text_at("code") == "beyond_request"
@@ -122,7 +125,7 @@ test "a narrower grant covers just its own days and times, and the rest stay ask
 
 test "a month closes once its excuse is granted, and shows what was waived" {
   with_server(() => {
-    (city, order) = (new_city(), one_day.order(1, "A", "08:00 12:00"))
+    (city, order) = (new_city(), new_order(1, "A", dec_1, weekdays("08:00 12:00")))
     _ = send(city.operator, [record("A", "V1", at("12:00:00"))])
     _ = ask(city.operator, order, "03:00 02:59")
     expect city.auditor.post("/months/2026-12/close", "").text_at("code") == "open_excuses"

@@ -2,10 +2,9 @@ import keys
 import tasks
 import server/scenarios { Reply }
 import ./main { with_server }
-import ./one_day
 import ./scenes {
   admin, ask, bounds, decide, new_account, new_city, new_company, new_operator, new_order,
-  set_clock, test_keys,
+  set_clock, test_keys, weekdays,
 }
 
 with scenarios
@@ -39,7 +38,7 @@ test "an excuse shows what was asked, by whom and when" {
 test "an excuse is for trips of its order that were due, in one month, and keeps its days" {
   with_server(() => {
     olga = new_city().operator
-    order = one_day.order(1, "A", "08:00", "2026-11-30", "2026-12-02")
+    order = new_order(1, "A", "2026-11-30 2026-12-02", weekdays("08:00"))
     expect answer(ask(olga, "08:00 08:00", "2026-11-30 2026-12-01", order)) == "400"
     expect answer(ask(olga, "08:00 08:00", "2026-12-02 2026-12-01", order)) == "400"
     expect answer(ask(olga, "08:00 08:00", "2025-12-01 2026-12-01", order)) == "400"
@@ -85,7 +84,7 @@ test "it's the trips that can't be asked for twice or too soon, and not the boun
     olga = new_city().operator
 
     // It has no trips at the weekend, which is the 5th and the 6th.
-    order = one_day.order(1, "A", "12:00 08:00 01:00", "2026-12-04", "2026-12-13")
+    order = new_order(1, "A", "2026-12-04 2026-12-13", weekdays("12:00 08:00 01:00"))
     set_clock("2026-12-12T01:15:01-03:00")
     expect [
       ("03:00 11:59", "2026-12-04 2026-12-06"),
@@ -98,7 +97,7 @@ test "it's the trips that can't be asked for twice or too soon, and not the boun
         .map(((times, days)) => answer(ask(olga, times, days, order)))
         .join(" ")
       == "201 201 201 404 already_asked already_asked"
-    other = one_day.order(1, "B", "01:01 08:00", "2026-12-11", "2026-12-11")
+    other = new_order(1, "B", "2026-12-11", weekdays("01:01 08:00"))
     expect answer(ask(olga, "08:00 08:00", "2026-12-11", other)) == "201"
     expect answer(ask(olga, "03:00 02:59", "2026-12-11", other)) == "not_due"
   })
@@ -119,7 +118,7 @@ test "a closed month is refused after a 400 or a 404, and before a trip that isn
 test "excuses are filtered and paged as challenges are" {
   with_server(() => {
     olga = new_city().operator
-    order = new_order(1, "475", "2027-01-29", "2027-02-01")
+    order = new_order(1, "475", "2027-01-29 2027-02-01")
     _ = ask(olga, "08:00 08:00")
     _ = ask(olga, "08:00 08:00", "2027-01-29 2027-01-31", order)
     _ = ask(olga, "08:00 08:00", "2027-02-01", order)
@@ -188,7 +187,7 @@ test "a ruling shows who settled and when, and a grant shows its bounds" {
 test "a grant stays within the request, and a refused ruling changes nothing" {
   with_server(() => {
     city = new_city()
-    order = one_day.order(1, "A", "08:00 23:30 01:00", "2026-11-30", "2026-12-04")
+    order = new_order(1, "A", "2026-11-30 2026-12-04", weekdays("08:00 23:30 01:00"))
     filed = ask(city.operator, "23:00 02:00", "2026-12-01 2026-12-03", order)
     for (days, times, expected) in [
       ("2026-12-01 2026-12-03", "22:59 02:00", "beyond_request"),

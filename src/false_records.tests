@@ -6,7 +6,9 @@ import tasks
 import server/scenarios { Reply }
 import ./main { with_server, with_upgrade }
 import ./one_day { at, challenge, record, summary }
-import ./scenes { City, admin, new_account, new_city, rule, send, test_keys }
+import ./scenes {
+  City, admin, dec_1, new_account, new_city, new_order, rule, send, test_keys, weekdays,
+}
 
 with scenarios
 with Keys, keys.KeyChecks = test_keys()
@@ -17,7 +19,7 @@ fn uphold(city: City, id: Int, false_ids: [Int]) -> Reply {
 
 test "a false record is struck, whether it was uploaded before or after the filing" {
   with_server(() => {
-    (city, order) = (new_city(), one_day.order(1, "A", "08:00 08:05"))
+    (city, order) = (new_city(), new_order(1, "A", dec_1, weekdays("08:00 08:05")))
     false_record = [record("A", "V1", at("08:05:00"))]
     if each(true, false) { _ = send(city.operator, false_record) }
     _ = challenge(city.representative, order, "08:05")
@@ -32,7 +34,7 @@ test "a false record is struck, whether it was uploaded before or after the fili
 
 test "a real late bus isn't struck for being nearest to the skipped trip" {
   with_server(() => {
-    (city, order) = (new_city(), one_day.order(1, "A", "08:00 08:10"))
+    (city, order) = (new_city(), new_order(1, "A", dec_1, weekdays("08:00 08:10")))
     _ = send(city.operator, [record("A", "V1", at("08:09:00"))])
     expect challenge(city.representative, order, "08:10").int_at("record_id") == 1
 
@@ -44,7 +46,7 @@ test "a real late bus isn't struck for being nearest to the skipped trip" {
 
 test "a ruling strikes just the records that it lists, and shows each once, in order" {
   with_server(() => {
-    (city, order) = (new_city(), one_day.order(1, "A", "08:00 08:05"))
+    (city, order) = (new_city(), new_order(1, "A", dec_1, weekdays("08:00 08:05")))
     _ = send(city.operator, [record("A", "V1", at("08:05:00")), record("A", "V2", at("08:06:00"))])
     expect challenge(city.representative, order, "08:05").json_at("false_record_ids") == "[]"
     if each(true, false) {
@@ -67,7 +69,11 @@ test "a ruling strikes just the records that it lists, and shows each once, in o
 
 test "a ruling is refused without its list, or for a record out of reach, and changes nothing" {
   with_server(() => {
-    (city, order, _) = (new_city(), one_day.order(1, "A", "08:00"), one_day.order(1, "B", "08:00"))
+    (city, order, _) = (
+      new_city(),
+      new_order(1, "A", dec_1, weekdays("08:00")),
+      new_order(1, "B", dec_1, weekdays("08:00")),
+    )
     _ = send(city.operator, [
       record("A", "V1", at("08:15:00")),
       record("A", "V2", at("08:15:01")),
@@ -113,7 +119,7 @@ test "a ruling reaches a record that's too short to be paid, but not an earlier 
 test "a record that's withdrawn as it's ruled on is either struck or gone" {
   set_time_limit(120s)
   with_server(() => {
-    (city, order) = (new_city(), one_day.order(1, "A", "08:00"))
+    (city, order) = (new_city(), new_order(1, "A", dec_1, weekdays("08:00")))
     _ = challenge(city.representative, order, "08:00")
     _ = send(city.operator, [record("A", "V1", at("08:00:00"))])
     replies = simulate(only: [], () => tasks.map_index(2, i => {
@@ -140,8 +146,8 @@ test "a day is paid as if just its false records had never been sent" (buses: [B
     city = new_city()
     for number, scheduled in ["08:00", "08:05", "08:10"] {
       (route, twin_route) = ("A{number}", "B{number}")
-      order = one_day.order(1, route, "08:00 08:05 08:10")
-      twin = one_day.order(1, twin_route, "08:00 08:05 08:10")
+      order = new_order(1, route, dec_1, weekdays("08:00 08:05 08:10"))
+      twin = new_order(1, twin_route, dec_1, weekdays("08:00 08:05 08:10"))
 
       // The twin's trip is struck before it has any record, and then it gets the real ones.
       _ = uphold(city, challenge(city.representative, twin, scheduled).int_at("id"), [])

@@ -3,24 +3,26 @@ import tasks
 import server/scenarios { Reply, TestClient }
 import ./main { with_server }
 import ./one_day { summary, view }
-import ./scenes { admin, ask, challenge, decide, new_city, rule, send, test_keys }
+import ./scenes {
+  Week, admin, ask, challenge, decide, new_city, new_order, rule, send, test_keys, timetable,
+  weekdays,
+}
 
 with scenarios
 with Keys, keys.KeyChecks = test_keys()
 
 const tuesday: Str = "2026-12-08"
 const december: Str = "/months/2026-12"
-const sundays: Str = `"sunday": {"departures": ["08:00", "10:00"], "rush_hours": []}`
+const working_week = weekdays("08:00 08:30 12:00")
 
-// `more` is the rest of route A's timetables.
-fn new_order(more: Str = sundays, first_day: Str = "2026-12-07") -> Int {
-  body = """
-    \{"contract_id": 1, "route": "A", "route_meters": 10000,
-    "first_day": "{first_day}", "last_day": "2026-12-09", "timetables": \{{more}, "weekday": \{
-      "departures": ["08:00", "08:30", "12:00"],
-      "rush_hours": [\{"from": "07:00", "until": "09:00"}]}}}
-    """
-  admin().post("/orders", body).int_at("id")
+fn order_with_sunday(departures: Str = "08:00 10:00", first_day: Str = "2026-12-07") -> Int {
+  week = Week { ..working_week, sunday: timetable(departures) }
+  new_order(1, "A", "{first_day} 2026-12-09", week)
+}
+
+// This has no trips on a Sunday, and so none on a holiday.
+fn order_with_holidays(take holidays: List<Text>) -> Int {
+  new_order(1, "A", "2026-12-07 2026-12-09", Week { ..working_week, holidays })
 }
 
 fn add(order: Int, day: Str = tuesday) -> Reply { scenes.add_holiday(admin(), order, day) }
@@ -45,7 +47,7 @@ fn trips_and_fines() -> (Int, Int) {
 
 test "a holiday has Sunday's trips until it's removed, and a repeat of either changes nothing" {
   with_server(() => {
-    (_, order) = (new_city(), new_order())
+    (_, order) = (new_city(), order_with_sunday())
     for _ in 0..2 {
       expect listed(add(order)) == tuesday and trips_and_fines() == (8, 10_000)
       expect [7, 8, 9].map(day => summary(order, "2026-12-0{day}")).join(", ")
@@ -60,7 +62,7 @@ test "a holiday has Sunday's trips until it's removed, and a repeat of either ch
 
 test "a holiday's records are matched again, and its month closes that way" {
   with_server(() => {
-    (city, order) = (new_city(), new_order())
+    (city, order) = (new_city(), order_with_sunday())
     run_on_tuesday(city.operator, "08:00 10:00 12:00")
     expect summary(order, tuesday) == "served missing served 8000"
     expect view(order, tuesday).json_at("unmatched_record_ids") == "[2]"
@@ -76,7 +78,7 @@ test "a holiday's records are matched again, and its month closes that way" {
 
 test "challenges stay on file, and apply to the holiday's trips at their times" {
   with_server(() => {
-    (city, order) = (new_city(), new_order())
+    (city, order) = (new_city(), order_with_sunday())
     for scheduled in ["08:00", "08:30"] {
       filed = challenge(city.representative, scheduled, tuesday, order)
       _ = rule(city.auditor, filed.int_at("id"), "upheld")
@@ -95,7 +97,7 @@ test "challenges stay on file, and apply to the holiday's trips at their times" 
 
 test "one removal takes off a day that the order came with twice" {
   with_server(() => {
-    (_, order) = (new_city(), new_order(`"holidays": ["2026-12-08", "2026-12-08"]`))
+    (_, order) = (new_city(), order_with_holidays(["2026-12-08", "2026-12-08"]))
     expect view(order, tuesday).int_at("trips.size") == 0
     expect listed(add(order)) == "{tuesday} {tuesday}"
     expect listed(remove(order)) == ""
@@ -106,7 +108,7 @@ test "one removal takes off a day that the order came with twice" {
 test "a day goes at the end of the list, even a future one, and the others keep their places" {
   with_server(() => {
     scenes.set_clock("2026-12-01T12:00:00-03:00")
-    (_, order) = (new_city(), new_order(`"holidays": ["2026-12-09", "0000-01-01", "2026-12-09"]`))
+    (_, order) = (new_city(), order_with_holidays(["2026-12-09", "0000-01-01", "2026-12-09"]))
     issued = admin().get("/orders/{order}")
     expect listed(add(order)) == "2026-12-09 0000-01-01 2026-12-09 2026-12-08"
     expect remove(order).body == issued.body
@@ -117,7 +119,7 @@ test "a day goes at the end of the list, even a future one, and the others keep 
 
 test "a trip that two grants now cover shows the lower id, whichever was granted first" {
   with_server(() => {
-    (city, order) = (new_city(), new_order())
+    (city, order) = (new_city(), order_with_sunday())
     for times in ["08:30 11:00", "09:00 12:00"] { _ = ask(city.operator, times, tuesday, order) }
     for id in each([1, 2], [2, 1]) { _ = decide(city.auditor, id, "granted") }
     expect summary(order, tuesday) == "missing missing missing -2000"
@@ -131,7 +133,7 @@ test "a trip that two grants now cover shows the lower id, whichever was granted
 
 test "a new excuse goes by the holiday's trips, and one that lost its trips is still settled" {
   with_server(() => {
-    (city, order) = (new_city(), new_order())
+    (city, order) = (new_city(), order_with_sunday())
     for times in ["08:30 11:00", "12:00 12:00"] { _ = ask(city.operator, times, tuesday, order) }
     _ = decide(city.auditor, 1, "refused")
     _ = add(order)
@@ -147,7 +149,7 @@ test "a new excuse goes by the holiday's trips, and one that lost its trips is s
 
 test "a trip with a false record is still fined, whether the holiday came before its ruling or after" {
   with_server(() => {
-    (city, order) = (new_city(), new_order())
+    (city, order) = (new_city(), order_with_sunday())
     run_on_tuesday(city.operator, "08:30")
     _ = challenge(city.representative, "08:30", tuesday, order)
     _ = challenge(city.auditor, "08:30", tuesday, order)
@@ -169,7 +171,7 @@ test "a trip with a false record is still fined, whether the holiday came before
 
 test "removing a holiday doesn't let off a Sunday trip that has a false record" {
   with_server(() => {
-    (city, order) = (new_city(), new_order())
+    (city, order) = (new_city(), order_with_sunday())
     _ = add(order)
     run_on_tuesday(city.operator, "10:00")
     _ = challenge(city.representative, "10:00", tuesday, order)
@@ -181,8 +183,7 @@ test "removing a holiday doesn't let off a Sunday trip that has a false record" 
 
 test "a dropped trip's false record stays struck, and the trip shortens no scheduled gap" {
   with_server(() => {
-    (city, order) =
-      (new_city(), new_order(sundays.replace("08:00", "08:14").replace("10:00", "08:34")))
+    (city, order) = (new_city(), order_with_sunday("08:14 08:34"))
     run_on_tuesday(city.operator, "08:28 08:32 08:34")
     _ = challenge(city.representative, "08:30", tuesday, order)
     _ = rule(city.auditor, 1, "upheld", [3])
@@ -198,7 +199,7 @@ test "a dropped trip's false record stays struck, and the trip shortens no sched
 
 test "only a holiday in a closed month is refused, whether or not it's listed" {
   with_server(() => {
-    (city, order) = (new_city(), new_order(first_day: "2026-11-30"))
+    (city, order) = (new_city(), order_with_sunday(first_day: "2026-11-30"))
     if each(false, true) { _ = add(order, "2026-11-30") }
     expect city.auditor.post("/months/2026-11/close", "").status() == 200
     expect add(order).status() == 200 and remove(order).status() == 200
@@ -212,7 +213,7 @@ test "only a holiday in a closed month is refused, whether or not it's listed" {
 
 test "a holiday needs an admin, an order and one of its days" {
   with_server(() => {
-    (city, order) = (new_city(), new_order())
+    (city, order) = (new_city(), order_with_sunday())
     for (id, day) in [(order, "2026-12-10"), (order, "0000-12-08"), (99, tuesday)] {
       expect add(id, day).status() == 404 and remove(id, day).status() == 404
     }
@@ -230,7 +231,7 @@ test "a holiday needs an admin, an order and one of its days" {
 test "changes of holidays that are sent at once are all kept" {
   set_time_limit(120s)
   with_server(() => {
-    (_, order) = (new_city(), new_order(`"holidays": ["2026-12-08"]`))
+    (_, order) = (new_city(), order_with_holidays(["2026-12-08"]))
     statuses = simulate(only: [], () => tasks.map_index(3, i => {
       (if i == 1 { remove(order) } else { add(order, "2026-12-0{7 + i}") }).status()
     }))
@@ -244,7 +245,7 @@ test "changes of holidays that are sent at once are all kept" {
 test "a holiday that races a closing is either counted or refused" {
   set_time_limit(120s)
   with_server(() => {
-    (city, order) = (new_city(), new_order())
+    (city, order) = (new_city(), order_with_sunday())
     statuses = simulate(only: [], () => tasks.map_index(2, i => {
       (if i == 0 { city.auditor.post("{december}/close", "") } else { add(order) }).status()
     }))

@@ -8,8 +8,9 @@ import server/scenarios { TestClient }
 import server/test_db
 import server/two_worlds
 import ./scenes {
-  City, admin, ask, bounds, challenge, decide, new_account, new_city, new_company, new_contract,
-  new_operator, new_order, order_json, record, rule, send, set_clock, test_keys,
+  City, Week, admin, ask, bounds, challenge, decide, new_account, new_city, new_company,
+  new_contract, new_operator, new_order, record, rule, send, set_clock, test_keys, timetable,
+  usual_week,
 }
 
 with scenarios
@@ -81,7 +82,7 @@ fn settle_a_month(
 ) {
   year = 2020 + contract_id
   (route, day) = ("R{year}", "{year}-12-01")
-  order_id = new_order(contract_id, route, day, day)
+  order_id = new_order(contract_id, route, day)
   _ = send(operator, [record("old", "12-01T08:00", route: route).replace("2027-", "{year}-")])
   filed = challenge(representative, "08:00", day, order_id)
   _ = rule(auditor, filed.int_at("id"), "upheld", [filed.int_at("record_id")])
@@ -90,11 +91,12 @@ fn settle_a_month(
   _ = auditor.post("/months/{year}-12/close", "")
 }
 
-const weekends: Str = """
-  \{"saturday": \{"departures": ["09:00"], "rush_hours": []},
-  "sunday": \{"departures": ["10:00"], "rush_hours": []},
-  "holidays": ["2027-02-02", "2027-02-09"], "weekday"
-  """
+const whole_week = Week {
+  ..usual_week,
+  saturday: timetable("09:00"),
+  sunday: timetable("10:00"),
+  holidays: ["2027-02-02", "2027-02-09"],
+}
 
 // With these steps, the request search below would no longer get as far as closing a month.
 fn set_up_with_every_option(name: Str) -> Customer {
@@ -106,8 +108,7 @@ fn set_up_with_every_option(name: Str) -> Customer {
   _ = admin().post("/accounts/{spare.int_at("id")}/token", "")
   _ = admin().delete("/accounts/{spare.int_at("id")}/token")
   contract_id = customer.people[0].get("/contracts").int_at("items.0.id")
-  order = order_json(contract_id, "{name.upper_ascii()}-W").replace(`{"weekday"`, weekends)
-  _ = admin().post("/orders", order)
+  _ = new_order(contract_id, "{name.upper_ascii()}-W", week: whole_week)
   settle_a_month(contract_id, customer.people[0], customer.staff[2], customer.staff[1])
   customer
 }

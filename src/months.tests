@@ -4,8 +4,9 @@ import server/scenarios { Reply, kill, start, wait }
 import ./main { with_server, with_settings, with_upgrade }
 import ./one_day
 import ./scenes {
-  City, admin, ask, challenge, decide, contract_json, order_json, rule, new_city, new_company,
-  new_contract, new_operator, new_order, record, send, set_clock, test_keys,
+  City, Week, admin, ask, challenge, contract_json, dec_1, decide, new_city, new_company,
+  new_contract, new_operator, new_order, order_json, record, rule, send, set_clock, test_keys,
+  timetable, weekdays,
 }
 
 with scenarios
@@ -60,7 +61,7 @@ test "an order that spans months counts in each, up to the last day that has end
   with_server(() => {
     set_clock("2027-03-01T06:00:00-03:00")
     ana = new_city().auditor
-    _ = new_order(1, "475", "2027-01-29", "2027-03-31")
+    _ = new_order(1, "475", "2027-01-29 2027-03-31")
     expect ana.get("/months/2027-01").int_at("payments.0.service.trips") == 4
     expect ana.get(february).int_at("payments.0.service.trips") == 8 + 20 * 4
     expect ana.get("/months/2027-03").int_at("payments.size") == 0
@@ -73,7 +74,7 @@ test "each order is paid by its own contract and length, to its own company" {
   with_server(() => {
     city = city_with_records()
     dearer = admin().post("/contracts", contract_json("2/2027", 1).replace(`km":500`, `km":700`))
-    _ = admin().post("/orders", order_json(dearer.int_at("id"), "475").replace("10000", "8000"))
+    _ = admin().post("/orders", order_json(dearer.int_at("id"), "475", route_meters: 8000))
     _ = send(city.operator, [record("g", "02-01T08:00", route: "475")])
     statement = city.auditor.get(february)
     expect statement.int_at("payments.size") == 1
@@ -109,7 +110,7 @@ test "closing saves the statement as it stood, with upheld challenges taken off"
 
 test "a month's open excuses are refused after its open challenges, and one is named" {
   with_server(() => {
-    (city, order) = (new_city(), new_order(1, "475", "2027-01-29", "2027-03-01"))
+    (city, order) = (new_city(), new_order(1, "475", "2027-01-29 2027-03-01"))
     for day in ["2027-01-29", "2027-03-01", "2027-02-01", "2027-02-26"] {
       expect ask(city.operator, "08:00 08:00", day, order).status() == 201
     }
@@ -149,7 +150,7 @@ test "only an auditor closes a month, and only one that's over and has orders" {
 
 test "a month can't be closed until three more service days have ended" {
   with_server(() => {
-    (city, order) = (new_city(), one_day.order(1, "A", "08:00"))
+    (city, order) = (new_city(), new_order(1, "A", dec_1, weekdays("08:00")))
     for (moment, code) in [
       ("2027-01-01T02:59:59-03:00", "month_not_over"),
       ("2027-01-01T03:00:00-03:00", "grace_period"),
@@ -191,15 +192,9 @@ test "in any month and time zone, the last bus has three days to be uploaded and
     month = YearMonth { year: 2028, month: number }
     next = if number == 12 { "2029-01" } else { "2028-{(number + 1).zero_pad(2)}" }
     zone = "{if offset < 0 { "-" } else { "+" }}{offset.abs().zero_pad(2)}:00"
-    (city, last_bus) = (new_city(), `{"departures": ["02:59"], "rush_hours": []}`)
-    _ = admin().post(
-      "/orders",
-      """
-        \{"contract_id": 1, "route": "A", "route_meters": 10000,
-        "first_day": "{month.last_day()}", "last_day": "{month.last_day()}",
-        "timetables": \{"weekday": {last_bus}, "saturday": {last_bus}, "sunday": {last_bus}}}
-        """,
-    )
+    (city, last_bus) = (new_city(), timetable("02:59"))
+    every_night = Week { weekday: last_bus, saturday: last_bus, sunday: last_bus }
+    _ = new_order(1, "A", "{month.last_day()}", every_night)
     for moment in ["01T03:00:00", "02T12:00:00", "04T02:59:59"] {
       set_clock("{next}-{moment}{zone}")
       expect close(city, "{month}").status() == 409
@@ -215,21 +210,21 @@ test "in any month and time zone, the last bus has three days to be uploaded and
 test "a closed month takes nothing more, and the months around it still do" {
   with_server(() => {
     city = city_with_records()
-    _ = new_order(1, "475", "2027-01-01", "2027-03-31")
+    _ = new_order(1, "475", "2027-01-01 2027-03-31")
     expect close(city).status() == 200
     for refused in [
       close(city),
       send(city.operator, [record("late", "02-01T07:30")]),
       send(city.operator, [record("night", "03-01T00:30", route: "475")]),
       challenge(city.representative, "08:00"),
-      admin().post("/orders", order_json(1, "476", "2027-01-01", "2029-12-31")),
+      admin().post("/orders", order_json(1, "476", "2027-01-01 2029-12-31")),
     ] {
       expect refused.text_at("code") == "month_closed"
     }
 
     around = [record("x", "02-01T00:30", route: "475"), record("y", "03-01T04:00", route: "475")]
     expect send(city.operator, around).int_at("added") == 2
-    expect admin().post("/orders", order_json(1, "476", "2028-02-01", "2028-02-29")).status() == 201
+    expect admin().post("/orders", order_json(1, "476", "2028-02-01 2028-02-29")).status() == 201
   })
 }
 

@@ -4,22 +4,6 @@ import time
 import server/scenarios { Reply, TestClient }
 import ./scenes { admin, send }
 
-pub fn order(
-  contract_id: Int,
-  route: Str,
-  departures: Str,
-  first_day: Str = "2026-12-01",
-  last_day: Str = "2026-12-01",
-) -> Int {
-  body = """
-    \{"contract_id": {contract_id}, "route": "{route}", "route_meters": 10000,
-    "first_day": "{first_day}", "last_day": "{last_day}", "timetables": \{"weekday": \{
-      "departures": [{departures.words().map(clock => json.quote(clock)).join(",")}],
-      "rush_hours": [\{"from": "07:00", "until": "09:00"}]}}}
-    """
-  admin().post("/orders", body).int_at("id")
-}
-
 // `clock` is a local time, with its seconds.
 pub fn at(clock: Str) -> Moment {
   time.parse("2026-12-01T{clock}-03:00") else panic("that's a time")

@@ -2,7 +2,10 @@ import keys
 import tasks
 import server/scenarios
 import ./main { with_server }
-import ./scenes { admin, new_company, new_contract, new_operator, new_order, order_json, test_keys }
+import ./scenes {
+  Week, admin, new_company, new_contract, new_operator, new_order, order_json, test_keys, timetable,
+  weekdays,
+}
 
 with scenarios
 with Keys, keys.KeyChecks = test_keys()
@@ -27,25 +30,27 @@ test "a route has one order for each day, even if two are sent at once" {
       tasks.map_index(2, i => admin().post("/orders", order_json(contracts[i], "474")).status())
     expect statuses.sorted() == [201, 409]
 
-    overlapping = order_json(contracts[0], "474", "2027-02-02", "2027-03-31")
+    overlapping = order_json(contracts[0], "474", "2027-02-02 2027-03-31")
     expect admin().post("/orders", overlapping).text_at("code") == "orders_overlap"
-    expect admin().post("/orders", overlapping.replace("02-02", "02-03")).status() == 201
+    following = order_json(contracts[0], "474", "2027-02-03 2027-03-31")
+    expect admin().post("/orders", following).status() == 201
   })
 }
 
 test "an order that makes no sense is refused" {
   with_server(() => {
-    body = order_json(new_contract("1/2027", new_company("Real")), "474")
-    for (good, bad) in [
-      (`"474"`, `"474 ida"`),
-      (`"12:00"`, `"08:00"`),
-      (`"12:00"`, `"24:00"`),
-      (`"09:00"`, `"06:00"`),
-      ("2027-02-02", "2027-01-31"),
-      ("2027-02-01", "0000-02-01"),
-      ("10000", "0"),
+    contract_id = new_contract("1/2027", new_company("Real"))
+    backward_rush_hour = Week { weekday: timetable("08:00", rush_hour: "07:00 06:00") }
+    for bad in [
+      order_json(contract_id, "474 ida"),
+      order_json(contract_id, "474", week: weekdays("07:30 08:00 08:00 00:30")),
+      order_json(contract_id, "474", week: weekdays("07:30 08:00 24:00 00:30")),
+      order_json(contract_id, "474", week: backward_rush_hour),
+      order_json(contract_id, "474", "2027-02-01 2027-01-31"),
+      order_json(contract_id, "474", "0000-02-01 2027-02-02"),
+      order_json(contract_id, "474", route_meters: 0),
     ] {
-      expect admin().post("/orders", body.replace(good, bad)).status() == 400
+      expect admin().post("/orders", bad).status() == 400
     }
 
     expect admin().post("/orders", order_json(9, "474")).status() == 404

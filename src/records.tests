@@ -3,7 +3,9 @@ import tasks
 import server/scenarios
 import ./main { with_server, with_settings, with_upgrade }
 import ./one_day
-import ./scenes { admin, new_city, new_company, new_operator, new_order, record, send, test_keys }
+import ./scenes {
+  admin, dec_1, new_city, new_company, new_operator, new_order, record, send, test_keys, weekdays,
+}
 import ./terms { Meters }
 
 with scenarios
@@ -98,7 +100,7 @@ test "an upload whose reply was lost can be sent again" {
 test "a record that's sent again is skipped, even once its month is closed" {
   with_server(() => {
     city = new_city()
-    _ = new_order(1, "475", "2027-01-29", "2027-02-01")
+    _ = new_order(1, "475", "2027-01-29 2027-02-01")
     (january, february) =
       (record("a", "01-29T08:00", route: "475"), record("b", "02-01T08:00", route: "475"))
     expect send(city.operator, [january]).status() == 200
@@ -121,7 +123,7 @@ test "an upload is refused only for a new record in a closed month, which it nam
   set_time_limit(120s)
   with_server(() => {
     city = new_city()
-    _ = new_order(1, "475", "2027-01-29", "2027-02-01")
+    _ = new_order(1, "475", "2027-01-29 2027-02-01")
     trips = [0, 1, 2, 3].map(pick => record("t{pick}", trips_of_two_months[pick], route: "475"))
     expect send(city.operator, earlier.map(pick => copy trips[pick])).status() == 200
     expect city.auditor.post("/months/2027-01/close", "").status() == 200
@@ -145,7 +147,7 @@ test "an upload is refused only for a new record in a closed month, which it nam
 
 test "a record that averages over 100 km/h refuses its upload" {
   with_server(() => {
-    (olga, _) = (new_city().operator, one_day.order(1, "A", "08:00"))
+    (olga, _) = (new_city().operator, new_order(1, "A", dec_1, weekdays("08:00")))
     fast = one_day.record("A", "V1", one_day.at("08:00:00"), 360s)
     refused = send(olga, [fast, one_day.record("A", "V2", one_day.at("08:00:00"), 359s)])
     expect refused.status() == 400
@@ -163,7 +165,7 @@ test "a record of any length is kept exactly when it averages 100 km/h or less" 
 ) {
   set_time_limit(120s)
   with_server(() => {
-    (olga, _) = (new_city().operator, one_day.order(1, "A", "08:00"))
+    (olga, _) = (new_city().operator, new_order(1, "A", dec_1, weekdays("08:00")))
     at_limit = 1h * meters / 100_000
     for number, takes in [1h * meters / (speed * 1000), at_limit, at_limit - 1us, 1us] {
       reply = send(olga, [one_day.record("A", "V{number}", one_day.at("08:00:00"), takes, meters)])

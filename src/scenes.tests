@@ -1,5 +1,5 @@
 // Steps for the tests that run the real server beside an empty database.
-import json
+import json { Json }
 import keys { FakeKeys }
 import time
 import server/scenarios { Reply, TestClient, as_user, checkpoint, move_clock }
@@ -52,33 +52,76 @@ pub fn new_contract(number: Str, company_id: Int) -> Int {
   admin().post("/contracts", contract_json(number, company_id)).int_at("id")
 }
 
-const timetables: Str = """
-  \{"weekday": \{
-    "departures": ["07:30", "08:00", "12:00", "00:30"],
-    "rush_hours": [\{"from": "07:00", "until": "09:00"}]}}
-  """
+// ## Orders
 
-// A scene begins in March 2027. By default this orders 8 trips, on a Monday and a Tuesday in the
-// month before, and each is worth 5,000 centavos.
+pub const dec_1: Str = "2026-12-01"  // This is a Tuesday.
+
+// These aren't the server's own types, so a test can send what those refuse, and notices if they
+// change.
+pub data RushHour { from: Text, until: Text }
+pub data Trips { departures: List<Text>, rush_hours: List<RushHour> }
+
+pub data Week is Json {
+  weekday: Trips? = none,
+  saturday: Trips? = none,
+  sunday: Trips? = none,
+  holidays: List<Text>? = none,
+}
+
+// Takes "first last" apart. A single word is both.
+fn ends(span: Str) -> (Str, Str) {
+  (first, last) = span.cut(' ')
+  (first, last else first)
+}
+
+// An example is `timetable("08:00 08:30 12:00", rush_hour: "07:00 09:00")`.
+pub fn timetable(departures: Str, rush_hour: Str? = none) -> Trips {
+  var rush_hours = List<RushHour>()
+  if rush_hour is some(span) {
+    (from, until) = ends(span)
+    rush_hours.push(RushHour { from, until })
+  }
+
+  Trips { departures: departures.words().map(clock => copy clock), rush_hours }
+}
+
+// Rush hour is from 07:00 until 09:00, and the weekend has no trips.
+pub fn weekdays(departures: Str) -> Week {
+  Week { weekday: timetable(departures, rush_hour: "07:00 09:00") }
+}
+
+pub const usual_week = weekdays("07:30 08:00 12:00 00:30")
+
+// These are a Monday and a Tuesday, in the month before a scene begins.
+pub const usual_days: Str = "2027-02-01 2027-02-02"
+
+// `days` is a day, or the first and the last. By default this orders 8 trips, and each is worth
+// 5,000 centavos.
 pub fn order_json(
   contract_id: Int,
   route: Str,
-  first_day: Str = "2027-02-01",
-  last_day: Str = "2027-02-02",
+  days: Str = usual_days,
+  week: Week = usual_week,
+  route_meters: Int = 10_000,
 ) -> Text {
-  """
-    \{"contract_id": {contract_id}, "route": "{route}", "route_meters": 10000,
-    "first_day": "{first_day}", "last_day": "{last_day}", "timetables": {timetables}}
-    """
+  (first_day, last_day) = ends(days)
+  json.object()
+    .put("contract_id", contract_id)
+    .put("route", route)
+    .put("route_meters", route_meters)
+    .put("first_day", first_day)
+    .put("last_day", last_day)
+    .put("timetables", week)
+    .finish()
 }
 
 pub fn new_order(
   contract_id: Int,
   route: Str,
-  first_day: Str = "2027-02-01",
-  last_day: Str = "2027-02-02",
+  days: Str = usual_days,
+  week: Week = usual_week,
 ) -> Int {
-  admin().post("/orders", order_json(contract_id, route, first_day, last_day)).int_at("id")
+  admin().post("/orders", order_json(contract_id, route, days, week)).int_at("id")
 }
 
 pub fn add_holiday(client: TestClient, order_id: Int, day: Str) -> Reply {

@@ -7,7 +7,7 @@ import ./main { with_server }
 import ./one_day { at, record, send_in_each_way, summary, vehicles }
 import ./route_day { Run }
 import ./sample_days
-import ./scenes { new_city, send, test_keys }
+import ./scenes { dec_1, new_city, new_order, send, test_keys, weekdays }
 import ./terms { Meters }
 
 with scenarios
@@ -15,7 +15,7 @@ with Keys, keys.KeyChecks = test_keys()
 
 // Returns an order for trips at 08:00 and 08:10, which has these records.
 fn order_with(first: Text, second: Text) -> Int {
-  (city, order) = (new_city(), one_day.order(1, "A", "08:00 08:10"))
+  (city, order) = (new_city(), new_order(1, "A", dec_1, weekdays("08:00 08:10")))
   send_in_each_way(city.operator, first, second)
   order
 }
@@ -106,7 +106,7 @@ test "however they're uploaded, buses go by exact departure, then meters, then v
 
   with_server(() => {
     timetable = "08:00 08:03 08:05 08:06 08:10"
-    (city, order) = (new_city(), one_day.order(1, "A", timetable, last_day: "2026-12-03"))
+    (city, order) = (new_city(), new_order(1, "A", "2026-12-01 2026-12-03", weekdays(timetable)))
     for day, batch_size in [8, 3, 1] {
       rng.shuffle(edit buses)
       records = buses.map(each => {

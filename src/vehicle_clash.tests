@@ -6,8 +6,8 @@ import server/scenarios { Reply, TestClient }
 import ./main { with_server }
 import ./one_day { at, record }
 import ./scenes {
-  decide, new_account, new_company, new_contract, new_operator, new_order, rule, send, set_clock,
-  test_keys,
+  dec_1, decide, new_account, new_company, new_contract, new_operator, new_order, rule, send,
+  set_clock, test_keys, weekdays,
 }
 
 with scenarios
@@ -16,7 +16,7 @@ with Keys, keys.KeyChecks = test_keys()
 // Returns the operator of a new company, which has one order.
 fn operator_of(route: Str, departures: Str) -> TestClient {
   company_id = new_company(route)
-  _ = one_day.order(new_contract(route, company_id), route, departures)
+  _ = new_order(new_contract(route, company_id), route, dec_1, weekdays(departures))
   new_operator(route, company_id)
 }
 
@@ -100,7 +100,7 @@ test "an auditor clears a clash alone, and a grant doesn't spare the false recor
 test "a clash names the service day and scheduled time of each trip, and not when its bus left" {
   with_server(() => {
     (first, second) = (operator_of("A", "12:00 02:50"), operator_of("B", "12:00"))
-    _ = new_order(2, "C", "2026-12-02", "2026-12-02")
+    _ = new_order(2, "C", "2026-12-02")
     _ = send(second, [record("C", "RIO2A18", at("08:04:00") + 24h)])
     _ = send(first, [record("A", "V1", at("12:00:00"))])
     _ = send(first, [record("A", "RIO2A18", at("02:53:00") + 24h, 6h)])
@@ -114,7 +114,7 @@ test "trips of two service days can clash, but not if one leaves as the other ar
   with_server(() => {
     overlap = each(0s, 1us)
     (first, second) = (operator_of("A", "02:50"), operator_of("B", "12:00"))
-    _ = new_order(2, "C", "2026-12-02", "2026-12-02")
+    _ = new_order(2, "C", "2026-12-02")
     (night, morning) = (at("02:50:00") + 24h, at("07:30:00") + 24h)
     _ = send(second, [record("C", "RIO2A18", morning)])
     _ = send(first, [record("A", "RIO2A18", night, morning - night + overlap)])

@@ -3,8 +3,8 @@ import keys
 import server/scenarios { Reply }
 import ./main { with_server }
 import ./scenes {
-  admin, ask, challenge, decide, new_account, new_company, new_contract, new_operator, order_json,
-  record, rule, send, test_keys,
+  Week, ask, challenge, decide, new_account, new_company, new_contract, new_operator, new_order,
+  record, rule, send, test_keys, timetable, usual_week,
 }
 
 with scenarios
@@ -17,7 +17,7 @@ table Trip   | month: Size | day: Str     | scheduled: Str | departure: Str | fi
 }
 
 const other_fines = [0, 3000]
-const with_sunday: Str = `{"sunday": {"departures": ["02:50"], "rush_hours": []}, "weekday"`
+const week = Week { ..usual_week, sunday: timetable("02:50") }
 
 type Company = Int where 0 <= it <= 1
 
@@ -100,8 +100,7 @@ test "the server agrees with a plain model of two companies' trips" (steps: Step
   with_server(() => {
     operators = ["0", "1"].map(route => {
       company_id = new_company(route)
-      order = order_json(new_contract(route, company_id), route, "2027-01-31", "2027-02-01")
-      _ = admin().post("/orders", order.replace(`{"weekday"`, with_sunday))
+      _ = new_order(new_contract(route, company_id), route, "2027-01-31 2027-02-01", week)
       new_operator(route, company_id)
     })
 
