@@ -2,8 +2,11 @@
 import keys
 import server/scenarios
 import ./main { with_server }
-import ./one_day { at, record, send_in_each_way, summary, vehicles }
-import ./scenes { dec_1, new_city, new_order, rule, send, test_keys, weekdays }
+import ./one_day { summary, vehicles }
+import ./scenes {
+  challenge, dec_1, local, new_city, new_order, record, rule, send, send_in_each_way, test_keys,
+  weekdays,
+}
 
 with scenarios
 with Keys, keys.KeyChecks = test_keys()
@@ -11,8 +14,8 @@ with Keys, keys.KeyChecks = test_keys()
 test "a bus that broke down doesn't get its punctual replacement fined" {
   with_server(() => {
     (city, order) = (new_city(), new_order(1, "A", dec_1, weekdays("08:58")))
-    broken = record("A", "BROKEN", at("08:58:00"), meters: 100)
-    send_in_each_way(city.operator, broken, record("A", "SPARE", at("09:01:00")))
+    broken = record("A", "BROKEN", local(dec_1, "08:58"), meters: 100)
+    send_in_each_way(city.operator, broken, record("A", "SPARE", local(dec_1, "09:01")))
     expect vehicles(order) == "SPARE" and summary(order) == "served 5000"
     expect one_day.view(order).int_at("unmatched_record_ids.size") == 1
   })
@@ -22,8 +25,8 @@ test "a nearer rush bus takes the trip only if it covered the minimum" {
   with_server(() => {
     (city, order) = (new_city(), new_order(1, "A", dec_1, weekdays("07:00")))
     (meters, owed) = each((1999, "QUIET served 5000"), (2000, "RUSH served 1000"))
-    rush = record("A", "RUSH", at("07:00:20"), meters: meters)
-    send_in_each_way(city.operator, record("A", "QUIET", at("06:59:30")), rush)
+    rush = record("A", "RUSH", local(dec_1, "07:00:20"), meters: meters)
+    send_in_each_way(city.operator, record("A", "QUIET", local(dec_1, "06:59:30")), rush)
     expect "{vehicles(order)} {summary(order)}" == owed
   })
 }
@@ -32,10 +35,10 @@ test "a nearer rush bus that's long enough still counts once it's struck" {
   with_server(() => {
     (city, order) = (new_city(), new_order(1, "A", dec_1, weekdays("07:00 07:05")))
     _ = send(city.operator, [
-      record("A", "QUIET", at("06:59:30")),
-      record("A", "RUSH", at("07:00:20")),
+      record("A", "QUIET", local(dec_1, "06:59:30")),
+      record("A", "RUSH", local(dec_1, "07:00:20")),
     ])
-    _ = one_day.challenge(city.representative, order, "07:05")
+    _ = challenge(city.representative, order, dec_1, "07:05")
     _ = rule(city.auditor, 1, "upheld", [2])
     expect summary(order) == "missing struck -4000"
   })

@@ -3,8 +3,8 @@ import tasks
 import server/scenarios
 import ./main { with_server }
 import ./scenes {
-  admin, challenge, new_account, new_city, new_company, new_operator, new_order, record, rule, send,
-  set_clock, test_keys, weekdays,
+  admin, challenge, feb_1, feb_2, local, new_account, new_city, new_company, new_operator,
+  new_order, record, rule, send, set_clock, test_keys, weekdays,
 }
 
 with scenarios
@@ -16,12 +16,12 @@ test "a trip is paid while it's challenged, and missing once that's upheld" {
   with_server(() => {
     city = new_city()
     _ = send(city.operator, [
-      record("a", "02-01T07:30"),
-      record("b", "02-01T08:00"),
-      record("c", "02-02T08:00"),
+      record("474", "A", local(feb_1, "07:30")),
+      record("474", "B", local(feb_1, "08:00")),
+      record("474", "C", local(feb_2, "08:00")),
     ])
-    expect challenge(city.representative, "07:30").int_at("record_id") == 1
-    expect challenge(city.representative, "08:00").int_at("record_id") == 2
+    expect challenge(city.representative, 1, feb_1, "07:30").int_at("record_id") == 1
+    expect challenge(city.representative, 1, feb_1, "08:00").int_at("record_id") == 2
     expect city.operator.get(monday).int_at("trips.1.earned_centavos") == 5000
 
     expect rule(city.auditor, 1, "dismissed").text_at("status") == "dismissed"
@@ -42,8 +42,11 @@ test "a trip is paid while it's challenged, and missing once that's upheld" {
 test "an upheld challenge strikes nothing on another route" {
   with_server(() => {
     (city, other) = (new_city(), new_order(1, "475"))
-    _ = send(city.operator, [record("a", "02-01T08:00"), record("b", "02-01T08:00", route: "475")])
-    expect challenge(city.representative, "08:00", order_id: other).int_at("record_id") == 2
+    _ = send(city.operator, [
+      record("474", "A", local(feb_1, "08:00")),
+      record("475", "B", local(feb_1, "08:00")),
+    ])
+    expect challenge(city.representative, other, feb_1, "08:00").int_at("record_id") == 2
     expect rule(city.auditor, 1, "upheld", [2]).status() == 200
     expect city.operator.get(monday).text_at("trips.1.status") == "served"
   })
@@ -52,8 +55,8 @@ test "an upheld challenge strikes nothing on another route" {
 test "no later upload revives a struck trip" {
   with_server(() => {
     city = new_city()
-    _ = rule(city.auditor, challenge(city.representative, "08:00").int_at("id"), "upheld")
-    _ = send(city.operator, [record("a", "02-01T08:00")])
+    _ = rule(city.auditor, challenge(city.representative, 1, feb_1, "08:00").int_at("id"), "upheld")
+    _ = send(city.operator, [record("474", "A", local(feb_1, "08:00"))])
     expect city.operator.get(monday).text_at("trips.1.status") == "struck"
   })
 }
@@ -62,10 +65,10 @@ test "a struck record doesn't move to the next trip" {
   with_server(() => {
     city = new_city()
     _ = new_order(1, "475", week: weekdays("07:58 08:00 12:00 00:30"))
-    _ = send(city.operator, [record("a", "02-01T08:00", route: "475")])
+    _ = send(city.operator, [record("475", "A", local(feb_1, "08:00"))])
     _ = rule(
       city.auditor,
-      challenge(city.representative, "08:00", order_id: 2).int_at("id"),
+      challenge(city.representative, 2, feb_1, "08:00").int_at("id"),
       "upheld",
       [1],
     )
@@ -77,8 +80,8 @@ test "a record that the ruling doesn't list isn't struck, and can move" {
   with_server(() => {
     city = new_city()
     _ = new_order(1, "475", week: weekdays("07:58 08:00 12:00 00:30"))
-    id = challenge(city.representative, "08:00", order_id: 2).int_at("id")
-    _ = send(city.operator, [record("a", "02-01T08:00", route: "475")])
+    id = challenge(city.representative, 2, feb_1, "08:00").int_at("id")
+    _ = send(city.operator, [record("475", "A", local(feb_1, "08:00"))])
     _ = rule(city.auditor, id, "upheld")
     day = city.operator.get("/orders/2/days/2027-02-01")
     expect day.text_at("trips.0.status") == "served" and day.text_at("trips.1.status") == "struck"
@@ -89,27 +92,27 @@ test "a challenge is to a trip that was due, and each representative has one" {
   with_server(() => {
     set_clock("2027-03-01T06:00:00-03:00")
     rui = new_city().representative
-    expect challenge(rui, "08:01").status() == 404
-    expect challenge(rui, "08:00", "2027-02-03").status() == 404
-    expect challenge(rui, "08:00", order_id: 9).status() == 404
+    expect challenge(rui, 1, feb_1, "08:01").status() == 404
+    expect challenge(rui, 1, "2027-02-03", "08:00").status() == 404
+    expect challenge(rui, 9, feb_1, "08:00").status() == 404
     order_id = new_order(1, "475", "2027-03-01")
-    expect challenge(rui, "08:00", "2027-03-01", order_id).text_at("code") == "not_due"
+    expect challenge(rui, order_id, "2027-03-01", "08:00").text_at("code") == "not_due"
 
-    expect challenge(rui, "08:00").status() == 201
-    expect challenge(rui, "08:00").text_at("code") == "already_challenged"
-    expect challenge(new_account("rosa", "representative"), "08:00").status() == 201
+    expect challenge(rui, 1, feb_1, "08:00").status() == 201
+    expect challenge(rui, 1, feb_1, "08:00").text_at("code") == "already_challenged"
+    expect challenge(new_account("rosa", "representative"), 1, feb_1, "08:00").status() == 201
   })
 }
 
 test "an auditor challenges as a representative does, and any auditor settles that" {
   with_server(() => {
     (city, alba) = (new_city(), new_account("alba", "auditor"))
-    _ = send(city.operator, [record("a", "02-01T08:00")])
-    filed = challenge(city.auditor, "08:00")
+    _ = send(city.operator, [record("474", "A", local(feb_1, "08:00"))])
+    filed = challenge(city.auditor, 1, feb_1, "08:00")
     expect filed.status() == 201
       and filed.int_at("record_id") == 1
       and filed.int_at("filed_by") == 4
-    expect challenge(city.auditor, "08:00").text_at("code") == "already_challenged"
+    expect challenge(city.auditor, 1, feb_1, "08:00").text_at("code") == "already_challenged"
     expect rule(if each(true, false) { city.auditor } else { alba }, 1, "upheld", [1]).status()
       == 200
     expect city.operator.get(monday).text_at("trips.1.status") == "struck"
@@ -119,9 +122,11 @@ test "an auditor challenges as a representative does, and any auditor settles th
 test "no operator or admin challenges, only auditors settle, and other companies see nothing" {
   with_server(() => {
     city = new_city()
-    for other in [admin(), city.operator] { expect challenge(other, "08:00").status() == 403 }
+    for other in [admin(), city.operator] {
+      expect challenge(other, 1, feb_1, "08:00").status() == 403
+    }
 
-    id = challenge(city.representative, "08:00").int_at("id")
+    id = challenge(city.representative, 1, feb_1, "08:00").int_at("id")
     for other in [admin(), city.operator, city.representative] {
       expect rule(other, id, "dismissed").status() == 403
     }
@@ -137,7 +142,7 @@ test "when two auditors rule at once, one ruling stands" {
     city = new_city()
     (auditors, verdicts) =
       ([copy city.auditor, new_account("alba", "auditor")], ["upheld", "dismissed"])
-    id = challenge(city.representative, "08:00").int_at("id")
+    id = challenge(city.representative, 1, feb_1, "08:00").int_at("id")
     statuses = tasks.map_index(2, i => rule(auditors[i], id, verdicts[i]).status())
     expect statuses.sorted() == [200, 409]
     winner = if statuses[0] == 200 { 0 } else { 1 }

@@ -6,8 +6,11 @@ import server/db { Db }
 import server/scenarios { start }
 import server/test_db
 import ./main { with_server }
-import ./one_day { at, record, summary, view }
-import ./scenes { City, admin, dec_1, decide, new_city, new_order, rule, send, test_keys, weekdays }
+import ./one_day { summary, view }
+import ./scenes {
+  City, add_holiday, admin, ask, challenge, dec_1, decide, local, new_city, new_order, record, rule,
+  send, test_keys, weekdays,
+}
 
 with scenarios
 with Keys, keys.KeyChecks = test_keys()
@@ -27,8 +30,8 @@ test "a closed day still shows the bus that was paid, once another would be pick
   with_server(() => {
     (city, order) = (new_city(), new_order(1, "A", dec_1, weekdays("07:00")))
     _ = send(city.operator, [
-      record("A", "V1", at("06:59:20")),
-      record("A", "V2", at("06:59:40"), meters: 3000),
+      record("A", "V1", local(dec_1, "06:59:20")),
+      record("A", "V2", local(dec_1, "06:59:40"), meters: 3000),
     ])
     closed = city.auditor.post("/months/2026-12/close", "")
     expect closed.int_at("payments.0.payable_centavos") == 5000
@@ -50,17 +53,19 @@ fn take_step(city: City, order: Int, vehicle: Str, verb: Verb, clock: Str) {
   match verb {
     :run(late) | :run_short(late) => {
       meters = if verb is :run(_) { 10_000 } else { 3000 }
-      _ = send(city.operator, [record("A", vehicle, at("{clock}:00") + 2m * late, meters: meters)])
+      _ = send(city.operator, [
+        record("A", vehicle, local(dec_1, clock) + 2m * late, meters: meters),
+      ])
     }
     :uphold | :falsify => {
-      filed = one_day.challenge(city.representative, order, clock)
+      filed = challenge(city.representative, order, dec_1, clock)
       if filed.status() != 201 { return }
       is_listed = verb is :falsify and filed.contains(`"record_id"`)
       false_ids: List<Int> = if is_listed { [filed.int_at("record_id")] } else { [] }
       _ = rule(city.auditor, filed.int_at("id"), "upheld", false_ids)
     }
     :grant => {
-      filed = one_day.ask(city.operator, order, "{clock} {clock}")
+      filed = ask(city.operator, order, dec_1, "{clock} {clock}")
       if filed.status() == 201 { _ = decide(city.auditor, filed.int_at("id"), "granted") }
     }
   }
@@ -80,7 +85,7 @@ test "any day stays as it was just before its closing, whatever it would now com
     (city, order) =
       (new_city(), new_order(1, "A", "2026-11-30 2027-01-01", weekdays(clocks.join(" "))))
     for number, (verb, trip) in steps { take_step(city, order, "V{number}", verb, clocks[trip]) }
-    if is_holiday { _ = scenes.add_holiday(admin(), order, "2026-12-01") }
+    if is_holiday { _ = add_holiday(admin(), order, dec_1) }
 
     before = some_days(order)
     closed = city.auditor.post("/months/2026-12/close", "")

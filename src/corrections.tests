@@ -3,8 +3,8 @@ import tasks
 import server/scenarios { Reply }
 import ./main { with_server }
 import ./scenes {
-  admin, ask, bounds, challenge, decide, new_city, new_company, new_operator, new_order, record,
-  send, test_keys,
+  admin, ask, bounds, challenge, decide, feb_1, feb_2, local, new_city, new_company, new_operator,
+  new_order, record, send, test_keys,
 }
 
 with scenarios
@@ -17,13 +17,18 @@ fn end_on(id: Int, last_day: Str) -> Reply {
 test "an operator withdraws their own record, unless it has been challenged" {
   with_server(() => {
     city = new_city()
-    _ = send(city.operator, [record("a", "02-01T08:00"), record("b", "02-01T12:00")])
-    _ = challenge(city.representative, "08:00")
+    _ = send(city.operator, [
+      record("474", "A", local(feb_1, "08:00")),
+      record("474", "B", local(feb_1, "12:00"), reference: "b"),
+    ])
+    _ = challenge(city.representative, 1, feb_1, "08:00")
     expect city.operator.delete("/records/1").text_at("code") == "challenged"
     expect new_operator("otto", new_company("Pégaso")).delete("/records/2").status() == 404
     expect city.auditor.delete("/records/2").status() == 403
     expect city.operator.delete("/records/2").status() == 204
-    expect send(city.operator, [record("b", "02-01T12:01")]).int_at("added") == 1
+    expect send(city.operator, [record("474", "B", local(feb_1, "12:01"), reference: "b")])
+        .int_at("added")
+      == 1
   })
 }
 
@@ -40,7 +45,7 @@ test "an order ends early to make room for another" {
     }
 
     next = new_order(1, "474", "2027-02-02")
-    _ = send(city.operator, [record("a", "02-02T08:00")])
+    _ = send(city.operator, [record("474", "A", local(feb_2, "08:00"))])
     expect city.operator.get("/records").int_at("items.0.order_id") == next
   })
 }
@@ -48,11 +53,11 @@ test "an order ends early to make room for another" {
 test "days that have a record or a challenge aren't taken back" {
   with_server(() => {
     city = new_city()
-    _ = send(city.operator, [record("a", "02-02T08:00")])
+    _ = send(city.operator, [record("474", "A", local(feb_2, "08:00"))])
     expect end_on(1, "2027-02-01").text_at("code") == "days_in_use"
 
     (challenged, unused) = (new_order(1, "475"), new_order(1, "476"))
-    _ = challenge(city.representative, "08:00", order_id: challenged)
+    _ = challenge(city.representative, challenged, feb_1, "08:00")
     expect admin().delete("/orders/{challenged}").text_at("code") == "days_in_use"
     expect city.operator.delete("/orders/{unused}").status() == 403
     expect admin().delete("/orders/{unused}").status() == 204
@@ -62,9 +67,9 @@ test "days that have a record or a challenge aren't taken back" {
 test "the days that an excuse asked for aren't taken back, whatever was ruled" {
   with_server(() => {
     (city, order) = (new_city(), new_order(1, "475", "2027-02-01 2027-02-03"))
-    _ = ask(city.operator, "08:00 08:00", "2027-02-01 2027-02-02", order)
+    _ = ask(city.operator, order, "2027-02-01 2027-02-02", "08:00 08:00")
     _ = if each(true, false) {
-      decide(city.auditor, 1, "granted", bounds("2027-02-01", "08:00 08:00"))
+      decide(city.auditor, 1, "granted", bounds(feb_1, "08:00 08:00"))
     } else {
       decide(city.auditor, 1, "refused")
     }
@@ -79,8 +84,8 @@ test "the days that an excuse asked for aren't taken back, whatever was ruled" {
 test "an order can end on a day that has a record and a challenge" {
   with_server(() => {
     city = new_city()
-    expect send(city.operator, [record("a", "02-01T08:00")]).status() == 200
-    expect challenge(city.representative, "08:00").status() == 201
+    expect send(city.operator, [record("474", "A", local(feb_1, "08:00"))]).status() == 200
+    expect challenge(city.representative, 1, feb_1, "08:00").status() == 201
     expect end_on(1, "2027-02-01").status() == 200
   })
 }
@@ -89,7 +94,7 @@ test "nothing is taken back from a closed month" {
   with_server(() => {
     city = new_city()
     id = new_order(1, "475", "2027-02-01 2027-12-31")
-    _ = send(city.operator, [record("a", "02-01T08:00")])
+    _ = send(city.operator, [record("474", "A", local(feb_1, "08:00"))])
     _ = city.auditor.post("/months/2027-02/close", "")
     for refused in [
       city.operator.delete("/records/1"),
@@ -111,7 +116,7 @@ test "an upload that races the end of its order isn't left outside it" {
       reply = if i == 0 {
         end_on(1, "2027-02-01")
       } else {
-        send(city.operator, [record("a", "02-02T08:00")])
+        send(city.operator, [record("474", "A", local(feb_2, "08:00"))])
       }
 
       reply.status()
@@ -129,7 +134,7 @@ test "an excuse that races the end of its order isn't left outside it" {
       reply = if i == 0 {
         end_on(1, "2027-02-01")
       } else {
-        ask(city.operator, "08:00 08:00", "2027-02-02")
+        ask(city.operator, 1, feb_2, "08:00 08:00")
       }
 
       reply.status()

@@ -8,7 +8,8 @@ import server/scenarios
 import server/test_db
 import ./main { with_server }
 import ./scenes {
-  City, ask, challenge, decide, new_city, new_company, new_order, record, rule, send, test_keys,
+  City, ask, challenge, decide, feb_1, feb_2, local, new_city, new_company, new_order, record, rule,
+  send, test_keys,
 }
 
 with scenarios
@@ -80,10 +81,10 @@ fn close(city: City) -> Text { "{city.auditor.post("/months/2027-02/close", "").
 fn city_in_february() -> City {
   city = new_city()
   order_id = new_order(1, "475", "2027-01-10 2027-03-20")
-  _ = send(city.operator, [record("a", "02-01T12:00", route: "475")])
+  _ = send(city.operator, [record("475", "A", local(feb_1, "12:00"))])
   _ = rule(
     city.auditor,
-    challenge(city.representative, "08:00", order_id: order_id).int_at("id"),
+    challenge(city.representative, order_id, feb_1, "08:00").int_at("id"),
     "upheld",
   )
   city
@@ -113,7 +114,7 @@ test "no statement rewrites or deletes a settled excuse" {
     city = city_in_february()
     _ = decide(
       city.auditor,
-      ask(city.operator, "08:00 08:00").int_at("id"),
+      ask(city.operator, 1, feb_1, "08:00 08:00").int_at("id"),
       each("granted", "refused"),
     )
     expect attempt("update excuse set through_time = '12:00'") == rule_broken
@@ -124,7 +125,7 @@ test "no statement rewrites or deletes a settled excuse" {
 test "no statement changes a ruling's list, or deletes a record that's on it" {
   with_server(() => {
     city = city_in_february()
-    _ = challenge(city.representative, "08:00", "2027-02-02", 2)
+    _ = challenge(city.representative, 2, feb_2, "08:00")
     expect add_record("2027-02-02") == "1" and rule(city.auditor, 2, "upheld", [2]).status() == 200
     expect attempt("insert into false_record values (1, 1, 1)") == rule_broken
     expect attempt("update false_record set record_id = 1") == rule_broken

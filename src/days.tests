@@ -1,10 +1,10 @@
 import keys
 import server/scenarios { wait }
 import ./main { with_server }
-import ./one_day
 import ./sample_days
 import ./scenes {
-  new_city, new_company, new_operator, new_order, record, send, set_clock, test_keys,
+  dec_2, feb_1, feb_2, local, new_city, new_company, new_operator, new_order, record, send,
+  set_clock, test_keys,
 }
 
 with scenarios
@@ -14,10 +14,10 @@ test "a day shows each trip's bus and amounts, and the buses that were left over
   with_server(() => {
     city = new_city()
     _ = send(city.operator, [
-      record("night", "02-02T00:31"),
-      record("late", "02-01T08:10", 6000),
-      record("extra", "02-01T14:00"),
-      record("tuesday", "02-02T07:30"),
+      record("474", "NIGHT", local(feb_2, "00:31")),
+      record("474", "LATE", local(feb_1, "08:10"), meters: 6000),
+      record("474", "EXTRA", local(feb_1, "14:00")),
+      record("474", "TUESDAY", local(feb_2, "07:30")),
     ])
 
     day = city.representative.get("/orders/1/days/2027-02-01")
@@ -61,7 +61,7 @@ test "an 08:00 trip isn't due at 08:15:00, and is a moment later" {
     (route_day, dropped) = (sample_days.day_of("08:00", []), sample_days.day_of("", []))
     loaded = LoadedDay { date, route_day, record_ids: [], dropped }
     later = each(0s, 1us)
-    Clock.now.answer_next(one_day.at("08:15:00") + 24h + later)
+    Clock.now.answer_next(local(dec_2, "08:15") + later)
     expect loaded.is_due(loaded.route_day.trips[0]) == (later > 0s)
   }
 }

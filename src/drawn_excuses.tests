@@ -59,7 +59,7 @@ test "each trip is asked for once at most, and is excused by just the grant that
     order = new_order(1, "A", "{date(0)} {date(3)}", week)
     var asked = Set<Text>(), excused = Map<Text, Int>()
     for (span, fate) in drawn {
-      filed = ask(city.operator, span.stretch(), span.dates(), order)
+      filed = ask(city.operator, order, span.dates(), span.stretch())
       if span.trips().is_empty() {
         expect filed.status() == 404
         continue

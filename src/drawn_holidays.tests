@@ -6,7 +6,7 @@ import server/scenarios
 import ./main { with_server }
 import ./one_day { view }
 import ./scenes {
-  City, Week, add_holiday, admin, ask, challenge, decide, new_city, new_order, record,
+  City, Week, add_holiday, admin, ask, challenge, decide, local, new_city, new_order, record,
   remove_holiday, rule, send, test_keys, timetable,
 }
 
@@ -100,9 +100,8 @@ fn Model.step(edit self, city: City, verb: Verb, day: Day, at: Int) {
     return
   }
 
-  reference = "{day.name}{at}"
   if verb is :run | :falsify {
-    sent = record(reference, "{day.date.trim_prefix("2027-")}T{clocks[at]}", route: "A")
+    sent = record("A", "V{at}", local(day.date, clocks[at]))
     expect send(city.operator, [sent]).status() == 200
     @runs.add((day, at))
   }
@@ -124,14 +123,14 @@ fn Model.step(edit self, city: City, verb: Verb, day: Day, at: Int) {
       expect every_day(@order) + statements() == before
     }
     :uphold | :falsify => if @is_owed(day, at) and not @upheld.has((day, at)) {
-      filed = challenge(city.representative, clocks[at], day.date, @order)
+      filed = challenge(city.representative, @order, day.date, clocks[at])
       false_ids: List<Int> = if verb is :falsify { [filed.int_at("record_id")] } else { [] }
       expect rule(city.auditor, filed.int_at("id"), "upheld", false_ids).status() == 200
       @upheld[(day, at)] = verb is :falsify
     }
     :grant(other) => {
       (from, through) = (min(at, other), max(at, other))
-      filed = ask(city.operator, "{clocks[from]} {clocks[through]}", day.date, @order)
+      filed = ask(city.operator, @order, day.date, "{clocks[from]} {clocks[through]}")
       covered = [0, 1, 2].filter(each => from <= each <= through and @is_owed(day, each))
       if covered.is_empty() {
         expect filed.status() == 404

@@ -4,9 +4,10 @@ import keys
 import sql
 import server/scenarios
 import ./main { with_server, with_upgrade }
-import ./one_day { ask, at, challenge, record, summary, view }
+import ./one_day { summary, view }
 import ./scenes {
-  admin, bounds, dec_1, decide, new_city, new_order, rule, send, test_keys, weekdays,
+  admin, ask, bounds, challenge, dec_1, decide, local, new_city, new_order, record, rule, send,
+  test_keys, weekdays,
 }
 
 with scenarios
@@ -28,7 +29,7 @@ test "a grant lifts the fines of the trips that it covers, and an open or refuse
   with_server(() => {
     (city, order) = (new_city(), new_order(1, "A", dec_1, weekdays("08:00 08:30 09:00 12:00")))
     other = new_order(1, "B", dec_1, weekdays("08:30"))
-    _ = ask(city.operator, order, "08:30 09:00")
+    _ = ask(city.operator, order, dec_1, "08:30 09:00")
     if each(true, false) {
       expect summary(order) == "missing missing missing missing -5000"
       _ = decide(city.auditor, 1, "granted")
@@ -46,12 +47,16 @@ test "a grant lifts deductions, and leaves matches, faults and earnings as they 
   with_server(() => {
     (city, order) = (new_city(), new_order(1, "A", dec_1, weekdays("08:00 08:10 08:20")))
     _ = send(city.operator, [
-      record("A", "V1", at("08:09:00"), meters: 6000),
-      record("A", "V2", at("08:10:00")),
-      record("A", "V3", at("08:26:00")),
+      record("A", "V1", local(dec_1, "08:09"), meters: 6000),
+      record("A", "V2", local(dec_1, "08:10")),
+      record("A", "V3", local(dec_1, "08:26")),
     ])
     expect summary(order) == "served served served 10700"
-    _ = decide(city.auditor, ask(city.operator, order, "08:00 08:10").int_at("id"), "granted")
+    _ = decide(
+      city.auditor,
+      ask(city.operator, order, dec_1, "08:00 08:10").int_at("id"),
+      "granted",
+    )
     expect summary(order) == "served served served 12500" and waivers(order) == "300#1 1500#1 0"
 
     day = view(order)
@@ -67,19 +72,19 @@ test "a grant lifts deductions, and leaves matches, faults and earnings as they 
 test "a trip with a false record is fined, whether the grant came first or last" {
   with_server(() => {
     (city, order) = (new_city(), new_order(1, "A", dec_1, weekdays("08:00 08:30")))
-    _ = send(city.operator, [record("A", "V1", at("08:30:00"))])
-    _ = ask(city.operator, order, "08:00 08:30")
+    _ = send(city.operator, [record("A", "V1", local(dec_1, "08:30"))])
+    _ = ask(city.operator, order, dec_1, "08:00 08:30")
     is_first = each(true, false)
     if is_first { _ = decide(city.auditor, 1, "granted") }
-    _ = rule(city.auditor, challenge(city.representative, order, "08:00").int_at("id"), "upheld")
-    _ = rule(city.auditor, challenge(city.representative, order, "08:30").int_at("id"), "upheld", [
-      1,
-    ])
+    _ = challenge(city.representative, order, dec_1, "08:00")
+    _ = rule(city.auditor, 1, "upheld")
+    _ = challenge(city.representative, order, dec_1, "08:30")
+    _ = rule(city.auditor, 2, "upheld", [1])
     if not is_first { _ = decide(city.auditor, 1, "granted") }
     expect summary(order) == "struck struck -2000" and waivers(order) == "2000#1 0"
 
     // Another ruling on that trip, with an empty list, doesn't let it off.
-    _ = rule(city.auditor, challenge(city.auditor, order, "08:30").int_at("id"), "upheld")
+    _ = rule(city.auditor, challenge(city.auditor, order, dec_1, "08:30").int_at("id"), "upheld")
     expect waivers(order) == "2000#1 0"
   })
 }
@@ -88,13 +93,12 @@ test "a false record costs only the excuse of the trip whose challenge lists it"
   with_server(() => {
     (city, order) =
       (new_city(), new_order(1, "A", "2026-12-01 2026-12-02", weekdays("08:00 08:05")))
-    _ = send(city.operator, [record("A", "V1", at("08:00:00"))])
-    _ = scenes.ask(city.operator, "08:00 08:05", "2026-12-01 2026-12-02", order)
+    _ = send(city.operator, [record("A", "V1", local(dec_1, "08:00"))])
+    _ = ask(city.operator, order, "2026-12-01 2026-12-02", "08:00 08:05")
     _ = decide(city.auditor, 1, "granted")
     expect waivers(order) == "0#1 2000#1"
-    _ = rule(city.auditor, challenge(city.representative, order, "08:05").int_at("id"), "upheld", [
-      1,
-    ])
+    _ = challenge(city.representative, order, dec_1, "08:05")
+    _ = rule(city.auditor, 1, "upheld", [1])
     expect summary(order) == "missing struck -2000" and waivers(order) == "2000#1 0"
     expect city.auditor.get("/months/2026-12").int_at("payments.0.fines_centavos") == 2000
   })
@@ -104,7 +108,7 @@ test "a narrower grant covers just its own days and times, and the rest stay ask
   with_server(() => {
     (city, days) = (new_city(), "2026-12-01 2026-12-03")
     order = new_order(1, "A", "2026-12-01 2026-12-03", weekdays("08:00 23:30 01:00"))
-    _ = scenes.ask(city.operator, "23:00 02:59", days, order)
+    _ = ask(city.operator, order, days, "23:00 02:59")
     beyond = decide(city.auditor, 1, "granted", bounds(days, "22:59 02:59"))
     expect beyond.status() == 409 and beyond.text_at("code") == "beyond_request"
     expect city.operator.get("/excuses/1").text_at("status") == "open"
@@ -116,8 +120,8 @@ test "a narrower grant covers just its own days and times, and the rest stay ask
       expect again.text_at("code") == "already_settled"
     }
 
-    expect ask(city.operator, order, "23:30 23:30").text_at("code") == "already_asked"
-    expect ask(city.operator, order, "03:00 23:29").status() == 201
+    expect ask(city.operator, order, dec_1, "23:30 23:30").text_at("code") == "already_asked"
+    expect ask(city.operator, order, dec_1, "03:00 23:29").status() == 201
   })
 }
 
@@ -126,8 +130,8 @@ test "a narrower grant covers just its own days and times, and the rest stay ask
 test "a month closes once its excuse is granted, and shows what was waived" {
   with_server(() => {
     (city, order) = (new_city(), new_order(1, "A", dec_1, weekdays("08:00 12:00")))
-    _ = send(city.operator, [record("A", "V1", at("12:00:00"))])
-    _ = ask(city.operator, order, "03:00 02:59")
+    _ = send(city.operator, [record("A", "V1", local(dec_1, "12:00"))])
+    _ = ask(city.operator, order, dec_1, "03:00 02:59")
     expect city.auditor.post("/months/2026-12/close", "").text_at("code") == "open_excuses"
 
     _ = decide(city.auditor, 1, "granted")
@@ -147,7 +151,7 @@ test "a month closes once its excuse is granted, and shows what was waived" {
       }
     }
 
-    expect ask(city.operator, order, "08:00 08:00").text_at("code") == "month_closed"
+    expect ask(city.operator, order, dec_1, "08:00 08:00").text_at("code") == "month_closed"
   })
 }
 

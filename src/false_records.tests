@@ -5,9 +5,10 @@ import sql
 import tasks
 import server/scenarios { Reply }
 import ./main { with_server, with_upgrade }
-import ./one_day { at, challenge, record, summary }
+import ./one_day { summary }
 import ./scenes {
-  City, admin, dec_1, new_account, new_city, new_order, rule, send, test_keys, weekdays,
+  City, admin, challenge, dec_1, feb_1, feb_2, local, new_account, new_city, new_order, record,
+  rule, send, test_keys, weekdays,
 }
 
 with scenarios
@@ -20,9 +21,9 @@ fn uphold(city: City, id: Int, false_ids: [Int]) -> Reply {
 test "a false record is struck, whether it was uploaded before or after the filing" {
   with_server(() => {
     (city, order) = (new_city(), new_order(1, "A", dec_1, weekdays("08:00 08:05")))
-    false_record = [record("A", "V1", at("08:05:00"))]
+    false_record = [record("A", "V1", local(dec_1, "08:05"))]
     if each(true, false) { _ = send(city.operator, false_record) }
-    _ = challenge(city.representative, order, "08:05")
+    _ = challenge(city.representative, order, dec_1, "08:05")
     expect send(city.operator, false_record).status() == 200
 
     expect uphold(city, 1, [1]).status() == 200
@@ -35,8 +36,8 @@ test "a false record is struck, whether it was uploaded before or after the fili
 test "a real late bus isn't struck for being nearest to the skipped trip" {
   with_server(() => {
     (city, order) = (new_city(), new_order(1, "A", dec_1, weekdays("08:00 08:10")))
-    _ = send(city.operator, [record("A", "V1", at("08:09:00"))])
-    expect challenge(city.representative, order, "08:10").int_at("record_id") == 1
+    _ = send(city.operator, [record("A", "V1", local(dec_1, "08:09"))])
+    expect challenge(city.representative, order, dec_1, "08:10").int_at("record_id") == 1
 
     expect uphold(city, 1, []).int_at("record_id") == 1
     expect summary(order) == "served struck 2500"
@@ -47,8 +48,11 @@ test "a real late bus isn't struck for being nearest to the skipped trip" {
 test "a ruling strikes just the records that it lists, and shows each once, in order" {
   with_server(() => {
     (city, order) = (new_city(), new_order(1, "A", dec_1, weekdays("08:00 08:05")))
-    _ = send(city.operator, [record("A", "V1", at("08:05:00")), record("A", "V2", at("08:06:00"))])
-    expect challenge(city.representative, order, "08:05").json_at("false_record_ids") == "[]"
+    _ = send(city.operator, [
+      record("A", "V1", local(dec_1, "08:05")),
+      record("A", "V2", local(dec_1, "08:06")),
+    ])
+    expect challenge(city.representative, order, dec_1, "08:05").json_at("false_record_ids") == "[]"
     if each(true, false) {
       expect uphold(city, 1, [2, 1, 2]).json_at("false_record_ids") == "[1,2]"
       expect city.operator.get("/challenges/1").json_at("false_record_ids") == "[1,2]"
@@ -58,7 +62,7 @@ test "a ruling strikes just the records that it lists, and shows each once, in o
       expect summary(order) == "served struck 2500"
 
       // Another challenge may list a record that's struck already.
-      _ = challenge(new_account("rosa", "representative"), order, "08:05")
+      _ = challenge(new_account("rosa", "representative"), order, dec_1, "08:05")
       expect uphold(city, 2, [1, 2]).json_at("false_record_ids") == "[1,2]"
       expect city.operator.get("/challenges/1").json_at("false_record_ids") == "[1]"
     }
@@ -75,11 +79,11 @@ test "a ruling is refused without its list, or for a record out of reach, and ch
       new_order(1, "B", dec_1, weekdays("08:00")),
     )
     _ = send(city.operator, [
-      record("A", "V1", at("08:15:00")),
-      record("A", "V2", at("08:15:01")),
-      record("B", "V3", at("08:00:00")),
+      record("A", "V1", local(dec_1, "08:15")),
+      record("A", "V2", local(dec_1, "08:15:01")),
+      record("B", "V3", local(dec_1, "08:00")),
     ])
-    filed = challenge(city.representative, order, "08:00")
+    filed = challenge(city.representative, order, dec_1, "08:00")
     for body in [
       `{"status":"upheld","ruling":"No bus."}`,
       `{"status":"upheld","ruling":"No bus.","false_record_ids":null}`,
@@ -107,11 +111,11 @@ test "a ruling reaches a record that's too short to be paid, but not an earlier 
   with_server(() => {
     city = new_city()
     _ = send(city.operator, [
-      scenes.record("short", "02-01T07:55", 1),
-      scenes.record("early", "02-01T07:54"),
-      scenes.record("tuesday", "02-02T08:00"),
+      record("474", "SHORT", local(feb_1, "07:55"), meters: 1),
+      record("474", "EARLY", local(feb_1, "07:54")),
+      record("474", "TUESDAY", local(feb_2, "08:00")),
     ])
-    _ = scenes.challenge(city.representative, "08:00")
+    _ = challenge(city.representative, 1, feb_1, "08:00")
     expect [3, 2, 1].map(id => uphold(city, 1, [id]).status()) == [409, 409, 200]
   })
 }
@@ -120,8 +124,8 @@ test "a record that's withdrawn as it's ruled on is either struck or gone" {
   set_time_limit(120s)
   with_server(() => {
     (city, order) = (new_city(), new_order(1, "A", dec_1, weekdays("08:00")))
-    _ = challenge(city.representative, order, "08:00")
-    _ = send(city.operator, [record("A", "V1", at("08:00:00"))])
+    _ = challenge(city.representative, order, dec_1, "08:00")
+    _ = send(city.operator, [record("A", "V1", local(dec_1, "08:00"))])
     replies = simulate(only: [], () => tasks.map_index(2, i => {
       if i == 0 { uphold(city, 1, [1]) } else { city.operator.delete("/records/1") }
     }))
@@ -138,7 +142,7 @@ data Bus { is_sent_before_filing: Bool, is_false: Bool }
 
 // Each of these is within the max_ limits of all three trips. They're all at rush hour, since even
 // a struck bus can cost a quiet one its place as a trip's own (NOTES.md).
-const departures = ["08:05:00", "08:06:00", "08:10:00", "08:15:00"]
+const departures = ["08:05", "08:06", "08:10", "08:15"]
 
 test "a day is paid as if just its false records had never been sent" (buses: [Bus?; 4]) {
   set_time_limit(120s)
@@ -150,11 +154,11 @@ test "a day is paid as if just its false records had never been sent" (buses: [B
       twin = new_order(1, twin_route, dec_1, weekdays("08:00 08:05 08:10"))
 
       // The twin's trip is struck before it has any record, and then it gets the real ones.
-      _ = uphold(city, challenge(city.representative, twin, scheduled).int_at("id"), [])
+      _ = uphold(city, challenge(city.representative, twin, dec_1, scheduled).int_at("id"), [])
       _ = send_buses(city, twin_route, buses, bus => not bus.is_false)
 
       var sent = send_buses(city, route, buses, bus => bus.is_sent_before_filing)
-      filed = challenge(city.representative, order, scheduled)
+      filed = challenge(city.representative, order, dec_1, scheduled)
       sent += send_buses(city, route, buses, bus => not bus.is_sent_before_filing)
       false_ids = sent.filter(((_, bus)) => bus.is_false).map(((id, _)) => id)
       expect uphold(city, filed.int_at("id"), false_ids).status() == 200
@@ -179,7 +183,7 @@ fn send_buses(
   var sent = List<(Int, Bus)>()
   for index, drawn in buses {
     if drawn is some(bus) and is_wanted(bus) {
-      _ = send(city.operator, [record(route, "{route}V{index}", at(departures[index]))])
+      _ = send(city.operator, [record(route, "{route}V{index}", local(dec_1, departures[index]))])
       saved = city.operator.get("/records")
       sent.push((saved.int_at("items.{saved.int_at("items.size") - 1}.id"), bus))
     }

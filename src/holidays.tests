@@ -4,8 +4,8 @@ import server/scenarios { Reply, TestClient }
 import ./main { with_server }
 import ./one_day { summary, view }
 import ./scenes {
-  Week, admin, ask, challenge, decide, new_city, new_order, rule, send, test_keys, timetable,
-  weekdays,
+  Week, admin, ask, challenge, decide, local, new_city, new_order, record, rule, send, set_clock,
+  test_keys, timetable, weekdays,
 }
 
 with scenarios
@@ -35,8 +35,7 @@ fn listed(reply: Reply) -> Text {
 }
 
 fn run_on_tuesday(operator: TestClient, clocks: Str) {
-  records = clocks.words()
-    .map(clock => one_day.record("A", clock.replace(":", ""), one_day.at("{clock}:00") + 24h * 7))
+  records = clocks.words().map(clock => record("A", clock.replace(":", ""), local(tuesday, clock)))
   expect send(operator, records).status() == 200
 }
 
@@ -80,7 +79,7 @@ test "challenges stay on file, and apply to the holiday's trips at their times" 
   with_server(() => {
     (city, order) = (new_city(), order_with_sunday())
     for scheduled in ["08:00", "08:30"] {
-      filed = challenge(city.representative, scheduled, tuesday, order)
+      filed = challenge(city.representative, order, tuesday, scheduled)
       _ = rule(city.auditor, filed.int_at("id"), "upheld")
     }
 
@@ -90,8 +89,8 @@ test "challenges stay on file, and apply to the holiday's trips at their times" 
       expect city.operator.get("/challenges/{id}").text_at("status") == "upheld"
     }
 
-    expect challenge(city.representative, "12:00", tuesday, order).status() == 404
-    expect challenge(city.representative, "10:00", tuesday, order).status() == 201
+    expect challenge(city.representative, order, tuesday, "12:00").status() == 404
+    expect challenge(city.representative, order, tuesday, "10:00").status() == 201
   })
 }
 
@@ -107,7 +106,7 @@ test "one removal takes off a day that the order came with twice" {
 
 test "a day goes at the end of the list, even a future one, and the others keep their places" {
   with_server(() => {
-    scenes.set_clock("2026-12-01T12:00:00-03:00")
+    set_clock("2026-12-01T12:00:00-03:00")
     (_, order) = (new_city(), order_with_holidays(["2026-12-09", "0000-01-01", "2026-12-09"]))
     issued = admin().get("/orders/{order}")
     expect listed(add(order)) == "2026-12-09 0000-01-01 2026-12-09 2026-12-08"
@@ -120,7 +119,7 @@ test "a day goes at the end of the list, even a future one, and the others keep 
 test "a trip that two grants now cover shows the lower id, whichever was granted first" {
   with_server(() => {
     (city, order) = (new_city(), order_with_sunday())
-    for times in ["08:30 11:00", "09:00 12:00"] { _ = ask(city.operator, times, tuesday, order) }
+    for times in ["08:30 11:00", "09:00 12:00"] { _ = ask(city.operator, order, tuesday, times) }
     for id in each([1, 2], [2, 1]) { _ = decide(city.auditor, id, "granted") }
     expect summary(order, tuesday) == "missing missing missing -2000"
     _ = add(order)
@@ -134,11 +133,11 @@ test "a trip that two grants now cover shows the lower id, whichever was granted
 test "a new excuse goes by the holiday's trips, and one that lost its trips is still settled" {
   with_server(() => {
     (city, order) = (new_city(), order_with_sunday())
-    for times in ["08:30 11:00", "12:00 12:00"] { _ = ask(city.operator, times, tuesday, order) }
+    for times in ["08:30 11:00", "12:00 12:00"] { _ = ask(city.operator, order, tuesday, times) }
     _ = decide(city.auditor, 1, "refused")
     _ = add(order)
-    expect ask(city.operator, "08:30 08:30", tuesday, order).status() == 404
-    expect ask(city.operator, "10:00 10:00", tuesday, order).text_at("code") == "already_asked"
+    expect ask(city.operator, order, tuesday, "08:30 08:30").status() == 404
+    expect ask(city.operator, order, tuesday, "10:00 10:00").text_at("code") == "already_asked"
     expect city.auditor.post("{december}/close", "").text_at("code") == "open_excuses"
     expect decide(city.auditor, 2, "granted").status() == 200
     expect city.auditor.post("{december}/close", "").int_at("payments.0.waived_centavos") == 0
@@ -151,9 +150,9 @@ test "a trip with a false record is still fined, whether the holiday came before
   with_server(() => {
     (city, order) = (new_city(), order_with_sunday())
     run_on_tuesday(city.operator, "08:30")
-    _ = challenge(city.representative, "08:30", tuesday, order)
-    _ = challenge(city.auditor, "08:30", tuesday, order)
-    _ = ask(city.operator, "08:30 08:30", tuesday, order)
+    _ = challenge(city.representative, order, tuesday, "08:30")
+    _ = challenge(city.auditor, order, tuesday, "08:30")
+    _ = ask(city.operator, order, tuesday, "08:30 08:30")
     _ = decide(city.auditor, 1, "granted")
     if each(true, false) {
       expect add(order).status() == 200 and summary(order, tuesday) == "missing missing -1000"
@@ -162,7 +161,7 @@ test "a trip with a false record is still fined, whether the holiday came before
 
     for id in [1, 2] { expect rule(city.auditor, id, "upheld", [1]).status() == 200 }
     expect add(order).status() == 200 and summary(order, tuesday) == "missing struck missing -1500"
-    expect challenge(city.representative, "08:30", tuesday, order).status() == 404
+    expect challenge(city.representative, order, tuesday, "08:30").status() == 404
     expect trips_and_fines() == (9, 10_500)
     expect city.auditor.post("{december}/close", "").status() == 200
     expect trips_and_fines() == (9, 10_500)
@@ -174,7 +173,7 @@ test "removing a holiday doesn't let off a Sunday trip that has a false record" 
     (city, order) = (new_city(), order_with_sunday())
     _ = add(order)
     run_on_tuesday(city.operator, "10:00")
-    _ = challenge(city.representative, "10:00", tuesday, order)
+    _ = challenge(city.representative, order, tuesday, "10:00")
     _ = rule(city.auditor, 1, "upheld", [1])
     _ = remove(order)
     expect summary(order, tuesday) == "missing missing struck missing -5000"
@@ -185,7 +184,7 @@ test "a dropped trip's false record stays struck, and the trip shortens no sched
   with_server(() => {
     (city, order) = (new_city(), order_with_sunday("08:14 08:34"))
     run_on_tuesday(city.operator, "08:28 08:32 08:34")
-    _ = challenge(city.representative, "08:30", tuesday, order)
+    _ = challenge(city.representative, order, tuesday, "08:30")
     _ = rule(city.auditor, 1, "upheld", [3])
     _ = add(order)
 

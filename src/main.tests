@@ -8,9 +8,9 @@ import server/scenarios { TestClient }
 import server/test_db
 import server/two_worlds
 import ./scenes {
-  City, Week, admin, ask, bounds, challenge, decide, new_account, new_city, new_company,
-  new_contract, new_operator, new_order, record, rule, send, set_clock, test_keys, timetable,
-  usual_week,
+  City, Week, add_holiday, admin, ask, bounds, challenge, decide, feb_1, feb_2, local, new_account,
+  new_city, new_company, new_contract, new_operator, new_order, record, remove_holiday, rule, send,
+  set_clock, test_keys, timetable, usual_week,
 }
 
 with scenarios
@@ -42,20 +42,20 @@ fn set_up_company(name: Str) -> Customer {
   representative = new_account("{name} rider", "representative")
   auditor = new_account("{name} auditor", "auditor")
   _ = send(operator, [
-    record("{name}1", "02-01T08:00", route: route),
-    record("{name}2", "02-01T12:00", route: route),
+    record(route, "{route}1", local(feb_1, "08:00"), reference: "{name}1"),
+    record(route, "{route}2", local(feb_1, "12:00"), reference: "{name}2"),
   ])
-  _ = send(operator, [record("{name}3", "02-02T08:00", route: route)])
+  _ = send(operator, [record(route, "{route}3", local(feb_2, "08:00"), reference: "{name}3")])
   _ = operator.delete("/records/{operator.get("/records?reference={name}3").int_at("items.0.id")}")
-  _ = challenge(representative, "08:00", order_id: order_id)
-  _ = ask(operator, "07:00 09:00", order_id: order_id)
-  _ = operator.delete("/excuses/{ask(operator, "12:00 12:00", order_id: order_id).int_at("id")}")
+  _ = challenge(representative, order_id, feb_1, "08:00")
+  _ = ask(operator, order_id, feb_1, "07:00 09:00")
+  _ = operator.delete("/excuses/{ask(operator, order_id, feb_1, "12:00 12:00").int_at("id")}")
   _ = operator.get("/orders/{order_id}/days/2027-02-01")
   _ = operator.get("/months/2027-02")
   _ = admin().delete("/orders/{new_order(contract_id, "{route}-X")}")
   _ = admin().post("/orders/{new_order(contract_id, "{route}-Y")}/end", `{"last_day":"2027-02-01"}`)
-  _ = scenes.add_holiday(admin(), order_id, "2027-02-02")
-  _ = scenes.remove_holiday(admin(), order_id, "2027-02-02")
+  _ = add_holiday(admin(), order_id, feb_2)
+  _ = remove_holiday(admin(), order_id, feb_2)
   Customer {
     people: [operator],
     staff: [admin(), auditor, representative],
@@ -83,10 +83,10 @@ fn settle_a_month(
   year = 2020 + contract_id
   (route, day) = ("R{year}", "{year}-12-01")
   order_id = new_order(contract_id, route, day)
-  _ = send(operator, [record("old", "12-01T08:00", route: route).replace("2027-", "{year}-")])
-  filed = challenge(representative, "08:00", day, order_id)
+  _ = send(operator, [record(route, "OLD", local(day, "08:00"))])
+  filed = challenge(representative, order_id, day, "08:00")
   _ = rule(auditor, filed.int_at("id"), "upheld", [filed.int_at("record_id")])
-  excuse_id = ask(operator, "08:00 12:00", day, order_id).int_at("id")
+  excuse_id = ask(operator, order_id, day, "08:00 12:00").int_at("id")
   _ = decide(auditor, excuse_id, "granted", bounds(day, "12:00 12:00"))
   _ = auditor.post("/months/{year}-12/close", "")
 }
@@ -127,28 +127,32 @@ test "no reply to a company depends on another's trips, challenges, excuses or m
     (city, rival_id) = (new_city(), new_company("Pégaso"))
     _ = new_order(new_contract("2/2027", rival_id), "853")
     rival = new_operator("otto", rival_id)
+    whole = record("474", "A", local(feb_1, "08:00"), reference: "a")
+    short = record("474", "B", local(feb_1, "12:00"), meters: 4000, reference: "b")
     _ = worlds.secretly_either(
       owner: city.operator,
       outsiders: [rival],
-      () => run_and_challenge(city, record("a", "02-01T08:00"), "08:00", "dismissed", "refused"),
-      () => run_and_challenge(city, record("b", "02-01T12:00", 4000), "12:00", "upheld", "granted"),
+      () => run_and_challenge(city, whole, "08:00", "dismissed", "refused"),
+      () => run_and_challenge(city, short, "12:00", "upheld", "granted"),
     )
 
     // In one world, the first has the reference, the bus and the time of the other company's
     // record.
     _ = send(rival, [
-      record("a", "02-01T08:00", route: "853"),
-      record("c", "02-02T08:00", route: "853"),
+      record("853", "A", local(feb_1, "08:00"), reference: "a"),
+      record("853", "C", local(feb_2, "08:00"), reference: "c"),
     ])
     expect rival.delete("/records/1").status() == 404 and rival.delete("/records/3").status() == 204
-    expect ask(rival, "12:00 12:00").status() == 404 and rival.delete("/excuses/1").status() == 404
-    expect decide(city.auditor, ask(rival, "12:00 12:00", order_id: 2).int_at("id"), "granted")
+    expect ask(rival, 1, feb_1, "12:00 12:00").status() == 404
+      and rival.delete("/excuses/1").status() == 404
+    expect decide(city.auditor, ask(rival, 2, feb_1, "12:00 12:00").int_at("id"), "granted")
         .status()
       == 200
     if is_closed {
       // That clash would keep the month open, so the bus now runs the 08:00 a day later.
       expect rival.delete("/records/2").status() == 204
-      expect send(rival, [record("a", "02-02T08:00", route: "853")]).status() == 200
+      expect send(rival, [record("853", "A", local(feb_2, "08:00"), reference: "a")]).status()
+        == 200
       expect city.auditor.post("/months/2027-02/close", "").status() == 200
     }
 
@@ -172,10 +176,15 @@ fn run_and_challenge(
   verdict: Str,
   decision: Str,
 ) -> scenarios.Reply {
-  _ = decide(city.auditor, ask(city.operator, "07:30 {scheduled}").int_at("id"), decision)
+  _ = decide(city.auditor, ask(city.operator, 1, feb_1, "07:30 {scheduled}").int_at("id"), decision)
   _ = send(city.operator, [trip])
   false_ids: List<Int> = if verdict == "upheld" { [1] } else { [] }
-  rule(city.auditor, challenge(city.representative, scheduled).int_at("id"), verdict, false_ids)
+  rule(
+    city.auditor,
+    challenge(city.representative, 1, feb_1, scheduled).int_at("id"),
+    verdict,
+    false_ids,
+  )
 }
 
 // A search takes half a minute on Postgres, so this has 12 of the library's 128 seeds.

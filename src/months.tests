@@ -2,11 +2,10 @@ import keys
 import tasks
 import server/scenarios { Reply, kill, start, wait }
 import ./main { with_server, with_settings, with_upgrade }
-import ./one_day
 import ./scenes {
-  City, Week, admin, ask, challenge, contract_json, dec_1, decide, new_city, new_company,
-  new_contract, new_operator, new_order, order_json, record, rule, send, set_clock, test_keys,
-  timetable, weekdays,
+  City, Week, admin, ask, challenge, contract_json, dec_1, decide, feb_1, feb_2, local, new_city,
+  new_company, new_contract, new_operator, new_order, order_json, record, rule, send, set_clock,
+  test_keys, timetable, weekdays,
 }
 
 with scenarios
@@ -19,14 +18,14 @@ const february: Str = "/months/2027-02"
 fn city_with_records() -> City {
   city = new_city()
   _ = send(city.operator, [
-    record("a", "02-01T08:00"),
-    record("b", "02-01T12:00", 4000),
-    record("c", "02-02T00:30"),
-    record("d", "02-02T08:00"),
-    record("e", "02-02T12:00"),
-    record("f", "02-03T00:30"),
-    record("extra1", "02-01T10:00"),
-    record("extra2", "02-02T10:00"),
+    record("474", "A", local(feb_1, "08:00")),
+    record("474", "B", local(feb_1, "12:00"), meters: 4000),
+    record("474", "C", local(feb_2, "00:30")),
+    record("474", "D", local(feb_2, "08:00")),
+    record("474", "E", local(feb_2, "12:00")),
+    record("474", "F", local("2027-02-03", "00:30")),
+    record("474", "EXTRA1", local(feb_1, "10:00")),
+    record("474", "EXTRA2", local(feb_2, "10:00")),
   ])
   city
 }
@@ -75,7 +74,7 @@ test "each order is paid by its own contract and length, to its own company" {
     city = city_with_records()
     dearer = admin().post("/contracts", contract_json("2/2027", 1).replace(`km":500`, `km":700`))
     _ = admin().post("/orders", order_json(dearer.int_at("id"), "475", route_meters: 8000))
-    _ = send(city.operator, [record("g", "02-01T08:00", route: "475")])
+    _ = send(city.operator, [record("475", "G", local(feb_1, "08:00"))])
     statement = city.auditor.get(february)
     expect statement.int_at("payments.size") == 1
     expect statement.int_at("payments.0.earned_centavos") == 27_000 + 8 * 700
@@ -91,7 +90,7 @@ fn close(city: City, month: Str = "2027-02") -> Reply {
 test "closing saves the statement as it stood, with upheld challenges taken off" {
   with_server(() => {
     city = city_with_records()
-    id = challenge(city.representative, "08:00").int_at("id")
+    id = challenge(city.representative, 1, feb_1, "08:00").int_at("id")
     expect close(city).text_at("code") == "open_challenges"
     _ = rule(city.auditor, id, "upheld", [1])
 
@@ -112,10 +111,10 @@ test "a month's open excuses are refused after its open challenges, and one is n
   with_server(() => {
     (city, order) = (new_city(), new_order(1, "475", "2027-01-29 2027-03-01"))
     for day in ["2027-01-29", "2027-03-01", "2027-02-01", "2027-02-26"] {
-      expect ask(city.operator, "08:00 08:00", day, order).status() == 201
+      expect ask(city.operator, order, day, "08:00 08:00").status() == 201
     }
 
-    _ = challenge(city.representative, "08:00")
+    _ = challenge(city.representative, 1, feb_1, "08:00")
     expect close(city).text_at("code") == "open_challenges"
     _ = rule(city.auditor, 1, "dismissed")
     expect close(city).text_at("code") == "open_excuses" and close(city).contains("Excuse 3 ")
@@ -129,7 +128,10 @@ test "a month's open excuses are refused after its open challenges, and one is n
 test "closing saves the whole table of hours in order, however little of it is shown" {
   with_server(() => {
     city = new_city()
-    _ = send(city.operator, [record("a", "02-01T07:30"), record("b", "02-02T00:30", 4000)])
+    _ = send(city.operator, [
+      record("474", "A", local(feb_1, "07:30")),
+      record("474", "B", local(feb_2, "00:30"), meters: 4000),
+    ])
     expect city.auditor.post("{february}/close?limit=1", "").int_at("worst_served.size") == 1
     saved = city.auditor.get(february)
     expect [0, 1, 2, 3].map(i => saved.int_at("worst_served.{i}.hour")) == [8, 12, 0, 7]
@@ -164,8 +166,8 @@ test "a month can't be closed until three more service days have ended" {
 
     // It's the closing that ends the time for records and challenges.
     set_clock("2027-01-04T03:00:00-03:00")
-    expect send(city.operator, [one_day.record("A", "V1", one_day.at("08:00:00"))]).status() == 200
-    expect one_day.challenge(city.representative, order, "08:00").status() == 201
+    expect send(city.operator, [record("A", "V1", local(dec_1, "08:00"))]).status() == 200
+    expect challenge(city.representative, order, dec_1, "08:00").status() == 201
     _ = rule(city.auditor, 1, "dismissed")
     expect close(city, "2026-12").int_at("payments.0.payable_centavos") == 5000
   })
@@ -201,7 +203,7 @@ test "in any month and time zone, the last bus has three days to be uploaded and
     }
 
     departed_at = time.parse("{next}-01T02:59:00{zone}") else panic("that's a time")
-    _ = send(city.operator, [one_day.record("A", "V1", departed_at)])
+    _ = send(city.operator, [record("A", "V1", departed_at)])
     set_clock("{next}-04T03:00:00{zone}")
     expect close(city, "{month}").int_at("payments.0.payable_centavos") == 5000
   })
@@ -214,15 +216,18 @@ test "a closed month takes nothing more, and the months around it still do" {
     expect close(city).status() == 200
     for refused in [
       close(city),
-      send(city.operator, [record("late", "02-01T07:30")]),
-      send(city.operator, [record("night", "03-01T00:30", route: "475")]),
-      challenge(city.representative, "08:00"),
+      send(city.operator, [record("474", "LATE", local(feb_1, "07:30"))]),
+      send(city.operator, [record("475", "NIGHT", local("2027-03-01", "00:30"))]),
+      challenge(city.representative, 1, feb_1, "08:00"),
       admin().post("/orders", order_json(1, "476", "2027-01-01 2029-12-31")),
     ] {
       expect refused.text_at("code") == "month_closed"
     }
 
-    around = [record("x", "02-01T00:30", route: "475"), record("y", "03-01T04:00", route: "475")]
+    around = [
+      record("475", "X", local(feb_1, "00:30")),
+      record("475", "Y", local("2027-03-01", "04:00")),
+    ]
     expect send(city.operator, around).int_at("added") == 2
     expect admin().post("/orders", order_json(1, "476", "2028-02-01 2028-02-29")).status() == 201
   })
@@ -234,7 +239,7 @@ test "a write that races a closing is either counted or refused" {
     city = city_with_records()
     replies = simulate(only: [], () => tasks.map_index(4, i => match i {
       0 | 1 => close(city)
-      2 => send(city.operator, [record("late", "02-01T07:30")])
+      2 => send(city.operator, [record("474", "LATE", local(feb_1, "07:30"))])
       else => admin().post("/orders", order_json(1, "475"))
     }))
 
@@ -259,7 +264,7 @@ test "a repeat that races a closing is skipped, whichever comes first" {
       (if i == 0 {
         close(city)
       } else {
-        send(city.operator, [record("a", "02-01T08:00")])
+        send(city.operator, [record("474", "A", local(feb_1, "08:00"))])
       }).status()
     }))
 
@@ -276,9 +281,9 @@ test "a challenge or an excuse that races a closing either stops it or is refuse
       (if i == 0 {
         close(city)
       } else if is_excuse {
-        ask(city.operator, "08:00 08:00")
+        ask(city.operator, 1, feb_1, "08:00 08:00")
       } else {
-        challenge(city.representative, "08:00")
+        challenge(city.representative, 1, feb_1, "08:00")
       }).status()
     }))
 

@@ -4,7 +4,8 @@ import server/scenarios
 import ./main { with_server, with_settings, with_upgrade }
 import ./one_day
 import ./scenes {
-  admin, dec_1, new_city, new_company, new_operator, new_order, record, send, test_keys, weekdays,
+  admin, dec_1, feb_1, feb_2, local, new_city, new_company, new_operator, new_order, record, send,
+  test_keys, weekdays,
 }
 import ./terms { Meters }
 
@@ -14,9 +15,10 @@ with Keys, keys.KeyChecks = test_keys()
 test "a record is kept under its service day, and sending it again adds nothing" {
   with_server(() => {
     olga = new_city().operator
-    night = record("a", "02-02T00:30")
+    night = record("474", "A", local(feb_2, "00:30"), reference: "a")
+    morning = record("474", "B", local(feb_2, "08:00"), reference: "b")
     expect send(olga, [night, night]).body == `{"added":1,"repeated":1}`
-    expect send(olga, [night, record("b", "02-02T08:00")]).body == `{"added":1,"repeated":1}`
+    expect send(olga, [night, morning]).body == `{"added":1,"repeated":1}`
     expect send(olga, []).body == `{"added":0,"repeated":0}`
 
     listed = olga.get("/records?order_id=1&day=2027-02-01")
@@ -28,7 +30,10 @@ test "a record is kept under its service day, and sending it again adds nothing"
 test "a city in another time zone has its own service days" {
   with_settings(["UTC_OFFSET_HOURS=-5"], () => {
     olga = new_city().operator
-    _ = send(olga, [record("a", "02-02T04:59"), record("b", "02-02T05:00")])
+    _ = send(olga, [
+      record("474", "A", local(feb_2, "04:59")),
+      record("474", "B", local(feb_2, "05:00")),
+    ])
     expect [0, 1].map(i => olga.get("/records").text_at("items.{i}.day")).join(" ")
       == "2027-02-01 2027-02-02"
   })
@@ -37,36 +42,36 @@ test "a city in another time zone has its own service days" {
 test "one bad record refuses the whole upload, and is named" {
   with_server(() => {
     olga = new_city().operator
-    _ = send(olga, [record("a", "02-01T08:00")])
+    _ = send(olga, [record("474", "A", local(feb_1, "08:00"), reference: "a")])
     for (bad, code) in [
-      (record("a", "02-01T08:01"), "reference_taken"),
-      (record("copy", "02-01T08:01").replace("COPY", "A"), "vehicle_busy"),
-      (record("copy", "02-01T12:01").replace("COPY", "B"), "vehicle_busy"),
-      (record("c", "02-01T02:59"), "no_order"),
-      (record("c", "02-03T03:00"), "no_order"),
-      (record("c", "02-01T08:00", route: "475"), "no_order"),
-      (record("c", "03-04T05:50"), "in_future"),
+      (record("474", "A", local(feb_1, "08:01"), reference: "a"), "reference_taken"),
+      (record("474", "A", local(feb_1, "08:01")), "vehicle_busy"),
+      (record("474", "B", local(feb_1, "12:01")), "vehicle_busy"),
+      (record("474", "C", local(feb_1, "02:59")), "no_order"),
+      (record("474", "C", local("2027-02-03", "03:00")), "no_order"),
+      (record("475", "C", local(feb_1, "08:00")), "no_order"),
+      (record("474", "C", local("2027-03-04", "05:50")), "in_future"),
     ] {
-      reply = send(olga, [record("b", "02-01T12:00"), bad])
+      reply = send(olga, [record("474", "B", local(feb_1, "12:00")), bad])
       expect reply.text_at("code") == code and reply.text_at("field") == "records[1]"
     }
 
-    expect send(olga, [record("c", "02-01T12:00").replace(`"C"`, `"c-1"`)]).status() == 400
+    expect send(olga, [record("474", "c-1", local(feb_1, "12:00"))]).status() == 400
     expect olga.get("/records").int_at("items.size") == 1
   })
 }
 
 test "a bus may leave again as it arrives" {
   with_server(() => {
-    next = record("b", "02-01T08:30").replace(`"B"`, `"A"`)
-    expect send(new_city().operator, [record("a", "02-01T08:00"), next]).int_at("added") == 2
+    trips = ["08:00", "08:30"].map(clock => record("474", "A", local(feb_1, clock), takes: 30m))
+    expect send(new_city().operator, trips).int_at("added") == 2
   })
 }
 
 test "only the ordered company uploads, and no other sees its records" {
   with_server(() => {
     (city, otto) = (new_city(), new_operator("otto", new_company("Pégaso")))
-    trip = record("a", "02-01T08:00")
+    trip = record("474", "A", local(feb_1, "08:00"))
     for other in [admin(), city.auditor, city.representative] {
       expect send(other, [trip]).status() == 403
     }
@@ -82,7 +87,7 @@ test "a trip that's sent several times at once is kept once" {
   with_server(() => {
     olga = new_city().operator
     _ = tasks.map_index(4, i => send(olga, [
-      record("r{i / 2}", "02-01T08:00").replace(`"R1"`, `"R0"`),
+      record("474", "A", local(feb_1, "08:00"), reference: "r{i / 2}"),
     ]))
     expect olga.get("/records").int_at("items.size") == 1
   })
@@ -90,7 +95,8 @@ test "a trip that's sent several times at once is kept once" {
 
 test "an upload whose reply was lost can be sent again" {
   with_server(() => {
-    (olga, batch) = (new_city().operator, [record("a", "02-01T08:00"), record("b", "02-01T12:00")])
+    olga = new_city().operator
+    batch = [record("474", "A", local(feb_1, "08:00")), record("474", "B", local(feb_1, "12:00"))]
     _ = simulate(only: [:lost_reply], () => send(olga, batch))
     expect send(olga, batch).status() == 200
     expect olga.get("/records").int_at("items.size") == 2
@@ -101,8 +107,8 @@ test "a record that's sent again is skipped, even once its month is closed" {
   with_server(() => {
     city = new_city()
     _ = new_order(1, "475", "2027-01-29 2027-02-01")
-    (january, february) =
-      (record("a", "01-29T08:00", route: "475"), record("b", "02-01T08:00", route: "475"))
+    january = record("475", "A", local("2027-01-29", "08:00"))
+    february = record("475", "B", local(feb_1, "08:00"))
     expect send(city.operator, [january]).status() == 200
     expect city.auditor.post("/months/2027-01/close", "").status() == 200
 
@@ -112,7 +118,12 @@ test "a record that's sent again is skipped, even once its month is closed" {
 }
 
 // Two trips in January, and two in February.
-const trips_of_two_months = ["01-29T08:00", "01-30T00:30", "02-01T08:00", "02-01T12:00"]
+const trips_of_two_months = [
+  local("2027-01-29", "08:00"),
+  local("2027-01-30", "00:30"),
+  local(feb_1, "08:00"),
+  local(feb_1, "12:00"),
+]
 
 type Pick = Int where 0 <= it <= 3
 
@@ -124,7 +135,7 @@ test "an upload is refused only for a new record in a closed month, which it nam
   with_server(() => {
     city = new_city()
     _ = new_order(1, "475", "2027-01-29 2027-02-01")
-    trips = [0, 1, 2, 3].map(pick => record("t{pick}", trips_of_two_months[pick], route: "475"))
+    trips = [0, 1, 2, 3].map(pick => record("475", "T{pick}", trips_of_two_months[pick]))
     expect send(city.operator, earlier.map(pick => copy trips[pick])).status() == 200
     expect city.auditor.post("/months/2027-01/close", "").status() == 200
 
@@ -148,8 +159,8 @@ test "an upload is refused only for a new record in a closed month, which it nam
 test "a record that averages over 100 km/h refuses its upload" {
   with_server(() => {
     (olga, _) = (new_city().operator, new_order(1, "A", dec_1, weekdays("08:00")))
-    fast = one_day.record("A", "V1", one_day.at("08:00:00"), 360s)
-    refused = send(olga, [fast, one_day.record("A", "V2", one_day.at("08:00:00"), 359s)])
+    fast = record("A", "V1", local(dec_1, "08:00"), takes: 360s)
+    refused = send(olga, [fast, record("A", "V2", local(dec_1, "08:00"), takes: 359s)])
     expect refused.status() == 400
     expect refused.text_at("code") == "too_fast" and refused.text_at("field") == "records[1]"
     expect olga.get("/records").int_at("items.size") == 0
@@ -168,7 +179,7 @@ test "a record of any length is kept exactly when it averages 100 km/h or less" 
     (olga, _) = (new_city().operator, new_order(1, "A", dec_1, weekdays("08:00")))
     at_limit = 1h * meters / 100_000
     for number, takes in [1h * meters / (speed * 1000), at_limit, at_limit - 1us, 1us] {
-      reply = send(olga, [one_day.record("A", "V{number}", one_day.at("08:00:00"), takes, meters)])
+      reply = send(olga, [record("A", "V{number}", local(dec_1, "08:00"), takes, meters)])
       expect olga.get("/records").contains("V{number}") == (takes >= at_limit)
       expect if takes >= at_limit {
         reply.status() == 200
@@ -191,8 +202,8 @@ const saved_in_one_second: Sql = """
 test "a record from before the speed limit is still paid, and skipped when it's sent again" {
   with_upgrade(saved_in_one_second, () => {
     batch = [
-      one_day.record("A", "V1", one_day.at("08:00:00"), 1s),
-      one_day.record("A", "V2", one_day.at("12:00:00")),
+      record("A", "V1", local(dec_1, "08:00"), takes: 1s),
+      record("A", "V2", local(dec_1, "12:00")),
     ]
     expect send(new_operator("olga", 1), batch).body == `{"added":1,"repeated":1}`
     expect one_day.summary(1) == "served 5000"

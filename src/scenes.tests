@@ -12,9 +12,32 @@ pub fn test_keys() -> FakeKeys {
   FakeKeys.with_keys([("DATABASE_URL", "".bytes), ("ADMIN_TOKEN", admin_token.bytes)])
 }
 
+// ## Days and times
+
+// These are all weekdays. A scene begins in March 2027, so their months can be closed.
+pub const dec_1: Str = "2026-12-01"
+pub const dec_2: Str = "2026-12-02"
+pub const feb_1: Str = "2027-02-01"
+pub const feb_2: Str = "2027-02-02"
+
+// Returns the moment when the city's clocks show this time, which may have seconds. `date` is the
+// calendar's, so a time before 03:00 is in the service day before it.
+pub fn local(date: Str, clock: Str) -> Moment {
+  seconds = if clock.count(":") == 1 { ":00" } else { "" }
+  time.parse("{date}T{clock}{seconds}-03:00") else panic("that's a time")
+}
+
 pub fn set_clock(to: Str) {
   move_clock((time.parse(to) else panic("that's a time")) - Moment.from_ms(checkpoint().at))
 }
+
+// Takes "first last" apart. A single word is both.
+fn ends(span: Str) -> (Str, Str) {
+  (first, last) = span.cut(' ')
+  (first, last else first)
+}
+
+// ## Accounts and contracts
 
 pub fn with_token(name: Str, token: Str) -> TestClient {
   as_user(name).with_header("authorization", "Bearer {token}")
@@ -54,8 +77,6 @@ pub fn new_contract(number: Str, company_id: Int) -> Int {
 
 // ## Orders
 
-pub const dec_1: Str = "2026-12-01"  // This is a Tuesday.
-
 // These aren't the server's own types, so a test can send what those refuse, and notices if they
 // change.
 pub data RushHour { from: Text, until: Text }
@@ -66,12 +87,6 @@ pub data Week is Json {
   saturday: Trips? = none,
   sunday: Trips? = none,
   holidays: List<Text>? = none,
-}
-
-// Takes "first last" apart. A single word is both.
-fn ends(span: Str) -> (Str, Str) {
-  (first, last) = span.cut(' ')
-  (first, last else first)
 }
 
 // An example is `timetable("08:00 08:30 12:00", rush_hour: "07:00 09:00")`.
@@ -91,9 +106,7 @@ pub fn weekdays(departures: Str) -> Week {
 }
 
 pub const usual_week = weekdays("07:30 08:00 12:00 00:30")
-
-// These are a Monday and a Tuesday, in the month before a scene begins.
-pub const usual_days: Str = "2027-02-01 2027-02-02"
+const usual_days: Str = "2027-02-01 2027-02-02"
 
 // `days` is a day, or the first and the last. By default this orders 8 trips, and each is worth
 // 5,000 centavos.
@@ -132,7 +145,7 @@ pub fn remove_holiday(client: TestClient, order_id: Int, day: Str) -> Reply {
   client.delete("/orders/{order_id}/holidays/{day}")
 }
 
-// Company 1 has order 1, for route 474.
+// Company 1 has contract 1 and order 1, which is for route 474 on `feb_1` and `feb_2`.
 pub data City { operator: TestClient, representative: TestClient, auditor: TestClient }
 
 pub fn new_city() -> City {
@@ -145,15 +158,23 @@ pub fn new_city() -> City {
   }
 }
 
-// A trip of 30 minutes that leaves at a local time in 2027, by a bus that's named after it.
-pub fn record(reference: Str, departure: Str, meters: Int = 10_000, route: Str = "474") -> Text {
-  departed_at = time.parse("2027-{departure}:00-03:00") else panic("that's a time")
+// ## Records
+
+// Unless it's given one, a record has a reference of its own for each vehicle and departure.
+pub fn record(
+  route: Str,
+  vehicle: Str,
+  departed_at: Moment,
+  takes: Duration = 40m,
+  meters: Int = 10_000,
+  reference: Str? = none,
+) -> Text {
   json.object()
-    .put("reference", reference)
+    .put("reference", reference else "{vehicle} {departed_at}")
     .put("route", route)
-    .put("vehicle", reference.upper_ascii())
+    .put("vehicle", vehicle)
     .put("departed_at", departed_at)
-    .put("arrived_at", departed_at + 30m)
+    .put("arrived_at", departed_at + takes)
     .put("meters", meters)
     .finish()
 }
@@ -162,29 +183,39 @@ pub fn send(operator: TestClient, records: [Text]) -> Reply {
   operator.post("/records", "\{\"records\": [{records.join(",")}]}")
 }
 
-pub fn challenge(
-  client: TestClient,
-  scheduled: Str,
-  day: Str = "2027-02-01",
-  order_id: Int = 1,
-) -> Reply {
+// The test runs with the two records in each order, both in one upload and in two.
+pub fn send_in_each_way(operator: TestClient, first: Text, second: Text) {
+  records: List<Text> = if each(true, false) { [first, second] } else { [second, first] }
+  for batch in records.chunks(each(1, 2)) { expect send(operator, batch).status() == 200 }
+}
+
+// ## Challenges
+
+pub fn challenge(client: TestClient, order_id: Int, day: Str, scheduled: Str) -> Reply {
   trip = json.object().put("order_id", order_id).put("day", day).put("scheduled", scheduled)
   client.post("/challenges", trip.put("reason", "It never came.").finish())
 }
 
+pub fn rule(client: TestClient, id: Int, status: Str, false_ids: [Int] = []) -> Reply {
+  body = json.object().put("status", status).put("ruling", "Checked the cameras.")
+  client.post("/challenges/{id}/ruling", body.put("false_record_ids", false_ids).finish())
+}
+
+// ## Excuses
+
 // `days` is a day, or the first and the last. `times` has from and through, as in "08:00 09:00".
 pub fn bounds(days: Str, times: Str) -> Text {
-  (first, last) = days.cut(' ')
-  (from, through) = times.cut(' ')
+  (first_day, last_day) = ends(days)
+  (from, through) = ends(times)
   json.object()
-    .put("first_day", first)
-    .put("last_day", last else first)
+    .put("first_day", first_day)
+    .put("last_day", last_day)
     .put("from", from)
-    .put("through", through else panic("there are two times"))
+    .put("through", through)
     .finish()
 }
 
-pub fn ask(client: TestClient, times: Str, days: Str = "2027-02-01", order_id: Int = 1) -> Reply {
+pub fn ask(client: TestClient, order_id: Int, days: Str, times: Str) -> Reply {
   rest = bounds(days, times).trim_prefix("\{")
   client.post("/excuses", "\{\"order_id\":{order_id},\"reason\":\"A flood.\",{rest}")
 }
@@ -196,9 +227,4 @@ pub fn decide(client: TestClient, id: Int, status: Str, granted: Str? = none) ->
     "/excuses/{id}/ruling",
     "\{\"status\":\"{status}\",\"ruling\":\"Checked the news.\"{more}}",
   )
-}
-
-pub fn rule(client: TestClient, id: Int, status: Str, false_ids: [Int] = []) -> Reply {
-  body = json.object().put("status", status).put("ruling", "Checked the cameras.")
-  client.post("/challenges/{id}/ruling", body.put("false_record_ids", false_ids).finish())
 }

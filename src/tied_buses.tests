@@ -4,10 +4,12 @@ import random
 import server/scenarios
 import ./alignment
 import ./main { with_server }
-import ./one_day { at, record, send_in_each_way, summary, vehicles }
+import ./one_day { summary, vehicles }
 import ./route_day { Run }
 import ./sample_days
-import ./scenes { dec_1, new_city, new_order, send, test_keys, weekdays }
+import ./scenes {
+  dec_1, local, new_city, new_order, record, send, send_in_each_way, test_keys, weekdays,
+}
 import ./terms { Meters }
 
 with scenarios
@@ -21,7 +23,7 @@ fn order_with(first: Text, second: Text) -> Int {
 }
 
 fn bus(vehicle: Str, clock: Str, meters: Int = 10_000) -> Text {
-  record("A", vehicle, at(clock), meters: meters)
+  record("A", vehicle, local(dec_1, clock), meters: meters)
 }
 
 test "of two buses that left together, the one with more meters counts as earlier" {
@@ -110,7 +112,7 @@ test "however they're uploaded, buses go by exact departure, then meters, then v
     for day, batch_size in [8, 3, 1] {
       rng.shuffle(edit buses)
       records = buses.map(each => {
-        departed_at = at("08:05:00") + 24h * day + 1us * each.delay.micros
+        departed_at = local(dec_1, "08:05") + 24h * day + 1us * each.delay.micros
         record("A", codes[each.code], departed_at, meters: each.length.meters)
       })
 

@@ -4,10 +4,10 @@ import keys
 import tasks
 import server/scenarios { Reply, TestClient }
 import ./main { with_server }
-import ./one_day { at, record }
+import ./one_day
 import ./scenes {
-  dec_1, decide, new_account, new_company, new_contract, new_operator, new_order, rule, send,
-  set_clock, test_keys, weekdays,
+  ask, challenge, dec_1, dec_2, decide, local, new_account, new_company, new_contract, new_operator,
+  new_order, record, rule, send, set_clock, test_keys, weekdays,
 }
 
 with scenarios
@@ -39,8 +39,8 @@ test "a month stays open while two companies would be paid for one vehicle at on
   with_server(() => {
     (first, second) = (operator_of("A", "12:00"), operator_of("B", "12:00"))
     ana = new_account("ana", "auditor")
-    expect send(first, [record("A", "RIO2A18", at("12:00:00"))]).int_at("added") == 1
-    expect send(second, [record("B", "RIO2A18", at("12:00:00"))]).int_at("added") == 1
+    expect send(first, [record("A", "RIO2A18", local(dec_1, "12:00"))]).int_at("added") == 1
+    expect send(second, [record("B", "RIO2A18", local(dec_1, "12:00"))]).int_at("added") == 1
     expect is_clash(close(ana), 1, 2)
     draft = ana.get("/months/2026-12")
     expect draft.text_at("status") == "open"
@@ -53,8 +53,9 @@ test "a month stays open while two companies would be paid for one vehicle at on
 
 test "a record that satisfies no trip clashes with none" {
   with_server(() => {
-    _ = send(operator_of("A", "12:00"), [record("A", "RIO2A18", at("12:00:00"))])
-    expect send(operator_of("B", "12:00"), [record("B", "RIO2A18", at("12:20:00"))]).status() == 200
+    _ = send(operator_of("A", "12:00"), [record("A", "RIO2A18", local(dec_1, "12:00"))])
+    expect send(operator_of("B", "12:00"), [record("B", "RIO2A18", local(dec_1, "12:20"))]).status()
+      == 200
     expect pays_only_the_first(close(new_account("ana", "auditor")))
   })
 }
@@ -62,11 +63,11 @@ test "a record that satisfies no trip clashes with none" {
 test "a clash is the last reason to refuse a closing, and striking either record clears it" {
   with_server(() => {
     for route in ["A", "B"] {
-      _ = send(operator_of(route, "12:00"), [record(route, "RIO2A18", at("12:00:00"))])
+      _ = send(operator_of(route, "12:00"), [record(route, "RIO2A18", local(dec_1, "12:00"))])
     }
 
     (ana, id) = (new_account("ana", "auditor"), each(1, 2))
-    _ = one_day.challenge(new_account("rui", "representative"), id, "12:00")
+    _ = challenge(new_account("rui", "representative"), id, dec_1, "12:00")
     set_clock("2027-01-04T02:59:59-03:00")
     expect close(ana).text_at("code") == "grace_period"
     set_clock("2027-01-04T03:00:00-03:00")
@@ -80,9 +81,9 @@ test "an auditor clears a clash alone, and a grant doesn't spare the false recor
   with_server(() => {
     (first, second) = (operator_of("A", "12:00"), operator_of("B", "12:00"))
     ana = new_account("ana", "auditor")
-    _ = send(first, [record("A", "RIO2A18", at("12:00:00"))])
-    _ = send(second, [record("B", "RIO2A18", at("12:00:00"))])
-    _ = one_day.ask(second, 2, "12:00 12:00")
+    _ = send(first, [record("A", "RIO2A18", local(dec_1, "12:00"))])
+    _ = send(second, [record("B", "RIO2A18", local(dec_1, "12:00"))])
+    _ = ask(second, 2, dec_1, "12:00 12:00")
     expect close(ana).text_at("code") == "open_excuses"
       and decide(ana, 1, "granted").status() == 200
     refused = close(ana)
@@ -91,7 +92,7 @@ test "an auditor clears a clash alone, and a grant doesn't spare the false recor
       expect refused.contains("record {id} on order {id}'s 12:00 of 2026-12-01")
     }
 
-    _ = rule(ana, one_day.challenge(ana, 2, "12:00").int_at("id"), "upheld", [2])
+    _ = rule(ana, challenge(ana, 2, dec_1, "12:00").int_at("id"), "upheld", [2])
     closed = close(ana)
     expect pays_only_the_first(closed) and closed.int_at("payments.1.waived_centavos") == 0
   })
@@ -100,10 +101,10 @@ test "an auditor clears a clash alone, and a grant doesn't spare the false recor
 test "a clash names the service day and scheduled time of each trip, and not when its bus left" {
   with_server(() => {
     (first, second) = (operator_of("A", "12:00 02:50"), operator_of("B", "12:00"))
-    _ = new_order(2, "C", "2026-12-02")
-    _ = send(second, [record("C", "RIO2A18", at("08:04:00") + 24h)])
-    _ = send(first, [record("A", "V1", at("12:00:00"))])
-    _ = send(first, [record("A", "RIO2A18", at("02:53:00") + 24h, 6h)])
+    _ = new_order(2, "C", dec_2)
+    _ = send(second, [record("C", "RIO2A18", local(dec_2, "08:04"))])
+    _ = send(first, [record("A", "V1", local(dec_1, "12:00"))])
+    _ = send(first, [record("A", "RIO2A18", local(dec_2, "02:53"), takes: 6h)])
     expect close(new_account("ana", "auditor")).text_at("error")
       == "Records 3 and 1 have one vehicle on two trips at once: "
         + "record 3 on order 1's 02:50 of 2026-12-01, and record 1 on order 3's 08:00 of 2026-12-02."
@@ -114,10 +115,10 @@ test "trips of two service days can clash, but not if one leaves as the other ar
   with_server(() => {
     overlap = each(0s, 1us)
     (first, second) = (operator_of("A", "02:50"), operator_of("B", "12:00"))
-    _ = new_order(2, "C", "2026-12-02")
-    (night, morning) = (at("02:50:00") + 24h, at("07:30:00") + 24h)
+    _ = new_order(2, "C", dec_2)
+    (night, morning) = (local(dec_2, "02:50"), local(dec_2, "07:30"))
     _ = send(second, [record("C", "RIO2A18", morning)])
-    _ = send(first, [record("A", "RIO2A18", night, morning - night + overlap)])
+    _ = send(first, [record("A", "RIO2A18", night, takes: morning - night + overlap)])
     reply = close(new_account("ana", "auditor"))
     expect if overlap == 0s { reply.status() == 200 } else { is_clash(reply, 2, 1) }
   })
@@ -126,10 +127,14 @@ test "trips of two service days can clash, but not if one leaves as the other ar
 test "a clashing upload that races a closing either stops it or is refused" {
   set_time_limit(120s)
   with_server(() => {
-    _ = send(operator_of("A", "12:00"), [record("A", "RIO2A18", at("12:00:00"))])
+    _ = send(operator_of("A", "12:00"), [record("A", "RIO2A18", local(dec_1, "12:00"))])
     (second, ana) = (operator_of("B", "12:00"), new_account("ana", "auditor"))
     replies = simulate(only: [], () => tasks.map_index(2, i => {
-      if i == 0 { close(ana) } else { send(second, [record("B", "RIO2A18", at("12:00:00"))]) }
+      if i == 0 {
+        close(ana)
+      } else {
+        send(second, [record("B", "RIO2A18", local(dec_1, "12:00"))])
+      }
     }))
 
     if replies[1].status() == 200 {
@@ -181,7 +186,7 @@ test "a month closes exactly when no vehicle is paid for twice at once" (drawn: 
     ana = new_account("ana", "auditor")
     var buses = Map<Int, Bus>()
     for bus in drawn {
-      departed_at = at("12:00:00") + 10m * bus.leaves
+      departed_at = local(dec_1, "12:00") + 10m * bus.leaves
       sent = record("{bus.company}", "V{bus.vehicle}", departed_at, 10m * (bus.more_steps + 1))
 
       // One that overlaps another of its own company's isn't added.

@@ -3,17 +3,18 @@ import keys
 import server/scenarios { Reply }
 import ./main { with_server }
 import ./scenes {
-  Week, ask, challenge, decide, new_account, new_company, new_contract, new_operator, new_order,
-  record, rule, send, test_keys, timetable, usual_week,
+  Week, ask, challenge, decide, feb_1, local, new_account, new_company, new_contract, new_operator,
+  new_order, record, rule, send, test_keys, timetable, usual_week,
 }
 
 with scenarios
 with Keys, keys.KeyChecks = test_keys()
 
-// Each company is ordered these trips, and three more on 1 February that it never runs.
-table Trip   | month: Size | day: Str     | scheduled: Str | departure: Str | fine: Int {
-  last_night | 0           | "2027-01-31" | "02:50"        | "02-01T02:50"  | 500
-  first_rush | 1           | "2027-02-01" | "08:00"        | "02-01T08:00"  | 2000
+// Each company is ordered these trips, which both leave on 1 February by the calendar, and three
+// more on that day that it never runs.
+table Trip   | month: Size | day: Str     | scheduled: Str | fine: Int {
+  last_night | 0           | "2027-01-31" | "02:50"        | 500
+  first_rush | 1           | "2027-02-01" | "08:00"        | 2000
 }
 
 const other_fines = [0, 3000]
@@ -128,17 +129,20 @@ test "the server agrees with a plain model of two companies' trips" (steps: Step
       reply = match verb {
         :run_whole | :run_short => {
           // At night each company has its own vehicle, but at rush hour both report the same one.
-          sent = record("t{trip.month}", trip.departure, meters_of(verb), "{company}")
-          send(operator, [sent.replace(`"T0"`, "\"N{company}\"")])
+          vehicle = if trip == :last_night { "N{company}" } else { "BOTH" }
+          departed_at = local(feb_1, trip.scheduled)
+          sent =
+            record("{company}", vehicle, departed_at, meters: meters_of(verb), reference: trip.name)
+          send(operator, [sent])
         }
         :withdraw => operator.delete("/records/{(known.record else continue).0}")
-        :challenge => challenge(rider, trip.scheduled, trip.day, company + 1)
+        :challenge => challenge(rider, company + 1, trip.day, trip.scheduled)
         :uphold => {
           false_ids: List<Int> = if known.record is some((id, _)) { [id] } else { [] }
           rule(auditor, known.challenge_id else continue, "upheld", false_ids)
         }
         :dismiss => rule(auditor, known.challenge_id else continue, "dismissed")
-        :ask => ask(operator, "{trip.scheduled} {trip.scheduled}", trip.day, company + 1)
+        :ask => ask(operator, company + 1, trip.day, "{trip.scheduled} {trip.scheduled}")
         :retract => operator.delete("/excuses/{known.excuse_id else continue}")
         :grant => decide(auditor, known.excuse_id else continue, "granted")
         :refuse => decide(auditor, known.excuse_id else continue, "refused")
