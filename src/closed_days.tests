@@ -6,11 +6,11 @@ import server/db { Db }
 import server/scenarios { start }
 import server/test_db
 import ./main { with_server }
-import ./one_day { summary, view }
 import ./scenes {
-  City, add_holiday, admin, ask, challenge, dec_1, decide, local, new_city, new_order, record, rule,
-  send, test_keys, weekdays,
+  City, add_holiday, admin, ask, challenge, close, dec_1, decide, local, new_city, new_order,
+  record, rule, send, test_keys, weekdays,
 }
+import ./shown_days { summary, view }
 
 with scenarios
 with Keys, keys.KeyChecks = test_keys()
@@ -33,11 +33,12 @@ test "a closed day still shows the bus that was paid, once another would be pick
       record("A", "V1", local(dec_1, "06:59:20")),
       record("A", "V2", local(dec_1, "06:59:40"), meters: 3000),
     ])
-    closed = city.auditor.post("/months/2026-12/close", "")
+    closed = close(city.auditor, "2026-12")
     expect closed.int_at("payments.0.payable_centavos") == 5000
 
     restart_after(["update contract set on_time_early_seconds = 30"])
-    expect summary(order) == "served 5000" and view(order).int_at("trips.0.record_id") == 1
+    expect summary(order, dec_1) == "served 5000"
+      and view(order, dec_1).int_at("trips.0.record_id") == 1
   })
 }
 
@@ -88,7 +89,7 @@ test "any day stays as it was just before its closing, whatever it would now com
     if is_holiday { _ = add_holiday(admin(), order, dec_1) }
 
     before = some_days(order)
-    closed = city.auditor.post("/months/2026-12/close", "")
+    closed = close(city.auditor, "2026-12")
     expect closed.status() == 200 and some_days(order) == before
 
     restart_after([

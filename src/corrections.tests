@@ -3,8 +3,8 @@ import tasks
 import server/scenarios { Reply }
 import ./main { with_server }
 import ./scenes {
-  admin, ask, bounds, challenge, decide, feb_1, feb_2, local, new_city, new_company, new_operator,
-  new_order, record, send, test_keys,
+  admin, ask, bounds, challenge, close, decide, feb_1, feb_2, local, new_city, new_company,
+  new_operator, new_order, record, send, test_keys,
 }
 
 with scenarios
@@ -95,7 +95,7 @@ test "nothing is taken back from a closed month" {
     city = new_city()
     id = new_order(1, "475", "2027-02-01 2027-12-31")
     _ = send(city.operator, [record("474", "A", local(feb_1, "08:00"))])
-    _ = city.auditor.post("/months/2027-02/close", "")
+    _ = close(city.auditor, "2027-02")
     for refused in [
       city.operator.delete("/records/1"),
       admin().delete("/orders/{id}"),

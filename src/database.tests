@@ -8,8 +8,8 @@ import server/scenarios
 import server/test_db
 import ./main { with_server }
 import ./scenes {
-  City, ask, challenge, decide, feb_1, feb_2, local, new_city, new_company, new_order, record, rule,
-  send, test_keys,
+  City, ask, challenge, close, decide, feb_1, feb_2, local, new_city, new_company, new_order,
+  record, rule, send, test_keys,
 }
 
 with scenarios
@@ -74,8 +74,6 @@ fn set_holidays(days: Str) -> Text {
     """)
 }
 
-fn close(city: City) -> Text { "{city.auditor.post("/months/2027-02/close", "").status()}" }
-
 // Order 2 runs from January to March, and has record 1 and the upheld challenge 1 in February.
 // Order 1 is within February, and has neither.
 fn city_in_february() -> City {
@@ -96,7 +94,7 @@ test "the database refuses to rewrite what's final" {
     expect attempt("update contract set centavos_per_km = 1") == rule_broken
     expect attempt("update challenge set status = 'dismissed'") == rule_broken
     expect attempt("delete from challenge") == rule_broken
-    expect close(city) == "200"
+    expect close(city.auditor, "2027-02").status() == 200
     expect attempt("update challenge set status = 'dismissed'") == month_closed
     expect attempt("update closed_month set closed_by = 1") == rule_broken
     expect attempt("update payment set payable_centavos = 1") == rule_broken
@@ -151,7 +149,8 @@ test "a statement that rules can only list a record of that day, and only by uph
 
 test "nothing is added to a closed month's statement" {
   with_server(() => {
-    expect close(city_in_february()) == "200" and new_company("Pégaso") == 2
+    expect close(city_in_february().auditor, "2027-02").status() == 200
+      and new_company("Pégaso") == 2
     expect attempt(
       "insert into payment values ('2027-02', 2, 1, 0, 0, 0, 0, 9, 9, 5, 0, 0, 5, 0, 0, 0)"
     ) == rule_broken
@@ -195,7 +194,7 @@ test "no statement changes a closed month" {
   with_server(() => {
     city = city_in_february()
     expect add_excuse("2027-02-02") == "1" and decide(city.auditor, 1, "granted").status() == 200
-    expect close(city) == "200"
+    expect close(city.auditor, "2027-02").status() == 200
     expect add_record("2027-01-31") == "1" and add_challenge("2027-01-31") == "1"
     expect add_excuse("2027-01-31") == "1"
     for refusal in [
@@ -233,7 +232,7 @@ test "no statement changes a closed month" {
 
 test "the days on each side of a closed month can still be changed" {
   with_server(() => {
-    expect close(city_in_february()) == "200"
+    expect close(city_in_february().auditor, "2027-02").status() == 200
     for changed in [
       add_record("2027-03-01"),
       attempt("update record set day = '2027-01-31' where day = '2027-03-01'"),
@@ -255,7 +254,7 @@ test "the days on each side of a closed month can still be changed" {
 test "no statement changes a closed month's holidays, and the order's others can still change" {
   with_server(() => {
     city = city_in_february()
-    expect set_holidays("2027-02-09") == "1" and close(city) == "200"
+    expect set_holidays("2027-02-09") == "1" and close(city.auditor, "2027-02").status() == 200
     for days in ["", "2027-02-09 2027-02-01", "2027-02-09 2027-03-01 2027-02-28", "2027-03-01"] {
       expect set_holidays(days) == month_closed
     }
@@ -295,7 +294,7 @@ test "a write that takes no turn, and races a closing, is either counted or refu
     city = city_in_february()
     trips = city.auditor.get("/months/2027-02").int_at("payments.0.service.trips")
     results = simulate(only: [], () => tasks.map_index(3, i => match i {
-      0 => close(city)
+      0 => "{close(city.auditor, "2027-02").status()}"
       1 => add_record("2027-02-02")
       else => attempt("update service_order set last_day = '2027-02-03' where id = 1")
     }))
@@ -324,7 +323,7 @@ test "a closing waits for a slow write that took no turn" {
         })
       } else {
         _ = tasks.sleep(300ms)
-        expect close(city) == "200"
+        expect close(city.auditor, "2027-02").status() == 200
       })
     }
 

@@ -1,10 +1,9 @@
 // Runs drawn excuses and grants on the server, and on a plain model that keeps sets of trips.
-import json
 import keys
 import server/scenarios
 import ./main { with_server }
-import ./one_day
 import ./scenes { Week, ask, bounds, decide, new_city, new_order, test_keys, timetable, usual_week }
+import ./shown_days { shown_trips }
 
 with scenarios
 with Keys, keys.KeyChecks = test_keys()
@@ -94,13 +93,12 @@ test "each trip is asked for once at most, and is excused by just the grant that
 
     var waived = 0
     for day in 0..=3 {
-      for trip in json.parse(one_day.view(order, date(day)).body).at("trips").items() {
-        excuse_id = excused.get("{day} {trip.at("scheduled").text()}")
-        fine = if trip.at("is_rush").bool() { 2000 } else { 500 }
+      for trip in shown_trips(order, date(day)) {
+        excuse_id = excused.get("{day} {trip.scheduled}")
+        fine = if trip.is_rush { 2000 } else { 500 }
         lifted = if excuse_id is none { 0 } else { fine }
-        expect trip.at("excuse_id").opt_int() == excuse_id
-        expect trip.at("waived_centavos").int() == lifted
-          and trip.at("fine_centavos").int() == fine - lifted
+        expect trip.excuse_id == excuse_id
+        expect trip.waived_centavos == lifted and trip.fine_centavos == fine - lifted
         waived += lifted
       }
     }

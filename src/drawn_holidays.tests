@@ -1,14 +1,13 @@
 // Runs drawn holidays, among records, rulings, grants and closings, on the server and on a plain
 // model.
-import json
 import keys
 import server/scenarios
 import ./main { with_server }
-import ./one_day { view }
 import ./scenes {
-  City, Week, add_holiday, admin, ask, challenge, decide, local, new_city, new_order, record,
+  City, Week, add_holiday, admin, ask, challenge, close, decide, local, new_city, new_order, record,
   remove_holiday, rule, send, test_keys, timetable,
 }
+import ./shown_days { shown_trips, view }
 
 with scenarios
 with Keys, keys.KeyChecks = test_keys()
@@ -74,19 +73,6 @@ fn Model.trips(self, day: Day) -> List<(Text, Int, Int?)> {
   trips
 }
 
-fn shown_trips(order: Int, day: Day) -> List<(Text, Int, Int?)> {
-  json.parse(view(order, day.date).body)
-    .at("trips")
-    .items()
-    .map(
-      trip => (
-        trip.at("scheduled").text(),
-        trip.at("earned_centavos").int() - trip.at("fine_centavos").int(),
-        trip.at("excuse_id").opt_int(),
-      )
-    )
-}
-
 fn every_day(order: Int) -> List<Text> { Day.all.map(day => view(order, day.date).body) }
 
 fn statements() -> List<Text> {
@@ -142,7 +128,7 @@ fn Model.step(edit self, city: City, verb: Verb, day: Day, at: Int) {
       }
     }
     :close => {
-      expect city.auditor.post("/months/{day.month}/close", "").status() == 200
+      expect close(city.auditor, day.month).status() == 200
       @closed.add(day.month)
     }
   }
@@ -164,7 +150,9 @@ test "holidays change just their own days of their own order, as in a plain mode
 
       model.step(city, verb, day, at)
       for each_day in Day.all {
-        expect shown_trips(model.order, each_day) == model.trips(each_day)
+        shown = shown_trips(model.order, each_day.date)
+        expect shown.map(trip => (copy trip.scheduled, trip.balance(), trip.excuse_id))
+          == model.trips(each_day)
       }
     }
 

@@ -1,29 +1,16 @@
 // What a grant does to a company's pay.
-import json
 import keys
 import sql
 import server/scenarios
 import ./main { with_server, with_upgrade }
-import ./one_day { summary, view }
 import ./scenes {
-  admin, ask, bounds, challenge, dec_1, decide, local, new_city, new_order, record, rule, send,
-  test_keys, weekdays,
+  admin, ask, bounds, challenge, close, dec_1, decide, local, new_city, new_order, record, rule,
+  send, test_keys, weekdays,
 }
+import ./shown_days { summary, view, waivers }
 
 with scenarios
 with Keys, keys.KeyChecks = test_keys()
-
-// Returns what's waived for each trip, with its excuse if it has one, as in "0 2000#1".
-fn waivers(order: Int) -> Text {
-  json.parse(view(order).body)
-    .at("trips")
-    .items()
-    .map(trip => {
-      waived = trip.at("waived_centavos").int()
-      if trip.at("excuse_id").opt_int() is some(id) { "{waived}#{id}" } else { "{waived}" }
-    })
-    .join(" ")
-}
 
 test "a grant lifts the fines of the trips that it covers, and an open or refused excuse lifts none" {
   with_server(() => {
@@ -31,14 +18,14 @@ test "a grant lifts the fines of the trips that it covers, and an open or refuse
     other = new_order(1, "B", dec_1, weekdays("08:30"))
     _ = ask(city.operator, order, dec_1, "08:30 09:00")
     if each(true, false) {
-      expect summary(order) == "missing missing missing missing -5000"
+      expect summary(order, dec_1) == "missing missing missing missing -5000"
       _ = decide(city.auditor, 1, "granted")
-      expect summary(order) == "missing missing missing missing -2500"
-      expect waivers(order) == "0 2000#1 500#1 0" and waivers(other) == "0"
+      expect summary(order, dec_1) == "missing missing missing missing -2500"
+      expect waivers(order, dec_1) == "0 2000#1 500#1 0" and waivers(other, dec_1) == "0"
     } else {
       _ = decide(city.auditor, 1, "refused")
-      expect summary(order) == "missing missing missing missing -5000"
-        and waivers(order) == "0 0 0 0"
+      expect summary(order, dec_1) == "missing missing missing missing -5000"
+        and waivers(order, dec_1) == "0 0 0 0"
     }
   })
 }
@@ -51,15 +38,16 @@ test "a grant lifts deductions, and leaves matches, faults and earnings as they 
       record("A", "V2", local(dec_1, "08:10")),
       record("A", "V3", local(dec_1, "08:26")),
     ])
-    expect summary(order) == "served served served 10700"
+    expect summary(order, dec_1) == "served served served 10700"
     _ = decide(
       city.auditor,
       ask(city.operator, order, dec_1, "08:00 08:10").int_at("id"),
       "granted",
     )
-    expect summary(order) == "served served served 12500" and waivers(order) == "300#1 1500#1 0"
+    expect summary(order, dec_1) == "served served served 12500"
+      and waivers(order, dec_1) == "300#1 1500#1 0"
 
-    day = view(order)
+    day = view(order, dec_1)
     for fault in ["0.is_shortened", "0.is_off_schedule", "1.is_bunched"] {
       expect day.json_at("trips.{fault}") == "true"
     }
@@ -81,11 +69,11 @@ test "a trip with a false record is fined, whether the grant came first or last"
     _ = challenge(city.representative, order, dec_1, "08:30")
     _ = rule(city.auditor, 2, "upheld", [1])
     if not is_first { _ = decide(city.auditor, 1, "granted") }
-    expect summary(order) == "struck struck -2000" and waivers(order) == "2000#1 0"
+    expect summary(order, dec_1) == "struck struck -2000" and waivers(order, dec_1) == "2000#1 0"
 
     // Another ruling on that trip, with an empty list, doesn't let it off.
     _ = rule(city.auditor, challenge(city.auditor, order, dec_1, "08:30").int_at("id"), "upheld")
-    expect waivers(order) == "2000#1 0"
+    expect waivers(order, dec_1) == "2000#1 0"
   })
 }
 
@@ -96,10 +84,10 @@ test "a false record costs only the excuse of the trip whose challenge lists it"
     _ = send(city.operator, [record("A", "V1", local(dec_1, "08:00"))])
     _ = ask(city.operator, order, "2026-12-01 2026-12-02", "08:00 08:05")
     _ = decide(city.auditor, 1, "granted")
-    expect waivers(order) == "0#1 2000#1"
+    expect waivers(order, dec_1) == "0#1 2000#1"
     _ = challenge(city.representative, order, dec_1, "08:05")
     _ = rule(city.auditor, 1, "upheld", [1])
-    expect summary(order) == "missing struck -2000" and waivers(order) == "2000#1 0"
+    expect summary(order, dec_1) == "missing struck -2000" and waivers(order, dec_1) == "2000#1 0"
     expect city.auditor.get("/months/2026-12").int_at("payments.0.fines_centavos") == 2000
   })
 }
@@ -132,12 +120,12 @@ test "a month closes once its excuse is granted, and shows what was waived" {
     (city, order) = (new_city(), new_order(1, "A", dec_1, weekdays("08:00 12:00")))
     _ = send(city.operator, [record("A", "V1", local(dec_1, "12:00"))])
     _ = ask(city.operator, order, dec_1, "03:00 02:59")
-    expect city.auditor.post("/months/2026-12/close", "").text_at("code") == "open_excuses"
+    expect close(city.auditor, "2026-12").text_at("code") == "open_excuses"
 
     _ = decide(city.auditor, 1, "granted")
     for statement in [
       city.operator.get("/months/2026-12"),
-      city.auditor.post("/months/2026-12/close", ""),
+      close(city.auditor, "2026-12"),
       city.operator.get("/months/2026-12"),
     ] {
       expect ["earned", "fines", "waived", "payable"].map(

@@ -3,7 +3,7 @@ import tasks
 import server/scenarios { Reply }
 import ./main { with_server }
 import ./scenes {
-  admin, ask, bounds, dec_1, decide, feb_1, new_account, new_city, new_company, new_operator,
+  admin, ask, bounds, close, dec_1, decide, feb_1, new_account, new_city, new_company, new_operator,
   new_order, set_clock, test_keys, weekdays,
 }
 
@@ -106,7 +106,7 @@ test "it's the trips that can't be asked for twice or too soon, and not the boun
 test "a closed month is refused after a 400 or a 404, and before a trip that isn't due" {
   with_server(() => {
     city = new_city()
-    expect city.auditor.post("/months/2027-02/close", "").status() == 200
+    expect close(city.auditor, "2027-02").status() == 200
     set_clock("2027-02-01T06:00:00-03:00")
     expect ["09:00 08:00", "09:00 10:00", "08:00 09:00"]
         .map(times => answer(ask(city.operator, 1, feb_1, times)))
@@ -228,9 +228,7 @@ test "only an auditor rules, once, and the trips stay asked for whatever was rul
     expect decide(city.auditor, 9, "granted").status() == 404
     ruled = decide(city.auditor, 1, each("granted", "refused"))
     expect answer(ask(city.operator, 1, feb_1, "12:00 12:00")) == "already_asked"
-    if each(true, false) {
-      expect city.auditor.post("/months/2027-02/close", "").status() == 200
-    }
+    if each(true, false) { expect close(city.auditor, "2027-02").status() == 200 }
 
     for again in [
       city.operator.delete("/excuses/1"),

@@ -5,11 +5,11 @@ import sql
 import tasks
 import server/scenarios { Reply }
 import ./main { with_server, with_upgrade }
-import ./one_day { summary }
 import ./scenes {
   City, admin, challenge, dec_1, feb_1, feb_2, local, new_account, new_city, new_order, record,
   rule, send, test_keys, weekdays,
 }
+import ./shown_days { summary }
 
 with scenarios
 with Keys, keys.KeyChecks = test_keys()
@@ -27,7 +27,7 @@ test "a false record is struck, whether it was uploaded before or after the fili
     expect send(city.operator, false_record).status() == 200
 
     expect uphold(city, 1, [1]).status() == 200
-    expect summary(order) == "missing struck -4000"
+    expect summary(order, dec_1) == "missing struck -4000"
     withdrawal = city.operator.delete("/records/1")
     expect withdrawal.status() == 409 and withdrawal.text_at("code") == "challenged"
   })
@@ -40,7 +40,7 @@ test "a real late bus isn't struck for being nearest to the skipped trip" {
     expect challenge(city.representative, order, dec_1, "08:10").int_at("record_id") == 1
 
     expect uphold(city, 1, []).int_at("record_id") == 1
-    expect summary(order) == "served struck 2500"
+    expect summary(order, dec_1) == "served struck 2500"
     expect city.operator.delete("/records/1").text_at("code") == "challenged"
   })
 }
@@ -59,7 +59,7 @@ test "a ruling strikes just the records that it lists, and shows each once, in o
       expect city.operator.get("/challenges").json_at("items.0.false_record_ids") == "[1,2]"
     } else {
       expect uphold(city, 1, [1]).json_at("false_record_ids") == "[1]"
-      expect summary(order) == "served struck 2500"
+      expect summary(order, dec_1) == "served struck 2500"
 
       // Another challenge may list a record that's struck already.
       _ = challenge(new_account("rosa", "representative"), order, dec_1, "08:05")
@@ -67,7 +67,7 @@ test "a ruling strikes just the records that it lists, and shows each once, in o
       expect city.operator.get("/challenges/1").json_at("false_record_ids") == "[1]"
     }
 
-    expect summary(order) == "missing struck -4000"
+    expect summary(order, dec_1) == "missing struck -4000"
   })
 }
 
@@ -96,13 +96,15 @@ test "a ruling is refused without its list, or for a record out of reach, and ch
       expect refused.status() == 409 and refused.text_at("code") == "record_out_of_reach"
     }
 
-    expect city.auditor.get("/challenges/1").body == filed.body and summary(order) == "served 4500"
+    expect city.auditor.get("/challenges/1").body == filed.body
+      and summary(order, dec_1) == "served 4500"
     if each(true, false) {
-      expect uphold(city, 1, [1]).status() == 200 and summary(order) == "struck -2000"
+      expect uphold(city, 1, [1]).status() == 200 and summary(order, dec_1) == "struck -2000"
     } else {
       dismissed =
         city.auditor.post("/challenges/1/ruling", `{"status":"dismissed","ruling":"It came."}`)
-      expect dismissed.json_at("false_record_ids") == "[]" and summary(order) == "served 4500"
+      expect dismissed.json_at("false_record_ids") == "[]"
+        and summary(order, dec_1) == "served 4500"
     }
   })
 }
@@ -162,7 +164,7 @@ test "a day is paid as if just its false records had never been sent" (buses: [B
       sent += send_buses(city, route, buses, bus => not bus.is_sent_before_filing)
       false_ids = sent.filter(((_, bus)) => bus.is_false).map(((id, _)) => id)
       expect uphold(city, filed.int_at("id"), false_ids).status() == 200
-      expect summary(order) == summary(twin)
+      expect summary(order, dec_1) == summary(twin, dec_1)
 
       evidence = json.parse(filed.body).at("record_id").opt_int()
       for (id, bus) in sent {

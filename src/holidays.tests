@@ -2,17 +2,16 @@ import keys
 import tasks
 import server/scenarios { Reply, TestClient }
 import ./main { with_server }
-import ./one_day { summary, view }
 import ./scenes {
-  Week, admin, ask, challenge, decide, local, new_city, new_order, record, rule, send, set_clock,
-  test_keys, timetable, weekdays,
+  Week, admin, ask, challenge, close, decide, local, new_city, new_order, record, rule, send,
+  set_clock, test_keys, timetable, weekdays,
 }
+import ./shown_days { summary, view }
 
 with scenarios
 with Keys, keys.KeyChecks = test_keys()
 
 const tuesday: Str = "2026-12-08"
-const december: Str = "/months/2026-12"
 const working_week = weekdays("08:00 08:30 12:00")
 
 fn order_with_sunday(departures: Str = "08:00 10:00", first_day: Str = "2026-12-07") -> Int {
@@ -40,7 +39,7 @@ fn run_on_tuesday(operator: TestClient, clocks: Str) {
 }
 
 fn trips_and_fines() -> (Int, Int) {
-  statement = admin().get(december)
+  statement = admin().get("/months/2026-12")
   (statement.int_at("payments.0.service.trips"), statement.int_at("payments.0.fines_centavos"))
 }
 
@@ -69,7 +68,7 @@ test "a holiday's records are matched again, and its month closes that way" {
     expect summary(order, tuesday) == "served served 10000"
     expect view(order, tuesday).json_at("unmatched_record_ids") == "[3]"
 
-    closed = city.auditor.post("{december}/close", "")
+    closed = close(city.auditor, "2026-12")
     expect ["earned", "fines", "payable"].map(name => closed.int_at("payments.0.{name}_centavos"))
       == [10_000, 9000, 1000]
   })
@@ -138,9 +137,9 @@ test "a new excuse goes by the holiday's trips, and one that lost its trips is s
     _ = add(order)
     expect ask(city.operator, order, tuesday, "08:30 08:30").status() == 404
     expect ask(city.operator, order, tuesday, "10:00 10:00").text_at("code") == "already_asked"
-    expect city.auditor.post("{december}/close", "").text_at("code") == "open_excuses"
+    expect close(city.auditor, "2026-12").text_at("code") == "open_excuses"
     expect decide(city.auditor, 2, "granted").status() == 200
-    expect city.auditor.post("{december}/close", "").int_at("payments.0.waived_centavos") == 0
+    expect close(city.auditor, "2026-12").int_at("payments.0.waived_centavos") == 0
   })
 }
 
@@ -156,14 +155,14 @@ test "a trip with a false record is still fined, whether the holiday came before
     _ = decide(city.auditor, 1, "granted")
     if each(true, false) {
       expect add(order).status() == 200 and summary(order, tuesday) == "missing missing -1000"
-      expect city.auditor.post("{december}/close", "").text_at("code") == "open_challenges"
+      expect close(city.auditor, "2026-12").text_at("code") == "open_challenges"
     }
 
     for id in [1, 2] { expect rule(city.auditor, id, "upheld", [1]).status() == 200 }
     expect add(order).status() == 200 and summary(order, tuesday) == "missing struck missing -1500"
     expect challenge(city.representative, order, tuesday, "08:30").status() == 404
     expect trips_and_fines() == (9, 10_500)
-    expect city.auditor.post("{december}/close", "").status() == 200
+    expect close(city.auditor, "2026-12").status() == 200
     expect trips_and_fines() == (9, 10_500)
   })
 }
@@ -200,7 +199,7 @@ test "only a holiday in a closed month is refused, whether or not it's listed" {
   with_server(() => {
     (city, order) = (new_city(), order_with_sunday(first_day: "2026-11-30"))
     if each(false, true) { _ = add(order, "2026-11-30") }
-    expect city.auditor.post("/months/2026-11/close", "").status() == 200
+    expect close(city.auditor, "2026-11").status() == 200
     expect add(order).status() == 200 and remove(order).status() == 200
     for refused in [add(order, "2026-11-30"), remove(order, "2026-11-30")] {
       expect refused.status() == 409 and refused.text_at("code") == "month_closed"
@@ -246,7 +245,7 @@ test "a holiday that races a closing is either counted or refused" {
   with_server(() => {
     (city, order) = (new_city(), order_with_sunday())
     statuses = simulate(only: [], () => tasks.map_index(2, i => {
-      (if i == 0 { city.auditor.post("{december}/close", "") } else { add(order) }).status()
+      (if i == 0 { close(city.auditor, "2026-12") } else { add(order) }).status()
     }))
 
     expect statuses == [200, 200] or statuses == [200, 409]

@@ -8,9 +8,9 @@ import server/scenarios { TestClient }
 import server/test_db
 import server/two_worlds
 import ./scenes {
-  City, Week, add_holiday, admin, ask, bounds, challenge, decide, feb_1, feb_2, local, new_account,
-  new_city, new_company, new_contract, new_operator, new_order, record, remove_holiday, rule, send,
-  set_clock, test_keys, timetable, usual_week,
+  City, Week, add_holiday, admin, ask, bounds, challenge, close, decide, feb_1, feb_2, local,
+  new_account, new_city, new_company, new_contract, new_operator, new_order, record, remove_holiday,
+  rule, send, set_clock, test_keys, timetable, usual_week,
 }
 
 with scenarios
@@ -88,7 +88,7 @@ fn settle_a_month(
   _ = rule(auditor, filed.int_at("id"), "upheld", [filed.int_at("record_id")])
   excuse_id = ask(operator, order_id, day, "08:00 12:00").int_at("id")
   _ = decide(auditor, excuse_id, "granted", bounds(day, "12:00 12:00"))
-  _ = auditor.post("/months/{year}-12/close", "")
+  _ = close(auditor, "{year}-12")
 }
 
 const whole_week = Week {
@@ -153,7 +153,7 @@ test "no reply to a company depends on another's trips, challenges, excuses or m
       expect rival.delete("/records/2").status() == 204
       expect send(rival, [record("853", "A", local(feb_2, "08:00"), reference: "a")]).status()
         == 200
-      expect city.auditor.post("/months/2027-02/close", "").status() == 200
+      expect close(city.auditor, "2027-02").status() == 200
     }
 
     worlds.also_get([

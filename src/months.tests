@@ -1,11 +1,11 @@
 import keys
 import tasks
-import server/scenarios { Reply, kill, start, wait }
+import server/scenarios { kill, start, wait }
 import ./main { with_server, with_settings, with_upgrade }
 import ./scenes {
-  City, Week, admin, ask, challenge, contract_json, dec_1, decide, feb_1, feb_2, local, new_city,
-  new_company, new_contract, new_operator, new_order, order_json, record, rule, send, set_clock,
-  test_keys, timetable, weekdays,
+  City, Week, admin, ask, challenge, close, contract_json, dec_1, decide, feb_1, feb_2, local,
+  new_city, new_company, new_contract, new_operator, new_order, order_json, record, rule, send,
+  set_clock, test_keys, timetable, weekdays,
 }
 
 with scenarios
@@ -83,18 +83,14 @@ test "each order is paid by its own contract and length, to its own company" {
 
 // ## Closing
 
-fn close(city: City, month: Str = "2027-02") -> Reply {
-  city.auditor.post("/months/{month}/close", "")
-}
-
 test "closing saves the statement as it stood, with upheld challenges taken off" {
   with_server(() => {
     city = city_with_records()
     id = challenge(city.representative, 1, feb_1, "08:00").int_at("id")
-    expect close(city).text_at("code") == "open_challenges"
+    expect close(city.auditor, "2027-02").text_at("code") == "open_challenges"
     _ = rule(city.auditor, id, "upheld", [1])
 
-    (draft, closed) = (city.auditor.get(february), close(city))
+    (draft, closed) = (city.auditor.get(february), close(city.auditor, "2027-02"))
     expect draft.text_at("status") == "open" and closed.text_at("status") == "closed"
     expect closed.int_at("payments.0.payable_centavos") == 23_000 - 5000 - 2000
     for part in ["payments", "worst_served"] { expect closed.json_at(part) == draft.json_at(part) }
@@ -115,13 +111,15 @@ test "a month's open excuses are refused after its open challenges, and one is n
     }
 
     _ = challenge(city.representative, 1, feb_1, "08:00")
-    expect close(city).text_at("code") == "open_challenges"
+    expect close(city.auditor, "2027-02").text_at("code") == "open_challenges"
     _ = rule(city.auditor, 1, "dismissed")
-    expect close(city).text_at("code") == "open_excuses" and close(city).contains("Excuse 3 ")
+    expect close(city.auditor, "2027-02").text_at("code") == "open_excuses"
+      and close(city.auditor, "2027-02").contains("Excuse 3 ")
     _ = decide(city.auditor, 3, "refused")
-    expect close(city).status() == 409 and close(city).contains("Excuse 4 ")
+    expect close(city.auditor, "2027-02").status() == 409
+      and close(city.auditor, "2027-02").contains("Excuse 4 ")
     _ = city.operator.delete("/excuses/4")
-    expect close(city).status() == 200
+    expect close(city.auditor, "2027-02").status() == 200
   })
 }
 
@@ -142,11 +140,11 @@ test "only an auditor closes a month, and only one that's over and has orders" {
   with_server(() => {
     city = new_city()
     for other in [admin(), city.operator, city.representative] {
-      expect other.post("{february}/close", "").status() == 403
+      expect close(other, "2027-02").status() == 403
     }
 
-    expect close(city, "2027-03").text_at("code") == "month_not_over"
-    expect close(city, "2027-01").text_at("code") == "no_orders"
+    expect close(city.auditor, "2027-03").text_at("code") == "month_not_over"
+    expect close(city.auditor, "2027-01").text_at("code") == "no_orders"
   })
 }
 
@@ -159,7 +157,7 @@ test "a month can't be closed until three more service days have ended" {
       ("2027-01-04T02:59:59-03:00", "grace_period"),
     ] {
       set_clock(moment)
-      refused = close(city, "2026-12")
+      refused = close(city.auditor, "2026-12")
       expect refused.status() == 409 and refused.text_at("code") == code
       expect code == "month_not_over" or refused.contains("2027-01-04T06:00:00.000Z")
     }
@@ -169,7 +167,7 @@ test "a month can't be closed until three more service days have ended" {
     expect send(city.operator, [record("A", "V1", local(dec_1, "08:00"))]).status() == 200
     expect challenge(city.representative, order, dec_1, "08:00").status() == 201
     _ = rule(city.auditor, 1, "dismissed")
-    expect close(city, "2026-12").int_at("payments.0.payable_centavos") == 5000
+    expect close(city.auditor, "2026-12").int_at("payments.0.payable_centavos") == 5000
   })
 }
 
@@ -177,7 +175,7 @@ test "a month that was closed before there was a grace period stays closed durin
   with_upgrade("insert into closed_month (month, closed_by) values ('2026-12', 1)", () => {
     set_clock("2027-01-02T12:00:00-03:00")
     city = new_city()
-    expect close(city, "2026-12").text_at("code") == "month_closed"
+    expect close(city.auditor, "2026-12").text_at("code") == "month_closed"
     expect city.auditor.get("/months/2026-12").text_at("status") == "closed"
   })
 }
@@ -199,13 +197,13 @@ test "in any month and time zone, the last bus has three days to be uploaded and
     _ = new_order(1, "A", "{month.last_day()}", every_night)
     for moment in ["01T03:00:00", "02T12:00:00", "04T02:59:59"] {
       set_clock("{next}-{moment}{zone}")
-      expect close(city, "{month}").status() == 409
+      expect close(city.auditor, "{month}").status() == 409
     }
 
     departed_at = time.parse("{next}-01T02:59:00{zone}") else panic("that's a time")
     _ = send(city.operator, [record("A", "V1", departed_at)])
     set_clock("{next}-04T03:00:00{zone}")
-    expect close(city, "{month}").int_at("payments.0.payable_centavos") == 5000
+    expect close(city.auditor, "{month}").int_at("payments.0.payable_centavos") == 5000
   })
 }
 
@@ -213,9 +211,9 @@ test "a closed month takes nothing more, and the months around it still do" {
   with_server(() => {
     city = city_with_records()
     _ = new_order(1, "475", "2027-01-01 2027-03-31")
-    expect close(city).status() == 200
+    expect close(city.auditor, "2027-02").status() == 200
     for refused in [
-      close(city),
+      close(city.auditor, "2027-02"),
       send(city.operator, [record("474", "LATE", local(feb_1, "07:30"))]),
       send(city.operator, [record("475", "NIGHT", local("2027-03-01", "00:30"))]),
       challenge(city.representative, 1, feb_1, "08:00"),
@@ -238,7 +236,7 @@ test "a write that races a closing is either counted or refused" {
   with_server(() => {
     city = city_with_records()
     replies = simulate(only: [], () => tasks.map_index(4, i => match i {
-      0 | 1 => close(city)
+      0 | 1 => close(city.auditor, "2027-02")
       2 => send(city.operator, [record("474", "LATE", local(feb_1, "07:30"))])
       else => admin().post("/orders", order_json(1, "475"))
     }))
@@ -262,7 +260,7 @@ test "a repeat that races a closing is skipped, whichever comes first" {
     city = city_with_records()
     statuses = simulate(only: [], () => tasks.map_index(2, i => {
       (if i == 0 {
-        close(city)
+        close(city.auditor, "2027-02")
       } else {
         send(city.operator, [record("474", "A", local(feb_1, "08:00"))])
       }).status()
@@ -279,7 +277,7 @@ test "a challenge or an excuse that races a closing either stops it or is refuse
     city = new_city()
     statuses = simulate(only: [], () => tasks.map_index(2, i => {
       (if i == 0 {
-        close(city)
+        close(city.auditor, "2027-02")
       } else if is_excuse {
         ask(city.operator, 1, feb_1, "08:00 08:00")
       } else {
@@ -296,8 +294,8 @@ test "a closing that's cut short by any fault is all or nothing" {
   with_server(() => {
     city = city_with_records()
     draft = city.auditor.get(february)
-    _ = simulate(() => close(city))
-    _ = close(city)
+    _ = simulate(() => close(city.auditor, "2027-02"))
+    _ = close(city.auditor, "2027-02")
 
     saved = city.auditor.get(february)
     expect saved.text_at("status") == "closed"

@@ -2,11 +2,11 @@ import keys
 import tasks
 import server/scenarios
 import ./main { with_server, with_settings, with_upgrade }
-import ./one_day
 import ./scenes {
-  admin, dec_1, feb_1, feb_2, local, new_city, new_company, new_operator, new_order, record, send,
-  test_keys, weekdays,
+  admin, close, dec_1, feb_1, feb_2, local, new_city, new_company, new_operator, new_order, record,
+  send, test_keys, weekdays,
 }
+import ./shown_days { summary }
 import ./terms { Meters }
 
 with scenarios
@@ -110,7 +110,7 @@ test "a record that's sent again is skipped, even once its month is closed" {
     january = record("475", "A", local("2027-01-29", "08:00"))
     february = record("475", "B", local(feb_1, "08:00"))
     expect send(city.operator, [january]).status() == 200
-    expect city.auditor.post("/months/2027-01/close", "").status() == 200
+    expect close(city.auditor, "2027-01").status() == 200
 
     expect send(city.operator, [january]).body == `{"added":0,"repeated":1}`
     expect send(city.operator, [january, february]).body == `{"added":1,"repeated":1}`
@@ -137,7 +137,7 @@ test "an upload is refused only for a new record in a closed month, which it nam
     _ = new_order(1, "475", "2027-01-29 2027-02-01")
     trips = [0, 1, 2, 3].map(pick => record("475", "T{pick}", trips_of_two_months[pick]))
     expect send(city.operator, earlier.map(pick => copy trips[pick])).status() == 200
-    expect city.auditor.post("/months/2027-01/close", "").status() == 200
+    expect close(city.auditor, "2027-01").status() == 200
 
     reply = send(city.operator, later.map(pick => copy trips[pick]))
     var kept = Set.of(earlier)
@@ -206,6 +206,6 @@ test "a record from before the speed limit is still paid, and skipped when it's 
       record("A", "V2", local(dec_1, "12:00")),
     ]
     expect send(new_operator("olga", 1), batch).body == `{"added":1,"repeated":1}`
-    expect one_day.summary(1) == "served 5000"
+    expect summary(1, dec_1) == "served 5000"
   })
 }

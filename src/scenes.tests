@@ -228,3 +228,7 @@ pub fn decide(client: TestClient, id: Int, status: Str, granted: Str? = none) ->
     "\{\"status\":\"{status}\",\"ruling\":\"Checked the news.\"{more}}",
   )
 }
+
+// ## Months
+
+pub fn close(client: TestClient, month: Str) -> Reply { client.post("/months/{month}/close", "") }

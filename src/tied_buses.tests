@@ -4,12 +4,12 @@ import random
 import server/scenarios
 import ./alignment
 import ./main { with_server }
-import ./one_day { summary, vehicles }
 import ./route_day { Run }
 import ./sample_days
 import ./scenes {
   dec_1, local, new_city, new_order, record, send, send_in_each_way, test_keys, weekdays,
 }
+import ./shown_days { summary, vehicles, view }
 import ./terms { Meters }
 
 with scenarios
@@ -29,37 +29,37 @@ fn bus(vehicle: Str, clock: Str, meters: Int = 10_000) -> Text {
 test "of two buses that left together, the one with more meters counts as earlier" {
   with_server(() => {
     order = order_with(bus("A", "08:05:00", 3000), bus("B", "08:05:00"))
-    expect vehicles(order) == "B A" and summary(order) == "served served 6050"
-    expect one_day.view(order).json_at("trips.1.is_bunched") == "true"
+    expect vehicles(order, dec_1) == "B A" and summary(order, dec_1) == "served served 6050"
+    expect view(order, dec_1).json_at("trips.1.is_bunched") == "true"
   })
 }
 
 test "tied buses keep that order, even where the other would pay more" {
   with_server(() => {
     order = order_with(bus("A", "08:10:00", 4000), bus("B", "08:10:00"))
-    expect vehicles(order) == "- B" and summary(order) == "missing served 3000"
+    expect vehicles(order, dec_1) == "- B" and summary(order, dec_1) == "missing served 3000"
   })
 }
 
 test "buses that tie in meters too go by their vehicles, character by character" {
   with_server(() => {
     order = order_with(bus("9", "08:05:00"), bus("10", "08:05:00"))
-    expect vehicles(order) == "10 9" and summary(order) == "served served 8500"
+    expect vehicles(order, dec_1) == "10 9" and summary(order, dec_1) == "served served 8500"
   })
 }
 
 test "a fraction of a second orders two buses, and adds nothing to a delay" {
   with_server(() => {
     order = order_with(bus("A", "08:05:00.900"), bus("B", "08:05:00.100"))
-    expect vehicles(order) == "B A" and summary(order) == "served served 8500"
-    expect [0, 1].map(i => one_day.view(order).int_at("trips.{i}.delay_seconds")) == [300, -300]
+    expect vehicles(order, dec_1) == "B A" and summary(order, dec_1) == "served served 8500"
+    expect [0, 1].map(i => view(order, dec_1).int_at("trips.{i}.delay_seconds")) == [300, -300]
   })
 }
 
 test "a bus that left a fraction of a second earlier never serves a later trip" {
   with_server(() => {
     order = order_with(bus("A", "08:05:00.900"), bus("B", "08:05:00.100", 3000))
-    expect vehicles(order) == "A -" and summary(order) == "served missing 3000"
+    expect vehicles(order, dec_1) == "A -" and summary(order, dec_1) == "served missing 3000"
   })
 }
 

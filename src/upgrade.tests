@@ -10,10 +10,10 @@ import server/scenarios { start }
 import server/test_db
 import ./database
 import ./main
-import ./one_day { summary, vehicles, view }
 import ./route_day { Trip }
 import ./sample_days { at, day_of }
-import ./scenes { admin, new_account, new_company, new_operator, test_keys }
+import ./scenes { admin, close, dec_1, new_account, new_company, new_operator, test_keys }
+import ./shown_days { summary, vehicles, view }
 
 with scenarios
 with Keys, keys.KeyChecks = test_keys()
@@ -89,14 +89,14 @@ test "a month that an older build left open follows today's rules, and closes by
   with_old_rows(() => {
     for _ in 0..2 {
       start_serving()
-      expect [4, 5, 6].map(order => "{vehicles(order)}: {summary(order)}").join(", ")
+      expect [4, 5, 6].map(order => "{vehicles(order, dec_1)}: {summary(order, dec_1)}").join(", ")
         == "FULL SHORT: served served 6050, B A: served served 8500, SPARE: served 5000"
     }
 
-    before = [4, 5, 6].map(order => view(order).body)
-    closed = new_account("ana", "auditor").post("/months/2026-12/close", "")
+    before = [4, 5, 6].map(order => view(order, dec_1).body)
+    closed = close(new_account("ana", "auditor"), "2026-12")
     expect closed.int_at("payments.0.payable_centavos") == 19_550
-    expect [4, 5, 6].map(order => view(order).body) == before
+    expect [4, 5, 6].map(order => view(order, dec_1).body) == before
   })
 }
 

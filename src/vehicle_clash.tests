@@ -4,11 +4,11 @@ import keys
 import tasks
 import server/scenarios { Reply, TestClient }
 import ./main { with_server }
-import ./one_day
 import ./scenes {
-  ask, challenge, dec_1, dec_2, decide, local, new_account, new_company, new_contract, new_operator,
-  new_order, record, rule, send, set_clock, test_keys, weekdays,
+  ask, challenge, close, dec_1, dec_2, decide, local, new_account, new_company, new_contract,
+  new_operator, new_order, record, rule, send, set_clock, test_keys, weekdays,
 }
+import ./shown_days { view }
 
 with scenarios
 with Keys, keys.KeyChecks = test_keys()
@@ -19,8 +19,6 @@ fn operator_of(route: Str, departures: Str) -> TestClient {
   _ = new_order(new_contract(route, company_id), route, dec_1, weekdays(departures))
   new_operator(route, company_id)
 }
-
-fn close(auditor: TestClient) -> Reply { auditor.post("/months/2026-12/close", "") }
 
 fn is_clash(reply: Reply, first: Int, second: Int) -> Bool {
   reply.status() == 409
@@ -41,13 +39,13 @@ test "a month stays open while two companies would be paid for one vehicle at on
     ana = new_account("ana", "auditor")
     expect send(first, [record("A", "RIO2A18", local(dec_1, "12:00"))]).int_at("added") == 1
     expect send(second, [record("B", "RIO2A18", local(dec_1, "12:00"))]).int_at("added") == 1
-    expect is_clash(close(ana), 1, 2)
+    expect is_clash(close(ana, "2026-12"), 1, 2)
     draft = ana.get("/months/2026-12")
     expect draft.text_at("status") == "open"
     expect [0, 1].map(i => draft.int_at("payments.{i}.payable_centavos")) == [5000, 5000]
 
     expect second.delete("/records/2").status() == 204
-    expect pays_only_the_first(close(ana))
+    expect pays_only_the_first(close(ana, "2026-12"))
   })
 }
 
@@ -56,7 +54,7 @@ test "a record that satisfies no trip clashes with none" {
     _ = send(operator_of("A", "12:00"), [record("A", "RIO2A18", local(dec_1, "12:00"))])
     expect send(operator_of("B", "12:00"), [record("B", "RIO2A18", local(dec_1, "12:20"))]).status()
       == 200
-    expect pays_only_the_first(close(new_account("ana", "auditor")))
+    expect pays_only_the_first(close(new_account("ana", "auditor"), "2026-12"))
   })
 }
 
@@ -69,11 +67,11 @@ test "a clash is the last reason to refuse a closing, and striking either record
     (ana, id) = (new_account("ana", "auditor"), each(1, 2))
     _ = challenge(new_account("rui", "representative"), id, dec_1, "12:00")
     set_clock("2027-01-04T02:59:59-03:00")
-    expect close(ana).text_at("code") == "grace_period"
+    expect close(ana, "2026-12").text_at("code") == "grace_period"
     set_clock("2027-01-04T03:00:00-03:00")
-    expect close(ana).text_at("code") == "open_challenges"
+    expect close(ana, "2026-12").text_at("code") == "open_challenges"
     _ = rule(ana, 1, "upheld", [id])
-    expect close(ana).status() == 200
+    expect close(ana, "2026-12").status() == 200
   })
 }
 
@@ -84,16 +82,16 @@ test "an auditor clears a clash alone, and a grant doesn't spare the false recor
     _ = send(first, [record("A", "RIO2A18", local(dec_1, "12:00"))])
     _ = send(second, [record("B", "RIO2A18", local(dec_1, "12:00"))])
     _ = ask(second, 2, dec_1, "12:00 12:00")
-    expect close(ana).text_at("code") == "open_excuses"
+    expect close(ana, "2026-12").text_at("code") == "open_excuses"
       and decide(ana, 1, "granted").status() == 200
-    refused = close(ana)
+    refused = close(ana, "2026-12")
     expect is_clash(refused, 1, 2)
     for id in [1, 2] {
       expect refused.contains("record {id} on order {id}'s 12:00 of 2026-12-01")
     }
 
     _ = rule(ana, challenge(ana, 2, dec_1, "12:00").int_at("id"), "upheld", [2])
-    closed = close(ana)
+    closed = close(ana, "2026-12")
     expect pays_only_the_first(closed) and closed.int_at("payments.1.waived_centavos") == 0
   })
 }
@@ -105,7 +103,7 @@ test "a clash names the service day and scheduled time of each trip, and not whe
     _ = send(second, [record("C", "RIO2A18", local(dec_2, "08:04"))])
     _ = send(first, [record("A", "V1", local(dec_1, "12:00"))])
     _ = send(first, [record("A", "RIO2A18", local(dec_2, "02:53"), takes: 6h)])
-    expect close(new_account("ana", "auditor")).text_at("error")
+    expect close(new_account("ana", "auditor"), "2026-12").text_at("error")
       == "Records 3 and 1 have one vehicle on two trips at once: "
         + "record 3 on order 1's 02:50 of 2026-12-01, and record 1 on order 3's 08:00 of 2026-12-02."
   })
@@ -119,7 +117,7 @@ test "trips of two service days can clash, but not if one leaves as the other ar
     (night, morning) = (local(dec_2, "02:50"), local(dec_2, "07:30"))
     _ = send(second, [record("C", "RIO2A18", morning)])
     _ = send(first, [record("A", "RIO2A18", night, takes: morning - night + overlap)])
-    reply = close(new_account("ana", "auditor"))
+    reply = close(new_account("ana", "auditor"), "2026-12")
     expect if overlap == 0s { reply.status() == 200 } else { is_clash(reply, 2, 1) }
   })
 }
@@ -131,7 +129,7 @@ test "a clashing upload that races a closing either stops it or is refused" {
     (second, ana) = (operator_of("B", "12:00"), new_account("ana", "auditor"))
     replies = simulate(only: [], () => tasks.map_index(2, i => {
       if i == 0 {
-        close(ana)
+        close(ana, "2026-12")
       } else {
         send(second, [record("B", "RIO2A18", local(dec_1, "12:00"))])
       }
@@ -159,7 +157,7 @@ fn Bus.is_out_during(self, step: Int) -> Bool { @leaves <= step <= @leaves + @mo
 // Returns each pair of paid records, by their ids, whose vehicle is out for both during some step.
 fn clashes(buses: Map<Int, Bus>) -> List<(Int, Int)> {
   unpaid = [1, 2].flat_map(
-    order => json.decode<List<Int>>(one_day.view(order).json_at("unmatched_record_ids"))
+    order => json.decode<List<Int>>(view(order, dec_1).json_at("unmatched_record_ids"))
   )
   var pairs = List<(Int, Int)>()
   for id, bus in buses {
@@ -199,12 +197,12 @@ test "a month closes exactly when no vehicle is paid for twice at once" (drawn: 
     loop {
       pairs = clashes(buses)
       (id, _) = pairs.first() else break
-      refused = close(ana)
+      refused = close(ana, "2026-12")
       expect pairs.any(((first, second)) => is_clash(refused, first, second))
       bus = buses.swap_remove(id) else panic("it was sent")
       expect operators[bus.company].delete("/records/{id}").status() == 204
     }
 
-    expect close(ana).status() == 200
+    expect close(ana, "2026-12").status() == 200
   })
 }

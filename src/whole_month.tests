@@ -3,8 +3,8 @@ import keys
 import server/scenarios { Reply }
 import ./main { with_server }
 import ./scenes {
-  Week, ask, challenge, decide, feb_1, local, new_account, new_company, new_contract, new_operator,
-  new_order, record, rule, send, test_keys, timetable, usual_week,
+  Week, ask, challenge, close, decide, feb_1, local, new_account, new_company, new_contract,
+  new_operator, new_order, record, rule, send, test_keys, timetable, usual_week,
 }
 
 with scenarios
@@ -112,7 +112,7 @@ test "the server agrees with a plain model of two companies' trips" (steps: Step
       // An early closing would leave the other steps nothing to change.
       if verb == :close and number < 21 { continue }
 
-      (operator, month) = (copy operators[company], "/months/2027-0{trip.month + 1}")
+      (operator, month) = (copy operators[company], "2027-0{trip.month + 1}")
       expected = if is_closed[trip.month] and not model[trip.month][company].is_repeat(verb) {
         409
       } else if verb == :close
@@ -146,7 +146,7 @@ test "the server agrees with a plain model of two companies' trips" (steps: Step
         :retract => operator.delete("/excuses/{known.excuse_id else continue}")
         :grant => decide(auditor, known.excuse_id else continue, "granted")
         :refuse => decide(auditor, known.excuse_id else continue, "refused")
-        :close => auditor.post("{month}/close", "")
+        :close => close(auditor, month)
       }
 
       expect reply.status() == expected
@@ -172,7 +172,7 @@ test "the server agrees with a plain model of two companies' trips" (steps: Step
         }
       }
 
-      statement = auditor.get(month)
+      statement = auditor.get("/months/{month}")
       for each_company, owed in model[trip.month] {
         expect balance_in(statement, each_company) == owed.balance(trip) - other_fines[trip.month]
         expect statement.int_at("payments.{each_company}.waived_centavos") == owed.waived(trip)
