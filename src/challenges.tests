@@ -3,9 +3,10 @@ import tasks
 import server/scenarios
 import ./main { with_server }
 import ./scenes {
-  admin, challenge, feb_1, feb_2, local, new_account, new_city, new_company, new_operator,
+  admin, challenge, dec_1, feb_1, feb_2, local, new_account, new_city, new_company, new_operator,
   new_order, record, rule, send, set_clock, test_keys, weekdays,
 }
+import ./shown_days { summary }
 
 with scenarios
 with Keys, keys.KeyChecks = test_keys()
@@ -101,6 +102,21 @@ test "a challenge is to a trip that was due, and each representative has one" {
     expect challenge(rui, 1, feb_1, "08:00").status() == 201
     expect challenge(rui, 1, feb_1, "08:00").text_at("code") == "already_challenged"
     expect challenge(new_account("rosa", "representative"), 1, feb_1, "08:00").status() == 201
+  })
+}
+
+test "a dismissal leaves the trip paid, but gives no second try and frees no record" {
+  with_server(() => {
+    (city, order) = (new_city(), new_order(1, "A", dec_1, weekdays("08:00")))
+    _ = send(city.operator, [record("A", "V1", local(dec_1, "08:00"))])
+    _ = challenge(city.representative, order, dec_1, "08:00")
+    expect rule(city.auditor, 1, "dismissed").status() == 200
+
+    second_try = challenge(city.representative, order, dec_1, "08:00")
+    expect second_try.status() == 409 and second_try.text_at("code") == "already_challenged"
+    withdrawal = city.operator.delete("/records/1")
+    expect withdrawal.status() == 409 and withdrawal.text_at("code") == "challenged"
+    expect summary(order, dec_1) == "served 5000"
   })
 }
 

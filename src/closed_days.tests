@@ -42,6 +42,16 @@ test "a closed day still shows the bus that was paid, once another would be pick
   })
 }
 
+test "a closed month has just the days that were ordered" {
+  with_server(() => {
+    (city, order) = (new_city(), new_order(1, "A", "2026-11-03", weekdays("08:00")))
+    _ = send(city.operator, [record("A", "V1", local("2026-11-03", "08:00"))])
+    expect close(city.auditor, "2026-11").int_at("payments.0.payable_centavos") == 5000
+    expect view(order, "2026-11-04").status() == 404
+    expect summary(order, "2026-11-03") == "served 5000"
+  })
+}
+
 // ## Drawn days
 
 const clocks = ["08:50", "08:55", "09:00", "09:05"]

@@ -3,9 +3,10 @@ import server/scenarios { wait }
 import ./main { with_server }
 import ./sample_days
 import ./scenes {
-  dec_2, feb_1, feb_2, local, new_city, new_company, new_operator, new_order, record, send,
-  set_clock, test_keys,
+  dec_1, dec_2, feb_1, feb_2, local, new_city, new_company, new_operator, new_order, record, send,
+  set_clock, test_keys, weekdays,
 }
+import ./shown_days { shown_trips, summary, view }
 
 with scenarios
 with Keys, keys.KeyChecks = test_keys()
@@ -32,6 +33,24 @@ test "a day shows each trip's bus and amounts, and the buses that were left over
         + `"deduction_centavos":300,"fine_centavos":0,"waived_centavos":0}`
     expect day.int_at("trips.3.record_id") == 1
     expect day.json_at("unmatched_record_ids") == "[3]"
+  })
+}
+
+test "a bus that leaves just before 03:00 satisfies no trip of the next service day" {
+  with_server(() => {
+    (city, order) = (new_city(), new_order(1, "A", "{dec_1} {dec_2}", weekdays("03:00")))
+    _ = send(city.operator, [record("A", "V1", local(dec_2, "02:59:50"))])
+    expect view(order, dec_1).json_at("unmatched_record_ids") == "[1]"
+    expect summary(order, dec_2) == "missing -500"
+  })
+}
+
+test "a fraction of a centavo is dropped from a trip's earnings, and from its deduction" {
+  with_server(() => {
+    (city, order) = (new_city(), new_order(1, "A", dec_1, weekdays("12:00")))
+    _ = send(city.operator, [record("A", "V1", local(dec_1, "12:06"), meters: 4339)])
+    trip = shown_trips(order, dec_1)[0]
+    expect trip.earned_centavos == 2169 and trip.deduction_centavos == 216
   })
 }
 

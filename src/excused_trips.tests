@@ -7,7 +7,7 @@ import ./scenes {
   admin, ask, bounds, challenge, close, dec_1, decide, local, new_city, new_order, record, rule,
   send, test_keys, weekdays,
 }
-import ./shown_days { summary, view, waivers }
+import ./shown_days { shown_trips, summary, view, waivers }
 
 with scenarios
 with Keys, keys.KeyChecks = test_keys()
@@ -74,6 +74,21 @@ test "a trip with a false record is fined, whether the grant came first or last"
     // Another ruling on that trip, with an empty list, doesn't let it off.
     _ = rule(city.auditor, challenge(city.auditor, order, dec_1, "08:30").int_at("id"), "upheld")
     expect waivers(order, dec_1) == "2000#1 0"
+  })
+}
+
+test "a false record costs its trip's excuse, even if it was too short to satisfy the trip" {
+  with_server(() => {
+    (city, order) = (new_city(), new_order(1, "A", dec_1, weekdays("08:00")))
+    _ = send(city.operator, [record("A", "V1", local(dec_1, "08:00"), meters: 100)])
+    _ = ask(city.operator, order, dec_1, "08:00 08:00")
+    _ = decide(city.auditor, 1, "granted")
+    expect summary(order, dec_1) == "missing 0"
+
+    _ = challenge(city.representative, order, dec_1, "08:00")
+    _ = rule(city.auditor, 1, "upheld", [1])
+    expect summary(order, dec_1) == "struck -2000"
+    expect shown_trips(order, dec_1)[0].excuse_id is none
   })
 }
 

@@ -45,6 +45,20 @@ test "a real late bus isn't struck for being nearest to the skipped trip" {
   })
 }
 
+test "a struck record still keeps its bus busy" {
+  with_server(() => {
+    city = new_city()
+    orders = ["E", "F"].map(route => new_order(1, route, dec_1, weekdays("08:00")))
+    _ = send(city.operator, [record("E", "BUS1", local(dec_1, "08:00"))])
+    _ = challenge(city.representative, orders[0], dec_1, "08:00")
+    expect uphold(city, 1, [1]).status() == 200
+
+    refused = send(city.operator, [record("F", "BUS1", local(dec_1, "08:00"), reference: "true")])
+    expect refused.status() == 409 and refused.text_at("code") == "vehicle_busy"
+    expect orders.map(order => summary(order, dec_1)).join(", ") == "struck -2000, missing -2000"
+  })
+}
+
 test "a ruling strikes just the records that it lists, and shows each once, in order" {
   with_server(() => {
     (city, order) = (new_city(), new_order(1, "A", dec_1, weekdays("08:00 08:05")))
