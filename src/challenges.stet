@@ -8,7 +8,7 @@ import server/http { Created }
 import server/owned
 import server/verbs { Verbs }
 import ./access { Auditor, Challenger, Viewer }
-import ./days
+import ./day_rows
 import ./orders { Order }
 import ./pricing
 import ./service_day { ClockTime }
@@ -86,7 +86,7 @@ fn file_challenge(filer: Challenger, edit tx: Tx, new: NewChallenge) -> Created<
 
   // The order may have changed during the wait for the turn.
   order = orders.find(edit tx, filer.viewer, new.order_id)
-  loaded = days.load_one(edit tx, filer.viewer, order, new.day)
+  loaded = day_rows.load_one(edit tx, filer.viewer, order, new.day)
   index = loaded.route_day.trips.find_where(trip => trip.at == new.scheduled.second)
     else fail error.not_found("No trip was scheduled at that time.")
   if not loaded.is_due(loaded.route_day.trips[index]) {
@@ -142,7 +142,7 @@ fn settle(auditor: Auditor, edit tx: Tx, id: Int, given: Ruling) -> Challenge {
 
 fn refuse_out_of_reach(edit tx: Tx, viewer: Viewer, challenge: Challenge, record_ids: [Int]) {
   order = orders.find(edit tx, viewer, challenge.order_id)
-  loaded = days.load_one(edit tx, viewer, order, challenge.day)
+  loaded = day_rows.load_one(edit tx, viewer, order, challenge.day)
   in_reach = loaded.records_in_reach(challenge.scheduled.second)
   if record_ids.first_where(id => not in_reach.has(id)) is some(id) {
     fail error.conflict(

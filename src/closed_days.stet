@@ -5,7 +5,8 @@ import sql { Row }
 import time { Date, YearMonth }
 import server/db { Tx }
 import ./access { Closing, Viewer }
-import ./days { DayView, LoadedDay }
+import ./day_view { DayView }
+import ./order_day { OrderDay }
 import ./orders { Order }
 import ./pricing { Outcome }
 
@@ -19,13 +20,13 @@ data ClosedDay is Row {
 }
 
 // `outcomes` are those of the day's trips.
-pub fn save(edit tx: Tx, closing: Closing, order: Order, day: LoadedDay, outcomes: [Outcome]) {
+pub fn save(edit tx: Tx, closing: Closing, order: Order, day: OrderDay, outcomes: [Outcome]) {
   tx.insert(access.closed_days_to_add(closing), ClosedDay {
     month: closing.month,
     order_id: order.id,
     day: day.date,
     company_id: order.company_id,
-    shown: AsText(day.view(order.route, outcomes, _ => true)),
+    shown: AsText(day_view.of(day, order.route, outcomes, _ => true)),
     paid_record_ids: outcomes.filter_map(outcome => outcome.run).map(run => day.record_ids[run]),
   })
 }

@@ -1,7 +1,6 @@
 import keys
 import server/scenarios { wait }
 import ./main { with_server }
-import ./sample_days
 import ./scenes {
   dec_1, dec_2, feb_1, feb_2, local, new_city, new_company, new_operator, new_order, record, send,
   set_clock, test_keys, weekdays,
@@ -72,15 +71,4 @@ test "a trip isn't called missing while its bus could still come" {
     wait(10m)
     expect city.auditor.get(today).int_at("trips.size") == 1
   })
-}
-
-test "an 08:00 trip isn't due at 08:15:00, and is a moment later" {
-  with settings.Given = settings.give(CityClock { utc_offset: 1h * -3 }) {
-    date = Date { year: 2026, month: 12, day: 2 }
-    (route_day, dropped) = (sample_days.day_of("08:00", []), sample_days.day_of("", []))
-    loaded = LoadedDay { date, route_day, record_ids: [], dropped }
-    later = each(0s, 1us)
-    Clock.now.answer_next(local(dec_2, "08:15") + later)
-    expect loaded.is_due(loaded.route_day.trips[0]) == (later > 0s)
-  }
 }

@@ -13,7 +13,7 @@ import server/verbs { Verbs }
 import ./access { Auditor, Operator, Turn, Viewer }
 import ./bounds { Bounds }
 import ./challenges { Reason }
-import ./days
+import ./day_rows
 import ./orders { Order }
 import ./route_day { Trip }
 
@@ -91,7 +91,7 @@ fn file_excuse(filer: Operator, edit tx: Tx, new: NewExcuse) -> Created<Excuse> 
   (day, at) = asked.trips_in(order.timetables.value).max()
     else fail error.not_found("No trip was scheduled at those times.")
   access.refuse_closed(edit tx, [month])
-  if not days.load_one(edit tx, filer.viewer, order, day).is_due(Trip { at }) {
+  if not day_rows.load_one(edit tx, filer.viewer, order, day).is_due(Trip { at }) {
     fail error.conflict("A bus could still come for the last of those trips.", code: "not_due")
   }
 

@@ -9,8 +9,9 @@ import server/http
 import server/verbs { Verbs }
 import ./access { Auditor, Viewer }
 import ./closed_days
-import ./days { LoadedDay }
+import ./day_rows
 import ./ledger { Ledger, Payment, RouteHour }
+import ./order_day { OrderDay }
 import ./orders { Order }
 import ./pricing { Outcome }
 import ./service_day { CityClock }
@@ -171,7 +172,7 @@ data RecordDay is Row { id: Int, order_id: Int, day: Date }
 fn describe_paid_trip(edit tx: Tx, viewer: Viewer, record_id: Int) -> error.Sentence {
   RecordDay { order_id, day, .. } = tx.find<RecordDay>(access.records(viewer), record_id)
     else panic("a closing keeps its month's records")
-  loaded = days.load_one(edit tx, viewer, orders.find(edit tx, viewer, order_id), day)
+  loaded = day_rows.load_one(edit tx, viewer, orders.find(edit tx, viewer, order_id), day)
   index = pricing.assess(loaded.route_day)
       .find_where(outcome => outcome.run is some(run) and loaded.record_ids[run] == record_id)
     else panic("the record was paid")
@@ -184,7 +185,7 @@ fn add_up(
   edit tx: Tx,
   viewer: Viewer,
   month: YearMonth,
-  on_day: fn(edit Tx, Order, LoadedDay, [Outcome]),
+  on_day: fn(edit Tx, Order, OrderDay, [Outcome]),
 ) -> Ledger {
   clock = settings.Given<CityClock>.get()
   (yesterday, _) = clock.locate(Clock.now() - 24h) else panic("the clock is within the calendar")
@@ -192,7 +193,7 @@ fn add_up(
 
   var totals = Ledger()
   if last < first { return totals }
-  days.load_each(edit tx, viewer, first, last, (same, order, day) => {
+  day_rows.load_each(edit tx, viewer, first, last, (same, order, day) => {
     _ = totals.add_day(order.company_id, order.route, day.dropped)
     outcomes = totals.add_day(order.company_id, order.route, day.route_day)
     on_day(edit same, order, day, outcomes)

@@ -4,7 +4,8 @@ import server/db { Tx }
 import ./access
 import ./alignment
 import ./closed_days
-import ./days { LoadedDay }
+import ./day_rows
+import ./order_day { OrderDay }
 import ./pricing
 import ./route_day { RouteDay, Run }
 
@@ -28,7 +29,7 @@ fn save_month(edit tx: Tx, month: YearMonth) {
 
   // Another copy may have saved them during the wait for the lock.
   if not months_without_days(edit tx).has(month) { return }
-  days.load_each(
+  day_rows.load_each(
     edit tx,
     access.whole_city(),
     month.first_day(),
@@ -43,7 +44,7 @@ fn save_month(edit tx: Tx, month: YearMonth) {
 
 // Returns a day that today's rules match as the last of those builds matched this one. A database
 // may skip builds, so any later change of the rules has to keep that true.
-fn by_older_rules(day: LoadedDay) -> LoadedDay {
+fn by_older_rules(day: OrderDay) -> OrderDay {
   var buses = List<(Run, Int)>()
   for index, run in day.route_day.runs {
     // A bus that was too short satisfied no trip, but still barred a quiet one, as a struck bus
@@ -55,7 +56,7 @@ fn by_older_rules(day: LoadedDay) -> LoadedDay {
 
   // Buses that left in the same second went in the order of their upload.
   buses.sort_by(((run, id)) => (run.at, id))
-  LoadedDay {
+  OrderDay {
     ..day,
     route_day: RouteDay { ..day.route_day, runs: buses.map(((run, _)) => run) },
     record_ids: buses.map(((_, id)) => id),

@@ -125,7 +125,7 @@ test "copies that upgrade at once save each day once" {
 }
 
 // Its trips and buses are near the end of rush hour, and often tie.
-fn drawn_day(edit rng: random.Rng) -> LoadedDay {
+fn drawn_day(edit rng: random.Rng) -> OrderDay {
   var trips = List<Trip>(), runs = List<Run>(), record_ids = List<Int>()
   for minute in 0..20 {
     if rng.below(5) > 0 { continue }
@@ -142,7 +142,7 @@ fn drawn_day(edit rng: random.Rng) -> LoadedDay {
   rng.shuffle(edit record_ids)
   route_day = RouteDay { ..day_of("", runs.sorted_by(run => run.at)), trips }
   date = Date { year: 2026, month: 11, day: 3 }
-  LoadedDay { date, route_day, record_ids, dropped: day_of("", []) }
+  OrderDay { date, route_day, record_ids, dropped: day_of("", []) }
 }
 
 // The digest came from that build. If a new rule fails this, mend `by_older_rules`.
