@@ -10,7 +10,7 @@ import server/verbs { Verbs }
 import ./access { Auditor, Challenger, Viewer }
 import ./day_rows
 import ./orders { Order }
-import ./pricing
+import ./priced_day
 import ./service_day { ClockTime }
 
 pub fn add_routes(edit router: http.Router<Text>) {
@@ -86,14 +86,13 @@ fn file_challenge(filer: Challenger, edit tx: Tx, new: NewChallenge) -> Created<
 
   // The order may have changed during the wait for the turn.
   order = orders.find(edit tx, filer.viewer, new.order_id)
-  loaded = day_rows.load_one(edit tx, filer.viewer, order, new.day)
-  index = loaded.route_day.trips.find_where(trip => trip.at == new.scheduled.second)
-    else fail error.not_found("No trip was scheduled at that time.")
-  if not loaded.is_due(loaded.route_day.trips[index]) {
+  (day, at) = (day_rows.load_one(edit tx, filer.viewer, order, new.day), new.scheduled.second)
+  if not day.is_in_timetable(at) { fail error.not_found("No trip was scheduled at that time.") }
+  if not day.is_due(at) {
     fail error.conflict("A bus could still come for that trip.", code: "not_due")
   }
 
-  record_id = pricing.assess(loaded.route_day)[index].run.map(run => loaded.record_ids[run])
+  record_id = priced_day.of(day).record_id_at(at)
   id = tx.execute_one<Int>("""
     insert into {access.challenges_in(turn)}
       (company_id, order_id, day, scheduled, record_id, reason, filed_by)

@@ -6,9 +6,8 @@ import time { Date, YearMonth }
 import server/db { Tx }
 import ./access { Closing, Viewer }
 import ./day_view { DayView }
-import ./order_day { OrderDay }
 import ./orders { Order }
-import ./pricing { Outcome }
+import ./priced_day { PricedDay }
 
 data ClosedDay is Row {
   month: YearMonth,
@@ -19,15 +18,14 @@ data ClosedDay is Row {
   paid_record_ids: List<Int>,  // A closing looks among these for a vehicle clash.
 }
 
-// `outcomes` are those of the day's trips.
-pub fn save(edit tx: Tx, closing: Closing, order: Order, day: OrderDay, outcomes: [Outcome]) {
+pub fn save(edit tx: Tx, closing: Closing, order: Order, day: PricedDay) {
   tx.insert(access.closed_days_to_add(closing), ClosedDay {
     month: closing.month,
     order_id: order.id,
     day: day.date,
     company_id: order.company_id,
-    shown: AsText(day_view.of(day, order.route, outcomes, _ => true)),
-    paid_record_ids: outcomes.filter_map(outcome => outcome.run).map(run => day.record_ids[run]),
+    shown: AsText(day_view.of(order.route, day)),
+    paid_record_ids: day.paid_record_ids(),
   })
 }
 

@@ -2,9 +2,8 @@
 import format
 import json { Json }
 import time { Date }
-import ./order_day { OrderDay }
-import ./pricing { Faults, Outcome }
-import ./route_day { Trip }
+import ./priced_day { PricedDay, PricedTrip }
+import ./pricing { Faults }
 import ./service_day { ClockTime }
 
 // A struck trip is one that an upheld challenge made missing.
@@ -29,37 +28,32 @@ pub data DayView { route: Text, day: Date, trips: List<TripView>, unmatched_reco
 
 pub DayView is Json { is_saved = true }
 
-// A trip that has no bus is left out until it's due.
-pub fn of(day: OrderDay, route: Str, outcomes: [Outcome], is_due: fn(Trip) -> Bool) -> DayView {
-  var trips = List<TripView>()
-  for index, trip in day.route_day.trips {
-    outcome = outcomes[index]
-    if outcome.run is not none or is_due(trip) { trips.push(view_of(day, trip, outcome)) }
-  }
-
-  for index, outcome in pricing.assess(day.dropped) {
-    trips.push(view_of(day, day.dropped.trips[index], outcome))
-  }
-
+pub fn of(route: Str, day: PricedDay) -> DayView {
+  var trips = day.trips.map(trip_view)
   trips.sort_by(trip => trip.scheduled.second)
-  matched = Set.of(trips.filter_map(trip => trip.record_id))
-  unmatched_record_ids = day.record_ids.filter(record_id => not matched.has(record_id))
-  DayView { route, day: day.date, trips, unmatched_record_ids }
+  DayView { route, day: day.date, trips, unmatched_record_ids: day.unmatched_record_ids() }
 }
 
-fn view_of(day: OrderDay, trip: Trip, outcome: Outcome) -> TripView {
+fn trip_view(trip: PricedTrip) -> TripView {
+  PricedTrip { scheduled, is_rush, outcome, record_id, delay_seconds } = trip
   TripView {
-    scheduled: ClockTime { second: trip.at },
-    is_rush: day.route_day.is_rush(trip.at),
-    status: if trip.is_struck { :struck } else if outcome.run is none { :missing } else { :served },
-    record_id: outcome.run.map(run => day.record_ids[run]),
-    delay_seconds: outcome.run.map(run => day.route_day.runs[run].at - trip.at),
+    scheduled: ClockTime { second: scheduled.at },
+    is_rush,
+    status: if scheduled.is_struck {
+      :struck
+    } else if record_id is none {
+      :missing
+    } else {
+      :served
+    },
+    record_id,
+    delay_seconds,
     faults: format.Flat(outcome.faults),
     covered_meters: outcome.covered_meters,
     earned_centavos: outcome.earned,
     deduction_centavos: outcome.deduction,
     fine_centavos: outcome.fine,
-    excuse_id: trip.excuse_id,
+    excuse_id: scheduled.excuse_id,
     waived_centavos: outcome.waived,
   }
 }

@@ -9,7 +9,7 @@ import ./closed_days
 import ./day_rows
 import ./day_view { DayView }
 import ./orders
-import ./pricing
+import ./priced_day
 
 pub fn add_routes(edit router: http.Router<Text>) {
   router.query("GET /orders/:id/days/:day", show_day)
@@ -18,6 +18,11 @@ pub fn add_routes(edit router: http.Router<Text>) {
 fn show_day(viewer: Viewer, edit tx: Tx, id: Int, day: Date) -> DayView {
   order = orders.find(edit tx, viewer, id)
   if closed_days.find(edit tx, viewer, order, day) is some(saved) { return saved }
+
   loaded = day_rows.load_one(edit tx, viewer, order, day)
-  day_view.of(loaded, order.route, pricing.assess(loaded.route_day), trip => loaded.is_due(trip))
+  var view = day_view.of(order.route, priced_day.of(loaded))
+
+  // A trip that has no bus is left out while one could still come.
+  view.trips.retain(trip => trip.status == :served or not loaded.is_awaited(trip.scheduled.second))
+  view
 }

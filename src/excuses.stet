@@ -15,7 +15,6 @@ import ./bounds { Bounds }
 import ./challenges { Reason }
 import ./day_rows
 import ./orders { Order }
-import ./route_day { Trip }
 
 pub fn add_routes(edit router: http.Router<Text>) {
   router.query("GET /excuses", list_excuses)
@@ -91,7 +90,7 @@ fn file_excuse(filer: Operator, edit tx: Tx, new: NewExcuse) -> Created<Excuse> 
   (day, at) = asked.trips_in(order.timetables.value).max()
     else fail error.not_found("No trip was scheduled at those times.")
   access.refuse_closed(edit tx, [month])
-  if not day_rows.load_one(edit tx, filer.viewer, order, day).is_due(Trip { at }) {
+  if not day_rows.load_one(edit tx, filer.viewer, order, day).is_due(at) {
     fail error.conflict("A bus could still come for the last of those trips.", code: "not_due")
   }
 

@@ -1,10 +1,10 @@
-// Adds up a month's route days, into each company's payment and the service at each route and hour.
+// Adds up a month's days, into each company's payment and the service at each route and hour.
 part proofs/ledger
 
 import json { Json }
 import sql { Row }
+import ./priced_day { PricedDay, PricedTrip }
 import ./pricing { Outcome }
-import ./route_day { RouteDay }
 import ./service_day
 
 // How some scheduled trips were served. A trip can have more than one fault.
@@ -150,19 +150,16 @@ pub fn Ledger.new() -> Ledger {
   Ledger {}
 }
 
-// Returns the outcomes that it added.
-pub fn Ledger.add_day(edit self, company_id: Int, route: Str, day: RouteDay) -> List<Outcome> {
-  claim result == pricing.assess(day)
-
+pub fn Ledger.add_day(edit self, company_id: Int, route: Str, day: PricedDay) {
   // The company's totals grow by just what the day's trips come to.
+  spec outcomes = day.trips.map(trip => trip.outcome)
   spec before = (old @accounts).get(company_id) else Account {}
   claim @accounts.get(company_id) is some(after)
-    and after.earned == before.earned + pricing.assess(day).sum(outcome => outcome.earned)
-    and after.deductions
-      == before.deductions + pricing.assess(day).sum(outcome => outcome.deduction)
-    and after.fines == before.fines + pricing.assess(day).sum(outcome => outcome.fine)
-    and after.waived == before.waived + pricing.assess(day).sum(outcome => outcome.waived)
-    and adds_trips(before.service, after.service, pricing.assess(day), day.route_meters)
+    and after.earned == before.earned + outcomes.sum(outcome => outcome.earned)
+    and after.deductions == before.deductions + outcomes.sum(outcome => outcome.deduction)
+    and after.fines == before.fines + outcomes.sum(outcome => outcome.fine)
+    and after.waived == before.waived + outcomes.sum(outcome => outcome.waived)
+    and adds_trips(before.service, after.service, outcomes, day.route_meters)
 
   // One company's day never changes another's payment.
   claim every other: Int {
@@ -174,44 +171,36 @@ pub fn Ledger.add_day(edit self, company_id: Int, route: Str, day: RouteDay) -> 
     adds_trips(
       (old @hours).get(key) else Service {},
       @hours.get(key) else Service {},
-      trips_under(key, company_id, route, day, pricing.assess(day)),
+      trips_under(key, company_id, route, day.trips),
       day.route_meters,
     )
   }
 
-  outcomes = pricing.assess(day)
-  @accounts.get_or_insert(company_id, Account {}).add(outcomes, day.route_meters)
-  for index, outcome in outcomes {
+  edit account = @accounts.get_or_insert(company_id, Account {})
+  account.add(day.trips.map(trip => trip.outcome), day.route_meters)
+  for index, trip in day.trips {
     invariant every _, service in @hours { has_trips(service) }
     invariant every key: HourKey {
       adds_trips(
         (old @hours).get(key) else Service {},
         @hours.get(key) else Service {},
-        trips_under(key, company_id, route, day, outcomes[..index]),
+        trips_under(key, company_id, route, day.trips[..index]),
         day.route_meters,
       )
     }
 
-    hour: Int = service_day.clock_hour(day.trips[index].at)
-    @hours.get_or_insert((copy route, hour, company_id), Service {}).add(outcome, day.route_meters)
+    hour: Int = service_day.clock_hour(trip.scheduled.at)
+    edit service = @hours.get_or_insert((copy route, hour, company_id), Service {})
+    service.add(trip.outcome, day.route_meters)
   }
-
-  outcomes
 }
 
-spec fn trips_under(
-  key: HourKey,
-  company_id: Int,
-  route: Str,
-  day: RouteDay,
-  outcomes: [Outcome],
-) -> [Outcome] {
-  last = outcomes.last() else return []
-  earlier = trips_under(key, company_id, route, day, outcomes[..outcomes.size - 1])
-  trip = day.trips.get(outcomes.size - 1) else return earlier
-  since_midnight = (trip.at + 3 * 3600) % 86_400
+spec fn trips_under(key: HourKey, company_id: Int, route: Str, trips: [PricedTrip]) -> [Outcome] {
+  last = trips.last() else return []
+  earlier = trips_under(key, company_id, route, trips[..trips.size - 1])
+  since_midnight = (last.scheduled.at + 3 * 3600) % 86_400
   if key.0 == route and key.1 == since_midnight / 3600 and key.2 == company_id {
-    earlier + [last]
+    earlier + [last.outcome]
   } else {
     earlier
   }

@@ -1,12 +1,14 @@
-import ./route_day { Run, Trip }
-import ./sample_days { bus, buses, day_of, usual_terms }
+import ./route_day { RouteDay, Run, Trip }
+import ./sample_days { bus, buses, day_of, order_day_of, usual_terms }
 import ./terms { Terms }
+
+fn priced(day: RouteDay) -> PricedDay { priced_day.of(order_day_of(day)) }
 
 test "a payment adds up a company's routes and days, and nobody else's" {
   var ledger = Ledger()
-  _ = ledger.add_day(2, "B", day_of("12:00", buses("12:00")))
-  _ = ledger.add_day(1, "A", day_of("08:00 12:00 12:12", buses("12:10 12:12")))
-  _ = ledger.add_day(1, "C", day_of("12:00", [bus("12:00", 4000)]))
+  ledger.add_day(2, "B", priced(day_of("12:00", buses("12:00"))))
+  ledger.add_day(1, "A", priced(day_of("08:00 12:00 12:12", buses("12:10 12:12"))))
+  ledger.add_day(1, "C", priced(day_of("12:00", [bus("12:00", 4000)])))
   expect ledger.payments().map(payment => payment.payable_centavos) == [8000, 5000]
   expect ledger.payments()[0] == Payment {
     company_id: 1,
@@ -33,8 +35,8 @@ test "a payment shows what was waived, and excused trips count and rank as they 
   var trips = day.trips
   for index in [0, 2, 3] { trips[index].excuse_id = 1 }
   var plain = Ledger(), excused = Ledger()
-  _ = plain.add_day(1, "A", day)
-  _ = excused.add_day(1, "A", RouteDay { ..day, trips })
+  plain.add_day(1, "A", priced(day))
+  excused.add_day(1, "A", priced(RouteDay { ..day, trips }))
 
   before = plain.payments()[0]
   expect excused.payments()[0] == Payment {
@@ -56,18 +58,18 @@ test "a payment shows what was waived, and excused trips count and rank as they 
 
 test "a payment stops at zero" {
   var ledger = Ledger()
-  _ = ledger.add_day(1, "A", day_of("07:00 07:30 08:00 12:00", buses("12:00")))
+  ledger.add_day(1, "A", priced(day_of("07:00 07:30 08:00 12:00", buses("12:00"))))
   payment = ledger.payments()[0]
   expect payment.payable_centavos == 0 and payment.uncollected_centavos == 1000
 }
 
 test "hours rank by distance lost, then irregular buses, then size, and good ones are left out" {
   var ledger = Ledger()
-  _ = ledger.add_day(1, "B", day_of("08:00 10:00 12:00 13:00", buses("10:00 12:10")))
-  _ = ledger.add_day(1, "A", day_of("08:00 14:00 15:00 15:30 01:00 01:30", [
+  ledger.add_day(1, "B", priced(day_of("08:00 10:00 12:00 13:00", buses("10:00 12:10"))))
+  ledger.add_day(1, "A", priced(day_of("08:00 14:00 15:00 15:30 01:00 01:30", [
     bus("14:00", 5000),
     bus("15:10"),
-  ]))
+  ])))
   expect ledger.worst_served().map(row => "{row.route}{row.hour}").join(" ")
     == "A1 A8 B8 B13 A15 A14 B12"
 }
@@ -75,7 +77,7 @@ test "hours rank by distance lost, then irregular buses, then size, and good one
 test "an hour's days are added together" {
   var ledger = Ledger()
   for departures in ["08:00", "", "08:00"] {
-    _ = ledger.add_day(1, "A", day_of("08:00", buses(departures)))
+    ledger.add_day(1, "A", priced(day_of("08:00", buses(departures))))
   }
 
   expect ledger.worst_served().map(row => (row.service.trips, row.service.missing)) == [(3, 1)]
@@ -92,7 +94,7 @@ test "the longest route at the highest rate, with a trip each minute, overflows 
   }
 
   var ledger = Ledger()
-  _ = ledger.add_day(1, "A", day)
+  ledger.add_day(1, "A", priced(day))
   expect ledger.payments()[0].payable_centavos == 1440 * 999_999 * 10_000
   expect ledger.worst_served().map(row => row.hour) == List.filled_by(24, hour => Int(hour))
 }

@@ -11,9 +11,8 @@ import ./access { Auditor, Viewer }
 import ./closed_days
 import ./day_rows
 import ./ledger { Ledger, Payment, RouteHour }
-import ./order_day { OrderDay }
 import ./orders { Order }
-import ./pricing { Outcome }
+import ./priced_day { PricedDay }
 import ./service_day { CityClock }
 
 pub fn add_routes(edit router: http.Router<Text>) {
@@ -48,7 +47,7 @@ data SavedHour is Row { month: YearMonth, rank: Int, row: RouteHour }
 // An open month is worked out afresh. A closed one is shown as it was saved.
 fn show_month(viewer: Viewer, edit tx: Tx, month: YearMonth, wanted: Wanted) -> Statement {
   if saved_statement(edit tx, viewer, month, wanted) is some(saved) { return saved }
-  totals = add_up(edit tx, viewer, month, (_, _, _, _) => {})
+  totals = add_up(edit tx, viewer, month, (_, _, _) => {})
   Statement {
     month,
     status: :open,
@@ -95,8 +94,8 @@ fn close_month(auditor: Auditor, edit tx: Tx, month: YearMonth, wanted: Wanted) 
 
   refuse_open_challenges(edit tx, auditor.viewer, month)
   refuse_open_excuses(edit tx, auditor.viewer, month)
-  totals = add_up(edit tx, auditor.viewer, month, (same, order, day, outcomes) => {
-    closed_days.save(edit same, closing, order, day, outcomes)
+  totals = add_up(edit tx, auditor.viewer, month, (same, order, day) => {
+    closed_days.save(edit same, closing, order, day)
   })
 
   payments = totals.payments().map(payment => SavedPayment { month, payment })
@@ -173,19 +172,16 @@ fn describe_paid_trip(edit tx: Tx, viewer: Viewer, record_id: Int) -> error.Sent
   RecordDay { order_id, day, .. } = tx.find<RecordDay>(access.records(viewer), record_id)
     else panic("a closing keeps its month's records")
   loaded = day_rows.load_one(edit tx, viewer, orders.find(edit tx, viewer, order_id), day)
-  index = pricing.assess(loaded.route_day)
-      .find_where(outcome => outcome.run is some(run) and loaded.record_ids[run] == record_id)
-    else panic("the record was paid")
-  scheduled = service_day.describe(day, loaded.route_day.trips[index].at)
-  "record {record_id} on order {order_id}'s {scheduled}"
+  trip = priced_day.of(loaded).trip_served_by(record_id) else panic("the record was paid")
+  "record {record_id} on order {order_id}'s {service_day.describe(day, trip.at)}"
 }
 
-// Counts the service days that have ended, and gives each to `on_day` with its trips' outcomes.
+// Counts the service days that have ended, and gives each to `on_day`.
 fn add_up(
   edit tx: Tx,
   viewer: Viewer,
   month: YearMonth,
-  on_day: fn(edit Tx, Order, OrderDay, [Outcome]),
+  on_day: fn(edit Tx, Order, PricedDay),
 ) -> Ledger {
   clock = settings.Given<CityClock>.get()
   (yesterday, _) = clock.locate(Clock.now() - 24h) else panic("the clock is within the calendar")
@@ -194,9 +190,9 @@ fn add_up(
   var totals = Ledger()
   if last < first { return totals }
   day_rows.load_each(edit tx, viewer, first, last, (same, order, day) => {
-    _ = totals.add_day(order.company_id, order.route, day.dropped)
-    outcomes = totals.add_day(order.company_id, order.route, day.route_day)
-    on_day(edit same, order, day, outcomes)
+    priced = priced_day.of(day)
+    totals.add_day(order.company_id, order.route, priced)
+    on_day(edit same, order, priced)
   })
 
   totals

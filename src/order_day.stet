@@ -17,7 +17,7 @@ pub data OrderDay {
 
   // The trips that a change of holidays took out of the timetable, but that are still fined for a
   // false record (NOTES.md). They're kept apart, so that they change no other trip's match or gap.
-  dropped: RouteDay,
+  dropped_trips: List<Trip>,
 }
 
 pub data Departure is Row { id: Int, day: Date, second: Second, meters: Meters }
@@ -75,15 +75,12 @@ pub fn lay_out(
 
   // No change of holidays lets off a false record, and no other trip outside the timetable is owed.
   claim every at: Second {
-    (any trip in result.dropped.trips { trip.at == at })
+    (any trip in result.dropped_trips { trip.at == at })
       == (has_false_record(strikes, date, at)
         and not any due in ordered.departures { due.second == at })
   }
 
-  claim every trip in result.dropped.trips { trip.is_struck and trip.excuse_id is none }
-  claim result.dropped.terms == contract
-    and result.dropped.route_meters == order.route_meters
-    and result.dropped.rush_hours == ordered.rush_hours
+  claim every trip in result.dropped_trips { trip.is_struck and trip.excuse_id is none }
 
   claim day.runs.size == records.size and result.record_ids.size == records.size
   claim every i, record in records {
@@ -109,6 +106,10 @@ pub fn lay_out(
     grants.filter(grant => grant.granted.value.has_day(date)).sorted_by(grant => grant.excuse_id)
   timetable = order.timetables.value.on(date)
   times = timetable.departures.map(at => at.second).sorted()
+  prove every at: Second {
+    times.has(at) == any due in timetable.departures { due.second == at }
+  }
+
   route_day = RouteDay {
     terms: contract,
     route_meters: order.route_meters,
@@ -130,8 +131,12 @@ pub fn lay_out(
   }
 
   prove route_day.trips.map(trip => trip.at) == times
-  dropped = RouteDay { ..route_day, trips: dropped_trips(falsified_trips, date, times), runs: [] }
-  OrderDay { date, route_day, record_ids: records.map(record => record.id), dropped }
+  OrderDay {
+    date,
+    route_day,
+    record_ids: records.map(record => record.id),
+    dropped_trips: dropped_trips(falsified_trips, date, times),
+  }
 }
 
 fn dropped_trips(falsified: Set<(Date, Second)>, date: Date, scheduled: [Second]) -> List<Trip> {
@@ -153,10 +158,19 @@ spec fn has_false_record(strikes: [Strike], date: Date, at: Int) -> Bool {
   }
 }
 
+pub fn OrderDay.is_in_timetable(self, scheduled: Second) -> Bool {
+  @route_day.trips.any(trip => trip.at == scheduled)
+}
+
 // Until then, a bus could still come for the trip.
-pub fn OrderDay.is_due(self, trip: Trip) -> Bool {
+pub fn OrderDay.is_due(self, scheduled: Second) -> Bool {
   start = settings.Given<CityClock>.get().start_of(@date)
-  Clock.now() > start + 1s * (trip.at + @route_day.terms.max_late_seconds)
+  Clock.now() > start + 1s * (scheduled + @route_day.terms.max_late_seconds)
+}
+
+// Nobody waits for a dropped trip, whatever the time.
+pub fn OrderDay.is_awaited(self, scheduled: Second) -> Bool {
+  not @is_due(scheduled) and not @dropped_trips.any(trip => trip.at == scheduled)
 }
 
 // Returns the ids of the records that a ruling on this trip may call false.

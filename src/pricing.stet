@@ -130,7 +130,7 @@ pub fn assess(day: RouteDay) -> List<Outcome> {
     priced = if served is some(run) {
       price_run(day, run, faults_of(day, trip, day.runs[run], last_departure))
     } else {
-      Outcome { run: none, fine: fine_for(day, day.trips[trip]) }
+      missed(day, day.trips[trip])
     }
 
     outcomes.push(if day.trips[trip].excuse_id is none { priced } else { priced.excused() })
@@ -258,8 +258,13 @@ spec fn is_close_behind(day: RouteDay, trip: Int, run: Size?, run_ahead: Size?) 
     and 100 * (bus.at - ahead.at) < scheduled_gap * day.terms.bunching_gap_percent
 }
 
-fn fine_for(day: RouteDay, trip: Trip) -> Int {
-  if day.is_rush(trip.at) { day.terms.rush_fine_centavos } else { day.terms.quiet_fine_centavos }
+// Returns the outcome of a trip that has no bus and no excuse.
+pub fn missed(day: RouteDay, trip: Trip) -> Outcome {
+  claim result == Outcome { run: none, fine: fine_at(day, trip.at) }
+
+  Terms { rush_fine_centavos, quiet_fine_centavos, .. } = day.terms
+  fine = if day.is_rush(trip.at) { rush_fine_centavos } else { quiet_fine_centavos }
+  Outcome { run: none, fine }
 }
 
 // `last_departure` is that of the last bus that satisfied a trip, so an extra bus bunches nobody.

@@ -1,4 +1,6 @@
 // Route days for the tests of the rules.
+import time { Date }
+import ./order_day { OrderDay }
 import ./route_day { RouteDay, Run, RushPeriod, Trip }
 import ./service_day { ClockTime, Second }
 import ./terms { Meters, Percent, Terms }
@@ -35,6 +37,16 @@ pub fn day_of(timetable: Str, runs: [Run]) -> RouteDay {
     rush_hours: [period("07:00", "09:00")],
     trips: timetable.words().map(clock => Trip { at: at(clock) }),
     runs: copy runs,
+  }
+}
+
+// It's 2026-12-01, and the records' ids count from 1.
+pub fn order_day_of(take day: RouteDay) -> OrderDay {
+  OrderDay {
+    date: Date { year: 2026, month: 12, day: 1 },
+    record_ids: List.filled_by(day.runs.size, index => Int(index) + 1),
+    route_day: day,
+    dropped_trips: [],
   }
 }
 

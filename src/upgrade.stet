@@ -6,7 +6,7 @@ import ./alignment
 import ./closed_days
 import ./day_rows
 import ./order_day { OrderDay }
-import ./pricing
+import ./priced_day
 import ./route_day { RouteDay, Run }
 
 // Each month has its own transaction, so a start that's cut short loses only that month's work.
@@ -35,8 +35,7 @@ fn save_month(edit tx: Tx, month: YearMonth) {
     month.first_day(),
     month.last_day(),
     (same, order, day) => {
-      older = by_older_rules(day)
-      closed_days.save(edit same, closing, order, older, pricing.assess(older.route_day))
+      closed_days.save(edit same, closing, order, priced_day.of(by_older_rules(day)))
     },
   )
   tx.log_after_commit("upgrade: saved the days of {month.year}-{month.month.zero_pad(2)}")

@@ -4,14 +4,13 @@ import random
 import sha256
 import sql
 import tasks
-import time { Date }
 import server/db { Schema }
 import server/scenarios { start }
 import server/test_db
 import ./database
 import ./main
 import ./route_day { Trip }
-import ./sample_days { at, day_of }
+import ./sample_days { at, day_of, order_day_of }
 import ./scenes { admin, close, dec_1, new_account, new_company, new_operator, test_keys }
 import ./shown_days { summary, vehicles, view }
 
@@ -141,17 +140,15 @@ fn drawn_day(edit rng: random.Rng) -> OrderDay {
 
   rng.shuffle(edit record_ids)
   route_day = RouteDay { ..day_of("", runs.sorted_by(run => run.at)), trips }
-  date = Date { year: 2026, month: 11, day: 3 }
-  OrderDay { date, route_day, record_ids, dropped: day_of("", []) }
+  OrderDay { ..order_day_of(route_day), record_ids }
 }
 
 // The digest came from that build. If a new rule fails this, mend `by_older_rules`.
 test "5,000 days are matched and priced as the last build that saved none did" {
   var rng = random.new(1), shown = ""
   for _ in 0..5000 {
-    day = by_older_rules(drawn_day(edit rng))
-    for outcome in pricing.assess(day.route_day) {
-      id = if outcome.run is some(run) { day.record_ids[run] } else { -1 }
+    for trip in priced_day.of(by_older_rules(drawn_day(edit rng))).trips {
+      (id, outcome) = (trip.record_id else -1, trip.outcome)
       shown.add("{id} {outcome.earned} {outcome.deduction} {outcome.fine} {outcome.waived}\n")
     }
   }
