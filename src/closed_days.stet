@@ -4,8 +4,10 @@ import json { AsText }
 import sql { Row }
 import time { Date, YearMonth }
 import server/db { Tx }
-import ./access { Closing, Viewer }
+import ./access { Auditor, Closing, Viewer }
+import ./day_rows
 import ./day_view { DayView }
+import ./ledger { Ledger }
 import ./orders { Order }
 import ./priced_day { PricedDay }
 
@@ -16,6 +18,21 @@ data ClosedDay is Row {
   company_id: Int,
   shown: AsText<DayView>,
   paid_record_ids: List<Int>,  // A closing looks among these for a vehicle clash.
+}
+
+// Shows that all of the month's days are saved. `totals` is what they add up to.
+pub check SavedDays { pub month: YearMonth, pub totals: Ledger }
+
+pub fn save_month(edit tx: Tx, auditor: Auditor, closing: Closing) -> SavedDays {
+  (first, last) = (closing.month.first_day(), closing.month.last_day())
+  var totals = Ledger()
+  day_rows.load_each(edit tx, auditor.viewer, first, last, (same_tx, order, day) => {
+    priced = priced_day.of(day)
+    totals.add_day(order.company_id, order.route, priced)
+    save(edit same_tx, closing, order, priced)
+  })
+
+  SavedDays { month: closing.month, totals }
 }
 
 pub fn save(edit tx: Tx, closing: Closing, order: Order, day: PricedDay) {

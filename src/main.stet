@@ -11,6 +11,7 @@ import server/http
 import ./access { Role }
 import ./accounts
 import ./challenges
+import ./closing
 import ./companies
 import ./contracts
 import ./corrections
@@ -18,10 +19,10 @@ import ./database
 import ./days
 import ./excuses
 import ./holidays
-import ./months
 import ./orders
 import ./records
 import ./service_day { CityClock }
+import ./statements
 import ./time_zone
 import ./upgrade
 
@@ -37,7 +38,8 @@ fn add_routes(edit router: http.Router<Text>) {
   days.add_routes(edit router)
   challenges.add_routes(edit router)
   excuses.add_routes(edit router)
-  months.add_routes(edit router)
+  statements.add_routes(edit router)
+  closing.add_routes(edit router)
   corrections.add_routes(edit router)
   router.health("/healthz", () => true)
 }
