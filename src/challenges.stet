@@ -2,13 +2,14 @@
 import error
 import json { Json }
 import sql { Row }
-import time { Date, YearMonth }
+import time { Date }
 import server/db { Page, Tx }
 import server/http { Created }
 import server/owned
 import server/verbs { Verbs }
 import ./access { Auditor, Challenger, Viewer }
 import ./day_rows
+import ./filings { Filings, Filter, Reason }
 import ./orders { Order }
 import ./priced_day
 import ./service_day { ClockTime }
@@ -20,10 +21,10 @@ pub fn add_routes(edit router: http.Router<Text>) {
   router.change("POST /challenges/:id/ruling", settle)
 }
 
-type Status = open | upheld | dismissed
-Status is Row
+pub type Status = open | upheld | dismissed
+pub Status is Row
 
-data Challenge is Json, Row {
+pub data Challenge is Json, Row {
   id: Int,
   company_id: Int,
   order_id: Int,
@@ -40,42 +41,28 @@ data Challenge is Json, Row {
   false_record_ids: List<Int>,  // The records that its ruling struck.
 }
 
-fn seen_by(viewer: Viewer) -> sql.Rows<Challenge> {
-  """
+pub fn seen_by(viewer: Viewer) -> Filings<Challenge> {
+  rows: sql.Rows<Challenge> = """
     select *, array(
       select record_id from {access.false_records(viewer)}
       where challenge_id = challenge.id order by record_id) as false_record_ids
     from {access.challenges(viewer)}
     """
-}
-
-data Filter is http.Query {
-  status: Status? = none,
-  month: YearMonth? = none,
-  order_id: Int? = none,
+  Filings { rows, day: "day" }
 }
 
 fn list_challenges(
   viewer: Viewer,
   edit tx: Tx,
-  filter: Filter,
+  filter: Filter<Status>,
   paging: owned.Wanted<200>,
 ) -> Page<Challenge> {
-  var rows = seen_by(viewer)
-  if filter.status is some(status) { rows = rows.where("status = {status}") }
-  if filter.order_id is some(order_id) { rows = rows.where("order_id = {order_id}") }
-  if filter.month is some(month) {
-    rows = rows.where("day between {month.first_day()} and {month.last_day()}")
-  }
-
-  tx.page<Challenge>(rows, "id", paging.page())
+  tx.page<Challenge>(seen_by(viewer).matching(filter), "id", paging.page())
 }
 
 fn show_challenge(viewer: Viewer, edit tx: Tx, id: Int) -> Challenge {
-  error.found(tx.find<Challenge>(seen_by(viewer), id))
+  error.found(tx.find<Challenge>(seen_by(viewer).rows, id))
 }
-
-pub type Reason = Text where 1 <= it.char_count() <= 5000
 
 data NewChallenge is Json { order_id: Int, day: Date, scheduled: ClockTime, reason: Reason }
 

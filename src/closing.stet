@@ -5,8 +5,10 @@ import time { YearMonth }
 import server/db { Tx }
 import server/http
 import server/verbs { Verbs }
-import ./access { Auditor, Viewer }
+import ./access { Auditor }
+import ./challenges
 import ./closed_days
+import ./excuses
 import ./service_day { CityClock }
 import ./statements { Statement, Wanted, whole_month_limits }
 import ./vehicle_clash
@@ -31,8 +33,13 @@ fn close_month(auditor: Auditor, edit tx: Tx, month: YearMonth, wanted: Wanted) 
     )
   }
 
-  refuse_open_challenges(edit tx, auditor.viewer, month)
-  refuse_open_excuses(edit tx, auditor.viewer, month)
+  if challenges.seen_by(auditor.viewer).first_open(edit tx, month) is some(id) {
+    fail error.conflict("Challenge {id} hasn't been settled.", code: "open_challenges")
+  }
+
+  if excuses.seen_by(auditor.viewer).first_open(edit tx, month) is some(id) {
+    fail error.conflict("Excuse {id} hasn't been settled.", code: "open_excuses")
+  }
 
   // The search for a clash reads the saved days, so they come first. A refusal rolls them back.
   saved_days = closed_days.save_month(edit tx, auditor, closing)
@@ -46,24 +53,4 @@ fn close_month(auditor: Auditor, edit tx: Tx, month: YearMonth, wanted: Wanted) 
   statements.save(edit tx, auditor, closing, saved_days.totals)
   statements.find_saved(edit tx, auditor.viewer, month, wanted)
     else panic("the month was just closed")
-}
-
-fn refuse_open_challenges(edit tx: Tx, viewer: Viewer, month: YearMonth) {
-  unsettled = tx.one<Int>("""
-    select id from {access.challenges(viewer)}
-    where status = 'open' and day between {month.first_day()} and {month.last_day()} order by id limit 1
-    """)
-  if unsettled is some(id) {
-    fail error.conflict("Challenge {id} hasn't been settled.", code: "open_challenges")
-  }
-}
-
-fn refuse_open_excuses(edit tx: Tx, viewer: Viewer, month: YearMonth) {
-  unsettled = tx.one<Int>("""
-    select id from {access.excuses(viewer)}
-    where status = 'open' and first_day between {month.first_day()} and {month.last_day()} order by id limit 1
-    """)
-  if unsettled is some(id) {
-    fail error.conflict("Excuse {id} hasn't been settled.", code: "open_excuses")
-  }
 }

@@ -4,7 +4,6 @@ import error
 import format { Flat }
 import json { AsText, Json }
 import sql { Row }
-import time { YearMonth }
 import server/db { Page, Tx }
 import server/http { Created }
 import server/owned
@@ -12,8 +11,8 @@ import server/row
 import server/verbs { Verbs }
 import ./access { Auditor, Operator, Turn, Viewer }
 import ./bounds { Bounds }
-import ./challenges { Reason }
 import ./day_rows
+import ./filings { Filings, Filter, Reason }
 import ./orders { Order }
 
 pub fn add_routes(edit router: http.Router<Text>) {
@@ -42,26 +41,17 @@ data Excuse is Json, Row {
   settled_at: Moment?,
 }
 
-data Filter is http.Query {
-  status: Status? = none,
-  month: YearMonth? = none,
-  order_id: Int? = none,
+pub fn seen_by(viewer: Viewer) -> Filings<access.Excuses> {
+  Filings { rows: access.excuses(viewer), day: "first_day" }
 }
 
 fn list_excuses(
   viewer: Viewer,
   edit tx: Tx,
-  filter: Filter,
+  filter: Filter<Status>,
   paging: owned.Wanted<200>,
 ) -> Page<Excuse> {
-  var rows = access.excuses(viewer)
-  if filter.status is some(status) { rows = rows.where("status = {status}") }
-  if filter.order_id is some(order_id) { rows = rows.where("order_id = {order_id}") }
-  if filter.month is some(month) {
-    rows = rows.where("first_day between {month.first_day()} and {month.last_day()}")
-  }
-
-  tx.page<Excuse>(rows, "id", paging.page())
+  tx.page<Excuse>(seen_by(viewer).matching(filter), "id", paging.page())
 }
 
 fn show_excuse(viewer: Viewer, edit tx: Tx, id: Int) -> Excuse {
