@@ -10,4 +10,4 @@ limits src/main.stet
   nobody may use db.unchecked
 
   // These need no caller.
-  only src/upgrade may use src/access.whole_city, src/access.begin_closing_even_if_closed
+  only src/upgrade may use src/access.whole_city, src/access.lock_month

@@ -117,10 +117,11 @@ pub fn take_turn(edit tx: Tx, company_id: Int, months: [YearMonth]) -> Turn {
   turn
 }
 
-// For a write that may turn out to change nothing in some of its months, or has other refusals that
-// come first. It has to ask `closed_among` or `refuse_closed` itself.
+// This leaves closed months to its caller. One that may change nothing in a month, or has refusals
+// that come first, asks `closed_among` or `refuse_closed` later. One that only changes an open
+// challenge or excuse needn't ask, since a closed month has none.
 pub fn take_turn_even_if_closed(edit tx: Tx, company_id: Int, months: [YearMonth]) -> Turn {
-  for lock in Set.of(months.map(month_lock)).keys().sorted() {
+  for lock in Set.of(months.map(lock_number)).keys().sorted() {
     tx.execute("select pg_advisory_xact_lock_shared(hashtext(current_schema()), {lock}::int)")
   }
 
@@ -132,24 +133,27 @@ pub fn take_turn_even_if_closed(edit tx: Tx, company_id: Int, months: [YearMonth
   Turn { company_id }
 }
 
-// Shows that every turn in the month has ended, and that no other can begin.
-pub check Closing { pub month: YearMonth }
+// Shows that every turn in the month has ended, and that no other can begin until the transaction
+// ends. The month may be open or closed.
+pub check MonthLock { pub month: YearMonth }
 
-pub fn begin_closing(edit tx: Tx, _: Auditor, month: YearMonth) -> Closing {
-  closing = begin_closing_even_if_closed(edit tx, month)
-  refuse_closed(edit tx, [month])
-  closing
+pub fn lock_month(edit tx: Tx, month: YearMonth) -> MonthLock {
+  tx.execute("select pg_advisory_xact_lock(hashtext(current_schema()), {lock_number(month)}::int)")
+  MonthLock { month }
 }
 
-// For an upgrade, which saves the days of a month that's closed already.
-pub fn begin_closing_even_if_closed(edit tx: Tx, month: YearMonth) -> Closing {
-  tx.execute("select pg_advisory_xact_lock(hashtext(current_schema()), {month_lock(month)}::int)")
-  Closing { month }
+// Shows that an auditor has locked a month that's still open.
+pub check Closing { pub month: YearMonth, pub lock: MonthLock }
+
+pub fn begin_closing(edit tx: Tx, _: Auditor, month: YearMonth) -> Closing {
+  lock = lock_month(edit tx, month)
+  refuse_closed(edit tx, [month])
+  Closing { month, lock }
 }
 
 // Every January shares a lock, so an order of any length needs twelve at most. The triggers in
 // database.stet take the same locks.
-fn month_lock(month: YearMonth) -> Int { month.month }
+fn lock_number(month: YearMonth) -> Int { month.month }
 
 pub fn refuse_closed(edit tx: Tx, months: [YearMonth]) {
   if not closed_among(edit tx, months).is_empty() { fail month_closed() }
@@ -173,7 +177,7 @@ pub fn accounts(_: Staff<Text>) -> sql.Writable<Accounts, sql.Everyone> { Accoun
 pub type Companies {}
 Companies is tables.Shared { name = "company" }
 
-pub fn companies_to_add(_: Staff<Text>) -> sql.Writable<Companies, sql.Everyone> {
+pub fn companies_for_admin(_: Staff<Text>) -> sql.Writable<Companies, sql.Everyone> {
   Companies.rows()
 }
 
@@ -192,7 +196,7 @@ Contracts is tables.Shared { name = "contract" }
 
 pub fn contracts(viewer: Viewer) -> sql.Rows<Contracts> { seen_by(viewer, Contracts.rows()) }
 
-pub fn contracts_to_add(_: Staff<Text>) -> sql.Writable<Contracts, sql.Everyone> {
+pub fn contracts_for_admin(_: Staff<Text>) -> sql.Writable<Contracts, sql.Everyone> {
   Contracts.rows()
 }
 
@@ -276,7 +280,7 @@ ClosedDays is tables.Shared { name = "closed_day" }
 
 pub fn closed_days(viewer: Viewer) -> sql.Rows<ClosedDays> { seen_by(viewer, ClosedDays.rows()) }
 
-pub fn closed_days_to_add(_: Closing) -> sql.Writable<ClosedDays, sql.Everyone> {
+pub fn closed_days_to_add(_: MonthLock) -> sql.Writable<ClosedDays, sql.Everyone> {
   ClosedDays.rows()
 }
 

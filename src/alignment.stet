@@ -1,5 +1,5 @@
 // Decides which bus satisfied which scheduled trip.
-part proofs/alignment, proofs/short_bus, proofs/ties
+part proofs/alignment, proofs/excuses, proofs/first_best, proofs/short_bus
 
 import ./route_day {
   RouteDay, Run, Trip, differ_only_in_excuses, lacks_only_a_short_bus, max_trips, position_without,
@@ -24,7 +24,7 @@ pub fn align(day: RouteDay) -> Alignment {
     best_passes_over_no_bus(day, result)
   }
 
-  claim breaks_ties_early(day, result)
+  claim is_first_best(day, result)
 
   rivals = rivals_in(day)
   best = BestScores.of(day, rivals)
@@ -36,7 +36,7 @@ pub fn align(day: RouteDay) -> Alignment {
 
     invariant alignment.size == trip and next_run <= day.runs.size
     invariant total_score(day, alignment) + top_score(day, trip, next_run) == top_score(day, 0, 0)
-    invariant next_run == first_free_after(alignment) and breaks_ties_early(day, alignment)
+    invariant next_run == first_free_after(alignment) and is_first_best(day, alignment)
 
     served = best.run_for(day, rivals, trip, next_run)
     if served is some(run) { next_run = run + 1 }

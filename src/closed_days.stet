@@ -4,7 +4,7 @@ import json { AsText }
 import sql { Row }
 import time { Date, YearMonth }
 import server/db { Tx }
-import ./access { Auditor, Closing, Viewer }
+import ./access { Auditor, Closing, MonthLock, Viewer }
 import ./day_rows
 import ./day_view { DayView }
 import ./ledger { Ledger }
@@ -29,15 +29,15 @@ pub fn save_month(edit tx: Tx, auditor: Auditor, closing: Closing) -> SavedDays 
   day_rows.load_each(edit tx, auditor.viewer, first, last, (same_tx, order, day) => {
     priced = priced_day.of(day)
     totals.add_day(order.company_id, order.route, priced)
-    save(edit same_tx, closing, order, priced)
+    save_day(edit same_tx, closing.lock, order, priced)
   })
 
   SavedDays { month: closing.month, totals }
 }
 
-pub fn save(edit tx: Tx, closing: Closing, order: Order, day: PricedDay) {
-  tx.insert(access.closed_days_to_add(closing), ClosedDay {
-    month: closing.month,
+pub fn save_day(edit tx: Tx, lock: MonthLock, order: Order, day: PricedDay) {
+  tx.insert(access.closed_days_to_add(lock), ClosedDay {
+    month: lock.month,
     order_id: order.id,
     day: day.date,
     company_id: order.company_id,

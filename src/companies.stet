@@ -20,7 +20,7 @@ data Company is Json, Row { id: Int, name: Text }
 
 fn add_company(admin: Staff<Text>, edit tx: Tx, new: NewCompany) -> Created<Company> {
   added = tx.execute_one<Company>("""
-    insert into {access.companies_to_add(admin)} (name) values ({new.name})
+    insert into {access.companies_for_admin(admin)} (name) values ({new.name})
     on conflict (name) do nothing returning *
     """)
   Created(added else fail error.conflict("A company has that name.", code: "name_taken"))
@@ -31,7 +31,7 @@ fn list_companies(viewer: Viewer, edit tx: Tx, paging: owned.Wanted<200>) -> Pag
 }
 
 pub fn must_exist(admin: Staff<Text>, edit tx: Tx, id: Int) {
-  if tx.find<Company>(access.companies_to_add(admin), id) is none {
+  if tx.find<Company>(access.companies_for_admin(admin), id) is none {
     fail error.not_found("There's no such company.")
   }
 }

@@ -32,7 +32,7 @@ data NewContract is Json, Row { number: Name, company_id: Int, terms: Terms }
 
 fn add_contract(admin: Staff<Text>, edit tx: Tx, new: NewContract) -> Created<Contract> {
   companies.must_exist(admin, edit tx, new.company_id)
-  contracts = access.contracts_to_add(admin)
+  contracts = access.contracts_for_admin(admin)
   if tx.insert_all_new_and_count(contracts, "number", [copy new]) == 0 {
     fail error.conflict("A contract has that number.", code: "number_taken")
   }

@@ -71,7 +71,7 @@ data NewOrder {
 NewOrder is Json
 
 fn add_order(admin: Staff<Text>, edit tx: Tx, new: NewOrder) -> Created<Order> {
-  contract = tx.find<Contract>(access.contracts_to_add(admin), new.contract_id)
+  contract = tx.find<Contract>(access.contracts_for_admin(admin), new.contract_id)
     else fail error.not_found("There's no such contract.")
   months = new.first_day.year_month().through(new.last_day.year_month())
   turn = access.take_turn(edit tx, contract.company_id, months)

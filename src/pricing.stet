@@ -49,7 +49,7 @@ pub fn assess(day: RouteDay) -> List<Outcome> {
   // No alignment is better, so no company is fined for a trip that a spare bus could have
   // satisfied.
   spec matches = result.map(outcome => outcome.run)
-  claim alignment.is_best(day, matches) and alignment.breaks_ties_early(day, matches)
+  claim alignment.is_best(day, matches) and alignment.is_first_best(day, matches)
   claim every trip in 0..day.trips.size {
     every run in 0..day.runs.size { not alignment.is_passed_over(day, matches, trip, run) }
   }

@@ -45,8 +45,6 @@ fn Report.is_too_fast(self) -> Bool {
   @arrived_at - @departed_at < 1h * @meters / (max_km_per_hour * 1000)
 }
 
-pub data Record is Row { id: Int, company_id: Int, report: Report, second: Second }
-
 pub data RecordView is Json, Row { id: Int, report: format.Flat<Report> }
 
 data Filter is http.Query { order_id: Int? = none, day: Date? = none, reference: Reference? = none }

@@ -12,7 +12,7 @@ import ./route_day { RouteDay, Run }
 // Each month has its own transaction, so a start that's cut short loses only that month's work.
 pub fn save_closed_days() {
   for month in db.read_committed(tx => months_without_days(edit tx)) {
-    db.read_committed(tx => save_month(edit tx, month))
+    db.read_committed(tx => save_days_of(edit tx, month))
   }
 }
 
@@ -24,20 +24,17 @@ fn months_without_days(edit tx: Tx) -> List<YearMonth> {
     """)
 }
 
-fn save_month(edit tx: Tx, month: YearMonth) {
-  closing = access.begin_closing_even_if_closed(edit tx, month)
+fn save_days_of(edit tx: Tx, month: YearMonth) {
+  lock = access.lock_month(edit tx, month)
 
   // Another copy may have saved them during the wait for the lock.
   if not months_without_days(edit tx).has(month) { return }
-  day_rows.load_each(
-    edit tx,
-    access.whole_city(),
-    month.first_day(),
-    month.last_day(),
-    (same, order, day) => {
-      closed_days.save(edit same, closing, order, priced_day.of(by_older_rules(day)))
-    },
-  )
+
+  (first, last) = (month.first_day(), month.last_day())
+  day_rows.load_each(edit tx, access.whole_city(), first, last, (same_tx, order, day) => {
+    closed_days.save_day(edit same_tx, lock, order, priced_day.of(by_older_rules(day)))
+  })
+
   tx.log_after_commit("upgrade: saved the days of {month.year}-{month.month.zero_pad(2)}")
 }
 

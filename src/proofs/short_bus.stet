@@ -10,7 +10,7 @@ pub proof fn a_short_bus_changes_no_match(
   of_without: [Size?],
 ) {
   require lacks_only_a_short_bus(without, day, short), of_day.size == of_without.size
-  require breaks_ties_early(day, of_day), breaks_ties_early(without, of_without)
+  require is_first_best(day, of_day), is_first_best(without, of_without)
   decreases of_day.size
   claim every trip, served in of_day { is_same_bus(served, of_without[trip], short) }
   claim first_free_after(of_without) == position_without(short, first_free_after(of_day))
