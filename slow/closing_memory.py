@@ -9,8 +9,8 @@ import sys
 from datetime import date
 
 sys.path.append(os.path.join(os.path.dirname(__file__), "../test"))
-from built_server import account, call, serving
-from saved_city import companies, save_days
+from built_server import account, call, days_from, serving
+from large_city import companies, save_days
 
 
 def peak_megabytes(auditor, month):
@@ -26,7 +26,7 @@ with serving():
 
 with_none = peak_megabytes(ana, "2024-01")
 for month, day_count in [(3, 5), (5, 31)]:
-    save_days(date(2024, month, 1), date(2024, month, day_count))
+    save_days(days_from(date(2024, month, 1), day_count))
     peak = peak_megabytes(ana, f"2024-{month:02}")
     print(f"{400 * day_count * 71} records: {peak} MB, against {with_none} with none", flush=True)
     assert peak <= with_none + 4

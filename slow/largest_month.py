@@ -5,19 +5,19 @@ It needs the built server in PROGRAM, an empty database in DATABASE_URL, and psq
 """
 import os
 import sys
-from datetime import date
 
 sys.path.append(os.path.join(os.path.dirname(__file__), "../test"))
-from built_server import account, call, serving, timed, upload
-from saved_city import EIGHT, companies, record, save_days, sql
+from built_server import JANUARY, account, call, serving, timed, upload
+from large_city import EIGHT, close_and_check, companies, save_days, sql, trip_record
 
-FIRST, LAST = date(2024, 1, 1), date(2024, 1, 31)
+ROUTE_COUNT = 2500
 
 
 def refuse_a_clash(auditor, city):
     ids = []
     for operator, routes in [city[0], city[3]]:
-        upload(operator, [{**record(routes[-1], LAST, EIGHT), "reference": "clash", "vehicle": "BOTH"}])
+        missed = trip_record(routes[-1], JANUARY[-1], EIGHT)
+        upload(operator, [{**missed, "reference": "clash", "vehicle": "BOTH"}])
         ids.append(call(operator, "/records?reference=clash")["items"][0]["id"])
 
     refusal = timed("clash", lambda: call(auditor, "/months/2024-01/close", {}, expected=[409]))
@@ -25,15 +25,8 @@ def refuse_a_clash(auditor, city):
     sql("delete from record where reference = 'clash'")
 
 
-def close(auditor):
-    draft = timed("draft", lambda: call(auditor, "/months/2024-01"))
-    closed = timed("close", lambda: call(auditor, "/months/2024-01/close", {}))
-    assert closed["payments"] == draft["payments"]
-    assert sum(payment["payable_centavos"] for payment in closed["payments"]) == 27_357_500_000
-
-
 with serving():
-    city, ana = companies(2500), account("Ana", "auditor")
-    timed("records", lambda: save_days(FIRST, LAST))
+    city, ana = companies(ROUTE_COUNT), account("Ana", "auditor")
+    timed("records", lambda: save_days(JANUARY))
     refuse_a_clash(ana, city)
-    close(ana)
+    close_and_check(ana, ROUTE_COUNT)

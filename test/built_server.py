@@ -6,12 +6,15 @@ import time
 import urllib.error
 import urllib.request
 from contextlib import contextmanager
-from datetime import timedelta, timezone
+from datetime import date, datetime, timedelta, timezone
 
-URL = "http://127.0.0.1:" + os.environ.get("PORT", "8080")
+PORT = int(os.environ.get("PORT", "8080"))
 ADMIN = "an admin's token for this script"
 CITY = timezone(timedelta(hours=-3))
-TERMS = {
+
+# These are README.md's terms, but with the widest max_ limits that a contract may have. That gives
+# the alignment the most buses to weigh for each trip, and lets one ruling list a day's whole quota.
+WIDEST_TERMS = {
     "centavos_per_km": 500,
     "on_time_early_seconds": 60, "on_time_late_seconds": 300,
     "max_early_seconds": 3600, "max_late_seconds": 3600,
@@ -21,9 +24,16 @@ TERMS = {
 }
 
 
+def days_from(first, count):
+    return [first + timedelta(number) for number in range(count)]
+
+
+JANUARY = days_from(date(2024, 1, 1), 31)
+
+
 def call(token, path, body=None, expected=(200, 201), method=None):
     request = urllib.request.Request(
-        URL + path,
+        f"http://127.0.0.1:{PORT}{path}",
         data=None if body is None else json.dumps(body).encode(),
         headers={"authorization": f"Bearer {token}", "content-type": "application/json"},
         method=method,
@@ -56,7 +66,7 @@ def clock(minute):
 def company(name, routes, minutes, last_day="2024-01-31"):
     """Orders a trip at each of these minutes of every service day, and returns an operator."""
     company_id = call(ADMIN, "/companies", {"name": name})["id"]
-    contract = call(ADMIN, "/contracts", {"number": name, "company_id": company_id, "terms": TERMS})
+    contract = call(ADMIN, "/contracts", {"number": name, "company_id": company_id, "terms": WIDEST_TERMS})
     timetable = {
         "departures": [clock(m) for m in minutes],
         "rush_hours": [{"from": "07:00", "until": "09:00"}, {"from": "17:00", "until": "19:00"}],
@@ -70,27 +80,56 @@ def company(name, routes, minutes, last_day="2024-01-31"):
     return account(name, "operator", company_id=company_id)
 
 
+def record(route, day, number, vehicle, second):
+    """A whole trip of 40 minutes, which leaves this many seconds into its service day."""
+    departure = datetime(day.year, day.month, day.day, 3, tzinfo=CITY) + timedelta(seconds=second)
+    return {
+        "reference": f"{route}/{day}/{number}", "route": route, "vehicle": vehicle,
+        "departed_at": departure.isoformat(),
+        "arrived_at": (departure + timedelta(minutes=40)).isoformat(), "meters": 10_000,
+    }
+
+
 def upload(operator, records):
     for start in range(0, len(records), 10_000):
         batch = records[start:start + 10_000]
         assert call(operator, "/records", {"records": batch})["added"] == len(batch)
 
 
-def wait_until_ready():
-    for _ in range(600):
-        try:
-            return urllib.request.urlopen(URL + "/healthz")
-        except OSError:
-            time.sleep(0.1)
-    raise SystemExit("the server didn't start")
+def close_january(auditor):
+    """Returns the whole statement, which has to be what the draft was."""
+    draft = timed("draft", lambda: call(auditor, "/months/2024-01?limit=100000"))
+    closed = timed("close", lambda: call(auditor, "/months/2024-01/close?limit=100000", {}))
+    assert (closed["payments"], closed["worst_served"]) == (draft["payments"], draft["worst_served"])
+    return closed
 
 
 @contextmanager
-def serving():
-    server = subprocess.Popen([os.environ["PROGRAM"]], env={**os.environ, "ADMIN_TOKEN": ADMIN})
+def started(port, stderr=None, **settings):
+    """Runs a copy of the server until the block ends, and doesn't wait for it to serve."""
+    environment = {**os.environ, "ADMIN_TOKEN": ADMIN, "PORT": str(port), **settings}
+    server = subprocess.Popen([os.environ["PROGRAM"]], env=environment, stderr=stderr, text=True)
     try:
-        wait_until_ready()
         yield server
     finally:
         server.terminate()
         server.wait()
+
+
+def serves(server, port):
+    """Waits until the server either answers or stops."""
+    for _ in range(600):
+        if server.poll() is not None:
+            return False
+        try:
+            return urllib.request.urlopen(f"http://127.0.0.1:{port}/healthz").status == 200
+        except OSError:
+            time.sleep(0.1)
+    raise SystemExit("the server neither served nor stopped")
+
+
+@contextmanager
+def serving():
+    with started(PORT) as server:
+        assert serves(server, PORT), "the server didn't start"
+        yield server

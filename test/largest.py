@@ -1,43 +1,26 @@
 #!/usr/bin/env python3
 """Runs the built server on the largest upload, route, ruling, excuse and list of holidays
 that its limits allow.
-
-With ROUTES set, it runs a city of that many ordinary routes instead (see slow/city.sh).
 """
-import os
-from concurrent.futures import ThreadPoolExecutor
-from datetime import date, datetime, timedelta
+from datetime import date, timedelta
 
-from built_server import ADMIN, CITY, account, call, clock, company, serving, timed, upload
+from built_server import (
+    ADMIN, JANUARY, account, call, clock, close_january, company, record, serving, timed, upload,
+)
 
-DAYS = 31
-
-
-def record(route, day, number, second):
-    departure = datetime(2024, 1, day, 3, tzinfo=CITY) + timedelta(seconds=second)
-    return {
-        "reference": f"{route}/{day}/{number}", "route": route, "vehicle": f"{route}V{number}",
-        "departed_at": departure.isoformat(),
-        "arrived_at": (departure + timedelta(minutes=40)).isoformat(), "meters": 10_000,
-    }
-
-
-def close(auditor):
-    draft = timed("draft", lambda: call(auditor, "/months/2024-01?limit=100000"))
-    closed = timed("close", lambda: call(auditor, "/months/2024-01/close?limit=100000", {}))
-    assert (closed["payments"], closed["worst_served"]) == (draft["payments"], draft["worst_served"])
-    return closed
+DAYS = len(JANUARY)
 
 
 def fullest_route(auditor):
     """A trip each minute, each with its bus, and extra buses up to the day's quota."""
     operator = company("Real", ["R"], range(1440))
     seconds = [m * 60 for m in range(1440)] + [n * 55 for n in range(1560)]
-    records = [record("R", day, n, s) for day in range(1, DAYS + 1) for n, s in enumerate(seconds)]
+    records = [record("R", day, n, f"V{n}", s) for day in JANUARY for n, s in enumerate(seconds)]
     call(operator, "/records", {"records": records[:10_001]}, expected=[400])
     timed(f"upload of {len(records)}", lambda: upload(operator, records))
 
-    refusal = call(operator, "/records", {"records": [record("R", 1, 3000, 0)]}, expected=[409])
+    one_more = record("R", JANUARY[0], 3000, "V3000", 0)
+    refusal = call(operator, "/records", {"records": [one_more]}, expected=[409])
     assert refusal["code"] == "too_many_records"
     day = timed("one day", lambda: call(operator, "/orders/1/days/2024-01-01"))
     assert (len(day["trips"]), len(day["unmatched_record_ids"])) == (1440, 1560)
@@ -45,7 +28,7 @@ def fullest_route(auditor):
     widest_excuse(operator, auditor)
     most_excuses(auditor)
     add_and_remove_holiday("fullest route", 1, "2024-01-02")
-    payments = close(auditor)["payments"]
+    payments = close_january(auditor)["payments"]
     assert [payment["payable_centavos"] for payment in payments] == [DAYS * 1440 * 5000, 0, 0]
     assert [payment["waived_centavos"] for payment in payments] == [0, 0, DAYS * (240 * 2000 + 1200 * 500)]
     assert (payments[2]["fines_centavos"], payments[2]["service"]["missing_excused"]) == (0, DAYS * 1440)
@@ -55,7 +38,7 @@ def fullest_route(auditor):
 def longest_ruling(auditor):
     """Another company claims one trip with a day's quota of route R's vehicles. All are struck."""
     operator = company("Pégaso", ["S"], [540])
-    upload(operator, [{**record("R", 1, n, 540 * 60 + abs(n - 540)), "route": "S"} for n in range(3000)])
+    upload(operator, [record("S", JANUARY[0], n, f"V{n}", 540 * 60 + abs(n - 540)) for n in range(3000)])
     refusal = timed("clash", lambda: call(auditor, "/months/2024-01/close", {}, expected=[409]))
     assert refusal["code"] == "vehicle_clash" and "order 2's 12:00 of 2024-01-01" in refusal["error"]
 
@@ -115,27 +98,5 @@ def most_holidays():
     add_and_remove_holiday("longest list", order["id"], "9999-12-31")
 
 
-def city(auditor, route_count):
-    """Four companies upload at once. Each route has 72 trips a day, and misses the one at 08:00."""
-    minutes = range(120, 1200, 15)
-
-    def run_company(index):
-        routes = [f"R{n}" for n in range(index, route_count, 4)]
-        operator = company(f"Company {index}", routes, minutes)
-        for day in range(1, DAYS + 1):
-            upload(operator, [record(r, day, m, m * 60 + 90) for r in routes for m in minutes if m != 300])
-
-    with ThreadPoolExecutor(4) as pool:
-        timed(f"upload of {route_count * DAYS * 71}", lambda: list(pool.map(run_company, range(4))))
-    closed = close(auditor)
-    total = sum(payment["payable_centavos"] for payment in closed["payments"])
-    assert total == route_count * DAYS * (71 * 5000 - 2000)
-    assert [row["hour"] for row in closed["worst_served"]] == [8] * route_count
-
-
 with serving():
-    ana = account("Ana", "auditor")
-    if "ROUTES" in os.environ:
-        city(ana, int(os.environ["ROUTES"]))
-    else:
-        fullest_route(ana)
+    fullest_route(account("Ana", "auditor"))

@@ -6,12 +6,12 @@ trigger or constraint does the reading.
 """
 import random
 import time
-from datetime import date, timedelta
+from datetime import date
 
-from built_server import call, serving
-from saved_city import MINUTES, companies, record, save_days, sql
+from built_server import JANUARY, call, serving
+from large_city import MINUTES, companies, save_days, sql, trip_record
 
-SAVED_DAYS = [date(2024, 1, 1) + timedelta(n) for n in range(20)]
+SAVED_DAYS = JANUARY[:20]
 
 
 def records_read():
@@ -29,7 +29,7 @@ def records_read():
 
 with serving():
     city = companies(80)
-save_days(SAVED_DAYS[0], SAVED_DAYS[-1])
+save_days(SAVED_DAYS)
 sql("analyze record")
 
 for seed in range(12):
@@ -38,7 +38,7 @@ for seed in range(12):
     routes = draw.sample(owned, draw.choice([1, 5, 10, 20]))
     days = draw.sample(SAVED_DAYS[-3:] + [date(2024, 2, 1 + seed)], draw.randint(1, 4))
     minutes = draw.sample(MINUTES, draw.choice([1, 10, len(MINUTES)]))
-    batch = [record(route, day, minute) for route in routes for day in days for minute in minutes]
+    batch = [trip_record(route, day, minute) for route in routes for day in days for minute in minutes]
 
     before = records_read()
     with serving():
