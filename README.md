@@ -1,42 +1,31 @@
 # Bus Trips Owed
 
-An HTTP service on Postgres that matches the trips that bus companies ran to the ones that a city
-ordered. Riders' representatives challenge trips that never came, and companies ask to be excused for
-a flood or a closed road. Auditors settle both and close the month, which fixes each company's payment
-and a table of the worst served routes and hours.
+A city pays its bus companies for the trips that it orders. This service works out what each company is owed.
+It has an HTTP API, and keeps its data in Postgres.
 
-## Running it
-
-Build it with `stet release`, and run the program in out/. It needs Postgres 14 or later, with the
-standard `btree_gist` extension available, and creates its own tables.
-
-| Setting | Meaning |
-|-|-|
-| `DATABASE_URL` | The Postgres database. Several copies of the server may share it |
-| `ADMIN_TOKEN` | The first admin's bearer token, of at least 16 bytes. To end it, change it and restart every copy |
-| `UTC_OFFSET_HOURS` | The city's time zone, which is -3 by default. The first start fixes it for the database. A copy with any other, set or by default, refuses to start |
-| `HOST`, `PORT`, `HOSTS` | Where it listens (127.0.0.1:8080), and the names that it answers to |
-
-To upgrade from a build that had no excuses, stop all of its copies first. They would show fines that
-were waived, would get 500 for a closing, and can't start again afterward. If its rulings had no
-`false_record_ids` either, they would also strike the wrong records. In that case the next start fixes
-the database's offset, so give it the one that the records were uploaded with.
-
-Builds up to commit 3a60f4c didn't save a closed month's days. The first start after one of those saves them
-before it serves, which takes about 12 seconds for each closed month of 800 routes. If it's cut short, the next
-start goes on from that month. Older copies may serve meanwhile, but get 500 for a closing, and can't start
-again. Stop them once the new one serves, since they show every day by their own rules.
-
-Those months keep their statements, and the days that commit 3a60f4c shows. So tied buses stay in their order of
-upload there, and a breakdown's replacement stays fined. **If an earlier build closed a month by other rules, its
-days may not add up to its statement,** since the days that it showed were never saved.
+The city's *admins* enter each company's contract and *orders*. An order gives the timetables of one route, which
+is one direction of a line, for a span of days. A company's *operators* upload a *record* of each trip that its
+buses ran, and the service matches those records to the ordered trips. Riders' *representatives* challenge trips
+that never came, and companies ask to be excused for a flood or a closed road. *Auditors* settle both and close
+the month, which fixes each company's payment and a table of the worst served routes and hours.
 
 ## A month, from order to payment
 
-This needs `curl`, `jq` and a server with an empty database.
+You need `stet`, Postgres 14 or later, `jq`, and `curl` 7.82 or later. Run these commands in one shell, at the top
+of a fresh checkout. The first ones build the server, and start it on port 8080 with a new, empty database.
 
 ```sh
-api() { token=$1 path=$2; shift 2; curl -sS "127.0.0.1:8080$path" -H "Authorization: Bearer $token" "$@"; echo; }
+stet build
+export ADMIN_TOKEN=a-token-just-for-this-example
+DATABASE_URL= DATA=$(mktemp -d) kit/bin/with-database tmp/main &
+curl -s --retry 60 --retry-delay 1 --retry-connrefused 127.0.0.1:8080/healthz
+```
+
+The admin adds a company, three people and a contract, and then orders two trips of 10 km for December 1.
+Amounts are in centavos.
+
+```sh
+api() { token=$1 route=$2; shift 2; curl -sS "127.0.0.1:8080$route" -H "Authorization: Bearer $token" "$@"; echo; }
 join() { api "$ADMIN_TOKEN" "/accounts/$(api "$ADMIN_TOKEN" /accounts --json "$1" | jq .id)/token" -X POST | jq -r .token; }
 
 api "$ADMIN_TOKEN" /companies --json '{"name": "Viação Real"}'
@@ -54,21 +43,43 @@ api "$ADMIN_TOKEN" /contracts --json '{"number": "1/2026", "company_id": 1, "ter
 api "$ADMIN_TOKEN" /orders --json '{"contract_id": 1, "route": "474-IDA", "route_meters": 10000,
   "first_day": "2026-12-01", "last_day": "2026-12-01", "timetables": {"weekday": {
     "departures": ["08:00", "12:00"], "rush_hours": [{"from": "07:00", "until": "09:00"}]}}}'
+```
 
+The operator reports both trips. The bus at noon covered only 6 km.
+
+```sh
 api "$operator" /records --json '{"records": [
   {"reference": "t1", "route": "474-IDA", "vehicle": "RIO2A18", "meters": 10000,
    "departed_at": "2026-12-01T08:02:00-03:00", "arrived_at": "2026-12-01T08:50:00-03:00"},
   {"reference": "t2", "route": "474-IDA", "vehicle": "RIO2A18", "meters": 6000,
    "departed_at": "2026-12-01T12:00:00-03:00", "arrived_at": "2026-12-01T12:25:00-03:00"}]}'
+```
 
+The representative says that the 08:00 never came. The auditor agrees, lists its record as false, and closes
+the month. The last command stops the server.
+
+```sh
 api "$rider" /challenges --json '{"order_id": 1, "day": "2026-12-01", "scheduled": "08:00", "reason": "It never came."}'
 api "$auditor" /challenges/1/ruling --json '{"status": "upheld", "ruling": "No bus on the cameras.",
   "false_record_ids": [1]}'
 api "$rider" /orders/1/days/2026-12-01
-api "$auditor" /months/2026-12/close -X POST
+api "$auditor" /months/2026-12/close -X POST | jq '.payments[0].payable_centavos'
+kill $!
 ```
 
-The company is paid 1,000 centavos: 3,000 for 6 km at noon, less a fine of 2,000 for the 08:00.
+The closing prints `1000`. The company earned 3,000 for the 6 km at noon, and was fined 2,000 for the 08:00.
+
+## Running it for a city
+
+Build it with `stet release`, and run the program in out/ with these settings in its environment. It needs
+Postgres 14 or later, with the standard `btree_gist` extension available, and creates its own tables.
+
+| Setting | Meaning |
+|-|-|
+| `DATABASE_URL` | The Postgres database. Several copies of the server may share it |
+| `ADMIN_TOKEN` | The first admin's bearer token, of at least 16 bytes. To end it, change it and restart every copy |
+| `UTC_OFFSET_HOURS` | The city's time zone, which is -3 by default. The first start fixes it for the database. A copy with any other, set or by default, refuses to start |
+| `HOST`, `PORT`, `HOSTS` | Where it listens (127.0.0.1:8080), and the names that it answers to |
 
 ## Routes
 
@@ -98,10 +109,23 @@ and `next`, which you pass as `after`. An error has `error`, and a `code` or a `
 
 ## How a trip is paid
 
+A *service day* runs from 03:00 to 03:00 local time, so that an evening's last buses belong to it, and a month is
+made of its service days. A bus counts only within the service day that it left in. So one that leaves at
+02:59:50 can't satisfy a trip at 03:00.
+
+Each timetable lists its *rush hours*, as periods that include their `from` but not their `until`. All other times
+are *quiet hours*. A trip is a rush trip or a quiet one by its scheduled time, and a bus by the time that it left.
+
 A bus can satisfy a trip if it left within the contract's `max_` limits, and covered at least
 `min_distance_percent` of the route. Of the alignments that keep time order, the service picks the
 one that covers the most distance, counting on-time buses double, and then the one nearest to the
 timetable. That isn't always the one that pays most. Extra buses earn nothing.
+
+A quiet bus can satisfy a rush trip only if it's that trip's *own bus*, as one that leaves at 06:59:30 may be for
+the 07:00. It has to be on time for the trip, and nearer to it than to any other trip. It also has to be nearer
+to it than any rush bus that covered `min_distance_percent`, even one whose record was ruled false. A rush bus
+may satisfy a quiet trip. When a quiet bus takes over a trip, the rush bus that had it is free for another, and
+that can change several matches and fines.
 
 Time order goes by exact departures, which are kept to the microsecond. Of buses that left at the very same
 moment, the one with more recorded meters counts as earlier, and then the one whose vehicle code comes first,
@@ -182,36 +206,50 @@ striking either record clears it, so an auditor can do that alone, by challengin
 that with the record listed. Leaving at the moment of the other's arrival is no overlap. A clash isn't seen
 across two months, or under different vehicle codes.
 
+## Limits to know about
+
+- A vehicle's code has to be unique in the city. If two honest companies each have a bus `101`, their
+  overlapping trips count as a clash, and keep the month open for everyone.
+- The city can't correct a contract's price for a day that has a record. A contract never changes, such a day
+  can't be taken out of its order, and only the company may withdraw the record.
+- An admin can issue the token of any account but the first admin's, and so act under its name, even an auditor's.
+- Drafts have no limit for each caller, so many at once slow everyone. Each one works its whole month out afresh.
+- A record that can't be withdrawn keeps its bus busy, even if it's struck or its arrival was mistyped. That's any
+  record that a challenge or a ruling names, or whose month is closed. The company's other records of that
+  vehicle at overlapping times get 409 `vehicle_busy`.
+
 NOTES.md has the smaller rules.
 
 ## What's proved, and what's only tested
 
-The proofs start at a day's rows, once they're read, and stop at the values that are saved or shown.
-They cover the calls that return, so they don't rule out a panic, which fails its request.
+SPEC.md gives three rules. This is what's **proved** of each, for any route's day:
 
-They take a day's buses in the order that they were read. The database sorts them into the time order above,
-and within one second that's only tested.
+1. **One operated trip satisfies at most one scheduled trip, and matches never cross.** No record satisfies two
+   trips, and no later trip has a bus that left in an earlier second. The order within one second is only tested.
+2. **Extra buses at quiet hours never make up for missing ones at rush hour.** A quiet bus satisfies no rush trip,
+   unless it's that trip's own bus. No stretch of the day has more rush trips served than it has rush buses within
+   the `max_` limits, plus one for each start or end of a rush period within them. That's only a ceiling. A quiet
+   bus that satisfies a trip can still add or lift rush fines, and more than one.
+3. **A shortened trip earns only the distance it covered.** A matched trip covers exactly the distance that was
+   both driven and ordered, and earns that, rounded down to a centavo.
 
-**Proved,** for any route's day:
+All of the proofs start at a day's rows, once the database has found and sorted them, and stop at the values that
+are saved or shown. They cover the calls that return, so they don't rule out a panic, which fails its request.
+
+These are also **proved** for any route's day:
 - Just the timetable's trips are matched, to just the records that were read for the day.
 - A trip is struck exactly when a challenge to it was upheld, and a record exactly when such a challenge
   lists it. A struck trip is never paid, and a struck record satisfies no trip.
 - A trip that the timetable lacks, as after a holiday, is kept exactly when an upheld challenge to it
-  lists a record. It's then struck, and never excused.
+  lists a record. It's then struck, is never excused, and has the fine for its hour.
 - The records that a ruling may list are exactly those that left within the trip's `max_` limits. That
   includes every record that could be paid for the trip.
-- A record satisfies at most one trip, and matches never cross.
 - The alignment that's picked is the best, as "How a trip is paid" ranks them. So no trip is called
   missing if a spare bus may satisfy it without crossing another match.
-- A bus that left at a quiet hour satisfies no rush trip, unless it's that trip's own bus, as NOTES.md defines it.
 - Taking away a bus that's under `min_distance_percent` changes no trip's match, faults or amounts, given the
   same rulings and grants.
-- No stretch of the day has more rush trips served than it has rush buses within the `max_` limits, plus
-  one for each start or end of a rush period there. That's only a ceiling. A quiet bus that satisfies a
-  trip can still add or lift rush fines, and more than one (NOTES.md).
-- A matched trip covers exactly the distance that was both driven and ordered, and earns that, rounded
-  down to a centavo. It's called shortened, off schedule or bunched exactly when it was. Its deduction
-  is the contract's for those faults, unless it's excused, and never exceeds what it earned.
+- A matched trip is called shortened, off schedule or bunched exactly when it was. Its deduction is the
+  contract's for those faults, unless it's excused, and never exceeds what it earned.
 - A missing trip covers and earns nothing, and has the fine for its hour, unless it's excused.
 - A trip is excused exactly when a grant that was read covers it, and no upheld challenge to it lists a
   record. So a trip whose challenge does list one has its fine. An excused trip's fine or deduction is
@@ -219,7 +257,7 @@ and within one second that's only tested.
 - Excusing more trips changes no match, fault, distance or earning, and nothing about a trip that isn't
   excused. It raises no fine or deduction, so the day never comes to less.
 
-**Proved,** for the days that are added to a month:
+These are **proved** for the days that are added to a month:
 - Each adds exactly its amounts, trips, faults and meters to its company's totals, and to no other's.
   That includes what was waived, and the missing trips that are excused.
 - The payments list each of those companies once, with its own totals. A payment is earnings less
@@ -229,16 +267,14 @@ and within one second that's only tested.
 - A moment is placed in the service day that it falls in, and a month is over exactly when its last
   service day is. Its grace period ends exactly when three more are.
 
-**Proved,** for any order's timetables: adding a holiday gives that day Sunday's timetable, and removing it
-gives the day its usual one. Neither changes another day's timetable. Adding a new holiday and removing it
-leaves the timetables as they were.
+These are **proved** for any timetable, record or excuse:
+- Adding a holiday gives that day Sunday's timetable, and removing it gives the day its usual one. Neither
+  changes another day's timetable. Adding a new holiday and removing it leaves the timetables as they were.
+- A record is called too fast exactly when it averages over 100 km/h.
+- An excuse covers exactly the scheduled trips within its bounds, and overlaps another at exactly the days and
+  times that both have. A grant counts as within its request exactly when all four of its bounds are.
 
-**Proved,** for any record: it's called too fast exactly when it averages over 100 km/h.
-
-**Proved,** for any excuse's days and times: which scheduled trips they cover, where they overlap another
-excuse's, and whether a grant stays within them.
-
-**Checked by the database on every write, whichever route makes it, and tested:**
+These are **checked by the database** on every write, whichever route makes it, and those checks are tested:
 - No company has one vehicle code on two trips at once, and a route has at most one order for each day.
 - A record, a challenge or an excuse is within its order's days.
 - No record, challenge, excuse or day of an order is added to a closed month, changed in it or taken from it.
@@ -254,38 +290,61 @@ excuse's, and whether a grant stays within them.
 Another program that writes records, challenges, excuses, orders or closings has to do so at read committed,
 which is Postgres's default.
 
-**Only tested:**
-- Finding a day's rows and its timetable, which orders and days make up a month, and saving and showing
-  the results. That includes the fine of a trip that the timetable lacks reaching its day and its statement.
-- The order of buses that left in the same second, and so that the order of upload changes no match.
-- That a closed month's days are shown as they were just before its closing, and that an upgrade saves an
-  older build's as described above.
-- That an upload reads only about as many records as its own routes have on its own days.
-- When a trip is due, so that it's shown as missing and can be challenged or excused.
-- The order of hours that tie in every way, and that a quiet bus which is left over changes nothing.
-- A challenge's `record_id`, and that a ruling saves its list, or is refused for a record that it may not list.
-- An excuse's refusals and their order, that a new one asks for no trip that another did, and that a grant
+These are **only tested:**
+- The right rows and timetable are found for a day, and the right orders and days for a month. The results are
+  saved and shown as they were worked out.
+- Buses that left in the same second are put in the order given above, so the order of upload changes no match.
+- A closed month's days are shown as they were just before its closing, and an upgrade saves an older build's
+  as described below.
+- An upload reads only about as many records as its own routes have on its own days, so it takes about as long
+  however many months are saved.
+- A trip becomes due at the right time, so that it's shown as missing and can be challenged or excused.
+- Hours that tie in every way have a fixed order, and a quiet bus that's left over changes nothing.
+- A challenge has the right `record_id`, and a ruling saves its list, or is refused for a record that it may not list.
+- An excuse gets its refusals in the order given above, and a new one asks for no trip that another did. A grant
   saves its bounds, or is refused if they go beyond the request.
-- A holiday's refusals, that saving one changes no other day or order, and that adding a new one
-  and removing it leaves every day and statement as it was.
-- That an upload skips records that are sent again, and refuses a new one that's too fast.
-- That a closing is refused during the grace period or over a vehicle clash, that a clash's error names
-  the right trips, and that a closing is all or nothing under crashes.
-- That a copy with another offset doesn't start.
-- Who may see and do what, and that no reply to a company depends on what's in another's records,
+- A holiday gets the refusals given above, and saving one changes no other day or order. Adding a new one and
+  removing it leaves every day and statement as it was.
+- An upload skips records that are sent again, and refuses a new one that's too fast.
+- A closing is refused during the grace period or over a vehicle clash, a clash's error names the right trips,
+  and a closing is all or nothing under crashes.
+- A copy with another offset doesn't start.
+- Each role sees and does only what it may. No reply to a company depends on what's in another's records,
   challenges or excuses, except that those can keep a month open.
 
 The tests of races try only a dozen or so orders each.
 
 ## Size
 
-These were run by hand, on four cores and with the default settings.
+These were run by hand, on four cores and with the default settings. To repeat one after `stet build`, run
+`PROGRAM=tmp/main DATABASE_URL= DATA=$(mktemp -d) kit/bin/with-database slow/uploaded_month.py`.
 
 | Script | What it tries | Result |
 |-|-|-|
-| slow/city.sh | A month of 800 routes and 1.8 million records | It's uploaded in about four minutes, and closes in 14 seconds |
+| slow/uploaded_month.py | A month of 800 routes and 1.8 million records | It's uploaded in about four minutes, and closes in 14 seconds |
 | slow/largest_month.py | **The largest month tried:** 2,500 routes and 5,502,500 records | The draft takes 17 seconds, and the closing 53 |
 | slow/long_history.py | **The longest history tried:** ten months of 800 routes, and 17.3 million records | An upload of 199 records takes 0.2 seconds, as with one month. One of 10,000 takes 3.9, against 3.5 |
 | slow/closing_memory.py | A month of 400 routes, with no records and with 880,400 | The server stays under 20 MB in both closings |
 
 A closed month of 800 routes has about 50 MB of saved days.
+
+## Upgrading from an older build
+
+A new build updates the database by itself when it starts. Two kinds of older build need more care.
+
+**If the old build had no excuses,** stop all of its copies first. They would show fines that were waived, would
+get 500 for a closing, and can't start again afterward. If its rulings had no `false_record_ids` either, they
+would also strike the wrong records. In that case the next start fixes the database's offset, so give it the one
+that the records were uploaded with. Each challenge that was already upheld then lists its `record_id` as false,
+if it has one.
+
+**If the old build didn't save a closed month's days,** its database has no `closed_day` table. The first start
+saves those days before it serves, which takes about 12 seconds for each closed month of 800 routes. If it's cut
+short, the next start goes on from that month. Older copies may serve meanwhile, but get 500 for a closing, and
+can't start again. Stop them once the new one serves, since they show every day by their own rules.
+
+Those months keep their statements, and get the days that the last such build showed. So tied buses stay in their
+order of upload there, and a breakdown's replacement stays fined. **If an earlier build closed a month by other
+rules, its days may not add up to its statement,** since the days that it showed were never saved.
+
+A record over 100 km/h that was saved before there was a limit still counts, and is skipped if it's sent again.

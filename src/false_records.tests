@@ -157,7 +157,7 @@ test "a record that's withdrawn as it's ruled on is either struck or gone" {
 data Bus { is_sent_before_filing: Bool, is_false: Bool }
 
 // Each of these is within the max_ limits of all three trips. They're all at rush hour, since even
-// a struck bus can cost a quiet one its place as a trip's own (NOTES.md).
+// a struck bus can cost a quiet one its place as a trip's own (README.md).
 const departures = ["08:05", "08:06", "08:10", "08:15"]
 
 test "a day is paid as if just its false records had never been sent" (buses: [Bus?; 4]) {
