@@ -17,8 +17,8 @@ of a fresh checkout. The first ones build the server, and start it on port 8080 
 ```sh
 stet build
 export ADMIN_TOKEN=a-token-just-for-this-example
-DATABASE_URL= DATA=$(mktemp -d) kit/bin/with-database tmp/main &
-curl -s --retry 60 --retry-delay 1 --retry-connrefused 127.0.0.1:8080/healthz
+DATABASE_URL= DATA=$(mktemp -d) kit/bin/with-database tmp/main > tmp/server.log 2>&1 &
+curl -s --retry 60 --retry-delay 1 --retry-connrefused 127.0.0.1:8080/healthz; echo
 ```
 
 The admin adds a company, three people and a contract, and then orders two trips of 10 km for December 1.
