@@ -220,6 +220,7 @@ fn BestScores.of(day: RouteDay, rivals: [Run]) -> BestScores {
   width = day.runs.size + 1
   var best = BestScores { width, cells: List.filled((day.trips.size + 1) * width, 0) }
   for trip in reverse 0..day.trips.size {
+    // Each row of the table is worked out from the one after it, which is already right.
     invariant is_filled_from(day, best, trip, 0)
 
     for run in reverse 0..day.runs.size {
