@@ -98,7 +98,7 @@ const whole_week = Week {
   holidays: ["2027-02-02", "2027-02-09"],
 }
 
-// With these steps, the request search below would no longer get as far as closing a month.
+// The request search below leaves these steps out, since with them it lost its auditor's token.
 fn set_up_with_every_option(name: Str) -> Customer {
   customer = set_up_company(name)
 
