@@ -321,9 +321,9 @@ These were run by hand, on four cores and with the default settings. To repeat o
 
 | Script | What it tries | Result |
 |-|-|-|
-| slow/uploaded_month.py | A month of 800 routes and 1.8 million records | It's uploaded in about four minutes, and closes in 14 seconds |
-| slow/largest_month.py | **The largest month tried:** 2,500 routes and 5,502,500 records | The draft takes 17 seconds, and the closing 53 |
-| slow/long_history.py | **The longest history tried:** ten months of 800 routes, and 17.3 million records | An upload of 199 records takes 0.2 seconds, as with one month. One of 10,000 takes 3.9, against 3.5 |
+| slow/uploaded_month.py | A month of 800 routes and 1.8 million records | It's uploaded in about three minutes, and closes in 13 seconds |
+| slow/largest_month.py | **The largest month tried:** 2,500 routes and 5,502,500 records | The draft takes 9 seconds, and the closing 37 |
+| slow/long_history.py | **The longest history tried:** ten months of 800 routes, and 17.3 million records | An upload of 199 records takes 0.14 seconds, against 0.09 with one month. One of 10,000 takes 2.8, against 2.0 |
 | slow/closing_memory.py | A month of 400 routes, with no records and with 880,400 | The server stays under 20 MB in both closings |
 
 A closed month of 800 routes has about 50 MB of saved days.
